@@ -1,0 +1,37 @@
+# Notes
+
+## Open questions
+The brief is silent on these. Each says what the app does until the owner decides otherwise.
+
+- **Is there a quorum?** No. A release majority is more release votes than keep votes, among those cast, so one vote can be enough. The list shows each core's votes, so the curator can see a thin one.
+- **Which of two cores with the same margin goes first?** The one with more boxes, so that fewer cores are lost, and then the one that was listed first.
+- **May the curator approve a list that frees too few boxes?** Yes. What's still needed becomes the new target.
+- **Does the curator vote?** No. There can be several curators, so that one can hand over to the next.
+- **Do votes lapse?** No. They stand through a correction to the core and through the approval of other cores, and after their geologist leaves or becomes a curator.
+- **May a correction remove a formation?** Only if no other core, on the shelves or gone, passes through it, since it was then listed by mistake. Once a core of a formation has been disposed of, its last example can't be edited away or removed.
+
+## Rules that always hold
+### Who may see and do what
+- A visitor sees only the sign-in page. Nobody joins without a curator's invitation.
+- Everyone who is signed in sees the cores, the formations, the vote totals, the remarks, the proposed list and past disposals.
+- Only a curator lists, corrects or removes cores, describes formations, sets how many boxes must go, and sees or manages people's accounts.
+- Only a curator approves a disposal.
+- Only geologists vote. Each has one vote on a core, and only they can change it or take it back.
+- Nobody is shown how someone else voted, not even a curator. Votes aren't anonymous, though: the server stores who cast them, and people who watch the totals may work it out.
+- A remark carries its author's name, and only its author can take it back.
+
+### The collection
+- Every formation has at least one core on the shelves.
+- A core's totals are the votes that were cast on it.
+- No core is disposed of without a release majority.
+- Cores with a release majority are taken by margin, widest first, until enough boxes are freed. One is skipped if it's the last example of a formation, counting those above it as gone.
+- What's disposed of is exactly the list that the curator was shown. Approval fails if any vote, core, formation or the target has changed since, even if it was changed back.
+- A disposal is final. Its record, its cores and their votes never change again.
+
+## Other rules that people will notice
+- Cores go whole, so a list may free more boxes than were asked for.
+- No two cores share a name, even if one has gone, and nor do two formations. Capitals and extra spaces don't make a name different.
+- A core passes through at least one formation. One that's named twice counts once.
+- A formation is added when a core first names it. Its rock is guessed from its name, and a curator can correct that.
+- Removing a core is for one that was listed by mistake. Its votes and remarks go with it, and it frees no boxes.
+- An import adds all of its rows or none.
