@@ -1,15 +1,40 @@
 // The list of cores.
 import fields
+import text_search
+import extra/data_table { Query, ServerPage }
+import extra/text_order
 import server/backend { User }
-import ./state { State }
+import ./layers
+import ./layers { Layer }
+import ./state { Core, State }
 
-pub data CoreRow { key id: Text, name: Text, locality: Text, boxes: Int }
+pub data CoreRow { key id: Text, name: Text, locality: Text, boxes: Int, layers: List<Layer> }
 
 pub CoreRow is fields.Fields
 
-export query list(_: User, db: State) -> List<CoreRow> {
-  db.cores.all().map(row => {
-    core = row.value()
-    CoreRow { id: row.key(), name: core.name, locality: core.locality, boxes: core.boxes }
-  })
+// A library may have thousands of cores, so the page is sent only those that it shows.
+export query list(_: User, db: State, query: Query) -> ServerPage<CoreRow> {
+  var rows = db.cores.all().map(row => core_row(db, row.key(), row.value()))
+  words = query.search_words()
+  rows.retain(row => words.all(word => row.mentions(word)))
+  sort(edit rows, query)
+  query.page_of(rows)
+}
+
+fn core_row(db: State, id: Str, core: Core) -> CoreRow {
+  Core { name, locality, boxes, formations, .. } = core
+  CoreRow { id, name, locality, boxes, layers: layers.of(db, formations) }
+}
+
+fn CoreRow.mentions(self, word: Str) -> Bool {
+  text_search.contains(@name, word)
+    or text_search.contains(@locality, word)
+    or @layers.any(layer => text_search.contains(layer.name, word))
+}
+
+fn sort(edit rows: List<CoreRow>, query: Query) {
+  order = query.order("name")
+  text_order.sort_by(edit rows, row => row.name)
+  if order.field == "boxes" { rows.sort_by(row => row.boxes) }
+  if order.is_descending { rows.reverse() }
 }

@@ -9,14 +9,38 @@ pub State is saved_state.Stored {
 
   fn rules(before: State, after: State, edit tx: saved_state.Tx) {
     // A new table won't compile until it's listed here.
-    State { names, cores } = after
+    State { names, formations, cores } = after
     is_curator = tx.role >= Role.curator.rank()
 
     only_own_name = names.all_changes(before.names, (id, _, _) => id == tx.user_id)
     tx.guard_rule("only a curator sets someone else's name", is_curator or only_own_name)
 
     same_catalog = cores.all_changes(before.cores, (_, _, _) => false)
+      and formations.all_changes(before.formations, (_, _, _) => false)
     kept_catalog = tx.keeps_rule("only a curator changes the catalog", is_curator or same_catalog)
     proved require kept_catalog
+  }
+
+  // These hold of all the rows, so a new release also tests them on the rows that it starts with.
+  fn invariants(before: State, after: State, edit checks: saved_state.Checks) {
+    checks.guard_rule("every formation has a core on the shelves", keeps_examples(before, after))
+  }
+}
+
+// Looks at each formation that has changed, and at those of each core that has.
+fn keeps_examples(before: State, after: State) -> Bool {
+  after.formations.all_changes(before.formations, (id, _, _) => after.is_accounted_for(id))
+    and after.cores.all_changes(before.cores, (_, old_core, new_core) => {
+      touched = (old_core?.formations else []) + (new_core?.formations else [])
+      touched.all(id => after.is_accounted_for(id))
+    })
+}
+
+// A formation in the catalog needs an example, and one that isn't there can't be named by a core.
+fn State.is_accounted_for(self, formation_id: Str) -> Bool {
+  if @formations.has(formation_id) {
+    @examples_of(formation_id) > 0
+  } else {
+    @cores.count_by(it => it.formation, formation_id) == 0
   }
 }

@@ -2,31 +2,60 @@
 // the reply is sent. rules.stet has the rules that every change has to follow.
 part rules
 
-import unicode
 import server/members
 import server/saved_state
 import server/store
-import ../share/values { BoxCount, CoreName, Locality, Notes }
+import ../share/geology { Period, Rock }
+import ../share/values { BoxCount, CoreName, FormationName, Locality, Notes, name_key }
 import ./roles { Role }
 
 pub type UserName = Text
   where not it.is_blank() and it.char_count() <= 100, "Enter a name of up to 100 characters."
 
-pub data Core { name: CoreName, locality: Locality = "", boxes: BoxCount, notes: Notes = "" }
+pub data Formation { name: FormationName, rock: Rock = :other, period: Period = :undated }
 
-pub data CoreIndexes { name: store.Index<Text> }
+pub data FormationIndexes { name: store.Index<Text> }
+
+pub FormationIndexes is store.Indexes<Text, Formation> {
+  fn add_keys(edit self, _id: Text, formation: Formation) {
+    @name.add_unique(name_key(formation.name))
+  }
+}
+
+pub data Core {
+  name: CoreName,
+  locality: Locality = "",
+  boxes: BoxCount,
+  formations: List<Text>,  // These are ids, from the top of the core down.
+  notes: Notes = "",
+}
+
+pub data CoreIndexes { name: store.Index<Text>, formation: store.Index<Text> }
 
 pub CoreIndexes is store.Indexes<Text, Core> {
-  fn add_keys(edit self, _id: Text, core: Core) { @name.add_unique(unicode.name_key(core.name)) }
+  fn add_keys(edit self, _id: Text, core: Core) {
+    @name.add_unique(name_key(core.name))
+    for formation_id in core.formations { @formation.add(formation_id) }
+  }
 }
 
 pub type State {
   // By user id. These are shown to others, and email addresses aren't.
   pub names: store.Table<Text, UserName> = store.Table(),
+  pub formations: store.Table<Text, Formation, store.InMemory, FormationIndexes> = store.Table(),
   pub cores: store.Table<Text, Core, store.InMemory, CoreIndexes> = store.Table(),
 }
 
 pub State is store.Tables
+
+pub fn State.formation(self, id: Str) -> Formation {
+  @formations.get(id) else panic("a core's formations are in the catalog")
+}
+
+// How many cores on the shelves pass through a formation.
+pub fn State.examples_of(self, formation_id: Str) -> Int {
+  @cores.count_by(it => it.formation, formation_id)
+}
 
 pub const database = saved_state.Database<State>.new()
 

@@ -1,9 +1,13 @@
 // These tests break each rule on purpose. The mutations never do, so nothing else would notice if a
 // rule were weakened or removed.
 
+// Both cores pass through the chalk, and only B reaches the coal.
 fn sample_state() -> State {
   var sample = State {}
-  sample.cores.insert("a", Core { name: "A", boxes: 10 })
+  sample.formations.insert("chalk", Formation { name: "Chalk" })
+  sample.formations.insert("coal", Formation { name: "Coal" })
+  sample.cores.insert("a", Core { name: "A", boxes: 10, formations: ["chalk"] })
+  sample.cores.insert("b", Core { name: "B", boxes: 20, formations: ["chalk", "coal"] })
   sample
 }
 
@@ -25,4 +29,15 @@ test "only a curator sets someone else's name" {
 test "only a curator changes the catalog" {
   expect is_allowed("cleo", db => db.cores.remove("a"))
   expect not is_allowed("ann", db => db.cores.remove("a"))
+}
+
+test "every formation has a core on the shelves" {
+  expect not is_allowed("cleo", db => db.cores.remove("b"))
+  expect not is_allowed("cleo", db => db.formations.remove("coal"))
+  expect not is_allowed("cleo", db => db.formations.put("salt", Formation { name: "Salt" }))
+  expect not is_allowed("cleo", db => _ = db.cores.update("b", core => core.formations.truncate(1)))
+  expect not is_allowed(
+    "cleo",
+    db => _ = db.cores.update("a", core => core.formations.push("salt")),
+  )
 }

@@ -1,12 +1,42 @@
 // The first screen lists the cores on the shelves.
-import extra/data_table { DataTable, column }
+import extra/data_table { DataTable, Query, column }
 import ../../src/cores
 import ./layout { Shell }
 
-view CoresScreen() at "/" in Shell {
-  live rows = await Server.cores.list()
-  live columns = [column("name", "Core"), column("locality", "Locality"), column("boxes", "Boxes")]
-  live table = data_table.table(@rows, core => core.id, @columns)
+view CoresScreen(
+  edit search: Text = "",
+  edit filter: Text = "",
+  edit sort: Text = "",
+  edit page: Int = 1,
+  edit page_size: Int = 25,
+) at "/" in Shell {
+  live found = await Server.cores.list(Query {
+    search: @search,
+    filter: @filter,
+    sort: @sort,
+    page: @page,
+    page_size: @page_size,
+  })
+
+  live query = Query {
+    search: @search,
+    filter: @filter,
+    sort: @sort,
+    page: @page,
+    page_size: @page_size,
+  }
+
+  live columns = [column("name", "Core"), column("boxes", "Boxes")]
+  live table = data_table.table(
+    @found.rows,
+    core => core.id,
+    @columns,
+    @query,
+    default_sort: "name",
+    server_total: @found.total,
+    is_loading: @found.query != @query,
+    on.query: (@search, @filter, @sort, @page, @page_size) = value.parts(),
+  )
 
   <title>"Cores"</title>
   <h1>"Cores"</h1>
