@@ -12,3 +12,13 @@
 .sign-in-again > .row { order: -1 }
 .sign-in-again::backdrop { background: var(--background) }
 fieldset[name=code] { display: contents }
+
+/* What people have written keeps its line breaks. */
+.written { white-space: pre-wrap; overflow-wrap: anywhere }
+
+/* A name with a smaller line under it, and a drawing with words beside it. */
+.titled { display: grid; justify-items: start; overflow-wrap: anywhere }
+.titled > a { font-weight: 600; color: inherit; text-decoration: none }
+.titled > a:hover { text-decoration: underline }
+.titled > small { color: var(--muted-foreground); font-weight: 400 }
+.pictured { display: flex; align-items: center; gap: 0.75rem }

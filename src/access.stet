@@ -3,6 +3,7 @@
 import calls
 import ./roles
 import ./roles { Role }
+import ./state { Core, State }
 
 pub type Action = edit_catalog | manage_people
 
@@ -20,4 +21,8 @@ pub fn allowed(rank: Int) -> List<Action> {
 
 pub fn permit(rank: Int, action: Action) {
   if refusal(roles.with_rank(rank), action) is some(reason) { fail calls.forbidden(reason) }
+}
+
+pub fn core(db: State, id: Str) -> Core {
+  db.cores.get(id) else fail calls.not_found("That core isn't in the catalog.")
 }

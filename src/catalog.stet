@@ -14,6 +14,12 @@ export mutation add(edit db: State, edit tx: Tx, details: CoreDetails) -> Text {
   id
 }
 
+pub fn details_of(db: State, core: Core) -> CoreDetails {
+  Core { name, locality, boxes, notes, .. } = core
+  formations: List<FormationName> = core.formations.map(id => db.formation(id).name)
+  CoreDetails { name, locality, boxes, formations, notes }
+}
+
 fn save_core(edit db: State, edit tx: Tx, id: Str, details: CoreDetails) {
   CoreDetails { name, locality, boxes, notes, .. } = details
   if db.cores.find(it => it.name, name_key(name)) is some((other_id, other)) and other_id != id {

@@ -1,9 +1,12 @@
-// The list of cores.
+// The list of cores, and each core's own page.
 import fields
 import text_search
 import extra/data_table { Query, ServerPage }
 import extra/text_order
 import server/backend { User }
+import ../share/values { CoreDetails }
+import ./access
+import ./catalog
 import ./layers
 import ./layers { Layer }
 import ./state { Core, State }
@@ -19,6 +22,13 @@ export query list(_: User, db: State, query: Query) -> ServerPage<CoreRow> {
   rows.retain(row => words.all(word => row.mentions(word)))
   sort(edit rows, query)
   query.page_of(rows)
+}
+
+pub data CorePage { row: CoreRow, details: CoreDetails }
+
+export query one(_: User, db: State, id: Text) -> CorePage {
+  core = access.core(db, id)
+  CorePage { row: core_row(db, id, core), details: catalog.details_of(db, core) }
 }
 
 fn core_row(db: State, id: Str, core: Core) -> CoreRow {

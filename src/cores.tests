@@ -1,6 +1,7 @@
-import test_tabs { open_tab }
+import test_tabs { css, open_tab }
 import server/scenarios
 import ./account { joined }
+import ./library { stock_shelves }
 import ./main { play }
 
 with scenarios, test_tabs
@@ -9,5 +10,34 @@ test "a new library has no cores, and a visitor is asked to sign in" {
   play(() => {
     expect joined("ann").open_tab("/").is_visible("No cores are listed yet.")
     expect open_tab("/", browser: "phone").is_visible("Sign in")
+  })
+}
+
+test "the list can be searched by formation, sorted by boxes and read in pages" {
+  play(() => {
+    tab = stock_shelves().open_tab("/")
+    names = css("td .titled a")
+    expect tab.texts(names) == ["Ash", "Birch", "Cedar", "Dale", "Elm", "Fir"]
+    tab.visit("/?search=SALT")
+    expect tab.texts(names) == ["Birch", "Cedar"]
+    expect tab.texts(css("td .pictured")) == ["Chalk, Salt", "Clay, Salt"]
+    tab.visit("/?sort=-boxes")
+    expect tab.texts(names) == ["Fir", "Cedar", "Birch", "Dale", "Ash", "Elm"]
+
+    second = joined("ann").send(Server.cores.list(Query { page: 2, page_size: 4 }))
+    expect second.total == 6 and second.rows.map(row => row.name) == ["Elm", "Fir"]
+  })
+}
+
+test "a core's log has its formations in order, and how many cores hold each" {
+  play(() => {
+    tab = stock_shelves().open_tab("/")
+    tab.click("Ash")
+    expect tab.texts(css("hgroup p")) == ["10 boxes"]
+    expect tab.texts(css(".log strong")) == ["Chalk", "Coal"]
+    expect tab.texts(css(".log .badge")) == ["4 cores held", "1 core held"]
+    expect tab.count(css(".log .rock-chalk")) == 1 and tab.count(css(".log .rock-coal")) == 1
+    tab.visit("/cores/unknown")
+    expect tab.is_visible("That core isn't in the catalog.")
   })
 }

@@ -1,7 +1,8 @@
 // The first screen lists the cores on the shelves.
 import extra/data_table { DataTable, Query, column }
-import ../../src/cores
+import ../../src/cores { CoreRow }
 import ./layout { Shell }
+import ./rocks { CoreStrip }
 
 view CoresScreen(
   edit search: Text = "",
@@ -26,7 +27,11 @@ view CoresScreen(
     page_size: @page_size,
   }
 
-  live columns = [column("name", "Core"), column("boxes", "Boxes")]
+  live columns = [
+    column("name", "Core", cell_class: "wrap"),
+    column("layers", "Formations", cell_class: "wrap", has_data: false),
+    column("boxes", "Boxes"),
+  ]
   live table = data_table.table(
     @found.rows,
     core => core.id,
@@ -40,5 +45,18 @@ view CoresScreen(
 
   <title>"Cores"</title>
   <h1>"Cores"</h1>
-  <DataTable table={@table} label="Cores" empty="No cores are listed yet."/>
+  <DataTable table={@table} label="Cores" empty="No cores are listed yet." cell={CoreCell}/>
+}
+
+view CoreCell(core: CoreRow, field: Text) {
+  match field {
+    "name" => <div class="titled">
+      <a href="/cores/{core.id}">{core.name}</a><small>{core.locality}</small>
+    </div>
+    "layers" => <div class="pictured">
+      <CoreStrip layers={core.layers}/>
+      <small>{core.layers.map(layer => layer.name).join(", ")}</small>
+    </div>
+    else => "{core.boxes.with_commas()}"
+  }
 }

@@ -1,0 +1,37 @@
+// Draws cores and formations, with a color and a pattern for each kind of rock, as a borehole log
+// does. No depths are recorded, so a core's formations are all drawn equally thick.
+import ../../share/geology { Period, Rock }
+import ../../src/layers { Layer }
+
+pub view Swatch(rock: Rock) { <span class="swatch rock rock-{rock.name}"></span> }
+
+pub view PeriodLabel(period: Period) {
+  <span class="period"><span style.background-color={period.color}></span>{period.label}</span>
+}
+
+// A core lying on its side, with its top at the start.
+pub view CoreStrip(layers: [Layer]) {
+  <span class="strip" aria-hidden="true">
+    for layer in layers {
+      <span class="rock rock-{layer.rock.name}" data-tip={layer.name}></span>
+    }
+  </span>
+}
+
+// A core standing up, with each formation described beside it.
+pub view CoreLog(layers: [Layer]) {
+  <ol class="log">
+    for layer in layers {
+      <li>
+        <span class="rock rock-{layer.rock.name}"></span>
+        <div>
+          <strong>{layer.name}</strong>
+          <small class="row muted"><PeriodLabel period={layer.period}/>{layer.rock.label}</small>
+        </div>
+        <span class="badge" class.warning={layer.examples == 1}>
+          "{layer.examples.with_noun("core", "cores")} held"
+        </span>
+      </li>
+    }
+  </ol>
+}

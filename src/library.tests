@@ -1,0 +1,24 @@
+// A small collection that the scenes share. Only Ash reaches the coal, and only Birch and Cedar the
+// salt.
+import extra/data_table { Query }
+import server/scenarios { TestClient }
+import ./account { signed_in }
+import ./catalog { add_core }
+import ./cores { CoreRow }
+
+// Lists the cores, and returns the curator.
+pub fn stock_shelves() -> TestClient {
+  curator = signed_in("curator")
+  _ = add_core(curator, "Fir", 40, "Chalk,Clay")
+  _ = add_core(curator, "Elm", 5, "Chalk")
+  _ = add_core(curator, "Dale", 15, "Clay")
+  _ = add_core(curator, "Cedar", 30, "Clay,Salt")
+  _ = add_core(curator, "Birch", 20, "Chalk,Salt")
+  _ = add_core(curator, "Ash", 10, "Chalk,Coal")
+  curator
+}
+
+pub fn row_of(reader: TestClient, name: Str) -> CoreRow {
+  rows = reader.send(Server.cores.list(Query {})).rows
+  rows.first_where(row => row.name == name) else panic("that core isn't on the shelves")
+}
