@@ -22,3 +22,6 @@ fieldset[name=code] { display: contents }
 .titled > a:hover { text-decoration: underline }
 .titled > small { color: var(--muted-foreground); font-weight: 400 }
 .pictured { display: flex; align-items: center; gap: 0.75rem }
+
+.reading-width { max-width: 44rem }
+.field { display: grid; gap: 0.375rem }

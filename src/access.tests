@@ -2,6 +2,7 @@ import server/access_test { Customer }
 import server/scenarios { anonymous }
 import server/two_worlds
 import ./account { joined, signed_in }
+import ./catalog { add_core }
 import ./main { play }
 import ./people { invited }
 
@@ -38,6 +39,7 @@ fn set_up_users(name: Str) -> Customer {
   (geologist, curator) = (joined(name), signed_in("curator"))
   (leaver, leaver_id) = invited("left-{name}", :curator)
   curator.send(Server.people.set_disabled(leaver_id, true))
+  _ = add_core(curator, "Core of {name}", 3, "Chalk")
   Customer {
     people: [copy geologist],
     staff: [curator],

@@ -1,10 +1,21 @@
 // The curator's changes to the catalog of cores.
-import calls
-import server/backend { Tx }
+import calls { Edit, Seen }
+import extra/text_order
+import server/backend { Tx, User }
 import ../share/geology
 import ../share/values { CoreDetails, FormationName, name_key }
 import ./access
+import ./cores
+import ./cores { CoreRow }
 import ./state { Core, Formation, State }
+
+// The names that a core's form suggests.
+export query formation_names(user: User, db: State) -> List<Text> {
+  access.permit(user.role, :edit_catalog)
+  var names = db.formations.all().map(row => Text(row.value().name))
+  text_order.sort_by(edit names, name => name)
+  names
+}
 
 // Returns the new core's id.
 export mutation add(edit db: State, edit tx: Tx, details: CoreDetails) -> Text {
@@ -12,6 +23,29 @@ export mutation add(edit db: State, edit tx: Tx, details: CoreDetails) -> Text {
   id = tx.new_id()
   save_core(edit db, edit tx, id, details)
   id
+}
+
+export mutation update(
+  edit db: State,
+  edit tx: Tx,
+  id: Text,
+  change: Edit<CoreDetails>,
+) -> CoreDetails {
+  access.permit(tx.role, :edit_catalog)
+  saved = access.core(db, id)
+  save_core(edit db, edit tx, id, change.over(details_of(db, saved)))
+  forget_unused(edit db, saved.formations)
+  details_of(db, access.core(db, id))
+}
+
+// This is for a core that was listed by mistake, and isn't a disposal.
+export mutation remove(edit db: State, edit tx: Tx, seen: Seen<CoreRow>) {
+  access.permit(tx.role, :edit_catalog)
+  id = seen.value.id
+  saved = access.core(db, id)
+  seen.check_unchanged(cores.core_row(db, id, saved))
+  db.cores.remove(id)
+  forget_unused(edit db, saved.formations)
 }
 
 pub fn details_of(db: State, core: Core) -> CoreDetails {
@@ -40,4 +74,11 @@ fn find_or_add_formation(edit db: State, edit tx: Tx, name: FormationName) -> Te
   id = tx.new_id()
   db.formations.insert(id, Formation { name, rock: geology.guess_rock(name) })
   id
+}
+
+// A formation that no core names any longer was listed by mistake.
+fn forget_unused(edit db: State, formation_ids: [Text]) {
+  for id in formation_ids {
+    if db.examples_of(id) == 0 { db.formations.remove(id) }
+  }
 }

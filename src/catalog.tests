@@ -1,7 +1,9 @@
+import test_tabs { css, role }
 import extra/data_table { Query }
 import server/scenarios { TestClient, anonymous, kill, start }
 import ./account { joined, signed_in }
 import ./cores
+import ./library { row_of, stock_shelves }
 import ./main { play }
 
 with scenarios
@@ -50,5 +52,87 @@ test "capitals and spaces make neither a new core nor a new formation" {
     _ = add_core(curator, "Birch", 3, "oxford  clay ,OXFORD CLAY")
     birch = copy curator.send(Server.cores.list(Query {})).rows[1]
     expect birch.layers.map(it => "{it.name}: {it.examples}") == ["Oxford Clay: 2"]
+  })
+}
+
+test "a misspelled formation leaves the catalog when its only core is corrected" {
+  play(() => {
+    curator = stock_shelves()
+    id = add_core(curator, "Gorse", 3, "Chlak")
+    correction = Edit.of(details("Gorse", 3, "Chlak"), details("Gorse", 3, "chalk"))
+    expect curator.send(Server.catalog.update(id, correction)).formations == ["Chalk"]
+    expect curator.send(Server.catalog.formation_names()) == ["Chalk", "Clay", "Coal", "Salt"]
+  })
+}
+
+test "a core can't be edited or removed by a geologist, or from a page that's behind" {
+  play(() => {
+    (curator, ann) = (stock_shelves(), joined("ann"))
+    elm = row_of(curator, "Elm")
+    as_it_was = details("Elm", 5, "Chalk")
+    editing = Server.catalog.update(elm.id, Edit.of(as_it_was, details("Elm", 6, "Chalk")))
+    removing = Server.catalog.remove(Seen.of(elm))
+    expect ann.send(editing) fails e and e.kind is :forbidden
+    expect ann.send(removing) fails e and e.kind is :forbidden
+
+    _ = curator.send(Server.catalog.update(elm.id, Edit.of(as_it_was, details("Elm", 7, "Chalk"))))
+    expect curator.send(editing) fails e and e.code == "changed_elsewhere"
+    expect curator.send(removing) fails e and e.code == "changed_elsewhere"
+    expect row_of(ann, "Elm").boxes == 7
+  })
+}
+
+// ## Through the page
+
+test "the curator lists a core, and is told what's wrong on the way" with test_tabs {
+  play(() => {
+    curator = stock_shelves()
+    tab = curator.open_tab("/")
+    tab.click("List a core")
+    tab.type("Name", "Gorse")
+    tab.type("Boxes", "0")
+    tab.click("Add core")
+    expect tab.is_visible("Enter a number of boxes from 1 to 100,000.")
+    expect tab.is_visible("Name from 1 to 100 formations that the core passes through.")
+
+    tab.type("Boxes", "12")
+    tab.type(css("#formations"), "coa")
+    tab.click(role(:option, "Coal"))
+    tab.type(css("#formations"), "Millstone Grit")
+    tab.press("enter")
+    tab.click("Add core")
+    expect tab.is_visible("Gorse is now listed.") and tab.value("Name") == ""
+    gorse = row_of(curator, "Gorse")
+    expect gorse.boxes == 12 and gorse.layers.map(it => it.name) == ["Coal", "Millstone Grit"]
+  })
+}
+
+test "the curator corrects a core, and is warned before removing it" with test_tabs {
+  play(() => {
+    curator = stock_shelves()
+    tab = curator.open_tab("/")
+    tab.click("Ash")
+    tab.click("Edit")
+    tab.type("Locality", "Kent")
+    tab.click("Save")
+    expect tab.texts(css("hgroup p")) == ["10 boxes · Kent"]
+
+    tab.click("Remove")
+    expect tab.has_text(css("dialog"), "It's the only core held of Coal.")
+    tab.click("Remove the listing")
+    expect shelved_names(curator) == ["Birch", "Cedar", "Dale", "Elm", "Fir"]
+    expect tab.address() == "/"
+  })
+}
+
+test "a geologist isn't offered the curator's buttons or forms" with test_tabs {
+  play(() => {
+    _ = stock_shelves()
+    tab = joined("ann").open_tab("/")
+    expect not tab.is_visible("List a core")
+    tab.click("Ash")
+    expect not tab.is_visible("Edit") and not tab.is_visible("Remove")
+    tab.visit("/cores/new")
+    expect tab.is_visible("Only the curator can change the catalog.")
   })
 }

@@ -31,7 +31,7 @@ export query one(_: User, db: State, id: Text) -> CorePage {
   CorePage { row: core_row(db, id, core), details: catalog.details_of(db, core) }
 }
 
-fn core_row(db: State, id: Str, core: Core) -> CoreRow {
+pub fn core_row(db: State, id: Str, core: Core) -> CoreRow {
   Core { name, locality, boxes, formations, .. } = core
   CoreRow { id, name, locality, boxes, layers: layers.of(db, formations) }
 }

@@ -6,6 +6,7 @@ import ./layout { Lobby }
 import ./account_screen
 import ./cores_screen
 import ./core_screen
+import ./core_forms
 import ./people_screen
 import ./reset_screens
 import ./sign_in { SignInForm }

@@ -1,11 +1,18 @@
 // One core, and the formations that it passes through.
-import ../../src/cores
+import calls
+import icons { Icon }
+import router
+import widgets/dialog
+import ../../src/account
+import ../../src/cores { CoreRow }
 import ./layout { Shell }
 import ./rocks { CoreLog }
 import ./wording
+import ../../src/catalog
 
 view CoreScreen(id: Text) at "/cores/{id}" in Shell {
   live core = await Server.cores.one(id)
+  live allowed = await Server.account.allowed()
   live details = @core.details
 
   <title>{@details.name}</title>
@@ -17,6 +24,7 @@ view CoreScreen(id: Text) at "/cores/{id}" in Shell {
         if not @details.locality.is_blank() { " · {@details.locality}" }
       </p>
     </hgroup>
+    if @allowed.has(:edit_catalog) { <CatalogButtons core={@core.row}/> }
   </header>
   <div class="columns">
     <section>
@@ -28,4 +36,34 @@ view CoreScreen(id: Text) at "/cores/{id}" in Shell {
       }
     </section>
   </div>
+}
+
+view CatalogButtons(core: CoreRow) {
+  live decision = calls.deciding_on(core)
+
+  action remove() {
+    skip if running
+
+    is_sure = await dialog.confirm(
+      "Remove {core.name} from the catalog?",
+      detail: removal_warning(core),
+      accept: "Remove the listing",
+      is_destructive: true,
+    )
+    if not is_sure { return }
+    await Server.catalog.remove(@decision.seen)
+    router.push("/")
+  }
+
+  <div class="row">
+    <a class="button" href="/cores/{core.id}/edit"><Icon name={icons.pencil}/>"Edit"</a>
+    <button class="ghost" on.click={remove()}><Icon name={icons.eraser}/>"Remove"</button>
+  </div>
+}
+
+fn removal_warning(core: CoreRow) -> Text {
+  warning = "Do this only if it was listed by mistake. Its votes and remarks go with it."
+  only_here = core.layers.filter(layer => layer.examples == 1).map(layer => layer.name)
+  if only_here.is_empty() { return warning }
+  "{warning} It's the only core held of {wording.and_list(only_here)}."
 }

@@ -1,5 +1,7 @@
 // The first screen lists the cores on the shelves.
+import icons { Icon }
 import extra/data_table { DataTable, Query, column }
+import ../../src/account
 import ../../src/cores { CoreRow }
 import ./layout { Shell }
 import ./rocks { CoreStrip }
@@ -19,6 +21,7 @@ view CoresScreen(
     page_size: @page_size,
   })
 
+  live allowed = await Server.account.allowed()
   live query = Query {
     search: @search,
     filter: @filter,
@@ -44,7 +47,12 @@ view CoresScreen(
   )
 
   <title>"Cores"</title>
-  <h1>"Cores"</h1>
+  <header>
+    <h1>"Cores"</h1>
+    if @allowed.has(:edit_catalog) {
+      <a class="button primary" href="/cores/new"><Icon name={icons.plus}/>"List a core"</a>
+    }
+  </header>
   <DataTable table={@table} label="Cores" empty="No cores are listed yet." cell={CoreCell}/>
 }
 

@@ -1,0 +1,105 @@
+// The curator's screens for listing a core and for correcting one.
+import editing { Draft }
+import router
+import text_search
+import widgets/combobox { MultiSelect, Option }
+import widgets/toasts
+import ../../share/values { CoreDetails, FormationName }
+import ../../src/catalog
+import ../../src/cores
+import ./layout { Field, Shell }
+
+view NewCoreScreen() at "/cores/new" in Shell {
+  live known = await Server.catalog.formation_names()
+  var draft = Draft<CoreDetails>.blank()
+
+  <title>"List a core"</title>
+  <h1>"List a core"</h1>
+  <form
+    class="card reading-width"
+    edits={edit @draft}
+    key={1}
+    on.submit={
+      name = @draft.name.text()
+      _ = await Server.catalog.add(form)
+      form.reset()
+      toasts.show("{name} is now listed.", kind: :success)
+      Window.focus("core-name")
+    }
+  >
+    <CoreFields core={edit @draft} known_formations={@known}/>
+    <footer>
+      <button type="button" on.click={router.push("/")}>"Back to the cores"</button>
+      <button class="primary">"Add core"</button>
+    </footer>
+  </form>
+}
+
+view EditCoreScreen(id: Text) at "/cores/{id}/edit" in Shell {
+  live known = await Server.catalog.formation_names()
+  live core = await Server.cores.one(id)
+  var draft = Draft.of(@core.details)
+
+  <title>"Edit {@core.details.name}"</title>
+  <h1>"Edit {@core.details.name}"</h1>
+  <form
+    class="card reading-width"
+    edits={edit @draft}
+    key={id}
+    on.submit={
+      await Server.catalog.update(id, form)
+      router.push("/cores/{id}")
+    }
+  >
+    <CoreFields core={edit @draft} known_formations={@known}/>
+    <footer>
+      <button type="button" on.click={router.push("/cores/{id}")}>"Cancel"</button>
+      <button class="primary">"Save"</button>
+    </footer>
+  </form>
+}
+
+view CoreFields(edit core: Draft<CoreDetails>, known_formations: [Text]) {
+  var search = ""
+  live matches = known_formations.filter(name => text_search.contains(name, @search))
+
+  fn choose(chosen: [Option]) {
+    @core.formations.clear()
+    for option in chosen {
+      var name = Draft<FormationName>.blank()
+      editing.enter(edit name, option.value)
+      @core.formations.push(name)
+    }
+  }
+
+  <div class="columns">
+    <Field label="Name" id="core-name" value={edit @core.name} required autofocus/>
+    <Field label="Boxes" inputmode="numeric" value={edit @core.boxes} required/>
+  </div>
+  <Field label="Locality" value={edit @core.locality}/>
+  <div class="field" tabindex="-1" form-part={edit @core.formations}>
+    <label for="formations">"Formations"</label>
+    <MultiSelect
+      id="formations"
+      allows_custom={true}
+      chosen={@core.formations.map(name => as_option(name.text()))}
+      options={@matches[..min(@matches.size, 100)].map(as_option)}
+      no_options="Press Enter to add it as a new formation."
+      on.search={@search = value}
+      on.change={choose(value)}
+    >
+      view chip(option) {
+        {option.label}
+        if not known_formations.any(name => text_search.equals_no_case(name, option.value)) {
+          <em>" (new)"</em>
+        }
+      }
+    </MultiSelect>
+    <small class="muted">
+      "List them from the top down. Pick a known one, or type a new name."
+    </small>
+  </div>
+  <div><label>"Notes" <textarea value={edit @core.notes}></textarea></label></div>
+}
+
+fn as_option(name: Text) -> Option { Option { value: name, label: name } }
