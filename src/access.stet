@@ -1,14 +1,19 @@
 // Who may see and do what. Queries and mutations ask here, and don't test the user themselves.
 // Everyone who is signed in may read the catalog.
 import calls
+import server/backend { User }
+import server/private_rows
+import ../share/votes { Choice }
 import ./roles
 import ./roles { Role }
 import ./state { Core, State }
 
-pub type Action = edit_catalog | manage_people
+pub type Action = vote | edit_catalog | manage_people
 
 // Says why a role may not do something, or none if it may. The first row that matches wins.
 table refusal(role: Role, action: Action) -> Str? {
+  :geologist | :vote          => none
+  :curator   | :vote          => "Only geologists vote."
   :curator   | _              => none
   :geologist | :edit_catalog  => "Only the curator can change the catalog."
   :geologist | :manage_people => "Only the curator can manage people."
@@ -25,4 +30,12 @@ pub fn permit(rank: Int, action: Action) {
 
 pub fn core(db: State, id: Str) -> Core {
   db.cores.get(id) else fail calls.not_found("That core isn't in the catalog.")
+}
+
+// This is the only way for a query or a mutation to look inside a vote, as main.stet claims.
+pub fn own_vote(db: State, user: User, core_id: Str) -> Choice? {
+  claim if result is not none { db.votes.row((core_id, user.id))?.owner == user.id }
+
+  stored = try db.votes.get((core_id, user.id))
+  stored.read(private_rows.read_as(user.id))?.choice
 }

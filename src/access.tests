@@ -5,6 +5,7 @@ import ./account { joined, signed_in }
 import ./catalog { add_core }
 import ./main { play }
 import ./people { invited }
+import ./voting { vote }
 
 // Everyone works on the same collection, so what this tests is the roles. It finds each export by
 // itself, and fails if a geologist can use one that's only for curators.
@@ -25,13 +26,15 @@ test "only a curator can tell what a geologist's email address is" with scenario
       () => curator.post_call(Server.people.invite("Ann", "ann@example.com", :geologist)),
       () => curator.post_call(Server.people.invite("Ann", "amy@example.com", :geologist)),
     )
+    _ = add_core(curator, "Ash", 3, "Chalk")
+    vote(bo, "Ash", :keep)
   })
 }
 
 // What a geologist may use is listed after `except`, so a route that's added later is refused too.
 const only_for_curators = """
   /_calls/* except /_calls/account/* /_calls/reset/* /_calls/session /_calls/sign_out
-  /_calls/cores/*
+  /_calls/cores/* /_calls/voting/*
   """
 
 // This is called for each of two users, on one server.
@@ -40,6 +43,7 @@ fn set_up_users(name: Str) -> Customer {
   (leaver, leaver_id) = invited("left-{name}", :curator)
   curator.send(Server.people.set_disabled(leaver_id, true))
   _ = add_core(curator, "Core of {name}", 3, "Chalk")
+  vote(geologist, "Core of {name}", :release)
   Customer {
     people: [copy geologist],
     staff: [curator],

@@ -39,12 +39,14 @@ export mutation update(
 }
 
 // This is for a core that was listed by mistake, and isn't a disposal.
-export mutation remove(edit db: State, edit tx: Tx, seen: Seen<CoreRow>) {
+export mutation remove(user: User, edit db: State, edit tx: Tx, seen: Seen<CoreRow>) {
   access.permit(tx.role, :edit_catalog)
   id = seen.value.id
   saved = access.core(db, id)
-  seen.check_unchanged(cores.core_row(db, id, saved))
+  seen.check_unchanged(cores.core_row(db, user, id, saved))
   db.cores.remove(id)
+  db.totals.remove(id)
+  _ = db.votes.remove_range(:under(id))
   forget_unused(edit db, saved.formations)
 }
 

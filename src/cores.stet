@@ -5,19 +5,28 @@ import extra/data_table { Query, ServerPage }
 import extra/text_order
 import server/backend { User }
 import ../share/values { CoreDetails }
+import ../share/votes { Choice, Tally }
 import ./access
 import ./catalog
 import ./layers
 import ./layers { Layer }
 import ./state { Core, State }
 
-pub data CoreRow { key id: Text, name: Text, locality: Text, boxes: Int, layers: List<Layer> }
+pub data CoreRow {
+  key id: Text,
+  name: Text,
+  locality: Text,
+  boxes: Int,
+  layers: List<Layer>,
+  tally: Tally,
+  my_vote: Choice?,
+}
 
 pub CoreRow is fields.Fields
 
 // A library may have thousands of cores, so the page is sent only those that it shows.
-export query list(_: User, db: State, query: Query) -> ServerPage<CoreRow> {
-  var rows = db.cores.all().map(row => core_row(db, row.key(), row.value()))
+export query list(user: User, db: State, query: Query) -> ServerPage<CoreRow> {
+  var rows = db.cores.all().map(row => core_row(db, user, row.key(), row.value()))
   words = query.search_words()
   rows.retain(row => words.all(word => row.mentions(word)))
   sort(edit rows, query)
@@ -26,14 +35,22 @@ export query list(_: User, db: State, query: Query) -> ServerPage<CoreRow> {
 
 pub data CorePage { row: CoreRow, details: CoreDetails }
 
-export query one(_: User, db: State, id: Text) -> CorePage {
+export query one(user: User, db: State, id: Text) -> CorePage {
   core = access.core(db, id)
-  CorePage { row: core_row(db, id, core), details: catalog.details_of(db, core) }
+  CorePage { row: core_row(db, user, id, core), details: catalog.details_of(db, core) }
 }
 
-pub fn core_row(db: State, id: Str, core: Core) -> CoreRow {
+pub fn core_row(db: State, user: User, id: Str, core: Core) -> CoreRow {
   Core { name, locality, boxes, formations, .. } = core
-  CoreRow { id, name, locality, boxes, layers: layers.of(db, formations) }
+  CoreRow {
+    id,
+    name,
+    locality,
+    boxes,
+    layers: layers.of(db, formations),
+    tally: db.tally(id),
+    my_vote: access.own_vote(db, user, id),
+  }
 }
 
 fn CoreRow.mentions(self, word: Str) -> Bool {

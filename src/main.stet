@@ -10,10 +10,15 @@ import server/compression
 import server/config
 import server/earlier_pages
 import server/http
+import server/private_rows
 import server/saved_state
+import ./access
 import ./people
 import ./routes
 import ./state { database }
+
+// A vote is read only for the geologist who cast it, and by the check that the totals add up.
+claim never uses private_rows.read_as except [access.own_vote, state.State.invariants]
 
 fn main() {
   system.private_file_modes()  // so that this machine's other users can't read what it saves

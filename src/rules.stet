@@ -9,7 +9,7 @@ pub State is saved_state.Stored {
 
   fn rules(before: State, after: State, edit tx: saved_state.Tx) {
     // A new table won't compile until it's listed here.
-    State { names, formations, cores } = after
+    State { names, formations, cores, votes, totals: _ } = after
     is_curator = tx.role >= Role.curator.rank()
 
     only_own_name = names.all_changes(before.names, (id, _, _) => id == tx.user_id)
@@ -19,11 +19,34 @@ pub State is saved_state.Stored {
       and formations.all_changes(before.formations, (_, _, _) => false)
     kept_catalog = tx.keeps_rule("only a curator changes the catalog", is_curator or same_catalog)
     proved require kept_catalog
+
+    // A core's votes are also deleted when the core itself is.
+    only_own_votes = votes.all_changes(before.votes, ((core_id, voter_id), _, vote) => {
+      is_voter = voter_id == tx.user_id and not is_curator
+      if vote is some(cast) {
+        is_voter and cast.owner == voter_id
+      } else {
+        is_voter or not cores.has(core_id)
+      }
+    })
+
+    kept_votes = tx.keeps_rule("only geologists vote, and each for themselves", only_own_votes)
+    proved require kept_votes
   }
 
   // These hold of all the rows, so a new release also tests them on the rows that it starts with.
   fn invariants(before: State, after: State, edit checks: saved_state.Checks) {
     checks.guard_rule("every formation has a core on the shelves", keeps_examples(before, after))
+
+    totals_add_up = adds_up(before, after, :keep) and adds_up(before, after, :release)
+    checks.guard_rule("a core's totals are its votes", totals_add_up)
+
+    is_filed_right = after.votes.all_changes(before.votes, ((core_id, _), _, vote) => {
+      cast = vote else return true
+      unseal(cast).core_id == core_id and after.cores.has(core_id)
+    })
+
+    checks.guard_rule("a vote is filed under its own core", is_filed_right)
   }
 }
 
@@ -43,4 +66,19 @@ fn State.is_accounted_for(self, formation_id: Str) -> Bool {
   } else {
     @cores.count_by(it => it.formation, formation_id) == 0
   }
+}
+
+fn adds_up(before: State, after: State, choice: Choice) -> Bool {
+  after.votes.totals_match(
+    before.votes,
+    key: vote => unseal(vote).core_id,
+    amount: vote => if unseal(vote).choice == choice { 1 } else { 0 },
+    totals: after.totals,
+    totals_before: before.totals,
+    total: totals => if choice is :keep { totals.keep } else { totals.release },
+  )
+}
+
+fn unseal(vote: Private<Vote>) -> Vote {
+  vote.read(private_rows.read_as(vote.owner)) else panic("its owner may read it")
 }

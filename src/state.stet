@@ -3,10 +3,12 @@
 part rules
 
 import server/members
+import server/private_rows { Private }
 import server/saved_state
 import server/store
 import ../share/geology { Period, Rock }
 import ../share/values { BoxCount, CoreName, FormationName, Locality, Notes, name_key }
+import ../share/votes { Choice, Tally }
 import ./roles { Role }
 
 pub type UserName = Text
@@ -39,11 +41,16 @@ pub CoreIndexes is store.Indexes<Text, Core> {
   }
 }
 
+pub data Vote { core_id: Text, choice: Choice }
+pub data Totals { keep: Size = 0, release: Size = 0 }
+
 pub type State {
   // By user id. These are shown to others, and email addresses aren't.
   pub names: store.Table<Text, UserName> = store.Table(),
   pub formations: store.Table<Text, Formation, store.InMemory, FormationIndexes> = store.Table(),
   pub cores: store.Table<Text, Core, store.InMemory, CoreIndexes> = store.Table(),
+  pub votes: store.Table<(Text, Text), Private<Vote>> = store.Table(),  // by core and geologist
+  pub totals: store.Table<Text, Totals> = store.Table(),                // by core
 }
 
 pub State is store.Tables
@@ -55,6 +62,11 @@ pub fn State.formation(self, id: Str) -> Formation {
 // How many cores on the shelves pass through a formation.
 pub fn State.examples_of(self, formation_id: Str) -> Int {
   @cores.count_by(it => it.formation, formation_id)
+}
+
+pub fn State.tally(self, core_id: Str) -> Tally {
+  saved = @totals.get(core_id) else Totals {}
+  Tally { keep: saved.keep, release: saved.release }
 }
 
 pub const database = saved_state.Database<State>.new()

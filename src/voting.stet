@@ -1,0 +1,46 @@
+// Casting a vote, changing it and taking it back.
+import calls { Seen }
+import server/backend { Tx, User }
+import server/private_rows { Private }
+import ../share/votes { Choice }
+import ./access
+import ./state { State, Totals, Vote }
+
+// The core that a geologist was asked about. A vote is refused if any of this has been corrected
+// since, but other people's votes make no difference to it.
+pub data Question { key core_id: Text, name: Text, boxes: Int, formation_ids: List<Text> }
+
+// A `choice` of none takes the vote back.
+export mutation cast(
+  user: User,
+  edit db: State,
+  edit tx: Tx,
+  seen: Seen<Question>,
+  choice: Choice?,
+) {
+  access.permit(tx.role, :vote)
+  core_id = seen.value.core_id
+  core = access.core(db, core_id)
+  seen.check_unchanged(Question {
+    core_id,
+    name: core.name,
+    boxes: core.boxes,
+    formation_ids: core.formations,
+  })
+
+  var totals = db.totals.get(core_id) else Totals {}
+  match access.own_vote(db, user, core_id) {
+    some(:keep) => totals.keep -= 1
+    some(:release) => totals.release -= 1
+    none => {}
+  }
+
+  if choice is some(chosen) {
+    if chosen is :keep { totals.keep += 1 } else { totals.release += 1 }
+    db.votes.put((core_id, tx.user_id), Private(tx.user_id, Vote { core_id, choice: chosen }))
+  } else {
+    db.votes.remove((core_id, tx.user_id))
+  }
+
+  db.totals.put(core_id, totals)
+}
