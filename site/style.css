@@ -4,6 +4,7 @@
 @palette { color: #a4492a; gray: warm }
 
 :root { --font-heading: "Iowan Old Style", Charter, Georgia, serif; --radius: 6px }
+:root { --keep: light-dark(#276b6b, #6fc0bb); --release: light-dark(#a4492a, #eb9573) }
 
 .sign-in { width: 100%; max-width: 24rem; margin-inline: auto }
 .signed-out { visibility: hidden }
@@ -25,3 +26,5 @@ fieldset[name=code] { display: contents }
 
 .reading-width { max-width: 44rem }
 .field { display: grid; gap: 0.375rem }
+
+.turnout progress { width: 10rem }

@@ -29,8 +29,22 @@ export query list(user: User, db: State, query: Query) -> ServerPage<CoreRow> {
   var rows = db.cores.all().map(row => core_row(db, user, row.key(), row.value()))
   words = query.search_words()
   rows.retain(row => words.all(word => row.mentions(word)))
+  wanted_votes = query.filter_values("vote")
+  rows.retain(row => wanted_votes.is_empty() or wanted_votes.has(row.my_vote?.name else "none"))
   sort(edit rows, query)
   query.page_of(rows)
+}
+
+pub data Summary { cores: Int, boxes: Int, formations: Int, my_votes: Int }
+
+export query summary(user: User, db: State) -> Summary {
+  shelved = db.cores.all().to_list()
+  Summary {
+    cores: shelved.size,
+    boxes: shelved.sum(((_, core)) => core.boxes),
+    formations: db.formations.size(),
+    my_votes: shelved.count(((id, _)) => access.own_vote(db, user, id) is not none),
+  }
 }
 
 pub data CorePage { row: CoreRow, details: CoreDetails }
@@ -63,5 +77,6 @@ fn sort(edit rows: List<CoreRow>, query: Query) {
   order = query.order("name")
   text_order.sort_by(edit rows, row => row.name)
   if order.field == "boxes" { rows.sort_by(row => row.boxes) }
+  if order.field == "margin" { rows.sort_by(row => row.tally.margin()) }
   if order.is_descending { rows.reverse() }
 }

@@ -16,6 +16,7 @@ test "a new library has no cores, and a visitor is asked to sign in" {
 test "the list can be searched by formation, sorted by boxes and read in pages" {
   play(() => {
     tab = stock_shelves().open_tab("/")
+    expect tab.is_visible("6 cores in 120 boxes, through 4 formations")
     names = css("td .titled a")
     expect tab.texts(names) == ["Ash", "Birch", "Cedar", "Dale", "Elm", "Fir"]
     tab.visit("/?search=SALT")

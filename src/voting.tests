@@ -1,6 +1,7 @@
 import calls { ExportCall }
 import tasks
-import server/scenarios { TestClient, anonymous }
+import test_tabs { css }
+import server/scenarios { TestClient, anonymous, becomes_true, wait }
 import server/two_worlds
 import ../share/votes { Tally }
 import ./account { joined }
@@ -96,5 +97,51 @@ test "nobody else can tell which of two geologists voted to release" {
         ann.post_call(voting_on(ash, :keep))
       },
     )
+  })
+}
+
+// ## Through the page
+
+test "a vote shows on the voter's page, and in the totals on everyone else's" with test_tabs {
+  play(() => {
+    (curator, ann, bo) = (stock_shelves(), joined("ann"), joined("bo"))
+    vote(bo, "Ash", :release)
+    vote(bo, "Fir", :keep)
+    (tab, office) = (ann.open_tab("/"), curator.open_tab("/"))
+    tab.click("Release Ash")
+    expect tab.attribute("Release Ash", "aria-pressed") == "true"
+    expect tab.attribute("Keep Ash", "aria-pressed") == "false"
+    expect tab.is_visible("You've voted on 1 of 6 cores.")
+    expect becomes_true(15s, () => office.texts(css(".tally"))[0] == "0 keep · 2 release")
+    expect office.texts(css(".tally"))[4..] == ["No votes", "1 keep · 0 release"]
+    expect not office.is_visible("Release Ash")
+
+    tab.click("Release Ash")
+    expect tab.is_visible("You've voted on 0 of 6 cores.")
+    expect row_of(bo, "Ash").tally == Tally { release: 1 }
+  })
+}
+
+test "a geologist can list the cores that they haven't voted on" with test_tabs {
+  play(() => {
+    (_, ann) = (stock_shelves(), joined("ann"))
+    vote(ann, "Ash", :keep)
+    vote(ann, "Cedar", :release)
+    tab = ann.open_tab("/")
+    tab.click("Show the rest")
+    expect tab.texts(css("td .titled a")) == ["Birch", "Dale", "Elm", "Fir"]
+    tab.visit("/?filter=vote:release")
+    expect tab.texts(css("td .titled a")) == ["Cedar"]
+  })
+}
+
+test "a vote counts once, whatever the network does" with test_tabs {
+  play(() => {
+    (_, ann) = (stock_shelves(), joined("ann"))
+    tab = ann.open_tab("/cores/{row_of(ann, "Ash").id}")
+    tab.set_network(each(:lost_request(1), :lost_reply(1), :repeat(5s)))
+    tab.click("Keep Ash")
+    wait(45s)
+    expect tab.texts(css(".tally")) == ["1 keep · 0 release"]
   })
 }

@@ -1,10 +1,11 @@
-// One core, and the formations that it passes through.
+// One core, with the formations that it passes through and what people think of it.
 import calls
 import icons { Icon }
 import router
 import widgets/dialog
 import ../../src/account
 import ../../src/cores { CoreRow }
+import ./ballot { TallyBar, VoteButtons }
 import ./layout { Shell }
 import ./rocks { CoreLog }
 import ./wording
@@ -33,6 +34,16 @@ view CoreScreen(id: Text) at "/cores/{id}" in Shell {
       if not @details.notes.is_blank() {
         <h2>"Curator's notes"</h2>
         <p class="written">{@details.notes}</p>
+      }
+    </section>
+    <section>
+      <h2>"Votes"</h2>
+      <TallyBar tally={@core.row.tally}/>
+      if @allowed.has(:vote) {
+        <VoteButtons core={@core.row}/>
+        <small class="muted">
+          "Others see only the totals. Press your choice again to take it back."
+        </small>
       }
     </section>
   </div>

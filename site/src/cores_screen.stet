@@ -1,10 +1,12 @@
 // The first screen lists the cores on the shelves.
 import icons { Icon }
-import extra/data_table { DataTable, Query, column }
+import extra/data_table { Column, DataTable, FilterOption, Query, column }
 import ../../src/account
-import ../../src/cores { CoreRow }
+import ../../src/cores { CoreRow, Summary }
+import ./ballot { TallyBar, VoteButtons }
 import ./layout { Shell }
 import ./rocks { CoreStrip }
+import ./wording
 
 view CoresScreen(
   edit search: Text = "",
@@ -21,6 +23,7 @@ view CoresScreen(
     page_size: @page_size,
   })
 
+  live summary = await Server.cores.summary()
   live allowed = await Server.account.allowed()
   live query = Query {
     search: @search,
@@ -30,11 +33,7 @@ view CoresScreen(
     page_size: @page_size,
   }
 
-  live columns = [
-    column("name", "Core", cell_class: "wrap"),
-    column("layers", "Formations", cell_class: "wrap", has_data: false),
-    column("boxes", "Boxes"),
-  ]
+  live columns = core_columns(@allowed.has(:vote))
   live table = data_table.table(
     @found.rows,
     core => core.id,
@@ -48,12 +47,49 @@ view CoresScreen(
 
   <title>"Cores"</title>
   <header>
-    <h1>"Cores"</h1>
+    <hgroup>
+      <h1>"Cores"</h1>
+      <p>
+        "{wording.cores(@summary.cores)} in {wording.boxes(@summary.boxes)}, "
+        "through {@summary.formations.with_noun("formation", "formations")}"
+      </p>
+    </hgroup>
     if @allowed.has(:edit_catalog) {
       <a class="button primary" href="/cores/new"><Icon name={icons.plus}/>"List a core"</a>
     }
+    if @allowed.has(:vote) and @summary.cores > 0 { <Turnout summary={@summary}/> }
   </header>
   <DataTable table={@table} label="Cores" empty="No cores are listed yet." cell={CoreCell}/>
+}
+
+view Turnout(summary: Summary) {
+  <div class="row turnout">
+    <progress aria-label="Cores voted on" value={summary.my_votes} max={summary.cores}></progress>
+    <span>
+      "You've voted on {summary.my_votes.with_commas()} of {wording.cores(summary.cores)}."
+    </span>
+    if summary.my_votes < summary.cores { <a href="/?filter=vote:none">"Show the rest"</a> }
+  </div>
+}
+
+const vote_filters: List<FilterOption> = [
+  FilterOption { value: "none", label: "Not voted" },
+  FilterOption { value: "keep", label: "Keep" },
+  FilterOption { value: "release", label: "Release" },
+]
+
+fn core_columns(may_vote: Bool) -> List<Column> {
+  var columns: List<Column> = [
+    column("name", "Core"),
+    column("layers", "Formations", cell_class: "wrap", has_data: false),
+    column("boxes", "Boxes"),
+    column("margin", "Votes"),
+  ]
+  if may_vote {
+    columns.push(column("vote", "Your vote", sortable: false, options: vote_filters))
+  }
+
+  columns
 }
 
 view CoreCell(core: CoreRow, field: Text) {
@@ -65,6 +101,8 @@ view CoreCell(core: CoreRow, field: Text) {
       <CoreStrip layers={core.layers}/>
       <small>{core.layers.map(layer => layer.name).join(", ")}</small>
     </div>
+    "margin" => <TallyBar tally={core.tally}/>
+    "vote" => <VoteButtons core={core}/>
     else => "{core.boxes.with_commas()}"
   }
 }

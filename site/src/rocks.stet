@@ -2,6 +2,7 @@
 // does. No depths are recorded, so a core's formations are all drawn equally thick.
 import ../../share/geology { Period, Rock }
 import ../../src/layers { Layer }
+import ./wording
 
 pub view Swatch(rock: Rock) { <span class="swatch rock rock-{rock.name}"></span> }
 
@@ -29,7 +30,7 @@ pub view CoreLog(layers: [Layer]) {
           <small class="row muted"><PeriodLabel period={layer.period}/>{layer.rock.label}</small>
         </div>
         <span class="badge" class.warning={layer.examples == 1}>
-          "{layer.examples.with_noun("core", "cores")} held"
+          "{wording.cores(layer.examples)} held"
         </span>
       </li>
     }

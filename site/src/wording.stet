@@ -1,6 +1,7 @@
 // Phrases that several screens use.
 
 pub fn boxes(count: Int) -> Text { count.with_noun("box", "boxes") }
+pub fn cores(count: Int) -> Text { count.with_noun("core", "cores") }
 
 // Joins names as a sentence does, as in "A, B and C".
 pub fn and_list(names: [Text]) -> Text {
