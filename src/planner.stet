@@ -1,0 +1,119 @@
+// Works out which cores can go. This knows nothing of the store or of who is asking.
+import ../share/values { BoxCount }
+import ../share/votes { Tally }
+
+// A core on the shelves. Ids sort in the order that cores were listed.
+pub data Holding { id: Text, boxes: BoxCount, formations: Set<Text>, tally: Tally }
+
+pub type Verdict =
+  | taken
+  | spared(last_of: List<Text>)  // No other core of these formations would be left.
+  | not_needed                   // The cores above it free enough boxes.
+
+pub data Step { core: Holding, verdict: Verdict }
+
+// Returns each core that has a release majority, in order, with what becomes of it.
+pub fn propose(shelves: [Holding], target: Int) -> List<Step> {
+  // Each verdict follows from those above it.
+  claim result.map(step => step.core) == rank(shelves)
+  claim every i in 0..result.size { is_justified(shelves, target, result[..i], result[i]) }
+
+  // Whatever the votes and the target, no formation is lost.
+  claim every core in shelves {
+    every formation in core.formations { examples_left(shelves, result, formation) >= 1 }
+  }
+
+  var steps = List<Step>(), examples = count_examples(shelves), freed = 0
+  for core in rank(shelves) {
+    invariant freed == boxes_taken(steps)
+    invariant every id: Text {
+      (examples.get(id) else 0) == examples_left(shelves, steps, id)
+    }
+
+    invariant every id: Text {
+      examples_left(shelves, steps, id) >= min(1, shelves.count(it => it.formations.has(id)))
+    }
+
+    invariant every i in 0..steps.size { is_justified(shelves, target, steps[..i], steps[i]) }
+
+    verdict = if freed >= target { Verdict.not_needed } else { judge(core, examples) }
+    if verdict is :taken {
+      freed += core.boxes
+      add_to_each(edit examples, core.formations, -1)
+    }
+
+    steps.push(Step { core, verdict })
+  }
+
+  steps
+}
+
+// The widest margin comes first. In a tie the larger core does, so that fewer have to go.
+fn rank(shelves: [Holding]) -> List<Holding> {
+  claim is_permutation(result, shelves.filter(core => core.tally.release > core.tally.keep))
+  claim every i in 1..result.size { result[i - 1].tally.margin() >= result[i].tally.margin() }
+
+  var ranked = shelves.filter(core => core.tally.margin() > 0)
+  ranked.sort_by(core => (-core.tally.margin(), -core.boxes, core.id[..]))
+  ranked
+}
+
+fn judge(core: Holding, examples: Map<Text, Int>) -> Verdict {
+  claim match result {
+    :not_needed => false
+    :taken => every id in core.formations { (examples.get(id) else 0) > 1 }
+    :spared(ids) => not ids.is_empty() and every id: Text {
+      ids.has(id) == (core.formations.has(id) and (examples.get(id) else 0) <= 1)
+    }
+  }
+
+  var last_of = List<Text>()
+  for formation in core.formations {
+    if (examples.get(formation) else 0) <= 1 { last_of.push(formation) }
+  }
+
+  if last_of.is_empty() { :taken } else { :spared(last_of) }
+}
+
+// How many cores pass through each formation.
+fn count_examples(shelves: [Holding]) -> Map<Text, Int> {
+  claim every id: Text {
+    (result.get(id) else 0) == shelves.count(core => core.formations.has(id))
+  }
+
+  var examples = Map<Text, Int>()
+  for core in shelves { add_to_each(edit examples, core.formations, 1) }
+  examples
+}
+
+fn add_to_each(edit counts: Map<Text, Int>, keys: Set<Text>, amount: Int) {
+  claim every key: Text {
+    (counts.get(key) else 0)
+      == ((old counts).get(key) else 0) + if keys.has(key) { amount } else { 0 }
+  }
+
+  for key in keys { counts[key] = (counts.get(key) else 0) + amount }
+}
+
+// ## What the claims mean
+
+spec fn is_justified(shelves: [Holding], target: Int, above: [Step], step: Step) -> Bool {
+  needs_room = boxes_taken(above) < target
+  formations = step.core.formations
+  match step.verdict {
+    :not_needed => not needs_room
+    :taken => needs_room and every id in formations { examples_left(shelves, above, id) > 1 }
+    :spared(last_of) => needs_room and not last_of.is_empty() and every id: Text {
+      last_of.has(id) == (formations.has(id) and examples_left(shelves, above, id) <= 1)
+    }
+  }
+}
+
+spec fn boxes_taken(steps: [Step]) -> Int {
+  steps.filter(step => step.verdict is :taken).sum(step => step.core.boxes)
+}
+
+spec fn examples_left(shelves: [Holding], steps: [Step], formation: Text) -> Int {
+  shelves.count(core => core.formations.has(formation))
+    - steps.count(step => step.verdict is :taken and step.core.formations.has(formation))
+}
