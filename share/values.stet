@@ -7,6 +7,8 @@ pub type Locality = Text where it.char_count() <= 120, "Keep the locality to 120
 pub type Notes = Text where it.char_count() <= 2_000, "Keep the notes to 2,000 characters."
 pub type BoxCount = Int where 1 <= it <= 100_000, "Enter a number of boxes from 1 to 100,000."
 
+pub type Target = Int where 0 <= it <= 10_000_000, "Enter a number of boxes from 0 to 10,000,000."
+
 pub type FormationName = Text
   where is_name(it, 80), "Enter a formation name of up to 80 characters."
 

@@ -28,3 +28,6 @@ fieldset[name=code] { display: contents }
 .field { display: grid; gap: 0.375rem }
 
 .turnout progress { width: 10rem }
+
+.card.spared { --gap: 0.625rem; padding: 1rem }
+@media screen { .taken { max-height: 80vh } }

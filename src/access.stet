@@ -8,7 +8,7 @@ import ./roles
 import ./roles { Role }
 import ./state { Core, State }
 
-pub type Action = vote | edit_catalog | manage_people
+pub type Action = vote | edit_catalog | set_target | manage_people
 
 // Says why a role may not do something, or none if it may. The first row that matches wins.
 table refusal(role: Role, action: Action) -> Str? {
@@ -16,6 +16,7 @@ table refusal(role: Role, action: Action) -> Str? {
   :curator   | :vote          => "Only geologists vote."
   :curator   | _              => none
   :geologist | :edit_catalog  => "Only the curator can change the catalog."
+  :geologist | :set_target    => "Only the curator can set how many boxes must go."
   :geologist | :manage_people => "Only the curator can manage people."
 }
 

@@ -34,7 +34,7 @@ test "only a curator can tell what a geologist's email address is" with scenario
 // What a geologist may use is listed after `except`, so a route that's added later is refused too.
 const only_for_curators = """
   /_calls/* except /_calls/account/* /_calls/reset/* /_calls/session /_calls/sign_out
-  /_calls/cores/* /_calls/voting/*
+  /_calls/cores/* /_calls/voting/* /_calls/proposal/current
   """
 
 // This is called for each of two users, on one server.

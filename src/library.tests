@@ -2,9 +2,10 @@
 // salt.
 import extra/data_table { Query }
 import server/scenarios { TestClient }
-import ./account { signed_in }
+import ./account { joined, signed_in }
 import ./catalog { add_core }
 import ./cores { CoreRow }
+import ./voting { vote }
 
 // Lists the cores, and returns the curator.
 pub fn stock_shelves() -> TestClient {
@@ -16,6 +17,17 @@ pub fn stock_shelves() -> TestClient {
   _ = add_core(curator, "Birch", 20, "Chalk,Salt")
   _ = add_core(curator, "Ash", 10, "Chalk,Coal")
   curator
+}
+
+// Lists the cores and has them voted on. Returns the curator, and Ann, who is one of the voters.
+// The margins are Ash 3, Birch 2, Cedar 1, Dale 1, Elm 1 and Fir 0.
+pub fn hold_vote() -> (TestClient, TestClient) {
+  (curator, ann, bo, cy) = (stock_shelves(), joined("ann"), joined("bo"), joined("cy"))
+  for name in ["Ash", "Birch", "Cedar", "Dale", "Elm", "Fir"] { vote(ann, name, :release) }
+  for name in ["Ash", "Birch", "Cedar"] { vote(bo, name, :release) }
+  vote(cy, "Ash", :release)
+  for name in ["Cedar", "Fir"] { vote(cy, name, :keep) }
+  (curator, ann)
 }
 
 pub fn row_of(reader: TestClient, name: Str) -> CoreRow {

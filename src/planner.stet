@@ -48,6 +48,10 @@ pub fn propose(shelves: [Holding], target: Int) -> List<Step> {
   steps
 }
 
+pub fn taken_ids(steps: [Step]) -> List<Text> {
+  steps.filter(step => step.verdict is :taken).map(step => step.core.id)
+}
+
 // The widest margin comes first. In a tie the larger core does, so that fewer have to go.
 fn rank(shelves: [Holding]) -> List<Holding> {
   claim is_permutation(result, shelves.filter(core => core.tally.release > core.tally.keep))

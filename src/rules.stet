@@ -9,7 +9,7 @@ pub State is saved_state.Stored {
 
   fn rules(before: State, after: State, edit tx: saved_state.Tx) {
     // A new table won't compile until it's listed here.
-    State { names, formations, cores, votes, totals: _ } = after
+    State { names, formations, cores, votes, totals: _, target } = after
     is_curator = tx.role >= Role.curator.rank()
 
     only_own_name = names.all_changes(before.names, (id, _, _) => id == tx.user_id)
@@ -19,6 +19,10 @@ pub State is saved_state.Stored {
       and formations.all_changes(before.formations, (_, _, _) => false)
     kept_catalog = tx.keeps_rule("only a curator changes the catalog", is_curator or same_catalog)
     proved require kept_catalog
+
+    kept_target =
+      tx.keeps_rule("only a curator sets the target", is_curator or target == before.target)
+    proved require kept_target
 
     // A core's votes are also deleted when the core itself is.
     only_own_votes = votes.all_changes(before.votes, ((core_id, voter_id), _, vote) => {

@@ -7,8 +7,9 @@ import server/private_rows { Private }
 import server/saved_state
 import server/store
 import ../share/geology { Period, Rock }
-import ../share/values { BoxCount, CoreName, FormationName, Locality, Notes, name_key }
+import ../share/values { BoxCount, CoreName, FormationName, Locality, Notes, Target, name_key }
 import ../share/votes { Choice, Tally }
+import ./planner { Holding, Step }
 import ./roles { Role }
 
 pub type UserName = Text
@@ -50,7 +51,8 @@ pub type State {
   pub formations: store.Table<Text, Formation, store.InMemory, FormationIndexes> = store.Table(),
   pub cores: store.Table<Text, Core, store.InMemory, CoreIndexes> = store.Table(),
   pub votes: store.Table<(Text, Text), Private<Vote>> = store.Table(),  // by core and geologist
-  pub totals: store.Table<Text, Totals> = store.Table(),                // by core
+  pub totals: store.Table<Text, Totals> = store.Table(),  // by core
+  pub target: Target = 0,  // how many boxes still have to go
 }
 
 pub State is store.Tables
@@ -67,6 +69,16 @@ pub fn State.examples_of(self, formation_id: Str) -> Int {
 pub fn State.tally(self, core_id: Str) -> Tally {
   saved = @totals.get(core_id) else Totals {}
   Tally { keep: saved.keep, release: saved.release }
+}
+
+// The disposal list for the votes, the holdings and the target as they stand.
+pub fn State.plan(self) -> List<Step> {
+  shelves = @cores.all().map(row => {
+    (id, core) = (row.key(), row.value())
+    Holding { id, boxes: core.boxes, formations: Set.of(core.formations), tally: @tally(id) }
+  })
+
+  planner.propose(shelves, @target)
 }
 
 pub const database = saved_state.Database<State>.new()

@@ -80,3 +80,8 @@ test "a vote is filed under its own core" {
     db.totals.remove("b")
   })
 }
+
+test "only a curator sets the target" {
+  expect is_allowed("cleo", db => { db.target = 5 })
+  expect not is_allowed("ann", db => { db.target = 5 })
+}

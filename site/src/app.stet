@@ -7,6 +7,7 @@ import ./account_screen
 import ./cores_screen
 import ./core_screen
 import ./core_forms
+import ./proposal_screen
 import ./people_screen
 import ./reset_screens
 import ./sign_in { SignInForm }

@@ -38,6 +38,9 @@ pub view Shell(children: view()) in Layout {
         <a href="/" aria-current={if section() is "" | "cores" { "page" }}>
           <Icon name={icons.rows_3}/>"Cores"
         </a>
+        <a href="/proposal" aria-current={if section() == "proposal" { "page" }}>
+          <Icon name={icons.list_ordered}/>"Proposal"
+        </a>
         if @allowed.has(:manage_people) {
           <a href="/people" aria-current={if section() == "people" { "page" }}>
             <Icon name={icons.users}/>"People"
