@@ -8,7 +8,7 @@ import ./roles
 import ./roles { Role }
 import ./state { Core, State }
 
-pub type Action = vote | edit_catalog | set_target | manage_people
+pub type Action = vote | edit_catalog | set_target | approve | manage_people
 
 // Says why a role may not do something, or none if it may. The first row that matches wins.
 table refusal(role: Role, action: Action) -> Str? {
@@ -17,6 +17,7 @@ table refusal(role: Role, action: Action) -> Str? {
   :curator   | _              => none
   :geologist | :edit_catalog  => "Only the curator can change the catalog."
   :geologist | :set_target    => "Only the curator can set how many boxes must go."
+  :geologist | :approve       => "Only the curator can approve a disposal."
   :geologist | :manage_people => "Only the curator can manage people."
 }
 
@@ -31,6 +32,15 @@ pub fn permit(rank: Int, action: Action) {
 
 pub fn core(db: State, id: Str) -> Core {
   db.cores.get(id) else fail calls.not_found("That core isn't in the catalog.")
+}
+
+pub fn shelved_core(db: State, id: Str) -> Core {
+  found = core(db, id)
+  if found.disposal is not none {
+    fail calls.invalid("{found.name} has been disposed of, so it can't be changed or voted on.")
+  }
+
+  found
 }
 
 // This is the only way for a query or a mutation to look inside a vote, as main.stet claims.

@@ -32,7 +32,7 @@ export mutation update(
   change: Edit<CoreDetails>,
 ) -> CoreDetails {
   access.permit(tx.role, :edit_catalog)
-  saved = access.core(db, id)
+  saved = access.shelved_core(db, id)
   save_core(edit db, edit tx, id, change.over(details_of(db, saved)))
   forget_unused(edit db, saved.formations)
   details_of(db, access.core(db, id))
@@ -42,7 +42,7 @@ export mutation update(
 export mutation remove(user: User, edit db: State, edit tx: Tx, seen: Seen<CoreRow>) {
   access.permit(tx.role, :edit_catalog)
   id = seen.value.id
-  saved = access.core(db, id)
+  saved = access.shelved_core(db, id)
   seen.check_unchanged(cores.core_row(db, user, id, saved))
   db.cores.remove(id)
   db.totals.remove(id)
@@ -78,9 +78,18 @@ fn find_or_add_formation(edit db: State, edit tx: Tx, name: FormationName) -> Te
   id
 }
 
-// A formation that no core names any longer was listed by mistake.
+// A formation that no core names any longer was listed by mistake. But if one of its cores has
+// been disposed of, that was on the promise that another would stay.
 fn forget_unused(edit db: State, formation_ids: [Text]) {
   for id in formation_ids {
-    if db.examples_of(id) == 0 { db.formations.remove(id) }
+    if db.examples_of(id) > 0 { continue }
+    if db.is_named(id) {
+      name = db.formation(id).name
+      fail calls.invalid(
+        "This has to stay as the last core of {name}, since the others have been disposed of."
+      )
+    }
+
+    db.formations.remove(id)
   }
 }

@@ -26,7 +26,7 @@ pub CoreRow is fields.Fields
 
 // A library may have thousands of cores, so the page is sent only those that it shows.
 export query list(user: User, db: State, query: Query) -> ServerPage<CoreRow> {
-  var rows = db.cores.all().map(row => core_row(db, user, row.key(), row.value()))
+  var rows = db.shelved().map(((id, core)) => core_row(db, user, id, core))
   words = query.search_words()
   rows.retain(row => words.all(word => row.mentions(word)))
   wanted_votes = query.filter_values("vote")
@@ -38,7 +38,7 @@ export query list(user: User, db: State, query: Query) -> ServerPage<CoreRow> {
 pub data Summary { cores: Int, boxes: Int, formations: Int, my_votes: Int }
 
 export query summary(user: User, db: State) -> Summary {
-  shelved = db.cores.all().to_list()
+  shelved = db.shelved()
   Summary {
     cores: shelved.size,
     boxes: shelved.sum(((_, core)) => core.boxes),

@@ -30,6 +30,7 @@ pub data Reason { key formation: Text, rock: Rock, taken_above: List<Text> }
 pub data SparedCore { key id: Text, name: Text, boxes: Int, tally: Tally, reasons: List<Reason> }
 
 pub data Proposal {
+  revision: Int,
   target: Target,
   taken: List<TakenCore>,
   spared: List<SparedCore>,
@@ -39,6 +40,7 @@ pub data Proposal {
 export query current(_: User, db: State) -> Proposal {
   steps = db.plan()
   Proposal {
+    revision: db.revision,
     target: db.target,
     taken: taken_cores(db, planner.taken_ids(steps)),
     spared: spared_cores(db, steps),

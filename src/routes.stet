@@ -7,6 +7,7 @@ import ./cores
 import ./catalog
 import ./voting
 import ./proposal
+import ./disposals
 import ./people
 import ./reset
 import ./state { database }
@@ -25,6 +26,7 @@ pub fn add(edit router: backend.Router) {
   catalog.add_routes(edit router)
   voting.add_routes(edit router)
   proposal.add_routes(edit router)
+  disposals.add_routes(edit router)
   people.add_routes(edit router)
   reset.add_routes(edit router)
   backend.add_sign_out(edit router, database)

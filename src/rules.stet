@@ -7,9 +7,14 @@ pub State is saved_state.Stored {
   keeps_jobs = true
   staff_role = Role.curator.rank()  // An export that takes `Staff` is for curators.
 
+  // Doing this here means that no mutation can forget to.
+  fn add_to_change(before: State, edit after: State, edit _tx: saved_state.Tx) {
+    if not has_same_list_inputs(before, after) { after.revision = before.revision + 1 }
+  }
+
   fn rules(before: State, after: State, edit tx: saved_state.Tx) {
     // A new table won't compile until it's listed here.
-    State { names, formations, cores, votes, totals: _, target } = after
+    State { names, formations, cores, votes, totals: _, target, disposals: _, revision: _ } = after
     is_curator = tx.role >= Role.curator.rank()
 
     only_own_name = names.all_changes(before.names, (id, _, _) => id == tx.user_id)
@@ -54,6 +59,13 @@ pub State is saved_state.Stored {
   }
 }
 
+fn has_same_list_inputs(before: State, after: State) -> Bool {
+  after.cores.all_changes(before.cores, (_, _, _) => false)
+    and after.formations.all_changes(before.formations, (_, _, _) => false)
+    and after.votes.all_changes(before.votes, (_, _, _) => false)
+    and after.target == before.target
+}
+
 // Looks at each formation that has changed, and at those of each core that has.
 fn keeps_examples(before: State, after: State) -> Bool {
   after.formations.all_changes(before.formations, (id, _, _) => after.is_accounted_for(id))
@@ -68,7 +80,7 @@ fn State.is_accounted_for(self, formation_id: Str) -> Bool {
   if @formations.has(formation_id) {
     @examples_of(formation_id) > 0
   } else {
-    @cores.count_by(it => it.formation, formation_id) == 0
+    not @is_named(formation_id)
   }
 }
 

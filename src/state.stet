@@ -31,19 +31,48 @@ pub data Core {
   boxes: BoxCount,
   formations: List<Text>,  // These are ids, from the top of the core down.
   notes: Notes = "",
+  disposal: Int? = none,  // A core that has gone stays in the catalog, with its disposal's number.
 }
 
-pub data CoreIndexes { name: store.Index<Text>, formation: store.Index<Text> }
+pub data CoreIndexes {
+  name: store.Index<Text>,
+  formation: store.Index<Text>,
+  example: store.Index<Text>,
+}
 
 pub CoreIndexes is store.Indexes<Text, Core> {
   fn add_keys(edit self, _id: Text, core: Core) {
     @name.add_unique(name_key(core.name))
-    for formation_id in core.formations { @formation.add(formation_id) }
+    for formation_id in core.formations {
+      @formation.add(formation_id)
+      if core.disposal is none { @example.add(formation_id) }
+    }
   }
 }
 
 pub data Vote { core_id: Text, choice: Choice }
 pub data Totals { keep: Size = 0, release: Size = 0 }
+
+// An approved list. The cores that were taken never change again, so their ids are enough.
+pub data Disposal {
+  curator_id: Text,
+  approved_at: Moment,
+  revision: Int,
+  target: Int,
+  taken: List<Text>,
+  spared: List<Reprieve> = [],
+}
+
+// A spared core may be corrected or voted on later, so a disposal keeps a copy of how it stood.
+pub data Reprieve {
+  core_id: Text,
+  name: Text,
+  boxes: Int,
+  votes: Totals,
+  last_of: List<LastExample>,
+}
+
+pub data LastExample { formation: Text, rock: Rock, taken_above: List<Text> }
 
 pub type State {
   // By user id. These are shown to others, and email addresses aren't.
@@ -53,6 +82,10 @@ pub type State {
   pub votes: store.Table<(Text, Text), Private<Vote>> = store.Table(),  // by core and geologist
   pub totals: store.Table<Text, Totals> = store.Table(),  // by core
   pub target: Target = 0,  // how many boxes still have to go
+  pub disposals: store.Table<Int, Disposal> = store.Table(),  // numbered from 1
+
+  // This goes up whenever anything that the disposal list depends on changes.
+  pub readonly revision: Int = 0,
 }
 
 pub State is store.Tables
@@ -61,9 +94,19 @@ pub fn State.formation(self, id: Str) -> Formation {
   @formations.get(id) else panic("a core's formations are in the catalog")
 }
 
+// The cores that haven't been disposed of, with their ids.
+pub fn State.shelved(self) -> List<(Text, Core)> {
+  @cores.all().to_list().filter(((_, core)) => core.disposal is none)
+}
+
+// Whether any core passes through a formation, counting those that have gone.
+pub fn State.is_named(self, formation_id: Str) -> Bool {
+  @cores.count_by(it => it.formation, formation_id) > 0
+}
+
 // How many cores on the shelves pass through a formation.
 pub fn State.examples_of(self, formation_id: Str) -> Int {
-  @cores.count_by(it => it.formation, formation_id)
+  @cores.count_by(it => it.example, formation_id)
 }
 
 pub fn State.tally(self, core_id: Str) -> Tally {
@@ -73,8 +116,7 @@ pub fn State.tally(self, core_id: Str) -> Tally {
 
 // The disposal list for the votes, the holdings and the target as they stand.
 pub fn State.plan(self) -> List<Step> {
-  shelves = @cores.all().map(row => {
-    (id, core) = (row.key(), row.value())
+  shelves = @shelved().map(((id, core)) => {
     Holding { id, boxes: core.boxes, formations: Set.of(core.formations), tally: @tally(id) }
   })
 

@@ -20,7 +20,7 @@ export mutation cast(
 ) {
   access.permit(tx.role, :vote)
   core_id = seen.value.core_id
-  core = access.core(db, core_id)
+  core = access.shelved_core(db, core_id)
   seen.check_unchanged(Question {
     core_id,
     name: core.name,

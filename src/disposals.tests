@@ -1,0 +1,143 @@
+import calls { Edit, ExportCall }
+import tasks
+import server/scenarios { TestClient, anonymous, kill, start }
+import ./catalog { add_core, details, shelved_names }
+import ./library { hold_vote, row_of }
+import ./main { play }
+import ./people { invited }
+import ./proposal { aim_for }
+import ./voting { vote, voting_on }
+
+with scenarios
+
+// The call that approves the list as it stands now.
+pub fn approval(reader: TestClient) -> ExportCall<Int> {
+  Server.disposals.approve(Seen.of(reader.send(Server.proposal.current()).revision))
+}
+
+test "approval takes the listed cores off the shelves for good" {
+  play(() => {
+    (curator, ann) = hold_vote()
+    aim_for(curator, 30)
+    approving = approval(curator)
+    expect ann.send(approving) fails e and e.message == "Only the curator can approve a disposal."
+    expect anonymous().send(approving) fails e and e.kind is :signed_out
+    expect curator.send(approving) == 1
+    kill()
+    start([])
+    expect shelved_names(ann) == ["Ash", "Cedar", "Elm", "Fir"]
+    expect ann.send(Server.proposal.current()).target == 0
+    expect curator.send(approving) fails e and e.code == "changed_elsewhere"
+  })
+}
+
+test "what a short list doesn't free is still to go, and an empty list can't be approved" {
+  play(() => {
+    (curator, _) = hold_vote()
+    aim_for(curator, 100)
+    _ = curator.send(approval(curator))
+    next = curator.send(Server.proposal.current())
+    expect next.target == 60 and next.spared.map(core => core.name) == ["Ash", "Cedar"]
+    expect curator.send(approval(curator)) fails e
+      and e.message == "There are no cores on the list to approve."
+  })
+}
+
+type Meanwhile = new_vote | vote_changed_back | new_core | correction | removal | new_target
+
+// None of these alters which cores are on the list.
+test "approval fails if anything has changed since the list was shown" {
+  play(() => {
+    (curator, ann) = hold_vote()
+    aim_for(curator, 30)
+    (approving, elm) = (approval(curator), row_of(curator, "Elm"))
+    match each(Meanwhile.all) {
+      :new_vote => vote(ann, "Fir", :keep)
+      :vote_changed_back => {
+        vote(ann, "Fir", none)
+        vote(ann, "Fir", :release)
+      }
+      :new_core => _ = add_core(curator, "Gorse", 1, "Chalk")
+      :correction => {
+        change = Edit.of(details("Elm", 5, "Chalk"), details("Elm", 6, "Chalk"))
+        _ = curator.send(Server.catalog.update(elm.id, change))
+      }
+      :removal => curator.send(Server.catalog.remove(Seen.of(elm)))
+      :new_target => aim_for(curator, 31)
+    }
+
+    expect curator.send(approving) fails e and e.message == out_of_date
+    expect shelved_names(ann).has("Birch")
+    expect curator.send(approval(curator)) == 1
+  })
+}
+
+test "a vote that changes nothing doesn't hold up approval" {
+  play(() => {
+    (curator, ann) = hold_vote()
+    aim_for(curator, 30)
+    approving = approval(curator)
+    vote(ann, "Fir", :release)
+    expect curator.send(approving) == 1
+  })
+}
+
+test "of two approvals and a vote to keep that arrive together, just one succeeds" {
+  play(() => {
+    ((curator, ann), (deputy, _)) = (hold_vote(), invited("di", :curator))
+    aim_for(curator, 30)
+    (approving, keeping) = (approval(curator), voting_on(row_of(ann, "Dale"), :keep))
+    simulate(only: [], () => {
+      replies = tasks.map_index(3, i => match i {
+        0 => curator.post_call(approving)
+        1 => deputy.post_call(approving)
+        else => ann.post_call(keeping)
+      })
+
+      expect replies.count(reply => reply.status() == 200) == 1
+      expect shelved_names(ann).has("Dale") == (replies[2].status() == 200)
+    })
+  })
+}
+
+test "an approval is saved once, even if the server crashes or its disk fails" {
+  set_time_limit(5m)
+  play(() => {
+    (curator, ann) = hold_vote()
+    aim_for(curator, 100)
+    (same_call, approving) = (curator.with_header("idempotency-key", "k1"), approval(curator))
+    _ = simulate(() => same_call.post_call(approving))
+    expect same_call.send(approving) == 1
+    expect shelved_names(ann) == ["Ash", "Cedar", "Fir"]
+    expect ann.send(Server.proposal.current()).target == 60
+  })
+}
+
+test "a core that has gone can't be voted on, edited or removed" {
+  play(() => {
+    (curator, ann) = hold_vote()
+    aim_for(curator, 30)
+    dale = row_of(curator, "Dale")
+    _ = curator.send(approval(curator))
+
+    refusal = "Dale has been disposed of, so it can't be changed or voted on."
+    change = Edit.of(details("Dale", 15, "Clay"), details("Dale", 1, "Clay"))
+    expect ann.send(voting_on(dale, :keep)) fails e and e.message == refusal
+    expect curator.send(Server.catalog.update(dale.id, change)) fails e and e.message == refusal
+    expect curator.send(Server.catalog.remove(Seen.of(dale))) fails e and e.message == refusal
+  })
+}
+
+test "the example that a disposal relied on can't be edited away or removed" {
+  play(() => {
+    (curator, _) = hold_vote()
+    aim_for(curator, 30)
+    _ = curator.send(approval(curator))
+
+    cedar = row_of(curator, "Cedar")
+    refusal = "This has to stay as the last core of Salt, since the others have been disposed of."
+    change = Edit.of(details("Cedar", 30, "Clay,Salt"), details("Cedar", 30, "Clay"))
+    expect curator.send(Server.catalog.update(cedar.id, change)) fails e and e.message == refusal
+    expect curator.send(Server.catalog.remove(Seen.of(cedar))) fails e and e.message == refusal
+  })
+}
