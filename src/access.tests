@@ -3,6 +3,7 @@ import server/scenarios { anonymous }
 import server/two_worlds
 import ./account { joined, signed_in }
 import ./catalog { add_core }
+import ./disposals { approval }
 import ./main { play }
 import ./people { invited }
 import ./voting { vote }
@@ -28,6 +29,7 @@ test "only a curator can tell what a geologist's email address is" with scenario
     )
     _ = add_core(curator, "Ash", 3, "Chalk")
     vote(bo, "Ash", :keep)
+    expect bo.send(approval(bo)) fails e and e.kind is :forbidden
   })
 }
 

@@ -21,7 +21,8 @@ export query formation_names(user: User, db: State) -> List<Text> {
 export mutation add(edit db: State, edit tx: Tx, details: CoreDetails) -> Text {
   access.permit(tx.role, :edit_catalog)
   id = tx.new_id()
-  save_core(edit db, edit tx, id, details)
+  core = prepare_core(edit db, edit tx, id, details)
+  db.cores.insert(id, core)
   id
 }
 
@@ -33,7 +34,8 @@ export mutation update(
 ) -> CoreDetails {
   access.permit(tx.role, :edit_catalog)
   saved = access.shelved_core(db, id)
-  save_core(edit db, edit tx, id, change.over(details_of(db, saved)))
+  core = prepare_core(edit db, edit tx, id, change.over(details_of(db, saved)))
+  db.cores.put(id, core)
   forget_unused(edit db, saved.formations)
   details_of(db, access.core(db, id))
 }
@@ -56,7 +58,8 @@ pub fn details_of(db: State, core: Core) -> CoreDetails {
   CoreDetails { name, locality, boxes, formations, notes }
 }
 
-fn save_core(edit db: State, edit tx: Tx, id: Str, details: CoreDetails) {
+// Returns the row to save under `id`, once it has added any formations that are new.
+fn prepare_core(edit db: State, edit tx: Tx, id: Str, details: CoreDetails) -> Core {
   CoreDetails { name, locality, boxes, notes, .. } = details
   if db.cores.find(it => it.name, name_key(name)) is some((other_id, other)) and other_id != id {
     fail calls.invalid("There's already a core called {other.name}.", field: "name")
@@ -68,7 +71,7 @@ fn save_core(edit db: State, edit tx: Tx, id: Str, details: CoreDetails) {
     if not formations.has(formation_id) { formations.push(formation_id) }
   }
 
-  db.cores.put(id, Core { name, locality, boxes, formations, notes })
+  Core { name, locality, boxes, formations, notes }
 }
 
 fn find_or_add_formation(edit db: State, edit tx: Tx, name: FormationName) -> Text {

@@ -14,7 +14,7 @@ pub State is saved_state.Stored {
 
   fn rules(before: State, after: State, edit tx: saved_state.Tx) {
     // A new table won't compile until it's listed here.
-    State { names, formations, cores, votes, totals: _, target, disposals: _, revision: _ } = after
+    State { names, formations, cores, votes, totals: _, target, disposals, revision } = after
     is_curator = tx.role >= Role.curator.rank()
 
     only_own_name = names.all_changes(before.names, (id, _, _) => id == tx.user_id)
@@ -41,6 +41,38 @@ pub State is saved_state.Stored {
 
     kept_votes = tx.keeps_rule("only geologists vote, and each for themselves", only_own_votes)
     proved require kept_votes
+
+    is_signed = disposals.all_new_values(
+      before.disposals,
+      it => it.curator_id,
+      id => is_curator and id == tx.user_id,
+    )
+    kept_approver = tx.keeps_rule("only a curator approves a disposal", is_signed)
+    proved require kept_approver
+
+    // Together, these two say that approval fails if anything has changed since the list was shown.
+    is_counted = revision > before.revision
+      or (revision == before.revision and has_same_list_inputs(before, after))
+    kept_count =
+      tx.keeps_rule("each change to the votes or the holdings is a new revision", is_counted)
+    proved require kept_count
+
+    is_current =
+      disposals.all_new_values(before.disposals, it => it.revision, seen => seen == before.revision)
+    kept_current = tx.keeps_rule("only the latest revision's list is approved", is_current)
+    proved require kept_current
+
+    is_final = disposals.all_old_rows(before.disposals, _ => false)
+      and cores.all_old_rows(before.cores, core => core.disposal is none)
+      and votes.all_changes(before.votes, ((id, _), _, _) => before.cores.get(id)?.disposal is none)
+    kept_final = tx.keeps_rule("a disposal is final", is_final)
+    proved require kept_final
+
+    tx.guard_rule(
+      "a core only goes with a release majority and an approval",
+      go_by_vote(before, after),
+    )
+    tx.guard_rule("a disposal takes exactly the proposed list", follows_plan(before, after))
   }
 
   // These hold of all the rows, so a new release also tests them on the rows that it starts with.
@@ -64,6 +96,22 @@ fn has_same_list_inputs(before: State, after: State) -> Bool {
     and after.formations.all_changes(before.formations, (_, _, _) => false)
     and after.votes.all_changes(before.votes, (_, _, _) => false)
     and after.target == before.target
+}
+
+fn go_by_vote(before: State, after: State) -> Bool {
+  after.cores.all_changes(before.cores, (id, _, core) => {
+    number = core?.disposal else return true
+    tally = before.tally(id)
+    tally.release > tally.keep and after.disposals.read(number, it => it.taken.has(id)) == true
+  })
+}
+
+fn follows_plan(before: State, after: State) -> Bool {
+  after.disposals.all_changes(before.disposals, (number, _, disposal) => {
+    taken = disposal?.taken else return false
+    taken == planner.taken_ids(before.plan())
+      and taken.all(id => after.cores.get(id)?.disposal == number)
+  })
 }
 
 // Looks at each formation that has changed, and at those of each core that has.

@@ -3,7 +3,7 @@
 
 // Both cores pass through the chalk, and only B reaches the coal. Ann would release both.
 fn sample_state() -> State {
-  var sample = State {}
+  var sample = State { target: 100 }
   sample.formations.insert("chalk", Formation { name: "Chalk" })
   sample.formations.insert("coal", Formation { name: "Coal" })
   sample.cores.insert("a", Core { name: "A", boxes: 10, formations: ["chalk"] })
@@ -23,9 +23,13 @@ fn force_vote(edit db: State, core_id: Str, voter_id: Str, choice: Choice) {
 
 // Whether the rules let someone make this edit. Cleo is the curator, and the rest are geologists.
 fn is_allowed(user_id: Str, make_edit: fn(edit State)) -> Bool {
+  is_allowed_in(sample_state(), user_id, make_edit)
+}
+
+fn is_allowed_in(before: State, user_id: Str, make_edit: fn(edit State)) -> Bool {
   role: Role = if user_id == "cleo" { :curator } else { :geologist }
-  before = sample_state()
   var after = copy before, tx = saved_state.fake_tx(user_id, Moment.epoch(), role.rank())
+  after.revision += 1
   make_edit(edit after)
   saved_state.run_rules(before, after, edit tx)
   tx.broken_rule is none
@@ -84,4 +88,69 @@ test "a vote is filed under its own core" {
 test "only a curator sets the target" {
   expect is_allowed("cleo", db => { db.target = 5 })
   expect not is_allowed("ann", db => { db.target = 5 })
+}
+
+fn disposal_of(taken: List<Text>, curator_id: Str = "cleo") -> Disposal {
+  Disposal { curator_id, approved_at: Moment.epoch(), revision: 0, target: 100, taken }
+}
+
+fn force_disposal(edit db: State, disposal: Disposal) {
+  for id in disposal.taken {
+    _ = db.cores.update(id, core => { core.disposal = 1 })
+  }
+
+  db.disposals.put(1, disposal)
+}
+
+test "only a curator approves a disposal" {
+  expect is_allowed("cleo", db => force_disposal(edit db, disposal_of(["a"])))
+  anns = disposal_of(["a"], curator_id: "ann")
+  expect not is_allowed(each("ann", "cleo"), db => force_disposal(edit db, anns))
+}
+
+test "only the latest revision's list is approved, and revisions never go back" {
+  stale = Disposal { ..disposal_of(["a"]), revision: -1 }
+  expect not is_allowed("cleo", db => force_disposal(edit db, stale))
+  expect not is_allowed("cleo", db => { db.revision = -1 })
+}
+
+fn needs_new_revision(make_edit: fn(edit State)) -> Bool {
+  before = sample_state()
+  var after = copy before
+  make_edit(edit after)
+  not has_same_list_inputs(before, after)
+}
+
+// `add_to_change` mends any edit that would break this rule, so this tests the helper they share.
+test "each change to the votes or the holdings is a new revision" {
+  expect needs_new_revision(db => force_vote(edit db, "a", "bo", :keep))
+  expect needs_new_revision(db => db.cores.remove("a"))
+  expect needs_new_revision(db => db.formations.put("coal", Formation { name: "Lignite" }))
+  expect needs_new_revision(db => { db.target = 5 })
+  expect not needs_new_revision(db => db.names.put("ann", "Ann"))
+}
+
+test "a disposal takes exactly the proposed list, and no core goes without one" {
+  expect not is_allowed("cleo", db => force_disposal(edit db, disposal_of([])))
+  expect not is_allowed("cleo", db => force_disposal(edit db, disposal_of(["a", "b"])))
+  expect not is_allowed("cleo", db => db.disposals.put(1, disposal_of(["a"])))
+  expect not is_allowed("cleo", db => _ = db.cores.update("a", core => { core.disposal = 1 }))
+}
+
+test "a core only goes with a release majority" {
+  var tied = sample_state()
+  force_vote(edit tied, "a", "bo", :keep)
+  var after = copy tied
+  force_disposal(edit after, disposal_of(["a"]))
+  expect not go_by_vote(tied, after)
+}
+
+test "a disposal is final" {
+  var done = sample_state()
+  force_disposal(edit done, disposal_of(["a"]))
+  expect is_allowed_in(done, "bo", db => force_vote(edit db, "b", "bo", :keep))
+  expect not is_allowed_in(done, "bo", db => force_vote(edit db, "a", "bo", :keep))
+  expect not is_allowed_in(done, "cleo", db => db.disposals.remove(1))
+  expect not is_allowed_in(done, "cleo", db => _ =
+    db.cores.update("a", it => { it.disposal = none }))
 }

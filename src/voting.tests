@@ -7,6 +7,7 @@ import ../share/votes { Tally }
 import ./account { joined }
 import ./catalog { details }
 import ./cores { CoreRow }
+import ./disposals { approval }
 import ./library { row_of, stock_shelves }
 import ./main { play }
 
@@ -97,6 +98,8 @@ test "nobody else can tell which of two geologists voted to release" {
         ann.post_call(voting_on(ash, :keep))
       },
     )
+    expect cy.send(approval(cy)) fails e and e.kind is :forbidden
+    expect curator.send(approval(curator)) fails e and e.kind is :invalid
   })
 }
 
