@@ -31,3 +31,4 @@ fieldset[name=code] { display: contents }
 
 .card.spared { --gap: 0.625rem; padding: 1rem }
 @media screen { .taken { max-height: 80vh } }
+@media print { .screen-only { display: none } }

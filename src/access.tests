@@ -6,6 +6,7 @@ import ./catalog { add_core }
 import ./disposals { approval }
 import ./main { play }
 import ./people { invited }
+import ./proposal { aim_for }
 import ./voting { vote }
 
 // Everyone works on the same collection, so what this tests is the roles. It finds each export by
@@ -36,7 +37,7 @@ test "only a curator can tell what a geologist's email address is" with scenario
 // What a geologist may use is listed after `except`, so a route that's added later is refused too.
 const only_for_curators = """
   /_calls/* except /_calls/account/* /_calls/reset/* /_calls/session /_calls/sign_out
-  /_calls/cores/* /_calls/voting/* /_calls/proposal/current
+  /_calls/cores/* /_calls/voting/* /_calls/proposal/current /_calls/history/*
   """
 
 // This is called for each of two users, on one server.
@@ -46,6 +47,9 @@ fn set_up_users(name: Str) -> Customer {
   curator.send(Server.people.set_disabled(leaver_id, true))
   _ = add_core(curator, "Core of {name}", 3, "Chalk")
   vote(geologist, "Core of {name}", :release)
+  _ = add_core(curator, "Spare of {name}", 3, "Chalk")
+  aim_for(curator, 3)
+  _ = curator.send(approval(curator))
   Customer {
     people: [copy geologist],
     staff: [curator],

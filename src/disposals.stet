@@ -1,6 +1,7 @@
 // Approving the proposed list.
 import calls { Seen }
 import server/backend { Tx }
+import ../share/refusals { list_is_out_of_date }
 import ./access
 import ./planner
 import ./proposal
@@ -10,7 +11,7 @@ import ./state { Disposal, LastExample, Reprieve, State, Totals }
 // `seen_revision` comes with the list that the curator was shown. Returns the disposal's number.
 export mutation approve(edit db: State, edit tx: Tx, seen_revision: Seen<Int>) -> Int {
   access.permit(tx.role, :approve)
-  seen_revision.check_unchanged(db.revision, message: out_of_date)
+  seen_revision.check_unchanged(db.revision, message: list_is_out_of_date)
 
   steps = db.plan()
   taken = planner.taken_ids(steps)
@@ -32,8 +33,6 @@ export mutation approve(edit db: State, edit tx: Tx, seen_revision: Seen<Int>) -
   for id in taken { take_off_shelves(edit db, id, number) }
   number
 }
-
-const out_of_date = "The votes, the holdings or the target changed after this list was shown, so nothing was approved. Check the list again."
 
 fn take_off_shelves(edit db: State, id: Str, disposal: Int) {
   var core = access.shelved_core(db, id)

@@ -1,7 +1,9 @@
 import calls { Edit, ExportCall }
 import tasks
-import server/scenarios { TestClient, anonymous, kill, start }
+import test_tabs { css }
+import server/scenarios { TestClient, anonymous, becomes_true, kill, start, wait }
 import ./catalog { add_core, details, shelved_names }
+import ./history
 import ./library { hold_vote, row_of }
 import ./main { play }
 import ./people { invited }
@@ -66,7 +68,7 @@ test "approval fails if anything has changed since the list was shown" {
       :new_target => aim_for(curator, 31)
     }
 
-    expect curator.send(approving) fails e and e.message == out_of_date
+    expect curator.send(approving) fails e and e.message == list_is_out_of_date
     expect shelved_names(ann).has("Birch")
     expect curator.send(approval(curator)) == 1
   })
@@ -139,5 +141,50 @@ test "the example that a disposal relied on can't be edited away or removed" {
     change = Edit.of(details("Cedar", 30, "Clay,Salt"), details("Cedar", 30, "Clay"))
     expect curator.send(Server.catalog.update(cedar.id, change)) fails e and e.message == refusal
     expect curator.send(Server.catalog.remove(Seen.of(cedar))) fails e and e.message == refusal
+  })
+}
+
+// ## Through the page
+
+test "the curator approves the list once, even if the reply is lost" with test_tabs {
+  play(() => {
+    (curator, ann) = hold_vote()
+    aim_for(curator, 30)
+    expect not ann.open_tab("/proposal").is_visible("Approve disposal")
+    tab = curator.open_tab("/proposal")
+    tab.click("Approve disposal")
+    expect tab.has_text(css("dialog"), "Dispose of 2 cores, in 35 boxes?")
+    tab.set_network(:lost_reply(1))
+    tab.click("Approve")
+    expect becomes_true(45s, () => tab.address() == "/disposals/1")
+    expect ann.send(Server.history.list()).size == 1
+  })
+}
+
+test "a vote stops an approval, whether or not the page has heard of it" with test_tabs {
+  play(() => {
+    (curator, ann) = hold_vote()
+    aim_for(curator, 30)
+    tab = curator.open_tab("/proposal")
+    tab.click("Approve disposal")
+    has_heard = each(true, false)
+    if has_heard {
+      vote(ann, "Dale", :keep)
+      expect becomes_true(15s, () => tab.has_text(css("body"), "5 boxes short"))
+      tab.click("Approve")
+    } else {
+      tab.set_network(:late_request(2s))
+      tab.click("Approve")
+      vote(ann, "Dale", :keep)
+    }
+
+    expect becomes_true(15s, () => tab.has_text(css("body"), "so nothing was approved"))
+    expect ann.send(Server.history.list()).is_empty()
+
+    tab.set_network(:ok)
+    wait(15s)
+    tab.click("Approve disposal")
+    tab.click("Approve")
+    expect tab.address() == "/disposals/1" and tab.texts(css(".taken a")) == ["Birch", "Elm"]
   })
 }

@@ -8,6 +8,7 @@ import ./catalog
 import ./voting
 import ./proposal
 import ./disposals
+import ./history
 import ./people
 import ./reset
 import ./state { database }
@@ -27,6 +28,7 @@ pub fn add(edit router: backend.Router) {
   voting.add_routes(edit router)
   proposal.add_routes(edit router)
   disposals.add_routes(edit router)
+  history.add_routes(edit router)
   people.add_routes(edit router)
   reset.add_routes(edit router)
   backend.add_sign_out(edit router, database)

@@ -10,6 +10,7 @@ import ./cores { CoreRow }
 import ./disposals { approval }
 import ./library { row_of, stock_shelves }
 import ./main { play }
+import ./proposal { aim_for }
 
 with scenarios
 
@@ -99,7 +100,9 @@ test "nobody else can tell which of two geologists voted to release" {
       },
     )
     expect cy.send(approval(cy)) fails e and e.kind is :forbidden
-    expect curator.send(approval(curator)) fails e and e.kind is :invalid
+    vote(cy, "Elm", :release)
+    aim_for(curator, 5)
+    expect curator.send(approval(curator)) == 1
   })
 }
 

@@ -8,6 +8,7 @@ import ./cores_screen
 import ./core_screen
 import ./core_forms
 import ./proposal_screen
+import ./history_screens
 import ./people_screen
 import ./reset_screens
 import ./sign_in { SignInForm }

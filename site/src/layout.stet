@@ -38,13 +38,10 @@ pub view Shell(children: view()) in Layout {
         <a href="/" aria-current={if section() is "" | "cores" { "page" }}>
           <Icon name={icons.rows_3}/>"Cores"
         </a>
-        <a href="/proposal" aria-current={if section() == "proposal" { "page" }}>
-          <Icon name={icons.list_ordered}/>"Proposal"
-        </a>
+        <NavLink to="proposal"><Icon name={icons.list_ordered}/>"Proposal"</NavLink>
+        <NavLink to="disposals"><Icon name={icons.archive}/>"Disposals"</NavLink>
         if @allowed.has(:manage_people) {
-          <a href="/people" aria-current={if section() == "people" { "page" }}>
-            <Icon name={icons.users}/>"People"
-          </a>
+          <NavLink to="people"><Icon name={icons.users}/>"People"</NavLink>
         }
       </nav>
       <div class="row">
@@ -62,6 +59,12 @@ pub view Shell(children: view()) in Layout {
   <dialog.ConfirmDialog/>
   <toasts.ToastList/>
   <tooltips.Tooltips/>
+}
+
+view NavLink(to: Str, children: view()) {
+  <a href="/{to}" aria-current={if section() == to { "page" }}>
+    children()
+  </a>
 }
 
 fn section() -> Text { router.segments().first() else "" }

@@ -3,6 +3,7 @@ import editing { Draft }
 import ../../share/values { Target }
 import ../../src/account
 import ../../src/proposal { Proposal }
+import ./approve_button { ApproveButton }
 import ./disposal_list { SparedList, TakenTable }
 import ./layout { Shell }
 import ./wording
@@ -29,6 +30,7 @@ view ProposalScreen() at "/proposal" in Shell {
     if @list.target > 0 { <Shelf list={@list}/> }
     <div class="row">
       <p class="outcome" role="status">{outcome(@list)}</p>
+      if @allowed.has(:approve) { <ApproveButton list={@list}/> }
     </div>
   </div>
   if @list.target > 0 { <Verdicts list={@list}/> }

@@ -1,0 +1,60 @@
+// The record of approved disposals.
+import calls
+import fields
+import server/backend { User }
+import ../share/votes { Tally }
+import ./account
+import ./proposal
+import ./proposal { Reason, SparedCore, TakenCore }
+import ./state { Disposal, Reprieve, State }
+
+pub data Approval {
+  key number: Int,
+  approved_at: Moment,
+  curator: Text,
+  target: Int,
+  cores: Int,
+  boxes: Int,
+}
+
+pub Approval is fields.Fields
+
+pub data Record { approval: Approval, taken: List<TakenCore>, spared: List<SparedCore> }
+
+export query list(_: User, db: State) -> List<Approval> {
+  db.disposals.all().map(row => summarize(db, row.key(), row.value()))
+}
+
+export query one(_: User, db: State, number: Int) -> Record {
+  disposal = db.disposals.get(number) else fail calls.not_found("There's no such disposal.")
+  Record {
+    approval: summarize(db, number, disposal),
+    taken: proposal.taken_cores(db, disposal.taken),
+    spared: disposal.spared.map(as_it_stood),
+  }
+}
+
+fn summarize(db: State, number: Int, disposal: Disposal) -> Approval {
+  Approval {
+    number,
+    approved_at: disposal.approved_at,
+    curator: account.name_of(db, disposal.curator_id),
+    target: disposal.target,
+    cores: disposal.taken.size,
+    boxes: db.cores.get_all(disposal.taken).sum(((_, core)) => core.boxes),
+  }
+}
+
+fn as_it_stood(saved: Reprieve) -> SparedCore {
+  SparedCore {
+    id: saved.core_id,
+    name: saved.name,
+    boxes: saved.boxes,
+    tally: Tally { keep: saved.votes.keep, release: saved.votes.release },
+    reasons: saved.last_of.map(it => Reason {
+      formation: it.formation,
+      rock: it.rock,
+      taken_above: it.taken_above,
+    }),
+  }
+}
