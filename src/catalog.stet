@@ -45,7 +45,7 @@ export mutation remove(user: User, edit db: State, edit tx: Tx, seen: Seen<CoreR
   access.permit(tx.role, :edit_catalog)
   id = seen.value.id
   saved = access.shelved_core(db, id)
-  seen.check_unchanged(cores.core_row(db, user, id, saved))
+  seen.check_unchanged(cores.one(user, db, id).row)
   db.cores.remove(id)
   db.totals.remove(id)
   _ = db.votes.remove_range(:under(id))

@@ -10,7 +10,12 @@ import ./access
 import ./catalog
 import ./layers
 import ./layers { Layer }
+import ./planner { Step, Verdict }
+import ./proposal
+import ./proposal { Reason }
 import ./state { Core, State }
+
+pub type Outlook = to_go | spared | not_needed | stays | gone
 
 pub data CoreRow {
   key id: Text,
@@ -20,17 +25,20 @@ pub data CoreRow {
   layers: List<Layer>,
   tally: Tally,
   my_vote: Choice?,
+  outlook: Outlook,
 }
 
 pub CoreRow is fields.Fields
 
 // A library may have thousands of cores, so the page is sent only those that it shows.
 export query list(user: User, db: State, query: Query) -> ServerPage<CoreRow> {
-  var rows = db.shelved().map(((id, core)) => core_row(db, user, id, core))
+  verdicts = verdicts_by_id(db.plan())
+  var rows = db.shelved().map(((id, core)) => core_row(db, user, id, core, verdicts))
   words = query.search_words()
+  (votes, outlooks) = (query.filter_values("vote"), query.filter_values("outlook"))
   rows.retain(row => words.all(word => row.mentions(word)))
-  wanted_votes = query.filter_values("vote")
-  rows.retain(row => wanted_votes.is_empty() or wanted_votes.has(row.my_vote?.name else "none"))
+  rows.retain(row => votes.is_empty() or votes.has(row.my_vote?.name else "none"))
+  rows.retain(row => outlooks.is_empty() or outlooks.has(row.outlook.name))
   sort(edit rows, query)
   query.page_of(rows)
 }
@@ -47,14 +55,34 @@ export query summary(user: User, db: State) -> Summary {
   }
 }
 
-pub data CorePage { row: CoreRow, details: CoreDetails }
+// `reasons` says why the core is spared, if it is.
+pub data CorePage { row: CoreRow, details: CoreDetails, reasons: List<Reason>, disposal: Int? }
 
 export query one(user: User, db: State, id: Text) -> CorePage {
   core = access.core(db, id)
-  CorePage { row: core_row(db, user, id, core), details: catalog.details_of(db, core) }
+  steps = db.plan()
+  CorePage {
+    row: core_row(db, user, id, core, verdicts_by_id(steps)),
+    details: catalog.details_of(db, core),
+    reasons: proposal.spared_cores(db, steps).first_where(it => it.id == id)?.reasons else [],
+    disposal: core.disposal,
+  }
 }
 
-pub fn core_row(db: State, user: User, id: Str, core: Core) -> CoreRow {
+fn verdicts_by_id(steps: [Step]) -> Map<Text, Verdict> {
+  Map.of(steps, step => (step.core.id, step.verdict))
+}
+
+fn outlook(core: Core, verdict: Verdict?) -> Outlook {
+  match verdict {
+    some(:taken) => :to_go
+    some(:spared(_)) => :spared
+    some(:not_needed) => :not_needed
+    none => if core.disposal is none { :stays } else { :gone }
+  }
+}
+
+fn core_row(db: State, user: User, id: Str, core: Core, verdicts: Map<Text, Verdict>) -> CoreRow {
   Core { name, locality, boxes, formations, .. } = core
   CoreRow {
     id,
@@ -64,6 +92,7 @@ pub fn core_row(db: State, user: User, id: Str, core: Core) -> CoreRow {
     layers: layers.of(db, formations),
     tally: db.tally(id),
     my_vote: access.own_vote(db, user, id),
+    outlook: outlook(core, verdicts.get(id)),
   }
 }
 

@@ -1,8 +1,10 @@
 import test_tabs { css, open_tab }
 import server/scenarios
 import ./account { joined }
-import ./library { stock_shelves }
+import ./disposals { approval }
+import ./library { hold_vote, row_of, stock_shelves }
 import ./main { play }
+import ./proposal { aim_for }
 
 with scenarios, test_tabs
 
@@ -40,5 +42,41 @@ test "a core's log has its formations in order, and how many cores hold each" {
     expect tab.count(css(".log .rock-chalk")) == 1 and tab.count(css(".log .rock-coal")) == 1
     tab.visit("/cores/unknown")
     expect tab.is_visible("That core isn't in the catalog.")
+  })
+}
+
+test "each core says what will become of it, and why" {
+  play(() => {
+    (curator, ann) = hold_vote()
+    aim_for(curator, 30)
+    tab = ann.open_tab("/")
+    expect tab.texts(css(".outlook"))
+      == ["Spared", "To go", "Spared", "To go", "In reserve", "Stays"]
+    tab.click("Cedar")
+    expect tab.texts(css(".reason"))
+      == ["The last core of Salt once Birch, higher on the list, has gone."]
+
+    tab.click("See the proposed list")
+    tab.click("1 core")
+    expect tab.texts(css("td .titled a")) == ["Elm"]
+    tab.visit("/?sort=margin")
+    expect tab.texts(css("td .titled a")) == ["Fir", "Cedar", "Dale", "Elm", "Birch", "Ash"]
+  })
+}
+
+test "a core that has gone keeps its page, but has no buttons and is in no count" {
+  play(() => {
+    (curator, ann) = hold_vote()
+    birch = "/cores/{row_of(ann, "Birch").id}"
+    aim_for(curator, 30)
+    _ = curator.send(approval(curator))
+
+    tab = ann.open_tab("/")
+    expect tab.is_visible("4 cores in 85 boxes, through 4 formations")
+    expect tab.is_visible("You've voted on 4 of 4 cores.")
+    tab.visit(birch)
+    expect tab.is_visible("See disposal 1") and not tab.is_visible("Keep Birch")
+    expect tab.texts(css(".log .badge")) == ["3 cores held", "1 core held"]
+    expect not curator.open_tab(birch).is_visible("Edit")
   })
 }

@@ -7,6 +7,7 @@ import ../../src/account
 import ../../src/cores { CoreRow }
 import ./ballot { TallyBar, VoteButtons }
 import ./layout { Shell }
+import ./outlook { OutlookCard }
 import ./rocks { CoreLog }
 import ./wording
 import ../../src/catalog
@@ -15,6 +16,7 @@ view CoreScreen(id: Text) at "/cores/{id}" in Shell {
   live core = await Server.cores.one(id)
   live allowed = await Server.account.allowed()
   live details = @core.details
+  live is_shelved = @core.disposal is none
 
   <title>{@details.name}</title>
   <header>
@@ -25,7 +27,7 @@ view CoreScreen(id: Text) at "/cores/{id}" in Shell {
         if not @details.locality.is_blank() { " · {@details.locality}" }
       </p>
     </hgroup>
-    if @allowed.has(:edit_catalog) { <CatalogButtons core={@core.row}/> }
+    if @is_shelved and @allowed.has(:edit_catalog) { <CatalogButtons core={@core.row}/> }
   </header>
   <div class="columns">
     <section>
@@ -39,12 +41,13 @@ view CoreScreen(id: Text) at "/cores/{id}" in Shell {
     <section>
       <h2>"Votes"</h2>
       <TallyBar tally={@core.row.tally}/>
-      if @allowed.has(:vote) {
+      if @is_shelved and @allowed.has(:vote) {
         <VoteButtons core={@core.row}/>
         <small class="muted">
           "Others see only the totals. Press your choice again to take it back."
         </small>
       }
+      <OutlookCard core={@core}/>
     </section>
   </div>
 }

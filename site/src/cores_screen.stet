@@ -2,9 +2,10 @@
 import icons { Icon }
 import extra/data_table { Column, DataTable, FilterOption, Query, column }
 import ../../src/account
-import ../../src/cores { CoreRow, Summary }
+import ../../src/cores { CoreRow, Outlook, Summary }
 import ./ballot { TallyBar, VoteButtons }
 import ./layout { Shell }
+import ./outlook { OutlookBadge }
 import ./rocks { CoreStrip }
 import ./wording
 
@@ -78,12 +79,17 @@ const vote_filters: List<FilterOption> = [
   FilterOption { value: "release", label: "Release" },
 ]
 
+const outlook_filters: List<FilterOption> = Outlook.all
+  .filter(it => it is not :gone)
+  .map(it => FilterOption { value: it.name, label: outlook.label(it) })
+
 fn core_columns(may_vote: Bool) -> List<Column> {
   var columns: List<Column> = [
     column("name", "Core"),
     column("layers", "Formations", cell_class: "wrap", has_data: false),
     column("boxes", "Boxes"),
     column("margin", "Votes"),
+    column("outlook", "Outlook", sortable: false, options: outlook_filters),
   ]
   if may_vote {
     columns.push(column("vote", "Your vote", sortable: false, options: vote_filters))
@@ -102,6 +108,7 @@ view CoreCell(core: CoreRow, field: Text) {
       <small>{core.layers.map(layer => layer.name).join(", ")}</small>
     </div>
     "margin" => <TallyBar tally={core.tally}/>
+    "outlook" => <OutlookBadge outlook={core.outlook}/>
     "vote" => <VoteButtons core={core}/>
     else => "{core.boxes.with_commas()}"
   }
