@@ -32,3 +32,4 @@ fieldset[name=code] { display: contents }
 .card.spared { --gap: 0.625rem; padding: 1rem }
 @media screen { .taken { max-height: 80vh } }
 @media print { .screen-only { display: none } }
+.sheet-rows { min-height: 14rem; max-height: 50vh; font: 0.8125rem / 1.6 ui-monospace, monospace }

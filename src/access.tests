@@ -47,7 +47,7 @@ fn set_up_users(name: Str) -> Customer {
   curator.send(Server.people.set_disabled(leaver_id, true))
   _ = add_core(curator, "Core of {name}", 3, "Chalk")
   vote(geologist, "Core of {name}", :release)
-  _ = add_core(curator, "Spare of {name}", 3, "Chalk")
+  _ = curator.send(Server.catalog.import_cores("name,boxes,formations\nSpare of {name},3,Chalk"))
   aim_for(curator, 3)
   _ = curator.send(approval(curator))
   Customer {

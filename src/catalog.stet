@@ -7,6 +7,7 @@ import ../share/values { CoreDetails, FormationName, name_key }
 import ./access
 import ./cores
 import ./cores { CoreRow }
+import ./spreadsheet
 import ./state { Core, Formation, State }
 
 // The names that a core's form suggests.
@@ -24,6 +25,29 @@ export mutation add(edit db: State, edit tx: Tx, details: CoreDetails) -> Text {
   core = prepare_core(edit db, edit tx, id, details)
   db.cores.insert(id, core)
   id
+}
+
+const max_import_bytes = 500_000  // Everyone else's changes wait while an import is saved.
+
+// Returns how many cores were added.
+export mutation import_cores(edit db: State, edit tx: Tx, text: Text) -> Int {
+  access.permit(tx.role, :edit_catalog)
+  if text.size > max_import_bytes {
+    fail calls.invalid("That's over 500 KB. Import it in parts.")
+  }
+
+  rows = spreadsheet.read(text) catch mistake { fail not_imported(mistake.line, mistake.reason) }
+  for row in rows {
+    _ = add(edit db, edit tx, row.core) catch calls.CallError(refusal) {
+      fail not_imported(row.line, refusal.message)
+    }
+  }
+
+  rows.size
+}
+
+fn not_imported(line: Int, reason: Str) -> calls.CallError {
+  calls.invalid("Nothing was imported. Line {line}: {reason}")
 }
 
 export mutation update(

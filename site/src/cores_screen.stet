@@ -56,7 +56,10 @@ view CoresScreen(
       </p>
     </hgroup>
     if @allowed.has(:edit_catalog) {
-      <a class="button primary" href="/cores/new"><Icon name={icons.plus}/>"List a core"</a>
+      <div class="row">
+        <a class="button" href="/cores/import"><Icon name={icons.upload}/>"Import"</a>
+        <a class="button primary" href="/cores/new"><Icon name={icons.plus}/>"List a core"</a>
+      </div>
     }
     if @allowed.has(:vote) and @summary.cores > 0 { <Turnout summary={@summary}/> }
   </header>

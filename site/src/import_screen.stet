@@ -1,0 +1,66 @@
+// Listing many cores at once, from a spreadsheet.
+import calls
+import router
+import uploads
+import widgets/toasts
+import ../../src/account
+import ../../src/catalog
+import ./layout { Shell }
+import ./wording
+
+const example = """
+  Name,Boxes,Formations,Locality,Notes
+  Hollow Farm 1,42,White Chalk; Gault Clay,Wiltshire,Slabbed in 1984
+  """
+
+view ImportScreen() at "/cores/import" in Shell {
+  live allowed = await Server.account.allowed()
+
+  <title>"Import cores"</title>
+  <h1>"Import cores"</h1>
+  if @allowed.has(:edit_catalog) {
+    <ImportForm/>
+  } else {
+    <p>"Only the curator can import cores."</p>
+  }
+}
+
+view ImportForm() {
+  var rows = ""
+
+  action load(files: List<File>) {
+    restart if running
+
+    file = files.first() else return
+    @rows = await Files.read_text(file)
+      else fail calls.invalid("That file can't be read. Save it as CSV UTF-8, or paste its cells.")
+  }
+
+  <form
+    class="card reading-width"
+    on.submit={
+      count = await Server.catalog.import_cores(@rows)
+      @rows = ""
+      toasts.show("Imported {wording.cores(count)}.", kind: :success)
+      router.push("/")
+    }
+  >
+    <p>
+      "Paste cells from a spreadsheet, or choose a CSV file. The first row has the headings "
+      <strong>"Name, Boxes and Formations"</strong>
+      ", and may add Locality and Notes. Put semicolons between a core's formations, from the top down."
+    </p>
+    <div>
+      <label>
+        "Rows"
+        <textarea class="sheet-rows" value={edit @rows} placeholder={example} required></textarea>
+      </label>
+    </div>
+    <footer>
+      <uploads.FileButton accept=".csv,.tsv,.txt" multiple={false} on.files={load(value)}>
+        "Choose a file"
+      </uploads.FileButton>
+      <button class="primary">"Import cores"</button>
+    </footer>
+  </form>
+}

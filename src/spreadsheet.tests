@@ -1,0 +1,18 @@
+test "columns are found by their headings, in any order and with any separator" {
+  text = each(
+    "Boxes,NAME ,Shelf,Formations\r\n12, Ash ,4,Chalk; Gault Clay;\r\n,,,\r\n",
+    "name\tboxes\tformations\nAsh\t12\tChalk;Gault Clay",
+    "name;boxes;formations\nAsh;12;\"Chalk;Gault Clay\"",
+  )
+  ash = CoreDetails { name: "Ash", boxes: 12, formations: ["Chalk", "Gault Clay"] }
+  expect read(text) == [Row { line: 2, core: ash }]
+}
+
+test "a mistake is reported with its line" {
+  bad_row = each(",3,Chalk", "Elm,0,Chalk", "Elm,2.5,Chalk", "Elm,3,;", "Elm,3", "Elm,3,\"Chalk")
+  expect read("name,boxes,formations\nAsh,1,Chalk\n{bad_row}") fails Mistake { line: 3, .. }
+}
+
+expect read("") fails Mistake { line: 1, .. }
+expect read("Ash,1,Chalk") fails Mistake { line: 1, .. }
+expect read("name,boxes,formations") fails Mistake { line: 2, .. }
