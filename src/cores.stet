@@ -1,7 +1,7 @@
 // The list of cores, and each core's own page.
 import fields
 import text_search
-import extra/data_table { Query, ServerPage }
+import extra/data_table { FilterOption, Query, ServerPage }
 import extra/text_order
 import server/backend { User }
 import ../share/values { CoreDetails }
@@ -34,23 +34,22 @@ pub CoreRow is fields.Fields
 export query list(user: User, db: State, query: Query) -> ServerPage<CoreRow> {
   verdicts = verdicts_by_id(db.plan())
   var rows = db.shelved().map(((id, core)) => core_row(db, user, id, core, verdicts))
-  words = query.search_words()
-  (votes, outlooks) = (query.filter_values("vote"), query.filter_values("outlook"))
-  rows.retain(row => words.all(word => row.mentions(word)))
-  rows.retain(row => votes.is_empty() or votes.has(row.my_vote?.name else "none"))
-  rows.retain(row => outlooks.is_empty() or outlooks.has(row.outlook.name))
+  narrow(edit rows, query)
   sort(edit rows, query)
   query.page_of(rows)
 }
 
-pub data Summary { cores: Int, boxes: Int, formations: Int, my_votes: Int }
+pub data Summary { cores: Int, boxes: Int, formations: List<FilterOption>, my_votes: Int }
 
 export query summary(user: User, db: State) -> Summary {
   shelved = db.shelved()
+  var formations =
+    db.formations.all().map(row => FilterOption { value: row.key(), label: row.value().name })
+  text_order.sort_by(edit formations, option => option.label)
   Summary {
     cores: shelved.size,
     boxes: shelved.sum(((_, core)) => core.boxes),
-    formations: db.formations.size(),
+    formations,
     my_votes: shelved.count(((id, _)) => access.own_vote(db, user, id) is not none),
   }
 }
@@ -94,6 +93,22 @@ fn core_row(db: State, user: User, id: Str, core: Core, verdicts: Map<Text, Verd
     my_vote: access.own_vote(db, user, id),
     outlook: outlook(core, verdicts.get(id)),
   }
+}
+
+fn narrow(edit rows: List<CoreRow>, query: Query) {
+  words = query.search_words()
+  rows.retain(row => words.all(word => row.mentions(word)))
+
+  formation_ids = query.filter_values("layers")
+  if not formation_ids.is_empty() {
+    rows.retain(row => row.layers.any(layer => formation_ids.has(layer.id)))
+  }
+
+  outlooks = query.filter_values("outlook")
+  if not outlooks.is_empty() { rows.retain(row => outlooks.has(row.outlook.name)) }
+
+  votes = query.filter_values("vote")
+  if not votes.is_empty() { rows.retain(row => votes.has(row.my_vote?.name else "none")) }
 }
 
 fn CoreRow.mentions(self, word: Str) -> Bool {

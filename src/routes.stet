@@ -9,6 +9,7 @@ import ./voting
 import ./proposal
 import ./disposals
 import ./history
+import ./formations
 import ./people
 import ./reset
 import ./state { database }
@@ -29,6 +30,7 @@ pub fn add(edit router: backend.Router) {
   proposal.add_routes(edit router)
   disposals.add_routes(edit router)
   history.add_routes(edit router)
+  formations.add_routes(edit router)
   people.add_routes(edit router)
   reset.add_routes(edit router)
   backend.add_sign_out(edit router, database)

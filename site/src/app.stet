@@ -10,6 +10,7 @@ import ./core_forms
 import ./proposal_screen
 import ./history_screens
 import ./import_screen
+import ./formations_screen
 import ./people_screen
 import ./reset_screens
 import ./sign_in { SignInForm }

@@ -34,7 +34,7 @@ view CoresScreen(
     page_size: @page_size,
   }
 
-  live columns = core_columns(@allowed.has(:vote))
+  live columns = core_columns(@summary.formations, @allowed.has(:vote))
   live table = data_table.table(
     @found.rows,
     core => core.id,
@@ -52,7 +52,7 @@ view CoresScreen(
       <h1>"Cores"</h1>
       <p>
         "{wording.cores(@summary.cores)} in {wording.boxes(@summary.boxes)}, "
-        "through {@summary.formations.with_noun("formation", "formations")}"
+        "through {@summary.formations.size.with_noun("formation", "formations")}"
       </p>
     </hgroup>
     if @allowed.has(:edit_catalog) {
@@ -86,10 +86,10 @@ const outlook_filters: List<FilterOption> = Outlook.all
   .filter(it => it is not :gone)
   .map(it => FilterOption { value: it.name, label: outlook.label(it) })
 
-fn core_columns(may_vote: Bool) -> List<Column> {
+fn core_columns(formations: [FilterOption], may_vote: Bool) -> List<Column> {
   var columns: List<Column> = [
     column("name", "Core"),
-    column("layers", "Formations", cell_class: "wrap", has_data: false),
+    column("layers", "Formations", sortable: false, options: formations, cell_class: "wrap"),
     column("boxes", "Boxes"),
     column("margin", "Votes"),
     column("outlook", "Outlook", sortable: false, options: outlook_filters),

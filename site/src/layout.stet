@@ -38,6 +38,7 @@ pub view Shell(children: view()) in Layout {
         <a href="/" aria-current={if section() is "" | "cores" { "page" }}>
           <Icon name={icons.rows_3}/>"Cores"
         </a>
+        <NavLink to="formations"><Icon name={icons.layers}/>"Formations"</NavLink>
         <NavLink to="proposal"><Icon name={icons.list_ordered}/>"Proposal"</NavLink>
         <NavLink to="disposals"><Icon name={icons.archive}/>"Disposals"</NavLink>
         if @allowed.has(:manage_people) {

@@ -1,0 +1,46 @@
+import test_tabs { css }
+import server/scenarios
+import ./account { joined }
+import ./library { hold_vote, row_of, stock_shelves }
+import ./main { play }
+import ./proposal { aim_for }
+
+with scenarios, test_tabs
+
+test "each formation shows its cores now and after the list, and links to them" {
+  play(() => {
+    (curator, ann) = hold_vote()
+    aim_for(curator, 30)
+    tab = ann.open_tab("/formations")
+    cells = tab.texts(css("tbody td"))
+    expect tab.texts(css("tbody a")) == ["Chalk", "Clay", "Salt", "Coal"]
+    expect [0, 5, 10, 15].map(at => "{cells[at + 2]}, {cells[at + 3]}, {cells[at + 4]}")
+      == ["4, 3, ", "3, 2, ", "2, 1, Last example", "1, 1, Last example"]
+    expect tab.count(css(".pip")) == 10 and tab.count(css(".pip.going")) == 3
+    expect tab.has_text(css("hgroup"), "2 of 4 would have just one")
+    expect not tab.is_visible("Edit Salt")
+
+    tab.click("Salt")
+    expect tab.texts(css("td .titled a")) == ["Birch", "Cedar"]
+  })
+}
+
+test "only the curator describes a formation, and not with another's name" {
+  play(() => {
+    (curator, ann) = (stock_shelves(), joined("ann"))
+    tab = curator.open_tab("/formations")
+    tab.click("Edit Clay")
+    tab.type("Name", "chalk")
+    tab.click("Save")
+    expect tab.is_visible("There's already a formation called Chalk.")
+    tab.type("Name", "Oxford Clay")
+    tab.type("Geologic period", "Jurassic")
+    tab.click("Save")
+    clay = copy row_of(ann, "Dale").layers[0]
+    expect clay.name == "Oxford Clay" and clay.period is :jurassic
+
+    about = Description { name: "Oxford Clay", rock: :mudstone, period: :jurassic }
+    describing = Server.formations.describe(clay.id, Edit.of(about, about))
+    expect ann.send(describing) fails e and e.kind is :forbidden
+  })
+}
