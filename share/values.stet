@@ -9,6 +9,9 @@ pub type BoxCount = Int where 1 <= it <= 100_000, "Enter a number of boxes from 
 
 pub type Target = Int where 0 <= it <= 10_000_000, "Enter a number of boxes from 0 to 10,000,000."
 
+pub type RemarkText = Text
+  where not it.is_blank() and it.char_count() <= 1_000, "Write a remark of up to 1,000 characters."
+
 pub type FormationName = Text
   where is_name(it, 80), "Enter a formation name of up to 80 characters."
 

@@ -6,7 +6,7 @@ import server/private_rows
 import ../share/votes { Choice }
 import ./roles
 import ./roles { Role }
-import ./state { Core, State }
+import ./state { Core, Remark, State }
 
 pub type Action = vote | edit_catalog | set_target | approve | manage_people
 
@@ -49,4 +49,10 @@ pub fn own_vote(db: State, user: User, core_id: Str) -> Choice? {
 
   stored = try db.votes.get((core_id, user.id))
   stored.read(private_rows.read_as(user.id))?.choice
+}
+
+pub fn is_author(user_id: Str, remark: Remark) -> Bool { remark.author_id == user_id }
+
+pub fn permit_author(user_id: Str, remark: Remark) {
+  if not is_author(user_id, remark) { fail calls.forbidden("That isn't your remark.") }
 }

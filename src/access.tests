@@ -28,7 +28,9 @@ test "only a curator can tell what a geologist's email address is" with scenario
       () => curator.post_call(Server.people.invite("Ann", "ann@example.com", :geologist)),
       () => curator.post_call(Server.people.invite("Ann", "amy@example.com", :geologist)),
     )
-    _ = add_core(curator, "Ash", 3, "Chalk")
+    importing = Server.catalog.import_cores("name,boxes,formations\nAsh,3,Chalk")
+    expect bo.send(importing) fails e and e.kind is :forbidden
+    _ = curator.send(importing)
     vote(bo, "Ash", :keep)
     expect bo.send(approval(bo)) fails e and e.kind is :forbidden
   })
@@ -38,7 +40,7 @@ test "only a curator can tell what a geologist's email address is" with scenario
 const only_for_curators = """
   /_calls/* except /_calls/account/* /_calls/reset/* /_calls/session /_calls/sign_out
   /_calls/cores/* /_calls/voting/* /_calls/proposal/current /_calls/history/*
-  /_calls/formations/list
+  /_calls/formations/list /_calls/remarks/*
   """
 
 // This is called for each of two users, on one server.

@@ -73,6 +73,7 @@ export mutation remove(user: User, edit db: State, edit tx: Tx, seen: Seen<CoreR
   db.cores.remove(id)
   db.totals.remove(id)
   _ = db.votes.remove_range(:under(id))
+  _ = db.remarks.remove_range(:under(id))
   forget_unused(edit db, saved.formations)
 }
 

@@ -10,6 +10,7 @@ import ./proposal
 import ./disposals
 import ./history
 import ./formations
+import ./remarks
 import ./people
 import ./reset
 import ./state { database }
@@ -31,6 +32,7 @@ pub fn add(edit router: backend.Router) {
   disposals.add_routes(edit router)
   history.add_routes(edit router)
   formations.add_routes(edit router)
+  remarks.add_routes(edit router)
   people.add_routes(edit router)
   reset.add_routes(edit router)
   backend.add_sign_out(edit router, database)

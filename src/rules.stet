@@ -14,7 +14,8 @@ pub State is saved_state.Stored {
 
   fn rules(before: State, after: State, edit tx: saved_state.Tx) {
     // A new table won't compile until it's listed here.
-    State { names, formations, cores, votes, totals: _, target, disposals, revision } = after
+    State { names, formations, cores, votes, totals: _, remarks, target, disposals, revision } =
+      after
     is_curator = tx.role >= Role.curator.rank()
 
     only_own_name = names.all_changes(before.names, (id, _, _) => id == tx.user_id)
@@ -29,7 +30,7 @@ pub State is saved_state.Stored {
       tx.keeps_rule("only a curator sets the target", is_curator or target == before.target)
     proved require kept_target
 
-    // A core's votes are also deleted when the core itself is.
+    // A core's votes and remarks are also deleted when the core itself is.
     only_own_votes = votes.all_changes(before.votes, ((core_id, voter_id), _, vote) => {
       is_voter = voter_id == tx.user_id and not is_curator
       if vote is some(cast) {
@@ -41,6 +42,14 @@ pub State is saved_state.Stored {
 
     kept_votes = tx.keeps_rule("only geologists vote, and each for themselves", only_own_votes)
     proved require kept_votes
+
+    only_own_remarks = remarks.all_changes(before.remarks, ((core_id, _), earlier, later) => {
+      (earlier is none or earlier?.author_id == tx.user_id or not cores.has(core_id))
+        and (later is none or later?.author_id == tx.user_id)
+    })
+
+    kept_remarks = tx.keeps_rule("only its author writes or takes back a remark", only_own_remarks)
+    proved require kept_remarks
 
     is_signed = disposals.all_new_values(
       before.disposals,

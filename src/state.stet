@@ -7,7 +7,9 @@ import server/private_rows { Private }
 import server/saved_state
 import server/store
 import ../share/geology { Period, Rock }
-import ../share/values { BoxCount, CoreName, FormationName, Locality, Notes, Target, name_key }
+import ../share/values {
+  BoxCount, CoreName, FormationName, Locality, Notes, RemarkText, Target, name_key,
+}
 import ../share/votes { Choice, Tally }
 import ./planner { Holding, Step }
 import ./roles { Role }
@@ -53,6 +55,8 @@ pub CoreIndexes is store.Indexes<Text, Core> {
 pub data Vote { core_id: Text, choice: Choice }
 pub data Totals { keep: Size = 0, release: Size = 0 }
 
+pub data Remark { author_id: Text, text: RemarkText, written_at: Moment }
+
 // An approved list. The cores that were taken never change again, so their ids are enough.
 pub data Disposal {
   curator_id: Text,
@@ -81,6 +85,7 @@ pub type State {
   pub cores: store.Table<Text, Core, store.InMemory, CoreIndexes> = store.Table(),
   pub votes: store.Table<(Text, Text), Private<Vote>> = store.Table(),  // by core and geologist
   pub totals: store.Table<Text, Totals> = store.Table(),  // by core
+  pub remarks: store.Table<(Text, Text), Remark> = store.Table(),  // by core and id
   pub target: Target = 0,  // how many boxes still have to go
   pub disposals: store.Table<Int, Disposal> = store.Table(),  // numbered from 1
 

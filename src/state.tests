@@ -154,3 +154,13 @@ test "a disposal is final" {
   expect not is_allowed_in(done, "cleo", db => _ =
     db.cores.update("a", it => { it.disposal = none }))
 }
+
+test "only its author writes or takes back a remark" {
+  remark = Remark { author_id: "ann", text: "Keep it.", written_at: Moment.epoch() }
+  user_id = each("ann", "bo", "cleo")
+  expect is_allowed(user_id, db => db.remarks.put(("a", "1"), remark)) == (user_id == "ann")
+
+  var remarked = sample_state()
+  remarked.remarks.put(("a", "1"), remark)
+  expect is_allowed_in(remarked, user_id, db => db.remarks.remove(("a", "1"))) == (user_id == "ann")
+}

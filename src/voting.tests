@@ -100,6 +100,7 @@ test "nobody else can tell which of two geologists voted to release" {
       },
     )
     expect cy.send(approval(cy)) fails e and e.kind is :forbidden
+    _ = curator.send(Server.catalog.import_cores("name,boxes,formations\nGorse,3,Coal"))
     vote(cy, "Elm", :release)
     aim_for(curator, 5)
     expect curator.send(approval(curator)) == 1

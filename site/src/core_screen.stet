@@ -5,7 +5,9 @@ import router
 import widgets/dialog
 import ../../src/account
 import ../../src/cores { CoreRow }
+import ../../src/remarks
 import ./ballot { TallyBar, VoteButtons }
+import ./discussion { Discussion }
 import ./layout { Shell }
 import ./outlook { OutlookCard }
 import ./rocks { CoreLog }
@@ -14,6 +16,7 @@ import ../../src/catalog
 
 view CoreScreen(id: Text) at "/cores/{id}" in Shell {
   live core = await Server.cores.one(id)
+  live thread = await Server.remarks.on_core(id)
   live allowed = await Server.account.allowed()
   live details = @core.details
   live is_shelved = @core.disposal is none
@@ -48,6 +51,8 @@ view CoreScreen(id: Text) at "/cores/{id}" in Shell {
         </small>
       }
       <OutlookCard core={@core}/>
+      <h2>"Remarks"</h2>
+      <Discussion core_id={id} thread={@thread}/>
     </section>
   </div>
 }

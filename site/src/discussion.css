@@ -1,0 +1,1 @@
+.remark { display: grid; grid-template-columns: auto 1fr; gap: 0.75rem }
