@@ -33,3 +33,5 @@ fieldset[name=code] { display: contents }
 @media screen { .taken { max-height: 80vh } }
 @media print { .screen-only { display: none } }
 .sheet-rows { min-height: 14rem; max-height: 50vh; font: 0.8125rem / 1.6 ui-monospace, monospace }
+
+.with-aside { --column-width: 21rem }

@@ -64,3 +64,13 @@ test "nobody joins without the code that was mailed to their address" with scena
     expect anonymous().send(Server.account.sign_in("bo@example.com", "a-password")) fails _
   })
 }
+
+test "the first curator can give their own name" with scenarios, test_tabs {
+  play(() => {
+    curator = signed_in("curator")
+    tab = curator.open_tab("/account")
+    tab.type("Your name", "Cleo Marsh")
+    tab.click("Change name")
+    expect curator.send(Server.account.my_name()) == "Cleo Marsh"
+  })
+}

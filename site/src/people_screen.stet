@@ -1,5 +1,6 @@
 // The curator's list of accounts. For anyone else the query is refused, and they get the error
 // page.
+import avatar { Avatar }
 import ../../src/people { Person }
 import ../../src/roles { Role }
 import ./layout { Field, Shell }
@@ -8,11 +9,24 @@ view PeopleScreen() at "/people" in Shell {
   live everyone = await Server.people.list()
 
   <title>"People"</title>
-  <h1>"People"</h1>
-  <ul class="list">
-    for person in @everyone { <PersonRow person={person}/> }
-  </ul>
-  <h2>"Invite someone"</h2>
+  <header>
+    <hgroup>
+      <h1>"People"</h1>
+      <p>"Geologists vote. Curators keep the catalog, set the target and approve disposals."</p>
+    </hgroup>
+  </header>
+  <div class="columns with-aside">
+    <section class="wide">
+      <h2>"Accounts"</h2>
+      <ul class="list">
+        for person in @everyone { <PersonRow person={person}/> }
+      </ul>
+    </section>
+    <section><h2>"Invite someone"</h2><InvitationForm/></section>
+  </div>
+}
+
+view InvitationForm() {
   <form
     class="card"
     on.submit={
@@ -37,13 +51,10 @@ view PeopleScreen() at "/people" in Shell {
 
 view PersonRow(person: Person) {
   <li tabindex="-1">
-    <div>
-      "{person.name} ({person.email})"
-      <small>
-        {person.role.name}
-        if person.is_invited { ", invited" }
-      </small>
-    </div>
+    <Avatar name={person.name}/>
+    <div>{person.name}<small>"{person.role.name} · {person.email}"</small></div>
+    if person.is_invited { <span class="badge">"Invited"</span> }
+    if person.is_disabled { <span class="badge warning">"Disabled"</span> }
     if person.may_change {
       for role in Role.all.filter(it => it != person.role) key role {
         <button
