@@ -125,6 +125,18 @@ test "the curator corrects a core, and is warned before removing it" with test_t
   })
 }
 
+test "the curator is warned before a correction drops a formation's only core" with test_tabs {
+  play(() => {
+    curator = stock_shelves()
+    tab = curator.open_tab("/cores/{row_of(curator, "Ash").id}/edit")
+    expect tab.count(css(".alert")) == 0
+    tab.click("Remove: Coal")
+    expect tab.has_text(css(".alert"), "This is the only core held of Coal.")
+    tab.click("Save")
+    expect tab.texts(css(".log strong")) == ["Chalk"]
+  })
+}
+
 test "a geologist isn't offered the curator's buttons or forms" with test_tabs {
   play(() => {
     _ = stock_shelves()

@@ -8,6 +8,7 @@ import ../../share/values { CoreDetails, FormationName }
 import ../../src/catalog
 import ../../src/cores
 import ./layout { Field, Shell }
+import ./wording
 
 view NewCoreScreen() at "/cores/new" in Shell {
   live known = await Server.catalog.formation_names()
@@ -39,6 +40,8 @@ view EditCoreScreen(id: Text) at "/cores/{id}/edit" in Shell {
   live known = await Server.catalog.formation_names()
   live core = await Server.cores.one(id)
   var draft = Draft.of(@core.details)
+  live kept = @draft.formations.map(name => name.text())
+  live dropped = @core.row.layers.filter(layer => layer.examples == 1 and not @kept.has(layer.name))
 
   <title>"Edit {@core.details.name}"</title>
   <h1>"Edit {@core.details.name}"</h1>
@@ -52,6 +55,12 @@ view EditCoreScreen(id: Text) at "/cores/{id}/edit" in Shell {
     }
   >
     <CoreFields core={edit @draft} known_formations={@known}/>
+    if not @dropped.is_empty() {
+      <p class="alert warning" role="status">
+        "This is the only core held of {wording.and_list(@dropped.map(layer => layer.name))}. "
+        "Take a formation off only if it was listed by mistake."
+      </p>
+    }
     <footer>
       <button type="button" on.click={router.push("/cores/{id}")}>"Cancel"</button>
       <button class="primary">"Save"</button>
