@@ -1,6 +1,7 @@
 // The formations, and how well the shelves cover each.
 import calls { Edit }
 import fields
+import extra/text_order
 import server/backend { Tx, User }
 import ../share/geology { Period, Rock }
 import ../share/values { FormationName, name_key }
@@ -18,11 +19,14 @@ pub Coverage is fields.Fields
 
 export query list(_: User, db: State) -> List<Coverage> {
   going = Set.of(planner.taken_ids(db.plan()))
-  db.formations.all().map(row => {
+  var rows = db.formations.all().map(row => {
     core_ids = db.cores.all_with_key(it => it.example, row.key()).keys()
     left = core_ids.count(id => not going.has(id))
     Coverage { id: row.key(), about: description(row.value()), held: core_ids.size, left }
   })
+
+  text_order.sort_by(edit rows, row => row.about.name)
+  rows
 }
 
 export mutation describe(

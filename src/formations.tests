@@ -13,9 +13,9 @@ test "each formation shows its cores now and after the list, and links to them" 
     aim_for(curator, 30)
     tab = ann.open_tab("/formations")
     cells = tab.texts(css("tbody td"))
-    expect tab.texts(css("tbody a")) == ["Chalk", "Clay", "Salt", "Coal"]
+    expect tab.texts(css("tbody a")) == ["Chalk", "Clay", "Coal", "Salt"]
     expect [0, 5, 10, 15].map(at => "{cells[at + 2]}, {cells[at + 3]}, {cells[at + 4]}")
-      == ["4, 3, ", "3, 2, ", "2, 1, Last example", "1, 1, Last example"]
+      == ["4, 3, ", "3, 2, ", "1, 1, Last example", "2, 1, Last example"]
     expect tab.count(css(".pip")) == 10 and tab.count(css(".pip.going")) == 3
     expect tab.has_text(css("hgroup"), "2 of 4 would have just one")
     expect not tab.is_visible("Edit Salt")

@@ -46,9 +46,7 @@ view CoreScreen(id: Text) at "/cores/{id}" in Shell {
       <TallyBar tally={@core.row.tally}/>
       if @is_shelved and @allowed.has(:vote) {
         <VoteButtons core={@core.row}/>
-        <small class="muted">
-          "Others see only the totals. Press your choice again to take it back."
-        </small>
+        <p class="muted">"Others see only the totals. Press your choice again to take it back."</p>
       }
       <OutlookCard core={@core}/>
       <h2>"Remarks"</h2>

@@ -92,7 +92,7 @@ fn core_columns(formations: [FilterOption], may_vote: Bool) -> List<Column> {
     column("layers", "Formations", sortable: false, options: formations, cell_class: "wrap"),
     column("boxes", "Boxes"),
     column("margin", "Votes"),
-    column("outlook", "Outlook", sortable: false, options: outlook_filters),
+    column("outlook", "Outlook", sortable: false, options: outlook_filters, cell_class: "card-top"),
   ]
   if may_vote {
     columns.push(column("vote", "Your vote", sortable: false, options: vote_filters))
@@ -106,7 +106,7 @@ view CoreCell(core: CoreRow, field: Text) {
     "name" => <div class="titled">
       <a href="/cores/{core.id}">{core.name}</a><small>{core.locality}</small>
     </div>
-    "layers" => <div class="pictured">
+    "layers" => <div class="pictured strata">
       <CoreStrip layers={core.layers}/>
       <small>{core.layers.map(layer => layer.name).join(", ")}</small>
     </div>

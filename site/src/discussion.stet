@@ -38,6 +38,6 @@ pub view Discussion(core_id: Text, thread: [ShownRemark]) {
         required
       ></textarea>
     </div>
-    <footer><button>"Post remark"</button></footer>
+    <button>"Post remark"</button>
   </form>
 }

@@ -8,11 +8,11 @@ import ./wording
 pub view TakenTable(cores: List<TakenCore>) {
   live columns = [
     column("name", "Core", sortable: false, cell_class: "wrap"),
-    column("layers", "Formations", has_data: false),
-    column("votes", "Votes", has_data: false),
-    column("margin", "Margin", numeric: true, has_data: false),
-    column("boxes", "Boxes", sortable: false),
-    column("freed", "Total", sortable: false),
+    column("layers", "Formations", width: 136, has_data: false),
+    column("votes", "Votes", width: 156, has_data: false),
+    column("margin", "Margin", width: 72, numeric: true, has_data: false),
+    column("boxes", "Boxes", sortable: false, width: 76),
+    column("freed", "Running total", sortable: false, width: 112, cell_class: "wide-only"),
   ]
   live table = data_table.table(cores, core => core.id, @columns, is_paged: false)
 
@@ -54,7 +54,7 @@ pub view Reasons(reasons: [Reason]) {
           "The only core of " <strong>{reason.formation}</strong> " in the library."
         } else {
           "The last core of " <strong>{reason.formation}</strong>
-          " once {wording.and_list(reason.taken_above)}, higher on the list, "
+          " once {wording.some_cores(reason.taken_above)}, higher on the list, "
           if reason.taken_above.size == 1 { "has gone." } else { "have gone." }
         }
       </p>

@@ -63,7 +63,7 @@ view RecordScreen(number: Int) at "/disposals/{number}" in Shell {
       <div><dt>"Cores spared"</dt><dd>{@record.spared.size.with_commas()}</dd></div>
     </dl>
   </div>
-  <div class="columns verdicts">
+  <div class="columns with-aside">
     <section class="wide"><h2>"Disposed of"</h2><TakenTable cores={@record.taken}/></section>
     if not @record.spared.is_empty() {
       <section><h2>"Spared as a last example"</h2><SparedList cores={@record.spared}/></section>

@@ -20,7 +20,7 @@ view ProposalScreen() at "/proposal" in Shell {
     </hgroup>
     if @allowed.has(:set_target) { <TargetForm target={@list.target}/> }
   </header>
-  <div class="card stack overview">
+  <div class="card stack">
     <dl class="stats">
       <div><dt>"Boxes that must go"</dt><dd>{@list.target.with_commas()}</dd></div>
       <div><dt>"Boxes on the list"</dt><dd>{boxes_freed(@list).with_commas()}</dd></div>
@@ -51,7 +51,7 @@ view TargetForm(target: Target) {
   </form>
 }
 
-// A shelf as long as the target, with each core on the list filling its share.
+// The shelf space that each core on the list frees, and a gap for what's still to find.
 view Shelf(list: Proposal) {
   live shortfall = list.target - boxes_freed(list)
 
@@ -78,7 +78,7 @@ view Shelf(list: Proposal) {
 }
 
 view Verdicts(list: Proposal) {
-  <div class="columns verdicts">
+  <div class="columns with-aside">
     <section class="wide">
       <h2>"To go"</h2>
       if list.taken.is_empty() {

@@ -27,7 +27,11 @@ pub view CoreLog(layers: [Layer]) {
         <span class="rock rock-{layer.rock.name}"></span>
         <div>
           <strong>{layer.name}</strong>
-          <small class="row muted"><PeriodLabel period={layer.period}/>{layer.rock.label}</small>
+          <small class="row muted">
+            {layer.rock.label} if layer.period is not :undated {
+              <PeriodLabel period={layer.period}/>
+            }
+          </small>
         </div>
         <span class="badge" class.warning={layer.examples == 1}>
           "{wording.cores(layer.examples)} held"

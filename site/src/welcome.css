@@ -1,3 +1,3 @@
-.welcome { margin-top: 6vh; text-align: center }
+.welcome { text-align: center }
 .welcome > .row { --gap: 4px; justify-content: center }
 .welcome > p { max-width: 22rem; margin-inline: auto }

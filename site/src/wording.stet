@@ -12,3 +12,12 @@ pub fn and_list(names: [Text]) -> Text {
 
 expect and_list(["A"]) == "A"
 expect and_list(["A", "B", "C"]) == "A, B and C"
+
+// Names the first few cores, and counts the rest.
+pub fn some_cores(names: [Text]) -> Text {
+  if names.size <= 4 { return and_list(names) }
+  "{names[..3].join(", ")} and {(names.size - 3).with_commas()} others"
+}
+
+expect some_cores(["A", "B", "C", "D"]) == "A, B, C and D"
+expect some_cores(["A", "B", "C", "D", "E"]) == "A, B, C and 2 others"
