@@ -34,4 +34,8 @@ The brief is silent on these. Each says what the app does until the owner decide
 - A core passes through at least one formation. One that's named twice counts once.
 - A formation is added when a core first names it. Its rock is guessed from its name, and a curator can correct that.
 - Removing a core is for one that was listed by mistake. Its votes and remarks go with it, and it frees no boxes.
-- An import adds all of its rows or none.
+- An import adds all of its rows or none, and may be up to 500 KB.
+- A vote is refused if the core's name, boxes or formations were corrected after the geologist saw them.
+- Voting is always open, even with no target. A remark, or a vote that's sent again unchanged, doesn't hold up approval.
+- A core that has gone keeps its page, and can still be remarked on.
+- People can change their own name. A disposal's record shows today's names for its curator and for the formations of the cores that went, and shows the spared cores as they stood.
