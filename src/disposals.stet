@@ -30,14 +30,15 @@ export mutation approve(edit db: State, edit tx: Tx, seen_revision: Seen<Int>) -
     spared,
   })
 
+  freed = db.cores.get_all(taken).sum(((_, core)) => core.boxes)
   for id in taken { take_off_shelves(edit db, id, number) }
+  db.target = max(0, db.target - freed)
   number
 }
 
 fn take_off_shelves(edit db: State, id: Str, disposal: Int) {
   var core = access.shelved_core(db, id)
   core.disposal = disposal
-  db.target = max(0, db.target - core.boxes)
   db.cores.put(id, core)
 }
 
