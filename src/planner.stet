@@ -52,10 +52,13 @@ pub fn taken_ids(steps: [Step]) -> List<Text> {
   steps.filter(step => step.verdict is :taken).map(step => step.core.id)
 }
 
-// The widest margin comes first. In a tie the larger core does, so that fewer have to go.
+// The widest margin comes first. In a tie the larger core does, so that fewer have to go, and then
+// the one that was listed first.
 fn rank(shelves: [Holding]) -> List<Holding> {
   claim is_permutation(result, shelves.filter(core => core.tally.release > core.tally.keep))
-  claim every i in 1..result.size { result[i - 1].tally.margin() >= result[i].tally.margin() }
+  claim every j in 0..result.size {
+    every i in 0..j { not outranks(result[j], result[i]) }
+  }
 
   var ranked = shelves.filter(core => core.tally.margin() > 0)
   ranked.sort_by(core => (-core.tally.margin(), -core.boxes, core.id[..]))
@@ -100,6 +103,14 @@ fn add_to_each(edit counts: Map<Text, Int>, keys: Set<Text>, amount: Int) {
 }
 
 // ## What the claims mean
+
+// Whether `a` has to be considered before `b`. Two cores only tie if they have the same id.
+spec fn outranks(a: Holding, b: Holding) -> Bool {
+  (margin_a, margin_b) = (a.tally.release - a.tally.keep, b.tally.release - b.tally.keep)
+  if margin_a != margin_b { return margin_a > margin_b }
+  if a.boxes != b.boxes { return a.boxes > b.boxes }
+  a.id < b.id
+}
 
 spec fn is_justified(shelves: [Holding], target: Int, above: [Step], step: Step) -> Bool {
   needs_room = boxes_taken(above) < target
