@@ -49,6 +49,9 @@ pub fn propose(shelves: [Holding], target: Int) -> List<Step> {
 }
 
 pub fn taken_ids(steps: [Step]) -> List<Text> {
+  // The list, its approval and the rules all call this, so only this claim would notice a slip.
+  claim result == steps.filter(step => step.verdict == :taken).map(step => step.core.id)
+
   steps.filter(step => step.verdict is :taken).map(step => step.core.id)
 }
 

@@ -121,11 +121,42 @@ pub fn State.tally(self, core_id: Str) -> Tally {
 
 // The disposal list for the votes, the holdings and the target as they stand.
 pub fn State.plan(self) -> List<Step> {
-  shelves = @shelved().map(((id, core)) => {
+  claim identical(result, planner.propose(@holdings(), @target))
+
+  planner.propose(@holdings(), @target)
+}
+
+// The shelves as the planner sees them. The approval and the rule that checks it both rest on this,
+// so its claims read the saved rows for themselves.
+fn State.holdings(self) -> List<Holding> {
+  claim every holding in result { @is_true_to_rows(holding) }
+  claim every id: Text {
+    if @is_shelved(id) {
+      any holding in result { holding.id == id }
+    }
+  }
+
+  claim every j in 0..result.size {
+    every i in 0..j { result[i].id != result[j].id }
+  }
+
+  @shelved().map(((id, core)) => {
     Holding { id, boxes: core.boxes, formations: Set.of(core.formations), tally: @tally(id) }
   })
+}
 
-  planner.propose(shelves, @target)
+spec fn State.is_shelved(self, id: Text) -> Bool {
+  @cores.row(id) is some(core) and core.disposal is none
+}
+
+spec fn State.is_true_to_rows(self, holding: Holding) -> Bool {
+  core = @cores.row(holding.id) else return false
+  totals = @totals.row(holding.id) else Totals {}
+  core.disposal is none
+    and holding.boxes == core.boxes
+    and holding.tally.keep == totals.keep
+    and holding.tally.release == totals.release
+    and every id: Text { holding.formations.has(id) == core.formations.has(id) }
 }
 
 pub const database = saved_state.Database<State>.new()
