@@ -6,7 +6,7 @@ import ./access
 import ./planner
 import ./proposal
 import ./proposal { SparedCore }
-import ./state { Disposal, LastExample, Reprieve, State, Totals }
+import ./state { Core, Disposal, LastExample, Reprieve, State, Totals }
 
 // `seen_revision` comes with the list that the curator was shown. Returns the disposal's number.
 export mutation approve(edit db: State, edit tx: Tx, seen_revision: Seen<Int>) -> Int {
@@ -31,15 +31,29 @@ export mutation approve(edit db: State, edit tx: Tx, seen_revision: Seen<Int>) -
   })
 
   freed = db.cores.get_all(taken).sum(((_, core)) => core.boxes)
-  for id in taken { take_off_shelves(edit db, id, number) }
+  take_off_shelves(edit db, taken, number)
   db.target = max(0, db.target - freed)
   number
 }
 
-fn take_off_shelves(edit db: State, id: Str, disposal: Int) {
-  var core = access.shelved_core(db, id)
-  core.disposal = disposal
-  db.cores.put(id, core)
+fn take_off_shelves(edit db: State, ids: [Text], disposal: Int) {
+  claim if succeeds {
+    every id: Text {
+      if ids.has(id) {
+        (old db).cores.row(id) is some(core)
+          and core.disposal is none
+          and identical(db.cores.row(id), some(Core { ..core, disposal }))
+      } else {
+        identical(db.cores.row(id), (old db).cores.row(id))
+      }
+    }
+  }
+
+  for id in ids {
+    var core = access.shelved_core(db, id)
+    core.disposal = disposal
+    db.cores.put(id, core)
+  }
 }
 
 fn reprieve(core: SparedCore) -> Reprieve {

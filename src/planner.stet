@@ -15,12 +15,24 @@ pub data Step { core: Holding, verdict: Verdict }
 // Returns each core that has a release majority, in order, with what becomes of it.
 pub fn propose(shelves: [Holding], target: Int) -> List<Step> {
   // Each verdict follows from those above it.
-  claim result.map(step => step.core) == rank(shelves)
+  claim identical(result.map(step => step.core), rank(shelves))
   claim every i in 0..result.size { is_justified(shelves, target, result[..i], result[i]) }
 
   // Whatever the votes and the target, no formation is lost.
   claim every core in shelves {
     every formation in core.formations { examples_left(shelves, result, formation) >= 1 }
+  }
+
+  // The same, with no counting: one of its cores isn't on the list.
+  claim if shelves.all_distinct(core => core.id) {
+    every core in shelves {
+      every formation in core.formations { leaves_example(shelves, result, formation) }
+    }
+  }
+
+  claim every step in result {
+    step.core.tally.release > step.core.tally.keep
+      and any core in shelves { identical(core, step.core) }
   }
 
   var steps = List<Step>(), examples = count_examples(shelves), freed = 0
@@ -45,12 +57,21 @@ pub fn propose(shelves: [Holding], target: Int) -> List<Step> {
     steps.push(Step { core, verdict })
   }
 
+  prove every formation: Text {
+    if shelves.all_distinct(core => core.id) and examples_left(shelves, steps, formation) >= 1 {
+      leaves_example(shelves, steps, formation)
+    }
+  } by {
+    finds_example(shelves, steps, formation)
+  }
+
   steps
 }
 
 pub fn taken_ids(steps: [Step]) -> List<Text> {
   // The list, its approval and the rules all call this, so only this claim would notice a slip.
-  claim result == steps.filter(step => step.verdict == :taken).map(step => step.core.id)
+  claim result == steps.filter(step => step.verdict is :taken).map(step => step.core.id)
+  claim every id: Text { result.has(id) == takes(steps, id) }
 
   steps.filter(step => step.verdict is :taken).map(step => step.core.id)
 }
@@ -115,6 +136,10 @@ spec fn outranks(a: Holding, b: Holding) -> Bool {
   a.id < b.id
 }
 
+pub spec fn takes(steps: [Step], id: Text) -> Bool {
+  any step in steps { step.verdict is :taken and step.core.id == id }
+}
+
 spec fn is_justified(shelves: [Holding], target: Int, above: [Step], step: Step) -> Bool {
   needs_room = boxes_taken(above) < target
   formations = step.core.formations
@@ -134,4 +159,49 @@ spec fn boxes_taken(steps: [Step]) -> Int {
 spec fn examples_left(shelves: [Holding], steps: [Step], formation: Text) -> Int {
   shelves.count(core => core.formations.has(formation))
     - steps.count(step => step.verdict is :taken and step.core.formations.has(formation))
+}
+
+pub spec fn leaves_example(shelves: [Holding], steps: [Step], formation: Text) -> Bool {
+  any core in shelves { core.formations.has(formation) and not takes(steps, core.id) }
+}
+
+// If the count says that a core is left, it either has no majority or has a step that isn't taken.
+proof fn finds_example(shelves: [Holding], steps: [Step], formation: Text) {
+  require shelves.all_distinct(core => core.id)
+  require is_permutation(
+    steps.map(step => step.core),
+    shelves.filter(core => core.tally.release > core.tally.keep),
+  )
+  require examples_left(shelves, steps, formation) >= 1
+  claim leaves_example(shelves, steps, formation)
+
+  ranked = steps.map(step => step.core)
+  voted = shelves.filter(core => core.tally.release > core.tally.keep)
+  prove voted.all_distinct(core => core.id)
+  prove ranked.all_distinct(core => core.id)
+  prove every step in steps {
+    step.core.tally.release > step.core.tally.keep
+      and any core in shelves { identical(core, step.core) }
+  }
+
+  if shelves.first_where(
+    core => core.formations.has(formation) and core.tally.release <= core.tally.keep
+  ) is some(core) {
+    prove not takes(steps, core.id)
+  } else {
+    prove voted.count(core => core.formations.has(formation))
+      == shelves.count(core => core.formations.has(formation))
+    prove ranked.count(core => core.formations.has(formation))
+      == voted.count(core => core.formations.has(formation))
+    prove steps.count(step => step.core.formations.has(formation))
+      == ranked.count(core => core.formations.has(formation))
+    prove any step in steps {
+      step.core.formations.has(formation) and step.verdict is not :taken
+    }
+
+    if steps.first_where(step => step.core.formations.has(formation) and step.verdict is not :taken)
+        is some(step) {
+      prove not takes(steps, step.core.id)
+    }
+  }
 }

@@ -77,11 +77,15 @@ pub State is saved_state.Stored {
     kept_final = tx.keeps_rule("a disposal is final", is_final)
     proved require kept_final
 
-    tx.guard_rule(
+    kept_majority = tx.keeps_rule(
       "a core only goes with a release majority and an approval",
       go_by_vote(before, after),
     )
-    tx.guard_rule("a disposal takes exactly the proposed list", follows_plan(before, after))
+    proved require kept_majority
+
+    kept_plan =
+      tx.keeps_rule("a disposal takes exactly the proposed list", follows_plan(before, after))
+    proved require kept_plan
   }
 
   // These hold of all the rows, so a new release also tests them on the rows that it starts with.

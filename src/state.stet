@@ -123,6 +123,9 @@ pub fn State.tally(self, core_id: Str) -> Tally {
 pub fn State.plan(self) -> List<Step> {
   claim identical(result, planner.propose(@holdings(), @target))
 
+  // Every core on the list is on the shelves, with a release majority.
+  claim every step in result { @is_true_to_rows(step.core) and @has_majority(step.core.id) }
+
   planner.propose(@holdings(), @target)
 }
 
@@ -145,11 +148,15 @@ fn State.holdings(self) -> List<Holding> {
   })
 }
 
-spec fn State.is_shelved(self, id: Text) -> Bool {
+pub spec fn State.is_shelved(self, id: Text) -> Bool {
   @cores.row(id) is some(core) and core.disposal is none
 }
 
-spec fn State.is_true_to_rows(self, holding: Holding) -> Bool {
+pub spec fn State.has_majority(self, id: Text) -> Bool {
+  @totals.row(id) is some(totals) and totals.release > totals.keep
+}
+
+pub spec fn State.is_true_to_rows(self, holding: Holding) -> Bool {
   core = @cores.row(holding.id) else return false
   totals = @totals.row(holding.id) else Totals {}
   core.disposal is none
