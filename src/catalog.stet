@@ -20,6 +20,8 @@ export query formation_names(user: User, db: State) -> List<Text> {
 
 // Returns the new core's id.
 export mutation add(edit db: State, edit tx: Tx, details: CoreDetails) -> Text {
+  claim if succeeds and (old db).covers_every_formation() { db.covers_every_formation() }
+
   access.permit(tx.role, :edit_catalog)
   id = tx.new_id()
   core = prepare_core(edit db, edit tx, id, details)
@@ -38,6 +40,8 @@ export mutation import_cores(edit db: State, edit tx: Tx, text: Text) -> Int {
 
   rows = spreadsheet.read(text) catch mistake { fail not_imported(mistake.line, mistake.reason) }
   for row in rows {
+    invariant if (old db).covers_every_formation() { db.covers_every_formation() }
+
     _ = add(edit db, edit tx, row.core) catch calls.CallError(refusal) {
       fail not_imported(row.line, refusal.message)
     }
@@ -56,6 +60,8 @@ export mutation update(
   id: Text,
   change: Edit<CoreDetails>,
 ) -> CoreDetails {
+  claim if succeeds and (old db).covers_every_formation() { db.covers_every_formation() }
+
   access.permit(tx.role, :edit_catalog)
   saved = access.shelved_core(db, id)
   core = prepare_core(edit db, edit tx, id, change.over(details_of(db, saved)))
@@ -66,6 +72,8 @@ export mutation update(
 
 // This is for a core that was listed by mistake, and isn't a disposal.
 export mutation remove(user: User, edit db: State, edit tx: Tx, seen: Seen<CoreRow>) {
+  claim if succeeds and (old db).covers_every_formation() { db.covers_every_formation() }
+
   access.permit(tx.role, :edit_catalog)
   id = seen.value.id
   saved = access.shelved_core(db, id)
@@ -85,6 +93,13 @@ pub fn details_of(db: State, core: Core) -> CoreDetails {
 
 // Returns the row to save under `id`, once it has added any formations that are new.
 fn prepare_core(edit db: State, edit tx: Tx, id: Str, details: CoreDetails) -> Core {
+  claim if succeeds {
+    result.disposal is none and every formation_id: Text {
+      db.has_formation(formation_id)
+        == ((old db).has_formation(formation_id) or result.formations.has(formation_id))
+    }
+  }
+
   CoreDetails { name, locality, boxes, notes, .. } = details
   if db.cores.find(it => it.name, name_key(name)) is some((other_id, other)) and other_id != id {
     fail calls.invalid("There's already a core called {other.name}.", field: "name")
@@ -92,6 +107,11 @@ fn prepare_core(edit db: State, edit tx: Tx, id: Str, details: CoreDetails) -> C
 
   var formations = List<Text>()
   for formation_name in details.formations {
+    invariant every formation_id: Text {
+      db.has_formation(formation_id)
+        == ((old db).has_formation(formation_id) or formations.has(formation_id))
+    }
+
     formation_id = find_or_add_formation(edit db, edit tx, formation_name)
     if not formations.has(formation_id) { formations.push(formation_id) }
   }
@@ -109,6 +129,16 @@ fn find_or_add_formation(edit db: State, edit tx: Tx, name: FormationName) -> Te
 // A formation that no core names any longer was listed by mistake. But if one of its cores has
 // been disposed of, that was on the promise that another would stay.
 fn forget_unused(edit db: State, formation_ids: [Text]) {
+  claim if succeeds {
+    every id: Text {
+      if formation_ids.has(id) and not (old db).has_example(id) {
+        not db.has_formation(id) and not (old db).has_any_core(id)
+      } else {
+        db.has_formation(id) == (old db).has_formation(id)
+      }
+    }
+  }
+
   for id in formation_ids {
     if db.examples_of(id) > 0 { continue }
     if db.is_named(id) {

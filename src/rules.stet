@@ -86,12 +86,15 @@ pub State is saved_state.Stored {
     kept_plan =
       tx.keeps_rule("a disposal takes exactly the proposed list", follows_plan(before, after))
     proved require kept_plan
+
+    // `invariants` would refuse a change that lost a formation. This says that none ever tries to.
+    if not tx.skips_proof {
+      proved require if before.covers_every_formation() { after.covers_every_formation() }
+    }
   }
 
   // These hold of all the rows, so a new release also tests them on the rows that it starts with.
   fn invariants(before: State, after: State, edit checks: saved_state.Checks) {
-    checks.guard_rule("every formation has a core on the shelves", keeps_examples(before, after))
-
     totals_add_up = adds_up(before, after, :keep) and adds_up(before, after, :release)
     checks.guard_rule("a core's totals are its votes", totals_add_up)
 
@@ -101,6 +104,19 @@ pub State is saved_state.Stored {
     })
 
     checks.guard_rule("a vote is filed under its own core", is_filed_right)
+
+    has_examples = if before.cores.size() == 0 {
+      after.accounts_for_all()
+    } else {
+      keeps_examples(before, after)
+    }
+
+    checks.guard_rule("every formation has a core on the shelves", has_examples)
+
+    // That check is enough at a start, so the proof in `rules` has a covered library to begin from.
+    proved require if before.covers_every_formation() and has_examples and checks.have_passed() {
+      after.covers_every_formation()
+    }
   }
 }
 
@@ -136,8 +152,18 @@ fn keeps_examples(before: State, after: State) -> Bool {
     })
 }
 
+// Looks at every row, so it's only used when all of them are new, as they are at a start.
+fn State.accounts_for_all(self) -> Bool {
+  claim if result { @covers_every_formation() }
+
+  @formations.all().keys().all(id => @is_accounted_for(id))
+    and @cores.all().values().all(core => core.formations.all(id => @formations.has(id)))
+}
+
 // A formation in the catalog needs an example, and one that isn't there can't be named by a core.
 fn State.is_accounted_for(self, formation_id: Str) -> Bool {
+  claim result == @is_covered(formation_id)
+
   if @formations.has(formation_id) {
     @examples_of(formation_id) > 0
   } else {

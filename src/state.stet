@@ -1,6 +1,8 @@
 // What the server saves. Rows are held in memory, and each change is synced to a log on disk before
-// the reply is sent. rules.stet has the rules that every change has to follow.
+// the reply is sent. rules.stet has the rules that every change has to follow, and meaning.stet the
+// terms that the claims are made in.
 part rules
+part meaning
 
 import server/members
 import server/private_rows { Private }
@@ -44,6 +46,15 @@ pub data CoreIndexes {
 
 pub CoreIndexes is store.Indexes<Text, Core> {
   fn add_keys(edit self, _id: Text, core: Core) {
+    claim every id: Text {
+      @formation.has(id) == ((old @formation).has(id) or core.formations.has(id))
+    }
+
+    claim every id: Text {
+      @example.has(id)
+        == ((old @example).has(id) or (core.formations.has(id) and core.disposal is none))
+    }
+
     @name.add_unique(name_key(core.name))
     for formation_id in core.formations {
       @formation.add(formation_id)
@@ -106,11 +117,15 @@ pub fn State.shelved(self) -> List<(Text, Core)> {
 
 // Whether any core passes through a formation, counting those that have gone.
 pub fn State.is_named(self, formation_id: Str) -> Bool {
+  claim result == @has_any_core(formation_id)
+
   @cores.count_by(it => it.formation, formation_id) > 0
 }
 
 // How many cores on the shelves pass through a formation.
 pub fn State.examples_of(self, formation_id: Str) -> Int {
+  claim result >= 0 and (result > 0) == @has_example(formation_id)
+
   @cores.count_by(it => it.example, formation_id)
 }
 
@@ -125,6 +140,15 @@ pub fn State.plan(self) -> List<Step> {
 
   // Every core on the list is on the shelves, with a release majority.
   claim every step in result { @is_true_to_rows(step.core) and @has_majority(step.core.id) }
+
+  // Each formation on the shelves has a core that isn't on the list.
+  claim every formation_id: Text {
+    if @has_example(formation_id) {
+      any id: Text {
+        @is_shelved(id) and @passes_through(id, formation_id) and not planner.takes(result, id)
+      }
+    }
+  }
 
   planner.propose(@holdings(), @target)
 }
@@ -146,24 +170,6 @@ fn State.holdings(self) -> List<Holding> {
   @shelved().map(((id, core)) => {
     Holding { id, boxes: core.boxes, formations: Set.of(core.formations), tally: @tally(id) }
   })
-}
-
-pub spec fn State.is_shelved(self, id: Text) -> Bool {
-  @cores.row(id) is some(core) and core.disposal is none
-}
-
-pub spec fn State.has_majority(self, id: Text) -> Bool {
-  @totals.row(id) is some(totals) and totals.release > totals.keep
-}
-
-pub spec fn State.is_true_to_rows(self, holding: Holding) -> Bool {
-  core = @cores.row(holding.id) else return false
-  totals = @totals.row(holding.id) else Totals {}
-  core.disposal is none
-    and holding.boxes == core.boxes
-    and holding.tally.keep == totals.keep
-    and holding.tally.release == totals.release
-    and every id: Text { holding.formations.has(id) == core.formations.has(id) }
 }
 
 pub const database = saved_state.Database<State>.new()

@@ -56,6 +56,17 @@ test "every formation has a core on the shelves" {
   )
 }
 
+test "every formation has a core on the shelves, even when all the rows are new" {
+  (chalk, ash) = (Formation { name: "Chalk" }, Core { name: "A", boxes: 1, formations: ["chalk"] })
+  (has_formation, has_core) = (each(true, false), each(true, false))
+  is_saved = is_allowed_in(State {}, "cleo", db => {
+    if has_formation { db.formations.put("chalk", chalk) }
+    if has_core { db.cores.put("a", ash) }
+  })
+
+  expect is_saved == (has_formation == has_core)
+}
+
 test "only geologists vote, and each for themselves" {
   expect is_allowed("bo", db => force_vote(edit db, "a", "bo", :keep))
   expect not is_allowed(each("ann", "cleo"), db => force_vote(edit db, "a", "bo", :keep))

@@ -1,0 +1,50 @@
+// What the claims about the library mean. These read the saved rows for themselves. They use no
+// index and none of the code's helpers, so a slip in the code can't change them too.
+part of state
+
+pub spec fn State.is_shelved(self, id: Text) -> Bool {
+  @cores.row(id) is some(core) and core.disposal is none
+}
+
+pub spec fn State.has_majority(self, id: Text) -> Bool {
+  @totals.row(id) is some(totals) and totals.release > totals.keep
+}
+
+// Whether this is a core on the shelves, with its own boxes, votes and formations.
+pub spec fn State.is_true_to_rows(self, holding: Holding) -> Bool {
+  core = @cores.row(holding.id) else return false
+  totals = @totals.row(holding.id) else Totals {}
+  core.disposal is none
+    and holding.boxes == core.boxes
+    and holding.tally.keep == totals.keep
+    and holding.tally.release == totals.release
+    and every id: Text { holding.formations.has(id) == core.formations.has(id) }
+}
+
+// ## Every formation has a core on the shelves
+
+pub spec fn State.covers_every_formation(self) -> Bool {
+  every id: Text { @is_covered(id) }
+}
+
+pub proof fn new_library_is_covered() { claim State {}.covers_every_formation() }
+
+// Without the `else`, a formation could be lost by dropping it from the catalog.
+spec fn State.is_covered(self, id: Str) -> Bool {
+  if @has_formation(id) { @has_example(id) } else { not @has_any_core(id) }
+}
+
+pub spec fn State.has_formation(self, id: Str) -> Bool { @formations.row(id) is not none }
+
+pub spec fn State.has_example(self, formation_id: Str) -> Bool {
+  any id: Text { @is_shelved(id) and @passes_through(id, formation_id) }
+}
+
+// This counts the cores that have gone too.
+pub spec fn State.has_any_core(self, formation_id: Str) -> Bool {
+  any id: Text { @passes_through(id, formation_id) }
+}
+
+pub spec fn State.passes_through(self, id: Text, formation_id: Str) -> Bool {
+  @cores.row(id) is some(core) and core.formations.has(formation_id)
+}
