@@ -10,14 +10,26 @@ pub spec fn State.has_majority(self, id: Text) -> Bool {
   @totals.row(id) is some(totals) and totals.release > totals.keep
 }
 
+pub spec fn State.has_votes(self, id: Text, tally: Tally) -> Bool {
+  totals = @totals.row(id) else Totals {}
+  tally.keep == totals.keep and tally.release == totals.release
+}
+
+pub spec fn State.boxes_in(self, ids: [Text]) -> Int { ids.sum(id => @cores.row(id)?.boxes else 0) }
+
+// The names of those steps' cores that pass through a formation.
+pub spec fn State.names_through(self, steps: [Step], formation_id: Text) -> [Text] {
+  steps
+    .filter(step => step.core.formations.has(formation_id))
+    .map(step => @cores.row(step.core.id)?.name else "")
+}
+
 // Whether this is a core on the shelves, with its own boxes, votes and formations.
 pub spec fn State.is_true_to_rows(self, holding: Holding) -> Bool {
   core = @cores.row(holding.id) else return false
-  totals = @totals.row(holding.id) else Totals {}
   core.disposal is none
     and holding.boxes == core.boxes
-    and holding.tally.keep == totals.keep
-    and holding.tally.release == totals.release
+    and @has_votes(holding.id, holding.tally)
     and every id: Text { holding.formations.has(id) == core.formations.has(id) }
 }
 

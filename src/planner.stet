@@ -12,6 +12,11 @@ pub type Verdict =
 
 pub data Step { core: Holding, verdict: Verdict }
 
+// The formations that a core was spared for, if it was.
+pub fn Step.last_of(self) -> List<Text> {
+  if @verdict is :spared(ids) { ids } else { [] }
+}
+
 // Returns each core that has a release majority, in order, with what becomes of it.
 pub fn propose(shelves: [Holding], target: Int) -> List<Step> {
   // Each verdict follows from those above it.

@@ -38,6 +38,15 @@ pub data Proposal {
 }
 
 export query current(_: User, db: State) -> Proposal {
+  // The list that's sent is the plan for the revision that's sent with it.
+  spec plan = db.plan()
+  claim if succeeds {
+    result.revision == db.revision
+      and result.target == db.target
+      and result.taken.map(core => core.id) == planner.taken_ids(plan)
+      and explains(db, plan, result.spared)
+  }
+
   steps = db.plan()
   Proposal {
     revision: db.revision,
@@ -55,8 +64,15 @@ export mutation set_target(edit db: State, edit tx: Tx, boxes: Edit<Target>) -> 
 }
 
 pub fn taken_cores(db: State, ids: [Text]) -> List<TakenCore> {
+  claim if succeeds {
+    result.map(core => core.id) == ids and every i, core in result { lists(db, ids[..i], core) }
+  }
+
   var taken = List<TakenCore>(), freed = 0
-  for id in ids {
+  for at, id in ids {
+    invariant taken.map(core => core.id) == ids[..at] and freed == db.boxes_in(ids[..at])
+    invariant every i, core in taken { lists(db, ids[..i], core) }
+
     state.Core { name, locality, boxes, formations, .. } = access.core(db, id)
     freed += boxes
     tally = db.tally(id)
@@ -75,26 +91,75 @@ pub fn taken_cores(db: State, ids: [Text]) -> List<TakenCore> {
 }
 
 pub fn spared_cores(db: State, steps: [Step]) -> List<SparedCore> {
-  var spared = List<SparedCore>(), taken_names = Map<Text, List<Text>>()  // by formation
-  for step in steps {
-    planner.Holding { id, boxes, formations, tally } = step.core
-    name = access.core(db, id).name
-    match step.verdict {
-      :taken => {
-        for formation_id in formations { taken_names.get_or_insert(formation_id, []).push(name) }
-      }
-      :spared(last_of) => {
-        reasons = last_of.map(formation_id => reason(db, formation_id, taken_names))
-        spared.push(SparedCore { id, name, boxes, tally, reasons })
-      }
-      :not_needed => {}
-    }
+  claim if succeeds { explains(db, steps, result) }
+
+  taken_names = names_by_formation(db, steps.filter(step => step.verdict is :taken))
+  steps.filter(step => step.verdict is :spared(_)).map(step => {
+    planner.Holding { id, boxes, tally, .. } = step.core
+    reasons = step.last_of().map(formation_id => reason(db, formation_id, taken_names))
+    SparedCore { id, name: access.core(db, id).name, boxes, tally, reasons }
+  })
+}
+
+fn names_by_formation(db: State, steps: [Step]) -> Map<Text, List<Text>> {
+  claim if succeeds {
+    every id: Text { (result.get(id) else []) == db.names_through(steps, id) }
   }
 
-  spared
+  var names = Map<Text, List<Text>>()
+  for at, step in steps {
+    invariant every id: Text { (names.get(id) else []) == db.names_through(steps[..at], id) }
+
+    add_name(edit names, step.core.formations, access.core(db, step.core.id).name)
+  }
+
+  names
+}
+
+fn add_name(edit names: Map<Text, List<Text>>, formation_ids: Set<Text>, name: Text) {
+  claim every id: Text {
+    (names.get(id) else [])
+      == ((old names).get(id) else []) + if formation_ids.has(id) { [name] } else { [] }
+  }
+
+  for id in formation_ids { names.get_or_insert(id, []).push(name) }
 }
 
 fn reason(db: State, formation_id: Str, taken_names: Map<Text, List<Text>>) -> Reason {
   state.Formation { name, rock, .. } = db.formation(formation_id)
   Reason { formation: name, rock, taken_above: taken_names.get(formation_id) else [] }
+}
+
+// ## What the claims mean
+
+// Whether a core is shown as it's saved, with a running total that counts the cores above it.
+spec fn lists(db: State, above: [Text], shown: TakenCore) -> Bool {
+  core = db.cores.row(shown.id) else return false
+  shown.name == core.name
+    and shown.locality == core.locality
+    and shown.boxes == core.boxes
+    and shown.freed == db.boxes_in(above) + core.boxes
+    and db.has_votes(shown.id, shown.tally)
+}
+
+// Whether these are just the plan's spared cores, in order, each with its reasons.
+pub spec fn explains(db: State, steps: [Step], shown: [SparedCore]) -> Bool {
+  taken = steps.filter(step => step.verdict is :taken)
+  spared = steps.filter(step => step.verdict is :spared(_))
+  shown.size == spared.size and every i, step in spared { explains_one(db, taken, step, shown[i]) }
+}
+
+spec fn explains_one(db: State, taken: [Step], step: Step, shown: SparedCore) -> Bool {
+  :spared(last_of) = step.verdict else return false
+  shown.id == step.core.id
+    and db.cores.row(shown.id)?.name == shown.name
+    and shown.boxes == step.core.boxes
+    and shown.tally == step.core.tally
+    and shown.reasons.size == last_of.size
+    and every i, id in last_of {
+      db.formations.row(id) is some(formation)
+        and shown.reasons[i].formation == formation.name
+        and shown.reasons[i].rock == formation.rock
+        and shown.reasons[i].taken_above == db.names_through(taken, id)
+    }
 }
