@@ -30,7 +30,7 @@ export mutation approve(edit db: State, edit tx: Tx, seen_revision: Seen<Int>) -
     spared,
   })
 
-  freed = db.cores.get_all(taken).sum(((_, core)) => core.boxes)
+  freed = db.boxes_of(taken)
   take_off_shelves(edit db, taken, number)
   db.target = max(0, db.target - freed)
   number

@@ -41,7 +41,7 @@ fn summarize(db: State, number: Int, disposal: Disposal) -> Approval {
     curator: account.name_of(db, disposal.curator_id),
     target: disposal.target,
     cores: disposal.taken.size,
-    boxes: db.cores.get_all(disposal.taken).sum(((_, core)) => core.boxes),
+    boxes: db.boxes_of(disposal.taken),
   }
 }
 

@@ -14,8 +14,7 @@ pub State is saved_state.Stored {
 
   fn rules(before: State, after: State, edit tx: saved_state.Tx) {
     // A new table won't compile until it's listed here.
-    State { names, formations, cores, votes, totals: _, remarks, target, disposals, revision } =
-      after
+    State { names, formations, cores, votes, totals, remarks, target, disposals, revision } = after
     is_curator = tx.role >= Role.curator.rank()
 
     only_own_name = names.all_changes(before.names, (id, _, _) => id == tx.user_id)
@@ -74,6 +73,7 @@ pub State is saved_state.Stored {
     is_final = disposals.all_old_rows(before.disposals, _ => false)
       and cores.all_old_rows(before.cores, core => core.disposal is none)
       and votes.all_changes(before.votes, ((id, _), _, _) => before.cores.get(id)?.disposal is none)
+      and totals.all_changes(before.totals, (id, _, _) => before.cores.get(id)?.disposal is none)
     kept_final = tx.keeps_rule("a disposal is final", is_final)
     proved require kept_final
 
@@ -86,6 +86,16 @@ pub State is saved_state.Stored {
     kept_plan =
       tx.keeps_rule("a disposal takes exactly the proposed list", follows_plan(before, after))
     proved require kept_plan
+
+    kept_record = tx.keeps_rule(
+      "a disposal records the target and the spared cores of its list",
+      records_list(before, after),
+    )
+    proved require kept_record
+
+    kept_remainder =
+      tx.keeps_rule("what a disposal doesn't free is still to go", lowers_target(before, after))
+    proved require kept_remainder
 
     // `invariants` would refuse a change that lost a formation. This says that none ever tries to.
     if not tx.skips_proof {
@@ -127,11 +137,15 @@ fn has_same_list_inputs(before: State, after: State) -> Bool {
     and after.target == before.target
 }
 
+// A core goes just as it stood, since its disposal's record shows its row.
 fn go_by_vote(before: State, after: State) -> Bool {
-  after.cores.all_changes(before.cores, (id, _, core) => {
+  after.cores.all_changes(before.cores, (id, old_core, core) => {
     number = core?.disposal else return true
-    tally = before.tally(id)
-    tally.release > tally.keep and after.disposals.read(number, it => it.taken.has(id)) == true
+    shelved = old_core else return false
+    totals = before.totals.get(id) else return false
+    totals.release > totals.keep
+      and core == Core { ..shelved, disposal: number }
+      and after.disposals.read(number, it => it.taken.has(id)) == true
   })
 }
 
@@ -140,6 +154,45 @@ fn follows_plan(before: State, after: State) -> Bool {
     taken = disposal?.taken else return false
     taken == planner.taken_ids(before.plan())
       and taken.all(id => after.cores.get(id)?.disposal == number)
+  })
+}
+
+fn records_list(before: State, after: State) -> Bool {
+  after.disposals.all_changes(before.disposals, (_, _, disposal) => {
+    record = disposal else return false
+    spared = before.plan().filter(step => step.verdict is :spared(_))
+    record.target == before.target and before.are_copies(record.spared, spared)
+  })
+}
+
+// Finding each `taken_above` again would slow an approval, so that's left out.
+fn State.are_copies(self, reprieves: [Reprieve], spared: [Step]) -> Bool {
+  claim result
+    == (reprieves.size == spared.size and every i, step in spared { @is_copy(reprieves[i], step) })
+
+  if reprieves.size != spared.size { return false }
+  for i, step in spared {
+    if not @is_copy(reprieves[i], step) { return false }
+  }
+
+  true
+}
+
+fn State.is_copy(self, reprieve: Reprieve, step: Step) -> Bool {
+  core = @cores.get(step.core.id) else return false
+  :spared(formation_ids) = step.verdict else return false
+  reprieve.core_id == step.core.id
+    and reprieve.name == core.name
+    and reprieve.boxes == core.boxes
+    and reprieve.votes == (@totals.get(step.core.id) else Totals {})
+    and reprieve.last_of.map(it => some((it.formation, it.rock)))
+      == formation_ids.map(id => @formations.get(id).map(it => (Text(it.name), it.rock)))
+}
+
+fn lowers_target(before: State, after: State) -> Bool {
+  after.disposals.all_changes(before.disposals, (_, _, disposal) => {
+    taken = disposal?.taken else return false
+    after.target == max(0, before.target - taken.sum(id => before.cores.get(id)?.boxes else 0))
   })
 }
 

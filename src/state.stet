@@ -129,6 +129,12 @@ pub fn State.examples_of(self, formation_id: Str) -> Int {
   @cores.count_by(it => it.example, formation_id)
 }
 
+pub fn State.boxes_of(self, core_ids: [Text]) -> Int {
+  claim result == @boxes_in(core_ids)
+
+  core_ids.sum(id => @cores.read(id, core => Int(core.boxes)) else 0)
+}
+
 pub fn State.tally(self, core_id: Str) -> Tally {
   saved = @totals.get(core_id) else Totals {}
   Tally { keep: saved.keep, release: saved.release }

@@ -27,12 +27,21 @@ fn is_allowed(user_id: Str, make_edit: fn(edit State)) -> Bool {
 }
 
 fn is_allowed_in(before: State, user_id: Str, make_edit: fn(edit State)) -> Bool {
+  rule_broken_in(before, user_id, make_edit) is none
+}
+
+// A bad disposal could break any of several rules, so its tests say which one has to refuse it.
+fn rule_broken_by(make_edit: fn(edit State)) -> Text? {
+  rule_broken_in(sample_state(), "cleo", make_edit)
+}
+
+fn rule_broken_in(before: State, user_id: Str, make_edit: fn(edit State)) -> Text? {
   role: Role = if user_id == "cleo" { :curator } else { :geologist }
   var after = copy before, tx = saved_state.fake_tx(user_id, Moment.epoch(), role.rank())
   after.revision += 1
   make_edit(edit after)
   saved_state.run_rules(before, after, edit tx)
-  tx.broken_rule is none
+  tx.broken_rule.map(broken => "{broken}")
 }
 
 test "only a curator sets someone else's name" {
@@ -101,8 +110,15 @@ test "only a curator sets the target" {
   expect not is_allowed("ann", db => { db.target = 5 })
 }
 
+// B is spared for the coal, and the sample's list takes A.
+fn reprieve_of_b() -> Reprieve {
+  coal = LastExample { formation: "Coal", rock: :other, taken_above: [] }
+  Reprieve { core_id: "b", name: "B", boxes: 20, votes: Totals { release: 1 }, last_of: [coal] }
+}
+
 fn disposal_of(taken: List<Text>, curator_id: Str = "cleo") -> Disposal {
-  Disposal { curator_id, approved_at: Moment.epoch(), revision: 0, target: 100, taken }
+  spared: List<Reprieve> = [reprieve_of_b()]
+  Disposal { curator_id, approved_at: Moment.epoch(), revision: 0, target: 100, taken, spared }
 }
 
 fn force_disposal(edit db: State, disposal: Disposal) {
@@ -110,18 +126,21 @@ fn force_disposal(edit db: State, disposal: Disposal) {
     _ = db.cores.update(id, core => { core.disposal = 1 })
   }
 
+  db.target -= db.boxes_of(disposal.taken)
   db.disposals.put(1, disposal)
 }
 
 test "only a curator approves a disposal" {
   expect is_allowed("cleo", db => force_disposal(edit db, disposal_of(["a"])))
   anns = disposal_of(["a"], curator_id: "ann")
-  expect not is_allowed(each("ann", "cleo"), db => force_disposal(edit db, anns))
+  expect not is_allowed("ann", db => force_disposal(edit db, anns))
+  expect rule_broken_by(db => force_disposal(edit db, anns)) == "only a curator approves a disposal"
 }
 
 test "only the latest revision's list is approved, and revisions never go back" {
   stale = Disposal { ..disposal_of(["a"]), revision: -1 }
-  expect not is_allowed("cleo", db => force_disposal(edit db, stale))
+  expect rule_broken_by(db => force_disposal(edit db, stale))
+    == "only the latest revision's list is approved"
   expect not is_allowed("cleo", db => { db.revision = -1 })
 }
 
@@ -141,29 +160,76 @@ test "each change to the votes or the holdings is a new revision" {
   expect not needs_new_revision(db => db.names.put("ann", "Ann"))
 }
 
+const needs_majority = "a core only goes with a release majority and an approval"
+
 test "a disposal takes exactly the proposed list, and no core goes without one" {
-  expect not is_allowed("cleo", db => force_disposal(edit db, disposal_of([])))
-  expect not is_allowed("cleo", db => force_disposal(edit db, disposal_of(["a", "b"])))
-  expect not is_allowed("cleo", db => db.disposals.put(1, disposal_of(["a"])))
-  expect not is_allowed("cleo", db => _ = db.cores.update("a", core => { core.disposal = 1 }))
+  rule = "a disposal takes exactly the proposed list"
+  expect rule_broken_by(db => force_disposal(edit db, disposal_of([]))) == rule
+  expect rule_broken_by(db => force_disposal(edit db, disposal_of(["a", "b"]))) == rule
+  expect rule_broken_by(db => db.disposals.put(1, disposal_of(["a"]))) == rule
+  expect rule_broken_by(db => _ = db.cores.update("a", core => { core.disposal = 1 }))
+    == needs_majority
 }
 
-test "a core only goes with a release majority" {
+test "a core only goes with a release majority, and just as it stood" {
   var tied = sample_state()
   force_vote(edit tied, "a", "bo", :keep)
-  var after = copy tied
-  force_disposal(edit after, disposal_of(["a"]))
-  expect not go_by_vote(tied, after)
+  expect rule_broken_in(tied, "cleo", db => force_disposal(edit db, disposal_of(["a"])))
+    == needs_majority
+
+  renamed = rule_broken_by(db => {
+    force_disposal(edit db, disposal_of(["a"]))
+    _ = db.cores.update("a", core => { core.name = "Alder" })
+  })
+
+  expect renamed == needs_majority
+}
+
+test "a disposal records the target and the spared cores of its list" {
+  (right, b) = (disposal_of(["a"]), reprieve_of_b())
+  coal = b.last_of[0]
+  wrong = each(
+    Disposal { ..right, target: 90 },
+    Disposal { ..right, spared: [] },
+    Disposal { ..right, spared: [b, b] },
+    Disposal { ..right, spared: [Reprieve { ..b, core_id: "a" }] },
+    Disposal { ..right, spared: [Reprieve { ..b, name: "A" }] },
+    Disposal { ..right, spared: [Reprieve { ..b, boxes: 10 }] },
+    Disposal { ..right, spared: [Reprieve { ..b, votes: Totals { keep: 1 } }] },
+    Disposal { ..right, spared: [Reprieve { ..b, last_of: [] }] },
+    Disposal {
+      ..right,
+      spared: [Reprieve { ..b, last_of: [LastExample { ..coal, formation: "Chalk" }] }],
+    },
+    Disposal {
+      ..right,
+      spared: [Reprieve { ..b, last_of: [LastExample { ..coal, rock: :coal }] }],
+    },
+  )
+  expect rule_broken_by(db => force_disposal(edit db, wrong))
+    == "a disposal records the target and the spared cores of its list"
+}
+
+test "what a disposal doesn't free is still to go" {
+  left: Target = each(0, 89, 91, 100)
+  broken = rule_broken_by(db => {
+    force_disposal(edit db, disposal_of(["a"]))
+    db.target = left
+  })
+
+  expect broken == "what a disposal doesn't free is still to go"
 }
 
 test "a disposal is final" {
   var done = sample_state()
   force_disposal(edit done, disposal_of(["a"]))
+  rule = "a disposal is final"
   expect is_allowed_in(done, "bo", db => force_vote(edit db, "b", "bo", :keep))
-  expect not is_allowed_in(done, "bo", db => force_vote(edit db, "a", "bo", :keep))
-  expect not is_allowed_in(done, "cleo", db => db.disposals.remove(1))
-  expect not is_allowed_in(done, "cleo", db => _ =
-    db.cores.update("a", it => { it.disposal = none }))
+  expect rule_broken_in(done, "bo", db => force_vote(edit db, "a", "bo", :keep)) == rule
+  expect rule_broken_in(done, "bo", db => db.totals.remove("a")) == rule
+  expect rule_broken_in(done, "cleo", db => db.disposals.remove(1)) == rule
+  expect rule_broken_in(done, "cleo", db => _ = db.cores.update("a", it => { it.disposal = none }))
+    == rule
 }
 
 test "only its author writes or takes back a remark" {
