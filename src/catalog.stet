@@ -21,6 +21,7 @@ export query formation_names(user: User, db: State) -> List<Text> {
 // Returns the new core's id.
 export mutation add(edit db: State, edit tx: Tx, details: CoreDetails) -> Text {
   claim if succeeds and (old db).covers_every_formation() { db.covers_every_formation() }
+  claim db.is_edit_of(old db)
 
   access.permit(tx.role, :edit_catalog)
   id = tx.new_id()
@@ -40,6 +41,7 @@ export mutation import_cores(edit db: State, edit tx: Tx, text: Text) -> Int {
 
   rows = spreadsheet.read(text) catch mistake { fail not_imported(mistake.line, mistake.reason) }
   for row in rows {
+    invariant db.is_edit_of(old db)
     invariant if (old db).covers_every_formation() { db.covers_every_formation() }
 
     _ = add(edit db, edit tx, row.core) catch calls.CallError(refusal) {
@@ -61,6 +63,7 @@ export mutation update(
   change: Edit<CoreDetails>,
 ) -> CoreDetails {
   claim if succeeds and (old db).covers_every_formation() { db.covers_every_formation() }
+  claim db.is_edit_of(old db)
 
   access.permit(tx.role, :edit_catalog)
   saved = access.shelved_core(db, id)
@@ -73,6 +76,7 @@ export mutation update(
 // This is for a core that was listed by mistake, and isn't a disposal.
 export mutation remove(user: User, edit db: State, edit tx: Tx, seen: Seen<CoreRow>) {
   claim if succeeds and (old db).covers_every_formation() { db.covers_every_formation() }
+  claim db.is_edit_of(old db)
 
   access.permit(tx.role, :edit_catalog)
   id = seen.value.id
@@ -93,6 +97,7 @@ pub fn details_of(db: State, core: Core) -> CoreDetails {
 
 // Returns the row to save under `id`, once it has added any formations that are new.
 fn prepare_core(edit db: State, edit tx: Tx, id: Str, details: CoreDetails) -> Core {
+  claim db.is_edit_of(old db)
   claim if succeeds {
     result.disposal is none and every formation_id: Text {
       db.has_formation(formation_id)
@@ -129,6 +134,7 @@ fn find_or_add_formation(edit db: State, edit tx: Tx, name: FormationName) -> Te
 // A formation that no core names any longer was listed by mistake. But if one of its cores has
 // been disposed of, that was on the promise that another would stay.
 fn forget_unused(edit db: State, formation_ids: [Text]) {
+  claim db.is_edit_of(old db)
   claim if succeeds {
     every id: Text {
       if formation_ids.has(id) and not (old db).has_example(id) {

@@ -2,7 +2,10 @@ import calls { Edit, ExportCall }
 import tasks
 import test_tabs { css }
 import server/scenarios { TestClient, anonymous, becomes_true, kill, start, wait }
+import ../share/values { BoxCount }
+import ./account { joined }
 import ./catalog { add_core, details, shelved_names }
+import ./formations { Description }
 import ./history
 import ./library { hold_vote, row_of }
 import ./main { play }
@@ -45,7 +48,33 @@ test "what a short list doesn't free is still to go, and an empty list can't be 
   })
 }
 
-type Meanwhile = new_vote | vote_changed_back | new_core | correction | removal | new_target
+fn correct_elm(curator: TestClient, was: BoxCount, now: BoxCount) {
+  change = Edit.of(details("Elm", was, "Chalk"), details("Elm", now, "Chalk"))
+  _ = curator.send(Server.catalog.update(row_of(curator, "Elm").id, change))
+}
+
+// No core on the list passes through the coal.
+fn describe_coal(curator: TestClient, change: fn(edit Description)) {
+  coal = copy curator.send(Server.formations.list())[2]
+  var about = copy coal.about
+  change(edit about)
+  _ = curator.send(Server.formations.describe(coal.id, Edit.of(coal.about, about)))
+}
+
+type Meanwhile =
+  | new_vote
+  | vote_changed_back
+  | new_core
+  | new_core_removed
+  | imported_core
+  | correction
+  | correction_changed_back
+  | removal
+  | formation_renamed
+  | formation_dated
+  | formation_changed_back
+  | new_target
+  | target_changed_back
 
 // None of these alters which cores are on the list.
 test "approval fails if anything has changed since the list was shown" {
@@ -60,12 +89,30 @@ test "approval fails if anything has changed since the list was shown" {
         vote(ann, "Fir", :release)
       }
       :new_core => _ = add_core(curator, "Gorse", 1, "Chalk")
-      :correction => {
-        change = Edit.of(details("Elm", 5, "Chalk"), details("Elm", 6, "Chalk"))
-        _ = curator.send(Server.catalog.update(elm.id, change))
+      :new_core_removed => {
+        _ = add_core(curator, "Gorse", 1, "Chalk")
+        curator.send(Server.catalog.remove(Seen.of(row_of(curator, "Gorse"))))
+      }
+      :imported_core => {
+        _ = curator.send(Server.catalog.import_cores("name,boxes,formations\nGorse,1,Chalk"))
+      }
+      :correction => correct_elm(curator, 5, 6)
+      :correction_changed_back => {
+        correct_elm(curator, 5, 6)
+        correct_elm(curator, 6, 5)
       }
       :removal => curator.send(Server.catalog.remove(Seen.of(elm)))
+      :formation_renamed => describe_coal(curator, about => { about.name = "Lignite" })
+      :formation_dated => describe_coal(curator, about => { about.period = :permian })
+      :formation_changed_back => {
+        describe_coal(curator, about => { about.rock = :other })
+        describe_coal(curator, about => { about.rock = :coal })
+      }
       :new_target => aim_for(curator, 31)
+      :target_changed_back => {
+        aim_for(curator, 31)
+        aim_for(curator, 30)
+      }
     }
 
     expect curator.send(approving) fails e and e.message == list_is_out_of_date
@@ -74,12 +121,19 @@ test "approval fails if anything has changed since the list was shown" {
   })
 }
 
-test "a vote that changes nothing doesn't hold up approval" {
+test "a call that changes nothing about the list doesn't hold up approval" {
   play(() => {
-    (curator, ann) = hold_vote()
+    ((curator, ann), di) = (hold_vote(), joined("di"))
     aim_for(curator, 30)
     approving = approval(curator)
     vote(ann, "Fir", :release)
+    vote(di, "Fir", none)
+    correct_elm(curator, 5, 5)
+    describe_coal(curator, _ => {})
+    aim_for(curator, 30)
+    _ = ann.send(Server.account.rename(Edit.of("ann", "Ann Lee")))
+    half_valid = "name,boxes,formations\nGorse,1,Flint\nAsh,1,Chalk"
+    expect curator.send(Server.catalog.import_cores(half_valid)) fails e and e.kind is :invalid
     expect curator.send(approving) == 1
   })
 }

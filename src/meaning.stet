@@ -60,3 +60,30 @@ pub spec fn State.has_any_core(self, formation_id: Str) -> Bool {
 pub spec fn State.passes_through(self, id: Text, formation_id: Str) -> Bool {
   @cores.row(id) is some(core) and core.formations.has(formation_id)
 }
+
+// ## A revision has just one list
+
+// Whether nothing that should hold up an approval differs between two libraries.
+spec fn State.has_same_votes_and_holdings(self, other: State) -> Bool {
+  @target == other.target
+    and (every id: Text { identical(@cores.row(id), other.cores.row(id)) })
+    and (every id: Text { identical(@formations.row(id), other.formations.row(id)) })
+    and (every id: Text {
+      (@totals.row(id) else Totals {}) == (other.totals.row(id) else Totals {})
+    })
+    and every key: (Text, Text) { @votes.row(key) == other.votes.row(key) }
+}
+
+// Whether the catalog was reached by editing the other's. Only then can a rule see what changed.
+pub spec fn State.is_edit_of(self, other: State) -> Bool {
+  @cores.has_same_origin(other.cores) and @formations.has_same_origin(other.formations)
+}
+
+// This stops being proved if the list comes to depend on something that isn't named above.
+pub proof fn same_inputs_give_same_list(one: State, other: State) {
+  require one.has_same_votes_and_holdings(other)
+  claim identical(one.plan(), other.plan())
+
+  prove identical(one.cores.entries(), other.cores.entries())
+  prove identical(one.holdings(), other.holdings())
+}

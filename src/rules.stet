@@ -65,6 +65,11 @@ pub State is saved_state.Stored {
       tx.keeps_rule("each change to the votes or the holdings is a new revision", is_counted)
     proved require kept_count
 
+    // That rule and `add_to_change` share a helper, so this says the same without it.
+    if not tx.skips_proof {
+      proved require if revision == before.revision { after.has_same_votes_and_holdings(before) }
+    }
+
     is_current =
       disposals.all_new_values(before.disposals, it => it.revision, seen => seen == before.revision)
     kept_current = tx.keeps_rule("only the latest revision's list is approved", is_current)
