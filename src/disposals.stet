@@ -3,13 +3,31 @@ import calls { Seen }
 import server/backend { Tx }
 import ../share/refusals { list_is_out_of_date }
 import ./access
+import ./history
 import ./planner
 import ./proposal
 import ./proposal { SparedCore }
+import ./roles { Role }
 import ./state { Core, Disposal, LastExample, Reprieve, State, Totals }
 
 // `seen_revision` comes with the list that the curator was shown. Returns the disposal's number.
 export mutation approve(edit db: State, edit tx: Tx, seen_revision: Seen<Int>) -> Int {
+  spec plan = (old db).plan()
+  spec is_due = old tx.role >= Role.curator.rank()
+    and seen_revision.value == old db.revision
+    and not planner.taken_ids(plan).is_empty()
+
+  // The rules would also be kept by refusing everyone, so this says when an approval goes through.
+  claim succeeds == is_due
+
+  // The record has the list's spared cores, with all of their reasons.
+  claim if succeeds {
+    db.disposals.row(result) is some(record)
+      and record.taken == planner.taken_ids(plan)
+      and record.target == old db.target
+      and proposal.explains(old db, plan, record.spared.map(history.as_it_stood))
+  }
+
   access.permit(tx.role, :approve)
   seen_revision.check_unchanged(db.revision, message: list_is_out_of_date)
 
@@ -37,6 +55,7 @@ export mutation approve(edit db: State, edit tx: Tx, seen_revision: Seen<Int>) -
 }
 
 fn take_off_shelves(edit db: State, ids: [Text], disposal: Int) {
+  claim if ids.all_distinct(id => id) and every id in ids { (old db).is_shelved(id) } { succeeds }
   claim if succeeds {
     every id: Text {
       if ids.has(id) {
@@ -57,6 +76,8 @@ fn take_off_shelves(edit db: State, ids: [Text], disposal: Int) {
 }
 
 fn reprieve(core: SparedCore) -> Reprieve {
+  claim identical(history.as_it_stood(result), core)
+
   Reprieve {
     core_id: core.id,
     name: core.name,

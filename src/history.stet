@@ -26,6 +26,15 @@ export query list(_: User, db: State) -> List<Approval> {
 }
 
 export query one(_: User, db: State, number: Int) -> Record {
+  claim if succeeds {
+    db.disposals.row(number) is some(saved)
+      and result.approval.target == saved.target
+      and result.approval.boxes == db.boxes_in(saved.taken)
+      and result.approval.cores == saved.taken.size
+      and proposal.lists_all(db, saved.taken, result.taken)
+      and identical(result.spared, saved.spared.map(as_it_stood))
+  }
+
   disposal = db.disposals.get(number) else fail calls.not_found("There's no such disposal.")
   Record {
     approval: summarize(db, number, disposal),
@@ -45,7 +54,7 @@ fn summarize(db: State, number: Int, disposal: Disposal) -> Approval {
   }
 }
 
-fn as_it_stood(saved: Reprieve) -> SparedCore {
+pub fn as_it_stood(saved: Reprieve) -> SparedCore {
   SparedCore {
     id: saved.core_id,
     name: saved.name,

@@ -61,6 +61,37 @@ pub spec fn State.passes_through(self, id: Text, formation_id: Str) -> Bool {
   @cores.row(id) is some(core) and core.formations.has(formation_id)
 }
 
+pub spec fn State.keeps_example(self, steps: [Step], formation_id: Str) -> Bool {
+  any id: Text {
+    @is_shelved(id) and @passes_through(id, formation_id) and not planner.takes(steps, id)
+  }
+}
+
+// The core that the planner leaves is one of the saved rows.
+proof fn finds_saved_example(db: State, shelves: [Holding], steps: [Step], formation_id: Text) {
+  require db.has_example(formation_id)
+  require every holding in shelves { db.is_true_to_rows(holding) }
+  require every id: Text {
+    if db.is_shelved(id) {
+      any holding in shelves { holding.id == id }
+    }
+  }
+
+  require every holding in shelves {
+    every id in holding.formations { planner.leaves_example(shelves, steps, id) }
+  }
+
+  claim db.keeps_example(steps, formation_id)
+
+  prove any holding in shelves { holding.formations.has(formation_id) }
+  prove planner.leaves_example(shelves, steps, formation_id)
+
+  if shelves.first_where(it => it.formations.has(formation_id) and not planner.takes(steps, it.id))
+      is some(left) {
+    prove db.is_shelved(left.id) and db.passes_through(left.id, formation_id)
+  }
+}
+
 // ## A revision has just one list
 
 // Whether nothing that should hold up an approval differs between two libraries.

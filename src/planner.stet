@@ -35,10 +35,13 @@ pub fn propose(shelves: [Holding], target: Int) -> List<Step> {
     }
   }
 
+  // Each step is about a core from the shelves that has a release majority, and none comes twice.
   claim every step in result {
     step.core.tally.release > step.core.tally.keep
       and any core in shelves { identical(core, step.core) }
   }
+
+  claim if shelves.all_distinct(core => core.id) { result.all_distinct(step => step.core.id) }
 
   var steps = List<Step>(), examples = count_examples(shelves), freed = 0
   for core in rank(shelves) {
@@ -60,6 +63,12 @@ pub fn propose(shelves: [Holding], target: Int) -> List<Step> {
     }
 
     steps.push(Step { core, verdict })
+  }
+
+  prove if shelves.all_distinct(core => core.id) {
+    steps.map(step => step.core).all_distinct(core => core.id)
+  } by {
+    prove shelves.filter(core => core.tally.release > core.tally.keep).all_distinct(core => core.id)
   }
 
   prove every formation: Text {

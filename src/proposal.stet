@@ -43,7 +43,7 @@ export query current(_: User, db: State) -> Proposal {
   claim if succeeds {
     result.revision == db.revision
       and result.target == db.target
-      and result.taken.map(core => core.id) == planner.taken_ids(plan)
+      and lists_all(db, planner.taken_ids(plan), result.taken)
       and explains(db, plan, result.spared)
   }
 
@@ -64,9 +64,7 @@ export mutation set_target(edit db: State, edit tx: Tx, boxes: Edit<Target>) -> 
 }
 
 pub fn taken_cores(db: State, ids: [Text]) -> List<TakenCore> {
-  claim if succeeds {
-    result.map(core => core.id) == ids and every i, core in result { lists(db, ids[..i], core) }
-  }
+  claim if succeeds { lists_all(db, ids, result) }
 
   var taken = List<TakenCore>(), freed = 0
   for at, id in ids {
@@ -92,6 +90,7 @@ pub fn taken_cores(db: State, ids: [Text]) -> List<TakenCore> {
 
 pub fn spared_cores(db: State, steps: [Step]) -> List<SparedCore> {
   claim if succeeds { explains(db, steps, result) }
+  claim if every step in steps { db.is_shelved(step.core.id) } { succeeds }
 
   taken_names = names_by_formation(db, steps.filter(step => step.verdict is :taken))
   steps.filter(step => step.verdict is :spared(_)).map(step => {
@@ -105,6 +104,8 @@ fn names_by_formation(db: State, steps: [Step]) -> Map<Text, List<Text>> {
   claim if succeeds {
     every id: Text { (result.get(id) else []) == db.names_through(steps, id) }
   }
+
+  claim if every step in steps { db.is_shelved(step.core.id) } { succeeds }
 
   var names = Map<Text, List<Text>>()
   for at, step in steps {
@@ -131,6 +132,10 @@ fn reason(db: State, formation_id: Str, taken_names: Map<Text, List<Text>>) -> R
 }
 
 // ## What the claims mean
+
+pub spec fn lists_all(db: State, ids: [Text], shown: [TakenCore]) -> Bool {
+  shown.map(core => core.id) == ids and every i, core in shown { lists(db, ids[..i], core) }
+}
 
 // Whether a core is shown as it's saved, with a running total that counts the cores above it.
 spec fn lists(db: State, above: [Text], shown: TakenCore) -> Bool {

@@ -146,17 +146,22 @@ pub fn State.plan(self) -> List<Step> {
 
   // Every core on the list is on the shelves, with a release majority.
   claim every step in result { @is_true_to_rows(step.core) and @has_majority(step.core.id) }
+  claim result.all_distinct(step => step.core.id)
 
   // Each formation on the shelves has a core that isn't on the list.
-  claim every formation_id: Text {
-    if @has_example(formation_id) {
-      any id: Text {
-        @is_shelved(id) and @passes_through(id, formation_id) and not planner.takes(result, id)
-      }
-    }
+  claim every id: Text {
+    if @has_example(id) { @keeps_example(result, id) }
   }
 
-  planner.propose(@holdings(), @target)
+  shelves = @holdings()
+  steps = planner.propose(shelves, @target)
+  prove every id: Text {
+    if @has_example(id) { @keeps_example(steps, id) }
+  } by {
+    finds_saved_example(self, shelves, steps, id)
+  }
+
+  steps
 }
 
 // The shelves as the planner sees them. The approval and the rule that checks it both rest on this,
@@ -169,9 +174,7 @@ fn State.holdings(self) -> List<Holding> {
     }
   }
 
-  claim every j in 0..result.size {
-    every i in 0..j { result[i].id != result[j].id }
-  }
+  claim result.all_distinct(holding => holding.id)
 
   @shelved().map(((id, core)) => {
     Holding { id, boxes: core.boxes, formations: Set.of(core.formations), tally: @tally(id) }
