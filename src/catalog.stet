@@ -4,6 +4,7 @@ import extra/text_order
 import server/backend { Tx, User }
 import ../share/geology
 import ../share/values { CoreDetails, FormationName, name_key }
+import ../share/votes { Choice }
 import ./access
 import ./cores
 import ./cores { CoreRow }
@@ -75,6 +76,7 @@ export mutation update(
 
 // This is for a core that was listed by mistake, and isn't a disposal.
 export mutation remove(user: User, edit db: State, edit tx: Tx, seen: Seen<CoreRow>) {
+  claim if succeeds and (old db).counts_every_vote() { db.counts_every_vote() }
   claim if succeeds and (old db).covers_every_formation() { db.covers_every_formation() }
   claim db.is_edit_of(old db)
 
@@ -83,10 +85,37 @@ export mutation remove(user: User, edit db: State, edit tx: Tx, seen: Seen<CoreR
   saved = access.shelved_core(db, id)
   seen.check_unchanged(cores.one(user, db, id).row)
   db.cores.remove(id)
-  db.totals.remove(id)
-  _ = db.votes.remove_range(:under(id))
+  remove_votes(edit db, id)
   _ = db.remarks.remove_range(:under(id))
   forget_unused(edit db, saved.formations)
+}
+
+fn remove_votes(edit db: State, core_id: Text) {
+  claim if (old db).counts_every_vote() { db.counts_every_vote() }
+
+  db.totals.remove(core_id)
+  keys = db.votes.keys_in(:under(core_id))
+  for done, key in keys {
+    invariant if (old db).files_every_vote() {
+      db.files_every_vote() and every id: Text {
+        every choice: Choice {
+          id == core_id or db.votes_for(id, choice) == (old db).votes_for(id, choice)
+        }
+      }
+    }
+
+    invariant every i in 0..done { db.votes.row(keys[i]) is none }
+    invariant every other: (Text, Text) {
+      db.votes.row(other) is none or identical(db.votes.row(other), (old db).votes.row(other))
+    }
+
+    db.votes.remove(key)
+  }
+
+  prove every key: (Text, Text) { key.0 != core_id or db.votes.row(key) is none }
+  prove if (old db).files_every_vote() {
+    every choice: Choice { db.votes_for(core_id, choice) == 0 }
+  }
 }
 
 pub fn details_of(db: State, core: Core) -> CoreDetails {

@@ -92,6 +92,30 @@ proof fn finds_saved_example(db: State, shelves: [Holding], steps: [Step], forma
   }
 }
 
+// ## A core's totals are its votes
+
+pub spec fn State.counts_every_vote(self) -> Bool {
+  @files_every_vote() and every id: Text {
+    totals = @totals.row(id) else Totals {}
+    totals.keep == @votes_for(id, :keep) and totals.release == @votes_for(id, :release)
+  }
+}
+
+pub proof fn new_library_is_counted() { claim State {}.counts_every_vote() }
+
+// A table has one row for each key, so nobody has two votes on a core.
+pub spec fn State.files_every_vote(self) -> Bool {
+  every key: (Text, Text) {
+    if @votes.row(key) is some(vote) { vote.owner == key.1 and opened(vote)?.core_id == key.0 }
+  }
+}
+
+pub spec fn State.votes_for(self, core_id: Text, choice: Choice) -> Int {
+  @votes.sum(vote => if opened(vote) == Vote { core_id, choice } { 1 } else { 0 })
+}
+
+spec fn opened(vote: Private<Vote>) -> Vote? { vote.read(private_rows.read_as(vote.owner)) }
+
 // ## A revision has just one list
 
 // Whether nothing that should hold up an approval differs between two libraries.

@@ -18,7 +18,9 @@ pub State is saved_state.Stored {
     is_curator = tx.role >= Role.curator.rank()
 
     only_own_name = names.all_changes(before.names, (id, _, _) => id == tx.user_id)
-    tx.guard_rule("only a curator sets someone else's name", is_curator or only_own_name)
+    kept_names =
+      tx.keeps_rule("only a curator sets someone else's name", is_curator or only_own_name)
+    proved require kept_names
 
     same_catalog = cores.all_changes(before.cores, (_, _, _) => false)
       and formations.all_changes(before.formations, (_, _, _) => false)
@@ -102,9 +104,10 @@ pub State is saved_state.Stored {
       tx.keeps_rule("what a disposal doesn't free is still to go", lowers_target(before, after))
     proved require kept_remainder
 
-    // `invariants` would refuse a change that lost a formation. This says that none ever tries to.
+    // `invariants` would refuse a change that broke one of these, and no mutation ever tries to.
     if not tx.skips_proof {
       proved require if before.covers_every_formation() { after.covers_every_formation() }
+      proved require if before.counts_every_vote() { after.counts_every_vote() }
     }
   }
 
@@ -113,12 +116,10 @@ pub State is saved_state.Stored {
     totals_add_up = adds_up(before, after, :keep) and adds_up(before, after, :release)
     checks.guard_rule("a core's totals are its votes", totals_add_up)
 
-    is_filed_right = after.votes.all_changes(before.votes, ((core_id, _), _, vote) => {
-      cast = vote else return true
-      unseal(cast).core_id == core_id and after.cores.has(core_id)
-    })
-
-    checks.guard_rule("a vote is filed under its own core", is_filed_right)
+    checks.guard_rule(
+      "a vote is filed under its own core and geologist",
+      files_votes(before, after),
+    )
 
     has_examples = if before.cores.size() == 0 {
       after.accounts_for_all()
@@ -238,6 +239,13 @@ fn adds_up(before: State, after: State, choice: Choice) -> Bool {
     totals_before: before.totals,
     total: totals => if choice is :keep { totals.keep } else { totals.release },
   )
+}
+
+fn files_votes(before: State, after: State) -> Bool {
+  after.votes.all_changes(before.votes, ((core_id, voter_id), _, vote) => {
+    cast = vote else return true
+    cast.owner == voter_id and unseal(cast).core_id == core_id and after.cores.has(core_id)
+  })
 }
 
 fn unseal(vote: Private<Vote>) -> Vote {

@@ -105,6 +105,13 @@ test "a vote is filed under its own core" {
   })
 }
 
+// No change gets this far with such a vote, but a start only runs the invariants.
+test "a vote is filed under its own geologist" {
+  var stored = sample_state()
+  stored.votes.put(("a", "ann"), Private("bo", Vote { core_id: "a", choice: :release }))
+  expect not files_votes(State {}, stored) and files_votes(State {}, sample_state())
+}
+
 test "only a curator sets the target" {
   expect is_allowed("cleo", db => { db.target = 5 })
   expect not is_allowed("ann", db => { db.target = 5 })

@@ -18,6 +18,8 @@ export mutation cast(
   seen: Seen<Question>,
   choice: Choice?,
 ) {
+  claim if succeeds and (old db).counts_every_vote() { db.counts_every_vote() }
+
   access.permit(tx.role, :vote)
   core_id = seen.value.core_id
   core = access.shelved_core(db, core_id)
@@ -27,6 +29,9 @@ export mutation cast(
     boxes: core.boxes,
     formation_ids: core.formations,
   })
+
+  // The earlier vote is read by one of these ids, and replaced by the other.
+  if user.id != tx.user_id { panic("a change is made for its caller") }
 
   var totals = db.totals.get(core_id) else Totals {}
   match access.own_vote(db, user, core_id) {
