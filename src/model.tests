@@ -1,0 +1,226 @@
+// Runs generated histories on the server and on a plain model, and compares them after each step.
+// The model is written from SPEC.md and NOTES.md, and mustn't call any of the server's code.
+import calls { Edit, Seen }
+import server/scenarios { TestClient, kill, start }
+import ../share/values
+import ../share/votes { Choice }
+import ./account { joined, signed_in }
+import ./catalog { details }
+import ./cores
+import ./disposals
+import ./formations
+import ./history
+import ./main { play }
+import ./proposal { SparedCore, TakenCore, aim_for }
+import ./voting { voting_on }
+
+// Small numbers make ties and shared formations common.
+type Few = Int where 0 <= it <= 3
+type Voter = ann | bo
+type Bed = chalk | clay | coal
+
+data Drawn { is_large: Bool, top: Bed, bottom: Bed }
+
+fn Drawn.boxes(self) -> Int {
+  if @is_large { 3 } else { 2 }
+}
+
+fn Drawn.beds(self) -> List<Bed> {
+  if @top == @bottom { [@top] } else { [@top, @bottom] }
+}
+
+data ModelCore {
+  name: Text,
+  drawn: Drawn,
+  votes: [Choice?; 2] = [none, none],
+  is_gone: Bool = false,
+}
+
+fn ModelCore.count(self, choice: Choice) -> Int { @votes.count(vote => vote == choice) }
+fn ModelCore.margin(self) -> Int { @count(:release) - @count(:keep) }
+
+fn ModelCore.label(self) -> Text {
+  "{@name} ({@drawn.boxes()} boxes, {@count(:release)} to {@count(:keep)})"
+}
+
+// The cores are in the order that they were listed.
+data Model {
+  cores: List<ModelCore> = [],
+  target: Int = 0,
+  records: List<List<Text>> = [],
+  is_stale: Bool = true,  // whether anything has changed since the curator looked
+}
+
+fn Model.held(self, bed: Bed) -> Int {
+  @cores.count(core => not core.is_gone and core.drawn.beds().has(bed))
+}
+
+fn Model.is_named(self, bed: Bed) -> Bool { @cores.any(core => core.drawn.beds().has(bed)) }
+
+// Takes the proposed list off the shelves, and returns it in words.
+fn Model.dispose(edit self) -> List<Text> {
+  var taken: List<Text> = ["target {@target}"], spared = List<Text>(), gone = List<ModelCore>()
+  for margin in [2, 1] {
+    for boxes in [3, 2] {
+      for i in 0..@cores.size {
+        core = copy @cores[i]
+        is_next = core.margin() == margin and core.drawn.boxes() == boxes and not core.is_gone
+        if not is_next or @target == 0 { continue }
+        last_of = core.drawn.beds().filter(bed => @held(bed) == 1)
+        for bed in last_of {
+          others = gone.filter(it => it.drawn.beds().has(bed)).map(it => it.name)
+          spared.push("{core.label()} is the last {bed.name} after [{others.join(" ")}]")
+        }
+
+        if not last_of.is_empty() { continue }
+        @cores[i].is_gone = true
+        @target = max(0, @target - boxes)
+        taken.push("{core.label()} goes")
+        gone.push(core)
+      }
+    }
+  }
+
+  taken + spared
+}
+
+fn in_words(target: Int, taken: [TakenCore], spared: [SparedCore]) -> List<Text> {
+  var lines: List<Text> = ["target {target}"]
+  for core in taken {
+    lines.push("{core.name} ({core.boxes} boxes, {core.tally.release} to {core.tally.keep}) goes")
+  }
+
+  for core in spared {
+    label = "{core.name} ({core.boxes} boxes, {core.tally.release} to {core.tally.keep})"
+    for reason in core.reasons {
+      lines.push("{label} is the last {reason.formation} after [{reason.taken_above.join(" ")}]")
+    }
+  }
+
+  lines
+}
+
+type Action =
+  | list(Drawn)
+  | correct(core: Few, drawn: Drawn)
+  | remove(core: Few)
+  | vote(core: Few, voter: Voter, choice: Choice?)
+  | aim(Few)
+  | approve  // the list that the curator last looked at
+  | look_and_approve
+  | look
+  | restart
+
+// Returns whether the server should accept the action.
+fn Model.apply(edit self, action: Action, new_name: Str) -> Bool {
+  var next = copy self
+  match action {
+    :list(drawn) => next.cores.push(ModelCore { name: new_name, drawn })
+    :correct(at, drawn) => next.cores[at % @cores.size].drawn = drawn
+    :remove(at) => _ = next.cores.remove(at % @cores.size)
+    :vote(at, voter, choice) => next.cores[at % @cores.size].votes[Int(voter)] = choice
+    :aim(size) => next.target = size * 3
+    :approve | :look_and_approve => {
+      if action is :approve and @is_stale { return false }
+      next.records.push(next.dispose())
+      if next.cores == @cores { return false }
+    }
+    :look | :restart => {}
+  }
+
+  if action.core() is some(at) and @cores[at % @cores.size].is_gone { return false }
+  if Bed.all.any(bed => next.is_named(bed) and next.held(bed) == 0) { return false }
+  if next != self { next.is_stale = true }
+  self = next
+  true
+}
+
+fn Action.core(self) -> Few? {
+  match self {
+    :correct(at, _) | :remove(at) | :vote(at, _, _) => at
+    else => none
+  }
+}
+
+data Library { curator: TestClient, voters: List<TestClient>, ids: List<Text> = [], seen: Int = -1 }
+
+fn Library.apply(edit self, action: Action, new_name: Str) {
+  at = (action.core() else 0) % max(1, @ids.size)
+  match action {
+    :list(drawn) => @ids.push(@curator.send(Server.catalog.add(drawn.details(new_name))))
+    :correct(_, drawn) => {
+      was = @curator.send(Server.cores.one(@ids[at])).details
+      _ = @curator.send(Server.catalog.update(@ids[at], Edit.of(was, drawn.details(was.name))))
+    }
+    :remove(_) => {
+      @curator.send(Server.catalog.remove(Seen.of(@curator.send(Server.cores.one(@ids[at])).row)))
+      _ = @ids.remove(at)
+    }
+    :vote(_, voter, choice) => {
+      row = @curator.send(Server.cores.one(@ids[at])).row
+      @voters[Int(voter)].send(voting_on(row, choice))
+    }
+    :aim(size) => aim_for(@curator, size * 3)
+    :approve => _ = @curator.send(Server.disposals.approve(Seen.of(@seen)))
+    :look_and_approve => _ = @curator.send(disposals.approval(@curator))
+    :look => @seen = @curator.send(Server.proposal.current()).revision
+    :restart => {
+      kill()
+      start([])
+    }
+  }
+}
+
+fn Drawn.details(self, name: Str) -> values.CoreDetails {
+  details(name, @boxes(), @beds().map(bed => Text(bed.name)).join(","))
+}
+
+fn Library.expect_same_as(self, model: Model) {
+  var afterward = copy model
+  list = @curator.send(Server.proposal.current())
+  expect in_words(list.target, list.taken, list.spared) == afterward.dispose()
+
+  coverage = @curator.send(Server.formations.list())
+  expect coverage.map(it => "{it.about.name} {it.held} {it.left}")
+    == Bed.all
+      .filter(bed => model.is_named(bed))
+      .map(bed => "{bed.name} {model.held(bed)} {afterward.held(bed)}")
+
+  expect @curator.send(Server.history.list()).size == model.records.size
+  for i, expected in model.records {
+    record = @curator.send(Server.history.one(i + 1))
+    expect in_words(record.approval.target, record.taken, record.spared) == expected
+  }
+}
+
+type Actions = List<Action> where it.size <= 16
+
+test "the server agrees with a plain model" (first: [Drawn; 4], later: Actions) with scenarios {
+  set_time_limit(5m)
+
+  // It begins with a list to approve, which few generated histories would reach.
+  var actions = first.map(drawn => Action.list(drawn))
+  for at in 0..4 { actions.push(:vote(at, :ann, :release)) }
+  actions.extend([:aim(2), :look])
+  actions.extend(later)
+  actions.push(:look_and_approve)
+
+  play(() => {
+    var library = Library { curator: signed_in("curator"), voters: [joined("ann"), joined("bo")] }
+    var model = Model {}
+    for i, action in actions {
+      if action.core() is not none and model.cores.is_empty() { continue }
+
+      // Later names sort first, so that a tie that's broken by name would show.
+      name = "Core {99 - i}"
+      if action is :look { model.is_stale = false }
+      if model.apply(action, name) {
+        library.apply(action, name)
+      } else {
+        expect library.apply(action, name) fails e and e.kind is :invalid
+      }
+
+      library.expect_same_as(model)
+    }
+  })
+}
