@@ -1,5 +1,4 @@
 import calls { Edit, ExportCall }
-import tasks
 import test_tabs { css }
 import server/scenarios { TestClient, anonymous, becomes_true, kill, start, wait }
 import ../share/values { BoxCount }
@@ -11,6 +10,7 @@ import ./library { hold_vote, row_of }
 import ./main { play }
 import ./people { invited }
 import ./proposal { aim_for }
+import ./races { Delay, race }
 import ./voting { vote, voting_on }
 
 with scenarios
@@ -138,21 +138,22 @@ test "a call that changes nothing about the list doesn't hold up approval" {
   })
 }
 
-test "of two approvals and a vote to keep that arrive together, just one succeeds" {
+test "of two approvals and a vote to keep that arrive together, just one succeeds" (
+  delays: [Delay; 3],
+) {
   play(() => {
     ((curator, ann), (deputy, _)) = (hold_vote(), invited("di", :curator))
     aim_for(curator, 30)
     (approving, keeping) = (approval(curator), voting_on(row_of(ann, "Dale"), :keep))
-    simulate(only: [], () => {
-      replies = tasks.map_index(3, i => match i {
-        0 => curator.post_call(approving)
-        1 => deputy.post_call(approving)
-        else => ann.post_call(keeping)
-      })
-
-      expect replies.count(reply => reply.status() == 200) == 1
-      expect shelved_names(ann).has("Dale") == (replies[2].status() == 200)
+    replies = race(delays, i => match i {
+      0 => curator.post_call(approving)
+      1 => deputy.post_call(approving)
+      else => ann.post_call(keeping)
     })
+
+    expect replies.count(reply => reply.status() == 200) == 1
+    expect shelved_names(ann).has("Dale") == (replies[2].status() == 200)
+    expect ann.send(Server.history.list()).size == if replies[2].status() == 200 { 0 } else { 1 }
   })
 }
 

@@ -1,5 +1,4 @@
 import calls { ExportCall }
-import tasks
 import test_tabs { css }
 import server/scenarios { TestClient, anonymous, becomes_true, wait }
 import server/two_worlds
@@ -11,6 +10,7 @@ import ./disposals { approval }
 import ./library { row_of, stock_shelves }
 import ./main { play }
 import ./proposal { aim_for }
+import ./races { Delay, race }
 
 with scenarios
 
@@ -65,18 +65,15 @@ test "a vote is refused if its core has since been corrected or removed" {
   })
 }
 
-test "four geologists vote at once, twice each, and each is counted once" {
+test "four geologists vote at once, twice each, and each is counted once" (delays: [Delay; 8]) {
   play(() => {
     ash = row_of(stock_shelves(), "Ash")
     voters = ["ann", "bo", "cy", "di"].map(name => joined(name))
-    simulate(only: [], () => {
-      replies = tasks.map_index(8, i => {
-        voters[i % 4].post_call(voting_on(ash, if i % 4 == 0 { :keep } else { :release }))
-      })
-
-      expect replies.all(reply => reply.status() == 200)
+    replies = race(delays, i => {
+      voters[i % 4].post_call(voting_on(ash, if i % 4 == 0 { :keep } else { :release }))
     })
 
+    expect replies.all(reply => reply.status() == 200)
     expect row_of(voters[0], "Ash").tally == Tally { keep: 1, release: 3 }
   })
 }

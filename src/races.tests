@@ -1,0 +1,102 @@
+// Calls that arrive together. `simulate` alone tries a scene in only a few orders, so each race
+// also takes generated delays. It's then run for each of those, with its tasks in a new order.
+import calls { Edit, Seen }
+import tasks
+import extra/data_table { Query }
+import server/scenarios { Reply, TestClient }
+import ../share/votes { Choice, Tally }
+import ./account { joined, signed_in }
+import ./catalog { details, shelved_names }
+import ./cores { CoreRow }
+import ./disposals { approval }
+import ./formations
+import ./history
+import ./library { row_of }
+import ./main { play }
+import ./proposal
+import ./voting { voting_on }
+
+with scenarios
+
+pub type Delay = Int where 0 <= it <= 3  // in milliseconds
+
+// Makes a call for each delay, side by side.
+pub fn race(delays: [Delay], call: concurrent fn(Int) -> Reply) -> List<Reply> {
+  simulate(only: [], () => tasks.map_index(delays.size, i => {
+    _ = tasks.sleep(1ms * delays[i])
+    call(i)
+  }))
+}
+
+data Pair { curator: TestClient, ann: TestClient, ash: CoreRow, elm: CoreRow }
+
+// Ash and Elm are the only cores of the salt, and Ann's vote has put Ash on the list.
+fn list_one_of_two() -> Pair {
+  (curator, ann) = (signed_in("curator"), joined("ann"))
+  _ = curator.send(Server.catalog.import_cores("name,boxes,formations\nAsh,2,Salt\nElm,1,Salt"))
+  rows = curator.send(Server.cores.list(Query {})).rows
+  ann.send(voting_on(rows[0], :release))
+  _ = curator.send(Server.proposal.set_target(Edit.of(0, 3)))
+  Pair { curator, ann, ash: rows[0], elm: rows[1] }
+}
+
+test "of an approval and the loss of the example that it relies on, just one succeeds" (
+  delays: [Delay; 2],
+  removes: Bool,
+) {
+  play(() => {
+    Pair { curator, elm, .. } = list_one_of_two()
+    approving = approval(curator)
+    removing = Server.catalog.remove(Seen.of(row_of(curator, "Elm")))
+    moving =
+      Server.catalog.update(elm.id, Edit.of(details("Elm", 1, "Salt"), details("Elm", 1, "Clay")))
+    replies = race(delays, i => {
+      if i == 0 { return curator.post_call(approving) }
+      if removes { curator.post_call(removing) } else { curator.post_call(moving) }
+    })
+
+    is_approved = replies[0].status() == 200
+    expect replies.map(reply => reply.status()) == if is_approved { [200, 400] } else { [400, 200] }
+    salt = curator.send(Server.formations.list()).filter(it => it.about.name == "Salt")
+    expect salt.map(it => it.held) == [1]
+    expect shelved_names(curator).has("Ash") == not is_approved
+  })
+}
+
+test "of an approval and a new target, the record has the target that was shown" (
+  delays: [Delay; 2],
+) {
+  play(() => {
+    curator = list_one_of_two().curator
+    (approving, aiming) = (approval(curator), Server.proposal.set_target(Edit.of(3, 9)))
+    replies = race(delays, i => if i == 0 {
+      curator.post_call(approving)
+    } else {
+      curator.post_call(aiming)
+    })
+
+    is_approved = replies[0].status() == 200
+    expect replies.map(reply => reply.status()) == if is_approved { [200, 400] } else { [400, 200] }
+    expect curator.send(Server.proposal.current()).target == if is_approved { 1 } else { 9 }
+    expect curator.send(Server.history.list()).map(it => it.target)
+      == if is_approved { [3] } else { [] }
+  })
+}
+
+test "a geologist who keeps, releases and takes back at once has one vote or none" (
+  delays: [Delay; 3],
+) {
+  play(() => {
+    Pair { ann, ash, .. } = list_one_of_two()
+    choices: [Choice?] = [:keep, :release, none]
+    replies = race(delays, i => ann.post_call(voting_on(ash, choices[i])))
+
+    expect replies.all(reply => reply.status() == 200)
+    row = row_of(ann, "Ash")
+    expect row.tally == match row.my_vote {
+      some(:keep) => Tally { keep: 1 }
+      some(:release) => Tally { release: 1 }
+      none => Tally {}
+    }
+  })
+}
