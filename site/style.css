@@ -24,10 +24,11 @@ fieldset[name=code] { display: contents }
 .with-aside { --column-width: 21rem }
 .reading-width { max-width: 44rem }
 .card > .stats > div { border-top: 0; padding-top: 0 }
-.card.spared { --gap: 0.625rem; padding: 1rem }
+.card.spared { --gap: 0.625rem; padding: 1rem; break-inside: avoid }
 .list > li { column-gap: 0.75rem }
 .turnout progress { width: 10rem }
 @media print { .screen-only { display: none } }
+@media screen { .paper-only { display: none } }
 
 /* Forms */
 .field { display: grid; gap: 0.375rem }
@@ -49,4 +50,5 @@ td .titled { width: max-content; max-width: 15rem; white-space: normal }
 
 /* The list of cores to go scrolls on a screen, and is printed whole. */
 .taken td .titled { width: auto }
+.taken .paper-only { white-space: normal }
 @media screen { .taken { max-height: 80vh } }

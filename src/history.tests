@@ -1,13 +1,16 @@
 import calls { Edit }
 import csv
 import test_tabs { css }
+import extra/data_table { Query }
 import server/scenarios
+import ./account { joined, signed_in }
 import ./catalog { details }
+import ./cores
 import ./disposals { approval }
 import ./library { hold_vote, row_of }
 import ./main { play }
 import ./proposal { aim_for }
-import ./voting { vote }
+import ./voting { vote, voting_on }
 
 with scenarios, test_tabs
 
@@ -52,5 +55,30 @@ test "a record shows the spared cores as they stood, and can be downloaded" {
       "Birch||20|Chalk; Salt|0|2",
       "Dale||15|Clay|0|1",
     ]
+  })
+}
+
+// On a screen, the list draws only the rows that are in view.
+test "a long record is printed whole, with its formations' names and without its buttons" {
+  play(() => {
+    (curator, ann) = (signed_in("curator"), joined("ann"))
+    rows = List.filled_by(61, i => "Core {100 + i},1,Chalk;Gault Clay")
+    _ = curator.send(Server.catalog.import_cores("name,boxes,formations\n{rows.join("\n")}"))
+    for row in ann.send(Server.cores.list(Query { page_size: 100 })).rows {
+      ann.send(voting_on(row, :release))
+    }
+
+    aim_for(curator, 100)
+    _ = curator.send(approval(curator))
+    tab = ann.open_tab("/disposals/1")
+    expect tab.is_visible("Print") and not tab.is_visible("Chalk, Gault Clay")
+
+    tab.set_printing(true)
+    expect tab.texts(css(".taken a")) == List.filled_by(60, i => "Core {100 + i}")
+    expect tab.texts(css(".taken .paper-only")) == List.filled(60, Text("Chalk, Gault Clay"))
+    expect tab.texts(css(".spared a")) == ["Core 160"]
+    (list, last) = (tab.bounding_box(css(".taken")), tab.bounding_box("Core 159"))
+    expect last.y + last.height <= list.y + list.height
+    expect not ["Print", "Download CSV", "Account menu"].any(control => tab.is_visible(control))
   })
 }

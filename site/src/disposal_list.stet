@@ -22,7 +22,11 @@ pub view TakenTable(cores: List<TakenCore>) {
         "name" => <div class="titled">
           <a href="/cores/{core.id}">{core.name}</a><small>{core.locality}</small>
         </div>
-        "layers" => <CoreStrip layers={core.layers}/>
+        "layers" => <div>
+          <CoreStrip layers={core.layers}/>
+          // The strip names its formations in tooltips, which paper doesn't have.
+          <small class="paper-only">{core.layers.map(layer => layer.name).join(", ")}</small>
+        </div>
         "votes" => <TallyBar tally={core.tally}/>
         "margin" => "+{core.tally.margin()}"
         else => "{@table.cell_text(core, field)}"

@@ -45,7 +45,7 @@ pub view Shell(children: view()) in Layout {
           <NavLink to="people"><Icon name={icons.users}/>"People"</NavLink>
         }
       </nav>
-      <div class="row">
+      <div class="row screen-only">
         <menus.Menu class="ghost" aria-label="Account menu">
           view label() {
             <Avatar name={@name}/><span class="wide-only">{@name}</span>
