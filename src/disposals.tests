@@ -243,3 +243,48 @@ test "a vote stops an approval, whether or not the page has heard of it" with te
     expect tab.address() == "/disposals/1" and tab.texts(css(".taken a")) == ["Birch", "Elm"]
   })
 }
+
+test "a list that changed before the curator pressed is stopped once too" with test_tabs {
+  play(() => {
+    (curator, ann) = hold_vote()
+    aim_for(curator, 30)
+    tab = curator.open_tab("/proposal")
+    vote(ann, "Dale", :keep)
+    expect becomes_true(15s, () => tab.has_text(css("body"), "5 boxes short"))
+    tab.click("Approve disposal")
+    tab.click("Approve")
+    expect tab.has_text(css("body"), "so nothing was approved")
+    expect ann.send(Server.history.list()).is_empty()
+  })
+}
+
+test "nothing is approved if the curator backs out" with test_tabs {
+  play(() => {
+    (curator, ann) = hold_vote()
+    aim_for(curator, 30)
+    tab = curator.open_tab("/proposal")
+    tab.click("Approve disposal")
+    if each(true, false) { tab.click("Cancel") } else { tab.press("escape") }
+    wait(5s)
+    expect tab.address() == "/proposal" and ann.send(Server.history.list()).is_empty()
+  })
+}
+
+test "a later approval leads to its own record, and leaves nothing to approve" with test_tabs {
+  play(() => {
+    (curator, _) = hold_vote()
+    aim_for(curator, 30)
+    _ = curator.send(approval(curator))
+    aim_for(curator, 8)
+    tab = curator.open_tab("/proposal")
+    tab.click("Approve disposal")
+    tab.click("Approve")
+    expect tab.address() == "/disposals/2"
+
+    tab.click("Proposal")
+    expect tab.is_disabled("Approve disposal") and tab.texts(css(".spared a")) == ["Ash", "Cedar"]
+    expect tab.texts(css(".empty")) == [
+      "No core can go yet. One needs a release majority, and another example of each of its formations.",
+    ]
+  })
+}

@@ -2,13 +2,14 @@ import calls { Edit }
 import csv
 import test_tabs { css }
 import extra/data_table { Query }
-import server/scenarios
+import server/scenarios { TestClient, move_clock }
 import ./account { joined, signed_in }
 import ./catalog { details }
 import ./cores
 import ./disposals { approval }
 import ./library { hold_vote, row_of }
 import ./main { play }
+import ./people { invited }
 import ./proposal { aim_for }
 import ./voting { vote, voting_on }
 
@@ -55,6 +56,69 @@ test "a record shows the spared cores as they stood, and can be downloaded" {
       "Birch||20|Chalk; Salt|0|2",
       "Dale||15|Clay|0|1",
     ]
+  })
+}
+
+// Returns Ann, after two disposals. No two figures in the second are alike, so a mix-up would show.
+fn dispose_twice() -> TestClient {
+  (curator, deputy) = (signed_in("curator"), invited("di", :curator).0)
+  (ann, bo, cy) = (joined("ann"), joined("bo"), joined("cy"))
+  rows = """
+    name,boxes,formations,locality
+    Zed,1,Chalk,
+    Fir,40,Chalk,
+    Ivy,2,Salt;Coal,
+    Box,4,Chalk,
+    Yew,9,Salt,"Deal, Kent"
+    Oak,7,Salt;Coal,Ynys Môn
+    """
+  _ = curator.send(Server.catalog.import_cores(rows))
+  vote(ann, "Zed", :release)
+  aim_for(curator, 1)
+  _ = curator.send(approval(curator))
+
+  for name in ["Oak", "Yew", "Box", "Ivy"] { vote(ann, name, :release) }
+  for name in ["Oak", "Yew"] { vote(bo, name, :release) }
+  vote(cy, "Oak", :release)
+  vote(cy, "Yew", :keep)
+  aim_for(curator, 50)
+  move_clock(2h)
+  _ = deputy.send(approval(deputy))
+  ann
+}
+
+test "a record shows its own curator, date, figures and reasons, and links to its cores" {
+  play(() => {
+    tab = dispose_twice().open_tab("/disposals")
+    tab.click("Disposal 2")
+    expect tab.has_text(css("hgroup"), "Approved by di on Mar 1, 2027, 11:00")
+    expect tab.texts(css(".stats dd")) == ["50", "20", "3", "1"]
+    expect tab.texts(css(".taken tbody td")).filter(text => text != "") == [
+      "Oak Ynys Môn", "0 keep · 3 release", "+3", "7", "7",
+      "Yew Deal, Kent", "1 keep · 2 release", "+1", "9", "16",
+      "Box", "0 keep · 1 release", "+1", "4", "20",
+    ]
+    expect tab.texts(css(".reason")) == [
+      "The last core of Salt once Oak and Yew, higher on the list, have gone.",
+      "The last core of Coal once Oak, higher on the list, has gone.",
+    ]
+
+    tab.click("Yew")
+    expect tab.texts(css("h1")) == ["Yew"] and tab.texts(css(".outlook")) == ["Disposed of"]
+    tab.click("See disposal 2")
+    tab.click("Ivy")
+    expect tab.texts(css("h1")) == ["Ivy"] and tab.texts(css(".outlook")) == ["Spared"]
+  })
+}
+
+test "a record's download has its own number, and text that a spreadsheet can read" {
+  play(() => {
+    tab = dispose_twice().open_tab("/disposals/2")
+    tab.click("Download CSV")
+    file = copy tab.downloads()[0]
+    expect file.name == "disposal-2.csv" and file.body.starts_with("\u{feff}")
+    expect csv.rows(file.text(), ',')[1..].map(cells => cells.join("|"))
+      == ["Oak|Ynys Môn|7|Salt; Coal|0|3", "Yew|Deal, Kent|9|Salt|1|2", "Box||4|Chalk|0|1"]
   })
 }
 
