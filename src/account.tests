@@ -74,3 +74,14 @@ test "the first curator can give their own name" with scenarios, test_tabs {
     expect curator.send(Server.account.my_name()) == "Cleo Marsh"
   })
 }
+
+test "signing out ends the session" with scenarios, test_tabs {
+  play(() => {
+    ann = joined("ann")
+    tab = ann.open_tab("/account")
+    tab.click("Account menu")
+    tab.click("Sign out")
+    expect tab.is_visible("Sign in")
+    expect ann.send(Server.account.my_name()) fails e and e.kind is :signed_out
+  })
+}

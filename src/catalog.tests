@@ -1,10 +1,11 @@
 import test_tabs { css, role }
 import extra/data_table { Query }
-import server/scenarios { TestClient, anonymous, kill, start }
+import server/scenarios { TestClient, anonymous, becomes_true, kill, start }
 import ./account { joined, signed_in }
 import ./cores
 import ./library { row_of, stock_shelves }
 import ./main { play }
+import ./voting { vote }
 
 with scenarios
 
@@ -114,7 +115,9 @@ test "the curator corrects a core, and is warned before removing it" with test_t
     tab.click("Ash")
     tab.click("Edit")
     tab.type("Locality", "Kent")
+    tab.type("Notes", "Slabbed in 1984.")
     tab.click("Save")
+    expect tab.is_visible("Slabbed in 1984.")
     expect tab.texts(css("hgroup p")) == ["10 boxes · Kent"]
 
     tab.click("Remove")
@@ -122,6 +125,22 @@ test "the curator corrects a core, and is warned before removing it" with test_t
     tab.click("Remove the listing")
     expect shelved_names(curator) == ["Birch", "Cedar", "Dale", "Elm", "Fir"]
     expect tab.address() == "/"
+  })
+}
+
+test "a core isn't removed if the curator backs out, or has missed a vote on it" with test_tabs {
+  play(() => {
+    (curator, ann) = (stock_shelves(), joined("ann"))
+    tab = curator.open_tab("/cores/{row_of(curator, "Elm").id}")
+    tab.click("Remove")
+    tab.click("Cancel")
+    expect shelved_names(curator).has("Elm")
+
+    vote(ann, "Elm", :keep)
+    expect becomes_true(15s, () => tab.texts(css(".tally")) == ["1 keep · 0 release"])
+    tab.click("Remove")
+    tab.click("Remove the listing")
+    expect shelved_names(curator).has("Elm")
   })
 }
 
@@ -141,11 +160,13 @@ test "a geologist isn't offered the curator's buttons or forms" with test_tabs {
   play(() => {
     _ = stock_shelves()
     tab = joined("ann").open_tab("/")
-    expect not tab.is_visible("List a core")
+    expect not tab.is_visible("List a core") and not tab.is_visible("People")
     tab.click("Ash")
     expect not tab.is_visible("Edit") and not tab.is_visible("Remove")
     tab.visit("/cores/new")
     expect tab.is_visible("Only the curator can change the catalog.")
+    tab.visit("/cores/import")
+    expect tab.is_visible("Only the curator can import cores.")
   })
 }
 

@@ -26,6 +26,9 @@ test "the list can be searched by formation, sorted by boxes and read in pages" 
     expect tab.texts(css("td .pictured")) == ["Chalk, Salt", "Clay, Salt"]
     tab.visit("/?sort=-boxes")
     expect tab.texts(names) == ["Fir", "Cedar", "Birch", "Dale", "Ash", "Elm"]
+    expect tab.texts(css("tbody td:nth-child(3)")) == ["40", "30", "20", "15", "10", "5"]
+    tab.visit("/?page=2&page_size=5")
+    expect tab.texts(names) == ["Fir"]
 
     second = joined("ann").send(Server.cores.list(Query { page: 2, page_size: 4 }))
     expect second.total == 6 and second.rows.map(row => row.name) == ["Elm", "Fir"]
@@ -53,6 +56,7 @@ test "each core says what will become of it, and why" {
     expect tab.texts(css(".outlook"))
       == ["Spared", "To go", "Spared", "To go", "In reserve", "Stays"]
     tab.click("Cedar")
+    expect tab.has_text(css(".card"), "but the library keeps an example of every formation.")
     expect tab.texts(css(".reason"))
       == ["The last core of Salt once Birch, higher on the list, has gone."]
 

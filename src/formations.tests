@@ -34,12 +34,13 @@ test "only the curator describes a formation, and not with another's name" {
     tab.click("Save")
     expect tab.is_visible("There's already a formation called Chalk.")
     tab.type("Name", "Oxford Clay")
+    tab.type("Rock", "Limestone")
     tab.type("Geologic period", "Jurassic")
     tab.click("Save")
     clay = copy row_of(ann, "Dale").layers[0]
-    expect clay.name == "Oxford Clay" and clay.period is :jurassic
+    expect clay.name == "Oxford Clay" and clay.period is :jurassic and clay.rock is :limestone
 
-    about = Description { name: "Oxford Clay", rock: :mudstone, period: :jurassic }
+    about = Description { name: "Oxford Clay", rock: :limestone, period: :jurassic }
     describing = Server.formations.describe(clay.id, Edit.of(about, about))
     expect ann.send(describing) fails e and e.kind is :forbidden
   })

@@ -36,6 +36,8 @@ test "a curator invites someone as a curator, demotes them, and disables them"
     expect ann.send(Server.people.list()) fails e and e.kind is :forbidden
     office.click("Disable ann@example.com")
     expect ann.send(Server.people.list()) fails e and e.kind is :signed_out
+    office.click("Enable ann@example.com")
+    expect signed_in("ann").send(Server.account.my_name()) == "ann"
   })
 }
 

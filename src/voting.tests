@@ -7,7 +7,7 @@ import ./account { joined }
 import ./catalog { details }
 import ./cores { CoreRow }
 import ./disposals { approval }
-import ./library { row_of, stock_shelves }
+import ./library { hold_vote, row_of, stock_shelves }
 import ./main { play }
 import ./proposal { aim_for }
 import ./races { Delay, race }
@@ -147,5 +147,36 @@ test "a vote counts once, whatever the network does" with test_tabs {
     tab.click("Keep Ash")
     wait(45s)
     expect tab.texts(css(".tally")) == ["1 keep · 0 release"]
+  })
+}
+
+test "each button casts the vote that it names, in place of an earlier one" with test_tabs {
+  play(() => {
+    (curator, ann) = hold_vote()
+    page = "/cores/{row_of(ann, "Ash").id}"
+    tab = ann.open_tab(page)
+    tab.click(css(".choices button", text: "Keep"))
+    expect row_of(ann, "Ash").my_vote == :keep
+    expect tab.attribute(css(".bar .keep"), "style")?.contains("flex-grow: 1") == true
+    expect tab.attribute(css(".bar .release"), "style")?.contains("flex-grow: 2") == true
+    tab.click(css(".choices button", text: "Release"))
+    expect row_of(ann, "Ash").tally == Tally { release: 3 }
+    expect not curator.open_tab(page).is_visible("Keep Ash")
+  })
+}
+
+test "the first vote after a core is corrected on the screen is stopped" with test_tabs {
+  play(() => {
+    (curator, ann) = (stock_shelves(), joined("ann"))
+    elm = row_of(ann, "Elm").id
+    tab = ann.open_tab("/cores/{elm}")
+    correction = calls.Edit.of(details("Elm", 5, "Chalk"), details("Elm", 5, "Coal"))
+    _ = curator.send(Server.catalog.update(elm, correction))
+    expect becomes_true(15s, () => tab.texts(css(".log strong")) == ["Coal"])
+    tab.click("Release Elm")
+    expect row_of(ann, "Elm").my_vote is none
+    wait(5s)
+    tab.click("Release Elm")
+    expect row_of(ann, "Elm").my_vote == :release
   })
 }
