@@ -1,6 +1,7 @@
 import test_tabs { css }
 import server/scenarios { TestClient, becomes_true }
 import ./account { joined, signed_in }
+import ./catalog
 import ./library { hold_vote }
 import ./main { play }
 import ./voting { vote }
@@ -49,6 +50,21 @@ test "a list that falls short says so, and follows the votes as they come" with 
     expect becomes_true(15s, () => tab.is_visible("The list meets the target exactly."))
     expect tab.texts(css(".shelf > span")) == ["Cedar", "Dale", "Elm"]
     expect tab.texts(css(".spared a")) == ["Ash", "Birch"]
+  })
+}
+
+// The planner breaks a tie by id, so this tests that an import's ids follow its rows.
+test "of cores that tie, the one on the earlier row of an import goes first" {
+  play(() => {
+    (curator, ann) = (signed_in("curator"), joined("ann"))
+    names = ["Oak", "Ash", "Yew", "Elm", "Box", "Fir"]
+    rows = names.map(name => "{name},1,Chalk").join("\n")
+    _ = curator.send(Server.catalog.import_cores("name,boxes,formations\n{rows}"))
+    for name in names.sorted() { vote(ann, name, :release) }
+    aim_for(curator, 9)
+    list = ann.send(Server.proposal.current())
+    expect list.taken.map(core => core.name) == ["Oak", "Ash", "Yew", "Elm", "Box"]
+    expect list.spared.map(core => core.name) == ["Fir"]
   })
 }
 
