@@ -2,6 +2,9 @@
 // import that file here.
 import calls { CallError }
 import site
+import widgets/dialog
+import ../../src/catalog
+import ../../src/disposals
 import ./layout { Layout }
 import ./account_screen
 import ./cores_screen
@@ -15,6 +18,10 @@ import ./people_screen
 import ./reset_screens
 import ./sign_in { SignInForm }
 import ./welcome { Welcome }
+
+// Neither of these can be undone, so no screen may do one until the curator has said yes.
+claim before Server.disposals.approve(_) { dialog.confirm returned true }
+claim before Server.catalog.remove(_) { dialog.confirm returned true }
 
 // The page's settings, which an ordinary app leaves as they are.
 const config = site.Config {}
