@@ -141,8 +141,10 @@ test "a long record is printed whole, with its formations' names and without its
     expect tab.texts(css(".taken a")) == List.filled_by(60, i => "Core {100 + i}")
     expect tab.texts(css(".taken .paper-only")) == List.filled(60, Text("Chalk, Gault Clay"))
     expect tab.texts(css(".spared a")) == ["Core 160"]
-    (list, last) = (tab.bounding_box(css(".taken")), tab.bounding_box("Core 159"))
-    expect last.y + last.height <= list.y + list.height
+
+    // A box that scrolled would leave the last row below the end of the page.
+    (page, last) = (tab.bounding_box(css("main")), tab.bounding_box("Core 159"))
+    expect last.y + last.height <= page.y + page.height
     expect not ["Print", "Download CSV", "Account menu"].any(control => tab.is_visible(control))
   })
 }
