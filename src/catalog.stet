@@ -90,6 +90,7 @@ export mutation remove(user: User, edit db: State, edit tx: Tx, seen: Seen<CoreR
   forget_unused(edit db, saved.formations)
 }
 
+// A proof can't follow a total through `remove_range`, so this removes the votes one by one.
 fn remove_votes(edit db: State, core_id: Text) {
   claim if (old db).counts_every_vote() { db.counts_every_vote() }
 

@@ -65,12 +65,8 @@ pub fn propose(shelves: [Holding], target: Int) -> List<Step> {
     steps.push(Step { core, verdict })
   }
 
-  prove if shelves.all_distinct(core => core.id) {
-    steps.map(step => step.core).all_distinct(core => core.id)
-  } by {
-    prove shelves.filter(core => core.tally.release > core.tally.keep).all_distinct(core => core.id)
-  }
-
+  prove identical(steps.map(step => step.core), rank(shelves))
+  proof keeps_ids_distinct(shelves, steps)
   prove every formation: Text {
     if shelves.all_distinct(core => core.id) and examples_left(shelves, steps, formation) >= 1 {
       leaves_example(shelves, steps, formation)
@@ -179,20 +175,33 @@ pub spec fn leaves_example(shelves: [Holding], steps: [Step], formation: Text) -
   any core in shelves { core.formations.has(formation) and not takes(steps, core.id) }
 }
 
+// ## Lemmas
+
+spec fn has_step_for_each_majority(shelves: [Holding], steps: [Step]) -> Bool {
+  voted = shelves.filter(core => core.tally.release > core.tally.keep)
+  is_permutation(steps.map(step => step.core), voted)
+}
+
+proof fn keeps_ids_distinct(shelves: [Holding], steps: [Step]) {
+  require has_step_for_each_majority(shelves, steps)
+  claim if shelves.all_distinct(core => core.id) { steps.all_distinct(step => step.core.id) }
+
+  if shelves.all_distinct(core => core.id) {
+    prove shelves.filter(core => core.tally.release > core.tally.keep).all_distinct(core => core.id)
+    prove steps.map(step => step.core).all_distinct(core => core.id)
+  }
+}
+
 // If the count says that a core is left, it either has no majority or has a step that isn't taken.
 proof fn finds_example(shelves: [Holding], steps: [Step], formation: Text) {
   require shelves.all_distinct(core => core.id)
-  require is_permutation(
-    steps.map(step => step.core),
-    shelves.filter(core => core.tally.release > core.tally.keep),
-  )
+  require has_step_for_each_majority(shelves, steps)
   require examples_left(shelves, steps, formation) >= 1
   claim leaves_example(shelves, steps, formation)
 
   ranked = steps.map(step => step.core)
   voted = shelves.filter(core => core.tally.release > core.tally.keep)
-  prove voted.all_distinct(core => core.id)
-  prove ranked.all_distinct(core => core.id)
+  keeps_ids_distinct(shelves, steps)
   prove every step in steps {
     step.core.tally.release > step.core.tally.keep
       and any core in shelves { identical(core, step.core) }

@@ -171,7 +171,7 @@ fn records_list(before: State, after: State) -> Bool {
   })
 }
 
-// Finding each `taken_above` again would slow an approval, so that's left out.
+// Finding each `taken_above` again would be slow, so that's left to the claim on `approve`.
 fn State.are_copies(self, reprieves: [Reprieve], spared: [Step]) -> Bool {
   claim result
     == (reprieves.size == spared.size and every i, step in spared { @is_copy(reprieves[i], step) })
