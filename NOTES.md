@@ -26,6 +26,7 @@ The brief is silent on these. Each says what the app does until the owner decide
 - No core is disposed of without a release majority.
 - Cores with a release majority are taken by margin, widest first, until enough boxes are freed. One is skipped if it's the last example of a formation, counting those above it as gone.
 - What's disposed of is exactly the list that the curator was shown. Approval fails if any vote, core, formation or the target has changed since, even if it was changed back.
+- A disposal's record has that list's target and its spared cores, and what it doesn't free is still to go.
 - A disposal is final. Its record, its cores and their votes never change again.
 
 ## Other rules that people will notice
@@ -38,4 +39,5 @@ The brief is silent on these. Each says what the app does until the owner decide
 - A vote is refused if the core's name, boxes or formations were corrected after the geologist saw them.
 - Voting is always open, even with no target. A remark, or a vote that's sent again unchanged, doesn't hold up approval.
 - A core that has gone keeps its page, and can still be remarked on.
+- A printed list names each core's formations, and stops at 10,000 cores. The download has no limit.
 - People can change their own name. A disposal's record shows today's names for its curator and for the formations of the cores that went, and shows the spared cores as they stood.

@@ -14,28 +14,41 @@ Open http://127.0.0.1:8081 and sign in with those details, which make you the cu
     stet accept                       # records the saved types, after they change
 
 ## What's proved, and what's only tested
-**Proved of the planner** (src/planner.stet), for any cores, votes and target that it's given:
-- It considers exactly the cores with a release majority, widest margin first.
+The proofs are about calls that end without a panic. They assume that Stet's store works as it says, and that signing in finds the right person and role.
+
+**Proved of the proposed list** (src/planner.stet, `State.plan` and src/proposal.stet):
+- It's worked out from just the cores on the shelves, each with its own saved boxes, formations and totals.
+- It considers exactly the cores with a release majority. The widest margin comes first, then the larger core, and then the lower id. That ids follow the order of listing is only tested.
 - It takes each in turn until enough boxes are freed, unless that core is by then a formation's last. It names exactly the formations that a spared core is the last of.
-- Every formation keeps a core.
+- Every formation keeps a core that isn't on the list.
+- The page is sent that list with its revision number and its target, and with the right names, boxes, running totals, votes and reasons. The formations that are drawn beside a core, the count in reserve, and what the lists of cores and formations say of the proposal are only tested.
 
-How it breaks ties, reading its input from the store, and showing its answer are only tested.
-
-**Proved of every mutation** (src/rules.stet), assuming that Stet's store works as it says:
-- Only a curator changes the catalog or the target, or approves a disposal.
-- A curator never casts a vote, and nobody changes another's vote or remark, except by removing its core.
-- Each change to a vote, a core, a formation or the target raises the revision number, and a disposal is only saved with the latest one. That this is the number of the list on the curator's screen is only tested, and so is the helper that notices a change.
+**Proved of every mutation,** including any that's added later (src/rules.stet):
+- Every formation has a core on the shelves, and none leaves the catalog while a core names it, even one that has gone.
+- A core's totals are its votes, and nobody has two votes on it. That a saved vote is the one that was sent is only tested.
+- A core only goes with a release majority and an approval, and a disposal takes exactly the proposed list.
+- A disposal records that list's target and its spared cores, and what it doesn't free becomes the new target.
+- Each change to a vote, a core, a formation or the target raises the revision number, so a revision has just one list. A disposal is only saved with the latest one.
 - A saved disposal, the cores that have gone and the votes on them never change.
+- Only a curator changes the catalog, the target or someone else's name, or approves a disposal.
+- A curator never casts a vote, and nobody changes another's vote or remark, except by removing its core.
 
-**Checked on every save,** which is refused if it breaks one, and tested, but not proved:
-- Every formation has a core on the shelves.
-- A disposal takes exactly the planner's list, and no core goes without a release majority.
-- A core's totals are its votes.
+These are also checked at each save, which is refused if it breaks one. The first two are proved to stay true once they're true, as they are of a new library. Rows that another release saved are checked for both at a start. That this check misses nothing is proved for the formations, and not for the totals.
 
-The compiler checks that a vote can be opened only by `access.own_vote` and by the checks on saved rows. That no reply shows someone else's vote is tested. So is everything else, including that the right people's calls succeed, the screens, races, lost replies, crashes, and a library of 10,000 cores.
+**Proved of approval** (src/disposals.stet, src/history.stet and site/src/app.stet):
+- It's accepted just when a curator sends the latest revision number and the list isn't empty.
+- Its record reads back with that list's target, cores and spared cores, and all of their reasons. Its date and its curator's name are only tested.
+- No screen approves a list or removes a core until a dialog has been answered yes. What the dialog says, and that the page sends the number of the list that it showed, are only tested.
+
+**Proved of privacy** (src/privacy.stet): none of the ten queries that are given the library depends on how anyone else voted, or on whether they did, apart from the totals. A new query needs a proof of its own. That the other calls give nothing away, even in a refusal, is only tested. The compiler also checks that a vote is only opened by `access.own_vote` and by the checks on saved rows.
+
+**Everything else is only tested.** That includes who may read what, that the right people's other calls succeed, names and imports, the screens, lost replies, crashes, and a library of 10,000 cores.
+- src/model.tests compares the whole server with a plain model, on generated histories.
+- Each of five races is run in about 200 orders.
+- A long record is tested to be whole in its print styles. How it breaks into sheets has only been looked at, in a PDF from Chromium, and no test sees whether the Print button opens the browser's dialog.
 
 ## Finding your way
-Start with src/planner.stet. src/state.stet has the saved data, src/rules.stet its rules, and src/access.stet who may do what. Most other files in src/ export what the screens in site/src/ call, and share/ has what both sides use.
+Start with src/planner.stet. src/state.stet has the saved data, src/rules.stet its rules, src/meaning.stet the terms that its claims are made in, and src/access.stet who may do what. Most other files in src/ export what the screens in site/src/ call, and share/ has what both sides use.
 
 The page uses Stet's look, data table, dialogs, toasts, menus, tooltips, MultiSelect, file button, avatars and icons. It leaves out these parts:
 - Tabs, since each screen has an address of its own.
