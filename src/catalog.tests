@@ -108,6 +108,24 @@ test "the curator lists a core, and is told what's wrong on the way" with test_t
   })
 }
 
+test "Enter keeps a formation's name as typed, even if it's part of another's" with test_tabs {
+  play(() => {
+    curator = stock_shelves()
+    _ = add_core(curator, "Hazel", 3, "Blue Clay,Upper Greensand")
+    tab = curator.open_tab("/cores/new")
+    tab.type("Name", "Gorse")
+    tab.type("Boxes", "12")
+    for name in ["Greensand", "Clay"] {
+      tab.type(css("#formations"), name)
+      tab.press("enter")
+    }
+
+    tab.click("Add core")
+    expect row_of(curator, "Gorse").layers.map(it => "{it.name}: {it.examples}")
+      == ["Greensand: 1", "Clay: 4"]
+  })
+}
+
 test "the curator corrects a core, and is warned before removing it" with test_tabs {
   play(() => {
     curator = stock_shelves()
