@@ -126,6 +126,32 @@ test "Enter keeps a formation's name as typed, even if it's part of another's" w
   })
 }
 
+// Every run of its words is a name that a formation could have, and some of them are known.
+const known_name = "Upper Blue Clay"
+
+test "a core is saved with the formations that were typed, however each was ended" with test_tabs {
+  set_time_limit(2m)
+  words = known_name.split(' ').list()
+  var typed = List<Text>()
+  for first in 0..words.size {
+    for last in first..words.size { typed.push(words[first..=last].join(" ")) }
+  }
+
+  ending = each("enter", "tab", ";")
+  play(() => {
+    curator = stock_shelves()
+    _ = add_core(curator, "Hazel", 3, "{known_name},Blue Clay,Blue Lias,Upper Chalk")
+    tab = curator.open_tab("/cores/{row_of(curator, "Elm").id}/edit")
+    for name in typed {
+      tab.type(css("#formations"), name)
+      tab.press(ending)
+    }
+
+    tab.click("Save")
+    expect row_of(curator, "Elm").layers.map(it => it.name) == [Text("Chalk")] + typed
+  })
+}
+
 test "the curator corrects a core, and is warned before removing it" with test_tabs {
   play(() => {
     curator = stock_shelves()
