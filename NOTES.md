@@ -33,6 +33,7 @@ The brief is silent on these. Each says what the app does until the owner decide
 - Cores go whole, so a list may free more boxes than were asked for.
 - No two cores share a name, even if one has gone, and nor do two formations. Capitals and extra spaces don't make a name different.
 - A core passes through at least one formation. One that's named twice counts once.
+- In a core's form, Enter takes a formation's name as it was typed. A known name that only contains it has to be picked from the list.
 - A formation is added when a core first names it. Its rock is guessed from its name, and a curator can correct that.
 - Removing a core is for one that was listed by mistake. Its votes and remarks go with it, and it frees no boxes.
 - An import adds all of its rows or none, and may be up to 500 KB.

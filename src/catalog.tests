@@ -120,6 +120,7 @@ test "Enter keeps a formation's name as typed, even if it's part of another's" w
       tab.press("enter")
     }
 
+    expect tab.texts(css(".field em")) == ["(new)"]
     tab.click("Add core")
     expect row_of(curator, "Gorse").layers.map(it => "{it.name}: {it.examples}")
       == ["Greensand: 1", "Clay: 4"]
@@ -142,7 +143,7 @@ test "a core is saved with the formations that were typed, however each was ende
     curator = stock_shelves()
     _ = add_core(curator, "Hazel", 3, "{known_name},Blue Clay,Blue Lias,Upper Chalk")
     tab = curator.open_tab("/cores/{row_of(curator, "Elm").id}/edit")
-    for name in typed {
+    for name in typed + [Text("Chalk")] {  // Elm already has that one.
       tab.type(css("#formations"), name)
       tab.press(ending)
     }

@@ -4,7 +4,7 @@ import router
 import text_search
 import widgets/combobox { MultiSelect, Option }
 import widgets/toasts
-import ../../share/values { CoreDetails, FormationName }
+import ../../share/values { CoreDetails, FormationName, name_key, tidy }
 import ../../src/catalog
 import ../../src/cores
 import ./layout { Field, Shell }
@@ -70,7 +70,12 @@ view EditCoreScreen(id: Text) at "/cores/{id}/edit" in Shell {
 
 view CoreFields(edit core: Draft<CoreDetails>, known_formations: [Text]) {
   var search = ""
-  live matches = known_formations.filter(name => text_search.contains(name, @search))
+  live known_keys = Set.of(known_formations.map(name => name_key(name)))
+  live listed = @core.formations.map(name => Text(name.text()))
+
+  // The field hides an option that's already chosen, which would leave another for Enter to pick.
+  live is_listed = @listed.any(name => name_key(name) == name_key(@search))
+  live offered = if @is_listed { [] } else { suggestions(known_formations, @search) }
 
   fn choose(chosen: [Option]) {
     @core.formations.clear()
@@ -91,17 +96,23 @@ view CoreFields(edit core: Draft<CoreDetails>, known_formations: [Text]) {
     <MultiSelect
       id="formations"
       allows_custom={true}
-      chosen={@core.formations.map(name => as_option(name.text()))}
-      options={@matches[..min(@matches.size, 100)].map(as_option)}
-      no_options="Press Enter to add it as a new formation."
+      chosen={@listed.map(as_option)}
+      options={@offered.map(as_option)}
+      no_options={
+        if @is_listed {
+          "It's already listed."
+        } else {
+          "Press Enter to add it as a new formation."
+        }
+      }
       on.search={@search = value}
       on.change={choose(value)}
     >
       view chip(option) {
-        {option.label}
-        if not known_formations.any(name => text_search.equals_no_case(name, option.value)) {
-          <em>" (new)"</em>
-        }
+        <FormationLabel name={option.label} known_keys={@known_keys}/>
+      }
+      view row(option) {
+        <FormationLabel name={option.label} known_keys={@known_keys}/>
       }
     </MultiSelect>
     <small class="muted">
@@ -110,5 +121,31 @@ view CoreFields(edit core: Draft<CoreDetails>, known_formations: [Text]) {
   </div>
   <div><label>"Notes" <textarea value={edit @core.notes}></textarea></label></div>
 }
+
+view FormationLabel(name: Str, known_keys: Set<Text>) {
+  {name}
+  if not known_keys.has(name_key(name)) { <em>" (new)"</em> }
+}
+
+const max_suggestions = 100
+
+// Enter picks the first option, so that's the name as typed, ahead of any that only contain it.
+fn suggestions(known: [Text], search: Str) -> List<Text> {
+  typed = tidy(search)
+  var names = known.filter(name => text_search.contains(name, typed))
+  if not names.is_empty() and not typed.is_empty() {
+    key = name_key(typed)
+    same = names.find_where(name => name_key(name) == key)
+    first = if same is some(at) { names.remove(at) } else { typed }
+    names.insert(0, first)
+  }
+
+  names.truncate(max_suggestions)
+  names
+}
+
+expect suggestions(["Blue Clay", "Chalk", "Clay"], " clay") == ["Clay", "Blue Clay"]
+expect suggestions(["Blue Clay", "Chalk"], "Clay") == ["Clay", "Blue Clay"]
+expect suggestions(["Blue Clay", "Chalk"], "") == ["Blue Clay", "Chalk"]
 
 fn as_option(name: Text) -> Option { Option { value: name, label: name } }
