@@ -13,6 +13,18 @@ test "a mistake is reported with its line" {
   expect read("name,boxes,formations\nAsh,1,Chalk\n{bad_row}") fails Mistake { line: 3, .. }
 }
 
+// Spreadsheets leave the first after a merged heading, and make the others of a repeated one.
+test "formations that spill into another column aren't dropped" {
+  heading = each("", "Formations2", "Formation 2")
+  text = "Name\tBoxes\tFormations\t{heading}\nElm\t1\tChalk\t\nAsh\t1\tChalk\tCoal"
+  expect read(text) fails Mistake { line: 3, .. }
+}
+
+test "ditto marks in pasted cells don't swallow the rows between them" {
+  text = "Name\tBoxes\tFormations\tNotes\nAsh\t1\tChalk\t\"\nElm\t1\tCoal\t\""
+  expect read(text) fails Mistake { line: 2, .. }
+}
+
 expect read("") fails Mistake { line: 1, .. }
 expect read("Ash,1,Chalk") fails Mistake { line: 1, .. }
 expect read("name,boxes,formations") fails Mistake { line: 2, .. }
