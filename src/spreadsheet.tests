@@ -28,3 +28,52 @@ test "ditto marks in pasted cells don't swallow the rows between them" {
 expect read("") fails Mistake { line: 1, .. }
 expect read("Ash,1,Chalk") fails Mistake { line: 1, .. }
 expect read("name,boxes,formations") fails Mistake { line: 2, .. }
+
+// ## Whatever a sheet looks like, nothing in it is lost without a word
+
+// Beside its name, boxes and formations, a sheet has two other columns.
+table Heading | text: Str      | holds_formations: Bool {
+  untitled    | ""             | true
+  numbered    | "Formations2"  | true
+  singular    | " FORMATION 3" | true
+  notes       | "Notes"        | false
+  locality    | "Locality"     | false
+  other       | "Information"  | false
+}
+
+table Cell | text: Str {
+  empty    | ""
+  space    | " "
+  word     | "Coal"
+  ditto    | "\""
+  inches   | "4\""
+}
+
+type Sheet = List<[Cell; 2]> where 1 <= it.size <= 4
+
+test "a pasted sheet is either refused, or read with every row and formation" (
+  headings: [Heading; 2],
+  sheet: Sheet,
+) {
+  var text = "{headings[0].text}\tName\tBoxes\tFormations\t{headings[1].text}"
+  var expected = List<(Text, List<Text>)>()
+  for i, cells in sheet {
+    text.add("\n{cells[0].text}\tCore {i}\t1\tChalk\t{cells[1].text}")
+    var formations: List<Text> = ["Chalk"]
+    for side, cell in cells {
+      if headings[side].holds_formations and not cell.text.is_blank() { formations.push(cell.text) }
+    }
+
+    expected.push(("Core {i}", formations))
+  }
+
+  rows = read(text) catch _ {
+    expect (headings[0] == headings[1] and headings[0] is not :untitled)
+      or sheet.any(cells => cells.has(:ditto))
+      or expected.any(((_, formations)) => formations.size > 1)
+    return
+  }
+
+  expect rows.map(row => (Text(row.core.name), row.core.formations.map(name => Text(name))))
+    == expected
+}
