@@ -28,6 +28,7 @@ fn read_rows(text: Str) -> List<Row> {
   var rows = List<Row>()
   while reader.next() {
     if reader.row.all(cell => cell.is_blank()) { continue }
+    check_nothing_is_lost(reader, is_pasted: separator == '\t')
     rows.push(Row { line: reader.line, core: read_core(reader) })
   }
 
@@ -36,6 +37,33 @@ fn read_rows(text: Str) -> List<Row> {
   }
 
   rows
+}
+
+// A core that's listed without one of its formations could go as the last example of it.
+fn check_nothing_is_lost(row: csv.Reader, is_pasted: Bool) {
+  line = row.line
+  for i, cell in row.row {
+    // A spreadsheet doesn't escape a quote when it's copied, so the next quote is taken to close
+    // it.
+    if is_pasted and cell.has('\t') {
+      fail Mistake {
+        line,
+        reason: "A quotation mark has joined several cells into one. Write out any ditto marks.",
+      }
+    }
+
+    if could_be_more_formations(row.names[i]) and not cell.is_blank() {
+      fail Mistake {
+        line,
+        reason: "Column {i + 1} would be left out. If it has formations, move them under Formations, with semicolons between them. If not, give it another heading.",
+      }
+    }
+  }
+}
+
+// A spreadsheet leaves blanks after a merged heading, and numbers one that's repeated.
+fn could_be_more_formations(heading: Str) -> Bool {
+  heading.is_empty() or (heading.starts_with("formation") and heading != "formations")
 }
 
 fn read_core(row: csv.Reader) -> CoreDetails {

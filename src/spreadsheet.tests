@@ -25,6 +25,13 @@ test "ditto marks in pasted cells don't swallow the rows between them" {
   expect read(text) fails Mistake { line: 2, .. }
 }
 
+test "a quoted note may still have line breaks, commas and quotes" {
+  separator = each(",", "\t")
+  cells = ["Ash", "1", "Chalk", "\"Damp, split, short,\n4\"\" wide\""]
+  text = "{["name", "boxes", "formations", "notes"].join(separator)}\n{cells.join(separator)}"
+  expect read(text).map(row => row.core.notes) == ["Damp, split, short,\n4\" wide"]
+}
+
 expect read("") fails Mistake { line: 1, .. }
 expect read("Ash,1,Chalk") fails Mistake { line: 1, .. }
 expect read("name,boxes,formations") fails Mistake { line: 2, .. }
