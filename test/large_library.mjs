@@ -66,13 +66,36 @@ async function releaseFirstThousand(geologist) {
   }
 }
 
+async function millisecondsFor(call) {
+  const start = performance.now();
+  await call();
+  return performance.now() - start;
+}
+
+// Whatever is asked of the list of cores, it mustn't hold the server for much longer than usual.
+async function tryCostlyQueries(geologist) {
+  const usual = await millisecondsFor(() => geologist("cores/list", { query: {} }));
+  const queries = {
+    "a long word": { search: "é".repeat(900_000) },
+    "many formations": { filter: Array.from({ length: 30_000 }, (_, i) => `layers:${i}`).join(",") },
+  };
+  for (const [kind, query] of Object.entries(queries)) {
+    const taken = await millisecondsFor(() => geologist("cores/list", { query }).catch(error => {
+      assert.match(error.message, /: 400 /);
+    }));
+    assert(taken < 1_000 + 10 * usual, `${kind} took ${taken} ms, and the usual list ${usual} ms`);
+  }
+}
+
 try {
   await waitFor(() => fetch(`${process.env.URL}/healthz`).then(reply => reply.ok, () => false));
   const curator = await signIn("cleo@example.com");
   const text = largestImport();
   await assert.rejects(curator("catalog/import_cores", { text: `${text}\n` }), /over 500 KB/);
   assert.equal(await curator("catalog/import_cores", { text }), coreCount);
-  await releaseFirstThousand(await invite(curator, "ann@example.com"));
+  const geologist = await invite(curator, "ann@example.com");
+  await tryCostlyQueries(geologist);
+  await releaseFirstThousand(geologist);
 
   await curator("proposal/set_target", { boxes: { was: 0, now: 5_000 } });
   const list = await curator("proposal/current");
