@@ -72,19 +72,51 @@ async function millisecondsFor(call) {
   return performance.now() - start;
 }
 
-// Whatever is asked of the list of cores, it mustn't hold the server for much longer than usual.
-async function tryCostlyQueries(geologist) {
-  const usual = await millisecondsFor(() => geologist("cores/list", { query: {} }));
-  const queries = {
-    "a long word": { search: "é".repeat(900_000) },
-    "many formations": { filter: Array.from({ length: 30_000 }, (_, i) => `layers:${i}`).join(",") },
-  };
-  for (const [kind, query] of Object.entries(queries)) {
-    const taken = await millisecondsFor(() => geologist("cores/list", { query }).catch(error => {
-      assert.match(error.message, /: 400 /);
-    }));
-    assert(taken < 1_000 + 10 * usual, `${kind} took ${taken} ms, and the usual list ${usual} ms`);
+// Every part of a word that all the cores have, so that no row is ruled out early.
+const commonParts = ["borehole", "chalk", "gault", "clay", "bed", "dorset"].flatMap(word =>
+  [...word].flatMap((_, from) => [...word.slice(from)].map((_, i) => word.slice(from, from + i + 1))));
+
+// Each gives the nth piece of a query's field.
+const costlyPieces = [
+  ["search", () => "é"],
+  ["search", n => `${n} `],
+  ["search", n => `${commonParts[n % commonParts.length]} `],
+  ["filter", n => `layers:${n},`],
+  ["filter", n => `layers:${String(n).padStart(32, "0")},`],
+  ["filter", n => `outlook:${n},`],
+  ["filter", n => `vote:${n},`],
+  ["filter", n => `${n}:1,`],
+  ["sort", n => `${n},`],
+];
+
+function fillWith(piece, bytes) {
+  const pieces = [];
+  for (let size = 0; (size += Buffer.byteLength(piece(pieces.length))) <= bytes;) {
+    pieces.push(piece(pieces.length));
   }
+  return pieces.join("");
+}
+
+// Whatever is asked of the list of cores, it mustn't hold the server for much longer than usual.
+// It may only refuse what's too long to be in an address.
+async function tryCostlyQueries(geologist) {
+  const longestAddress = 32_768;
+  const usual = await millisecondsFor(() => geologist("cores/list", { query: {} }));
+  for (const bytes of [1_000, longestAddress, 300_000, 1_800_000]) {
+    for (const [field, piece] of costlyPieces) {
+      const query = { [field]: fillWith(piece, bytes) };
+      const taken = await millisecondsFor(() => geologist("cores/list", { query }).catch(error => {
+        assert(bytes > longestAddress && error.message.includes(": 400 "), error.message);
+      }));
+      const about = `A ${field} of ${bytes} bytes (${query[field].slice(0, 20)}…)`;
+      assert(taken < 1_000 + 10 * usual, `${about} took ${taken} ms, and a plain list ${usual} ms.`);
+    }
+  }
+
+  const { formations } = await geologist("cores/summary");
+  const beds = formations.filter(it => it.label.startsWith("Bed")).slice(0, 800);
+  const filter = beds.map(it => `layers:${it.value}`).join(",");
+  assert.equal((await geologist("cores/list", { query: { filter } })).total, 8_000);
 }
 
 try {
