@@ -37,6 +37,7 @@ The brief is silent on these. Each says what the app does until the owner decide
 - A formation is added when a core first names it. Its rock is guessed from its name, and a curator can correct that.
 - Removing a core is for one that was listed by mistake. Its votes and remarks go with it, and it frees no boxes.
 - An import adds all of its rows or none, and may be up to 500 KB. It ignores other columns, unless one could hold more formations: anything under a blank heading, or under one such as Formation 2, stops it. So does a ditto mark that joins pasted cells.
+- A search of the cores and its filters may come to 32 KB, which is about 800 ticked formations.
 - A vote is refused if the core's name, boxes or formations were corrected after the geologist saw them.
 - Voting is always open, even with no target. A remark, or a vote that's sent again unchanged, doesn't hold up approval.
 - A core that has gone keeps its page, and can still be remarked on.

@@ -1,4 +1,5 @@
 // The list of cores, and each core's own page.
+import calls
 import fields
 import text_search
 import extra/data_table { FilterOption, Query, ServerPage }
@@ -30,8 +31,16 @@ pub data CoreRow {
 
 pub CoreRow is fields.Fields
 
+// The page keeps its query in its address, and the server takes no address that's longer than this.
+const max_query_bytes = 32_768
+
 // A library may have thousands of cores, so the page is sent only those that it shows.
 export query list(user: User, db: State, query: Query) -> ServerPage<CoreRow> {
+  // Reading a query takes time that grows with the square of its length.
+  if query.search.size + query.filter.size + query.sort.size > max_query_bytes {
+    fail calls.invalid("That search is too long. Use fewer words or filters.")
+  }
+
   verdicts = verdicts_by_id(db.plan())
   var rows = db.shelved().map(((id, core)) => core_row(db, user, id, core, verdicts))
   narrow(edit rows, query)
@@ -97,24 +106,24 @@ fn core_row(db: State, user: User, id: Str, core: Core, verdicts: Map<Text, Verd
 
 fn narrow(edit rows: List<CoreRow>, query: Query) {
   words = query.search_words()
-  rows.retain(row => words.all(word => row.mentions(word)))
+  if not words.is_empty() { rows.retain(row => row.mentions_all(words)) }
 
-  formation_ids = query.filter_values("layers")
+  formation_ids = Set.of(query.filter_values("layers"))
   if not formation_ids.is_empty() {
     rows.retain(row => row.layers.any(layer => formation_ids.has(layer.id)))
   }
 
-  outlooks = query.filter_values("outlook")
+  outlooks = Set.of(query.filter_values("outlook"))
   if not outlooks.is_empty() { rows.retain(row => outlooks.has(row.outlook.name)) }
 
-  votes = query.filter_values("vote")
+  votes = Set.of(query.filter_values("vote"))
   if not votes.is_empty() { rows.retain(row => votes.has(row.my_vote?.name else "none")) }
 }
 
-fn CoreRow.mentions(self, word: Str) -> Bool {
-  text_search.contains(@name, word)
-    or text_search.contains(@locality, word)
-    or @layers.any(layer => text_search.contains(layer.name, word))
+// A query's words are already folded and have no spaces, so none can match across two names.
+fn CoreRow.mentions_all(self, words: [Text]) -> Bool {
+  text = text_search.fold("{@name} {@locality} {@layers.map(layer => layer.name).join(" ")}")
+  words.all(word => text.contains(word))
 }
 
 fn sort(edit rows: List<CoreRow>, query: Query) {

@@ -1,6 +1,6 @@
 import test_tabs { css, open_tab }
 import server/scenarios
-import ./account { joined }
+import ./account { joined, signed_in }
 import ./disposals { approval }
 import ./library { hold_vote, row_of, stock_shelves }
 import ./main { play }
@@ -32,6 +32,23 @@ test "the list can be searched by formation, sorted by boxes and read in pages" 
 
     second = joined("ann").send(Server.cores.list(Query { page: 2, page_size: 4 }))
     expect second.total == 6 and second.rows.map(row => row.name) == ["Elm", "Fir"]
+  })
+}
+
+test "a search needs each word, in a name, a locality or a formation, whatever its accents" {
+  play(() => {
+    curator = signed_in("curator")
+    rows = "name,boxes,formations,locality\nÅsen,1,Chalk;Gault Clay,Ynys Môn\nElm,1,Chalk,Kent"
+    _ = curator.send(Server.catalog.import_cores(rows))
+    (search, expected) = each(
+      ("asen MÔN gault", "Åsen"),
+      ("mon", "Åsen"),
+      (" hal ", "Åsen Elm"),
+      ("kent gault", ""),
+      ("elmkent", ""),
+    )
+    found = curator.send(Server.cores.list(Query { search })).rows
+    expect found.map(row => row.name).join(" ") == expected
   })
 }
 
