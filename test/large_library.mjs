@@ -1,53 +1,9 @@
 #!/usr/bin/env node
 // Takes the largest import that's allowed through the built server, from listing to disposal.
 import assert from "node:assert/strict";
-import { spawn } from "node:child_process";
-import { randomUUID } from "node:crypto";
-import { once } from "node:events";
-import { mkdtempSync, rmSync } from "node:fs";
-import { tmpdir } from "node:os";
-import { join } from "node:path";
-import { setTimeout as sleep } from "node:timers/promises";
+import { invite, millisecondsFor, play } from "./support/server.mjs";
 
-const password = "a-long-password";
 const coreCount = 10_000;
-const data = mkdtempSync(join(tmpdir(), "cores-"));
-const settings = { DATA: data, SMTP: "log", ADMIN_EMAIL: "cleo@example.com", ADMIN_PASSWORD: password };
-const server = spawn(process.env.PROGRAM, { env: { ...process.env, ...settings }, timeout: 300_000 });
-const stopped = once(server, "exit");
-let log = "";
-for (const stream of [server.stdout, server.stderr]) stream.on("data", text => { log += text; });
-
-async function waitFor(find) {
-  for (let tries = 0; tries < 600; tries++) {
-    const found = await find();
-    if (found) return found;
-    await sleep(100);
-  }
-  assert.fail(`Gave up waiting. The server's log ends:\n${log.slice(-2_000)}`);
-}
-
-async function post(path, args, cookie = "") {
-  const headers = { "content-type": "application/json", "idempotency-key": randomUUID(), cookie };
-  const body = JSON.stringify(args);
-  const reply = await fetch(`${process.env.URL}/_calls/${path}`, { method: "POST", headers, body });
-  if (!reply.ok) throw new Error(`${path}: ${reply.status} ${await reply.text()}`);
-  return reply;
-}
-
-// Returns a function that makes calls as that person.
-async function signIn(email) {
-  const reply = await post("account/sign_in", { email, password });
-  const cookie = reply.headers.getSetCookie().map(line => line.split(";")[0]).join("; ");
-  return async (path, args = {}) => (await post(path, args, cookie)).json();
-}
-
-async function invite(curator, email) {
-  await curator("people/invite", { name: "Ann", email, role: "geologist" });
-  const code = await waitFor(() => log.match(/\/reset#([\w-]+)/)?.[1]);
-  await post("reset/set_password", { code, password });
-  return signIn(email);
-}
 
 // Every core has two boxes, and each run of ten cores shares a bed that no other core reaches.
 function largestImport() {
@@ -64,12 +20,6 @@ async function releaseFirstThousand(geologist) {
       await geologist("voting/cast", { seen, choice: "release" });
     }
   }
-}
-
-async function millisecondsFor(call) {
-  const start = performance.now();
-  await call();
-  return performance.now() - start;
 }
 
 // Every part of a word that all the cores have, so that no row is ruled out early.
@@ -119,9 +69,7 @@ async function tryCostlyQueries(geologist) {
   assert.equal((await geologist("cores/list", { query: { filter } })).total, 8_000);
 }
 
-try {
-  await waitFor(() => fetch(`${process.env.URL}/healthz`).then(reply => reply.ok, () => false));
-  const curator = await signIn("cleo@example.com");
+await play(async curator => {
   const text = largestImport();
   await assert.rejects(curator("catalog/import_cores", { text: `${text}\n` }), /over 500 KB/);
   assert.equal(await curator("catalog/import_cores", { text }), coreCount);
@@ -139,8 +87,4 @@ try {
   const formations = await curator("formations/list");
   assert.equal(formations.length, 1_002);
   assert.equal(formations.filter(formation => formation.held === 1).length, 100);
-} finally {
-  server.kill();
-  await stopped;
-  rmSync(data, { recursive: true });
-}
+});
