@@ -1,7 +1,8 @@
 #!/usr/bin/env node
-// Approves a list of nearly 50,000 cores on the built server.
+// Makes each kind of call about the library on the built server, with nearly 50,000 cores on the
+// list. At that size, work that grows faster than the library stands out.
 import assert from "node:assert/strict";
-import { invite, play } from "./support/server.mjs";
+import { invite, millisecondsFor, play } from "./support/server.mjs";
 
 const coreCount = 50_000;
 const importSize = 10_000;
@@ -28,13 +29,43 @@ async function releaseAll(geologist) {
   }
 }
 
-await play(async curator => {
-  await listCores(curator);
-  await releaseAll(await invite(curator, "ann@example.com"));
-  await curator("proposal/set_target", { boxes: { was: 0, now: 100_000 } });
+// Returns a caller whose every call has to end in time.
+function within(limit, caller) {
+  return async (path, args) => {
+    let reply;
+    const taken = await millisecondsFor(async () => { reply = await caller(path, args); });
+    assert(taken < limit, `${path} took ${taken} ms, and the limit is ${limit} ms.`);
+    return reply;
+  };
+}
+
+async function editCatalog(curator) {
+  const details = { name: "Extra", locality: "", boxes: 1, formations: ["Chalk"], notes: "" };
+  const id = await curator("catalog/add", { details });
+  await curator("catalog/update", { id, change: { was: details, now: { ...details, boxes: 2 } } });
+  await curator("catalog/remove", { seen: (await curator("cores/one", { id })).row });
+
+  const chalk = (await curator("formations/list")).find(it => it.about.name === "Chalk");
+  const change = { was: chalk.about, now: { ...chalk.about, period: "cretaceous" } };
+  await curator("formations/describe", { id: chalk.id, change });
+  assert.equal((await curator("catalog/formation_names")).length, 501);
+}
+
+await play(async untimed => {
+  await listCores(untimed);
+  await releaseAll(await invite(untimed, "ann@example.com"));
+  await untimed("proposal/set_target", { boxes: { was: 0, now: 100_000 } });
+
+  // A page of cores takes one pass over the library, so it's a measure of this machine.
+  const onePass = await millisecondsFor(() => untimed("cores/list", { query: {} }));
+  const curator = within(2_000 + 20 * onePass, untimed);
+  await editCatalog(curator);
   const list = await curator("proposal/current");
   assert.deepEqual([list.taken.length, list.spared.length], [49_500, 500]);
 
-  await curator("disposals/approve", { seen_revision: list.revision });
+  const number = await curator("disposals/approve", { seen_revision: list.revision });
   assert.equal((await curator("cores/summary")).cores, 500);
+  assert.equal((await curator("history/list"))[0].boxes, 99_000);
+  assert.equal((await curator("history/one", { number })).taken.length, 49_500);
+  await editCatalog(curator);
 });
