@@ -121,7 +121,9 @@ pub State is saved_state.Stored {
       files_votes(before, after),
     )
 
-    has_examples = if before.cores.size() == 0 {
+    // `keeps_examples` would count a formation's cores again for each one that a disposal takes.
+    is_disposal = after.disposals.size() != before.disposals.size()
+    has_examples = if before.cores.size() == 0 or is_disposal {
       after.accounts_for_all()
     } else {
       keeps_examples(before, after)
@@ -145,13 +147,16 @@ fn has_same_list_inputs(before: State, after: State) -> Bool {
 
 // A core goes just as it stood, since its disposal's record shows its row.
 fn go_by_vote(before: State, after: State) -> Bool {
+  next_number = before.disposals.size() + 1
+  approved = Set.of(after.disposals.get(next_number)?.taken else [])
   after.cores.all_changes(before.cores, (id, old_core, core) => {
     number = core?.disposal else return true
     shelved = old_core else return false
     totals = before.totals.get(id) else return false
     totals.release > totals.keep
       and core == Core { ..shelved, disposal: number }
-      and after.disposals.read(number, it => it.taken.has(id)) == true
+      and number == next_number
+      and approved.has(id)
   })
 }
 
@@ -211,7 +216,7 @@ fn keeps_examples(before: State, after: State) -> Bool {
     })
 }
 
-// Looks at every row, so it's only used when all of them are new, as they are at a start.
+// Looks at every row, so it's only used at a start and for a disposal, which read them all anyway.
 fn State.accounts_for_all(self) -> Bool {
   claim if result { @covers_every_formation() }
 

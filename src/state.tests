@@ -190,6 +190,13 @@ test "a core only goes with a release majority, and just as it stood" {
   })
 
   expect renamed == needs_majority
+
+  misfiled = rule_broken_by(db => {
+    force_disposal(edit db, disposal_of(["a"]))
+    _ = db.cores.update("a", core => { core.disposal = 2 })
+  })
+
+  expect misfiled == needs_majority
 }
 
 test "a disposal records the target and the spared cores of its list" {
