@@ -48,7 +48,14 @@ async function editCatalog(curator) {
   const chalk = (await curator("formations/list")).find(it => it.about.name === "Chalk");
   const change = { was: chalk.about, now: { ...chalk.about, period: "cretaceous" } };
   await curator("formations/describe", { id: chalk.id, change });
-  assert.equal((await curator("catalog/formation_names")).length, 501);
+  assert.equal((await curator("catalog/formation_names")).length, 537);
+}
+
+// The slowest kind of import has as many formations as will fit, which all of its cores share.
+async function importDeepCores(curator) {
+  const formations = [..."abcdefghijklmnopqrstuvwxyz0123456789"].join(";");
+  const rows = Array.from({ length: 6_000 }, (_, i) => `${i},1,${formations}`);
+  await curator("catalog/import_cores", { text: ["Name,Boxes,Formations", ...rows].join("\n") });
 }
 
 await play(async untimed => {
@@ -58,13 +65,14 @@ await play(async untimed => {
 
   // A page of cores takes one pass over the library, so it's a measure of this machine.
   const onePass = await millisecondsFor(() => untimed("cores/list", { query: {} }));
-  const curator = within(2_000 + 20 * onePass, untimed);
+  const curator = within(2_000 + 10 * onePass, untimed);
+  await importDeepCores(curator);
   await editCatalog(curator);
   const list = await curator("proposal/current");
   assert.deepEqual([list.taken.length, list.spared.length], [49_500, 500]);
 
   const number = await curator("disposals/approve", { seen_revision: list.revision });
-  assert.equal((await curator("cores/summary")).cores, 500);
+  assert.equal((await curator("cores/summary")).cores, 6_500);
   assert.equal((await curator("history/list"))[0].boxes, 99_000);
   assert.equal((await curator("history/one", { number })).taken.length, 49_500);
   await editCatalog(curator);
