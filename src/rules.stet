@@ -121,9 +121,10 @@ pub State is saved_state.Stored {
       files_votes(before, after),
     )
 
-    // `keeps_examples` would count a formation's cores again for each one that a disposal takes.
-    is_disposal = after.disposals.size() != before.disposals.size()
-    has_examples = if before.cores.size() == 0 or is_disposal {
+    // `keeps_examples` would count a formation's cores again for each one that comes or goes.
+    is_bulk = after.disposals.size() != before.disposals.size()
+      or after.cores.size() > before.cores.size() + 1
+    has_examples = if before.cores.size() == 0 or is_bulk {
       after.accounts_for_all()
     } else {
       keeps_examples(before, after)
@@ -216,7 +217,7 @@ fn keeps_examples(before: State, after: State) -> Bool {
     })
 }
 
-// Looks at every row, so it's only used at a start and for a disposal, which read them all anyway.
+// Looks at every row, so it's only used at a start, and for an import or a disposal.
 fn State.accounts_for_all(self) -> Bool {
   claim if result { @covers_every_formation() }
 

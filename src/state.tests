@@ -76,6 +76,21 @@ test "every formation has a core on the shelves, even when all the rows are new"
   expect is_saved == (has_formation == has_core)
 }
 
+test "every formation has a core on the shelves, even when several cores come at once" {
+  (has_formation, is_named) = (each(true, false), each(true, false))
+  is_saved = is_allowed("cleo", db => {
+    if has_formation { db.formations.put("salt", Formation { name: "Salt" }) }
+    db.cores.put("c", Core { name: "C", boxes: 1, formations: ["chalk"] })
+    db.cores.put("d", Core {
+      name: "D",
+      boxes: 1,
+      formations: [if is_named { "salt" } else { "coal" }],
+    })
+  })
+
+  expect is_saved == (has_formation == is_named)
+}
+
 test "only geologists vote, and each for themselves" {
   expect is_allowed("bo", db => force_vote(edit db, "a", "bo", :keep))
   expect not is_allowed(each("ann", "cleo"), db => force_vote(edit db, "a", "bo", :keep))
