@@ -114,6 +114,12 @@ pub spec fn State.votes_for(self, core_id: Text, choice: Choice) -> Int {
   @votes.sum(vote => if opened(vote) == Vote { core_id, choice } { 1 } else { 0 })
 }
 
+// A `choice` of none means that they have no vote on it.
+pub spec fn State.has_vote(self, core_id: Text, voter_id: Text, choice: Choice?) -> Bool {
+  vote = @votes.row((core_id, voter_id)) else return choice is none
+  choice is some(chosen) and opened(vote) == Vote { core_id, choice: chosen }
+}
+
 spec fn opened(vote: Private<Vote>) -> Vote? { vote.read(private_rows.read_as(vote.owner)) }
 
 // ## A revision has just one list

@@ -111,6 +111,34 @@ test "a core's totals are its votes" {
   expect not is_allowed("ann", db => db.votes.remove(("a", "ann")))
 }
 
+type Few = Int where 0 <= it <= 2
+
+// A start runs the invariants from an empty library. Core C isn't in the catalog.
+test "a start notices any total that isn't its votes" (
+  cast: [[Choice?; 2]; 2],
+  wrong: (Few, Totals?)?,
+) {
+  ids = ["a", "b", "c"]
+  var stored = sample_state()
+  for i, choices in cast {
+    for voter, choice in choices {
+      if choice is some(chosen) { force_vote(edit stored, ids[i], "voter {voter}", chosen) }
+    }
+  }
+
+  var is_right = true
+  if wrong is some((at, totals)) {
+    is_right = (stored.totals.get(ids[at]) else Totals {}) == (totals else Totals {})
+    if totals is some(row) {
+      stored.totals.put(ids[at], row)
+    } else {
+      stored.totals.remove(ids[at])
+    }
+  }
+
+  expect is_right == Choice.all.all(choice => adds_up(State {}, stored, choice))
+}
+
 test "a vote is filed under its own core" {
   expect not is_allowed("bo", db => force_vote(edit db, "unknown", "bo", :keep))
   expect not is_allowed("ann", db => {

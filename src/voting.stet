@@ -20,6 +20,12 @@ export mutation cast(
 ) {
   claim if succeeds and (old db).counts_every_vote() { db.counts_every_vote() }
 
+  // The totals would also add up if it saved the opposite vote, or saved it on another core.
+  claim if succeeds { db.has_vote(seen.value.core_id, user.id, choice) }
+  claim every key: (Text, Text) {
+    key == (seen.value.core_id, user.id) or identical(db.votes.row(key), (old db).votes.row(key))
+  }
+
   access.permit(tx.role, :vote)
   core_id = seen.value.core_id
   core = access.shelved_core(db, core_id)
