@@ -1,14 +1,17 @@
 # Notes
 
 ## Open questions
-The brief is silent on these. Each says what the app does until the owner decides otherwise.
+The brief is silent on these. Each says what the app does until the owner decides otherwise. The first four could cost the library a core, so settle them before a real disposal.
 
-- **Is there a quorum?** No. A release majority is more release votes than keep votes, among those cast, so one vote can be enough. The list shows each core's votes, so the curator can see a thin one.
+- **May a correction remove a formation?** Yes, after a warning, if no other core passes through it, on the shelves or gone, since it was then listed by mistake. So one curator can take Coal off its only core, which can then go, and no record says that Coal was ever there. Once a core of a formation has been disposed of, its last example can't be edited away or removed, though the formation can be renamed. The alternative is to keep a record of such changes, or to have a second curator agree.
+- **Do votes lapse?** No. They stand through the approval of other cores, after their geologist leaves or becomes a curator, and through any correction, even one that replaces the core's name and formations. The alternative is to clear them when a core's formations change, or their geologist's role does.
+- **Is there a quorum?** No. A release majority is more release votes than keep votes, among those cast, so one vote can be enough, even one that the approving curator cast as a geologist. The list shows each core's votes, so the curator can see a thin one. The alternative is a least number of votes.
+- **What if one core is listed twice?** Under two spellings, such as Ash 1 and Ash-1, or with an invisible character in one, it counts as two examples. The real core can then go, and the other listing can't be removed. The alternative is to warn of names that are nearly alike, or to have the curator confirm that each last example is on its shelf.
 - **Which of two cores with the same margin goes first?** The one with more boxes, so that fewer cores are lost, and then the one that was listed first.
 - **May the curator approve a list that frees too few boxes?** Yes. What's still needed becomes the new target.
 - **Does the curator vote?** No. There can be several curators, so that one can hand over to the next.
-- **Do votes lapse?** No. They stand through a correction to the core and through the approval of other cores, and after their geologist leaves or becomes a curator.
-- **May a correction remove a formation?** Only if no other core, on the shelves or gone, passes through it, since it was then listed by mistake. Once a core of a formation has been disposed of, its last example can't be edited away or removed.
+- **Does voting ever close?** No, so a geologist who keeps changing a vote holds up approval until they're disabled. The alternative is to let the curator close it.
+- **Are remarks limited or moderated?** No. Anyone who is signed in can post any number, under any name that they choose, and a curator can't take one down. A core's page loads them all. The alternative is a limit for each person, and a way for a curator to remove them.
 
 ## Rules that always hold
 ### Who may see and do what
@@ -39,7 +42,7 @@ The brief is silent on these. Each says what the app does until the owner decide
 - An import adds all of its rows or none, and may be up to 500 KB. It ignores other columns, unless one could hold more formations: anything under a blank heading, or under one such as Formation 2, stops it. So does a ditto mark that joins pasted cells.
 - A search of the cores and its filters may come to 32 KB, which is about 800 ticked formations.
 - A vote is refused if the core's name, boxes or formations were corrected after the geologist saw them.
-- Voting is always open, even with no target. A remark, or a vote that's sent again unchanged, doesn't hold up approval.
+- Voting is open even with no target. A remark, or a vote that's sent again unchanged, doesn't hold up approval.
 - A core that has gone keeps its page, and can still be remarked on.
-- A printed list names each core's formations, and stops at 10,000 cores. The download has no limit.
+- A printed list names each core's formations, and stops after about 10,000 cores, with a count of the rest. The download has no limit.
 - People can change their own name. A disposal's record shows today's names for its curator and for the formations of the cores that went, and shows the spared cores as they stood.

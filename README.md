@@ -14,7 +14,9 @@ Open http://127.0.0.1:8081 and sign in with those details, which make you the cu
     stet accept                       # records the saved types, after they change
 
 ## What's proved, and what's only tested
-The proofs are about calls that end without a panic. They assume that Stet's store works as it says, and that signing in finds the right person and role.
+The proofs are about calls that end without a panic, and within the server's limits on time and memory. They assume that Stet's store works as it says, and that signing in finds the right person and role.
+
+They're also about the catalog, and not the rock. That a core is saved with the formations that the curator typed or imported is only tested, and a curator's correction can remove a formation, as NOTES.md explains.
 
 **Proved of the proposed list** (src/planner.stet, `State.plan` and src/proposal.stet):
 - It's worked out from just the cores on the shelves, each with its own saved boxes, formations and totals.
@@ -25,27 +27,30 @@ The proofs are about calls that end without a panic. They assume that Stet's sto
 
 **Proved of every mutation,** including any that's added later (src/rules.stet):
 - Every formation has a core on the shelves, and none leaves the catalog while a core names it, even one that has gone.
-- A core's totals are its votes, and nobody has two votes on it. That a saved vote is the one that was sent is only tested.
+- A core's totals are its votes, and nobody has two votes on it.
 - A core only goes with a release majority and an approval, and a disposal takes exactly the proposed list.
 - A disposal records that list's target and its spared cores, and what it doesn't free becomes the new target.
-- Each change to a vote, a core, a formation or the target raises the revision number, so a revision has just one list. A disposal is only saved with the latest one.
+- Each change to a vote, a core, a formation or the target raises the revision number, so a revision has just one list, unless a backup is restored. A disposal is only saved with the latest one.
 - A saved disposal, the cores that have gone and the votes on them never change.
 - Only a curator changes the catalog, the target or someone else's name, or approves a disposal.
 - A curator never casts a vote, and nobody changes another's vote or remark, except by removing its core.
 
-These are also checked at each save, which is refused if it breaks one. The first two are proved to stay true once they're true, as they are of a new library. Rows that another release saved are checked for both at a start. That this check misses nothing is proved for the formations, and not for the totals.
+These are also checked at each save, which is refused if it breaks one. The first two are proved to stay true once they're true, as they are of a new library. Rows that another release saved are checked for both at a start. That this check misses nothing is proved for the formations, and only tested for the totals.
+
+**Proved of voting** (src/voting.stet): a vote that's accepted is saved as it was sent, on that core and for that geologist, and changes no other.
 
 **Proved of approval** (src/disposals.stet, src/history.stet and site/src/app.stet):
 - It's accepted just when a curator sends the latest revision number and the list isn't empty.
 - Its record reads back with that list's target, cores and spared cores, and all of their reasons. Its date and its curator's name are only tested.
 - No screen approves a list or removes a core until a dialog has been answered yes. What the dialog says, and that the page sends the number of the list that it showed, are only tested.
 
-**Proved of privacy** (src/privacy.stet): none of the ten queries that are given the library depends on how anyone else voted, or on whether they did, apart from the totals. A new query needs a proof of its own. That the other calls give nothing away, even in a refusal, is only tested. The compiler also checks that a vote is only opened by `access.own_vote` and by the checks on saved rows.
+**Proved of privacy** (src/privacy.stet): none of the ten queries that are given the library depends on how anyone else voted, or on whether they did, apart from the totals. A new query needs a proof of its own, and test/privacy_proofs.mjs fails until it has one. That the other calls give nothing away, even in a refusal, is only tested. The compiler also checks that a vote is only opened by `access.own_vote` and by the checks on saved rows.
 
-**Everything else is only tested.** That includes who may read what, that the right people's other calls succeed, names and imports, the screens, lost replies, crashes, and a library of 10,000 cores.
+**Everything else is only tested.** That includes who may read what, that the right people's other calls succeed, names and imports, the screens, lost replies, crashes, and speed.
+- The scripts in test/ time long searches with 10,000 cores, and approval, imports and the curator's other calls about the library with 50,000. The list of cores ran out of memory at 180,000 cores, which named 700,000 formations between them, counting repeats.
 - src/model.tests compares the whole server with a plain model, on generated histories.
 - Each of five races is run in about 200 orders.
-- A long record is tested to be whole in its print styles. How it breaks into sheets has only been looked at, in a PDF from Chromium, and no test sees whether the Print button opens the browser's dialog.
+- A long record is tested to be whole in its print styles. How it breaks into sheets has only been looked at, in a PDF from Chromium, and that the Print button works has only been tried by hand.
 
 ## Finding your way
 Start with src/planner.stet. src/state.stet has the saved data, src/rules.stet its rules, src/meaning.stet the terms that its claims are made in, and src/access.stet who may do what. Most other files in src/ export what the screens in site/src/ call, and share/ has what both sides use.
