@@ -47,7 +47,7 @@ These are also checked at each save, which is refused if it breaks one. The firs
 **Proved of privacy** (src/privacy.stet): none of the ten queries that are given the library depends on how anyone else voted, or on whether they did, apart from the totals. A new query needs a proof of its own, and test/privacy_proofs.mjs fails until it has one. That the other calls give nothing away, even in a refusal, is only tested. The compiler also checks that a vote is only opened by `access.own_vote` and by the checks on saved rows.
 
 **Everything else is only tested.** That includes who may read what, that the right people's other calls succeed, names and imports, the screens, lost replies, crashes, and speed.
-- The scripts in test/ time long searches with 10,000 cores, and approval, imports and the curator's other calls about the library with 50,000. The list of cores ran out of memory at 180,000 cores, which named 700,000 formations between them, counting repeats.
+- The scripts in test/ time long searches with 10,000 cores, and approval, an import, the other changes to the catalog and the main queries with 50,000. The list of cores ran out of memory at 180,000 cores, which named 700,000 formations between them, counting repeats.
 - src/model.tests compares the whole server with a plain model, on generated histories.
 - Each of five races is run in about 200 orders.
 - A long record is tested to be whole in its print styles. How it breaks into sheets has only been looked at, in a PDF from Chromium, and that the Print button works has only been tried by hand.
