@@ -1,30 +1,26 @@
 # Notes
 
 ## Open questions
-The brief is silent on these. Each says what the app does until the owner decides otherwise. The first four could cost the library a core, so settle them before a real disposal.
+The brief is silent on these. Each says what the app does until the owner decides otherwise.
 
-- **May a correction remove a formation?** Yes, after a warning, if no other core passes through it, on the shelves or gone, since it was then listed by mistake. So one curator can take Coal off its only core, which can then go, and no record says that Coal was ever there. Once a core of a formation has been disposed of, its last example can't be edited away or removed, though the formation can be renamed. The alternative is to keep a record of such changes, or to have a second curator agree.
-- **Do votes lapse?** No. They stand through the approval of other cores, after their geologist leaves or becomes a curator, and through any correction, even one that replaces the core's name and formations. The alternative is to clear them when a core's formations change, or their geologist's role does.
+- **Do votes lapse?** No. They stand through any correction, even one that replaces the core's name and formations.
 - **Is there a quorum?** No. A release majority is more release votes than keep votes, among those cast, so one vote can be enough, even one that the approving curator cast as a geologist. The list shows each core's votes, so the curator can see a thin one. The alternative is a least number of votes.
 - **What if one core is listed twice?** Under two spellings, such as Ash 1 and Ash-1, or with an invisible character in one, it counts as two examples. The real core can then go, and the other listing can't be removed. The alternative is to warn of names that are nearly alike, or to have the curator confirm that each last example is on its shelf.
-- **Which of two cores with the same margin goes first?** The one with more boxes, so that fewer cores are lost, and then the one that was listed first.
-- **May the curator approve a list that frees too few boxes?** Yes. What's still needed becomes the new target.
-- **Does the curator vote?** No. There can be several curators, so that one can hand over to the next.
 - **Does voting ever close?** No, so a geologist who keeps changing a vote holds up approval until they're disabled. The alternative is to let the curator close it.
-- **Are remarks limited or moderated?** No. Anyone who is signed in can post any number, under any name that they choose, and a curator can't take one down. A core's page loads them all. The alternative is a limit for each person, and a way for a curator to remove them.
 
 ## Rules that always hold
 ### Who may see and do what
 - A visitor sees only the sign-in page. Nobody joins without a curator's invitation.
-- Everyone who is signed in sees the cores, the formations, the vote totals, the remarks, the proposed list and past disposals.
+- Everyone who is signed in sees the cores, the formations and the record of their changes, the vote totals, the remarks, the proposed list and past disposals.
 - Only a curator lists, corrects or removes cores, describes formations, sets how many boxes must go, and sees or manages people's accounts.
 - Only a curator approves a disposal.
-- Only geologists vote. Each has one vote on a core, and only they can change it or take it back.
+- Only geologists vote, and curators don't. Each has one vote on a core, and only they can change it or take it back.
 - Nobody is shown how someone else voted, not even a curator. Votes aren't anonymous, though: the server stores who cast them, and people who watch the totals may work it out.
 - A remark carries its author's name, and only its author can take it back.
 
 ### The collection
 - Every formation has at least one core on the shelves.
+- No formation leaves the catalog or changes its name without a record, and no record is ever changed or lost.
 - A core's totals are the votes that were cast on it.
 - No core is disposed of without a release majority.
 - Cores with a release majority are taken by margin, widest first, until enough boxes are freed. One is skipped if it's the last example of a formation, counting those above it as gone.
@@ -34,10 +30,17 @@ The brief is silent on these. Each says what the app does until the owner decide
 
 ## Other rules that people will notice
 - Cores go whole, so a list may free more boxes than were asked for.
+- Of two cores with the same margin, the one with more boxes goes first, and then the one that was listed first.
+- A curator may approve a list that frees too few boxes. What's still needed becomes the new target.
+- There can be several curators, so that one can hand over to the next.
+- Votes stand through the approval of other cores, and after their geologist leaves or becomes a curator.
+- Remarks aren't limited or moderated. Anyone who is signed in can post any number, under any name that they choose, and a curator can't take one down.
 - No two cores share a name, even if one has gone, and nor do two formations. Capitals and extra spaces don't make a name different.
 - A core passes through at least one formation. One that's named twice counts once.
 - In a core's form, Enter takes a formation's name as it was typed. A known name that only contains it has to be picked from the list.
 - A formation is added when a core first names it. Its rock is guessed from its name, and a curator can correct that.
+- A formation leaves the catalog when its only core is corrected or removed. But once a core of it has been disposed of, its last example can't be edited away or removed.
+- The formations screen has a record of each formation that has left or been renamed, newest first. It gives the date, the curator, the formation's name as it stood, and either its new name or its core's name from before the correction. Any change to a formation's spelling is a renaming.
 - Removing a core is for one that was listed by mistake. Its votes and remarks go with it, and it frees no boxes.
 - An import adds all of its rows or none, and may be up to 500 KB. It ignores other columns, unless one could hold more formations: anything under a blank heading, or under one such as Formation 2, stops it. So does a ditto mark that joins pasted cells.
 - A search of the cores and its filters may come to 32 KB, which is about 800 ticked formations.
@@ -45,4 +48,4 @@ The brief is silent on these. Each says what the app does until the owner decide
 - Voting is open even with no target. A remark, or a vote that's sent again unchanged, doesn't hold up approval.
 - A core that has gone keeps its page, and can still be remarked on.
 - A printed list names each core's formations, and stops after about 10,000 cores, with a count of the rest. The download has no limit.
-- People can change their own name. A disposal's record shows today's names for its curator and for the formations of the cores that went, and shows the spared cores as they stood.
+- People can change their own name. A disposal's record shows today's names for its curator and for the formations of the cores that went, and shows the spared cores as they stood. A formation's record shows today's name for its curator too.
