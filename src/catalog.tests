@@ -19,6 +19,12 @@ pub fn add_core(curator: TestClient, name: Str, boxes: Int, formations: Str) -> 
   curator.send(Server.catalog.add(details(name, boxes, formations)))
 }
 
+// Corrects the core that's called `name`, as its form would.
+pub fn correct(curator: TestClient, name: Str, corrected: CoreDetails) {
+  core = curator.send(Server.cores.one(row_of(curator, name).id))
+  _ = curator.send(Server.catalog.update(core.row.id, Edit.of(core.details, corrected)))
+}
+
 pub fn shelved_names(reader: TestClient) -> List<Text> {
   reader.send(Server.cores.list(Query {})).rows.map(row => row.name)
 }

@@ -5,6 +5,7 @@ import server/scenarios { TestClient }
 import ./account { joined, signed_in }
 import ./catalog { add_core }
 import ./cores { CoreRow }
+import ./proposal { aim_for }
 import ./voting { vote }
 
 // Lists the cores, and returns the curator.
@@ -33,4 +34,22 @@ pub fn hold_vote() -> (TestClient, TestClient) {
 pub fn row_of(reader: TestClient, name: Str) -> CoreRow {
   rows = reader.send(Server.cores.list(Query {})).rows
   rows.first_where(row => row.name == name) else panic("that core isn't on the shelves")
+}
+
+// A smaller one, whose list is empty. Ann and Bo would release Ash 1, but it's the last Coal.
+// Returns the curator and Ann.
+pub fn spare_ash_for_coal() -> (TestClient, TestClient) {
+  (curator, ann, bo) = (signed_in("curator"), joined("ann"), joined("bo"))
+  _ = add_core(curator, "Ash 1", 10, "Chalk,Coal")
+  _ = add_core(curator, "Birch 2", 5, "Chalk")
+  aim_for(curator, 10)
+  for geologist in [ann, bo] { vote(geologist, "Ash 1", :release) }
+  (curator, ann)
+}
+
+// The proposed list, and then the cores that it spares.
+pub fn proposed(reader: TestClient) -> List<Text> {
+  list = reader.send(Server.proposal.current())
+  list.taken.map(core => "{core.name} frees {core.boxes}")
+    + list.spared.map(core => "{core.name} is the last {core.reasons.map(it => it.formation).join(",")}")
 }
