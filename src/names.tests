@@ -1,5 +1,7 @@
 // Which names are the same, in a form, in an import and in a library that was saved earlier.
-import server/scenarios
+import server/scenarios { TestClient }
+import ../share/values
+import ./account { signed_in }
 import ./catalog { add_core, correct, details, shelved_names }
 import ./library { proposed, spare_ash_for_coal }
 import ./main { play }
@@ -57,5 +59,88 @@ test "an import can't list one core twice" {
     expect curator.send(Server.catalog.import_cores(text)) fails e
       and e.message == "Nothing was imported. Line 3: There's already a core called St Marys 3."
     expect shelved_names(curator) == ["Ash 1", "Birch 2"]
+  })
+}
+
+// ## Any two names, however they come in
+
+type Kind = letter | digit | space | punctuation | invisible
+
+table Piece  | text: Str  | kind: Kind   | read_as: Str {
+  small_e    | "e"        | :letter      | "e"
+  capital_e  | "E"        | :letter      | "e"
+  accented   | "É"        | :letter      | "é"
+  combined   | "e\u{301}" | :letter      | "é"
+  ka         | "क"        | :letter      | "क"
+  ki         | "कि"       | :letter      | "कि"
+  one        | "1"        | :digit       | "1"
+  arabic_two | "٢"        | :digit       | "٢"
+  space      | " "        | :space       | " "
+  hard_space | "\u{a0}"   | :space       | " "
+  dash       | "-"        | :punctuation | "-"
+  apostrophe | "’"        | :punctuation | "’"
+  plus       | "+"        | :punctuation | "+"
+  zero_width | "\u{200b}" | :invisible   | ""
+  order_mark | "\u{feff}" | :invisible   | ""
+  filler     | "\u{3164}" | :invisible   | ""
+  delete     | "\u{7f}"   | :invisible   | ""
+}
+
+// These two are written from NOTES.md, and mustn't call the code's keys.
+fn as_core_name(pieces: [Piece]) -> List<Text> {
+  shown = pieces.filter(piece => piece.kind is not :invisible)
+  places = List.filled_by(shown.size, at => at).filter(at => shown[at].kind is :letter | :digit)
+  var parts = List<Text>()
+  for i, at in places {
+    follows_digit = i > 0 and shown[places[i - 1]].kind is :digit
+    if follows_digit and shown[at].kind is :digit and places[i - 1] < at - 1 { parts.push("apart") }
+    parts.push(shown[at].read_as)
+  }
+
+  parts
+}
+
+fn as_formation_name(pieces: [Piece]) -> List<Text> {
+  pieces.map(piece => Text(piece.read_as)).join("").words().list().map(word => Text(word))
+}
+
+// Returns whether the core was accepted.
+fn tries_listing(curator: TestClient, name: Str, formation: Str, imports: Bool) -> Bool {
+  if imports {
+    importing = Server.catalog.import_cores("name,boxes,formations\n{name},1,{formation}")
+    return curator.post_call(importing).status() == 200
+  }
+
+  if values.CoreName.of(name) is none or values.FormationName.of(formation) is none { return false }
+  curator.post_call(Server.catalog.add(details(name, 1, formation))).status() == 200
+}
+
+// Each name is the same ends around another middle, so that many of them nearly match.
+type Pieces = List<Piece> where it.size <= 2
+type Middles = List<(Pieces, Bool)> where 6 <= it.size <= 12
+
+test "a core or a formation is new just if its name reads differently" (
+  ends: (Piece, Piece),
+  middles: Middles,
+) {
+  set_time_limit(5m)
+  play(() => {
+    curator = signed_in("curator")
+    var cores = Set<List<Text>>(), formations = Set<List<Text>>()
+    for i, (middle, imports) in middles {
+      pieces = [ends.0] + middle + [ends.1]
+      name = pieces.map(piece => Text(piece.text)).join("")
+      (core, formation) = (as_core_name(pieces), as_formation_name(pieces))
+      is_new = not core.is_empty() and not cores.has(core)
+      expect tries_listing(curator, name, "Chalk", imports) == is_new
+      if is_new {
+        cores.add(core)
+        formations.add(["chalk"])
+      }
+
+      expect tries_listing(curator, "Core {i}", name, imports) == not formation.is_empty()
+      if not formation.is_empty() { formations.add(formation) }
+      expect curator.send(Server.catalog.formation_names()).size == formations.size
+    }
   })
 }
