@@ -5,7 +5,6 @@ The brief is silent on these. Each says what the app does until the owner decide
 
 - **Do votes lapse?** No. They stand through any correction, even one that replaces the core's name and formations.
 - **Is there a quorum?** No. A release majority is more release votes than keep votes, among those cast, so one vote can be enough, even one that the approving curator cast as a geologist. The list shows each core's votes, so the curator can see a thin one. The alternative is a least number of votes.
-- **What if one core is listed twice?** Under two spellings, such as Ash 1 and Ash-1, or with an invisible character in one, it counts as two examples. The real core can then go, and the other listing can't be removed. The alternative is to warn of names that are nearly alike, or to have the curator confirm that each last example is on its shelf.
 - **Does voting ever close?** No, so a geologist who keeps changing a vote holds up approval until they're disabled. The alternative is to let the curator close it.
 
 ## Rules that always hold
@@ -35,7 +34,10 @@ The brief is silent on these. Each says what the app does until the owner decide
 - There can be several curators, so that one can hand over to the next.
 - Votes stand through the approval of other cores, and after their geologist leaves or becomes a curator.
 - Remarks aren't limited or moderated. Anyone who is signed in can post any number, under any name that they choose, and a curator can't take one down.
-- No two cores share a name, even if one has gone, and nor do two formations. Capitals and extra spaces don't make a name different.
+- A new name is refused if it matches another core's, even one that has gone. Two core names match if they have the same letters and digits, ignoring capitals, except that anything visible or a space between two digits keeps them apart. So Ash 1 is ash-1, and Ash 1-1 is Ash 1/1 but not Ash 11. Accents count, and so do numerals such as ½.
+- Two formation names match if they differ only in capitals and extra spaces. Invisible characters count as nothing, in either kind of name.
+- A new core name needs a letter or a digit, and a new formation name needs something visible.
+- Names that were saved before these rules stay as they are, and their cores can be corrected or removed. Two such cores that match still count as two examples, and can be respelled unless only capitals and spaces would tell them apart. Two such formations stay two, and a core's form keeps the one that it had.
 - A core passes through at least one formation. One that's named twice counts once.
 - In a core's form, Enter takes a formation's name as it was typed. A known name that only contains it has to be picked from the list.
 - A formation is added when a core first names it. Its rock is guessed from its name, and a curator can correct that.

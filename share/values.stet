@@ -31,10 +31,67 @@ fn is_name(text: Str, max_length: Int) -> Bool {
   not unicode.trim(text).is_empty() and text.char_count() <= max_length
 }
 
-// Drops the spaces around a name, and leaves one between its words.
-pub fn tidy(name: Str) -> Text { unicode.words(name).join(" ") }
+// Drops the spaces around a name, and leaves one between its words. `words` would take a byte order
+// mark for a space, though it's invisible.
+pub fn tidy(name: Str) -> Text { unicode.words(name.replace("\u{feff}", "")).join(" ") }
 
-// Two spellings are the same name if they have the same key.
-pub fn name_key(name: Str) -> Text { unicode.name_key(tidy(name)) }
+// Two spellings are the same name if they have the same key. Cores go by `core_key`.
+pub fn name_key(name: Str) -> Text {
+  var visible = ""
+  for c in name.chars {
+    if not is_invisible(c) { visible.push_char(c) }
+  }
 
-expect name_key(" Oxford\u{a0} CLAY") == name_key("Oxford Clay")
+  unicode.name_key(tidy(visible))
+}
+
+expect name_key(" Oxford\u{a0} CL\u{ad}AY") == name_key("Oxford Clay")
+
+fn is_invisible(c: Char) -> Bool {
+  if c.is_space() { return false }
+  is_blank_braille = c == '\u{2800}'
+  unicode.is_default_ignorable(c) or unicode.category(c) is :control | :format or is_blank_braille
+}
+
+type CharKind = letter | digit | other
+
+// A name's letters and digits, with a space wherever anything else stood between two digits.
+pub fn core_key(name: Str) -> Text {
+  var key = "", previous = CharKind.other, last_kept = CharKind.other
+  for c in name_key(name).chars {
+    kind = kind_of(c, previous)
+    if kind is :digit and last_kept is :digit and previous is :other { key.push(' ') }
+    if kind is not :other {
+      key.push_char(c)
+      last_kept = kind
+    }
+
+    previous = kind
+  }
+
+  key
+}
+
+expect core_key("St. Mary's 3/1-a") == "stmarys3 1a"
+expect core_key("Ash 1½") != core_key("Ash 1")
+expect core_key("-\u{301}") == ""
+
+// An accent or a vowel sign is part of the letter that it follows.
+fn kind_of(c: Char, previous: CharKind) -> CharKind {
+  if unicode.is_letter(c) or (previous is :letter and unicode.mark_category(c) is not none) {
+    return :letter
+  }
+
+  match unicode.category(c) {
+    :decimal_number | :letter_number | :other_number => :digit
+    else => :other
+  }
+}
+
+// Which of the known formations a typed name stands for, if any. In a library that was saved when
+// invisible characters counted, several may match it, and then each answers to its own spelling.
+pub fn formation_meant(typed: Str, known: [Text]) -> Text? {
+  if known.has(typed) { return Text(typed) }
+  key = name_key(typed)
+  known.filter(name => name_key(name) == key).min()
+}

@@ -3,11 +3,12 @@ import calls { Edit, Seen }
 import extra/text_order
 import server/backend { Tx, User }
 import ../share/geology
-import ../share/values { CoreDetails, FormationName, name_key }
+import ../share/values { CoreDetails, FormationName, core_key, formation_meant, name_key }
 import ../share/votes { Choice }
 import ./access
 import ./cores
 import ./cores { CoreRow }
+import ./formations { nothing_visible }
 import ./spreadsheet
 import ./state { Core, Formation, State }
 
@@ -136,9 +137,7 @@ fn prepare_core(edit db: State, edit tx: Tx, id: Str, details: CoreDetails) -> C
   }
 
   CoreDetails { name, locality, boxes, notes, .. } = details
-  if db.cores.find(it => it.name, name_key(name)) is some((other_id, other)) and other_id != id {
-    fail calls.invalid("There's already a core called {other.name}.", field: "name")
-  }
+  if db.cores.get(id)?.name != name { check_name(db, id, name) }
 
   var formations = List<Text>()
   for formation_name in details.formations {
@@ -154,8 +153,31 @@ fn prepare_core(edit db: State, edit tx: Tx, id: Str, details: CoreDetails) -> C
   Core { name, locality, boxes, formations, notes }
 }
 
+fn check_name(db: State, id: Str, name: Str) {
+  key = core_key(name)
+  if key.is_empty() {
+    fail calls.invalid("A core's name needs a letter or a digit.", field: "name")
+  }
+
+  // A core that was saved with a match may still be respelled, if the two can be told apart.
+  matches = db.cores.all_with_key(it => it.name, key).to_list()
+  is_respelling = matches.any(((other_id, _)) => other_id == id)
+  for (other_id, other) in matches {
+    if other_id != id and (not is_respelling or name_key(other.name) == name_key(name)) {
+      fail calls.invalid("There's already a core called {other.name}.", field: "name")
+    }
+  }
+}
+
 fn find_or_add_formation(edit db: State, edit tx: Tx, name: FormationName) -> Text {
-  if db.formations.find(it => it.name, name_key(name)) is some((known_id, _)) { return known_id }
+  key = name_key(name)
+  matches = db.formations.all_with_key(it => it.name, key).to_list()
+  meant = formation_meant(name, matches.map(((_, known)) => Text(known.name)))
+  if matches.first_where(((_, known)) => meant == Text(known.name)) is some((known_id, _)) {
+    return known_id
+  }
+
+  if key.is_empty() { fail calls.invalid(nothing_visible, field: "formations") }
   id = tx.new_id()
   db.formations.insert(id, Formation { name, rock: geology.guess_rock(name) })
   id

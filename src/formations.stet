@@ -17,6 +17,8 @@ pub data Coverage { key id: Text, about: Description, held: Int, left: Int }
 pub Description is fields.Fields
 pub Coverage is fields.Fields
 
+pub const nothing_visible = "A formation's name needs something visible."
+
 export query list(_: User, db: State) -> List<Coverage> {
   going = Set.of(planner.taken_ids(db.plan()))
   var rows = db.formations.all().map(row => {
@@ -38,13 +40,19 @@ export mutation describe(
   access.permit(tx.role, :edit_catalog)
   saved = db.formations.get(id) else fail calls.not_found("That formation isn't in the catalog.")
   Description { name, rock, period } = change.over(description(saved))
-  if db.formations.find(it => it.name, name_key(name)) is some((other_id, other))
-      and other_id != id {
-    fail calls.invalid("There's already a formation called {other.name}.", field: "name")
-  }
-
+  if name != saved.name { check_name(db, id, name) }
   db.formations.put(id, Formation { name, rock, period })
   Description { name, rock, period }
+}
+
+fn check_name(db: State, id: Str, name: Str) {
+  key = name_key(name)
+  if key.is_empty() { fail calls.invalid(nothing_visible, field: "name") }
+  for (other_id, other) in db.formations.all_with_key(it => it.name, key).to_list() {
+    if other_id != id {
+      fail calls.invalid("There's already a formation called {other.name}.", field: "name")
+    }
+  }
 }
 
 fn description(saved: Formation) -> Description {

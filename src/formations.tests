@@ -1,11 +1,18 @@
 import test_tabs { css }
-import server/scenarios
+import server/scenarios { TestClient }
 import ./account { joined }
 import ./library { hold_vote, row_of, stock_shelves }
 import ./main { play }
 import ./proposal { aim_for }
 
 with scenarios, test_tabs
+
+pub fn rename_formation(curator: TestClient, name: Str, new_name: FormationName) {
+  found = curator.send(Server.formations.list()).first_where(it => it.about.name == name)
+  Coverage { id, about, .. } = found else panic("that formation isn't in the catalog")
+  change = Edit.of(about, Description { ..about, name: new_name })
+  _ = curator.send(Server.formations.describe(id, change))
+}
 
 test "each formation shows its cores now and after the list, and links to them" {
   play(() => {

@@ -50,6 +50,7 @@ pub fn spare_ash_for_coal() -> (TestClient, TestClient) {
 // The proposed list, and then the cores that it spares.
 pub fn proposed(reader: TestClient) -> List<Text> {
   list = reader.send(Server.proposal.current())
-  list.taken.map(core => "{core.name} frees {core.boxes}")
-    + list.spared.map(core => "{core.name} is the last {core.reasons.map(it => it.formation).join(",")}")
+  list.taken.map(core => "{core.name} frees {core.boxes}") + list.spared.map(
+    core => "{core.name} is the last {core.reasons.map(it => it.formation).join(",")}"
+  )
 }

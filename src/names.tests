@@ -1,10 +1,14 @@
 // Which names are the same, in a form, in an import and in a library that was saved earlier.
-import server/scenarios { TestClient }
+import calls { Edit, Seen }
+import server/scenarios { TestClient, anonymous, checkpoint }
 import ../share/values
-import ./account { signed_in }
+import ../share/votes { Tally }
+import ./account { mailed_code, signed_in }
 import ./catalog { add_core, correct, details, shelved_names }
-import ./library { proposed, spare_ash_for_coal }
-import ./main { play }
+import ./formations { rename_formation }
+import ./library { proposed, row_of, spare_ash_for_coal }
+import ./main { play, play_on }
+import ./reset
 
 with scenarios
 
@@ -43,6 +47,16 @@ test "a new core's name needs a letter or a digit, and a formation's something v
   })
 }
 
+test "a formation can't be renamed to nothing visible, or to another with something invisible" {
+  play(() => {
+    (curator, _) = spare_ash_for_coal()
+    expect rename_formation(curator, "Coal", "\u{200b}") fails e
+      and e.message == "A formation's name needs something visible."
+    expect rename_formation(curator, "Coal", "Cha\u{200b}lk") fails e
+      and e.message == "There's already a formation called Chalk."
+  })
+}
+
 test "an invisible character doesn't make a new formation" {
   play(() => {
     (curator, _) = spare_ash_for_coal()
@@ -59,6 +73,67 @@ test "an import can't list one core twice" {
     expect curator.send(Server.catalog.import_cores(text)) fails e
       and e.message == "Nothing was imported. Line 3: There's already a core called St Marys 3."
     expect shelved_names(curator) == ["Ash 1", "Birch 2"]
+  })
+}
+
+// ## A library that was saved before these rules
+
+const state_0: [u8] = embed "../test/old_library/state.0"
+const state_1: [u8] = embed "../test/old_library/state.1"
+const state_end: [u8] = embed "../test/old_library/state.end"
+
+// The release before these rules saved those files, with all that `spare_ash_for_coal` does and:
+// - Ash-1, with 10 boxes through Chalk and Coal.
+// - "--", with 1 box through `odd_salt`, Salt and a formation whose name is just U+200B.
+// - Cedar 3, with 1 box through `odd_salt`. Ann would keep both this and "--".
+// The scene is given the curator.
+pub fn play_on_old_library(scene: fn(TestClient)) {
+  play_on(
+    [("data/state.0", state_0), ("data/state.1", state_1), ("data/state.end", state_end)],
+    () => {
+      // A scene can't check a password that was hashed outside it.
+      since = checkpoint()
+      anonymous().send(Server.reset.send_link("curator@example.com"))
+      anonymous().send(Server.reset.set_password(mailed_code("curator", since), "a-password"))
+      scene(signed_in("curator"))
+    },
+  )
+}
+
+pub const odd_salt = "S\u{200b}alt"
+
+test "cores whose saved names now match still open, and can be corrected or removed" {
+  play_on_old_library(curator => {
+    expect shelved_names(curator).sorted() == ["--", "Ash 1", "Ash-1", "Birch 2", "Cedar 3"]
+    correct(curator, "Ash 1", details("Ash 1", 12, "Chalk,Coal"))
+    expect row_of(curator, "Ash 1").tally == Tally { release: 2 }
+    expect proposed(curator) == ["Ash 1 frees 12"]
+
+    expect add_core(curator, "ash1", 1, "Chalk") fails e
+      and e.message == "There's already a core called Ash 1."
+    expect correct(curator, "Ash-1", details("ash 1", 10, "Chalk,Coal")) fails e
+      and e.message == "There's already a core called Ash 1."
+    correct(curator, "Ash-1", details("ASH-1", 10, "Chalk,Coal"))
+
+    curator.send(Server.catalog.remove(Seen.of(row_of(curator, "ASH-1"))))
+    expect proposed(curator) == ["Ash 1 is the last Coal"]
+  })
+}
+
+test "a correction leaves a core with its own formations, though their saved names now match" {
+  play_on_old_library(curator => {
+    (dashes, cedar) = (row_of(curator, "--"), row_of(curator, "Cedar 3"))
+    correct(curator, "--", details("--", 2, "{odd_salt},Salt,\u{200b}"))
+    correct(curator, "Cedar 3", details("Cedar 3", 2, odd_salt))
+    expect row_of(curator, "--").layers == dashes.layers and dashes.layers.size == 3
+    expect row_of(curator, "Cedar 3").layers == cedar.layers
+
+    salt = copy curator.send(Server.formations.list()).filter(it => it.about.name == odd_salt)[0]
+    dated = formations.Description { ..salt.about, period: :permian }
+    expect curator.send(Server.formations.describe(salt.id, Edit.of(salt.about, dated))) == dated
+
+    _ = add_core(curator, "Dale 4", 1, "SALT")
+    expect row_of(curator, "Dale 4").layers.map(it => it.name) == ["Salt"]
   })
 }
 
@@ -83,6 +158,7 @@ table Piece  | text: Str  | kind: Kind   | read_as: Str {
   zero_width | "\u{200b}" | :invisible   | ""
   order_mark | "\u{feff}" | :invisible   | ""
   filler     | "\u{3164}" | :invisible   | ""
+  braille    | "\u{2800}" | :invisible   | ""
   delete     | "\u{7f}"   | :invisible   | ""
 }
 

@@ -27,6 +27,8 @@ pub State is saved_state.Stored {
     kept_catalog = tx.keeps_rule("only a curator changes the catalog", is_curator or same_catalog)
     proved require kept_catalog
 
+    tx.guard_rule("a new name doesn't match another", has_free_names(before, after))
+
     kept_target =
       tx.keeps_rule("only a curator sets the target", is_curator or target == before.target)
     proved require kept_target
@@ -144,6 +146,22 @@ fn has_same_list_inputs(before: State, after: State) -> Bool {
     and after.formations.all_changes(before.formations, (_, _, _) => false)
     and after.votes.all_changes(before.votes, (_, _, _) => false)
     and after.target == before.target
+}
+
+fn has_free_names(before: State, after: State) -> Bool {
+  after.cores.all_changes(before.cores, (_, old_core, new_core) => {
+    name = new_core?.name else return true
+    if old_core is some(was) and (was.name == name or core_key(was.name) == core_key(name)) {
+      return true
+    }
+
+    after.cores.count_by(it => it.name, core_key(name)) == 1
+  })
+    and after.formations.all_new_values(
+      before.formations,
+      formation => formation.name,
+      name => after.formations.count_by(it => it.name, name_key(name)) == 1,
+    )
 }
 
 // A core goes just as it stood, since its disposal's record shows its row.

@@ -10,7 +10,7 @@ import server/saved_state
 import server/store
 import ../share/geology { Period, Rock }
 import ../share/values {
-  BoxCount, CoreName, FormationName, Locality, Notes, RemarkText, Target, name_key,
+  BoxCount, CoreName, FormationName, Locality, Notes, RemarkText, Target, core_key, name_key,
 }
 import ../share/votes { Choice, Tally }
 import ./planner { Holding, Step }
@@ -21,12 +21,12 @@ pub type UserName = Text
 
 pub data Formation { name: FormationName, rock: Rock = :other, period: Period = :undated }
 
+// Neither this nor the cores' index of names is unique, since an earlier release told more names
+// apart. A rule keeps any more from matching.
 pub data FormationIndexes { name: store.Index<Text> }
 
 pub FormationIndexes is store.Indexes<Text, Formation> {
-  fn add_keys(edit self, _id: Text, formation: Formation) {
-    @name.add_unique(name_key(formation.name))
-  }
+  fn add_keys(edit self, _id: Text, formation: Formation) { @name.add(name_key(formation.name)) }
 }
 
 pub data Core {
@@ -55,7 +55,7 @@ pub CoreIndexes is store.Indexes<Text, Core> {
         == ((old @example).has(id) or (core.formations.has(id) and core.disposal is none))
     }
 
-    @name.add_unique(name_key(core.name))
+    @name.add(core_key(core.name))
     for formation_id in core.formations {
       @formation.add(formation_id)
       if core.disposal is none { @example.add(formation_id) }

@@ -54,6 +54,18 @@ test "only a curator changes the catalog" {
   expect not is_allowed("ann", db => db.cores.remove("a"))
 }
 
+test "a new name doesn't match another" {
+  rule = "a new name doesn't match another"
+  twin = Core { name: "a.", boxes: 1, formations: ["chalk"] }
+  expect rule_broken_by(db => db.cores.put("c", twin)) == rule
+  expect rule_broken_by(db => db.cores.put("a", Core { ..twin, name: "-b" })) == rule
+  expect rule_broken_by(db => db.formations.put("coal", Formation { name: "CHALK" })) == rule
+
+  var with_twin = sample_state()
+  with_twin.cores.put("c", twin)
+  expect is_allowed_in(with_twin, "cleo", db => db.cores.put("c", Core { ..twin, name: "A-" }))
+}
+
 test "every formation has a core on the shelves" {
   expect not is_allowed("cleo", db => db.cores.remove("b"))
   expect not is_allowed("cleo", db => db.formations.remove("coal"))

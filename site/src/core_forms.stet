@@ -4,7 +4,7 @@ import router
 import text_search
 import widgets/combobox { MultiSelect, Option }
 import widgets/toasts
-import ../../share/values { CoreDetails, FormationName, name_key, tidy }
+import ../../share/values { CoreDetails, FormationName, formation_meant, name_key, tidy }
 import ../../src/catalog
 import ../../src/cores
 import ./layout { Field, Shell }
@@ -40,7 +40,7 @@ view EditCoreScreen(id: Text) at "/cores/{id}/edit" in Shell {
   live known = await Server.catalog.formation_names()
   live core = await Server.cores.one(id)
   var draft = Draft.of(@core.details)
-  live kept = @draft.formations.map(name => name.text())
+  live kept = @draft.formations.map(name => formation_meant(name.text(), @known) else name.text())
   live dropped = @core.row.layers.filter(layer => layer.examples == 1 and not @kept.has(layer.name))
 
   <title>"Edit {@core.details.name}"</title>
@@ -133,10 +133,10 @@ const max_suggestions = 100
 fn suggestions(known: [Text], search: Str) -> List<Text> {
   typed = tidy(search)
   var names = known.filter(name => text_search.contains(name, typed))
-  if not names.is_empty() and not typed.is_empty() {
-    key = name_key(typed)
-    same = names.find_where(name => name_key(name) == key)
-    first = if same is some(at) { names.remove(at) } else { typed }
+  same = formation_meant(typed, known)
+  if not typed.is_empty() and (same is not none or not names.is_empty()) {
+    first = same else typed
+    names.retain(name => name != first)
     names.insert(0, first)
   }
 
@@ -146,6 +146,7 @@ fn suggestions(known: [Text], search: Str) -> List<Text> {
 
 expect suggestions(["Blue Clay", "Chalk", "Clay"], " clay") == ["Clay", "Blue Clay"]
 expect suggestions(["Blue Clay", "Chalk"], "Clay") == ["Clay", "Blue Clay"]
+expect suggestions(["Chalk", "Clay"], "Cl\u{200b}ay") == ["Clay"]
 expect suggestions(["Blue Clay", "Chalk"], "") == ["Blue Clay", "Chalk"]
 
 fn as_option(name: Text) -> Option { Option { value: name, label: name } }
