@@ -100,9 +100,19 @@ fn in_words(target: Int, taken: [TakenCore], spared: [SparedCore]) -> List<Text>
   lines
 }
 
+type Naming = unchanged | respelled | renamed
+
+fn Naming.applied_to(self, name: Str, new_name: Str) -> Text {
+  match self {
+    :unchanged => name
+    :respelled => "{name.upper_ascii()}."
+    :renamed => new_name
+  }
+}
+
 type Action =
   | list(Drawn)
-  | correct(core: Few, drawn: Drawn)
+  | correct(core: Few, drawn: Drawn, naming: Naming)
   | remove(core: Few)
   | vote(core: Few, voter: Voter, choice: Choice?)
   | aim(Few)
@@ -116,7 +126,13 @@ fn Model.apply(edit self, action: Action, new_name: Str) -> Bool {
   var next = copy self
   match action {
     :list(drawn) => next.cores.push(ModelCore { name: new_name, drawn })
-    :correct(at, drawn) => next.cores[at % @cores.size].drawn = drawn
+    :correct(at, drawn, naming) => {
+      edit core = next.cores[at % @cores.size]
+      has_same_beds = Bed.all.all(bed => core.drawn.beds().has(bed) == drawn.beds().has(bed))
+      if naming is :renamed or not has_same_beds { core.votes = [none, none] }
+      core.drawn = drawn
+      core.name = naming.applied_to(core.name, new_name)
+    }
     :remove(at) => _ = next.cores.remove(at % @cores.size)
     :vote(at, voter, choice) => next.cores[at % @cores.size].votes[Int(voter)] = choice
     :aim(size) => next.target = size * 3
@@ -137,7 +153,7 @@ fn Model.apply(edit self, action: Action, new_name: Str) -> Bool {
 
 fn Action.core(self) -> Few? {
   match self {
-    :correct(at, _) | :remove(at) | :vote(at, _, _) => at
+    :correct(at, _, _) | :remove(at) | :vote(at, _, _) => at
     else => none
   }
 }
@@ -148,9 +164,10 @@ fn Library.apply(edit self, action: Action, new_name: Str) {
   at = (action.core() else 0) % max(1, @ids.size)
   match action {
     :list(drawn) => @ids.push(@curator.send(Server.catalog.add(drawn.details(new_name))))
-    :correct(_, drawn) => {
+    :correct(_, drawn, naming) => {
       was = @curator.send(Server.cores.one(@ids[at])).details
-      _ = @curator.send(Server.catalog.update(@ids[at], Edit.of(was, drawn.details(was.name))))
+      now = drawn.details(naming.applied_to(was.name, new_name))
+      _ = @curator.send(Server.catalog.update(@ids[at], Edit.of(was, now)))
     }
     :remove(_) => {
       @curator.send(Server.catalog.remove(Seen.of(@curator.send(Server.cores.one(@ids[at])).row)))
@@ -179,6 +196,12 @@ fn Library.expect_same_as(self, model: Model) {
   var afterward = copy model
   list = @curator.send(Server.proposal.current())
   expect in_words(list.target, list.taken, list.spared) == afterward.dispose()
+
+  for i, core in model.cores {
+    row = @voters[0].send(Server.cores.one(@ids[i])).row
+    expect (row.tally.keep, row.tally.release) == (core.count(:keep), core.count(:release))
+    expect row.my_vote == core.votes[0]
+  }
 
   coverage = @curator.send(Server.formations.list())
   expect coverage.map(it => "{it.about.name} {it.held} {it.left}")

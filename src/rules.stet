@@ -106,6 +106,16 @@ pub State is saved_state.Stored {
       tx.keeps_rule("what a disposal doesn't free is still to go", lowers_target(before, after))
     proved require kept_remainder
 
+    has_no_stale_votes = cores.all_changes(before.cores, (id, _, _) => {
+      not became_another(before, after, id) or votes.count_under(id) == 0
+    })
+
+    kept_subject = tx.keeps_rule(
+      "a core that's given another name or other formations has no votes",
+      has_no_stale_votes,
+    )
+    proved require kept_subject
+
     // `invariants` would refuse a change that broke one of these, and no mutation ever tries to.
     if not tx.skips_proof {
       proved require if before.covers_every_formation() { after.covers_every_formation() }
@@ -146,6 +156,16 @@ fn has_same_list_inputs(before: State, after: State) -> Bool {
     and after.formations.all_changes(before.formations, (_, _, _) => false)
     and after.votes.all_changes(before.votes, (_, _, _) => false)
     and after.target == before.target
+}
+
+// The catalog decides this for itself, so that one slip can't pass both.
+fn became_another(before: State, after: State, core_id: Str) -> Bool {
+  was = before.cores.get(core_id) else return false
+  now = after.cores.get(core_id) else return false
+  if was.name == now.name and was.formations == now.formations { return false }
+  core_key(was.name) != core_key(now.name)
+    or was.formations.any(id => not now.formations.has(id))
+    or now.formations.any(id => not was.formations.has(id))
 }
 
 fn has_free_names(before: State, after: State) -> Bool {

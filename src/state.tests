@@ -117,6 +117,21 @@ test "only geologists vote, and each for themselves" {
   expect may_take_back == (user_id == "ann")
 }
 
+test "a core that's given another name or other formations has no votes" {
+  rule = "a core that's given another name or other formations has no votes"
+  (a, b) = (sample_state().cores.get("a"), sample_state().cores.get("b"))
+  (some(chalk_only), some(both)) = (a, b) else panic("they're in the sample")
+  (id, another) = each(
+    ("a", Core { ..chalk_only, name: "Alder" }),
+    ("a", Core { ..chalk_only, formations: ["chalk", "coal"] }),
+    ("b", Core { ..both, formations: ["coal"] }),
+  )
+  expect rule_broken_by(db => db.cores.put(id, another)) == rule
+
+  same = Core { ..both, name: "b.", boxes: 1, formations: ["coal", "chalk"] }
+  expect is_allowed("cleo", db => db.cores.put("b", same))
+}
+
 test "a core's totals are its votes" {
   padded = each(Totals { release: 2 }, Totals { keep: 1, release: 1 })
   expect not is_allowed("ann", db => db.totals.put("a", padded))
