@@ -3,7 +3,6 @@
 ## Open questions
 The brief is silent on these. Each says what the app does until the owner decides otherwise.
 
-- **Do votes lapse?** No. They stand through any correction, even one that replaces the core's name and formations.
 - **Is there a quorum?** No. A release majority is more release votes than keep votes, among those cast, so one vote can be enough, even one that the approving curator cast as a geologist. The list shows each core's votes, so the curator can see a thin one. The alternative is a least number of votes.
 - **Does voting ever close?** No, so a geologist who keeps changing a vote holds up approval until they're disabled. The alternative is to let the curator close it.
 
@@ -14,6 +13,7 @@ The brief is silent on these. Each says what the app does until the owner decide
 - Only a curator lists, corrects or removes cores, describes formations, sets how many boxes must go, and sees or manages people's accounts.
 - Only a curator approves a disposal.
 - Only geologists vote, and curators don't. Each has one vote on a core, and only they can change it or take it back.
+- Apart from removing a listing, only a correction that gives a core a different name or different formations takes away someone else's vote. It takes all of that core's votes and no others.
 - Nobody is shown how someone else voted, not even a curator. Votes aren't anonymous, though: the server stores who cast them, and people who watch the totals may work it out.
 - A remark carries its author's name, and only its author can take it back.
 
@@ -21,6 +21,7 @@ The brief is silent on these. Each says what the app does until the owner decide
 - Every formation has at least one core on the shelves.
 - No formation leaves the catalog or changes its name without a record, and no record is ever changed or lost.
 - A core's totals are the votes that were cast on it.
+- No vote counts for a core that has been given a different name or different formations since it was cast. Votes that were saved before this rule stand until the next such correction.
 - No core is disposed of without a release majority.
 - Cores with a release majority are taken by margin, widest first, until enough boxes are freed. One is skipped if it's the last example of a formation, counting those above it as gone.
 - What's disposed of is exactly the list that the curator was shown. Approval fails if any vote, core, formation or the target has changed since, even if it was changed back.
@@ -32,6 +33,8 @@ The brief is silent on these. Each says what the app does until the owner decide
 - Of two cores with the same margin, the one with more boxes goes first, and then the one that was listed first.
 - A curator may approve a list that frees too few boxes. What's still needed becomes the new target.
 - There can be several curators, so that one can hand over to the next.
+- A core's form says how many votes a correction will clear, and any that arrive before it's saved are cleared too. The core's page then says when votes were last cleared, if there were any. Remarks stay.
+- Votes stand through any other correction: boxes, locality, notes, the order of formations, a respelling of the same name, or renaming a formation.
 - Votes stand through the approval of other cores, and after their geologist leaves or becomes a curator.
 - Remarks aren't limited or moderated. Anyone who is signed in can post any number, under any name that they choose, and a curator can't take one down.
 - A new name is refused if it matches another core's, even one that has gone. Two core names match if they have the same letters and digits, ignoring capitals, except that anything visible or a space between two digits keeps them apart. So Ash 1 is ash-1, and Ash 1-1 is Ash 1/1 but not Ash 11. Accents count, and so do numerals such as ½.

@@ -95,3 +95,10 @@ pub fn formation_meant(typed: Str, known: [Text]) -> Text? {
   key = name_key(typed)
   known.filter(name => name_key(name) == key).min()
 }
+
+// Whether votes on a core still stand once it has this name and these formations, in any order.
+pub fn is_same_core(old_name: Str, old_formations: [Text], name: Str, formations: [Text]) -> Bool {
+  core_key(old_name) == core_key(name)
+    and old_formations.all(formation => formations.has(formation))
+    and formations.all(formation => old_formations.has(formation))
+}

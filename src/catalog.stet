@@ -3,8 +3,10 @@ import calls { Edit, Seen }
 import extra/text_order
 import server/backend { Tx, User }
 import ../share/geology
-import ../share/values { CoreDetails, FormationName, core_key, formation_meant, name_key }
-import ../share/votes { Choice }
+import ../share/values {
+  CoreDetails, FormationName, core_key, formation_meant, is_same_core, name_key,
+}
+import ../share/votes { Choice, Tally }
 import ./access
 import ./cores
 import ./cores { CoreRow }
@@ -64,12 +66,19 @@ export mutation update(
   id: Text,
   change: Edit<CoreDetails>,
 ) -> CoreDetails {
+  claim if succeeds and (old db).counts_every_vote() { db.counts_every_vote() }
   claim if succeeds and (old db).covers_every_formation() { db.covers_every_formation() }
   claim db.is_edit_of(old db)
 
   access.permit(tx.role, :edit_catalog)
   saved = access.shelved_core(db, id)
-  core = prepare_core(edit db, edit tx, id, change.over(details_of(db, saved)))
+  var core = prepare_core(edit db, edit tx, id, change.over(details_of(db, saved)))
+  core.votes_cleared_at = saved.votes_cleared_at
+  if not is_same_core(saved.name, saved.formations, core.name, core.formations) {
+    if db.tally(id) != Tally {} { core.votes_cleared_at = tx.now }
+    remove_votes(edit db, id)
+  }
+
   db.cores.put(id, core)
   forget_unused(edit db, saved.formations)
   details_of(db, access.core(db, id))

@@ -64,7 +64,13 @@ export query summary(user: User, db: State) -> Summary {
 }
 
 // `reasons` says why the core is spared, if it is.
-pub data CorePage { row: CoreRow, details: CoreDetails, reasons: List<Reason>, disposal: Int? }
+pub data CorePage {
+  row: CoreRow,
+  details: CoreDetails,
+  reasons: List<Reason>,
+  disposal: Int?,
+  votes_cleared_at: Moment?,
+}
 
 export query one(user: User, db: State, id: Text) -> CorePage {
   core = access.core(db, id)
@@ -74,6 +80,7 @@ export query one(user: User, db: State, id: Text) -> CorePage {
     details: catalog.details_of(db, core),
     reasons: proposal.spared_cores(db, steps).first_where(it => it.id == id)?.reasons else [],
     disposal: core.disposal,
+    votes_cleared_at: core.votes_cleared_at,
   }
 }
 

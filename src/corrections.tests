@@ -1,13 +1,16 @@
 // What a correction does to a core's votes, and to the formations that it was the only core of.
-import server/scenarios
+import test_tabs { css }
+import server/scenarios { becomes_true, kill, start, wait }
 import ../share/values
 import ../share/votes { Tally }
 import ./catalog { correct, details }
 import ./formations { rename_formation }
 import ./library { proposed, row_of, spare_ash_for_coal }
 import ./main { play }
+import ./names { odd_salt, play_on_old_library }
 import ./remarks
 import ./voting { vote }
+import ./cores
 
 with scenarios
 
@@ -40,5 +43,107 @@ test "votes stand through any other correction, and through renaming a formation
     rename_formation(curator, "Coal", "Peat")
     expect row_of(ann, "ASH-1").tally == Tally { release: 2 }
     expect proposed(ann) == ["ASH-1 is the last Peat"]
+  })
+}
+
+test "a core remembers when votes were last cleared, and not a correction that found none" {
+  play(() => {
+    (curator, ann) = spare_ash_for_coal()
+    (ash, birch) = (row_of(ann, "Ash 1").id, row_of(ann, "Birch 2").id)
+    correct(curator, "Birch 2", details("Birch 3", 5, "Chalk"))
+    expect ann.send(Server.cores.one(birch)).votes_cleared_at is none
+
+    correct(curator, "Ash 1", details("Elm 9", 10, "Chalk,Coal"))
+    first = ann.send(Server.cores.one(ash)).votes_cleared_at else panic("they were cleared")
+    wait(1h)
+    correct(curator, "Elm 9", details("Elm 8", 10, "Chalk,Coal"))
+    vote(ann, "Elm 8", :keep)
+    correct(curator, "Elm 8", details("Elm 8", 11, "Chalk,Coal"))
+    kill()
+    start([])
+    expect ann.send(Server.cores.one(ash)).votes_cleared_at == first
+
+    correct(curator, "Elm 8", details("Ash 1", 11, "Chalk,Coal"))
+    expect ann.send(Server.cores.one(ash)).votes_cleared_at is some(last) and last >= first + 1h
+  })
+}
+
+// ## Through the page
+
+const coal_warning =
+  "This is the only core held of Coal. Take a formation off only if it was listed by mistake."
+
+fn votes_warning(votes: Str) -> Text {
+  "Saving will clear {votes}, since this gives the core a different name or different formations."
+}
+
+test "the form says how many votes will go, and the core's page when they went" with test_tabs {
+  play(() => {
+    (curator, ann) = spare_ash_for_coal()
+    page = "/cores/{row_of(ann, "Ash 1").id}"
+    (tab, anns) = (curator.open_tab("{page}/edit"), ann.open_tab(page))
+    expect tab.count(css(".alert")) == 0 and anns.count(css(".alert")) == 0
+    tab.click("Remove: Coal")
+    expect tab.texts(css(".alert")) == [Text(coal_warning), votes_warning("2 votes")]
+    tab.click("Save")
+
+    expect becomes_true(15s, () => anns.texts(css(".tally")) == ["No votes"])
+    expect anns.has_text(css(".alert"), "Its votes were cleared on Mar 1, 2027, 9:00")
+    expect proposed(ann) == []
+    vote(ann, "Ash 1", :release)
+    expect proposed(ann) == ["Ash 1 frees 10"]
+  })
+}
+
+test "the form warns of votes for a new name or an added formation, if there are any"
+    with test_tabs {
+  play(() => {
+    (curator, ann) = spare_ash_for_coal()
+    tab = curator.open_tab("/cores/{row_of(ann, "Birch 2").id}/edit")
+    if each(true, false) {
+      tab.type("Name", "Elm 9")
+    } else {
+      tab.type(css("#formations"), "Gault")
+      tab.press("enter")
+    }
+
+    expect tab.count(css(".alert")) == 0
+    vote(ann, "Birch 2", :keep)
+    expect becomes_true(15s, () => tab.texts(css(".alert")) == [votes_warning("1 vote")])
+  })
+}
+
+test "the form doesn't warn of votes for a respelling, boxes or a new order" with test_tabs {
+  play(() => {
+    (curator, ann) = spare_ash_for_coal()
+    tab = curator.open_tab("/cores/{row_of(ann, "Ash 1").id}/edit")
+    tab.type("Name", "ASH-1")
+    tab.type("Boxes", "12")
+    tab.click("Remove: Chalk")
+    tab.type(css("#formations"), "ch\u{200b}alk")
+    tab.press("enter")
+    expect tab.count(css(".alert")) == 0
+    tab.click("Save")
+    expect tab.texts(css(".log strong")) == ["Coal", "Chalk"] and tab.count(css(".alert")) == 0
+    expect tab.texts(css(".tally")) == ["0 keep · 2 release"]
+    expect proposed(ann) == ["ASH-1 is the last Coal"]
+  })
+}
+
+test "the form tells apart two saved formations whose names now match" with test_tabs {
+  play_on_old_library(curator => {
+    tab = curator.open_tab("/cores/{row_of(curator, "--").id}/edit")
+    tab.type("Boxes", "2")
+    expect tab.count(css(".alert")) == 0
+    tab.click("Save")
+    expect tab.texts(css(".tally")) == ["1 keep · 0 release"]
+
+    tab.visit("/cores/{row_of(curator, "Cedar 3").id}/edit")
+    tab.click("Remove: {odd_salt}")
+    tab.type(css("#formations"), "Salt")
+    tab.press("enter")
+    expect tab.texts(css(".alert")) == [votes_warning("1 vote")]
+    tab.click("Save")
+    expect tab.texts(css(".tally")) == ["No votes"]
   })
 }

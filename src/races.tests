@@ -83,6 +83,25 @@ test "of an approval and a new target, the record has the target that was shown"
   })
 }
 
+test "a vote that arrives with a correction doesn't count for the corrected core" (
+  delays: [Delay; 2],
+) {
+  play(() => {
+    Pair { curator, ann, elm, .. } = list_one_of_two()
+    renaming =
+      Server.catalog.update(elm.id, Edit.of(details("Elm", 1, "Salt"), details("Oak", 1, "Salt")))
+    replies = race(delays, i => if i == 0 {
+      curator.post_call(renaming)
+    } else {
+      ann.post_call(voting_on(elm, :release))
+    })
+
+    oak = ann.send(Server.cores.one(elm.id))
+    expect replies[0].status() == 200 and oak.row.tally == Tally {}
+    expect replies[1].status() == if oak.votes_cleared_at is none { 400 } else { 200 }
+  })
+}
+
 test "a geologist who keeps, releases and takes back at once has one vote or none" (
   delays: [Delay; 3],
 ) {

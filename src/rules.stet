@@ -33,13 +33,14 @@ pub State is saved_state.Stored {
       tx.keeps_rule("only a curator sets the target", is_curator or target == before.target)
     proved require kept_target
 
-    // A core's votes and remarks are also deleted when the core itself is.
+    // A core's votes and remarks are also deleted when the core itself is, and its votes when it
+    // becomes another.
     only_own_votes = votes.all_changes(before.votes, ((core_id, voter_id), _, vote) => {
       is_voter = voter_id == tx.user_id and not is_curator
       if vote is some(cast) {
         is_voter and cast.owner == voter_id
       } else {
-        is_voter or not cores.has(core_id)
+        is_voter or not cores.has(core_id) or became_another(before, after, core_id)
       }
     })
 

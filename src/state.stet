@@ -36,6 +36,7 @@ pub data Core {
   formations: List<Text>,  // These are ids, from the top of the core down.
   notes: Notes = "",
   disposal: Int? = none,  // A core that has gone stays in the catalog, with its disposal's number.
+  votes_cleared_at: Moment? = none,  // when a correction last took any votes away
 }
 
 pub data CoreIndexes {

@@ -132,6 +132,25 @@ test "a core that's given another name or other formations has no votes" {
   expect is_allowed("cleo", db => db.cores.put("b", same))
 }
 
+test "only a correction that makes a core another takes its votes, and it takes them all" {
+  var contested = sample_state()
+  force_vote(edit contested, "a", "bo", :keep)
+  name: CoreName = each("A", "a.", "Alder")
+  (takes_bos, takes_from_b) = (each(true, false), each(true, false))
+  is_saved = is_allowed_in(contested, "cleo", db => {
+    _ = db.cores.update("a", core => { core.name = name })
+    db.votes.remove(("a", "ann"))
+    if takes_bos { db.votes.remove(("a", "bo")) }
+    db.totals.put("a", Totals { keep: if takes_bos { 0 } else { 1 } })
+    if takes_from_b {
+      db.votes.remove(("b", "ann"))
+      db.totals.remove("b")
+    }
+  })
+
+  expect is_saved == (name == "Alder" and takes_bos and not takes_from_b)
+}
+
 test "a core's totals are its votes" {
   padded = each(Totals { release: 2 }, Totals { keep: 1, release: 1 })
   expect not is_allowed("ann", db => db.totals.put("a", padded))

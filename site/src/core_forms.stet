@@ -4,7 +4,9 @@ import router
 import text_search
 import widgets/combobox { MultiSelect, Option }
 import widgets/toasts
-import ../../share/values { CoreDetails, FormationName, formation_meant, name_key, tidy }
+import ../../share/values {
+  CoreDetails, FormationName, formation_meant, is_same_core, name_key, tidy,
+}
 import ../../src/catalog
 import ../../src/cores
 import ./layout { Field, Shell }
@@ -42,6 +44,13 @@ view EditCoreScreen(id: Text) at "/cores/{id}/edit" in Shell {
   var draft = Draft.of(@core.details)
   live kept = @draft.formations.map(name => formation_meant(name.text(), @known) else name.text())
   live dropped = @core.row.layers.filter(layer => layer.examples == 1 and not @kept.has(layer.name))
+  live votes = @core.row.tally.keep + @core.row.tally.release
+  live keeps_votes = is_same_core(
+    @core.row.name,
+    @core.row.layers.map(layer => layer.name),
+    @draft.name.text(),
+    @kept,
+  )
 
   <title>"Edit {@core.details.name}"</title>
   <h1>"Edit {@core.details.name}"</h1>
@@ -59,6 +68,11 @@ view EditCoreScreen(id: Text) at "/cores/{id}/edit" in Shell {
       <p class="alert warning" role="status">
         "This is the only core held of {wording.and_list(@dropped.map(layer => layer.name))}. "
         "Take a formation off only if it was listed by mistake."
+      </p>
+    }
+    if @votes > 0 and not @keeps_votes {
+      <p class="alert warning" role="status">
+        "Saving will clear {@votes.with_noun("vote", "votes")}, since this gives the core a different name or different formations."
       </p>
     }
     <footer>

@@ -1,6 +1,7 @@
 // One core, with the formations that it passes through and what people think of it.
 import calls
 import icons { Icon }
+import locale
 import router
 import widgets/dialog
 import ../../src/account
@@ -44,6 +45,12 @@ view CoreScreen(id: Text) at "/cores/{id}" in Shell {
     <section>
       <h2>"Votes"</h2>
       <TallyBar tally={@core.row.tally}/>
+      if @core.votes_cleared_at is some(cleared_at) {
+        <p class="alert">
+          "Its votes were cleared on {locale.date_time(cleared_at)}, when its name or formations were corrected."
+          if @is_shelved { " Anyone who voted before then has to vote again." }
+        </p>
+      }
       if @is_shelved and @allowed.has(:vote) {
         <VoteButtons core={@core.row}/>
         <p class="muted">"Others see only the totals. Press your choice again to take it back."</p>
