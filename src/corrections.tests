@@ -8,6 +8,7 @@ import ./formations { rename_formation }
 import ./library { proposed, row_of, spare_ash_for_coal }
 import ./main { play }
 import ./names { odd_salt, play_on_old_library }
+import ./people { invited }
 import ./remarks
 import ./voting { vote }
 import ./cores
@@ -145,5 +146,34 @@ test "the form tells apart two saved formations whose names now match" with test
     expect tab.texts(css(".alert")) == [votes_warning("1 vote")]
     tab.click("Save")
     expect tab.texts(css(".tally")) == ["No votes"]
+  })
+}
+
+// ## A formation only leaves after a warning
+
+test "a correction is refused if another curator's has left it a formation's only core"
+    with test_tabs {
+  play(() => {
+    ((curator, ann), (deputy, _)) = (spare_ash_for_coal(), invited("di", :curator))
+    correct(curator, "Birch 2", details("Birch 2", 5, "Chalk,Coal"))
+    tab = curator.open_tab("/cores/{row_of(ann, "Ash 1").id}/edit")
+    tab.click("Remove: Coal")
+    tab.type("Locality", "Kent")
+    expect not tab.is_visible(coal_warning)
+    tab.set_network(:late_request(2s))
+    tab.click("Save")
+    correct(deputy, "Birch 2", details("Birch 2", 5, "Chalk"))
+    wait(15s)
+
+    expect proposed(ann) == ["Ash 1 is the last Coal"]
+    expect row_of(ann, "Ash 1").tally == Tally { release: 2 }
+    expect tab.has_text(
+      css(".form-error"),
+      "Nothing was saved, since this is now the only core of Coal.",
+    )
+    expect tab.is_visible(coal_warning) and tab.value("Locality") == "Kent"
+
+    tab.click("Save")
+    expect tab.texts(css(".log strong")) == ["Chalk"] and row_of(ann, "Ash 1").locality == "Kent"
   })
 }
