@@ -1,6 +1,7 @@
 // What a correction does to a core's votes, and to the formations that it was the only core of.
+import calls { Seen }
 import test_tabs { css }
-import server/scenarios { becomes_true, kill, start, wait }
+import server/scenarios { TestClient, becomes_true, kill, start, wait }
 import ../share/values
 import ../share/votes { Tally }
 import ./catalog { correct, details }
@@ -176,4 +177,61 @@ test "a correction is refused if another curator's has left it a formation's onl
     tab.click("Save")
     expect tab.texts(css(".log strong")) == ["Chalk"] and row_of(ann, "Ash 1").locality == "Kent"
   })
+}
+
+type Loss = corrected | removed
+
+// When Birch 2 loses the coal. `unheard` is before the press, while the page is offline.
+type Timing = heard | unheard | in_flight | never_lost
+
+test "however and whenever its other core goes, a formation only leaves after a warning"
+    with test_tabs {
+  set_time_limit(5m)
+  (mine, theirs, timing) = (each(Loss.all), each(Loss.all), each(Timing.all))
+  play(() => {
+    ((curator, ann), (deputy, _)) = (spare_ash_for_coal(), invited("di", :curator))
+    correct(curator, "Birch 2", details("Birch 2", 5, "Chalk,Coal"))
+
+    // The curator is warned of Gault in any case, which mustn't do for a warning of Coal.
+    correct(curator, "Ash 1", details("Ash 1", 10, "Chalk,Coal,Gault"))
+    tab = curator.open_tab("/cores/{row_of(ann, "Ash 1").id}")
+    if mine is :corrected {
+      tab.click("Edit")
+      for name in ["Coal", "Gault"] { tab.click("Remove: {name}") }
+    } else {
+      tab.click("Remove")
+    }
+
+    if timing is :unheard { tab.set_network(:offline) }
+    if timing is :in_flight { tab.set_network(:late_request(2s)) }
+    if timing is :heard | :unheard {
+      lose_birchs_coal(deputy, theirs)
+      wait(5s)
+    }
+
+    // A refusal has to bring the warning, so that a second try works.
+    for attempt in 0..2 {
+      warning = if mine is :corrected { css(".alert") } else { css("dialog") }
+      is_warned = tab.texts(warning).any(text => text.contains("only core held of Coal"))
+      tab.click(if mine is :corrected { "Save" } else { "Remove the listing" })
+      if attempt == 0 and timing is :in_flight { lose_birchs_coal(deputy, theirs) }
+      if timing is :unheard { tab.set_network(:ok) }
+      wait(20s)
+
+      left = deputy.send(Server.catalog.formation_names())
+      expect left.has("Coal") == not is_warned
+      expect left.has("Gault") == (not is_warned and timing is not :never_lost)
+      if not left.has("Gault") { return }
+      if mine is :removed { tab.click("Remove") }
+    }
+
+    panic("the second try should have been saved")
+  })
+}
+
+fn lose_birchs_coal(curator: TestClient, loss: Loss) {
+  match loss {
+    :corrected => correct(curator, "Birch 2", details("Birch 2", 5, "Chalk"))
+    :removed => curator.send(Server.catalog.remove(Seen.of(row_of(curator, "Birch 2"))))
+  }
 }
