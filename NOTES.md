@@ -19,6 +19,7 @@ The brief is silent on these. Each says what the app does until the owner decide
 
 ### The collection
 - Every formation has at least one core on the shelves.
+- A correction that would take a formation out of the catalog is refused unless the form was warning of that formation when the curator saved. The form then keeps what was typed and shows the warning, and saving again works.
 - No formation leaves the catalog or changes its name without a record, and no record is ever changed or lost.
 - A core's totals are the votes that were cast on it.
 - No vote counts for a core that has been given a different name or different formations since it was cast. Votes that were saved before this rule stand until the next such correction.

@@ -60,12 +60,15 @@ fn not_imported(line: Int, reason: Str) -> calls.CallError {
   calls.invalid("Nothing was imported. Line {line}: {reason}")
 }
 
+// `warned_of` has the ids of the formations that the form said would lose their only core.
 export mutation update(
   edit db: State,
   edit tx: Tx,
   id: Text,
+  warned_of: List<Text>,
   change: Edit<CoreDetails>,
 ) -> CoreDetails {
+  claim if succeeds { db.has_lost_only(old db, warned_of) }
   claim if succeeds and (old db).counts_every_vote() { db.counts_every_vote() }
   claim if succeeds and (old db).covers_every_formation() { db.covers_every_formation() }
   claim db.is_edit_of(old db)
@@ -80,7 +83,7 @@ export mutation update(
   }
 
   db.cores.put(id, core)
-  forget_unused(edit db, saved.formations)
+  forget_unused(edit db, saved.formations, warned_of)
   details_of(db, access.core(db, id))
 }
 
@@ -97,7 +100,8 @@ export mutation remove(user: User, edit db: State, edit tx: Tx, seen: Seen<CoreR
   db.cores.remove(id)
   remove_votes(edit db, id)
   _ = db.remarks.remove_range(:under(id))
-  forget_unused(edit db, saved.formations)
+  warned_of = seen.value.layers.filter(layer => layer.examples == 1).map(layer => layer.id)
+  forget_unused(edit db, saved.formations, warned_of)
 }
 
 // A proof can't follow a total through `remove_range`, so this removes the votes one by one.
@@ -194,7 +198,8 @@ fn find_or_add_formation(edit db: State, edit tx: Tx, name: FormationName) -> Te
 
 // A formation that no core names any longer was listed by mistake. But if one of its cores has
 // been disposed of, that was on the promise that another would stay.
-fn forget_unused(edit db: State, formation_ids: [Text]) {
+fn forget_unused(edit db: State, formation_ids: [Text], warned_of: [Text]) {
+  claim if succeeds { db.has_lost_only(old db, warned_of) }
   claim db.is_edit_of(old db)
   claim if succeeds {
     every id: Text {
@@ -208,10 +213,16 @@ fn forget_unused(edit db: State, formation_ids: [Text]) {
 
   for id in formation_ids {
     if db.examples_of(id) > 0 { continue }
+    name = db.formation(id).name
     if db.is_named(id) {
-      name = db.formation(id).name
       fail calls.invalid(
         "This has to stay as the last core of {name}, since the others have been disposed of."
+      )
+    }
+
+    if not warned_of.has(id) {
+      fail calls.invalid(
+        "Nothing was saved, since this is now the only core of {name}. Read the warning, and save again if you're sure."
       )
     }
 

@@ -19,10 +19,11 @@ pub fn add_core(curator: TestClient, name: Str, boxes: Int, formations: Str) -> 
   curator.send(Server.catalog.add(details(name, boxes, formations)))
 }
 
-// Corrects the core that's called `name`, as its form would.
+// Corrects the core that's called `name`, having been warned of any formation that could leave.
 pub fn correct(curator: TestClient, name: Str, corrected: CoreDetails) {
   core = curator.send(Server.cores.one(row_of(curator, name).id))
-  _ = curator.send(Server.catalog.update(core.row.id, Edit.of(core.details, corrected)))
+  warned_of = core.row.layers.filter(layer => layer.examples == 1).map(layer => layer.id)
+  _ = curator.send(Server.catalog.update(core.row.id, warned_of, Edit.of(core.details, corrected)))
 }
 
 pub fn shelved_names(reader: TestClient) -> List<Text> {
@@ -67,7 +68,8 @@ test "a misspelled formation leaves the catalog when its only core is corrected"
     curator = stock_shelves()
     id = add_core(curator, "Gorse", 3, "Chlak")
     correction = Edit.of(details("Gorse", 3, "Chlak"), details("Gorse", 3, "chalk"))
-    expect curator.send(Server.catalog.update(id, correction)).formations == ["Chalk"]
+    warned_of = row_of(curator, "Gorse").layers.map(layer => layer.id)
+    expect curator.send(Server.catalog.update(id, warned_of, correction)).formations == ["Chalk"]
     expect curator.send(Server.catalog.formation_names()) == ["Chalk", "Clay", "Coal", "Salt"]
   })
 }
@@ -77,12 +79,14 @@ test "a core can't be edited or removed by a geologist, or from a page that's be
     (curator, ann) = (stock_shelves(), joined("ann"))
     elm = row_of(curator, "Elm")
     as_it_was = details("Elm", 5, "Chalk")
-    editing = Server.catalog.update(elm.id, Edit.of(as_it_was, details("Elm", 6, "Chalk")))
+    editing = Server.catalog.update(elm.id, [], Edit.of(as_it_was, details("Elm", 6, "Chalk")))
     removing = Server.catalog.remove(Seen.of(elm))
     expect ann.send(editing) fails e and e.kind is :forbidden
     expect ann.send(removing) fails e and e.kind is :forbidden
 
-    _ = curator.send(Server.catalog.update(elm.id, Edit.of(as_it_was, details("Elm", 7, "Chalk"))))
+    _ = curator.send(
+      Server.catalog.update(elm.id, [], Edit.of(as_it_was, details("Elm", 7, "Chalk")))
+    )
     expect curator.send(editing) fails e and e.code == "changed_elsewhere"
     expect curator.send(removing) fails e and e.code == "changed_elsewhere"
     expect row_of(ann, "Elm").boxes == 7

@@ -212,7 +212,8 @@ test "however and whenever its other core goes, a formation only leaves after a 
     // A refusal has to bring the warning, so that a second try works.
     for attempt in 0..2 {
       warning = if mine is :corrected { css(".alert") } else { css("dialog") }
-      is_warned = tab.texts(warning).any(text => text.contains("only core held of Coal"))
+      is_warned =
+        tab.texts(warning).any(text => text.contains("only core") and text.contains("Coal"))
       tab.click(if mine is :corrected { "Save" } else { "Remove the listing" })
       if attempt == 0 and timing is :in_flight { lose_birchs_coal(deputy, theirs) }
       if timing is :unheard { tab.set_network(:ok) }

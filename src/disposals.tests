@@ -50,7 +50,7 @@ test "what a short list doesn't free is still to go, and an empty list can't be 
 
 fn correct_elm(curator: TestClient, was: BoxCount, now: BoxCount) {
   change = Edit.of(details("Elm", was, "Chalk"), details("Elm", now, "Chalk"))
-  _ = curator.send(Server.catalog.update(row_of(curator, "Elm").id, change))
+  _ = curator.send(Server.catalog.update(row_of(curator, "Elm").id, [], change))
 }
 
 // No core on the list passes through the coal.
@@ -180,7 +180,7 @@ test "a core that has gone can't be voted on, edited or removed" {
     refusal = "Dale has been disposed of, so it can't be changed or voted on."
     change = Edit.of(details("Dale", 15, "Clay"), details("Dale", 1, "Clay"))
     expect ann.send(voting_on(dale, :keep)) fails e and e.message == refusal
-    expect curator.send(Server.catalog.update(dale.id, change)) fails e and e.message == refusal
+    expect curator.send(Server.catalog.update(dale.id, [], change)) fails e and e.message == refusal
     expect curator.send(Server.catalog.remove(Seen.of(dale))) fails e and e.message == refusal
   })
 }
@@ -194,7 +194,8 @@ test "the example that a disposal relied on can't be edited away or removed" {
     cedar = row_of(curator, "Cedar")
     refusal = "This has to stay as the last core of Salt, since the others have been disposed of."
     change = Edit.of(details("Cedar", 30, "Clay,Salt"), details("Cedar", 30, "Clay"))
-    expect curator.send(Server.catalog.update(cedar.id, change)) fails e and e.message == refusal
+    expect curator.send(Server.catalog.update(cedar.id, [], change)) fails e
+      and e.message == refusal
     expect curator.send(Server.catalog.remove(Seen.of(cedar))) fails e and e.message == refusal
   })
 }

@@ -4,7 +4,7 @@ import test_tabs { css }
 import extra/data_table { Query }
 import server/scenarios { TestClient, move_clock }
 import ./account { joined, signed_in }
-import ./catalog { details }
+import ./catalog { correct, details }
 import ./cores
 import ./disposals { approval }
 import ./library { hold_vote, row_of }
@@ -39,8 +39,7 @@ test "a record shows the spared cores as they stood, and can be downloaded" {
     aim_for(curator, 30)
     _ = curator.send(approval(curator))
     vote(ann, "Ash", :keep)
-    change = Edit.of(details("Ash", 10, "Chalk,Coal"), details("Alder", 9, "Chalk"))
-    _ = curator.send(Server.catalog.update(row_of(ann, "Ash").id, change))
+    correct(curator, "Ash", details("Alder", 9, "Chalk"))
 
     tab = ann.open_tab("/disposals/1")
     expect tab.texts(css(".stats dd")) == ["30", "35", "2", "2"]

@@ -48,6 +48,13 @@ spec fn State.is_covered(self, id: Str) -> Bool {
 
 pub spec fn State.has_formation(self, id: Str) -> Bool { @formations.row(id) is not none }
 
+// Whether every formation that has left the catalog since `earlier` is one of these.
+pub spec fn State.has_lost_only(self, earlier: State, ids: [Text]) -> Bool {
+  every id: Text {
+    @has_formation(id) or not earlier.has_formation(id) or ids.has(id)
+  }
+}
+
 pub spec fn State.has_example(self, formation_id: Str) -> Bool {
   any id: Text { @is_shelved(id) and @passes_through(id, formation_id) }
 }

@@ -165,9 +165,10 @@ fn Library.apply(edit self, action: Action, new_name: Str) {
   match action {
     :list(drawn) => @ids.push(@curator.send(Server.catalog.add(drawn.details(new_name))))
     :correct(_, drawn, naming) => {
-      was = @curator.send(Server.cores.one(@ids[at])).details
+      core = @curator.send(Server.cores.one(@ids[at]))
+      (was, warned_of) = (core.details, core.row.layers.map(layer => layer.id))
       now = drawn.details(naming.applied_to(was.name, new_name))
-      _ = @curator.send(Server.catalog.update(@ids[at], Edit.of(was, now)))
+      _ = @curator.send(Server.catalog.update(@ids[at], warned_of, Edit.of(was, now)))
     }
     :remove(_) => {
       @curator.send(Server.catalog.remove(Seen.of(@curator.send(Server.cores.one(@ids[at])).row)))

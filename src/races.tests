@@ -48,8 +48,11 @@ test "of an approval and the loss of the example that it relies on, just one suc
     Pair { curator, elm, .. } = list_one_of_two()
     approving = approval(curator)
     removing = Server.catalog.remove(Seen.of(row_of(curator, "Elm")))
-    moving =
-      Server.catalog.update(elm.id, Edit.of(details("Elm", 1, "Salt"), details("Elm", 1, "Clay")))
+    moving = Server.catalog.update(
+      elm.id,
+      [],
+      Edit.of(details("Elm", 1, "Salt"), details("Elm", 1, "Clay")),
+    )
     replies = race(delays, i => {
       if i == 0 { return curator.post_call(approving) }
       if removes { curator.post_call(removing) } else { curator.post_call(moving) }
@@ -88,8 +91,11 @@ test "a vote that arrives with a correction doesn't count for the corrected core
 ) {
   play(() => {
     Pair { curator, ann, elm, .. } = list_one_of_two()
-    renaming =
-      Server.catalog.update(elm.id, Edit.of(details("Elm", 1, "Salt"), details("Oak", 1, "Salt")))
+    renaming = Server.catalog.update(
+      elm.id,
+      [],
+      Edit.of(details("Elm", 1, "Salt"), details("Oak", 1, "Salt")),
+    )
     replies = race(delays, i => if i == 0 {
       curator.post_call(renaming)
     } else {
@@ -99,6 +105,23 @@ test "a vote that arrives with a correction doesn't count for the corrected core
     oak = ann.send(Server.cores.one(elm.id))
     expect replies[0].status() == 200 and oak.row.tally == Tally {}
     expect replies[1].status() == if oak.votes_cleared_at is none { 400 } else { 200 }
+  })
+}
+
+test "of two corrections that each leave a formation to the other core, just one succeeds" (
+  delays: [Delay; 2],
+) {
+  play(() => {
+    Pair { curator, ash, elm, .. } = list_one_of_two()
+    corrections = [ash, elm].map(core => {
+      (was, now) = (details(core.name, core.boxes, "Salt"), details(core.name, core.boxes, "Clay"))
+      Server.catalog.update(core.id, [], Edit.of(was, now))
+    })
+
+    replies = race(delays, i => curator.post_call(corrections[i]))
+    expect replies.map(reply => reply.status()).sorted() == [200, 400]
+    expect curator.send(Server.formations.list()).map(it => "{it.about.name} {it.held}")
+      == ["Clay 1", "Salt 1"]
   })
 }
 

@@ -56,7 +56,7 @@ test "a vote is refused if its core has since been corrected or removed" {
     (curator, ann) = (stock_shelves(), joined("ann"))
     elm = row_of(ann, "Elm")
     correction = calls.Edit.of(details("Elm", 5, "Chalk"), details("Elm", 5, "Coal"))
-    _ = curator.send(Server.catalog.update(elm.id, correction))
+    _ = curator.send(Server.catalog.update(elm.id, [], correction))
     expect ann.send(voting_on(elm, :release)) fails e and e.code == "changed_elsewhere"
 
     vote(ann, "Elm", :release)
@@ -171,7 +171,7 @@ test "the first vote after a core is corrected on the screen is stopped" with te
     elm = row_of(ann, "Elm").id
     tab = ann.open_tab("/cores/{elm}")
     correction = calls.Edit.of(details("Elm", 5, "Chalk"), details("Elm", 5, "Coal"))
-    _ = curator.send(Server.catalog.update(elm, correction))
+    _ = curator.send(Server.catalog.update(elm, [], correction))
     expect becomes_true(15s, () => tab.texts(css(".log strong")) == ["Coal"])
     tab.click("Release Elm")
     expect row_of(ann, "Elm").my_vote is none

@@ -42,7 +42,7 @@ function within(limit, caller) {
 async function editCatalog(curator) {
   const details = { name: "Extra", locality: "", boxes: 1, formations: ["Chalk"], notes: "" };
   const id = await curator("catalog/add", { details });
-  await curator("catalog/update", { id, change: { was: details, now: { ...details, boxes: 2 } } });
+  await curator("catalog/update", { id, warned_of: [], change: { was: details, now: { ...details, boxes: 2 } } });
   await curator("catalog/remove", { seen: (await curator("cores/one", { id })).row });
 
   const chalk = (await curator("formations/list")).find(it => it.about.name === "Chalk");

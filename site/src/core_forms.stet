@@ -59,7 +59,7 @@ view EditCoreScreen(id: Text) at "/cores/{id}/edit" in Shell {
     edits={edit @draft}
     key={id}
     on.submit={
-      await Server.catalog.update(id, form)
+      await Server.catalog.update(id, @dropped.map(layer => layer.id), form)
       router.push("/cores/{id}")
     }
   >
