@@ -10,9 +10,9 @@ import ../share/votes { Choice, Tally }
 import ./access
 import ./cores
 import ./cores { CoreRow }
-import ./formations { nothing_visible }
+import ./formations { keep_record, nothing_visible }
 import ./spreadsheet
-import ./state { Core, Formation, State }
+import ./state { Core, Fate, Formation, State }
 
 // The names that a core's form suggests.
 export query formation_names(user: User, db: State) -> List<Text> {
@@ -83,7 +83,7 @@ export mutation update(
   }
 
   db.cores.put(id, core)
-  forget_unused(edit db, saved.formations, warned_of)
+  forget_unused(edit db, tx, saved.formations, warned_of, :taken_off(saved.name))
   details_of(db, access.core(db, id))
 }
 
@@ -101,7 +101,7 @@ export mutation remove(user: User, edit db: State, edit tx: Tx, seen: Seen<CoreR
   remove_votes(edit db, id)
   _ = db.remarks.remove_range(:under(id))
   warned_of = seen.value.layers.filter(layer => layer.examples == 1).map(layer => layer.id)
-  forget_unused(edit db, saved.formations, warned_of)
+  forget_unused(edit db, tx, saved.formations, warned_of, :removed_with(saved.name))
 }
 
 // A proof can't follow a total through `remove_range`, so this removes the votes one by one.
@@ -198,7 +198,7 @@ fn find_or_add_formation(edit db: State, edit tx: Tx, name: FormationName) -> Te
 
 // A formation that no core names any longer was listed by mistake. But if one of its cores has
 // been disposed of, that was on the promise that another would stay.
-fn forget_unused(edit db: State, formation_ids: [Text], warned_of: [Text]) {
+fn forget_unused(edit db: State, tx: Tx, formation_ids: [Text], warned_of: [Text], fate: Fate) {
   claim if succeeds { db.has_lost_only(old db, warned_of) }
   claim db.is_edit_of(old db)
   claim if succeeds {
@@ -226,6 +226,7 @@ fn forget_unused(edit db: State, formation_ids: [Text], warned_of: [Text]) {
       )
     }
 
+    keep_record(edit db, tx, id, fate)
     db.formations.remove(id)
   }
 }

@@ -176,6 +176,8 @@ test "a correction is refused if another curator's has left it a formation's onl
 
     tab.click("Save")
     expect tab.texts(css(".log strong")) == ["Chalk"] and row_of(ann, "Ash 1").locality == "Kent"
+    expect ann.send(Server.formations.records()).map(it => (it.curator, it.formation, it.fate))
+      == [("Curator", "Coal", :taken_off("Ash 1"))]
   })
 }
 

@@ -6,8 +6,9 @@ import server/backend { Tx, User }
 import ../share/geology { Period, Rock }
 import ../share/values { FormationName, name_key }
 import ./access
+import ./account
 import ./planner
-import ./state { Formation, State }
+import ./state { Fate, Formation, FormationRecord, State }
 
 pub data Description { name: FormationName, rock: Rock, period: Period }
 
@@ -40,7 +41,11 @@ export mutation describe(
   access.permit(tx.role, :edit_catalog)
   saved = db.formations.get(id) else fail calls.not_found("That formation isn't in the catalog.")
   Description { name, rock, period } = change.over(description(saved))
-  if name != saved.name { check_name(db, id, name) }
+  if name != saved.name {
+    check_name(db, id, name)
+    keep_record(edit db, tx, id, :renamed(name))
+  }
+
   db.formations.put(id, Formation { name, rock, period })
   Description { name, rock, period }
 }
@@ -57,4 +62,27 @@ fn check_name(db: State, id: Str, name: Str) {
 
 fn description(saved: Formation) -> Description {
   Description { name: saved.name, rock: saved.rock, period: saved.period }
+}
+
+// ## The record of formations that have left or been renamed
+
+pub data ShownRecord { key id: Text, made_at: Moment, curator: Text, formation: Text, fate: Fate }
+
+pub ShownRecord is fields.Fields
+
+// The newest comes first.
+export query records(_: User, db: State) -> List<ShownRecord> {
+  db.formation_records.all().reversed().map(row => {
+    (revision, formation_id) = row.key()
+    FormationRecord { curator_id, made_at, formation, fate } = row.value()
+    curator = account.name_of(db, curator_id)
+    ShownRecord { id: "{revision} {formation_id}", made_at, curator, formation, fate }
+  })
+}
+
+// Call this while the formation still has its old name.
+pub fn keep_record(edit db: State, tx: Tx, formation_id: Str, fate: Fate) {
+  formation = db.formation(formation_id).name
+  record = FormationRecord { curator_id: tx.user_id, made_at: tx.now, formation, fate }
+  db.formation_records.insert((db.revision, formation_id), record)
 }

@@ -1,8 +1,11 @@
+import calls { Seen }
 import test_tabs { css }
-import server/scenarios { TestClient }
+import server/scenarios { TestClient, anonymous, kill, move_clock, start }
 import ./account { joined }
-import ./library { hold_vote, row_of, stock_shelves }
+import ./catalog { correct, details }
+import ./library { hold_vote, proposed, row_of, spare_ash_for_coal, stock_shelves }
 import ./main { play }
+import ./people { invited }
 import ./proposal { aim_for }
 
 with scenarios, test_tabs
@@ -50,5 +53,52 @@ test "only the curator describes a formation, and not with another's name" {
     about = Description { name: "Oxford Clay", rock: :limestone, period: :jurassic }
     describing = Server.formations.describe(clay.id, Edit.of(about, about))
     expect ann.send(describing) fails e and e.kind is :forbidden
+  })
+}
+
+// ## The record of formations that have left or been renamed
+
+test "a formation that's taken off its only core is on record for everyone, for good" {
+  play(() => {
+    ((_, ann), (deputy, _)) = (spare_ash_for_coal(), invited("di", :curator))
+    tab = ann.open_tab("/formations")
+    expect tab.has_text(css(".records"), "None has so far.")
+    correct(deputy, "Ash 1", details("Elm 9", 10, "Chalk"))
+    kill()
+    start([])
+
+    tab.reload()
+    cells = tab.texts(css(".records tbody td"))
+    expect cells[0].starts_with("Mar 1, 2027")
+    expect cells[1..] == ["di", "Coal left the catalog when it was taken off Ash 1."]
+    expect anonymous().send(Server.formations.records()) fails e and e.kind is :signed_out
+  })
+}
+
+test "the newest record is first, with the names as they stood, even if the clock goes back" {
+  play(() => {
+    (curator, ann) = spare_ash_for_coal()
+    rename_formation(curator, "Coal", "Peat")
+    expect proposed(ann) == ["Ash 1 is the last Peat"]
+    move_clock(-1h)
+    curator.send(Server.catalog.remove(Seen.of(row_of(curator, "Ash 1"))))
+    rename_formation(curator, "Chalk", "CHALK")
+
+    expect ann.open_tab("/formations").texts(css(".records tbody td:last-child")) == [
+      "Chalk was renamed CHALK.",
+      "Peat left the catalog when Ash 1 was removed.",
+      "Coal was renamed Peat.",
+    ]
+  })
+}
+
+test "there's no record unless a formation leaves or is renamed" {
+  play(() => {
+    (curator, ann) = spare_ash_for_coal()
+    correct(curator, "Ash 1", details("Elm 9", 10, "Chalk,Coal"))
+    correct(curator, "Elm 9", details("Elm 9", 10, "Coal,Gault"))
+    rename_formation(curator, "Coal", "Coal")
+    expect rename_formation(curator, "Coal", "Gault") fails e and e.kind is :invalid
+    expect ann.send(Server.formations.records()).is_empty()
   })
 }

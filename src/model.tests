@@ -48,6 +48,7 @@ data Model {
   cores: List<ModelCore> = [],
   target: Int = 0,
   records: List<List<Text>> = [],
+  departures: List<Text> = [],
   is_stale: Bool = true,  // whether anything has changed since the curator looked
 }
 
@@ -146,6 +147,13 @@ fn Model.apply(edit self, action: Action, new_name: Str) -> Bool {
 
   if action.core() is some(at) and @cores[at % @cores.size].is_gone { return false }
   if Bed.all.any(bed => next.is_named(bed) and next.held(bed) == 0) { return false }
+  for bed in Bed.all {
+    if action.core() is some(at) and @is_named(bed) and not next.is_named(bed) {
+      how = if action is :remove(_) { "removed with" } else { "taken off" }
+      next.departures.push("{bed.name} {how} {@cores[at % @cores.size].name}")
+    }
+  }
+
   if next != self { next.is_stale = true }
   self = next
   true
@@ -209,6 +217,14 @@ fn Library.expect_same_as(self, model: Model) {
     == Bed.all
       .filter(bed => model.is_named(bed))
       .map(bed => "{bed.name} {model.held(bed)} {afterward.held(bed)}")
+
+  departures = @voters[0].send(Server.formations.records()).map(record => match record.fate {
+    :taken_off(core) => "{record.formation} taken off {core}"
+    :removed_with(core) => "{record.formation} removed with {core}"
+    :renamed(_) => panic("no history renames a formation")
+  })
+
+  expect departures.sorted() == model.departures.sorted()
 
   expect @curator.send(Server.history.list()).size == model.records.size
   for i, expected in model.records {

@@ -93,6 +93,16 @@ pub fn in_formations(edit db: State, user: User, secret: Secret) -> ProofOnly<Bo
   proof_only(identical(before, after))
 }
 
+pub fn in_formation_records(edit db: State, user: User, secret: Secret) -> ProofOnly<Bool> {
+  require secret.voter_id != user.id
+  claim succeeds and result
+
+  before = outcome(() => formations.records(user, db))
+  db.votes.put((secret.core_id, secret.voter_id), secret.vote)
+  after = outcome(() => formations.records(user, db))
+  proof_only(identical(before, after))
+}
+
 pub fn in_proposal(edit db: State, user: User, secret: Secret) -> ProofOnly<Bool> {
   require secret.voter_id != user.id
   claim succeeds and result

@@ -14,7 +14,19 @@ pub State is saved_state.Stored {
 
   fn rules(before: State, after: State, edit tx: saved_state.Tx) {
     // A new table won't compile until it's listed here.
-    State { names, formations, cores, votes, totals, remarks, target, disposals, revision } = after
+    State {
+      names,
+      formations,
+      cores,
+      votes,
+      totals,
+      remarks,
+      target,
+      disposals,
+      formation_records,
+      revision,
+    } = after
+
     is_curator = tx.role >= Role.curator.rank()
 
     only_own_name = names.all_changes(before.names, (id, _, _) => id == tx.user_id)
@@ -117,6 +129,31 @@ pub State is saved_state.Stored {
     )
     proved require kept_subject
 
+    is_traced = formations.all_changes(before.formations, (id, old_formation, formation) => {
+      key = (before.revision, id)
+      old_formation is none
+        or formation?.name == old_formation?.name
+        or (formation_records.has(key) and not before.formation_records.has(key))
+    })
+
+    kept_trace = tx.keeps_rule("no formation leaves or is renamed without a record", is_traced)
+    proved require kept_trace
+
+    are_true = formation_records.all_changes(
+      before.formation_records,
+      ((changed_revision, id), earlier, later) => {
+        record = later else return false
+        earlier is none
+          and changed_revision == before.revision
+          and record.curator_id == tx.user_id
+          and record.made_at == tx.now
+          and tells_change(before, after, id, record)
+      },
+    )
+    kept_truth =
+      tx.keeps_rule("a formation's record is true, and is never changed or lost", are_true)
+    proved require kept_truth
+
     // `invariants` would refuse a change that broke one of these, and no mutation ever tries to.
     if not tx.skips_proof {
       proved require if before.covers_every_formation() { after.covers_every_formation() }
@@ -167,6 +204,15 @@ fn became_another(before: State, after: State, core_id: Str) -> Bool {
   core_key(was.name) != core_key(now.name)
     or was.formations.any(id => not now.formations.has(id))
     or now.formations.any(id => not was.formations.has(id))
+}
+
+fn tells_change(before: State, after: State, formation_id: Str, record: FormationRecord) -> Bool {
+  was = before.formations.get(formation_id) else return false
+  now = after.formations.get(formation_id)
+  record.formation == was.name and match record.fate {
+    :renamed(name) => now is some(renamed) and renamed.name == name and name != was.name
+    :taken_off(_) | :removed_with(_) => now is none
+  }
 }
 
 fn has_free_names(before: State, after: State) -> Bool {

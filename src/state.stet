@@ -90,6 +90,11 @@ pub data Reprieve {
 
 pub data LastExample { formation: Text, rock: Rock, taken_above: List<Text> }
 
+// A formation that left the catalog or was renamed. Each name is as it stood before that change.
+pub data FormationRecord { curator_id: Text, made_at: Moment, formation: Text, fate: Fate }
+
+pub type Fate = taken_off(core: Text) | removed_with(core: Text) | renamed(to: Text)
+
 pub type State {
   // By user id. These are shown to others, and email addresses aren't.
   pub names: store.Table<Text, UserName> = store.Table(),
@@ -100,6 +105,9 @@ pub type State {
   pub remarks: store.Table<(Text, Text), Remark> = store.Table(),  // by core and id
   pub target: Target = 0,  // how many boxes still have to go
   pub disposals: store.Table<Int, Disposal> = store.Table(),  // numbered from 1
+
+  // By the revision that was changed, which keeps them in order, and the formation's id.
+  pub formation_records: store.Table<(Int, Text), FormationRecord> = store.Table(),
 
   // This goes up whenever anything that the disposal list depends on changes.
   pub readonly revision: Int = 0,

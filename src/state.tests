@@ -103,6 +103,62 @@ test "every formation has a core on the shelves, even when several cores come at
   expect is_saved == (has_formation == is_named)
 }
 
+const needs_record = "no formation leaves or is renamed without a record"
+const needs_true_record = "a formation's record is true, and is never changed or lost"
+
+fn coal_record(fate: Fate) -> FormationRecord {
+  FormationRecord { curator_id: "cleo", made_at: Moment.epoch(), formation: "Coal", fate }
+}
+
+fn force_fate(edit db: State, fate: Fate) {
+  if fate is :renamed(name) {
+    db.formations.put("coal", Formation { name })
+  } else {
+    db.formations.remove("coal")
+    db.votes.remove(("b", "ann"))
+    db.totals.remove("b")
+    db.cores.remove("b")
+  }
+}
+
+test "no formation leaves or is renamed without a record" {
+  fate = each(Fate.renamed("COAL"), Fate.removed_with("B"))
+  expect rule_broken_by(db => force_fate(edit db, fate)) == needs_record
+  expect is_allowed("cleo", db => {
+    force_fate(edit db, fate)
+    db.formation_records.put((0, "coal"), coal_record(fate))
+  })
+}
+
+test "a formation's record is true" {
+  right = coal_record(:renamed("Peat"))
+  wrong = each(
+    FormationRecord { ..right, curator_id: "ann" },
+    FormationRecord { ..right, made_at: Moment.epoch() + 1h },
+    FormationRecord { ..right, formation: "Peat" },
+    coal_record(:renamed("Lignite")),
+    coal_record(:taken_off("B")),
+  )
+  broken = rule_broken_by(db => {
+    force_fate(edit db, right.fate)
+    db.formation_records.put((0, "coal"), wrong)
+  })
+
+  expect broken == needs_true_record
+  expect rule_broken_by(db => db.formation_records.put((0, "coal"), right)) == needs_true_record
+}
+
+test "a formation's record is never changed or lost" {
+  key = (0, Text("coal"))
+  var recorded = sample_state()
+  recorded.formation_records.put(key, coal_record(:renamed("Peat")))
+  expect rule_broken_in(recorded, "cleo", db => db.formation_records.remove(key))
+    == needs_true_record
+  expect rule_broken_in(recorded, "cleo", db => {
+    db.formation_records.put(key, coal_record(:renamed("Lignite")))
+  }) == needs_true_record
+}
+
 test "only geologists vote, and each for themselves" {
   expect is_allowed("bo", db => force_vote(edit db, "a", "bo", :keep))
   expect not is_allowed(each("ann", "cleo"), db => force_vote(edit db, "a", "bo", :keep))

@@ -5,12 +5,13 @@ import extra/data_table { Column, DataTable, column }
 import widgets/dialog
 import ../../share/geology { Period, Rock }
 import ../../src/account
-import ../../src/formations { Coverage }
+import ../../src/formations { Coverage, ShownRecord }
 import ./layout { Field, Shell }
 import ./rocks { PeriodLabel, Swatch }
 
 view FormationsScreen() at "/formations" in Shell {
   live rows = await Server.formations.list()
+  live records = await Server.formations.records()
   live allowed = await Server.account.allowed()
   live columns = formation_columns(@allowed.has(:edit_catalog))
   live table = data_table.table(@rows, row => row.id, @columns, default_sort: "about.period")
@@ -34,6 +35,7 @@ view FormationsScreen() at "/formations" in Shell {
       <FormationCell row={row} field={field} on.edit={@editing_id = row.id}/>
     }
   </DataTable>
+  <RecordList records={@records}/>
   if @rows.first_where(row => row.id == @editing_id) is some(row) {
     <FormationEditor formation={row} on.close={@editing_id = ""}/>
   }
@@ -66,6 +68,33 @@ view FormationCell(row: Coverage, field: Text, on.edit) {
     else => <button class="ghost icon" aria-label="Edit {row.about.name}" on.click={on.edit()}>
       <Icon name={icons.pencil}/>
     </button>
+  }
+}
+
+view RecordList(records: List<ShownRecord>) {
+  live columns = [
+    column("made_at", "Date", sortable: false),
+    column("curator", "Curator", sortable: false),
+    column("change", "Change", cell_class: "wrap", has_data: false),
+  ]
+  live table = data_table.table(records, record => record.id, @columns)
+
+  <section class="records">
+    <h2>"Formations that have left or been renamed"</h2>
+    <data_table.Table table={@table} label="Changes to formations" empty="None has so far.">
+      view cell(record, field) {
+        if field == "change" { "{in_words(record)}" } else { "{@table.cell_text(record, field)}" }
+      }
+    </data_table.Table>
+    if @table.page_count > 1 { <data_table.Footer table={@table}/> }
+  </section>
+}
+
+fn in_words(record: ShownRecord) -> Text {
+  match record.fate {
+    :taken_off(core) => "{record.formation} left the catalog when it was taken off {core}."
+    :removed_with(core) => "{record.formation} left the catalog when {core} was removed."
+    :renamed(name) => "{record.formation} was renamed {name}."
   }
 }
 
