@@ -25,7 +25,7 @@ export query formation_names(user: User, db: State) -> List<Text> {
 // Returns the new core's id.
 export mutation add(edit db: State, edit tx: Tx, details: CoreDetails) -> Text {
   claim if succeeds and (old db).covers_every_formation() { db.covers_every_formation() }
-  claim db.is_edit_of(old db)
+  claim db.is_edit_of(old db) and db.has_every_core_of(old db)
 
   access.permit(tx.role, :edit_catalog)
   id = tx.new_id()
@@ -45,7 +45,7 @@ export mutation import_cores(edit db: State, edit tx: Tx, text: Text) -> Int {
 
   rows = spreadsheet.read(text) catch mistake { fail not_imported(mistake.line, mistake.reason) }
   for row in rows {
-    invariant db.is_edit_of(old db)
+    invariant db.is_edit_of(old db) and db.has_every_core_of(old db)
     invariant if (old db).covers_every_formation() { db.covers_every_formation() }
 
     _ = add(edit db, edit tx, row.core) catch calls.CallError(refusal) {
@@ -141,7 +141,7 @@ pub fn details_of(db: State, core: Core) -> CoreDetails {
 
 // Returns the row to save under `id`, once it has added any formations that are new.
 fn prepare_core(edit db: State, edit tx: Tx, id: Str, details: CoreDetails) -> Core {
-  claim db.is_edit_of(old db)
+  claim db.is_edit_of(old db) and db.has_every_formation_of(old db)
   claim if succeeds {
     result.disposal is none and every formation_id: Text {
       db.has_formation(formation_id)
@@ -154,6 +154,7 @@ fn prepare_core(edit db: State, edit tx: Tx, id: Str, details: CoreDetails) -> C
 
   var formations = List<Text>()
   for formation_name in details.formations {
+    invariant db.has_every_formation_of(old db)
     invariant every formation_id: Text {
       db.has_formation(formation_id)
         == ((old db).has_formation(formation_id) or formations.has(formation_id))
@@ -200,6 +201,7 @@ fn find_or_add_formation(edit db: State, edit tx: Tx, name: FormationName) -> Te
 // been disposed of, that was on the promise that another would stay.
 fn forget_unused(edit db: State, tx: Tx, formation_ids: [Text], warned_of: [Text], fate: Fate) {
   claim if succeeds { db.has_lost_only(old db, warned_of) }
+  claim if succeeds { db.records_losses(old db, tx.user_id, tx.now, fate) }
   claim db.is_edit_of(old db)
   claim if succeeds {
     every id: Text {
@@ -212,6 +214,8 @@ fn forget_unused(edit db: State, tx: Tx, formation_ids: [Text], warned_of: [Text
   }
 
   for id in formation_ids {
+    invariant db.records_losses(old db, tx.user_id, tx.now, fate)
+
     if db.examples_of(id) > 0 { continue }
     name = db.formation(id).name
     if db.is_named(id) {

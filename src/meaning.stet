@@ -55,6 +55,32 @@ pub spec fn State.has_lost_only(self, earlier: State, ids: [Text]) -> Bool {
   }
 }
 
+// Whether each formation that has left since `earlier` has this new record, and no other record or
+// formation differs.
+pub spec fn State.records_losses(
+  self,
+  earlier: State,
+  curator_id: Text,
+  made_at: Moment,
+  fate: Fate,
+) -> Bool {
+  @revision == earlier.revision
+    and earlier.has_every_formation_of(self)
+    and every key: (Int, Text) {
+      if key.0 == @revision
+          and not @has_formation(key.1)
+          and earlier.formations.row(key.1) is some(lost) {
+        earlier.formation_records.row(key) is none
+          and identical(
+            @formation_records.row(key),
+            some(FormationRecord { curator_id, made_at, formation: lost.name, fate }),
+          )
+      } else {
+        identical(@formation_records.row(key), earlier.formation_records.row(key))
+      }
+    }
+}
+
 pub spec fn State.has_example(self, formation_id: Str) -> Bool {
   any id: Text { @is_shelved(id) and @passes_through(id, formation_id) }
 }
@@ -145,6 +171,19 @@ spec fn State.has_same_votes_and_holdings(self, other: State) -> Bool {
 // Whether the catalog was reached by editing the other's. Only then can a rule see what changed.
 pub spec fn State.is_edit_of(self, other: State) -> Bool {
   @cores.has_same_origin(other.cores) and @formations.has_same_origin(other.formations)
+}
+
+// Whether the other's cores are all still here, unchanged.
+pub spec fn State.has_every_core_of(self, other: State) -> Bool {
+  every id: Text {
+    other.cores.row(id) is none or identical(@cores.row(id), other.cores.row(id))
+  }
+}
+
+pub spec fn State.has_every_formation_of(self, other: State) -> Bool {
+  every id: Text {
+    not other.has_formation(id) or identical(@formations.row(id), other.formations.row(id))
+  }
 }
 
 // This stops being proved if the list comes to depend on something that isn't named above.
