@@ -43,6 +43,15 @@ async function editCatalog(curator) {
   const details = { name: "Extra", locality: "", boxes: 1, formations: ["Chalk"], notes: "" };
   const id = await curator("catalog/add", { details });
   await curator("catalog/update", { id, warned_of: [], change: { was: details, now: { ...details, boxes: 2 } } });
+
+  // A core can have a hundred formations, and each leaves a record when it's taken off.
+  const was = { ...details, boxes: 2 };
+  const deep = { ...was, formations: Array.from({ length: 100 }, (_, i) => `Slip ${i}`) };
+  await curator("catalog/update", { id, warned_of: [], change: { was, now: deep } });
+  const warned_of = (await curator("cores/one", { id })).row.layers.map(layer => layer.id);
+  const recordCount = (await curator("formations/records")).length;
+  await curator("catalog/update", { id, warned_of, change: { was: deep, now: { ...was, name: "Spare" } } });
+  assert.equal((await curator("formations/records")).length, recordCount + 100);
   await curator("catalog/remove", { seen: (await curator("cores/one", { id })).row });
 
   const chalk = (await curator("formations/list")).find(it => it.about.name === "Chalk");
