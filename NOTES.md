@@ -38,8 +38,8 @@ The brief is silent on these. Each says what the app does until the owner decide
 - Votes stand through any other correction: boxes, locality, notes, the order of formations, a respelling of the same name, or renaming a formation.
 - Votes stand through the approval of other cores, and after their geologist leaves or becomes a curator.
 - Remarks aren't limited or moderated. Anyone who is signed in can post any number, under any name that they choose, and a curator can't take one down.
-- A new name is refused if it matches another core's, even one that has gone. Two core names match if they have the same letters and digits, ignoring capitals, except that anything visible or a space between two digits keeps them apart. So Ash 1 is ash-1, and Ash 1-1 is Ash 1/1 but not Ash 11. Accents count, and so do numerals such as ½.
-- Two formation names match if they differ only in capitals and extra spaces. Invisible characters count as nothing, in either kind of name.
+- A new name is refused if it matches another core's, even one that has gone. Two core names match if they have the same letters and digits, ignoring capitals, except that a space, punctuation or a symbol between two digits keeps them apart. So Ash 1 is ash-1, and Ash 1-1 is Ash 1/1 but not Ash 11. Accents count, and so do numerals such as ½.
+- No new formation name may match another. Two match if they differ only in capitals and extra spaces. Invisible characters count as nothing, in either kind of name.
 - A new core name needs a letter or a digit, and a new formation name needs something visible.
 - Names that were saved before these rules stay as they are, and their cores can be corrected or removed. Two such cores that match still count as two examples, and can be respelled unless only capitals and spaces would tell them apart. Two such formations stay two, and a core's form keeps the one that it had.
 - A core passes through at least one formation. One that's named twice counts once.

@@ -2,6 +2,8 @@
 
 A web app for a core library that has run out of shelves. The curator lists the cores, by hand or from a spreadsheet, and sets how many boxes must go. Geologists vote to keep or release each one. The app proposes a disposal list, explains which cores it spared as the last of a formation, and keeps a record of each list that the curator approves. NOTES.md has the rules, and the questions that the brief left open.
 
+**It only catches a core that's listed twice if the two names match on their letters and digits,** as Ash 1 and ash-1 do. Any other double listing is for the curator to catch. That includes Ash 01, Ash No. 1, a look-alike letter from another alphabet, and a pair that was saved before this check. Until one of the two is removed, they count as two examples, so the real core can be proposed for disposal.
+
 ## Starting it
 It's written in Stet, and needs Node 22.15 or later to develop and test.
 
@@ -16,7 +18,7 @@ Open http://127.0.0.1:8081 and sign in with those details, which make you the cu
 ## What's proved, and what's only tested
 The proofs are about calls that end without a panic, and within the server's limits on time and memory. They assume that Stet's store works as it says, and that signing in finds the right person and role.
 
-They're also about the catalog, and not the rock. That a core is saved with the formations that the curator typed or imported is only tested, and a curator's correction can remove a formation, as NOTES.md explains.
+They're also about the catalog, and not the rock. That a core is saved with the formations that the curator typed or imported is only tested, and a curator can still take a formation off its only core, which leaves a record.
 
 **Proved of the proposed list** (src/planner.stet, `State.plan` and src/proposal.stet):
 - It's worked out from just the cores on the shelves, each with its own saved boxes, formations and totals.
@@ -28,14 +30,20 @@ They're also about the catalog, and not the rock. That a core is saved with the 
 **Proved of every mutation,** including any that's added later (src/rules.stet):
 - Every formation has a core on the shelves, and none leaves the catalog while a core names it, even one that has gone.
 - A core's totals are its votes, and nobody has two votes on it.
+- A change that gives a core a different name or different formations leaves it with no votes. Which names count as different is only tested, and so is the date that its page gives for this.
+- No formation leaves the catalog or changes its name without a new record, and no record is changed or lost. A record is only made for such a change, and has its time, its curator, the formation's old name and any new one. The core that it names, and how the records are shown, are only tested.
 - A core only goes with a release majority and an approval, and a disposal takes exactly the proposed list.
 - A disposal records that list's target and its spared cores, and what it doesn't free becomes the new target.
 - Each change to a vote, a core, a formation or the target raises the revision number, so a revision has just one list, unless a backup is restored. A disposal is only saved with the latest one.
 - A saved disposal, the cores that have gone and the votes on them never change.
 - Only a curator changes the catalog, the target or someone else's name, or approves a disposal.
-- A curator never casts a vote, and nobody changes another's vote or remark, except by removing its core.
+- A curator never casts a vote, and nobody changes another's vote or remark, except by removing its core. The one other exception is a correction that gives a core a different name or different formations, which takes all of that core's votes and no others.
 
 These are also checked at each save, which is refused if it breaks one. The first two are proved to stay true once they're true, as they are of a new library. Rows that another release saved are checked for both at a start. That this check misses nothing is proved for the formations, and only tested for the totals.
+
+That a new name doesn't match another is checked at each save too, but isn't proved.
+
+**Proved of a correction** (src/catalog.stet): it only takes a formation out of the catalog if the call says that the curator was warned of that one. That the form says so just when it shows the warning is only tested, and so is the number of votes that it says will go.
 
 **Proved of voting** (src/voting.stet): a vote that's accepted is saved as it was sent, on that core and for that geologist, and changes no other.
 
@@ -44,12 +52,13 @@ These are also checked at each save, which is refused if it breaks one. The firs
 - Its record reads back with that list's target, cores and spared cores, and all of their reasons. Its date and its curator's name are only tested.
 - No screen approves a list or removes a core until a dialog has been answered yes. What the dialog says, and that the page sends the number of the list that it showed, are only tested.
 
-**Proved of privacy** (src/privacy.stet): none of the ten queries that are given the library depends on how anyone else voted, or on whether they did, apart from the totals. A new query needs a proof of its own, and test/privacy_proofs.mjs fails until it has one. That the other calls give nothing away, even in a refusal, is only tested. The compiler also checks that a vote is only opened by `access.own_vote` and by the checks on saved rows.
+**Proved of privacy** (src/privacy.stet): none of the eleven queries that are given the library depends on how anyone else voted, or on whether they did, apart from the totals. A new query needs a proof of its own, and test/privacy_proofs.mjs fails until it has one. That the other calls give nothing away, even in a refusal, is only tested. The compiler also checks that a vote is only opened by `access.own_vote` and by the checks on saved rows.
 
 **Everything else is only tested.** That includes who may read what, that the right people's other calls succeed, names and imports, the screens, lost replies, crashes, and speed.
 - The scripts in test/ time long searches with 10,000 cores, and approval, an import, the other changes to the catalog and the main queries with 50,000. The list of cores ran out of memory at 180,000 cores, which named 700,000 formations between them, counting repeats.
 - src/model.tests compares the whole server with a plain model, on generated histories.
-- Each of five races is run in about 200 orders.
+- src/names.tests compares the rules for names with a plain reading of them, on generated names. It also opens test/old_library, which was saved before those rules and has names that now match.
+- Each of seven races is run in about 200 orders.
 - A long record is tested to be whole in its print styles. How it breaks into sheets has only been looked at, in a PDF from Chromium, and that the Print button works has only been tried by hand.
 
 ## Finding your way

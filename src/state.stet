@@ -90,7 +90,7 @@ pub data Reprieve {
 
 pub data LastExample { formation: Text, rock: Rock, taken_above: List<Text> }
 
-// A formation that left the catalog or was renamed. Each name is as it stood before that change.
+// A formation that left the catalog or was renamed. Its name and its core's are as they stood.
 pub data FormationRecord { curator_id: Text, made_at: Moment, formation: Text, fate: Fate }
 
 pub type Fate = taken_off(core: Text) | removed_with(core: Text) | renamed(to: Text)
