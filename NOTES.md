@@ -1,17 +1,16 @@
 # Notes
 
 ## Open questions
-The brief is silent on these. Each says what the app does until the owner decides otherwise.
+Each says what the app does until the owner decides otherwise.
 
-- **Is there a quorum?** No. A release majority is more release votes than keep votes, among those cast, so one vote can be enough, even one that the approving curator cast as a geologist. The list shows each core's votes, so the curator can see a thin one. The alternative is a least number of votes.
-- **Does voting ever close?** No, so a geologist who keeps changing a vote holds up approval until they're disabled. The alternative is to let the curator close it.
+- **Which name does a round keep for a core that's withdrawn, and then renamed before the round ends?** The one that it had when it was withdrawn, since the reason was written about that. The alternative is its name when the round ended.
 
 ## Rules that always hold
 ### Who may see and do what
 - A visitor sees only the sign-in page. Nobody joins without a curator's invitation.
-- Everyone who is signed in sees the cores, the formations and the record of their changes, the vote totals, the remarks, the proposed list and past disposals.
+- Everyone who is signed in sees the cores, the formations and the record of their changes, the vote totals, the remarks, the proposed list, past disposals, and the rounds with their withdrawn cores and the reasons for them.
 - Only a curator lists, corrects or removes cores, describes formations, sets how many boxes must go, and sees or manages people's accounts.
-- Only a curator approves a disposal.
+- Only a curator approves a disposal, opens, postpones, closes or abandons a round, or withdraws a core from it.
 - Only geologists vote, and curators don't. Each has one vote on a core, and only they can change it or take it back.
 - Apart from removing a listing, only a correction that gives a core a different name or different formations takes away someone else's vote. It takes all of that core's votes and no others.
 - Nobody is shown how someone else voted, not even a curator. Votes aren't anonymous, though: the server stores who cast them, and people who watch the totals may work it out.
@@ -24,15 +23,34 @@ The brief is silent on these. Each says what the app does until the owner decide
 - A core's totals are the votes that were cast on it.
 - No vote counts for a core that has been given a different name or different formations since it was cast. Votes that were saved before this rule stand until the next such correction.
 - No core is disposed of without a release majority.
-- Cores with a release majority are taken by margin, widest first, until enough boxes are freed. One is skipped if it's the last example of a formation, counting those above it as gone.
-- What's disposed of is exactly the list that the curator was shown. Approval fails if any vote, core, formation or the target has changed since, even if it was changed back.
+- The list considers the cores with a release majority. Once a library has opened a round, they also have to be on the current shortlist and have its quorum, so between rounds the list is empty.
+- Those cores are taken by margin, widest first, until enough boxes are freed. One is skipped if it's the last example of a formation, counting those above it as gone. Every core on the shelves counts as an example, whether or not it's shortlisted.
+- What's disposed of is exactly the list that the curator was shown. Approval fails if any vote, core, formation or the target has changed since, even if it was changed back, or if a round has opened or ended, or a core has been withdrawn.
 - A disposal's record has that list's target and its spared cores, and what it doesn't free is still to go.
 - A disposal is final. Its record, its cores and their votes never change again.
+
+### Rounds
+- A round opens with a name, a shortlist of 1 to 5,000 cores on the shelves, a quorum from 1 to 100 and a closing time in the future. None opens until the last has ended.
+- The quorum is the fewest release votes that a core needs. It never changes, and the shortlist never grows.
+- Once a library has opened a round, a core only goes if it's still on the current round's shortlist after closing, with a release majority and that round's quorum.
+- Once a library has opened a round, geologists vote only on shortlisted cores, and only while the round is open. From its closing until the next one opens, nobody casts, changes or takes back a vote.
+- Votes from before a round count in it, and no step of a round clears any. A correction still does, even after closing.
+- A round closes at its closing time, even if the server is stopped then. Until then a curator can postpone that time, or close it at once. It never reopens.
+- A core leaves the shortlist only when it's withdrawn with a reason, or its listing is removed. A withdrawn core keeps its votes.
+- A round ends when its list is approved, which it has to be closed for, or when it's abandoned. Abandoning it disposes of nothing, and leaves the target as it was.
+- A round that has ended never changes, and nor do its shortlist and its withdrawn cores. A disposal's record names its round.
 
 ## Other rules that people will notice
 - Cores go whole, so a list may free more boxes than were asked for.
 - Of two cores with the same margin, the one with more boxes goes first, and then the one that was listed first.
 - A curator may approve a list that frees too few boxes. What's still needed becomes the new target.
+- A round's name and a withdrawal's reason need something visible, and the reason may be up to 200 characters. Two rounds may share a name.
+- Picking all that match adds the cores that match at that moment, on every page, to those already picked. It's refused if over 5,000 match. A round isn't opened if a picked core has since left the shelves.
+- Postponing only moves a closing time later. A round that's abandoned while it's open closes at that moment. Closing or abandoning a round has to be confirmed.
+- While a round is open its list is marked provisional. Shortlisted cores with a release majority but no quorum are shown apart, as "Too few votes".
+- The cores and proposal screens give the round's name, quorum and closing time, in the reader's time zone. A core's page says why it can't be voted on.
+- During a round the cores can be filtered to the shortlist, and a geologist's progress and "Show the rest" cover just that. Between rounds there's no such filter, and no progress is shown.
+- Past rounds are listed newest first, each with its name, quorum, when it closed, its shortlist's final size, its withdrawn cores and how it ended. A withdrawn core stays there even if its listing is removed.
 - There can be several curators, so that one can hand over to the next.
 - A core's form says how many votes a correction will clear, and any that arrive before it's saved are cleared too. The core's page then says when votes were last cleared, if there were any. Remarks stay.
 - Votes stand through any other correction: boxes, locality, notes, the order of formations, a respelling of the same name, or renaming a formation.
@@ -51,7 +69,7 @@ The brief is silent on these. Each says what the app does until the owner decide
 - An import adds all of its rows or none, and may be up to 500 KB. It ignores other columns, unless one could hold more formations: anything under a blank heading, or under one such as Formation 2, stops it. So does a ditto mark that joins pasted cells.
 - A search of the cores and its filters may come to 32 KB, which is about 800 ticked formations.
 - A vote is refused if the core's name, boxes or formations were corrected after the geologist saw them.
-- Voting is open even with no target. A remark, or a vote that's sent again unchanged, doesn't hold up approval.
+- Voting doesn't wait for a target, and remarks are open at all times. A remark, a vote that's sent again unchanged, and a round's being postponed or closed don't hold up approval.
 - A core that has gone keeps its page, and can still be remarked on.
-- A printed list names each core's formations, and stops after about 10,000 cores, with a count of the rest. The download has no limit.
+- The list of cores to go and a disposal's record name each core's formations. A printed list stops after about 10,000 cores, with a count of the rest. The download has no limit.
 - People can change their own name. A disposal's record shows today's names for its curator and for the formations of the cores that went, and shows the spared cores as they stood. A formation's record shows today's name for its curator too.
