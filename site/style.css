@@ -28,7 +28,6 @@ fieldset[name=code] { display: contents }
 .list > li { column-gap: 0.75rem }
 .turnout progress { width: 10rem }
 @media print { .screen-only { display: none } }
-@media screen { .paper-only { display: none } }
 
 /* Forms */
 .field { display: grid; gap: 0.375rem }
@@ -50,5 +49,5 @@ td .titled { width: max-content; max-width: 15rem; white-space: normal }
 
 /* The list of cores to go scrolls on a screen, and is printed whole. */
 .taken td .titled { width: auto }
-.taken .paper-only { white-space: normal }
+.taken .strata { flex-wrap: wrap; gap: 0.25rem 0.75rem; white-space: normal; overflow-wrap: anywhere }
 @media screen { .taken { max-height: 80vh } }

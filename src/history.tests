@@ -93,9 +93,9 @@ test "a record shows its own curator, date, figures and reasons, and links to it
     expect tab.has_text(css("hgroup"), "Approved by di on Mar 1, 2027, 11:00")
     expect tab.texts(css(".stats dd")) == ["50", "20", "3", "1"]
     expect tab.texts(css(".taken tbody td")).filter(text => text != "") == [
-      "Oak Ynys Môn", "0 keep · 3 release", "+3", "7", "7",
-      "Yew Deal, Kent", "1 keep · 2 release", "+1", "9", "16",
-      "Box", "0 keep · 1 release", "+1", "4", "20",
+      "Oak Ynys Môn", "Salt, Coal", "0 keep · 3 release", "+3", "7", "7",
+      "Yew Deal, Kent", "Salt", "1 keep · 2 release", "+1", "9", "16",
+      "Box", "Chalk", "0 keep · 1 release", "+1", "4", "20",
     ]
     expect tab.texts(css(".reason")) == [
       "The last core of Salt once Oak and Yew, higher on the list, have gone.",
@@ -134,11 +134,11 @@ test "a long record is printed whole, with its formations' names and without its
     aim_for(curator, 100)
     _ = curator.send(approval(curator))
     tab = ann.open_tab("/disposals/1")
-    expect tab.is_visible("Print") and not tab.is_visible("Chalk, Gault Clay")
+    expect tab.is_visible("Print") and tab.is_visible("Chalk, Gault Clay")
 
     tab.set_printing(true)
     expect tab.texts(css(".taken a")) == List.filled_by(60, i => "Core {100 + i}")
-    expect tab.texts(css(".taken .paper-only")) == List.filled(60, Text("Chalk, Gault Clay"))
+    expect tab.texts(css(".taken .strata")) == List.filled(60, Text("Chalk, Gault Clay"))
     expect tab.texts(css(".spared a")) == ["Core 160"]
 
     // A box that scrolled would leave the last row below the end of the page.

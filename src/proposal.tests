@@ -22,8 +22,8 @@ test "the list shows what goes, and explains each core that's spared" with test_
     expect tab.texts(css(".stats dd")) == ["30", "35", "2", "2"]
     expect tab.is_visible("The list meets the target, with 5 boxes over.")
     expect tab.texts(css(".taken tbody td")).filter(text => text != "") == [
-      "Birch", "0 keep · 2 release", "+2", "20", "20",
-      "Dale", "0 keep · 1 release", "+1", "15", "35",
+      "Birch", "Chalk, Salt", "0 keep · 2 release", "+2", "20", "20",
+      "Dale", "Clay", "0 keep · 1 release", "+1", "15", "35",
     ]
     expect tab.texts(css(".spared a")) == ["Ash", "Cedar"]
     expect tab.texts(css(".spared small"))[1] == "30 boxes · voted 2 to 1 for release"

@@ -6,7 +6,7 @@ import ../../src/cores { CoreRow, Outlook, Summary }
 import ./ballot { TallyBar, VoteButtons }
 import ./layout { Shell }
 import ./outlook { OutlookBadge }
-import ./rocks { CoreStrip }
+import ./rocks { NamedStrip }
 import ./wording
 
 view CoresScreen(
@@ -106,10 +106,7 @@ view CoreCell(core: CoreRow, field: Text) {
     "name" => <div class="titled">
       <a href="/cores/{core.id}">{core.name}</a><small>{core.locality}</small>
     </div>
-    "layers" => <div class="pictured strata">
-      <CoreStrip layers={core.layers}/>
-      <small>{core.layers.map(layer => layer.name).join(", ")}</small>
-    </div>
+    "layers" => <NamedStrip layers={core.layers}/>
     "margin" => <TallyBar tally={core.tally}/>
     "outlook" => <OutlookBadge outlook={core.outlook}/>
     "vote" => <VoteButtons core={core}/>

@@ -2,13 +2,13 @@
 import extra/data_table { column }
 import ../../src/proposal { Reason, SparedCore, TakenCore }
 import ./ballot { TallyBar }
-import ./rocks { CoreStrip, Swatch }
+import ./rocks { NamedStrip, Swatch }
 import ./wording
 
 pub view TakenTable(cores: List<TakenCore>) {
   live columns = [
     column("name", "Core", sortable: false, cell_class: "wrap"),
-    column("layers", "Formations", width: 136, has_data: false),
+    column("layers", "Formations", width: 136, cell_class: "wrap", has_data: false),
     column("votes", "Votes", width: 156, has_data: false),
     column("margin", "Margin", width: 72, numeric: true, has_data: false),
     column("boxes", "Boxes", sortable: false, width: 76),
@@ -22,11 +22,7 @@ pub view TakenTable(cores: List<TakenCore>) {
         "name" => <div class="titled">
           <a href="/cores/{core.id}">{core.name}</a><small>{core.locality}</small>
         </div>
-        "layers" => <div>
-          <CoreStrip layers={core.layers}/>
-          // The strip names its formations in tooltips, which paper doesn't have.
-          <small class="paper-only">{core.layers.map(layer => layer.name).join(", ")}</small>
-        </div>
+        "layers" => <NamedStrip layers={core.layers}/>
         "votes" => <TallyBar tally={core.tally}/>
         "margin" => "+{core.tally.margin()}"
         else => "{@table.cell_text(core, field)}"

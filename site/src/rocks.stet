@@ -10,8 +10,15 @@ pub view PeriodLabel(period: Period) {
   <span class="period"><span style.background-color={period.color}></span>{period.label}</span>
 }
 
+pub view NamedStrip(layers: [Layer]) {
+  <div class="pictured strata">
+    <CoreStrip layers={layers}/>
+    <small>{layers.map(layer => layer.name).join(", ")}</small>
+  </div>
+}
+
 // A core lying on its side, with its top at the start.
-pub view CoreStrip(layers: [Layer]) {
+view CoreStrip(layers: [Layer]) {
   <span class="strip" aria-hidden="true">
     for layer in layers {
       <span class="rock rock-{layer.rock.name}" data-tip={layer.name}></span>
