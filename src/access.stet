@@ -8,7 +8,7 @@ import ./roles
 import ./roles { Role }
 import ./state { Core, Remark, State }
 
-pub type Action = vote | edit_catalog | set_target | approve | manage_people
+pub type Action = vote | edit_catalog | set_target | approve | run_rounds | manage_people
 
 // Says why a role may not do something, or none if it may. The first row that matches wins.
 table refusal(role: Role, action: Action) -> Str? {
@@ -18,6 +18,7 @@ table refusal(role: Role, action: Action) -> Str? {
   :geologist | :edit_catalog  => "Only the curator can change the catalog."
   :geologist | :set_target    => "Only the curator can set how many boxes must go."
   :geologist | :approve       => "Only the curator can approve a disposal."
+  :geologist | :run_rounds    => "Only the curator can run a round."
   :geologist | :manage_people => "Only the curator can manage people."
 }
 

@@ -98,6 +98,7 @@ export mutation remove(user: User, edit db: State, edit tx: Tx, seen: Seen<CoreR
   saved = access.shelved_core(db, id)
   seen.check_unchanged(cores.one(user, db, id).row)
   db.cores.remove(id)
+  if db.is_shortlisted(id) { db.shortlists.remove((db.round_number(), id)) }
   remove_votes(edit db, id)
   _ = db.remarks.remove_range(:under(id))
   warned_of = seen.value.layers.filter(layer => layer.examples == 1).map(layer => layer.id)

@@ -2,8 +2,15 @@
 import ../share/values { BoxCount }
 import ../share/votes { Tally }
 
-// A core on the shelves. Ids sort in the order that cores were listed.
-pub data Holding { id: Text, boxes: BoxCount, formations: Set<Text>, tally: Tally }
+// A core on the shelves. Ids sort in the order that cores were listed. One that isn't
+// eligible stays whatever its votes, and still counts as an example.
+pub data Holding {
+  id: Text,
+  boxes: BoxCount,
+  formations: Set<Text>,
+  tally: Tally,
+  is_eligible: Bool,
+}
 
 pub type Verdict =
   | taken
@@ -17,7 +24,7 @@ pub fn Step.last_of(self) -> List<Text> {
   if @verdict is :spared(ids) { ids } else { [] }
 }
 
-// Returns each core that has a release majority, in order, with what becomes of it.
+// Returns each eligible core that has a release majority, in order, with what becomes of it.
 pub fn propose(shelves: [Holding], target: Int) -> List<Step> {
   // Each verdict follows from those above it.
   claim identical(result.map(step => step.core), rank(shelves))
@@ -35,10 +42,9 @@ pub fn propose(shelves: [Holding], target: Int) -> List<Step> {
     }
   }
 
-  // Each step is about a core from the shelves that has a release majority, and none comes twice.
+  // Each step is about a candidate from the shelves, and none comes twice.
   claim every step in result {
-    step.core.tally.release > step.core.tally.keep
-      and any core in shelves { identical(core, step.core) }
+    is_candidate(step.core) and any core in shelves { identical(core, step.core) }
   }
 
   claim if shelves.all_distinct(core => core.id) { result.all_distinct(step => step.core.id) }
@@ -89,12 +95,12 @@ pub fn taken_ids(steps: [Step]) -> List<Text> {
 // The widest margin comes first. In a tie the larger core does, so that fewer have to go, and then
 // the one that was listed first.
 fn rank(shelves: [Holding]) -> List<Holding> {
-  claim is_permutation(result, shelves.filter(core => core.tally.release > core.tally.keep))
+  claim is_permutation(result, shelves.filter(core => is_candidate(core)))
   claim every j in 0..result.size {
     every i in 0..j { not outranks(result[j], result[i]) }
   }
 
-  var ranked = shelves.filter(core => core.tally.margin() > 0)
+  var ranked = shelves.filter(core => core.is_eligible and core.tally.margin() > 0)
   ranked.sort_by(core => (-core.tally.margin(), -core.boxes, core.id[..]))
   ranked
 }
@@ -138,6 +144,10 @@ fn add_to_each(edit counts: Map<Text, Int>, keys: Set<Text>, amount: Int) {
 
 // ## What the claims mean
 
+pub spec fn is_candidate(core: Holding) -> Bool {
+  core.is_eligible and core.tally.release > core.tally.keep
+}
+
 // Whether `a` has to be considered before `b`. Two cores only tie if they have the same id.
 spec fn outranks(a: Holding, b: Holding) -> Bool {
   (margin_a, margin_b) = (a.tally.release - a.tally.keep, b.tally.release - b.tally.keep)
@@ -177,39 +187,38 @@ pub spec fn leaves_example(shelves: [Holding], steps: [Step], formation: Text) -
 
 // ## Lemmas
 
-spec fn has_step_for_each_majority(shelves: [Holding], steps: [Step]) -> Bool {
-  voted = shelves.filter(core => core.tally.release > core.tally.keep)
+spec fn has_step_for_each_candidate(shelves: [Holding], steps: [Step]) -> Bool {
+  voted = shelves.filter(core => is_candidate(core))
   is_permutation(steps.map(step => step.core), voted)
 }
 
 proof fn keeps_ids_distinct(shelves: [Holding], steps: [Step]) {
-  require has_step_for_each_majority(shelves, steps)
+  require has_step_for_each_candidate(shelves, steps)
   claim if shelves.all_distinct(core => core.id) { steps.all_distinct(step => step.core.id) }
 
   if shelves.all_distinct(core => core.id) {
-    prove shelves.filter(core => core.tally.release > core.tally.keep).all_distinct(core => core.id)
+    prove shelves.filter(core => is_candidate(core)).all_distinct(core => core.id)
     prove steps.map(step => step.core).all_distinct(core => core.id)
   }
 }
 
-// If the count says that a core is left, it either has no majority or has a step that isn't taken.
+// If the count says that a core is left, it either isn't a candidate or has a step that isn't
+// taken.
 proof fn finds_example(shelves: [Holding], steps: [Step], formation: Text) {
   require shelves.all_distinct(core => core.id)
-  require has_step_for_each_majority(shelves, steps)
+  require has_step_for_each_candidate(shelves, steps)
   require examples_left(shelves, steps, formation) >= 1
   claim leaves_example(shelves, steps, formation)
 
   ranked = steps.map(step => step.core)
-  voted = shelves.filter(core => core.tally.release > core.tally.keep)
+  voted = shelves.filter(core => is_candidate(core))
   keeps_ids_distinct(shelves, steps)
   prove every step in steps {
-    step.core.tally.release > step.core.tally.keep
-      and any core in shelves { identical(core, step.core) }
+    is_candidate(step.core) and any core in shelves { identical(core, step.core) }
   }
 
-  if shelves.first_where(
-    core => core.formations.has(formation) and core.tally.release <= core.tally.keep
-  ) is some(core) {
+  if shelves.first_where(core => core.formations.has(formation) and not is_candidate(core))
+      is some(core) {
     prove not takes(steps, core.id)
   } else {
     prove voted.count(core => core.formations.has(formation))

@@ -1,6 +1,6 @@
 fn holding(id: Str, boxes: BoxCount, formations: Str, release: Size, keep: Size = 0) -> Holding {
   ids = formations.split(' ').list().map(name => Text(name))
-  Holding { id, boxes, formations: Set.of(ids), tally: Tally { keep, release } }
+  Holding { id, boxes, formations: Set.of(ids), tally: Tally { keep, release }, is_eligible: true }
 }
 
 fn verdicts(shelves: [Holding], target: Int) -> List<Text> {
@@ -36,16 +36,22 @@ test "a spared core frees nothing, and still counts as an example of its other f
   expect verdicts(shelves, 10) == ["a is the last coal salt", "b goes"]
 }
 
+test "a core that isn't eligible stays whatever its votes, and counts as an example" {
+  held_back = Holding { ..holding("a", 50, "coal", 9), is_eligible: false }
+  expect verdicts([held_back, holding("b", 5, "coal", 1)], 99) == ["b goes"]
+}
+
 // Small numbers make ties and shared formations common.
 type Few = Int where 0 <= it <= 3
 
-data Drawn { boxes: Few, top: Few, bottom: Few, release: Few, keep: Few }
+data Drawn { boxes: Few, top: Few, bottom: Few, release: Few, keep: Few, is_held_back: Bool }
 
 test "it takes what a curator would by hand" (drawn: List<Drawn>, target: Few) {
   var shelves = List<Holding>()
   for i, it in drawn {
     id = i.zero_pad(6)
-    shelves.push(holding(id, it.boxes + 1, "{it.top} {it.bottom}", it.release, keep: it.keep))
+    core = holding(id, it.boxes + 1, "{it.top} {it.bottom}", it.release, keep: it.keep)
+    shelves.push(Holding { ..core, is_eligible: not it.is_held_back })
   }
 
   taken = propose(shelves, target * 5).filter(step => step.verdict is :taken)
@@ -58,6 +64,7 @@ fn take_by_hand(shelves: [Holding], target: Int) -> List<Text> {
   while freed < target {
     var best: Holding? = none
     for core in left {
+      if not core.is_eligible { continue }
       if core.tally.release <= core.tally.keep or not is_replaceable(core, left) { continue }
       if best is some(other) and priority(other) >= priority(core) { continue }
       best = core

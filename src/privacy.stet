@@ -3,7 +3,7 @@
 import calls { CallError }
 import error
 import extra/data_table { Query }
-import server/backend { User }
+import server/backend { Now, User }
 import server/private_rows { Private }
 import ./account
 import ./catalog
@@ -12,6 +12,7 @@ import ./formations
 import ./history
 import ./proposal
 import ./remarks
+import ./rounds
 import ./state { State, Vote }
 
 // Someone's vote, which may be their first on that core or may replace one.
@@ -140,5 +141,15 @@ pub fn in_remarks(edit db: State, user: User, secret: Secret, id: Text) -> Proof
   before = outcome(() => remarks.on_core(user, db, id))
   db.votes.put((secret.core_id, secret.voter_id), secret.vote)
   after = outcome(() => remarks.on_core(user, db, id))
+  proof_only(identical(before, after))
+}
+
+pub fn in_phase(edit db: State, user: User, secret: Secret, now: Now) -> ProofOnly<Bool> {
+  require secret.voter_id != user.id
+  claim succeeds and result
+
+  before = outcome(() => rounds.phase(user, db, now))
+  db.votes.put((secret.core_id, secret.voter_id), secret.vote)
+  after = outcome(() => rounds.phase(user, db, now))
   proof_only(identical(before, after))
 }

@@ -29,12 +29,18 @@ pub data Reason { key formation: Text, rock: Rock, taken_above: List<Text> }
 
 pub data SparedCore { key id: Text, name: Text, boxes: Int, tally: Tally, reasons: List<Reason> }
 
+// A shortlisted core with a release majority, which is short of the quorum.
+pub data ThinCore { key id: Text, name: Text, boxes: Int, tally: Tally }
+
+pub ThinCore is fields.Fields
+
 pub data Proposal {
   revision: Int,
   target: Target,
   taken: List<TakenCore>,
   spared: List<SparedCore>,
   not_needed: Int,
+  too_few_votes: List<ThinCore>,
 }
 
 export query current(_: User, db: State) -> Proposal {
@@ -54,7 +60,16 @@ export query current(_: User, db: State) -> Proposal {
     taken: taken_cores(db, planner.taken_ids(steps)),
     spared: spared_cores(db, steps),
     not_needed: steps.count(step => step.verdict is :not_needed),
+    too_few_votes: thin_cores(db),
   }
+}
+
+fn thin_cores(db: State) -> List<ThinCore> {
+  shortlist = db.shortlists.keys_in(:under(db.round_number())).map(((_, id)) => id)
+  shortlist.filter(id => db.has_too_few_votes(id)).map(id => {
+    state.Core { name, boxes, .. } = access.core(db, id)
+    ThinCore { id, name, boxes, tally: db.tally(id) }
+  })
 }
 
 export mutation set_target(edit db: State, edit tx: Tx, boxes: Edit<Target>) -> Target {

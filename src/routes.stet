@@ -6,6 +6,7 @@ import ./account_mail
 import ./cores
 import ./catalog
 import ./voting
+import ./rounds
 import ./proposal
 import ./disposals
 import ./history
@@ -28,6 +29,7 @@ pub fn add(edit router: backend.Router) {
   cores.add_routes(edit router)
   catalog.add_routes(edit router)
   voting.add_routes(edit router)
+  rounds.add_routes(edit router)
   proposal.add_routes(edit router)
   disposals.add_routes(edit router)
   history.add_routes(edit router)

@@ -24,6 +24,8 @@ pub State is saved_state.Stored {
       target,
       disposals,
       formation_records,
+      rounds: _,
+      shortlists: _,
       revision,
     } = after
 
@@ -194,6 +196,9 @@ fn has_same_list_inputs(before: State, after: State) -> Bool {
     and after.formations.all_changes(before.formations, (_, _, _) => false)
     and after.votes.all_changes(before.votes, (_, _, _) => false)
     and after.target == before.target
+    and after.round_number() == before.round_number()
+    and after.current_round()?.quorum == before.current_round()?.quorum
+    and after.shortlists.all_changes(before.shortlists, (_, _, _) => false)
 }
 
 // The catalog decides this for itself, so that one slip can't pass both.

@@ -9,6 +9,7 @@ import server/private_rows { Private }
 import server/saved_state
 import server/store
 import ../share/geology { Period, Rock }
+import ../share/round_terms { CurrentRound, Phase, Place, Quorum }
 import ../share/values {
   BoxCount, CoreName, FormationName, Locality, Notes, RemarkText, Target, core_key, name_key,
 }
@@ -95,6 +96,10 @@ pub data FormationRecord { curator_id: Text, made_at: Moment, formation: Text, f
 
 pub type Fate = taken_off(core: Text) | removed_with(core: Text) | renamed(to: Text)
 
+pub data Round { name: Text, quorum: Quorum, closes_at: Moment }
+
+pub fn Round.is_open(self, now: Moment) -> Bool { now < @closes_at }
+
 pub type State {
   // By user id. These are shown to others, and email addresses aren't.
   pub names: store.Table<Text, UserName> = store.Table(),
@@ -108,6 +113,9 @@ pub type State {
 
   // By the revision that was changed, which keeps them in order, and the formation's id.
   pub formation_records: store.Table<(Int, Text), FormationRecord> = store.Table(),
+
+  pub rounds: store.Table<Int, Round> = store.Table(),           // numbered from 1
+  pub shortlists: store.Table<(Int, Text), ()> = store.Table(),  // by round and core
 
   // This goes up whenever anything that the disposal list depends on changes.
   pub readonly revision: Int = 0,
@@ -149,7 +157,43 @@ pub fn State.tally(self, core_id: Str) -> Tally {
   Tally { keep: saved.keep, release: saved.release }
 }
 
-// The disposal list for the votes, the holdings and the target as they stand.
+// The latest round's number, or 0 if the library has never opened one.
+pub fn State.round_number(self) -> Int { @rounds.size() }
+
+pub fn State.current_round(self) -> Round? { @rounds.get(@round_number()) }
+
+pub fn State.phase(self, now: Moment) -> Phase {
+  number = @round_number()
+  if number == 0 { return :before_rounds }
+  round = @current_round() else return :between_rounds
+  Round { name, quorum, closes_at, .. } = round
+  :in_round(CurrentRound { number, name, quorum, closes_at, is_open: round.is_open(now) })
+}
+
+pub fn State.is_shortlisted(self, core_id: Str) -> Bool {
+  @shortlists.has((@round_number(), core_id))
+}
+
+pub fn State.place_of(self, core_id: Str) -> Place {
+  if @is_shortlisted(core_id) { :shortlisted } else { :left_off }
+}
+
+// Until a library's first round, the vote is on all of its cores.
+pub fn State.is_on_ballot(self, core_id: Str) -> Bool {
+  @round_number() == 0 or @is_shortlisted(core_id)
+}
+
+pub fn State.lacks_quorum(self, core_id: Str) -> Bool {
+  quorum = @rounds.read(@round_number(), round => round.quorum) else return false
+  @tally(core_id).release < quorum
+}
+
+// Whether a shortlisted core has a release majority, but not the quorum.
+pub fn State.has_too_few_votes(self, core_id: Str) -> Bool {
+  @is_shortlisted(core_id) and @tally(core_id).margin() > 0 and @lacks_quorum(core_id)
+}
+
+// The disposal list for the votes, the holdings, the round and the target as they stand.
 pub fn State.plan(self) -> List<Step> {
   claim identical(result, planner.propose(@holdings(), @target))
 
@@ -186,7 +230,9 @@ fn State.holdings(self) -> List<Holding> {
   claim result.all_distinct(holding => holding.id)
 
   @shelved().map(((id, core)) => {
-    Holding { id, boxes: core.boxes, formations: Set.of(core.formations), tally: @tally(id) }
+    is_eligible = @is_on_ballot(id) and not @lacks_quorum(id)
+    formations = Set.of(core.formations)
+    Holding { id, boxes: core.boxes, formations, tally: @tally(id), is_eligible }
   })
 }
 

@@ -2,6 +2,7 @@
 import calls { Seen }
 import server/backend { Tx, User }
 import server/private_rows { Private }
+import ../share/round_terms { why_no_vote }
 import ../share/votes { Choice }
 import ./access
 import ./state { State, Totals, Vote }
@@ -29,6 +30,10 @@ export mutation cast(
   access.permit(tx.role, :vote)
   core_id = seen.value.core_id
   core = access.shelved_core(db, core_id)
+  if why_no_vote(db.phase(tx.now), db.place_of(core_id)) is some(reason) {
+    fail calls.invalid(reason)
+  }
+
   seen.check_unchanged(Question {
     core_id,
     name: core.name,

@@ -1,0 +1,28 @@
+// Rounds of voting, as both the server and the page speak of them.
+import ./values { name_key }
+
+pub type RoundName = Text where not name_key(it).is_empty(), "Enter a name for the round."
+pub type Quorum = Int where 1 <= it <= 100, "Enter a quorum from 1 to 100."
+
+pub const max_shortlist = 5_000
+pub const shortlist_limits = "Pick from 1 to 5,000 cores for the shortlist."
+
+pub data CurrentRound { number: Int, name: Text, quorum: Int, closes_at: Moment, is_open: Bool }
+
+pub type Phase = before_rounds | in_round(CurrentRound) | between_rounds
+
+// Where a core stands with the current round's shortlist.
+pub type Place = shortlisted | left_off
+
+// Says why nobody can vote on a core that's on the shelves, or none if geologists can.
+pub fn why_no_vote(phase: Phase, place: Place) -> Text? {
+  match phase {
+    :before_rounds => none
+    :between_rounds => "The last round has ended, so nobody can vote until the next one opens."
+    :in_round(round) => match place {
+      :left_off => "This core isn't on the shortlist of {round.name}, so it can't be voted on."
+      :shortlisted if round.is_open => none
+      :shortlisted => "{round.name} has closed, so no vote can be cast, changed or taken back."
+    }
+  }
+}
