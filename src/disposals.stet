@@ -1,4 +1,4 @@
-// Approving the proposed list.
+// Approving the proposed list, which ends its round.
 import calls { Seen }
 import server/backend { Tx }
 import ../share/refusals { list_is_out_of_date }
@@ -8,7 +8,7 @@ import ./planner
 import ./proposal
 import ./proposal { SparedCore }
 import ./roles { Role }
-import ./state { Core, Disposal, LastExample, Reprieve, State, Totals }
+import ./state { Core, Disposal, LastExample, Reprieve, Round, State, Totals }
 
 // `seen_revision` comes with the list that the curator was shown. Returns the disposal's number.
 export mutation approve(edit db: State, edit tx: Tx, seen_revision: Seen<Int>) -> Int {
@@ -31,6 +31,13 @@ export mutation approve(edit db: State, edit tx: Tx, seen_revision: Seen<Int>) -
   access.permit(tx.role, :approve)
   seen_revision.check_unchanged(db.revision, message: list_is_out_of_date)
 
+  round = db.current_round()
+  if round is some(current) and current.is_open(tx.now) {
+    fail calls.invalid(
+      "The list is provisional until {current.name} closes, so it can't be approved."
+    )
+  }
+
   steps = db.plan()
   taken = planner.taken_ids(steps)
   if taken.is_empty() {
@@ -46,7 +53,12 @@ export mutation approve(edit db: State, edit tx: Tx, seen_revision: Seen<Int>) -
     target: db.target,
     taken,
     spared,
+    round: round.map(_ => db.round_number()),
   })
+
+  if round is some(closed) {
+    db.rounds.put(db.round_number(), Round { ..closed, stage: :approved(number) })
+  }
 
   freed = db.boxes_of(taken)
   take_off_shelves(edit db, taken, number)

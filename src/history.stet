@@ -19,7 +19,12 @@ pub data Approval {
 
 pub Approval is fields.Fields
 
-pub data Record { approval: Approval, taken: List<TakenCore>, spared: List<SparedCore> }
+pub data Record {
+  approval: Approval,
+  round: Text?,
+  taken: List<TakenCore>,
+  spared: List<SparedCore>,
+}
 
 export query list(_: User, db: State) -> List<Approval> {
   db.disposals.all().map(row => summarize(db, row.key(), row.value()))
@@ -38,9 +43,14 @@ export query one(_: User, db: State, number: Int) -> Record {
   disposal = db.disposals.get(number) else fail calls.not_found("There's no such disposal.")
   Record {
     approval: summarize(db, number, disposal),
+    round: disposal.round.map(it => round_name(db, it)),
     taken: proposal.taken_cores(db, disposal.taken),
     spared: disposal.spared.map(as_it_stood),
   }
+}
+
+fn round_name(db: State, number: Int) -> Text {
+  db.rounds.get(number)?.name else panic("a round is never removed")
 }
 
 fn summarize(db: State, number: Int, disposal: Disposal) -> Approval {

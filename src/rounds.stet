@@ -1,9 +1,11 @@
 // Running a round of voting, from its opening to its end.
-import calls
+import calls { Seen }
 import server/backend { Now, Tx, User }
+import server/jobs
+import server/saved_state
 import ../share/round_terms { Phase, Quorum, RoundName, max_shortlist, shortlist_limits }
 import ./access
-import ./state { Round, State }
+import ./state { Round, State, database }
 
 // A page runs a query that takes the time every two seconds, so only this small one does.
 export query phase(_: User, db: State, now: Now) -> Phase { db.phase(now) }
@@ -35,4 +37,56 @@ export mutation open(
   db.rounds.insert(number, Round { name, quorum, closes_at })
   for id in core_ids { db.shortlists.put((number, id), ()) }
   number
+}
+
+// A late call, or one from a page that's out of date, mustn't reach the next round.
+fn round_seen(db: State, seen_number: Seen<Int>) -> Round {
+  has_ended = "That round has ended."
+  seen_number.check_unchanged(db.round_number(), message: has_ended)
+  db.current_round() else fail calls.invalid(has_ended)
+}
+
+fn open_round_seen(db: State, now: Moment, seen_number: Seen<Int>) -> Round {
+  round = round_seen(db, seen_number)
+  if not round.is_open(now) {
+    fail calls.invalid("{round.name} has closed, and can't reopen.")
+  }
+
+  round
+}
+
+export mutation postpone(edit db: State, edit tx: Tx, seen_number: Seen<Int>, closes_at: Moment) {
+  access.permit(tx.role, :run_rounds)
+  round = open_round_seen(db, tx.now, seen_number)
+  if closes_at <= round.closes_at {
+    fail calls.invalid("Choose a time after the present closing time.", field: "closes_at")
+  }
+
+  db.rounds.put(db.round_number(), Round { ..round, closes_at })
+}
+
+export mutation close(edit db: State, edit tx: Tx, seen_number: Seen<Int>) {
+  access.permit(tx.role, :run_rounds)
+  round = open_round_seen(db, tx.now, seen_number)
+  db.rounds.put(db.round_number(), Round { ..round, closes_at: tx.now, stage: :closed })
+}
+
+export mutation abandon(edit db: State, edit tx: Tx, seen_number: Seen<Int>) {
+  access.permit(tx.role, :run_rounds)
+  round = round_seen(db, seen_number)
+  closes_at = if round.is_open(tx.now) { tx.now } else { round.closes_at }
+  db.rounds.put(db.round_number(), Round { ..round, closes_at, stage: :abandoned })
+}
+
+// A round closes by the clock. This saves that it has, so that it stays closed if the clock is
+// then set back.
+pub fn save_closings() {
+  jobs.when_due(database, db => db.rounds.times(it => it.closing), save_closing)
+}
+
+fn save_closing(edit db: State, edit tx: saved_state.Tx, number: Int) {
+  round = db.rounds.get(number) else panic("a row that's due is there")
+  if round.stage is :voting and not round.is_open(tx.now) {
+    db.rounds.put(number, Round { ..round, stage: :closed })
+  }
 }

@@ -1,14 +1,18 @@
 import calls { ExportCall, Seen }
 import time
-import server/scenarios { TestClient, anonymous, kill, start, wait }
-import ../share/round_terms { CurrentRound }
+import server/scenarios { Call, TestClient, anonymous, kill, move_clock, start, wait }
+import ../share/round_terms { CurrentRound, why_no_vote }
 import ../share/votes { Tally }
 import ./account { joined, signed_in }
-import ./catalog { add_core }
+import ./catalog { add_core, correct, details, shelved_names }
+import ./disposals { approval }
+import ./history
+import ./remarks
 import ./library { proposed, row_of }
 import ./main { play }
 import ./proposal { aim_for }
-import ./voting { vote }
+import ./state { empty_library }
+import ./voting { vote, voting_on }
 
 with scenarios
 
@@ -33,6 +37,16 @@ pub fn round_of(reader: TestClient) -> CurrentRound {
   :in_round(round) = reader.send(Server.rounds.phase()) else panic("there's no round")
   round
 }
+
+pub fn close_round(curator: TestClient) {
+  curator.send(Server.rounds.close(Seen.of(round_of(curator).number)))
+}
+
+pub fn abandon_round(curator: TestClient) {
+  curator.send(Server.rounds.abandon(Seen.of(round_of(curator).number)))
+}
+
+pub fn wait_until(moment: Moment) { wait(moment - Clock.now()) }
 
 pub fn too_few_votes(reader: TestClient) -> List<Text> {
   reader.send(Server.proposal.current()).too_few_votes.map(core => core.name)
@@ -123,5 +137,178 @@ test "only a curator opens a round, and only when there's none" {
     expect anonymous().send(summer) fails e and e.kind is :signed_out
     expect curator.send(summer) fails e
       and e.message == "Spring hasn't ended. Approve its list or abandon it first."
+    close_round(curator)
+    expect curator.send(summer) fails e
+      and e.message == "Spring hasn't ended. Approve its list or abandon it first."
+  })
+}
+
+test "a round isn't opened on terms that are out of range, or with a core that has left" {
+  play(() => {
+    curator = hold_spring().curator
+    abandon_round(curator)
+    (ash, later) = (row_of(curator, "Ash").id, tomorrow_at(99))
+    expect curator.send(Server.rounds.open([], "Summer", 1, later)) fails e
+      and e.message == shortlist_limits
+    expect curator.send(Server.rounds.open([ash], "Summer", 1, Clock.now())) fails e
+      and e.message == "Choose a closing time in the future."
+
+    with_dale = opening(curator, "Summer", "Ash Dale", 1, later)
+    curator.send(Server.catalog.remove(Seen.of(row_of(curator, "Dale"))))
+    expect curator.send(with_dale) fails e
+      and e.message == "Nothing was opened, since a picked core is no longer on the shelves."
+
+    // The page's types can't hold these.
+    call = curator.new_call(Server.rounds.open([ash], "Summer", 100, later))
+    for (right, wrong) in [(":100", ":0"), (":100", ":101"), ("Summer", " \u{200b}")] {
+      expect call.body.contains(right)
+      expect Call { ..call, body: call.body.replace(right, wrong) }.send().status() == 400
+    }
+
+    expect curator.send(Server.rounds.phase()) is :between_rounds
+    expect call.send().status() == 200
+  })
+}
+
+// ## Closing
+
+const spring_has_closed = "Spring has closed, so no vote can be cast, changed or taken back."
+const cannot_reopen = "Spring has closed, and can't reopen."
+
+test "a round closes at its time, even if the server is stopped then" {
+  play(() => {
+    Spring { curator, cy, .. } = hold_spring()
+    wait_until(tomorrow_at(16))
+    kill()
+    wait(2h)
+    start([])
+
+    round = round_of(cy)
+    expect not round.is_open and round.closes_at == tomorrow_at(17)
+    expect curator.send(Server.rounds.postpone(Seen.of(1), tomorrow_at(99))) fails e
+      and e.message == cannot_reopen
+    expect close_round(curator) fails e and e.message == cannot_reopen
+    expect vote(cy, "Dale", :release) fails e and e.message == spring_has_closed
+    expect vote(cy, "Cedar", :release) fails e and e.message == spring_has_closed
+    expect vote(cy, "Cedar", none) fails e and e.message == spring_has_closed
+    cy.send(Server.remarks.add(row_of(cy, "Cedar").id, "Keep it."))
+    expect proposed(cy) == springs_list
+  })
+}
+
+test "a round that's postponed takes votes until just before its new time" {
+  play(() => {
+    Spring { curator, bo, cy, .. } = hold_spring()
+    expect curator.send(Server.rounds.postpone(Seen.of(1), tomorrow_at(each(16, 17)))) fails e
+      and e.message == "Choose a time after the present closing time."
+    curator.send(Server.rounds.postpone(Seen.of(1), tomorrow_at(41)))
+    wait_until(tomorrow_at(18))
+    vote(cy, "Dale", :release)
+
+    dale = row_of(cy, "Dale")
+    wait_until(tomorrow_at(41) - 1s)
+    bo.send(voting_on(dale, :release))
+    wait_until(tomorrow_at(41))
+    expect cy.send(voting_on(dale, :keep)) fails e and e.message == spring_has_closed
+    expect row_of(cy, "Dale").tally == Tally { release: 3 }
+  })
+}
+
+// In a scene, a call takes a few milliseconds to arrive.
+test "a vote at the closing time exactly is too late" {
+  var db = empty_library()
+  db.rounds.insert(1, Round { name: "Spring", quorum: 2, closes_at: tomorrow_at(17) })
+  expect why_no_vote(db.phase(tomorrow_at(17) - 1ms), :shortlisted) is none
+  expect why_no_vote(db.phase(tomorrow_at(17)), :shortlisted) == spring_has_closed
+}
+
+test "a round stays closed if the clock is set back" {
+  play(() => {
+    Spring { curator, cy, .. } = hold_spring()
+    if each(true, false) { close_round(curator) } else { wait_until(tomorrow_at(17) + 5s) }
+    move_clock(-1h)
+    expect not round_of(cy).is_open
+    expect vote(cy, "Dale", :release) fails e and e.message == spring_has_closed
+  })
+}
+
+test "corrections and removals go on after closing" {
+  play(() => {
+    Spring { curator, ann, .. } = hold_spring()
+    close_round(curator)
+    correct(curator, "Elm", details("Elm", 5, "Chalk,Clay"))
+    expect row_of(ann, "Elm").tally == Tally {}
+    expect vote(ann, "Elm", :release) fails e and e.message == spring_has_closed
+    expect proposed(ann) == ["Birch frees 20", "Ash is the last Coal", "Cedar is the last Salt"]
+
+    curator.send(Server.catalog.remove(Seen.of(row_of(curator, "Dale"))))
+    expect too_few_votes(ann).is_empty()
+  })
+}
+
+// ## Ending
+
+const no_round = "The last round has ended, so nobody can vote until the next one opens."
+
+test "a list is approved only after closing, and that ends its round" {
+  play(() => {
+    Spring { curator, ann, .. } = hold_spring()
+    (approving, with_birch) =
+      (approval(curator), opening(curator, "Summer", "Birch", 1, tomorrow_at(99)))
+    expect curator.send(approving) fails e
+      and e.message == "The list is provisional until Spring closes, so it can't be approved."
+
+    // Neither of these changes the list that was shown.
+    curator.send(Server.rounds.postpone(Seen.of(1), tomorrow_at(18)))
+    wait_until(tomorrow_at(18))
+    expect curator.send(approving) == 1
+
+    record = ann.send(Server.history.one(1))
+    expect record.round == "Spring" and record.taken.map(core => core.name) == ["Birch", "Elm"]
+    expect ann.send(Server.proposal.current()).target == 5
+    expect proposed(ann).is_empty() and too_few_votes(ann).is_empty()
+    for name in ["Ash", "Cedar", "Dale", "Fir"] {
+      expect vote(ann, name, :keep) fails e and e.message == no_round
+    }
+
+    expect curator.send(with_birch) fails e and e.message.contains("no longer on the shelves")
+  })
+}
+
+test "abandoning a round disposes of nothing, and keeps its votes and the target" {
+  play(() => {
+    Spring { curator, ann, .. } = hold_spring()
+    if each(true, false) { close_round(curator) }
+    approving = approval(curator)
+    abandon_round(curator)
+    expect curator.send(approving) fails e and e.code == "changed_elsewhere"
+    expect curator.send(approval(curator)) fails e and e.message.contains("no cores on the list")
+    expect shelved_names(ann).size == 6 and ann.send(Server.proposal.current()).target == 30
+    expect proposed(ann).is_empty() and row_of(ann, "Ash").tally == Tally { release: 3 }
+    expect vote(ann, "Ash", none) fails e and e.message == no_round
+  })
+}
+
+test "only a curator postpones, closes or abandons a round, and only the one that they saw" {
+  play(() => {
+    Spring { curator, ann, .. } = hold_spring()
+    spring = Seen.of(1)
+    steps = [
+      Server.rounds.postpone(spring, tomorrow_at(999)),
+      Server.rounds.close(spring),
+      Server.rounds.abandon(spring),
+    ]
+    for step in steps {
+      expect ann.send(step) fails e and e.message == "Only the curator can run a round."
+    }
+
+    abandon_round(curator)
+    if each(true, false) {
+      _ = curator.send(opening(curator, "Summer", "Fir", 1, tomorrow_at(99)))
+    }
+
+    for step in steps {
+      expect curator.send(step) fails e and e.message == "That round has ended."
+    }
   })
 }

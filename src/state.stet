@@ -78,6 +78,7 @@ pub data Disposal {
   target: Int,
   taken: List<Text>,
   spared: List<Reprieve> = [],
+  round: Int? = none,  // There's none before a library's first round.
 }
 
 // A spared core may be corrected or voted on later, so a disposal keeps a copy of how it stood.
@@ -96,9 +97,22 @@ pub data FormationRecord { curator_id: Text, made_at: Moment, formation: Text, f
 
 pub type Fate = taken_off(core: Text) | removed_with(core: Text) | renamed(to: Text)
 
-pub data Round { name: Text, quorum: Quorum, closes_at: Moment }
+// A round may still be `voting` for a moment after its time, or while the server is stopped. So ask
+// `is_open`, which also looks at the clock.
+pub type Stage = voting | closed | abandoned | approved(disposal: Int)
 
-pub fn Round.is_open(self, now: Moment) -> Bool { now < @closes_at }
+pub data Round { name: Text, quorum: Quorum, closes_at: Moment, stage: Stage = :voting }
+
+pub fn Round.is_open(self, now: Moment) -> Bool { @stage is :voting and now < @closes_at }
+pub fn Round.has_ended(self) -> Bool { @stage is :abandoned | :approved(_) }
+
+pub data RoundIndexes { closing: store.Due }
+
+pub RoundIndexes is store.Indexes<Int, Round> {
+  fn add_keys(edit self, _number: Int, round: Round) {
+    if round.stage is :voting { @closing.add(round.closes_at) }
+  }
+}
 
 pub type State {
   // By user id. These are shown to others, and email addresses aren't.
@@ -114,7 +128,8 @@ pub type State {
   // By the revision that was changed, which keeps them in order, and the formation's id.
   pub formation_records: store.Table<(Int, Text), FormationRecord> = store.Table(),
 
-  pub rounds: store.Table<Int, Round> = store.Table(),           // numbered from 1
+  // numbered from 1
+  pub rounds: store.Table<Int, Round, store.InMemory, RoundIndexes> = store.Table(),
   pub shortlists: store.Table<(Int, Text), ()> = store.Table(),  // by round and core
 
   // This goes up whenever anything that the disposal list depends on changes.
@@ -160,7 +175,11 @@ pub fn State.tally(self, core_id: Str) -> Tally {
 // The latest round's number, or 0 if the library has never opened one.
 pub fn State.round_number(self) -> Int { @rounds.size() }
 
-pub fn State.current_round(self) -> Round? { @rounds.get(@round_number()) }
+// The round that has opened and hasn't yet ended, if there is one.
+pub fn State.current_round(self) -> Round? {
+  round = try @rounds.get(@round_number())
+  if round.has_ended() { none } else { round }
+}
 
 pub fn State.phase(self, now: Moment) -> Phase {
   number = @round_number()
@@ -172,6 +191,7 @@ pub fn State.phase(self, now: Moment) -> Phase {
 
 pub fn State.is_shortlisted(self, core_id: Str) -> Bool {
   @shortlists.has((@round_number(), core_id))
+    and @rounds.read(@round_number(), round => round.has_ended()) == false
 }
 
 pub fn State.place_of(self, core_id: Str) -> Place {

@@ -1,6 +1,8 @@
 // These tests break each rule on purpose. The mutations never do, so nothing else would notice if a
 // rule were weakened or removed.
 
+pub fn empty_library() -> State { State {} }
+
 // Both cores pass through the chalk, and only B reaches the coal. Ann would release both.
 fn sample_state() -> State {
   var sample = State { target: 100 }
