@@ -40,7 +40,8 @@ test "only a curator can tell what a geologist's email address is" with scenario
 const only_for_curators = """
   /_calls/* except /_calls/account/* /_calls/reset/* /_calls/session /_calls/sign_out
   /_calls/cores/* /_calls/voting/* /_calls/proposal/current /_calls/history/*
-  /_calls/formations/list /_calls/formations/records /_calls/remarks/* /_calls/rounds/phase
+  /_calls/formations/list /_calls/formations/records /_calls/remarks/*
+  /_calls/rounds/phase /_calls/rounds/records
   """
 
 // This is called for each of two users, on one server.

@@ -1,14 +1,13 @@
 // Which names are the same, in a form, in an import and in a library that was saved earlier.
 import calls { Edit, Seen }
-import server/scenarios { TestClient, anonymous, checkpoint }
+import server/scenarios { TestClient }
 import ../share/values
 import ../share/votes { Tally }
-import ./account { mailed_code, signed_in }
+import ./account { recovered, signed_in }
 import ./catalog { add_core, correct, details, shelved_names }
 import ./formations { rename_formation }
 import ./library { proposed, row_of, spare_ash_for_coal }
 import ./main { play, play_on }
-import ./reset
 
 with scenarios
 
@@ -90,13 +89,7 @@ const state_end: [u8] = embed "../test/old_library/state.end"
 pub fn play_on_old_library(scene: fn(TestClient)) {
   play_on(
     [("data/state.0", state_0), ("data/state.1", state_1), ("data/state.end", state_end)],
-    () => {
-      // A scene can't check a password that was hashed outside it.
-      since = checkpoint()
-      anonymous().send(Server.reset.send_link("curator@example.com"))
-      anonymous().send(Server.reset.set_password(mailed_code("curator", since), "a-password"))
-      scene(signed_in("curator"))
-    },
+    () => scene(recovered("curator")),
   )
 }
 

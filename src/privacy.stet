@@ -153,3 +153,13 @@ pub fn in_phase(edit db: State, user: User, secret: Secret, now: Now) -> ProofOn
   after = outcome(() => rounds.phase(user, db, now))
   proof_only(identical(before, after))
 }
+
+pub fn in_round_records(edit db: State, user: User, secret: Secret) -> ProofOnly<Bool> {
+  require secret.voter_id != user.id
+  claim succeeds and result
+
+  before = outcome(() => rounds.records(user, db))
+  db.votes.put((secret.core_id, secret.voter_id), secret.vote)
+  after = outcome(() => rounds.records(user, db))
+  proof_only(identical(before, after))
+}

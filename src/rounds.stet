@@ -1,11 +1,14 @@
 // Running a round of voting, from its opening to its end.
 import calls { Seen }
+import fields
 import server/backend { Now, Tx, User }
 import server/jobs
 import server/saved_state
-import ../share/round_terms { Phase, Quorum, RoundName, max_shortlist, shortlist_limits }
+import ../share/round_terms {
+  Phase, Quorum, RoundName, WithdrawalReason, max_shortlist, shortlist_limits,
+}
 import ./access
-import ./state { Round, State, database }
+import ./state { Round, Stage, State, Withdrawal, database }
 
 // A page runs a query that takes the time every two seconds, so only this small one does.
 export query phase(_: User, db: State, now: Now) -> Phase { db.phase(now) }
@@ -71,6 +74,25 @@ export mutation close(edit db: State, edit tx: Tx, seen_number: Seen<Int>) {
   db.rounds.put(db.round_number(), Round { ..round, closes_at: tx.now, stage: :closed })
 }
 
+export mutation withdraw(
+  edit db: State,
+  edit tx: Tx,
+  seen_number: Seen<Int>,
+  core_id: Text,
+  reason: WithdrawalReason,
+) {
+  access.permit(tx.role, :run_rounds)
+  round = round_seen(db, seen_number)
+  name = access.core(db, core_id).name
+  if not db.is_shortlisted(core_id) {
+    fail calls.invalid("{name} isn't on the shortlist of {round.name}.")
+  }
+
+  key = (db.round_number(), core_id)
+  db.shortlists.remove(key)
+  db.withdrawals.insert(key, Withdrawal { core: name, reason })
+}
+
 export mutation abandon(edit db: State, edit tx: Tx, seen_number: Seen<Int>) {
   access.permit(tx.role, :run_rounds)
   round = round_seen(db, seen_number)
@@ -89,4 +111,36 @@ fn save_closing(edit db: State, edit tx: saved_state.Tx, number: Int) {
   if round.stage is :voting and not round.is_open(tx.now) {
     db.rounds.put(number, Round { ..round, stage: :closed })
   }
+}
+
+// ## The record of rounds
+
+pub data WithdrawnCore { key id: Text, name: Text, reason: Text }
+
+// `cores` is the size of its shortlist.
+pub data RoundRecord {
+  key number: Int,
+  name: Text,
+  quorum: Int,
+  closes_at: Moment,
+  cores: Int,
+  withdrawn: List<WithdrawnCore>,
+  stage: Stage,
+}
+
+pub RoundRecord is fields.Fields
+
+// The newest comes first, and may not have ended.
+export query records(_: User, db: State) -> List<RoundRecord> {
+  db.rounds.all().reversed().map(row => {
+    number = row.key()
+    Round { name, quorum, closes_at, stage } = row.value()
+    cores = db.shortlists.count_under(number)
+    withdrawn = db.withdrawals.all().under(number).map(entry => {
+      Withdrawal { core, reason } = entry.value()
+      WithdrawnCore { id: entry.key().1, name: core, reason }
+    })
+
+    RoundRecord { number, name, quorum, closes_at, cores, withdrawn, stage }
+  })
 }

@@ -3,13 +3,14 @@ import time
 import server/scenarios { Call, TestClient, anonymous, kill, move_clock, start, wait }
 import ../share/round_terms { CurrentRound, why_no_vote }
 import ../share/votes { Tally }
-import ./account { joined, signed_in }
+import ./account { joined, recovered, signed_in }
 import ./catalog { add_core, correct, details, shelved_names }
 import ./disposals { approval }
 import ./history
 import ./remarks
 import ./library { proposed, row_of }
-import ./main { play }
+import ./main { play, play_on }
+import ./people { invited }
 import ./proposal { aim_for }
 import ./state { empty_library }
 import ./voting { vote, voting_on }
@@ -44,6 +45,23 @@ pub fn close_round(curator: TestClient) {
 
 pub fn abandon_round(curator: TestClient) {
   curator.send(Server.rounds.abandon(Seen.of(round_of(curator).number)))
+}
+
+pub fn withdrawing(reader: TestClient, core: Str, reason: WithdrawalReason) -> ExportCall<()> {
+  Server.rounds.withdraw(Seen.of(round_of(reader).number), row_of(reader, core).id, reason)
+}
+
+pub fn records_of(reader: TestClient) -> List<Text> {
+  reader.send(Server.rounds.records()).map(round => {
+    ending: Text = match round.stage {
+      :voting | :closed => "not ended"
+      :abandoned => "abandoned"
+      :approved(number) => "disposal {number}"
+    }
+
+    withdrawn = round.withdrawn.map(it => ", without {it.name} ({it.reason})").join("")
+    "{round.name}: {round.cores} cores, quorum {round.quorum}, {ending}{withdrawn}"
+  })
 }
 
 pub fn wait_until(moment: Moment) { wait(moment - Clock.now()) }
@@ -243,6 +261,7 @@ test "corrections and removals go on after closing" {
 
     curator.send(Server.catalog.remove(Seen.of(row_of(curator, "Dale"))))
     expect too_few_votes(ann).is_empty()
+      and records_of(ann) == ["Spring: 4 cores, quorum 2, not ended"]
   })
 }
 
@@ -289,7 +308,7 @@ test "abandoning a round disposes of nothing, and keeps its votes and the target
   })
 }
 
-test "only a curator postpones, closes or abandons a round, and only the one that they saw" {
+test "only a curator takes a step in a round, and only the one that they saw" {
   play(() => {
     Spring { curator, ann, .. } = hold_spring()
     spring = Seen.of(1)
@@ -297,6 +316,7 @@ test "only a curator postpones, closes or abandons a round, and only the one tha
       Server.rounds.postpone(spring, tomorrow_at(999)),
       Server.rounds.close(spring),
       Server.rounds.abandon(spring),
+      withdrawing(curator, "Ash", "On loan"),
     ]
     for step in steps {
       expect ann.send(step) fails e and e.message == "Only the curator can run a round."
@@ -310,5 +330,129 @@ test "only a curator postpones, closes or abandons a round, and only the one tha
     for step in steps {
       expect curator.send(step) fails e and e.message == "That round has ended."
     }
+  })
+}
+
+test "votes outlast their rounds, and the past rounds are kept, newest first" {
+  play(() => {
+    Spring { curator, ann, .. } = hold_spring()
+    wait_until(tomorrow_at(18))
+    _ = curator.send(approval(curator))
+
+    _ = curator.send(opening(curator, "Summer", "Ash Cedar Dale", 3, tomorrow_at(99)))
+    expect proposed(ann) == ["Ash is the last Coal"] and too_few_votes(ann) == ["Cedar", "Dale"]
+    wait_until(tomorrow_at(19))
+    close_round(curator)
+    expect curator.send(approval(curator)) fails e and e.message.contains("no cores on the list")
+    wait_until(tomorrow_at(20))
+    abandon_round(curator)
+
+    _ = curator.send(opening(curator, "Autumn", "Dale Fir", 1, tomorrow_at(99)))
+    expect proposed(ann) == ["Fir frees 40"] and row_of(ann, "Dale").outlook is :not_needed
+    wait_until(tomorrow_at(21))
+    abandon_round(curator)
+    kill()
+    start([])
+    expect records_of(ann) == [
+      "Autumn: 2 cores, quorum 1, abandoned",
+      "Summer: 3 cores, quorum 3, abandoned",
+      "Spring: 5 cores, quorum 2, disposal 1",
+    ]
+    closings = ann.send(Server.rounds.records()).map(round => round.closes_at)
+    for i, hour in [21, 19, 17] { expect 0s <= closings[i] - tomorrow_at(hour) < 1s }
+  })
+}
+
+// ## Withdrawing a core
+
+test "a withdrawn core keeps its votes and is an example, and its record never changes" {
+  play(() => {
+    (Spring { curator, ann, .. }, (deputy, _)) = (hold_spring(), invited("di", :curator))
+    close_round(curator)
+    approving = approval(curator)
+    deputy.send(withdrawing(deputy, "Birch", "On loan to the museum"))
+    expect curator.send(approving) fails e and e.code == "changed_elsewhere"
+    expect row_of(ann, "Birch").tally == Tally { release: 2 }
+    expect proposed(ann) == ["Elm frees 5", "Cedar frees 30", "Ash is the last Coal"]
+    _ = curator.send(approval(curator))
+
+    record = "Spring: 4 cores, quorum 2, disposal 1, without Birch (On loan to the museum)"
+    expect records_of(ann) == [record]
+    correct(curator, "Birch", details("Beech", 20, "Chalk,Salt"))
+    curator.send(Server.catalog.remove(Seen.of(row_of(curator, "Dale"))))
+    expect records_of(ann) == [record]
+  })
+}
+
+test "a withdrawn core is out for the rest of its round, and no longer" {
+  play(() => {
+    Spring { curator, cy, .. } = hold_spring()
+    curator.send(withdrawing(curator, "Dale", "On loan"))
+    expect too_few_votes(cy).is_empty()
+    expect vote(cy, "Dale", :release) fails e
+      and e.message == "This core can't be voted on, since it was withdrawn from Spring: On loan"
+    for name in ["Dale", "Fir"] {
+      expect curator.send(withdrawing(curator, name, "Lost")) fails e
+        and e.message == "{name} isn't on the shortlist of Spring."
+    }
+
+    abandon_round(curator)
+    _ = curator.send(opening(curator, "Summer", "Dale", 2, tomorrow_at(99)))
+    vote(cy, "Dale", :release)
+    expect proposed(cy) == ["Dale frees 15"]
+  })
+}
+
+test "a withdrawal needs a reason, of up to 200 characters" {
+  play(() => {
+    curator = hold_spring().curator
+    call = curator.new_call(withdrawing(curator, "Dale", "WHY"))
+    reasons: List<Text> = ["", " \u{a0}", "\u{200b}", "é".repeat(201), "é".repeat(200)]
+    statuses =
+      reasons.map(it => Call { ..call, body: call.body.replace("WHY", it) }.send().status())
+    expect statuses == [400, 400, 400, 400, 200]
+  })
+}
+
+// ## A library that was saved before there were rounds
+
+const state_0: [u8] = embed "../test/library_before_rounds/state.0"
+const state_1: [u8] = embed "../test/library_before_rounds/state.1"
+const state_end: [u8] = embed "../test/library_before_rounds/state.end"
+
+// The release before rounds saved those files, with the cores, target and votes of `hold_spring`.
+fn play_before_rounds(scene: fn(TestClient)) {
+  play_on(
+    [("data/state.0", state_0), ("data/state.1", state_1), ("data/state.end", state_end)],
+    () => scene(recovered("curator")),
+  )
+}
+
+const old_list: List<Text> = [
+  "Birch frees 20",
+  "Elm frees 5",
+  "Fir frees 40",
+  "Ash is the last Coal",
+]
+
+test "until its first round, a library is voted on and approved as before" {
+  play_before_rounds(curator => {
+    expect curator.send(Server.rounds.phase()) is :before_rounds and proposed(curator) == old_list
+    vote(recovered("ann"), "Fir", none)
+    expect curator.send(approval(curator)) == 1
+    record = curator.send(Server.history.one(1))
+    expect record.round is none and record.taken.map(core => core.name) == ["Birch", "Elm", "Dale"]
+    expect records_of(curator).is_empty()
+  })
+}
+
+test "approval fails if a round has opened since, though the list is the same" {
+  play_before_rounds(curator => {
+    (approving, (deputy, _)) = (approval(curator), invited("di", :curator))
+    _ = deputy.send(opening(deputy, "Spring", "Ash Birch Cedar Dale Elm Fir", 1, tomorrow_at(17)))
+    close_round(deputy)
+    expect proposed(curator) == old_list
+    expect curator.send(approving) fails e and e.code == "changed_elsewhere"
+    expect curator.send(approval(curator)) == 1
   })
 }

@@ -26,6 +26,7 @@ pub State is saved_state.Stored {
       formation_records,
       rounds: _,
       shortlists: _,
+      withdrawals: _,
       revision,
     } = after
 

@@ -114,6 +114,9 @@ pub RoundIndexes is store.Indexes<Int, Round> {
   }
 }
 
+// A core that was taken off a shortlist, with the name that it had then.
+pub data Withdrawal { core: Text, reason: Text }
+
 pub type State {
   // By user id. These are shown to others, and email addresses aren't.
   pub names: store.Table<Text, UserName> = store.Table(),
@@ -130,7 +133,8 @@ pub type State {
 
   // numbered from 1
   pub rounds: store.Table<Int, Round, store.InMemory, RoundIndexes> = store.Table(),
-  pub shortlists: store.Table<(Int, Text), ()> = store.Table(),  // by round and core
+  pub shortlists: store.Table<(Int, Text), ()> = store.Table(),           // by round and core
+  pub withdrawals: store.Table<(Int, Text), Withdrawal> = store.Table(),  // by round and core
 
   // This goes up whenever anything that the disposal list depends on changes.
   pub readonly revision: Int = 0,
@@ -195,7 +199,9 @@ pub fn State.is_shortlisted(self, core_id: Str) -> Bool {
 }
 
 pub fn State.place_of(self, core_id: Str) -> Place {
-  if @is_shortlisted(core_id) { :shortlisted } else { :left_off }
+  if @is_shortlisted(core_id) { return :shortlisted }
+  withdrawal = @withdrawals.get((@round_number(), core_id)) else return :left_off
+  if @current_round() is none { :left_off } else { :withdrawn(withdrawal.reason) }
 }
 
 // Until a library's first round, the vote is on all of its cores.

@@ -1,0 +1,2 @@
+
+208957516 22468 36 2 5993
