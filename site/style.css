@@ -26,6 +26,7 @@ fieldset[name=code] { display: contents }
 .card > .stats > div { border-top: 0; padding-top: 0 }
 .card.spared { --gap: 0.625rem; padding: 1rem; break-inside: avoid }
 .list > li { column-gap: 0.75rem }
+.round { overflow-wrap: anywhere }
 .turnout progress { width: 10rem }
 @media print { .screen-only { display: none } }
 

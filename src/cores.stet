@@ -5,6 +5,7 @@ import text_search
 import extra/data_table { FilterOption, Query, ServerPage }
 import extra/text_order
 import server/backend { User }
+import ../share/round_terms { Place }
 import ../share/values { CoreDetails }
 import ../share/votes { Choice, Tally }
 import ./access
@@ -16,7 +17,7 @@ import ./proposal
 import ./proposal { Reason }
 import ./state { Core, State }
 
-pub type Outlook = to_go | spared | not_needed | stays | gone
+pub type Outlook = to_go | spared | not_needed | too_few_votes | stays | gone
 
 pub data CoreRow {
   key id: Text,
@@ -27,6 +28,7 @@ pub data CoreRow {
   tally: Tally,
   my_vote: Choice?,
   outlook: Outlook,
+  place: Place,
 }
 
 pub CoreRow is fields.Fields
@@ -44,22 +46,32 @@ export query list(user: User, db: State, query: Query) -> ServerPage<CoreRow> {
   verdicts = verdicts_by_id(db.plan())
   var rows = db.shelved().map(((id, core)) => core_row(db, user, id, core, verdicts))
   narrow(edit rows, query)
+  if db.current_round() is not none { narrow_by_place(edit rows, query) }
   sort(edit rows, query)
   query.page_of(rows)
 }
 
-pub data Summary { cores: Int, boxes: Int, formations: List<FilterOption>, my_votes: Int }
+// `my_votes` counts only those on the cores that are `on_ballot`.
+pub data Summary {
+  cores: Int,
+  boxes: Int,
+  formations: List<FilterOption>,
+  on_ballot: Int,
+  my_votes: Int,
+}
 
 export query summary(user: User, db: State) -> Summary {
   shelved = db.shelved()
   var formations =
     db.formations.all().map(row => FilterOption { value: row.key(), label: row.value().name })
   text_order.sort_by(edit formations, option => option.label)
+  ballot = shelved.map(((id, _)) => id).filter(id => db.is_on_ballot(id))
   Summary {
     cores: shelved.size,
     boxes: shelved.sum(((_, core)) => core.boxes),
     formations,
-    my_votes: shelved.count(((id, _)) => access.own_vote(db, user, id) is not none),
+    on_ballot: ballot.size,
+    my_votes: ballot.count(id => access.own_vote(db, user, id) is not none),
   }
 }
 
@@ -88,12 +100,13 @@ fn verdicts_by_id(steps: [Step]) -> Map<Text, Verdict> {
   Map.of(steps, step => (step.core.id, step.verdict))
 }
 
-fn outlook(core: Core, verdict: Verdict?) -> Outlook {
+fn outlook(db: State, id: Str, core: Core, verdict: Verdict?) -> Outlook {
   match verdict {
     some(:taken) => :to_go
     some(:spared(_)) => :spared
     some(:not_needed) => :not_needed
-    none => if core.disposal is none { :stays } else { :gone }
+    none if core.disposal is not none => :gone
+    none => if db.has_too_few_votes(id) { :too_few_votes } else { :stays }
   }
 }
 
@@ -107,7 +120,8 @@ fn core_row(db: State, user: User, id: Str, core: Core, verdicts: Map<Text, Verd
     layers: layers.of(db, formations),
     tally: db.tally(id),
     my_vote: access.own_vote(db, user, id),
-    outlook: outlook(core, verdicts.get(id)),
+    outlook: outlook(db, id, core, verdicts.get(id)),
+    place: db.place_of(id),
   }
 }
 
@@ -125,6 +139,17 @@ fn narrow(edit rows: List<CoreRow>, query: Query) {
 
   votes = Set.of(query.filter_values("vote"))
   if not votes.is_empty() { rows.retain(row => votes.has(row.my_vote?.name else "none")) }
+}
+
+// The page only has this filter during a round, so one that's left in an address is ignored.
+fn narrow_by_place(edit rows: List<CoreRow>, query: Query) {
+  places = Set.of(query.filter_values("shortlist"))
+  if places.is_empty() { return }
+  rows.retain(row => places.has(match row.place {
+    :shortlisted => "on"
+    :withdrawn(_) => "withdrawn"
+    :left_off => "off"
+  }))
 }
 
 // A query's words are already folded and have no spaces, so none can match across two names.

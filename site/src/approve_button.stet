@@ -8,7 +8,7 @@ import ../../src/disposals
 import ../../src/proposal { Proposal }
 import ./wording
 
-pub view ApproveButton(list: Proposal) {
+pub view ApproveButton(list: Proposal, is_provisional: Bool) {
   // The list is redrawn as votes come in, and the curator may not notice. So the first approval
   // after a change is stopped here, even though the server would accept it.
   live decision = calls.deciding_on(list.revision)
@@ -33,7 +33,11 @@ pub view ApproveButton(list: Proposal) {
     router.push("/disposals/{number}")
   }
 
-  <button class="primary end" disabled={list.taken.is_empty()} on.click={approve()}>
+  <button
+    class="primary end"
+    disabled={is_provisional or list.taken.is_empty()}
+    on.click={approve()}
+  >
     <Icon name={icons.stamp}/>"Approve disposal"
   </button>
 }

@@ -48,3 +48,10 @@ table verb(choice: Choice) -> Str {
   :keep    => "Keep"
   :release => "Release"
 }
+
+// What a geologist sees in place of the buttons, when a core can't be voted on.
+pub view StandingVote(core: CoreRow) {
+  <small class="muted standing-vote">
+    if core.my_vote is some(choice) { "You voted to {choice.name}" } else { "Not voted" }
+  </small>
+}

@@ -4,10 +4,12 @@ import icons { Icon }
 import locale
 import router
 import widgets/dialog
+import ../../share/round_terms { why_no_vote }
 import ../../src/account
 import ../../src/cores { CoreRow }
 import ../../src/remarks
-import ./ballot { TallyBar, VoteButtons }
+import ../../src/rounds
+import ./ballot { StandingVote, TallyBar, VoteButtons }
 import ./discussion { Discussion }
 import ./layout { Shell }
 import ./outlook { OutlookCard }
@@ -19,6 +21,8 @@ view CoreScreen(id: Text) at "/cores/{id}" in Shell {
   live core = await Server.cores.one(id)
   live thread = await Server.remarks.on_core(id)
   live allowed = await Server.account.allowed()
+  live phase = await Server.rounds.phase()
+  live no_vote = why_no_vote(@phase, @core.row.place)
   live details = @core.details
   live is_shelved = @core.disposal is none
 
@@ -48,14 +52,17 @@ view CoreScreen(id: Text) at "/cores/{id}" in Shell {
       if @core.votes_cleared_at is some(cleared_at) {
         <p class="alert">
           "Its votes were cleared on {locale.date_time(cleared_at)}, when its name or formations were corrected."
-          if @is_shelved { " Anyone who voted before then has to vote again." }
+          if @is_shelved and @no_vote is none { " Anyone who voted before then has to vote again." }
         </p>
       }
-      if @is_shelved and @allowed.has(:vote) {
+      if @is_shelved and @no_vote is some(reason) {
+        <p class="alert no-vote written">{reason}</p>
+        if @allowed.has(:vote) { <StandingVote core={@core.row}/> }
+      } else if @is_shelved and @allowed.has(:vote) {
         <VoteButtons core={@core.row}/>
         <p class="muted">"Others see only the totals. Press your choice again to take it back."</p>
       }
-      <OutlookCard core={@core}/>
+      <OutlookCard core={@core} phase={@phase}/>
       <h2>"Remarks"</h2>
       <Discussion core_id={id} thread={@thread}/>
     </section>

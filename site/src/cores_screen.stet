@@ -1,12 +1,15 @@
 // The first screen lists the cores on the shelves.
 import icons { Icon }
 import extra/data_table { Column, DataTable, FilterOption, Query, column }
+import ../../share/round_terms { Phase, why_no_vote }
 import ../../src/account
 import ../../src/cores { CoreRow, Outlook, Summary }
-import ./ballot { TallyBar, VoteButtons }
+import ../../src/rounds
+import ./ballot { StandingVote, TallyBar, VoteButtons }
 import ./layout { Shell }
 import ./outlook { OutlookBadge }
 import ./rocks { NamedStrip }
+import ./round_banner { RoundBanner }
 import ./wording
 
 view CoresScreen(
@@ -26,6 +29,8 @@ view CoresScreen(
 
   live summary = await Server.cores.summary()
   live allowed = await Server.account.allowed()
+  live phase = await Server.rounds.phase()
+  live has_shortlist = @phase is :in_round(_)
   live query = Query {
     search: @search,
     filter: @filter,
@@ -34,7 +39,7 @@ view CoresScreen(
     page_size: @page_size,
   }
 
-  live columns = core_columns(@summary.formations, @allowed.has(:vote))
+  live columns = core_columns(@summary.formations, @has_shortlist, @allowed.has(:vote))
   live table = data_table.table(
     @found.rows,
     core => core.id,
@@ -61,18 +66,30 @@ view CoresScreen(
         <a class="button primary" href="/cores/new"><Icon name={icons.plus}/>"List a core"</a>
       </div>
     }
-    if @allowed.has(:vote) and @summary.cores > 0 { <Turnout summary={@summary}/> }
+    if @allowed.has(:vote) and @summary.on_ballot > 0 {
+      <Turnout summary={@summary} has_shortlist={@has_shortlist}/>
+    }
   </header>
-  <DataTable table={@table} label="Cores" empty="No cores are listed yet." cell={CoreCell}/>
+  <RoundBanner phase={@phase}/>
+  <DataTable table={@table} label="Cores" empty="No cores are listed yet.">
+    view cell(core, field) { <CoreCell core={core} field={field} phase={@phase}/> }
+  </DataTable>
 }
 
-view Turnout(summary: Summary) {
+view Turnout(summary: Summary, has_shortlist: Bool) {
   <div class="row turnout">
-    <progress aria-label="Cores voted on" value={summary.my_votes} max={summary.cores}></progress>
+    <progress
+      aria-label="Cores voted on"
+      value={summary.my_votes}
+      max={summary.on_ballot}
+    ></progress>
     <span>
-      "You've voted on {summary.my_votes.with_commas()} of {wording.cores(summary.cores)}."
+      "You've voted on {summary.my_votes.with_commas()} of {wording.cores(summary.on_ballot)}."
     </span>
-    if summary.my_votes < summary.cores { <a href="/?filter=vote:none">"Show the rest"</a> }
+    if summary.my_votes < summary.on_ballot {
+      filter = if has_shortlist { "shortlist:on,vote:none" } else { "vote:none" }
+      <a href="/?filter={filter}">"Show the rest"</a>
+    }
   </div>
 }
 
@@ -82,11 +99,16 @@ const vote_filters: List<FilterOption> = [
   FilterOption { value: "release", label: "Release" },
 ]
 
-const outlook_filters: List<FilterOption> = Outlook.all
-  .filter(it => it is not :gone)
-  .map(it => FilterOption { value: it.name, label: outlook.label(it) })
+const shortlist_filters: List<FilterOption> = [
+  FilterOption { value: "on", label: "Shortlisted" },
+  FilterOption { value: "withdrawn", label: "Withdrawn" },
+  FilterOption { value: "off", label: "Not shortlisted" },
+]
 
-fn core_columns(formations: [FilterOption], may_vote: Bool) -> List<Column> {
+fn core_columns(formations: [FilterOption], has_shortlist: Bool, may_vote: Bool) -> List<Column> {
+  outlook_filters = Outlook.all
+    .filter(it => it is not :gone and (has_shortlist or it is not :too_few_votes))
+    .map(it => FilterOption { value: it.name, label: outlook.label(it) })
   var columns: List<Column> = [
     column("name", "Core"),
     column("layers", "Formations", sortable: false, options: formations, cell_class: "wrap"),
@@ -94,6 +116,10 @@ fn core_columns(formations: [FilterOption], may_vote: Bool) -> List<Column> {
     column("margin", "Votes"),
     column("outlook", "Outlook", sortable: false, options: outlook_filters, cell_class: "card-top"),
   ]
+  if has_shortlist {
+    columns.push(column("shortlist", "Shortlist", sortable: false, options: shortlist_filters))
+  }
+
   if may_vote {
     columns.push(column("vote", "Your vote", sortable: false, options: vote_filters))
   }
@@ -101,15 +127,21 @@ fn core_columns(formations: [FilterOption], may_vote: Bool) -> List<Column> {
   columns
 }
 
-view CoreCell(core: CoreRow, field: Text) {
+view CoreCell(core: CoreRow, field: Text, phase: Phase) {
   match field {
     "name" => <div class="titled">
       <a href="/cores/{core.id}">{core.name}</a><small>{core.locality}</small>
     </div>
     "layers" => <NamedStrip layers={core.layers}/>
     "margin" => <TallyBar tally={core.tally}/>
-    "outlook" => <OutlookBadge outlook={core.outlook}/>
-    "vote" => <VoteButtons core={core}/>
+    "outlook" => <OutlookBadge core={core} phase={phase}/>
+    "shortlist" => match core.place {
+      :shortlisted => "Yes"
+      :withdrawn(reason) => <span class="badge warning" data-tip={reason}>"Withdrawn"</span>
+      :left_off => <span class="muted">"No"</span>
+    }
+    "vote" if why_no_vote(phase, core.place) is none => <VoteButtons core={core}/>
+    "vote" => <StandingVote core={core}/>
     else => "{core.boxes.with_commas()}"
   }
 }

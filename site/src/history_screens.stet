@@ -49,6 +49,7 @@ view RecordScreen(number: Int) at "/disposals/{number}" in Shell {
     <hgroup>
       <h1>"Disposal {number}"</h1>
       <p>"Approved by {@approval.curator} on {locale.date_time(@approval.approved_at)}"</p>
+      if @record.round is some(round) { <p>"Round: " <a href="/rounds">{round}</a></p> }
     </hgroup>
     <div class="row screen-only">
       <button on.click={Window.print()}><Icon name={icons.printer}/>"Print"</button>

@@ -1,26 +1,47 @@
 // The proposed disposal list, and why it's as it is.
 import editing { Draft }
+import extra/data_table { column }
 import ../../share/values { Target }
 import ../../src/account
-import ../../src/proposal { Proposal }
+import ../../src/proposal { Proposal, ThinCore }
+import ../../src/rounds
 import ./approve_button { ApproveButton }
+import ./ballot { TallyBar }
 import ./disposal_list { SparedList, TakenTable }
 import ./layout { Shell }
+import ./round_banner { RoundBanner }
 import ./wording
 
 view ProposalScreen() at "/proposal" in Shell {
   live list = await Server.proposal.current()
   live allowed = await Server.account.allowed()
+  live phase = await Server.rounds.phase()
+  live is_provisional = @phase is :in_round(round) and round.is_open
+  live is_between_rounds = @phase is :between_rounds
 
   <title>"Proposed list"</title>
   <header>
     <hgroup>
       <h1>"Proposed list"</h1>
-      <p>"Cores with a release majority go by margin, until enough boxes are freed."</p>
+      <p>
+        if @phase is :before_rounds {
+          "Cores with a release majority"
+        } else {
+          "Shortlisted cores with a release majority and the quorum"
+        }
+        " go by margin, until enough boxes are freed."
+      </p>
     </hgroup>
     if @allowed.has(:set_target) { <TargetForm target={@list.target}/> }
   </header>
+  <RoundBanner phase={@phase}/>
   <div class="card stack">
+    if @is_provisional {
+      <p class="provisional">
+        <span class="badge warning">"Provisional"</span>
+        " Votes can still change this list, so it can't be approved until the round closes."
+      </p>
+    }
     <dl class="stats">
       <div><dt>"Boxes that must go"</dt><dd>{@list.target.with_commas()}</dd></div>
       <div><dt>"Boxes on the list"</dt><dd>{boxes_freed(@list).with_commas()}</dd></div>
@@ -29,11 +50,18 @@ view ProposalScreen() at "/proposal" in Shell {
     </dl>
     if @list.target > 0 { <Shelf list={@list}/> }
     <div class="row">
-      <p class="outcome" role="status">{outcome(@list)}</p>
-      if @allowed.has(:approve) { <ApproveButton list={@list}/> }
+      <p class="outcome" role="status">
+        if @is_between_rounds { "Nothing can go between rounds." } else { "{outcome(@list)}" }
+      </p>
+      if @allowed.has(:approve) {
+        <ApproveButton list={@list} is_provisional={@is_provisional}/>
+      }
     </div>
   </div>
-  if @list.target > 0 { <Verdicts list={@list}/> }
+  if @list.target > 0 and not @is_between_rounds {
+    <Verdicts list={@list} has_round={@phase is :in_round(_)}/>
+  }
+  if not @list.too_few_votes.is_empty() { <TooFewVotes cores={@list.too_few_votes}/> }
 }
 
 view TargetForm(target: Target) {
@@ -77,13 +105,15 @@ view Shelf(list: Proposal) {
   </div>
 }
 
-view Verdicts(list: Proposal) {
+view Verdicts(list: Proposal, has_round: Bool) {
   <div class="columns with-aside">
     <section class="wide">
       <h2>"To go"</h2>
       if list.taken.is_empty() {
         <p class="empty">
-          "No core can go yet. One needs a release majority, and another example of each of its formations."
+          "No core can go yet. One needs "
+          if has_round { "a place on the shortlist, the quorum, " }
+          "a release majority, and another example of each of its formations."
         </p>
       } else {
         <TakenTable cores={list.taken}/>
@@ -101,6 +131,30 @@ view Verdicts(list: Proposal) {
       <SparedList cores={list.spared}/>
     </section>
   </div>
+}
+
+view TooFewVotes(cores: List<ThinCore>) {
+  live columns = [
+    column("name", "Core", cell_class: "wrap"),
+    column("votes", "Votes", has_data: false),
+    column("boxes", "Boxes"),
+  ]
+  live table = data_table.table(cores, core => core.id, @columns, default_sort: "name")
+
+  <section class="too-few">
+    <h2>"Too few votes"</h2>
+    <p class="muted">"These have a release majority, but fewer release votes than the quorum."</p>
+    <data_table.Table table={@table} label="Cores with too few votes">
+      view cell(core, field) {
+        match field {
+          "name" => <div class="titled"><a href="/cores/{core.id}">{core.name}</a></div>
+          "votes" => <TallyBar tally={core.tally}/>
+          else => "{@table.cell_text(core, field)}"
+        }
+      }
+    </data_table.Table>
+    if @table.page_count > 1 { <data_table.Footer table={@table}/> }
+  </section>
 }
 
 fn boxes_freed(list: Proposal) -> Int { list.taken.last()?.freed else 0 }

@@ -1,0 +1,121 @@
+// What the screens show of a round, and how a curator runs one from them.
+import test_tabs { BrowserTab, css, open_blank_tab }
+import server/scenarios { becomes_true }
+import ./account { sign_in_by_form }
+import ./disposals { approval }
+import ./library { row_of }
+import ./main { play }
+import ./rounds { abandon_round, close_round, hold_spring, tomorrow_at, wait_until, withdrawing }
+
+with scenarios, test_tabs
+
+const core_names = css("td .titled a")
+
+// Tokyo is nine hours ahead of the server.
+fn tab_in_tokyo(name: Str, address: Str) -> BrowserTab {
+  tab = open_blank_tab(browser: "tokyo")
+  tab.set_time_zone("Asia/Tokyo")
+  tab.visit(address)
+  sign_in_by_form(tab, name, "a-password")
+  tab
+}
+
+test "the cores and the proposal give the round's terms, in the reader's time zone" {
+  play(() => {
+    _ = hold_spring()
+    tab = tab_in_tokyo("ann", each("/", "/proposal"))
+    expect tab.texts(css(".round"))
+      == ["Spring is open until Mar 3, 2027, 2:00 AM. Its quorum is 2 release votes."]
+  })
+}
+
+test "a geologist's progress, and the rest, cover just the shortlist" {
+  play(() => {
+    spring = hold_spring()
+    tab = spring.ann.open_tab("/")
+    expect tab.is_visible("You've voted on 5 of 5 cores.") and not tab.is_visible("Show the rest")
+    expect tab.texts(css(".outlook"))
+      == ["Spared", "To go", "Spared", "Too few votes", "To go", "Stays"]
+    expect tab.is_visible("Keep Elm") and not tab.is_visible("Keep Fir")
+    expect tab.texts(css(".standing-vote")) == ["You voted to release"]
+
+    cys = spring.cy.open_tab("/")
+    expect cys.is_visible("You've voted on 2 of 5 cores.")
+    cys.click("Show the rest")
+    expect cys.texts(core_names) == ["Birch", "Dale", "Elm"]
+  })
+}
+
+test "the cores can be filtered to the shortlist, until the round ends" {
+  play(() => {
+    curator = hold_spring().curator
+    curator.send(withdrawing(curator, "Birch", "On loan"))
+    tab = curator.open_tab("/?filter=shortlist:withdrawn,shortlist:off")
+    expect tab.texts(core_names) == ["Birch", "Fir"]
+    expect tab.texts(css("tbody td:nth-child(6)")) == ["Withdrawn", "No"]
+    tab.visit("/?filter=shortlist:on")
+    expect tab.texts(core_names) == ["Ash", "Cedar", "Dale", "Elm"]
+    abandon_round(curator)
+    expect becomes_true(15s, () => tab.texts(core_names).size == 6)
+  })
+}
+
+test "the list is provisional until the round closes, and sets apart cores with too few votes" {
+  play(() => {
+    spring = hold_spring()
+    wait_until(tomorrow_at(17) - 1m)
+    tab = spring.curator.open_tab("/proposal")
+    expect tab.is_visible("Provisional") and tab.is_disabled("Approve disposal")
+    expect tab.texts(css(".stats dd")) == ["30", "25", "2", "2"]
+    expect tab.texts(css(".taken a")) == ["Birch", "Elm"]
+    expect tab.texts(css(".taken .strata")) == ["Chalk, Salt", "Chalk"]
+    expect tab.texts(css(".too-few td")) == ["Dale", "0 keep · 1 release", "15"]
+    expect not tab.screen().contains("Fir")
+
+    wait_until(tomorrow_at(17) + 5s)
+    expect tab.has_text(css(".round"), "Spring closed on Mar 2, 2027, 5:00")
+    expect not tab.is_visible("Provisional")
+    tab.click("Approve disposal")
+    tab.click("Approve")
+    expect tab.address() == "/disposals/1" and tab.is_visible("Round: Spring")
+  })
+}
+
+test "between rounds, the screens say why there's no vote and no list" {
+  play(() => {
+    spring = hold_spring()
+    close_round(spring.curator)
+    _ = spring.curator.send(approval(spring.curator))
+    why = "Until a curator opens the next, nobody votes and the proposed list is empty."
+    tab = spring.ann.open_tab("/")
+    expect tab.has_text(css(".round"), why) and tab.count(css(".choices, .turnout")) == 0
+    tab.click("Proposal")
+    expect tab.has_text(css(".round"), why) and tab.is_visible("Nothing can go between rounds.")
+    expect tab.texts(css(".stats dd")) == ["5", "0", "0", "0"]
+  })
+}
+
+test "a core's page says why it can't be voted on, and still takes remarks" {
+  play(() => {
+    spring = hold_spring()
+    (curator, ann) = (spring.curator, spring.ann)
+    curator.send(withdrawing(curator, "Birch", "On loan"))
+    tab = ann.open_tab("/cores/{row_of(ann, "Fir").id}")
+    why = css(".no-vote")
+    expect tab.texts(why)
+      == ["This core isn't on the shortlist of Spring, so it can't be voted on."]
+    expect tab.is_visible("It stays, since only a shortlisted core with a release majority can go.")
+    tab.visit("/cores/{row_of(ann, "Birch").id}")
+    expect tab.texts(why)
+      == ["This core can't be voted on, since it was withdrawn from Spring: On loan"]
+    tab.visit("/cores/{row_of(ann, "Dale").id}")
+    expect tab.count(why) == 0 and tab.is_visible("Keep Dale")
+
+    close_round(curator)
+    expect becomes_true(15s, () => not tab.is_visible("Keep Dale"))
+    expect tab.texts(why) == ["Spring has closed, so no vote can be cast, changed or taken back."]
+    abandon_round(curator)
+    expect becomes_true(15s, () => tab.has_text(why, "The last round has ended"))
+    expect tab.count(css("form textarea")) == 1
+  })
+}
