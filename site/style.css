@@ -26,7 +26,8 @@ fieldset[name=code] { display: contents }
 .card > .stats > div { border-top: 0; padding-top: 0 }
 .card.spared { --gap: 0.625rem; padding: 1rem; break-inside: avoid }
 .list > li { column-gap: 0.75rem }
-.round { overflow-wrap: anywhere }
+.round, .current-round { overflow-wrap: anywhere }
+.withdrawn { margin: 0; padding: 0; list-style: none }
 .turnout progress { width: 10rem }
 @media print { .screen-only { display: none } }
 

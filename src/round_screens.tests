@@ -1,11 +1,14 @@
 // What the screens show of a round, and how a curator runs one from them.
 import test_tabs { BrowserTab, css, open_blank_tab }
-import server/scenarios { becomes_true }
+import server/scenarios { becomes_true, wait }
 import ./account { sign_in_by_form }
 import ./disposals { approval }
 import ./library { row_of }
 import ./main { play }
-import ./rounds { abandon_round, close_round, hold_spring, tomorrow_at, wait_until, withdrawing }
+import ./rounds {
+  abandon_round, close_round, hold_spring, opening, records_of, round_of, tomorrow_at, wait_until,
+  withdrawing,
+}
 
 with scenarios, test_tabs
 
@@ -117,5 +120,100 @@ test "a core's page says why it can't be voted on, and still takes remarks" {
     abandon_round(curator)
     expect becomes_true(15s, () => tab.has_text(why, "The last round has ended"))
     expect tab.count(css("form textarea")) == 1
+  })
+}
+
+// ## Running a round
+
+test "a curator postpones a round, in their own time zone, and then closes it" {
+  play(() => {
+    ann = hold_spring().ann
+    tab = tab_in_tokyo("curator", "/rounds")
+    tab.click("Postpone")
+    tab.type("New closing time", "2027-03-03T01:00")
+    tab.click("Save")
+    expect tab.is_visible("Choose a time after the present closing time.")
+    tab.type("New closing time", "2027-03-04T02:00")
+    tab.click("Save")
+    expect round_of(ann).closes_at == tomorrow_at(41)
+
+    tab.click("Close now")
+    tab.click("Cancel")
+    expect round_of(ann).is_open
+    tab.click("Close now")
+    tab.click("Close the round")
+    expect tab.has_text(css(".current-round"), "Spring closed on Mar 1, 2027, 6:00")
+    expect not tab.is_visible("Postpone") and not round_of(ann).is_open
+  })
+}
+
+test "a round is abandoned only once the curator confirms, and a geologist has no buttons" {
+  play(() => {
+    spring = hold_spring()
+    expect spring.ann.open_tab("/rounds").count(css("main button")) == 0
+    tab = spring.curator.open_tab("/rounds")
+    expect tab.is_visible("No round has ended yet.")
+    tab.click("Abandon")
+    tab.click("Cancel")
+    expect records_of(spring.ann) == ["Spring: 5 cores, quorum 2, not ended"]
+    tab.click("Abandon")
+    tab.click("Abandon the round")
+    expect records_of(spring.ann) == ["Spring: 5 cores, quorum 2, abandoned"]
+  })
+}
+
+test "a question about one round that's answered late doesn't abandon the next" {
+  play(() => {
+    curator = hold_spring().curator
+    tab = curator.open_tab("/rounds")
+    tab.click("Abandon")
+    abandon_round(curator)
+    _ = curator.send(opening(curator, "Summer", "Fir", 1, tomorrow_at(99)))
+    wait(15s)
+    if tab.is_visible("Abandon the round") { tab.click("Abandon the round") }
+    wait(15s)
+    expect round_of(curator).name == "Summer"
+  })
+}
+
+test "a curator withdraws a core from its page, and everyone sees why" {
+  play(() => {
+    spring = hold_spring()
+    birch = "/cores/{row_of(spring.ann, "Birch").id}"
+    expect not spring.ann.open_tab(birch).is_visible("Withdraw from the shortlist")
+    tab = spring.curator.open_tab(birch)
+    tab.click("Withdraw from the shortlist")
+    tab.type("Reason", " ")
+    tab.click("Withdraw")
+    expect tab.count(css(".field-error")) == 1 and row_of(spring.ann, "Birch").place is :shortlisted
+    tab.type("Reason", "On loan to the museum")
+    tab.click("Withdraw")
+    expect tab.has_text(css(".no-vote"), "withdrawn from Spring: On loan to the museum")
+    expect not tab.is_visible("Withdraw from the shortlist")
+
+    rounds = spring.cy.open_tab("/rounds")
+    expect rounds.is_visible("Its shortlist has 4 cores.")
+    expect rounds.texts(css(".withdrawn li")) == ["Birch: On loan to the museum"]
+  })
+}
+
+test "everyone can read the past rounds, newest first" {
+  play(() => {
+    spring = hold_spring()
+    curator = spring.curator
+    curator.send(withdrawing(curator, "Birch", "On loan"))
+    wait_until(tomorrow_at(18))
+    _ = curator.send(approval(curator))
+    _ = curator.send(opening(curator, "Summer", "Ash Birch Dale", 7, tomorrow_at(99)))
+    abandon_round(curator)
+    _ = curator.send(opening(curator, "Autumn", "Fir", 1, tomorrow_at(99)))
+
+    tab = spring.ann.open_tab("/rounds")
+    expect tab.texts(css(".past-rounds td")) == [
+      "Summer", "Mar 2, 2027, 6:00 PM", "7", "3 cores", "Abandoned", "None",
+      "Spring", "Mar 2, 2027, 5:00 PM", "2", "4 cores", "Disposal 1", "Birch: On loan",
+    ]
+    tab.click("Disposal 1")
+    expect tab.texts(css(".taken a")) == ["Elm", "Cedar"]
   })
 }

@@ -5,12 +5,14 @@ import site
 import widgets/dialog
 import ../../src/catalog
 import ../../src/disposals
+import ../../src/rounds
 import ./layout { Layout }
 import ./account_screen
 import ./cores_screen
 import ./core_screen
 import ./core_forms
 import ./proposal_screen
+import ./rounds_screen
 import ./history_screens
 import ./import_screen
 import ./formations_screen
@@ -19,9 +21,11 @@ import ./reset_screens
 import ./sign_in { SignInForm }
 import ./welcome { Welcome }
 
-// Neither of these can be undone, so no screen may do one until the curator has said yes.
+// None of these can be undone, so no screen may do one until the curator has said yes.
 claim before Server.disposals.approve(_) { dialog.confirm returned true }
 claim before Server.catalog.remove(_) { dialog.confirm returned true }
+claim before Server.rounds.close(_) { dialog.confirm returned true }
+claim before Server.rounds.abandon(_) { dialog.confirm returned true }
 
 // The page's settings, which an ordinary app leaves as they are.
 const config = site.Config {}

@@ -4,14 +4,14 @@ import icons { Icon }
 import locale
 import router
 import widgets/dialog
-import ../../share/round_terms { why_no_vote }
+import ../../share/round_terms { CurrentRound, why_no_vote }
 import ../../src/account
 import ../../src/cores { CoreRow }
 import ../../src/remarks
 import ../../src/rounds
 import ./ballot { StandingVote, TallyBar, VoteButtons }
 import ./discussion { Discussion }
-import ./layout { Shell }
+import ./layout { Field, Shell }
 import ./outlook { OutlookCard }
 import ./rocks { CoreLog }
 import ./wording
@@ -63,6 +63,11 @@ view CoreScreen(id: Text) at "/cores/{id}" in Shell {
         <p class="muted">"Others see only the totals. Press your choice again to take it back."</p>
       }
       <OutlookCard core={@core} phase={@phase}/>
+      if @allowed.has(:run_rounds)
+          and @core.row.place is :shortlisted
+          and @phase is :in_round(round) {
+        <WithdrawButton core={@core.row} round={round} key={round.number}/>
+      }
       <h2>"Remarks"</h2>
       <Discussion core_id={id} thread={@thread}/>
     </section>
@@ -90,6 +95,31 @@ view CatalogButtons(core: CoreRow) {
     <a class="button" href="/cores/{core.id}/edit"><Icon name={icons.pencil}/>"Edit"</a>
     <button class="ghost" on.click={remove()}><Icon name={icons.eraser}/>"Remove"</button>
   </div>
+}
+
+view WithdrawButton(core: CoreRow, round: CurrentRound) {
+  live decision = calls.deciding_on(round.number)
+  var is_asking = false
+
+  <div><button on.click={@is_asking = true}>"Withdraw from the shortlist"</button></div>
+  if @is_asking {
+    <dialog.Dialog aria-label="Withdraw {core.name}" on.close={@is_asking = false}>
+      <form
+        on.submit={
+          await Server.rounds.withdraw(@decision.seen, core.id, form)
+          @is_asking = false
+        }
+      >
+        <h2>"Withdraw {core.name}"</h2>
+        <p>"It keeps its votes, and can't return to {round.name}. Everyone will see the reason."</p>
+        <Field label="Reason" name="reason" required/>
+        <footer>
+          <button type="button" on.click={@is_asking = false}>"Cancel"</button>
+          <button class="primary">"Withdraw"</button>
+        </footer>
+      </form>
+    </dialog.Dialog>
+  }
 }
 
 fn removal_warning(core: CoreRow) -> Text {

@@ -39,6 +39,7 @@ pub view Shell(children: view()) in Layout {
           <Icon name={icons.rows_3}/>"Cores"
         </a>
         <NavLink to="formations"><Icon name={icons.layers}/>"Formations"</NavLink>
+        <NavLink to="rounds"><Icon name={icons.calendar_clock}/>"Rounds"</NavLink>
         <NavLink to="proposal"><Icon name={icons.list_ordered}/>"Proposal"</NavLink>
         <NavLink to="disposals"><Icon name={icons.archive}/>"Disposals"</NavLink>
         if @allowed.has(:manage_people) {
