@@ -11,6 +11,9 @@ pub type WithdrawalReason = Text
 pub const max_shortlist = 5_000
 pub const shortlist_limits = "Pick from 1 to 5,000 cores for the shortlist."
 
+pub const shortlist_is_full =
+  "Nothing was picked, since a shortlist can have at most 5,000 cores. Narrow the search."
+
 pub data CurrentRound { number: Int, name: Text, quorum: Int, closes_at: Moment, is_open: Bool }
 
 pub type Phase = before_rounds | in_round(CurrentRound) | between_rounds

@@ -33,6 +33,8 @@ fieldset[name=code] { display: contents }
 
 /* Forms */
 .field { display: grid; gap: 0.375rem }
+.round-form { --column-width: 13rem; max-width: none }
+.picked { margin-inline-end: auto; align-self: center }
 .sheet-rows { min-height: 14rem; max-height: 50vh; font: 0.8125rem / 1.6 ui-monospace, monospace }
 
 /* What people have written keeps its line breaks. */

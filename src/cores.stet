@@ -38,6 +38,13 @@ const max_query_bytes = 32_768
 
 // A library may have thousands of cores, so the page is sent only those that it shows.
 export query list(user: User, db: State, query: Query) -> ServerPage<CoreRow> {
+  var rows = matching(user, db, query)
+  sort(edit rows, query)
+  query.page_of(rows)
+}
+
+// The cores that match a search and its filters, from every page.
+pub fn matching(user: User, db: State, query: Query) -> List<CoreRow> {
   // Reading a query takes time that grows with the square of its length.
   if query.search.size + query.filter.size + query.sort.size > max_query_bytes {
     fail calls.invalid("That search is too long. Use fewer words or filters.")
@@ -47,8 +54,7 @@ export query list(user: User, db: State, query: Query) -> ServerPage<CoreRow> {
   var rows = db.shelved().map(((id, core)) => core_row(db, user, id, core, verdicts))
   narrow(edit rows, query)
   if db.current_round() is not none { narrow_by_place(edit rows, query) }
-  sort(edit rows, query)
-  query.page_of(rows)
+  rows
 }
 
 // `my_votes` counts only those on the cores that are `on_ballot`.

@@ -163,3 +163,33 @@ pub fn in_round_records(edit db: State, user: User, secret: Secret) -> ProofOnly
   after = outcome(() => rounds.records(user, db))
   proof_only(identical(before, after))
 }
+
+pub fn in_matching_ids(
+  edit db: State,
+  user: User,
+  secret: Secret,
+  query: Query,
+) -> ProofOnly<Bool> {
+  require secret.voter_id != user.id
+  claim succeeds and result
+
+  before = outcome(() => rounds.matching_ids(user, db, query))
+  db.votes.put((secret.core_id, secret.voter_id), secret.vote)
+  after = outcome(() => rounds.matching_ids(user, db, query))
+  proof_only(identical(before, after))
+}
+
+pub fn in_pick_count(
+  edit db: State,
+  user: User,
+  secret: Secret,
+  ids: List<Text>,
+) -> ProofOnly<Bool> {
+  require secret.voter_id != user.id
+  claim succeeds and result
+
+  before = outcome(() => rounds.count_picks(user, db, ids))
+  db.votes.put((secret.core_id, secret.voter_id), secret.vote)
+  after = outcome(() => rounds.count_picks(user, db, ids))
+  proof_only(identical(before, after))
+}

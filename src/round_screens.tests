@@ -1,9 +1,12 @@
 // What the screens show of a round, and how a curator runs one from them.
+import calls { Seen }
 import test_tabs { BrowserTab, css, open_blank_tab }
 import server/scenarios { becomes_true, wait }
-import ./account { sign_in_by_form }
+import ./account { joined, sign_in_by_form, signed_in }
+import ./catalog
+import ./formations
 import ./disposals { approval }
-import ./library { row_of }
+import ./library { row_of, stock_shelves }
 import ./main { play }
 import ./rounds {
   abandon_round, close_round, hold_spring, opening, records_of, round_of, tomorrow_at, wait_until,
@@ -120,6 +123,74 @@ test "a core's page says why it can't be voted on, and still takes remarks" {
     abandon_round(curator)
     expect becomes_true(15s, () => tab.has_text(why, "The last round has ended"))
     expect tab.count(css("form textarea")) == 1
+  })
+}
+
+// ## Opening a round
+
+const picked = css(".picked")
+
+fn open_spring(tab: BrowserTab, quorum: Str) {
+  tab.type("Name", "Spring")
+  tab.type("Quorum", quorum)
+  tab.type("Closing time", "2027-03-03T02:00")
+  tab.click("Open the round")
+}
+
+test "picking all that match takes those on every page, and adds to the single picks" {
+  play(() => {
+    curator = signed_in("curator")
+    rows = List.filled_by(100, i => "Core {100 + i},2,{if i % 5 < 3 { "Chalk" } else { "Clay" }}")
+    _ = curator.send(Server.catalog.import_cores("name,boxes,formations\n{rows.join("\n")}"))
+    chalk = copy curator.send(Server.formations.list())[0].id
+    tab = tab_in_tokyo("curator", "/rounds/new?filter=layers:{chalk}")
+    tab.click("Pick Core 100")
+    expect tab.texts(picked) == ["Picked: 1 core in 2 boxes"] and tab.count(core_names) == 25
+    tab.click("Pick all 60 that match")
+    expect tab.texts(picked) == ["Picked: 60 cores in 120 boxes"]
+      and tab.is_checked("Pick Core 101")
+
+    tab.click("Pick Core 101")
+    tab.click("Reset")
+    tab.type(css("input[type=search]"), "core 19")
+    wait(2s)
+    tab.click("Pick all 11 that match")
+    expect tab.texts(picked) == ["Picked: 64 cores in 128 boxes"]
+
+    open_spring(tab, "3")
+    expect tab.address() == "/rounds" and round_of(curator).closes_at == tomorrow_at(17)
+    expect records_of(curator) == ["Spring: 64 cores, quorum 3, not ended"]
+    expect row_of(curator, "Core 100").place is :shortlisted
+    expect row_of(curator, "Core 101").place is :left_off
+  })
+}
+
+test "the form says why a round wasn't opened, and keeps the picks" {
+  play(() => {
+    curator = stock_shelves()
+    tab = curator.open_tab("/rounds")
+    tab.click("Open a round")
+    open_spring(tab, "2")
+    expect tab.is_visible("Pick from 1 to 5,000 cores for the shortlist.")
+    for name in ["Ash", "Dale"] { tab.click("Pick {name}") }
+    tab.click("Birch")
+    tab.back()
+    expect tab.texts(picked) == ["Picked: 2 cores in 25 boxes"]
+    open_spring(tab, each("0", "101"))
+    expect tab.is_visible("Enter a quorum from 1 to 100.")
+
+    curator.send(Server.catalog.remove(Seen.of(row_of(curator, "Dale"))))
+    expect becomes_true(15s, () => tab.texts(picked) == ["Picked: 1 core in 10 boxes"])
+    wait(1s)
+    open_spring(tab, "2")
+    expect tab.is_visible("Nothing was opened, since a picked core is no longer on the shelves.")
+    tab.click("Unpick what has left")
+    tab.click("Open the round")
+    expect records_of(curator) == ["Spring: 1 cores, quorum 2, not ended"]
+
+    tab.visit("/rounds/new")
+    expect tab.is_visible("Spring hasn't ended, so no other round can open yet.")
+    expect joined("ann").open_tab("/rounds/new").is_visible("Only the curator can open a round.")
   })
 }
 

@@ -1,17 +1,42 @@
 // Running a round of voting, from its opening to its end.
 import calls { Seen }
 import fields
+import extra/data_table { Query }
 import server/backend { Now, Tx, User }
 import server/jobs
 import server/saved_state
 import ../share/round_terms {
-  Phase, Quorum, RoundName, WithdrawalReason, max_shortlist, shortlist_limits,
+  Phase, Quorum, RoundName, WithdrawalReason, max_shortlist, shortlist_is_full, shortlist_limits,
 }
 import ./access
+import ./cores
 import ./state { Round, Stage, State, Withdrawal, database }
 
 // A page runs a query that takes the time every two seconds, so only this small one does.
 export query phase(_: User, db: State, now: Now) -> Phase { db.phase(now) }
+
+// ## Opening
+
+export query matching_ids(user: User, db: State, query: Query) -> List<Text> {
+  access.permit(user.role, :run_rounds)
+  rows = cores.matching(user, db, query)
+  if rows.size > max_shortlist { fail calls.invalid(shortlist_is_full) }
+  rows.map(row => row.id)
+}
+
+// `missing` has the ids of the picked cores that are no longer on the shelves.
+pub data PickCount { cores: Int, boxes: Int, missing: List<Text> }
+
+export query count_picks(user: User, db: State, core_ids: List<Text>) -> PickCount {
+  access.permit(user.role, :run_rounds)
+  shelved = core_ids.filter(id => is_on_shelves(db, id))
+  missing = core_ids.filter(id => not is_on_shelves(db, id))
+  PickCount { cores: shelved.size, boxes: db.boxes_of(shelved), missing }
+}
+
+fn is_on_shelves(db: State, core_id: Str) -> Bool {
+  db.cores.read(core_id, core => core.disposal is none) == true
+}
 
 // Returns the round's number.
 export mutation open(
@@ -32,7 +57,7 @@ export mutation open(
   }
 
   if not (1 <= core_ids.size <= max_shortlist) { fail calls.invalid(shortlist_limits) }
-  if not core_ids.all(id => db.cores.get(id) is some(core) and core.disposal is none) {
+  if not core_ids.all(id => is_on_shelves(db, id)) {
     fail calls.invalid("Nothing was opened, since a picked core is no longer on the shelves.")
   }
 
@@ -41,6 +66,8 @@ export mutation open(
   for id in core_ids { db.shortlists.put((number, id), ()) }
   number
 }
+
+// ## The steps after that
 
 // A late call, or one from a page that's out of date, mustn't reach the next round.
 fn round_seen(db: State, seen_number: Seen<Int>) -> Round {
@@ -135,12 +162,19 @@ export query records(_: User, db: State) -> List<RoundRecord> {
   db.rounds.all().reversed().map(row => {
     number = row.key()
     Round { name, quorum, closes_at, stage } = row.value()
-    cores = db.shortlists.count_under(number)
     withdrawn = db.withdrawals.all().under(number).map(entry => {
       Withdrawal { core, reason } = entry.value()
       WithdrawnCore { id: entry.key().1, name: core, reason }
     })
 
-    RoundRecord { number, name, quorum, closes_at, cores, withdrawn, stage }
+    RoundRecord {
+      number,
+      name,
+      quorum,
+      closes_at,
+      cores: db.shortlists.count_under(number),
+      withdrawn,
+      stage,
+    }
   })
 }

@@ -11,6 +11,7 @@ import ./library { hold_vote, row_of, stock_shelves }
 import ./main { play }
 import ./proposal { aim_for }
 import ./races { Delay, race }
+import ./rounds { opening, tomorrow_at, withdrawing }
 
 with scenarios
 
@@ -101,6 +102,14 @@ test "nobody else can tell which of two geologists voted to release" {
     vote(cy, "Elm", :release)
     aim_for(curator, 5)
     expect curator.send(approval(curator)) == 1
+    _ = curator.send(opening(curator, "Spring", "Ash Birch", 1, tomorrow_at(17)))
+    for step in [
+      withdrawing(cy, "Ash", "On loan"),
+      Server.rounds.postpone(Seen.of(1), tomorrow_at(18)),
+    ] {
+      expect cy.send(step) fails e and e.kind is :forbidden
+      curator.send(step)
+    }
   })
 }
 

@@ -13,6 +13,7 @@ import ./core_screen
 import ./core_forms
 import ./proposal_screen
 import ./rounds_screen
+import ./new_round_screen
 import ./history_screens
 import ./import_screen
 import ./formations_screen

@@ -57,7 +57,7 @@ view CoreScreen(id: Text) at "/cores/{id}" in Shell {
       }
       if @is_shelved and @no_vote is some(reason) {
         <p class="alert no-vote written">{reason}</p>
-        if @allowed.has(:vote) { <StandingVote core={@core.row}/> }
+        if @allowed.has(:vote) { <p><StandingVote core={@core.row}/></p> }
       } else if @is_shelved and @allowed.has(:vote) {
         <VoteButtons core={@core.row}/>
         <p class="muted">"Others see only the totals. Press your choice again to take it back."</p>

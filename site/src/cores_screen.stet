@@ -105,7 +105,11 @@ const shortlist_filters: List<FilterOption> = [
   FilterOption { value: "off", label: "Not shortlisted" },
 ]
 
-fn core_columns(formations: [FilterOption], has_shortlist: Bool, may_vote: Bool) -> List<Column> {
+pub fn core_columns(
+  formations: [FilterOption],
+  has_shortlist: Bool,
+  may_vote: Bool,
+) -> List<Column> {
   outlook_filters = Outlook.all
     .filter(it => it is not :gone and (has_shortlist or it is not :too_few_votes))
     .map(it => FilterOption { value: it.name, label: outlook.label(it) })
@@ -127,7 +131,7 @@ fn core_columns(formations: [FilterOption], has_shortlist: Bool, may_vote: Bool)
   columns
 }
 
-view CoreCell(core: CoreRow, field: Text, phase: Phase) {
+pub view CoreCell(core: CoreRow, field: Text, phase: Phase) {
   match field {
     "name" => <div class="titled">
       <a href="/cores/{core.id}">{core.name}</a><small>{core.locality}</small>

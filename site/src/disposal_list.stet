@@ -8,7 +8,7 @@ import ./wording
 pub view TakenTable(cores: List<TakenCore>) {
   live columns = [
     column("name", "Core", sortable: false, cell_class: "wrap"),
-    column("layers", "Formations", width: 136, cell_class: "wrap", has_data: false),
+    column("layers", "Formations", width: 176, cell_class: "wrap", has_data: false),
     column("votes", "Votes", width: 156, has_data: false),
     column("margin", "Margin", width: 72, numeric: true, has_data: false),
     column("boxes", "Boxes", sortable: false, width: 76),

@@ -21,6 +21,9 @@ view RoundsScreen() at "/rounds" in Shell {
       <h1>"Rounds"</h1>
       <p>"Each round puts a shortlist of cores to the vote, until its closing time."</p>
     </hgroup>
+    if @allowed.has(:run_rounds) and @phase is not :in_round(_) {
+      <a class="button primary" href="/rounds/new">"Open a round"</a>
+    }
   </header>
   <div class="card stack current-round">
     match @phase {
