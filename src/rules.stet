@@ -24,9 +24,9 @@ pub State is saved_state.Stored {
       target,
       disposals,
       formation_records,
-      rounds: _,
-      shortlists: _,
-      withdrawals: _,
+      rounds,
+      shortlists,
+      withdrawals,
       revision,
     } = after
 
@@ -156,6 +156,58 @@ pub State is saved_state.Stored {
     kept_truth =
       tx.keeps_rule("a formation's record is true, and is never changed or lost", are_true)
     proved require kept_truth
+
+    only_time_passes = rounds.all_changes(before.rounds, (_, earlier, later) => {
+      earlier is some(round)
+        and round.closes_at <= tx.now
+        and later == Round { ..round, stage: :closed }
+    })
+      and shortlists.all_changes(before.shortlists, (_, _, _) => false)
+      and withdrawals.all_changes(before.withdrawals, (_, _, _) => false)
+    kept_runner = tx.keeps_rule("only a curator runs a round", is_curator or only_time_passes)
+    proved require kept_runner
+
+    kept_turn = tx.keeps_rule(
+      "a round opens only when the last has ended",
+      open_in_turn(before, after, tx.now),
+    )
+    proved require kept_turn
+
+    kept_course = tx.keeps_rule(
+      "a round keeps its terms, never reopens, and never changes once it has ended",
+      keep_their_course(before, after, tx.now),
+    )
+    proved require kept_course
+
+    kept_shortlist = tx.keeps_rule(
+      "a shortlist never grows, and loses just the cores that are withdrawn or removed",
+      shortlists_only_shrink(before, after),
+    )
+    proved require kept_shortlist
+
+    kept_withdrawals = tx.keeps_rule(
+      "a withdrawal is true, and is never changed or lost",
+      withdrawals_are_true(before, after),
+    )
+    proved require kept_withdrawals
+
+    kept_ballot = tx.keeps_rule(
+      "votes are only on the shortlist, and only while its round is open",
+      vote_in_round(before, after, tx.now),
+    )
+    proved require kept_ballot
+
+    kept_quorum = tx.keeps_rule(
+      "a core only goes from a closed round's shortlist, with its quorum",
+      go_by_round(before, after, tx.now),
+    )
+    proved require kept_quorum
+
+    kept_ending = tx.keeps_rule(
+      "a disposal ends its round, and each names the other",
+      end_by_disposal(before, after),
+    )
+    proved require kept_ending
 
     // `invariants` would refuse a change that broke one of these, and no mutation ever tries to.
     if not tx.skips_proof {

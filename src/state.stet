@@ -2,6 +2,7 @@
 // the reply is sent. rules.stet has the rules that every change has to follow, and meaning.stet the
 // terms that the claims are made in.
 part rules
+part round_rules
 part meaning
 
 import server/members

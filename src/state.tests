@@ -311,6 +311,8 @@ test "each change to the votes or the holdings is a new revision" {
   expect needs_new_revision(db => db.cores.remove("a"))
   expect needs_new_revision(db => db.formations.put("coal", Formation { name: "Lignite" }))
   expect needs_new_revision(db => { db.target = 5 })
+  expect needs_new_revision(db => db.rounds.put(1, spring(1)))
+  expect needs_new_revision(db => db.shortlists.put((1, "a"), ()))
   expect not needs_new_revision(db => db.names.put("ann", "Ann"))
 }
 
@@ -401,4 +403,146 @@ test "only its author writes or takes back a remark" {
   var remarked = sample_state()
   remarked.remarks.put(("a", "1"), remark)
   expect is_allowed_in(remarked, user_id, db => db.remarks.remove(("a", "1"))) == (user_id == "ann")
+}
+
+// ## Rounds
+
+// Every edit here is made at the epoch, so this round is open if `hours` is above zero.
+fn spring(hours: Int, stage: Stage = :voting) -> Round {
+  Round { name: "Spring", quorum: 1, closes_at: Moment.epoch() + 1h * hours, stage }
+}
+
+fn sample_in(round: Round, shortlist: [Str] = ["a", "b"]) -> State {
+  var sample = sample_state()
+  force_round(edit sample, 1, round, shortlist)
+  sample
+}
+
+fn force_round(edit db: State, number: Int, round: Round, shortlist: [Str]) {
+  db.rounds.put(number, round)
+  for id in shortlist { db.shortlists.put((number, id), ()) }
+}
+
+fn force_withdrawal(edit db: State, name: Str) {
+  db.shortlists.remove((1, "a"))
+  db.withdrawals.put((1, "a"), Withdrawal { core: name, reason: "On loan" })
+}
+
+fn force_removal(edit db: State) {
+  db.cores.remove("a")
+  db.votes.remove(("a", "ann"))
+  db.totals.remove("a")
+}
+
+test "only a curator runs a round, though it closes by itself at its time" {
+  rule = "only a curator runs a round"
+  (open, due) = (sample_in(spring(1)), sample_in(spring(0)))
+  expect rule_broken_in(sample_state(), "ann", db => force_round(edit db, 1, spring(1), ["a"]))
+    == rule
+  step = each(spring(2), spring(0, stage: :closed), spring(0, stage: :abandoned))
+  expect is_allowed_in(open, "cleo", db => db.rounds.put(1, step))
+  expect rule_broken_in(open, "ann", db => db.rounds.put(1, step)) == rule
+  expect rule_broken_in(open, "ann", db => force_withdrawal(edit db, "A")) == rule
+  expect is_allowed_in(due, "", db => db.rounds.put(1, spring(0, stage: :closed)))
+  expect rule_broken_in(due, "", db => db.rounds.put(1, spring(0, stage: :abandoned))) == rule
+}
+
+test "a round opens only when the last has ended" {
+  rule = "a round opens only when the last has ended"
+  stage = each(Stage.voting, Stage.closed, Stage.abandoned)
+  broken = rule_broken_in(
+    sample_in(spring(0, stage: stage)),
+    "cleo",
+    db => force_round(edit db, 2, spring(1), ["a"]),
+  )
+  expect broken == if stage is :abandoned { none } else { some(Text(rule)) }
+  expect rule_broken_by(db => force_round(edit db, 2, spring(1), ["a"])) == rule
+  expect rule_broken_by(db => force_round(edit db, 1, spring(0), ["a"])) == rule
+}
+
+test "a round keeps its terms, never reopens, and never changes once it has ended" {
+  rule = "a round keeps its terms, never reopens, and never changes once it has ended"
+  (was, now) = each(
+    (spring(2), Round { ..spring(3), quorum: 2 }),
+    (spring(2), Round { ..spring(3), name: "Summer" }),
+    (spring(2), spring(1)),
+    (spring(2), spring(2, stage: :closed)),
+    (spring(2), spring(0, stage: :approved(1))),
+    (spring(0), spring(1)),
+    (spring(1, stage: :closed), spring(1)),
+    (spring(-1), spring(0, stage: :abandoned)),
+    (spring(0, stage: :abandoned), spring(0, stage: :closed)),
+  )
+  expect rule_broken_in(sample_in(was), "cleo", db => db.rounds.put(1, now)) == rule
+  expect rule_broken_in(sample_in(was), "cleo", db => db.rounds.remove(1)) == rule
+}
+
+test "a shortlist never grows, and loses just the cores that are withdrawn or removed" {
+  rule = "a shortlist never grows, and loses just the cores that are withdrawn or removed"
+  (open, ended) = (sample_in(spring(1), shortlist: ["a"]), sample_in(spring(0, stage: :abandoned)))
+  expect rule_broken_by(db => force_round(edit db, 1, spring(1), ["unknown"])) == rule
+  expect rule_broken_in(open, "cleo", db => db.shortlists.put((each(1, 2), "b"), ())) == rule
+  expect rule_broken_in(open, "cleo", db => db.shortlists.remove((1, "a"))) == rule
+  expect rule_broken_in(open, "cleo", db => force_removal(edit db)) == rule
+  expect rule_broken_in(ended, "cleo", db => force_withdrawal(edit db, "A")) == rule
+  expect is_allowed_in(ended, "cleo", db => force_removal(edit db))
+}
+
+test "a withdrawal is true, and is never changed or lost" {
+  rule = "a withdrawal is true, and is never changed or lost"
+  var sample = sample_in(spring(1))
+  other = Withdrawal { core: "A", reason: "Lost" }
+  expect is_allowed_in(sample, "cleo", db => force_withdrawal(edit db, "A"))
+  expect rule_broken_in(sample, "cleo", db => force_withdrawal(edit db, "B")) == rule
+  expect rule_broken_in(sample, "cleo", db => db.withdrawals.put((1, "a"), other)) == rule
+
+  force_withdrawal(edit sample, "A")
+  expect rule_broken_in(sample, "cleo", db => db.withdrawals.put((1, "a"), other)) == rule
+  expect rule_broken_in(sample, "cleo", db => db.withdrawals.remove((1, "a"))) == rule
+}
+
+test "votes are only on the shortlist, and only while its round is open" {
+  rule = "votes are only on the shortlist, and only while its round is open"
+  expect is_allowed_in(sample_in(spring(1)), "bo", db => force_vote(edit db, "a", "bo", :keep))
+  barred = each(
+    sample_in(spring(1), shortlist: ["b"]),
+    sample_in(spring(0)),
+    sample_in(spring(1, stage: :closed)),
+    sample_in(spring(1, stage: :abandoned)),
+  )
+  expect rule_broken_in(barred, "bo", db => force_vote(edit db, "a", "bo", :keep)) == rule
+  expect rule_broken_in(barred, "ann", db => {
+    db.votes.remove(("a", "ann"))
+    db.totals.remove("a")
+  }) == rule
+}
+
+fn force_approval(edit db: State, round: Int?, stage: Stage) {
+  force_disposal(edit db, Disposal { ..disposal_of(["a"]), round })
+  _ = db.rounds.update(1, it => { it.stage = stage })
+}
+
+// An earlier rule would refuse most of these first, so this asks the rule's own helper.
+test "a core only goes from a closed round's shortlist, with its quorum" {
+  (before, may_go) = each(
+    (sample_in(spring(0)), true),
+    (sample_in(spring(1)), false),
+    (sample_in(spring(0), shortlist: ["b"]), false),
+    (sample_in(Round { ..spring(0), quorum: 2 }), false),
+    (sample_in(spring(0, stage: :abandoned)), false),
+  )
+  var after = copy before
+  force_approval(edit after, 1, :approved(1))
+  expect go_by_round(before, after, Moment.epoch()) == may_go
+  expect is_allowed_in(before, "cleo", db => force_approval(edit db, 1, :approved(1))) == may_go
+}
+
+test "a disposal ends its round, and each names the other" {
+  rule = "a disposal ends its round, and each names the other"
+  closed = sample_in(spring(0, stage: :closed))
+  expect rule_broken_in(closed, "cleo", db => force_approval(edit db, none, :approved(1))) == rule
+  stage = each(Stage.closed, Stage.abandoned, Stage.approved(2))
+  expect rule_broken_in(closed, "cleo", db => force_approval(edit db, 1, stage)) == rule
+  expect rule_broken_in(closed, "cleo", db => db.rounds.put(1, spring(0, stage: :approved(1))))
+    == rule
 }
