@@ -1,7 +1,7 @@
 // Runs generated histories on the server and on a plain model, and compares them after each step.
 // The model is written from SPEC.md and NOTES.md, and mustn't call any of the server's code.
 import calls { Edit, Seen }
-import server/scenarios { TestClient, kill, start }
+import server/scenarios { TestClient, kill, start, wait }
 import ../share/values
 import ../share/votes { Choice }
 import ./account { joined, signed_in }
@@ -12,6 +12,7 @@ import ./formations
 import ./history
 import ./main { play }
 import ./proposal { SparedCore, TakenCore, aim_for }
+import ./rounds { records_of, too_few_votes }
 import ./voting { voting_on }
 
 // Small numbers make ties and shared formations common.
@@ -34,6 +35,7 @@ data ModelCore {
   drawn: Drawn,
   votes: [Choice?; 2] = [none, none],
   is_gone: Bool = false,
+  is_shortlisted: Bool = false,  // in the round that hasn't ended
 }
 
 fn ModelCore.count(self, choice: Choice) -> Int { @votes.count(vote => vote == choice) }
@@ -43,13 +45,38 @@ fn ModelCore.label(self) -> Text {
   "{@name} ({@drawn.boxes()} boxes, {@count(:release)} to {@count(:keep)})"
 }
 
+// It's open while it has hours left. `withdrawn` has each core's name and reason.
+data ModelRound { name: Text, quorum: Int, hours_left: Int = 1, withdrawn: List<Text> = [] }
+
 // The cores are in the order that they were listed.
 data Model {
   cores: List<ModelCore> = [],
   target: Int = 0,
   records: List<List<Text>> = [],
   departures: List<Text> = [],
-  is_stale: Bool = true,  // whether anything has changed since the curator looked
+  round: ModelRound? = none,
+  past_rounds: List<Text> = [],  // newest first
+  is_stale: Bool = true,         // whether anything has changed since the curator looked
+}
+
+fn Model.has_had_round(self) -> Bool { @round is not none or not @past_rounds.is_empty() }
+fn Model.is_open(self) -> Bool { @round is some(round) and round.hours_left > 0 }
+
+fn Model.considers(self, core: ModelCore) -> Bool {
+  round = @round else return not @has_had_round()
+  core.is_shortlisted and core.count(:release) >= round.quorum
+}
+
+fn Model.round_in_words(self, ending: Str) -> List<Text> {
+  round = @round else return []
+  size = @cores.count(core => core.is_shortlisted)
+  ["{round.name}: {size} cores, quorum {round.quorum}, {ending}{round.withdrawn.sorted().join("")}"]
+}
+
+fn Model.end_round(edit self, ending: Str) {
+  @past_rounds = @round_in_words(ending) + @past_rounds
+  @round = none
+  for edit core in @cores { core.is_shortlisted = false }
 }
 
 fn Model.held(self, bed: Bed) -> Int {
@@ -66,7 +93,7 @@ fn Model.dispose(edit self) -> List<Text> {
       for i in 0..@cores.size {
         core = copy @cores[i]
         is_next = core.margin() == margin and core.drawn.boxes() == boxes and not core.is_gone
-        if not is_next or @target == 0 { continue }
+        if not is_next or not @considers(core) or @target == 0 { continue }
         last_of = core.drawn.beds().filter(bed => @held(bed) == 1)
         for bed in last_of {
           others = gone.filter(it => it.drawn.beds().has(bed)).map(it => it.name)
@@ -111,7 +138,51 @@ fn Naming.applied_to(self, name: Str, new_name: Str) -> Text {
   }
 }
 
+// Its shortlist is the cores on the shelves, apart from the one at `left_off` in the listing.
+data Opening { left_off: Few?, needs_both: Bool }
+
+fn Opening.quorum(self) -> Int {
+  if @needs_both { 2 } else { 1 }
+}
+
+type RoundStep = open(Opening) | postpone | close | abandon | withdraw(core: Few) | wait_an_hour
+
+// Returns whether the server should accept the step.
+fn Model.take_step(edit self, step: RoundStep, new_name: Str) -> Bool {
+  match step {
+    :open(opening) => {
+      picked = List
+        .filled_by(@cores.size, i => Int(i))
+        .filter(i => not @cores[i].is_gone and opening.left_off != i)
+      if @round is not none or picked.is_empty() { return false }
+      for i in picked { @cores[i].is_shortlisted = true }
+      @round = ModelRound { name: new_name, quorum: opening.quorum() }
+    }
+    :postpone | :close => {
+      if not @is_open() { return false }
+      if edit @round is some(round) {
+        round.hours_left = if step is :close { 0 } else { round.hours_left + 1 }
+      }
+    }
+    :abandon => {
+      if @round is none { return false }
+      @end_round("abandoned")
+    }
+    :withdraw(at) => {
+      edit core = @cores[at % @cores.size]
+      if not core.is_shortlisted { return false }
+      core.is_shortlisted = false
+      if edit @round is some(round) { round.withdrawn.push(", without {core.name} (On loan)") }
+    }
+    :wait_an_hour => if edit @round is some(round) { round.hours_left -= 1 }
+  }
+
+  if step is :open(_) | :abandon | :withdraw(_) { @is_stale = true }
+  true
+}
+
 type Action =
+  | round(RoundStep)
   | list(Drawn)
   | correct(core: Few, drawn: Drawn, naming: Naming)
   | remove(core: Few)
@@ -126,6 +197,7 @@ type Action =
 fn Model.apply(edit self, action: Action, new_name: Str) -> Bool {
   var next = copy self
   match action {
+    :round(step) => return @take_step(step, new_name)
     :list(drawn) => next.cores.push(ModelCore { name: new_name, drawn })
     :correct(at, drawn, naming) => {
       edit core = next.cores[at % @cores.size]
@@ -135,12 +207,17 @@ fn Model.apply(edit self, action: Action, new_name: Str) -> Bool {
       core.name = naming.applied_to(core.name, new_name)
     }
     :remove(at) => _ = next.cores.remove(at % @cores.size)
-    :vote(at, voter, choice) => next.cores[at % @cores.size].votes[Int(voter)] = choice
+    :vote(at, voter, choice) => {
+      edit core = next.cores[at % @cores.size]
+      if @has_had_round() and not (@is_open() and core.is_shortlisted) { return false }
+      core.votes[Int(voter)] = choice
+    }
     :aim(size) => next.target = size * 3
     :approve | :look_and_approve => {
-      if action is :approve and @is_stale { return false }
+      if @is_open() or (action is :approve and @is_stale) { return false }
       next.records.push(next.dispose())
       if next.cores == @cores { return false }
+      next.end_round("disposal {next.records.size}")
     }
     :look | :restart => {}
   }
@@ -161,7 +238,7 @@ fn Model.apply(edit self, action: Action, new_name: Str) -> Bool {
 
 fn Action.core(self) -> Few? {
   match self {
-    :correct(at, _, _) | :remove(at) | :vote(at, _, _) => at
+    :correct(at, _, _) | :remove(at) | :vote(at, _, _) | :round(:withdraw(at)) => at
     else => none
   }
 }
@@ -171,6 +248,7 @@ data Library { curator: TestClient, voters: List<TestClient>, ids: List<Text> = 
 fn Library.apply(edit self, action: Action, new_name: Str) {
   at = (action.core() else 0) % max(1, @ids.size)
   match action {
+    :round(step) => @take_step(step, at, new_name)
     :list(drawn) => @ids.push(@curator.send(Server.catalog.add(drawn.details(new_name))))
     :correct(_, drawn, naming) => {
       core = @curator.send(Server.cores.one(@ids[at]))
@@ -197,6 +275,28 @@ fn Library.apply(edit self, action: Action, new_name: Str) {
   }
 }
 
+fn Library.take_step(self, step: RoundStep, at: Int, new_name: Str) {
+  latest = @curator.send(Server.rounds.records()).first()
+  seen = Seen.of(latest?.number else 0)
+  match step {
+    :open(opening) => {
+      var picked = List<Text>()
+      for i, id in @ids {
+        is_shelved = @curator.send(Server.cores.one(id)).disposal is none
+        if is_shelved and opening.left_off != i { picked.push(id) }
+      }
+
+      _ = @curator.send(Server.rounds.open(picked, new_name, opening.quorum(), Clock.now() + 30m))
+    }
+    :postpone =>
+      @curator.send(Server.rounds.postpone(seen, (latest?.closes_at else Clock.now()) + 1h))
+    :close => @curator.send(Server.rounds.close(seen))
+    :abandon => @curator.send(Server.rounds.abandon(seen))
+    :withdraw(_) => @curator.send(Server.rounds.withdraw(seen, @ids[at], "On loan"))
+    :wait_an_hour => wait(1h)
+  }
+}
+
 fn Drawn.details(self, name: Str) -> values.CoreDetails {
   details(name, @boxes(), @beds().map(bed => Text(bed.name)).join(","))
 }
@@ -205,6 +305,12 @@ fn Library.expect_same_as(self, model: Model) {
   var afterward = copy model
   list = @curator.send(Server.proposal.current())
   expect in_words(list.target, list.taken, list.spared) == afterward.dispose()
+
+  thin = model.cores.filter(it => it.is_shortlisted and it.margin() > 0 and not model.considers(it))
+  expect too_few_votes(@curator) == thin.map(core => core.name)
+  expect records_of(@curator) == model.round_in_words("not ended") + model.past_rounds
+  expect (@curator.send(Server.rounds.phase()) is :in_round(round) and round.is_open)
+    == model.is_open()
 
   for i, core in model.cores {
     row = @voters[0].send(Server.cores.one(@ids[i])).row
@@ -244,7 +350,34 @@ test "the server agrees with a plain model" (first: [Drawn; 4], later: Actions) 
   actions.extend([:aim(2), :look])
   actions.extend(later)
   actions.push(:look_and_approve)
+  compare_on(actions)
+}
 
+type Turns = List<(Action, RoundStep?)> where it.size <= 10
+
+test "the server agrees with the model through rounds" (
+  first: [Drawn; 4],
+  opening: Opening,
+  later: Turns,
+) with scenarios {
+  set_time_limit(5m)
+
+  // Ann votes before the round, and Bo during it.
+  var actions = first.map(drawn => Action.list(drawn))
+  for at in 0..4 { actions.push(:vote(at, :ann, :release)) }
+  actions.extend([:aim(2), :round(:open(opening))])
+  for at in 0..3 { actions.push(:vote(at, :bo, :release)) }
+  actions.push(:look)
+  for (action, step) in later {
+    actions.push(action)
+    if step is some(next) { actions.push(:round(next)) }
+  }
+
+  actions.extend([:round(:close), :approve, :look_and_approve])
+  compare_on(actions)
+}
+
+fn compare_on(actions: [Action]) {
   play(() => {
     var library = Library { curator: signed_in("curator"), voters: [joined("ann"), joined("bo")] }
     var model = Model {}

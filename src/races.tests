@@ -14,6 +14,7 @@ import ./history
 import ./library { row_of }
 import ./main { play }
 import ./proposal
+import ./rounds { close_round, opening, records_of, tomorrow_at, withdrawing }
 import ./voting { voting_on }
 
 with scenarios
@@ -140,5 +141,81 @@ test "a geologist who keeps, releases and takes back at once has one vote or non
       some(:release) => Tally { release: 1 }
       none => Tally {}
     }
+  })
+}
+
+// ## Rounds
+
+fn open_on_both() -> Pair {
+  pair = list_one_of_two()
+  _ = pair.curator.send(opening(pair.curator, "Spring", "Ash Elm", 1, tomorrow_at(17)))
+  pair
+}
+
+test "of two rounds that are opened together, just one opens, with its own shortlist" (
+  delays: [Delay; 2],
+) {
+  play(() => {
+    curator = list_one_of_two().curator
+    openings = [
+      opening(curator, "Spring", "Ash", 1, tomorrow_at(17)),
+      opening(curator, "Summer", "Ash Elm", 2, tomorrow_at(17)),
+    ]
+    replies = race(delays, i => curator.post_call(openings[i]))
+    expect replies.map(reply => reply.status()).sorted() == [200, 400]
+    expect records_of(curator)
+      == if replies[0].status() == 200 {
+        ["Spring: 1 cores, quorum 1, not ended"]
+      } else {
+        ["Summer: 2 cores, quorum 2, not ended"]
+      }
+  })
+}
+
+test "a vote or a postponement that arrives with the closing either comes first or is refused" (
+  delays: [Delay; 3],
+) {
+  play(() => {
+    Pair { curator, ann, ash, .. } = open_on_both()
+    approving = approval(curator)
+    replies = race(delays, i => match i {
+      0 => curator.post_call(Server.rounds.close(Seen.of(1)))
+      1 => curator.post_call(Server.rounds.postpone(Seen.of(1), tomorrow_at(99)))
+      else => ann.post_call(voting_on(ash, :keep))
+    })
+
+    expect replies[0].status() == 200 and replies.all(reply => reply.status() is 200 | 400)
+    round = rounds.round_of(ann)
+    expect not round.is_open and round.closes_at <= Clock.now()
+    has_voted = replies[2].status() == 200
+    expect row_of(ann, "Ash").my_vote == if has_voted { Choice.keep } else { Choice.release }
+    expect curator.post_call(approving).status() == if has_voted { 400 } else { 200 }
+  })
+}
+
+test "of an approval and a withdrawal or an abandonment, just one succeeds" (
+  delays: [Delay; 2],
+  withdraws: Bool,
+) {
+  play(() => {
+    curator = open_on_both().curator
+    close_round(curator)
+    approving = approval(curator)
+    stopping = if withdraws {
+      withdrawing(curator, "Ash", "On loan")
+    } else {
+      Server.rounds.abandon(Seen.of(1))
+    }
+
+    replies = race(delays, i => if i == 0 {
+      curator.post_call(approving)
+    } else {
+      curator.post_call(stopping)
+    })
+
+    is_approved = replies[0].status() == 200
+    expect replies.map(reply => reply.status()) == if is_approved { [200, 400] } else { [400, 200] }
+    expect shelved_names(curator).has("Ash") == not is_approved
+    expect (records_of(curator) == ["Spring: 2 cores, quorum 1, disposal 1"]) == is_approved
   })
 }

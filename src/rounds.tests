@@ -59,7 +59,7 @@ pub fn records_of(reader: TestClient) -> List<Text> {
       :approved(number) => "disposal {number}"
     }
 
-    withdrawn = round.withdrawn.map(it => ", without {it.name} ({it.reason})").join("")
+    withdrawn = round.withdrawn.map(it => ", without {it.name} ({it.reason})").sorted().join("")
     "{round.name}: {round.cores} cores, quorum {round.quorum}, {ending}{withdrawn}"
   })
 }
