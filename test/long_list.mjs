@@ -2,7 +2,7 @@
 // Makes each kind of call about the library on the built server, with nearly 50,000 cores on the
 // list. At that size, work that grows faster than the library stands out.
 import assert from "node:assert/strict";
-import { invite, millisecondsFor, play } from "./support/server.mjs";
+import { invite, millisecondsFor, play, within } from "./support/server.mjs";
 
 const coreCount = 50_000;
 const importSize = 10_000;
@@ -27,16 +27,6 @@ async function releaseAll(geologist) {
       }
     }));
   }
-}
-
-// Returns a caller whose every call has to end in time.
-function within(limit, caller) {
-  return async (path, args) => {
-    let reply;
-    const taken = await millisecondsFor(async () => { reply = await caller(path, args); });
-    assert(taken < limit, `${path} took ${taken} ms, and the limit is ${limit} ms.`);
-    return reply;
-  };
 }
 
 async function editCatalog(curator) {

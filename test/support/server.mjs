@@ -53,6 +53,16 @@ export async function millisecondsFor(call) {
   return performance.now() - start;
 }
 
+// Returns a caller whose every call has to end in time.
+export function within(limit, caller) {
+  return async (path, args) => {
+    let reply;
+    const taken = await millisecondsFor(async () => { reply = await caller(path, args); });
+    assert(taken < limit, `${path} took ${taken} ms, and the limit is ${limit} ms.`);
+    return reply;
+  };
+}
+
 // Passes `scene` the curator once the server is up, and stops the server afterward.
 export async function play(scene) {
   try {
