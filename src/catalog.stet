@@ -108,6 +108,13 @@ export mutation remove(user: User, edit db: State, edit tx: Tx, seen: Seen<CoreR
 // A proof can't follow a total through `remove_range`, so this removes the votes one by one.
 fn remove_votes(edit db: State, core_id: Text) {
   claim if (old db).counts_every_vote() { db.counts_every_vote() }
+  claim every key: (Text, Text) {
+    if key.0 == core_id {
+      db.votes.row(key) is none
+    } else {
+      identical(db.votes.row(key), (old db).votes.row(key))
+    }
+  }
 
   db.totals.remove(core_id)
   keys = db.votes.keys_in(:under(core_id))
@@ -122,7 +129,8 @@ fn remove_votes(edit db: State, core_id: Text) {
 
     invariant every i in 0..done { db.votes.row(keys[i]) is none }
     invariant every other: (Text, Text) {
-      db.votes.row(other) is none or identical(db.votes.row(other), (old db).votes.row(other))
+      (other.0 == core_id and db.votes.row(other) is none)
+        or identical(db.votes.row(other), (old db).votes.row(other))
     }
 
     db.votes.remove(key)

@@ -50,11 +50,12 @@ pub fn matching(user: User, db: State, query: Query) -> List<CoreRow> {
     fail calls.invalid("That search is too long. Use fewer words or filters.")
   }
 
+  narrowed(shelved_rows(user, db), query, db.current_round() is not none)
+}
+
+fn shelved_rows(user: User, db: State) -> List<CoreRow> {
   verdicts = verdicts_by_id(db.plan())
-  var rows = db.shelved().map(((id, core)) => core_row(db, user, id, core, verdicts))
-  narrow(edit rows, query)
-  if db.current_round() is not none { narrow_by_place(edit rows, query) }
-  rows
+  db.shelved().map(((id, core)) => core_row(db, user, id, core, verdicts))
 }
 
 // `my_votes` counts only those on the cores that are `on_ballot`.
@@ -131,7 +132,7 @@ fn core_row(db: State, user: User, id: Str, core: Core, verdicts: Map<Text, Verd
   }
 }
 
-fn narrow(edit rows: List<CoreRow>, query: Query) {
+fn narrowed(take rows: List<CoreRow>, query: Query, has_shortlist: Bool) -> List<CoreRow> {
   words = query.search_words()
   if not words.is_empty() { rows.retain(row => row.mentions_all(words)) }
 
@@ -145,17 +146,20 @@ fn narrow(edit rows: List<CoreRow>, query: Query) {
 
   votes = Set.of(query.filter_values("vote"))
   if not votes.is_empty() { rows.retain(row => votes.has(row.my_vote?.name else "none")) }
+
+  // The page only has this filter during a round, so one that's left in an address is ignored.
+  places = Set.of(query.filter_values("shortlist"))
+  if has_shortlist and not places.is_empty() {
+    rows.retain(row => places.has(filter_value(row.place)))
+  }
+
+  rows
 }
 
-// The page only has this filter during a round, so one that's left in an address is ignored.
-fn narrow_by_place(edit rows: List<CoreRow>, query: Query) {
-  places = Set.of(query.filter_values("shortlist"))
-  if places.is_empty() { return }
-  rows.retain(row => places.has(match row.place {
-    :shortlisted => "on"
-    :withdrawn(_) => "withdrawn"
-    :left_off => "off"
-  }))
+table filter_value(place: Place) -> Str {
+  :shortlisted  => "on"
+  :withdrawn(_) => "withdrawn"
+  :left_off     => "off"
 }
 
 // A query's words are already folded and have no spaces, so none can match across two names.

@@ -15,6 +15,7 @@ export mutation approve(edit db: State, edit tx: Tx, seen_revision: Seen<Int>) -
   spec plan = (old db).plan()
   spec is_due = old tx.role >= Role.curator.rank()
     and seen_revision.value == old db.revision
+    and not (old db).is_voting(old tx.now)
     and not planner.taken_ids(plan).is_empty()
 
   // The rules would also be kept by refusing everyone, so this says when an approval goes through.

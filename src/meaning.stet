@@ -24,13 +24,41 @@ pub spec fn State.names_through(self, steps: [Step], formation_id: Text) -> [Tex
     .map(step => @cores.row(step.core.id)?.name else "")
 }
 
-// Whether this is a core on the shelves, with its own boxes, votes and formations.
+// Whether this is a core on the shelves, with its own boxes, votes, formations and standing.
 pub spec fn State.is_true_to_rows(self, holding: Holding) -> Bool {
   core = @cores.row(holding.id) else return false
   core.disposal is none
     and holding.boxes == core.boxes
     and @has_votes(holding.id, holding.tally)
+    and holding.is_eligible == @meets_round(holding.id)
     and every id: Text { holding.formations.has(id) == core.formations.has(id) }
+}
+
+// ## Rounds
+
+// The quorum of the round that has opened and hasn't ended, if there is one.
+pub spec fn State.running_quorum(self) -> Int? {
+  round = @rounds.row(@rounds.size()) else return none
+  if round.stage is :voting | :closed { some(round.quorum) } else { none }
+}
+
+pub spec fn State.is_voting(self, now: Moment) -> Bool {
+  @rounds.row(@rounds.size()) is some(round) and round.stage is :voting and now < round.closes_at
+}
+
+pub spec fn State.is_in_round(self, id: Text) -> Bool {
+  @running_quorum() is not none and @shortlists.row((@rounds.size(), id)) is not none
+}
+
+// Whether a core is on the current shortlist with the quorum, or else no round has ever opened.
+pub spec fn State.meets_round(self, id: Text) -> Bool {
+  if @rounds.size() == 0 { return true }
+  quorum = @running_quorum() else return false
+  @is_in_round(id) and @totals.row(id) is some(totals) and totals.release >= quorum
+}
+
+pub spec fn State.is_short_of_quorum(self, id: Text) -> Bool {
+  @is_in_round(id) and @has_majority(id) and not @meets_round(id)
 }
 
 // ## Every formation has a core on the shelves
@@ -160,6 +188,9 @@ spec fn opened(vote: Private<Vote>) -> Vote? { vote.read(private_rows.read_as(vo
 // Whether nothing that should hold up an approval differs between two libraries.
 spec fn State.has_same_votes_and_holdings(self, other: State) -> Bool {
   @target == other.target
+    and @rounds.size() == other.rounds.size()
+    and @running_quorum() == other.running_quorum()
+    and (every key: (Int, Text) { @shortlists.row(key) == other.shortlists.row(key) })
     and (every id: Text { identical(@cores.row(id), other.cores.row(id)) })
     and (every id: Text { identical(@formations.row(id), other.formations.row(id)) })
     and (every id: Text {

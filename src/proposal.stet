@@ -53,6 +53,8 @@ export query current(_: User, db: State) -> Proposal {
       and explains(db, plan, result.spared)
   }
 
+  claim if succeeds { sets_apart(db, result.too_few_votes) }
+
   steps = db.plan()
   Proposal {
     revision: db.revision,
@@ -65,8 +67,16 @@ export query current(_: User, db: State) -> Proposal {
 }
 
 fn thin_cores(db: State) -> List<ThinCore> {
+  claim if succeeds { sets_apart(db, result) }
+
   shortlist = db.shortlists.keys_in(:under(db.round_number())).map(((_, id)) => id)
-  shortlist.filter(id => db.has_too_few_votes(id)).map(id => {
+  ids = shortlist.filter(id => db.has_too_few_votes(id))
+  prove every id: Text {
+    shortlist.has(id) == (db.shortlists.row((db.rounds.size(), id)) is not none)
+  }
+
+  prove every id: Text { ids.has(id) == db.is_short_of_quorum(id) }
+  ids.map(id => {
     state.Core { name, boxes, .. } = access.core(db, id)
     ThinCore { id, name, boxes, tally: db.tally(id) }
   })
@@ -160,6 +170,13 @@ spec fn lists(db: State, above: [Text], shown: TakenCore) -> Bool {
     and shown.boxes == core.boxes
     and shown.freed == db.boxes_in(above) + core.boxes
     and db.has_votes(shown.id, shown.tally)
+}
+
+// Whether these are just the shortlisted cores that have a release majority but not the quorum.
+spec fn sets_apart(db: State, shown: [ThinCore]) -> Bool {
+  every id: Text {
+    shown.map(core => core.id).has(id) == db.is_short_of_quorum(id)
+  }
 }
 
 // Whether these are just the plan's spared cores, in order, each with its reasons.

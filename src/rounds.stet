@@ -10,10 +10,15 @@ import ../share/round_terms {
 }
 import ./access
 import ./cores
+import ./roles { Role }
 import ./state { Round, Stage, State, Withdrawal, database }
 
 // A page runs a query that takes the time every two seconds, so only this small one does.
-export query phase(_: User, db: State, now: Now) -> Phase { db.phase(now) }
+export query phase(_: User, db: State, now: Now) -> Phase {
+  claim succeeds and (result is :in_round(round) and round.is_open) == db.is_voting(now)
+
+  db.phase(now)
+}
 
 // ## Opening
 
@@ -47,6 +52,21 @@ export mutation open(
   quorum: Quorum,
   closes_at: Moment,
 ) -> Int {
+  spec is_due = old tx.role >= Role.curator.rank()
+    and (old db).running_quorum() is none
+    and closes_at > old tx.now
+    and 1 <= core_ids.size <= 5_000
+    and every id in core_ids { (old db).is_shelved(id) }
+  claim succeeds == is_due
+
+  // The round is saved as it was asked for, and its shortlist gains just the picked cores.
+  claim if succeeds { db.rounds.row(result) == Round { name, quorum, closes_at } }
+  claim if succeeds {
+    every id: Text {
+      db.is_in_round(id) == (core_ids.has(id) or (old db).shortlists.row((result, id)) is not none)
+    }
+  }
+
   access.permit(tx.role, :run_rounds)
   if db.current_round() is some(round) {
     fail calls.invalid("{round.name} hasn't ended. Approve its list or abandon it first.")

@@ -217,6 +217,8 @@ pub fn State.lacks_quorum(self, core_id: Str) -> Bool {
 
 // Whether a shortlisted core has a release majority, but not the quorum.
 pub fn State.has_too_few_votes(self, core_id: Str) -> Bool {
+  claim result == @is_short_of_quorum(core_id)
+
   @is_shortlisted(core_id) and @tally(core_id).margin() > 0 and @lacks_quorum(core_id)
 }
 
@@ -224,8 +226,9 @@ pub fn State.has_too_few_votes(self, core_id: Str) -> Bool {
 pub fn State.plan(self) -> List<Step> {
   claim identical(result, planner.propose(@holdings(), @target))
 
-  // Every core on the list is on the shelves, with a release majority.
+  // Every core on the list is on the shelves, with a release majority and what its round asks.
   claim every step in result { @is_true_to_rows(step.core) and @has_majority(step.core.id) }
+  claim every step in result { @meets_round(step.core.id) }
   claim result.all_distinct(step => step.core.id)
 
   // Each formation on the shelves has a core that isn't on the list.
