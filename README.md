@@ -1,6 +1,6 @@
 # Which Cores Can Go
 
-A web app for a core library that has run out of shelves. The curator lists the cores, by hand or from a spreadsheet, and sets how many boxes must go. Geologists vote to keep or release each one. The app proposes a disposal list, explains which cores it spared as the last of a formation, and keeps a record of each list that the curator approves. NOTES.md has the rules, and the questions that the brief left open.
+A web app for a core library that has run out of shelves. The curator lists the cores, by hand or from a spreadsheet, and sets how many boxes must go. The curator then opens a round, with a shortlist, a quorum and a closing time, and geologists vote to keep or release each core on it. The app proposes a disposal list, explains which cores it spared as the last of a formation, and keeps a record of each list that the curator approves. Until a library's first round, any core can be voted on at any time. NOTES.md has the rules, and any open questions.
 
 **It only catches a core that's listed twice if the two names match on their letters and digits,** as Ash 1 and ash-1 do. Any other double listing is for the curator to catch. That includes Ash 01, Ash No. 1, a look-alike letter from another alphabet, and a pair that was saved before this check. Until one of the two is removed, they count as two examples, so the real core can be proposed for disposal.
 
@@ -22,10 +22,10 @@ They're also about the catalog, and not the rock. That a core is saved with the 
 
 **Proved of the proposed list** (src/planner.stet, `State.plan` and src/proposal.stet):
 - It's worked out from just the cores on the shelves, each with its own saved boxes, formations and totals.
-- It considers exactly the cores with a release majority. The widest margin comes first, then the larger core, and then the lower id. That ids follow the order of listing is only tested.
+- It considers exactly the cores with a release majority that are on the current shortlist and have its quorum, or before the first round, all with a majority. The widest margin comes first, then the larger core, and then the lower id. That ids follow the order of listing is only tested.
 - It takes each in turn until enough boxes are freed, unless that core is by then a formation's last. It names exactly the formations that a spared core is the last of.
 - Every formation keeps a core that isn't on the list.
-- The page is sent that list with its revision number and its target, and with the right names, boxes, running totals, votes and reasons. The formations that are drawn beside a core, the count in reserve, and what the lists of cores and formations say of the proposal are only tested.
+- The page is sent that list with its revision number and its target, and with the right names, boxes, running totals, votes and reasons. The cores that it sets apart for too few votes are just the shortlisted ones with a majority but no quorum. Their names and figures, the formations that are drawn beside a core, the count in reserve, and what the lists of cores and formations say of the proposal are only tested.
 
 **Proved of every mutation,** including any that's added later (src/rules.stet):
 - Every formation has a core on the shelves, and none leaves the catalog while a core names it, even one that has gone.
@@ -34,10 +34,18 @@ They're also about the catalog, and not the rock. That a core is saved with the 
 - No formation leaves the catalog or changes its name without a new record, and no record is changed or lost. A record is only made for such a change, and has its time, its curator, the formation's old name and any new one. The core that it names, and how the records are shown, are only tested.
 - A core only goes with a release majority and an approval, and a disposal takes exactly the proposed list.
 - A disposal records that list's target and its spared cores, and what it doesn't free becomes the new target.
-- Each change to a vote, a core, a formation or the target raises the revision number, so a revision has just one list, unless a backup is restored. A disposal is only saved with the latest one.
+- Each change to a vote, a core, a formation, the target or a shortlist raises the revision number, and so does a round's opening or ending, so a revision has just one list, unless a backup is restored. A disposal is only saved with the latest one.
 - A saved disposal, the cores that have gone and the votes on them never change.
 - Only a curator changes the catalog, the target or someone else's name, or approves a disposal.
 - A curator never casts a vote, and nobody changes another's vote or remark, except by removing its core. The one other exception is a correction that gives a core a different name or different formations, which takes all of that core's votes and no others.
+- Once a library has opened a round, a core only goes if it's still on the current round's shortlist after closing, with that round's quorum. Its disposal ends the round, and each names the other.
+- From then on, a vote is only cast, changed or taken back on a shortlisted core, while its round is open. Only a correction or a removal clears one at any other time.
+- Only a curator opens, postpones, closes or abandons a round, or withdraws a core. None opens until the last has ended.
+- A round's name and quorum never change. While it's open, its closing time only moves later, or to the moment that a curator closes or abandons it. No change reopens it, or alters it once it has ended.
+- A shortlist starts with cores on the shelves and never grows. It only loses a core before its round ends, by a withdrawal or a removal, and a removed core doesn't stay on it.
+- A withdrawal has its core's name at the time, and is never changed or lost.
+
+"Open" goes by the server's clock. A job saves each closing within a few seconds, or at the next start, and after that even a clock that's set back can't reopen the round. That job's timing is only tested.
 
 These are also checked at each save, which is refused if it breaks one. The first two are proved to stay true once they're true, as they are of a new library. Rows that another release saved are checked for both at a start. That this check misses nothing is proved for the formations, and only tested for the totals.
 
@@ -47,26 +55,30 @@ That a new name doesn't match another is checked at each save too, but isn't pro
 
 **Proved of voting** (src/voting.stet): a vote that's accepted is saved as it was sent, on that core and for that geologist, and changes no other.
 
-**Proved of approval** (src/disposals.stet, src/history.stet and site/src/app.stet):
-- It's accepted just when a curator sends the latest revision number and the list isn't empty.
-- Its record reads back with that list's target, cores and spared cores, and all of their reasons. Its date and its curator's name are only tested.
-- No screen approves a list or removes a core until a dialog has been answered yes. What the dialog says, and that the page sends the number of the list that it showed, are only tested.
+**Proved of rounds** (src/rounds.stet): one opens just when a curator asks, there's no other, its time is in the future, and 1 to 5,000 cores are picked, all on the shelves. It's saved with that name, quorum and time, and each picked core is on its shortlist. The page is told that a round is open just when it is. Picking and counting cores, that a postponement or a withdrawal is saved as it was sent, the filter and the progress, and how past rounds are shown are only tested.
 
-**Proved of privacy** (src/privacy.stet): none of the eleven queries that are given the library depends on how anyone else voted, or on whether they did, apart from the totals. A new query needs a proof of its own, and test/privacy_proofs.mjs fails until it has one. That the other calls give nothing away, even in a refusal, is only tested. The compiler also checks that a vote is only opened by `access.own_vote` and by the checks on saved rows.
+**Proved of approval** (src/disposals.stet, src/history.stet and site/src/app.stet):
+- It's accepted just when a curator sends the latest revision number, no round is open and the list isn't empty.
+- Its record reads back with that list's target, cores and spared cores, and all of their reasons. Its date, and the names of its curator and its round, are only tested.
+- No screen approves a list, removes a core, or closes or abandons a round until a dialog has been answered yes. What the dialog says, and that the page sends the number of the list that it showed, are only tested.
+
+**Proved of privacy** (src/privacy.stet): none of the fifteen queries that are given the library depends on how anyone else voted, or on whether they did, apart from the totals. A new query needs a proof of its own, and test/privacy_proofs.mjs fails until it has one. That the other calls give nothing away, even in a refusal, is only tested. The compiler also checks that a vote is only opened by `access.own_vote` and by the checks on saved rows.
 
 **Everything else is only tested.** That includes who may read what, that the right people's other calls succeed, names and imports, the screens, lost replies, crashes, and speed.
-- The scripts in test/ time long searches with 10,000 cores, and approval, an import, the other changes to the catalog and the main queries with 50,000. The list of cores ran out of memory at 180,000 cores, which named 700,000 formations between them, counting repeats.
-- src/model.tests compares the whole server with a plain model, on generated histories.
+- The scripts in test/ time long searches with 10,000 cores, and approval, an import, the other changes to the catalog and the main queries with 50,000. They also time each step of a round with a shortlist of 5,000. The list of cores ran out of memory at 180,000 cores, which named 700,000 formations between them, counting repeats.
+- src/model.tests compares the whole server with a plain model, on generated histories, with and without rounds.
+- src/rounds.tests opens test/library_before_rounds, which the release before rounds saved.
 - src/names.tests compares the rules for names with a plain reading of them, on generated names. It also opens test/old_library, which was saved before those rules and has names that now match.
-- Each of seven races is run in about 200 orders.
+- Each of ten races is run in about 200 orders.
 - A long record is tested to be whole in its print styles. How it breaks into sheets has only been looked at, in a PDF from Chromium, and that the Print button works has only been tried by hand.
 
 ## Finding your way
-Start with src/planner.stet. src/state.stet has the saved data, src/rules.stet its rules, src/meaning.stet the terms that its claims are made in, and src/access.stet who may do what. Most other files in src/ export what the screens in site/src/ call, and share/ has what both sides use.
+Start with src/planner.stet. src/state.stet has the saved data, src/rules.stet and src/round_rules.stet its rules, src/meaning.stet the terms that its claims are made in, and src/access.stet who may do what. Most other files in src/ export what the screens in site/src/ call, and share/ has what both sides use.
 
 The page uses Stet's look, data table, dialogs, toasts, menus, tooltips, MultiSelect, file button, avatars and icons. It leaves out these parts:
 - Tabs, since each screen has an address of its own.
 - Shortcuts, since a stray key shouldn't cast a vote.
+- The data table's selection, for picking a shortlist, since it can't be given the matching rows of pages that it hasn't shown.
 - The data table's editing grid and the upload queue, since a core is checked and saved whole, and an import is sent as text that can be corrected first.
 
 ## Putting it online

@@ -1,6 +1,6 @@
 // What the server saves. Rows are held in memory, and each change is synced to a log on disk before
-// the reply is sent. rules.stet has the rules that every change has to follow, and meaning.stet the
-// terms that the claims are made in.
+// the reply is sent. rules.stet and round_rules.stet have the rules that every change has to
+// follow, and meaning.stet the terms that the claims are made in.
 part rules
 part round_rules
 part meaning
