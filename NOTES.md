@@ -3,16 +3,17 @@
 ## Open questions
 Each says what the app does until the owner decides otherwise.
 
-- **Which name does a round keep for a core that's withdrawn, and then renamed before the round ends?** The one that it had when it was withdrawn, since the reason was written about that. The alternative is its name when the round ended.
+- **Should an import still be undone in part, once a disposal stands in the way?** That's when one of its cores has been disposed of, or when its cores are all that's left of a formation whose others have been. The whole undo is refused, with the reason, since it's all or nothing, a disposal is final and every formation keeps a core. The offer stays on the screen. The alternative is to remove the import's other cores.
 
 ## Rules that always hold
 ### Who may see and do what
 - A visitor sees only the sign-in page. Nobody joins without a curator's invitation.
 - Everyone who is signed in sees the cores, the formations and the record of their changes, the vote totals, the remarks, the proposed list, past disposals, and the rounds with their withdrawn cores and the reasons for them.
 - Only a curator lists, corrects or removes cores, describes formations, sets how many boxes must go, and sees or manages people's accounts.
+- Only a curator is shown the latest import, or undoes it.
 - Only a curator approves a disposal, opens, postpones, closes or abandons a round, or withdraws a core from it.
 - Only geologists vote, and curators don't. Each has one vote on a core, and only they can change it or take it back.
-- Apart from removing a listing, only a correction that gives a core a different name or different formations takes away someone else's vote. It takes all of that core's votes and no others.
+- Apart from removing a listing, by itself or by undoing its import, only a correction that gives a core a different name or different formations takes away someone else's vote. It takes all of that core's votes and no others.
 - Nobody is shown how someone else voted, not even a curator. Votes aren't anonymous, though: the server stores who cast them, and people who watch the totals may work it out.
 - A remark carries its author's name, and only its author can take it back.
 
@@ -29,6 +30,11 @@ Each says what the app does until the owner decides otherwise.
 - A disposal's record has that list's target and its spared cores, and what it doesn't free is still to go.
 - A disposal is final. Its record, its cores and their votes never change again.
 
+### Undoing an import
+- An undo only removes cores that were added by the import that the curator was asked about. It's refused if another import has succeeded since.
+- It removes all of that import's cores that are still listed, even if they've been corrected or renamed. An undo that's refused changes nothing, and says why.
+- It's refused if one of those cores has been disposed of, or if it would leave no example of a formation that has had a core disposed of.
+
 ### Rounds
 - A round opens with a name, a shortlist of 1 to 5,000 cores on the shelves, a quorum from 1 to 100 and a closing time in the future. None opens until the last has ended.
 - The quorum is the fewest release votes that a core needs. It never changes, and the shortlist never grows.
@@ -36,7 +42,7 @@ Each says what the app does until the owner decides otherwise.
 - Once a library has opened a round, geologists vote only on shortlisted cores, and only while the round is open. From its closing until the next one opens, nobody casts, changes or takes back a vote.
 - Votes from before a round count in it, and no step of a round clears any. A correction still does, even after closing.
 - A round closes at its closing time, even if the server is stopped then. Until then a curator can postpone that time, or close it at once. It never reopens.
-- A core leaves the shortlist only when it's withdrawn with a reason, or its listing is removed. A withdrawn core keeps its votes.
+- A core leaves the shortlist only when it's withdrawn with a reason, or its listing is removed. A withdrawn core keeps its votes, and the round keeps the name that it had when it was withdrawn.
 - A round ends when its list is approved, which it has to be closed for, or when it's abandoned. Abandoning it disposes of nothing, and leaves the target as it was.
 - A round that has ended never changes, and nor do its shortlist and its withdrawn cores. A disposal's record names its round.
 
@@ -67,6 +73,9 @@ Each says what the app does until the owner decides otherwise.
 - The formations screen has a record of each formation that has left or been renamed, newest first. It gives the date, the curator, the formation's name as it stood, and either its new name or its core's name from before the correction. Any change to a formation's spelling is a renaming.
 - Removing a core is for one that was listed by mistake. Its votes and remarks go with it, and it frees no boxes.
 - An import adds all of its rows or none, and may be up to 500 KB. It ignores other columns, unless one could hold more formations: anything under a blank heading, or under one such as Formation 2, stops it. So does a ditto mark that joins pasted cells.
+- The import screen shows the latest import's date and how many of its cores are still listed, counting any that have been disposed of. It offers any curator the undo, with no time limit, until another import succeeds or all of those cores have been removed. An earlier import is never offered again, and nor is one from before there was an undo.
+- An undo asks first, and says how many cores, votes and remarks will go. Any votes and remarks that arrive before it's confirmed go too. If it would be refused, it says why in place of asking.
+- An undone import's cores leave the current shortlist, and the target stays as it is. A formation that no other core passes through goes too, and its record names the last of its cores in the sheet.
 - A search of the cores and its filters may come to 32 KB, which is about 800 ticked formations.
 - A vote is refused if the core's name, boxes or formations were corrected after the geologist saw them.
 - Voting doesn't wait for a target, and remarks are open at all times. A remark, a vote that's sent again unchanged, and a round's being postponed or closed don't hold up approval.
