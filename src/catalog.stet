@@ -12,7 +12,7 @@ import ./cores
 import ./cores { CoreRow }
 import ./formations { keep_record, nothing_visible }
 import ./spreadsheet
-import ./state { Core, Fate, Formation, State }
+import ./state { Core, Fate, Formation, Import, State }
 
 // The names that a core's form suggests.
 export query formation_names(user: User, db: State) -> List<Text> {
@@ -44,15 +44,19 @@ export mutation import_cores(edit db: State, edit tx: Tx, text: Text) -> Int {
   }
 
   rows = spreadsheet.read(text) catch mistake { fail not_imported(mistake.line, mistake.reason) }
+  var core_ids = List<Text>()
   for row in rows {
     invariant db.is_edit_of(old db) and db.has_every_core_of(old db)
     invariant if (old db).covers_every_formation() { db.covers_every_formation() }
 
-    _ = add(edit db, edit tx, row.core) catch calls.CallError(refusal) {
+    id = add(edit db, edit tx, row.core) catch calls.CallError(refusal) {
       fail not_imported(row.line, refusal.message)
     }
+
+    core_ids.push(id)
   }
 
+  db.imports.insert(db.imports.size() + 1, Import { imported_at: tx.now, core_ids })
   rows.size
 }
 

@@ -10,6 +10,7 @@ import ./catalog
 import ./cores
 import ./formations
 import ./history
+import ./imports
 import ./proposal
 import ./remarks
 import ./rounds
@@ -191,5 +192,15 @@ pub fn in_pick_count(
   before = outcome(() => rounds.count_picks(user, db, ids))
   db.votes.put((secret.core_id, secret.voter_id), secret.vote)
   after = outcome(() => rounds.count_picks(user, db, ids))
+  proof_only(identical(before, after))
+}
+
+pub fn in_latest_import(edit db: State, user: User, secret: Secret) -> ProofOnly<Bool> {
+  require secret.voter_id != user.id
+  claim succeeds and result
+
+  before = outcome(() => imports.latest(user, db))
+  db.votes.put((secret.core_id, secret.voter_id), secret.vote)
+  after = outcome(() => imports.latest(user, db))
   proof_only(identical(before, after))
 }

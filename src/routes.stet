@@ -5,6 +5,7 @@ import ./account
 import ./account_mail
 import ./cores
 import ./catalog
+import ./imports
 import ./voting
 import ./rounds
 import ./proposal
@@ -28,6 +29,7 @@ pub fn add(edit router: backend.Router) {
   account.add_routes(edit router)
   cores.add_routes(edit router)
   catalog.add_routes(edit router)
+  imports.add_routes(edit router)
   voting.add_routes(edit router)
   rounds.add_routes(edit router)
   proposal.add_routes(edit router)

@@ -27,6 +27,7 @@ pub State is saved_state.Stored {
       rounds,
       shortlists,
       withdrawals,
+      imports,
       revision,
     } = after
 
@@ -156,6 +157,21 @@ pub State is saved_state.Stored {
     kept_truth =
       tx.keeps_rule("a formation's record is true, and is never changed or lost", are_true)
     proved require kept_truth
+
+    // An undo removes the cores that this record names.
+    are_own_cores = imports.all_changes(before.imports, (number, earlier, later) => {
+      record = later else return false
+      earlier is none
+        and number == before.imports.size() + 1
+        and record.imported_at == tx.now
+        and record.core_ids.all(id => cores.has(id) and not before.cores.has(id))
+    })
+
+    kept_imports = tx.keeps_rule(
+      "an import's record names only cores that it added, and is never changed or lost",
+      are_own_cores,
+    )
+    proved require kept_imports
 
     only_time_passes = rounds.all_changes(before.rounds, (_, earlier, later) => {
       earlier is some(round)

@@ -118,6 +118,9 @@ pub RoundIndexes is store.Indexes<Int, Round> {
 // A core that was taken off a shortlist, with the name that it had then.
 pub data Withdrawal { core: Text, reason: Text }
 
+// The cores that an import added, in the order of its rows, including any that were later removed.
+pub data Import { imported_at: Moment, core_ids: List<Text> }
+
 pub type State {
   // By user id. These are shown to others, and email addresses aren't.
   pub names: store.Table<Text, UserName> = store.Table(),
@@ -136,6 +139,8 @@ pub type State {
   pub rounds: store.Table<Int, Round, store.InMemory, RoundIndexes> = store.Table(),
   pub shortlists: store.Table<(Int, Text), ()> = store.Table(),           // by round and core
   pub withdrawals: store.Table<(Int, Text), Withdrawal> = store.Table(),  // by round and core
+
+  pub imports: store.Table<Int, Import> = store.Table(),  // numbered from 1
 
   // This goes up whenever anything that the disposal list depends on changes.
   pub readonly revision: Int = 0,

@@ -405,6 +405,29 @@ test "only its author writes or takes back a remark" {
   expect is_allowed_in(remarked, user_id, db => db.remarks.remove(("a", "1"))) == (user_id == "ann")
 }
 
+test "an import's record names only cores that it added, and is never changed or lost" {
+  rule = "an import's record names only cores that it added, and is never changed or lost"
+  right = Import { imported_at: Moment.epoch(), core_ids: ["c"] }
+  (number, wrong) = each(
+    (1, Import { ..right, core_ids: ["c", "a"] }),
+    (1, Import { ..right, core_ids: ["c", "unknown"] }),
+    (1, Import { ..right, imported_at: Moment.epoch() + 1h }),
+    (2, right),
+  )
+  expect is_allowed("cleo", db => force_import(edit db, 1, right))
+  expect rule_broken_by(db => force_import(edit db, number, wrong)) == rule
+
+  var imported = sample_state()
+  imported.imports.put(1, Import { ..right, core_ids: ["a"] })
+  expect rule_broken_in(imported, "cleo", db => force_import(edit db, 1, right)) == rule
+  expect rule_broken_in(imported, "cleo", db => db.imports.remove(1)) == rule
+}
+
+fn force_import(edit db: State, number: Int, record: Import) {
+  db.cores.put("c", Core { name: "C", boxes: 1, formations: ["chalk"] })
+  db.imports.put(number, record)
+}
+
 // ## Rounds
 
 // Every edit here is made at the epoch, so this round is open if `hours` is above zero.

@@ -1,10 +1,12 @@
 // Listing many cores at once, from a spreadsheet.
 import calls
+import locale
 import router
 import uploads
 import widgets/toasts
 import ../../src/account
 import ../../src/catalog
+import ../../src/imports
 import ./layout { Shell }
 import ./wording
 
@@ -20,6 +22,7 @@ view ImportScreen() at "/cores/import" in Shell {
   <h1>"Import cores"</h1>
   if @allowed.has(:edit_catalog) {
     <ImportForm/>
+    <LatestImportCard/>
   } else {
     <p>"Only the curator can import cores."</p>
   }
@@ -63,4 +66,17 @@ view ImportForm() {
       <button class="primary">"Import cores"</button>
     </footer>
   </form>
+}
+
+view LatestImportCard() {
+  live reply = Server.imports.latest()
+
+  if @reply is some(some(latest)) {
+    <div class="card stack reading-width latest-import">
+      <h2>"Latest import"</h2>
+      <p>
+        "Imported on {locale.date_time(latest.imported_at)}, with {wording.cores(latest.cores)} still listed."
+      </p>
+    </div>
+  }
 }
