@@ -101,12 +101,17 @@ export mutation remove(user: User, edit db: State, edit tx: Tx, seen: Seen<CoreR
   id = seen.value.id
   saved = access.shelved_core(db, id)
   seen.check_unchanged(cores.one(user, db, id).row)
+  unlist(edit db, id)
+  warned_of = seen.value.layers.filter(layer => layer.examples == 1).map(layer => layer.id)
+  forget_unused(edit db, tx, saved.formations, warned_of, :removed_with(saved.name))
+}
+
+// Removes a core with all that's its own. The caller sees to its formations.
+pub fn unlist(edit db: State, id: Text) {
   db.cores.remove(id)
   if db.is_shortlisted(id) { db.shortlists.remove((db.round_number(), id)) }
   remove_votes(edit db, id)
   _ = db.remarks.remove_range(:under(id))
-  warned_of = seen.value.layers.filter(layer => layer.examples == 1).map(layer => layer.id)
-  forget_unused(edit db, tx, saved.formations, warned_of, :removed_with(saved.name))
 }
 
 // A proof can't follow a total through `remove_range`, so this removes the votes one by one.

@@ -1,11 +1,21 @@
-import calls { Seen }
+import calls { ExportCall, Seen }
 import test_tabs { css }
-import server/scenarios { TestClient, wait }
+import server/scenarios { TestClient, anonymous, kill, start, wait }
+import ../share/votes { Tally }
 import ./account { joined, signed_in }
-import ./catalog { add_core }
-import ./library { row_of }
+import ./catalog { add_core, correct, details, shelved_names }
+import ./cores
+import ./disposals { approval }
+import ./formations
+import ./library { proposed, row_of }
 import ./main { play }
+import ./people { invited }
 import ./proposal { aim_for }
+import ./remarks
+import ./rounds {
+  abandon_round, close_round, opening, records_of, round_of, tomorrow_at, withdrawing,
+}
+import ./voting { vote }
 
 with scenarios
 
@@ -31,6 +41,31 @@ fn remove_core(curator: TestClient, name: Str) {
 
 // How many cores the offer is for, or none if there's no offer.
 fn offered(curator: TestClient) -> Int? { curator.send(Server.imports.latest())?.cores }
+
+// The call that undoes the import that's on offer now.
+pub fn undoing(curator: TestClient) -> ExportCall<()> {
+  offer = curator.send(Server.imports.latest()) else panic("no undo is offered")
+  Server.imports.undo(Seen.of(offer.number))
+}
+
+fn formation_names(curator: TestClient) -> List<Text> {
+  curator.send(Server.catalog.formation_names())
+}
+
+fn remark_on(author: TestClient, name: Str) {
+  author.send(Server.remarks.add(row_of(author, name).id, "Worth a look."))
+}
+
+fn remark_count(reader: TestClient, core_id: Str) -> Int {
+  reader.send(Server.remarks.on_core(core_id)).size
+}
+
+fn expect_refused(curator: TestClient, call: ExportCall<()>, reason: Str) {
+  (list, offer) = (curator.send(Server.proposal.current()), curator.send(Server.imports.latest()))
+  expect curator.send(call) fails e and e.message == reason
+  expect curator.send(Server.proposal.current()) == list  // This has the revision.
+  expect curator.send(Server.imports.latest()) == offer
+}
 
 // ## The offer
 
@@ -64,5 +99,191 @@ test "the screen gives the import's date and what's left of it, however old it i
     tab = signed_in("curator").open_tab("/cores/import")
     expect tab.texts(css(".latest-import p"))
       == ["Imported on Mar 1, 2027, 9:00 AM, with 2 cores still listed."]
+  })
+}
+
+// ## Undoing
+
+test "an undo leaves what was listed by hand, and the same sheet can be imported again" {
+  play(() => {
+    curator = list_and_import()
+    for _ in 0..2 {
+      expect offered(curator) == 3
+      curator.send(undoing(curator))
+      expect shelved_names(curator) == ["Ash", "Birch"]
+      expect curator.send(Server.cores.summary()).boxes == 30
+      expect formation_names(curator) == ["Chalk", "Coal", "Salt"]
+      expect curator.send(Server.proposal.current()).target == 30 and offered(curator) is none
+      import_rows(curator, three_cores)
+    }
+
+    records = curator.send(Server.formations.records())
+    expect records.map(it => it.formation) == ["Clay", "Clay"]
+    expect records.all(it => it.fate == :removed_with("Dale"))
+  })
+}
+
+test "an undo takes its own cores' votes and remarks, and no others" {
+  play(() => {
+    (curator, ann, bo) = (list_and_import(), joined("ann"), joined("bo"))
+    for geologist in [ann, bo] {
+      for name in ["Birch", "Cedar"] { vote(geologist, name, :release) }
+    }
+
+    for name in ["Ash", "Dale"] { remark_on(ann, name) }
+    expect proposed(curator) == ["Cedar frees 30"]
+    expect row_of(curator, "Birch").outlook is :not_needed
+
+    dale = row_of(ann, "Dale").id
+    curator.send(undoing(curator))
+    expect row_of(ann, "Birch").tally == Tally { release: 2 }
+    expect remark_count(ann, row_of(ann, "Ash").id) == 1 and remark_count(ann, dale) == 0
+    expect proposed(curator) == ["Birch is the last Salt"]
+  })
+}
+
+test "an undo takes a renamed core, and leaves a formation that another core has come to name" {
+  play(() => {
+    curator = list_and_import()
+    correct(curator, "Dale", details("Dell", 15, "Clay"))
+    remove_core(curator, "Elm")
+    _ = add_core(curator, "Fir", 40, "Chalk,Clay")
+    expect offered(curator) == 2
+    curator.send(undoing(curator))
+    expect shelved_names(curator) == ["Ash", "Birch", "Fir"]
+    expect formation_names(curator) == ["Chalk", "Clay", "Coal", "Salt"]
+  })
+}
+
+test "an undo goes by the cores and formations as they stand, and not by the sheet's names" {
+  play(() => {
+    curator = list_and_import()
+    correct(curator, "Dale", details("Dell", 15, "Coal,Peat"))
+    correct(curator, "Ash", details("Dale", 10, "Chalk"))
+    curator.send(undoing(curator))
+    expect shelved_names(curator) == ["Birch", "Dale"]
+    expect formation_names(curator) == ["Chalk", "Salt"]
+  })
+}
+
+test "the offer outlasts a refused import and a restart, and is for any curator" {
+  play(() => {
+    (curator, (deputy, _)) = (list_and_import(), invited("di", :curator))
+    import_rows(curator, "Gorse,3,Coal")
+    expect import_rows(curator, "Ash,3,Coal") fails e and e.kind is :invalid
+    kill()
+    start([])
+    expect offered(deputy) == 1
+    deputy.send(undoing(deputy))
+    expect shelved_names(deputy) == ["Ash", "Birch", "Cedar", "Dale", "Elm"]
+    expect offered(deputy) is none
+    expect_refused(deputy, Server.imports.undo(Seen.of(1)), is_not_latest)
+  })
+}
+
+test "an undo is refused after another import, even one that has been undone" {
+  play(() => {
+    (curator, (deputy, _)) = (list_and_import(), invited("di", :curator))
+    asked = undoing(curator)
+    import_rows(deputy, "Gorse,3,Coal")
+    expect_refused(curator, asked, is_not_latest)
+    expect shelved_names(curator).size == 6
+    deputy.send(undoing(deputy))
+    expect_refused(curator, asked, is_not_latest)
+  })
+}
+
+test "an undo that's sent again removes nothing, even once the same sheet is back" {
+  play(() => {
+    curator = list_and_import()
+    asked = undoing(curator)
+    curator.send(asked)
+    expect_refused(
+      curator,
+      asked,
+      "There's nothing to undo, since none of that import's cores is listed.",
+    )
+    import_rows(curator, three_cores)
+    expect_refused(curator, asked, is_not_latest)
+  })
+}
+
+test "only a curator undoes an import" {
+  play(() => {
+    curator = list_and_import()
+    expect joined("ann").send(undoing(curator)) fails e
+      and e.message == "Only the curator can change the catalog."
+    expect anonymous().send(undoing(curator)) fails e and e.kind is :signed_out
+    expect offered(curator) == 3
+  })
+}
+
+// ## Rounds and disposals
+
+test "an undone import's cores leave the current shortlist, without being withdrawn" {
+  is_closed = each(false, true)
+  play(() => {
+    curator = list_and_import()
+    _ = curator.send(opening(curator, "Spring", "Birch Cedar Dale", 1, tomorrow_at(17)))
+    if is_closed { close_round(curator) }
+    curator.send(undoing(curator))
+    expect round_of(curator).is_open == not is_closed
+    expect records_of(curator) == ["Spring: 1 cores, quorum 1, not ended"]
+    expect row_of(curator, "Birch").place is :shortlisted
+  })
+}
+
+test "an undo leaves a withdrawal, and a round that has ended, as they were" {
+  play(() => {
+    curator = list_and_import()
+    _ = curator.send(opening(curator, "Spring", "Birch Cedar Dale", 1, tomorrow_at(17)))
+    curator.send(withdrawing(curator, "Dale", "On loan"))
+    abandon_round(curator)
+    curator.send(undoing(curator))
+    expect records_of(curator) == ["Spring: 2 cores, quorum 1, abandoned, without Dale (On loan)"]
+  })
+}
+
+fn dispose_of(curator: TestClient, name: Str) {
+  vote(joined("ann"), name, :release)
+  expect curator.send(approval(curator)) == 1
+}
+
+test "an undo is refused whole if one of its cores has been disposed of" {
+  play(() => {
+    curator = list_and_import()
+    dispose_of(curator, "Elm")
+    expect offered(curator) == 3
+    expect_refused(
+      curator,
+      undoing(curator),
+      "This import can't be undone, since Elm has been disposed of.",
+    )
+  })
+}
+
+test "an undo is refused while it has the example that a disposal relied on" {
+  play(() => {
+    curator = list_and_import()
+    dispose_of(curator, "Birch")
+    expect_refused(
+      curator,
+      undoing(curator),
+      "This import can't be undone, since it has the last core of Salt. The others have been disposed of.",
+    )
+
+    _ = add_core(curator, "Fir", 40, "Salt")
+    curator.send(undoing(curator))
+    expect shelved_names(curator) == ["Ash", "Fir"]
+  })
+}
+
+test "a list that was shown before an undo can't be approved after it" {
+  play(() => {
+    curator = list_and_import()
+    vote(joined("ann"), "Birch", :release)
+    approving = approval(curator)
+    curator.send(undoing(curator))
+    expect curator.send(approving) fails e and e.code == "changed_elsewhere"
   })
 }
