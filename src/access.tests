@@ -54,6 +54,7 @@ fn set_up_users(name: Str) -> Customer {
   _ = curator.send(Server.catalog.import_cores("name,boxes,formations\nSpare of {name},3,Chalk"))
   aim_for(curator, 3)
   _ = curator.send(approval(curator))
+  _ = curator.send(Server.catalog.import_cores("name,boxes,formations\nSlip of {name},3,Peat"))
   Customer {
     people: [copy geologist],
     staff: [curator],

@@ -23,6 +23,22 @@ fn still_listed(db: State, record: Import) -> List<Text> {
   record.core_ids.filter(id => db.cores.has(id))
 }
 
+pub data Losses { cores: Int, votes: Int, remarks: Int }
+
+// What an undo would remove now. It's refused if the undo would be, so that nobody is asked in
+// vain.
+export query preview_undo(user: User, db: State, number: Int) -> Losses {
+  access.permit(user.role, :edit_catalog)
+  if number != db.imports.size() { fail calls.invalid(is_not_latest) }
+  core_ids = cores_to_remove(db, number)
+  _ = formations_to_remove(db, core_ids)
+  Losses {
+    cores: core_ids.size,
+    votes: core_ids.map(id => db.tally(id)).sum(tally => tally.keep + tally.release),
+    remarks: core_ids.sum(id => db.remarks.count_under(id)),
+  }
+}
+
 // Only the import's number has to be as it was seen, so votes and remarks that came later go too.
 export mutation undo(edit db: State, edit tx: Tx, seen_number: Seen<Int>) {
   access.permit(tx.role, :edit_catalog)

@@ -1,6 +1,6 @@
 import calls { ExportCall, Seen }
 import test_tabs { css }
-import server/scenarios { TestClient, anonymous, kill, start, wait }
+import server/scenarios { TestClient, anonymous, becomes_true, kill, start, wait }
 import ../share/votes { Tally }
 import ./account { joined, signed_in }
 import ./catalog { add_core, correct, details, shelved_names }
@@ -60,9 +60,10 @@ fn remark_count(reader: TestClient, core_id: Str) -> Int {
   reader.send(Server.remarks.on_core(core_id)).size
 }
 
-fn expect_refused(curator: TestClient, call: ExportCall<()>, reason: Str) {
+fn expect_refused(curator: TestClient, number: Int, reason: Str) {
   (list, offer) = (curator.send(Server.proposal.current()), curator.send(Server.imports.latest()))
-  expect curator.send(call) fails e and e.message == reason
+  expect curator.send(Server.imports.preview_undo(number)) fails e and e.message == reason
+  expect curator.send(Server.imports.undo(Seen.of(number))) fails e and e.message == reason
   expect curator.send(Server.proposal.current()) == list  // This has the revision.
   expect curator.send(Server.imports.latest()) == offer
 }
@@ -88,7 +89,9 @@ test "only the latest import is offered, until all of its cores have been remove
 test "a geologist isn't shown the latest import" {
   play(() => {
     _ = list_and_import()
-    expect offered(joined("ann")) fails e and e.kind is :forbidden
+    ann = joined("ann")
+    expect offered(ann) fails e and e.kind is :forbidden
+    expect ann.send(Server.imports.preview_undo(1)) fails e and e.kind is :forbidden
   })
 }
 
@@ -133,6 +136,7 @@ test "an undo takes its own cores' votes and remarks, and no others" {
     for name in ["Ash", "Dale"] { remark_on(ann, name) }
     expect proposed(curator) == ["Cedar frees 30"]
     expect row_of(curator, "Birch").outlook is :not_needed
+    expect curator.send(Server.imports.preview_undo(1)) == Losses { cores: 3, votes: 2, remarks: 1 }
 
     dale = row_of(ann, "Dale").id
     curator.send(undoing(curator))
@@ -148,6 +152,7 @@ test "an undo takes a renamed core, and leaves a formation that another core has
     correct(curator, "Dale", details("Dell", 15, "Clay"))
     remove_core(curator, "Elm")
     _ = add_core(curator, "Fir", 40, "Chalk,Clay")
+    expect curator.send(Server.imports.preview_undo(1)) == Losses { cores: 2, votes: 0, remarks: 0 }
     expect offered(curator) == 2
     curator.send(undoing(curator))
     expect shelved_names(curator) == ["Ash", "Birch", "Fir"]
@@ -177,34 +182,32 @@ test "the offer outlasts a refused import and a restart, and is for any curator"
     deputy.send(undoing(deputy))
     expect shelved_names(deputy) == ["Ash", "Birch", "Cedar", "Dale", "Elm"]
     expect offered(deputy) is none
-    expect_refused(deputy, Server.imports.undo(Seen.of(1)), is_not_latest)
+    expect_refused(deputy, 1, is_not_latest)
   })
 }
 
 test "an undo is refused after another import, even one that has been undone" {
   play(() => {
     (curator, (deputy, _)) = (list_and_import(), invited("di", :curator))
-    asked = undoing(curator)
     import_rows(deputy, "Gorse,3,Coal")
-    expect_refused(curator, asked, is_not_latest)
+    expect_refused(curator, 1, is_not_latest)
     expect shelved_names(curator).size == 6
     deputy.send(undoing(deputy))
-    expect_refused(curator, asked, is_not_latest)
+    expect_refused(curator, 1, is_not_latest)
   })
 }
 
 test "an undo that's sent again removes nothing, even once the same sheet is back" {
   play(() => {
     curator = list_and_import()
-    asked = undoing(curator)
-    curator.send(asked)
+    curator.send(undoing(curator))
     expect_refused(
       curator,
-      asked,
+      1,
       "There's nothing to undo, since none of that import's cores is listed.",
     )
     import_rows(curator, three_cores)
-    expect_refused(curator, asked, is_not_latest)
+    expect_refused(curator, 1, is_not_latest)
   })
 }
 
@@ -254,11 +257,7 @@ test "an undo is refused whole if one of its cores has been disposed of" {
     curator = list_and_import()
     dispose_of(curator, "Elm")
     expect offered(curator) == 3
-    expect_refused(
-      curator,
-      undoing(curator),
-      "This import can't be undone, since Elm has been disposed of.",
-    )
+    expect_refused(curator, 1, "This import can't be undone, since Elm has been disposed of.")
   })
 }
 
@@ -268,7 +267,7 @@ test "an undo is refused while it has the example that a disposal relied on" {
     dispose_of(curator, "Birch")
     expect_refused(
       curator,
-      undoing(curator),
+      1,
       "This import can't be undone, since it has the last core of Salt. The others have been disposed of.",
     )
 
@@ -285,5 +284,104 @@ test "a list that was shown before an undo can't be approved after it" {
     approving = approval(curator)
     curator.send(undoing(curator))
     expect curator.send(approving) fails e and e.code == "changed_elsewhere"
+  })
+}
+
+// ## The screen
+
+test "the curator is asked first, and cancelling changes nothing" with test_tabs {
+  play(() => {
+    curator = list_and_import()
+    tab = curator.open_tab("/cores/import")
+    for _ in 0..2 {
+      tab.click("Undo this import")
+      expect tab.has_text(css("dialog"), "3 cores, 0 votes and 0 remarks will go")
+      tab.click("Cancel")
+      expect shelved_names(curator).size == 5
+
+      tab.click("Undo this import")
+      tab.click("Undo the import")
+      expect shelved_names(curator) == ["Ash", "Birch"]
+      expect tab.is_visible("The import has been undone.") and not tab.is_visible("Latest import")
+
+      tab.type("Rows", "Name,Boxes,Formations\n{three_cores}")
+      tab.click("Import cores")
+      tab.click("Import")
+    }
+  })
+}
+
+test "the question counts votes and remarks, and those that come later go too" with test_tabs {
+  play(() => {
+    (curator, ann, bo) = (list_and_import(), joined("ann"), joined("bo"))
+    tab = curator.open_tab("/cores/import")
+    vote(ann, "Cedar", :release)
+    vote(bo, "Cedar", :keep)
+    remark_on(ann, "Dale")
+    tab.click("Undo this import")
+    expect tab.has_text(css("dialog"), "3 cores, 2 votes and 1 remark will go")
+
+    elm = row_of(ann, "Elm").id
+    vote(ann, "Elm", :keep)
+    remark_on(bo, "Elm")
+    wait(15s)
+    tab.click("Undo the import")
+    expect shelved_names(curator) == ["Ash", "Birch"] and remark_count(ann, elm) == 0
+  })
+}
+
+test "a curator who confirms after another import is told why it's refused" with test_tabs {
+  has_caught_up = each(false, true)
+  play(() => {
+    (curator, (deputy, _)) = (list_and_import(), invited("di", :curator))
+    tab = curator.open_tab("/cores/import")
+    tab.click("Undo this import")
+    import_rows(deputy, "Gorse,3,Coal")
+    if has_caught_up {
+      expect becomes_true(15s, () => tab.has_text(css(".latest-import"), "1 core still listed"))
+    }
+
+    tab.click("Undo the import")
+    expect tab.is_visible(is_not_latest)
+    expect shelved_names(curator).size == 6
+
+    tab.click("Undo this import")
+    tab.click("Undo the import")
+    expect shelved_names(curator) == ["Ash", "Birch", "Cedar", "Dale", "Elm"]
+  })
+}
+
+test "the question is taken away, with a notice, if someone else undoes the import" with test_tabs {
+  play(() => {
+    (curator, (deputy, _)) = (list_and_import(), invited("di", :curator))
+    tab = curator.open_tab("/cores/import")
+    tab.click("Undo this import")
+    deputy.send(undoing(deputy))
+    expect becomes_true(15s, () => tab.count(css(".latest-import")) == 0)
+    expect not tab.is_visible("Undo the import")
+    expect tab.screen().contains("This page changed before you could answer")
+  })
+}
+
+test "the screen says why an undo can't go ahead, in place of asking" with test_tabs {
+  play(() => {
+    curator = list_and_import()
+    dispose_of(curator, "Elm")
+    tab = curator.open_tab("/cores/import")
+    tab.click("Undo this import")
+    expect tab.is_visible("This import can't be undone, since Elm has been disposed of.")
+    expect not tab.is_visible("Undo the import")
+  })
+}
+
+test "an undo whose reply is lost is still reported as done" with test_tabs {
+  play(() => {
+    curator = list_and_import()
+    tab = curator.open_tab("/cores/import")
+    tab.click("Undo this import")
+    tab.set_network(:lost_reply(1))
+    tab.click("Undo the import")
+    expect becomes_true(30s, () => tab.is_visible("The import has been undone."))
+    expect shelved_names(curator) == ["Ash", "Birch"]
   })
 }

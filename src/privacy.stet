@@ -204,3 +204,13 @@ pub fn in_latest_import(edit db: State, user: User, secret: Secret) -> ProofOnly
   after = outcome(() => imports.latest(user, db))
   proof_only(identical(before, after))
 }
+
+pub fn in_undo_preview(edit db: State, user: User, secret: Secret, number: Int) -> ProofOnly<Bool> {
+  require secret.voter_id != user.id
+  claim succeeds and result
+
+  before = outcome(() => imports.preview_undo(user, db, number))
+  db.votes.put((secret.core_id, secret.voter_id), secret.vote)
+  after = outcome(() => imports.preview_undo(user, db, number))
+  proof_only(identical(before, after))
+}

@@ -5,6 +5,7 @@ import site
 import widgets/dialog
 import ../../src/catalog
 import ../../src/disposals
+import ../../src/imports
 import ../../src/rounds
 import ./layout { Layout }
 import ./account_screen
@@ -25,6 +26,7 @@ import ./welcome { Welcome }
 // None of these can be undone, so no screen may do one until the curator has said yes.
 claim before Server.disposals.approve(_) { dialog.confirm returned true }
 claim before Server.catalog.remove(_) { dialog.confirm returned true }
+claim before Server.imports.undo(_) { dialog.confirm returned true }
 claim before Server.rounds.close(_) { dialog.confirm returned true }
 claim before Server.rounds.abandon(_) { dialog.confirm returned true }
 

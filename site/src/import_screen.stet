@@ -1,12 +1,13 @@
 // Listing many cores at once, from a spreadsheet.
-import calls
+import calls { Seen }
 import locale
 import router
 import uploads
+import widgets/dialog
 import widgets/toasts
 import ../../src/account
 import ../../src/catalog
-import ../../src/imports
+import ../../src/imports { Losses }
 import ./layout { Shell }
 import ./wording
 
@@ -71,12 +72,38 @@ view ImportForm() {
 view LatestImportCard() {
   live reply = Server.imports.latest()
 
+  // The number is fixed before the question, since the card follows any import that comes meanwhile.
+  action undo(number: Int) {
+    skip if running
+
+    losses = await Server.imports.preview_undo(number)
+    is_sure = await dialog.confirm(
+      "Undo this import?",
+      detail: undo_warning(losses),
+      accept: "Undo the import",
+      is_destructive: true,
+    )
+    if not is_sure { return }
+    await Server.imports.undo(Seen.of(number))
+    toasts.show("The import has been undone.", kind: :success)
+  }
+
   if @reply is some(some(latest)) {
     <div class="card stack reading-width latest-import">
       <h2>"Latest import"</h2>
       <p>
         "Imported on {locale.date_time(latest.imported_at)}, with {wording.cores(latest.cores)} still listed."
       </p>
+      <div><button on.click={undo(latest.number)}>"Undo this import"</button></div>
     </div>
   }
+}
+
+fn undo_warning(losses: Losses) -> Text {
+  going = wording.and_list([
+    wording.cores(losses.cores),
+    losses.votes.with_noun("vote", "votes"),
+    losses.remarks.with_noun("remark", "remarks"),
+  ])
+  "{going} will go, with any formation that no other core passes through. They can't be brought back."
 }
