@@ -1,5 +1,5 @@
 import calls { ExportCall, Seen }
-import test_tabs { css }
+import test_tabs { css, role }
 import server/scenarios { TestClient, anonymous, becomes_true, kill, start, wait }
 import ../share/votes { Tally }
 import ./account { joined, signed_in }
@@ -295,6 +295,7 @@ test "the curator is asked first, and cancelling changes nothing" with test_tabs
     tab = curator.open_tab("/cores/import")
     for _ in 0..2 {
       tab.click("Undo this import")
+      expect tab.has_text(css("dialog"), "Undo the import of Mar 1, 2027, 9:00 AM?")
       expect tab.has_text(css("dialog"), "3 cores, 0 votes and 0 remarks will go")
       tab.click("Cancel")
       expect shelved_names(curator).size == 5
@@ -358,7 +359,7 @@ test "the question is taken away, with a notice, if someone else undoes the impo
     tab.click("Undo this import")
     deputy.send(undoing(deputy))
     expect becomes_true(15s, () => tab.count(css(".latest-import")) == 0)
-    expect not tab.is_visible("Undo the import")
+    expect not tab.is_visible(role(:button, "Undo the import"))
     expect tab.screen().contains("This page changed before you could answer")
   })
 }
@@ -370,7 +371,7 @@ test "the screen says why an undo can't go ahead, in place of asking" with test_
     tab = curator.open_tab("/cores/import")
     tab.click("Undo this import")
     expect tab.is_visible("This import can't be undone, since Elm has been disposed of.")
-    expect not tab.is_visible("Undo the import")
+    expect not tab.is_visible(role(:button, "Undo the import"))
   })
 }
 

@@ -7,7 +7,7 @@ import widgets/dialog
 import widgets/toasts
 import ../../src/account
 import ../../src/catalog
-import ../../src/imports { Losses }
+import ../../src/imports { LatestImport, Losses }
 import ./layout { Shell }
 import ./wording
 
@@ -72,19 +72,20 @@ view ImportForm() {
 view LatestImportCard() {
   live reply = Server.imports.latest()
 
-  // The number is fixed before the question, since the card follows any import that comes meanwhile.
-  action undo(number: Int) {
+  action undo(asked: LatestImport) {
     skip if running
 
-    losses = await Server.imports.preview_undo(number)
+    losses = await Server.imports.preview_undo(asked.number)
     is_sure = await dialog.confirm(
-      "Undo this import?",
+      "Undo the import of {locale.date_time(asked.imported_at)}?",
       detail: undo_warning(losses),
       accept: "Undo the import",
       is_destructive: true,
     )
     if not is_sure { return }
-    await Server.imports.undo(Seen.of(number))
+
+    // allow(unchecked-edit): this is the import that the question named, whatever the card now shows.
+    await Server.imports.undo(Seen.of(asked.number))
     toasts.show("The import has been undone.", kind: :success)
   }
 
@@ -94,7 +95,7 @@ view LatestImportCard() {
       <p>
         "Imported on {locale.date_time(latest.imported_at)}, with {wording.cores(latest.cores)} still listed."
       </p>
-      <div><button on.click={undo(latest.number)}>"Undo this import"</button></div>
+      <div><button on.click={undo(latest)}>"Undo this import"</button></div>
     </div>
   }
 }
