@@ -2,13 +2,13 @@ import calls { ExportCall, Seen }
 import test_tabs { css, role }
 import server/scenarios { TestClient, anonymous, becomes_true, kill, start, wait }
 import ../share/votes { Tally }
-import ./account { joined, signed_in }
+import ./account { joined, recovered, signed_in }
 import ./catalog { add_core, correct, details, shelved_names }
 import ./cores
 import ./disposals { approval }
 import ./formations
 import ./library { proposed, row_of }
-import ./main { play }
+import ./main { play, play_on }
 import ./people { invited }
 import ./proposal { aim_for }
 import ./remarks
@@ -285,6 +285,26 @@ test "a list that was shown before an undo can't be approved after it" {
     curator.send(undoing(curator))
     expect curator.send(approving) fails e and e.code == "changed_elsewhere"
   })
+}
+
+// ## A library that was saved before there was an undo
+
+const state_0: [u8] = embed "../test/library_before_undo/state.0"
+const state_1: [u8] = embed "../test/library_before_undo/state.1"
+const state_end: [u8] = embed "../test/library_before_undo/state.end"
+
+// The release before undo saved those files, after the steps of `list_and_import`.
+test "an import from before there was an undo isn't offered, but the next one is" {
+  play_on(
+    [("data/state.0", state_0), ("data/state.1", state_1), ("data/state.end", state_end)],
+    () => {
+      curator = recovered("cleo")
+      expect offered(curator) is none
+      import_rows(curator, "Gorse,3,Coal")
+      curator.send(undoing(curator))
+      expect shelved_names(curator) == ["Ash", "Birch", "Cedar", "Dale", "Elm"]
+    },
+  )
 }
 
 // ## The screen

@@ -244,7 +244,7 @@ pub State is saved_state.Stored {
 
     // `keeps_examples` would count a formation's cores again for each one that comes or goes.
     is_bulk = after.disposals.size() != before.disposals.size()
-      or after.cores.size() > before.cores.size() + 1
+      or (Int(after.cores.size()) - before.cores.size()).abs() > 1
     has_examples = if before.cores.size() == 0 or is_bulk {
       after.accounts_for_all()
     } else {
@@ -376,7 +376,7 @@ fn keeps_examples(before: State, after: State) -> Bool {
     })
 }
 
-// Looks at every row, so it's only used at a start, and for an import or a disposal.
+// Looks at every row, so it's only used at a start, and for an import, an undo or a disposal.
 fn State.accounts_for_all(self) -> Bool {
   claim if result { @covers_every_formation() }
 

@@ -105,6 +105,21 @@ test "every formation has a core on the shelves, even when several cores come at
   expect is_saved == (has_formation == is_named)
 }
 
+test "every formation has a core on the shelves, even when several cores go at once" {
+  takes_a_spare = each(true, false)
+  var before = sample_state()
+  before.formations.put("salt", Formation { name: "Salt" })
+  before.cores.put("c", Core { name: "C", boxes: 1, formations: ["chalk"] })
+  before.cores.put("d", Core { name: "D", boxes: 1, formations: ["coal"] })
+  before.cores.put("e", Core { name: "E", boxes: 1, formations: ["salt"] })
+  is_saved = is_allowed_in(before, "cleo", db => {
+    db.cores.remove("c")
+    db.cores.remove(if takes_a_spare { "d" } else { "e" })
+  })
+
+  expect is_saved == takes_a_spare
+}
+
 const needs_record = "no formation leaves or is renamed without a record"
 const needs_true_record = "a formation's record is true, and is never changed or lost"
 

@@ -3,18 +3,13 @@ import assert from "node:assert/strict";
 import { spawn } from "node:child_process";
 import { randomUUID } from "node:crypto";
 import { once } from "node:events";
-import { mkdtempSync, rmSync } from "node:fs";
+import { cpSync, mkdtempSync, rmSync } from "node:fs";
 import { tmpdir } from "node:os";
 import { join } from "node:path";
 import { setTimeout as sleep } from "node:timers/promises";
 
 const password = "a-long-password";
-const data = mkdtempSync(join(tmpdir(), "cores-"));
-const settings = { DATA: data, SMTP: "log", ADMIN_EMAIL: "cleo@example.com", ADMIN_PASSWORD: password };
-const server = spawn(process.env.PROGRAM, { env: { ...process.env, ...settings }, timeout: 300_000 });
-const stopped = once(server, "exit");
 let log = "";
-for (const stream of [server.stdout, server.stderr]) stream.on("data", text => { log += text; });
 
 async function waitFor(find) {
   for (let tries = 0; tries < 600; tries++) {
@@ -63,8 +58,15 @@ export function within(limit, caller) {
   };
 }
 
-// Passes `scene` the curator once the server is up, and stops the server afterward.
-export async function play(scene) {
+// Passes `scene` the curator once the server is up, and stops the server afterward. It starts on a
+// copy of the folder `library`, if there is one.
+export async function play(scene, library) {
+  const data = mkdtempSync(join(tmpdir(), "cores-"));
+  if (library) cpSync(library, data, { recursive: true });
+  const settings = { DATA: data, SMTP: "log", ADMIN_EMAIL: "cleo@example.com", ADMIN_PASSWORD: password };
+  const server = spawn(process.env.PROGRAM, { env: { ...process.env, ...settings }, timeout: 300_000 });
+  const stopped = once(server, "exit");
+  for (const stream of [server.stdout, server.stderr]) stream.on("data", text => { log += text; });
   try {
     await waitFor(() => fetch(`${process.env.URL}/healthz`).then(reply => reply.ok, () => false));
     await scene(await signIn("cleo@example.com"));

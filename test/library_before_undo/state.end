@@ -1,0 +1,2 @@
+
+4039558883 9933 11 2 6549
