@@ -10,6 +10,8 @@ import ./cores
 import ./disposals
 import ./formations
 import ./history
+import ./imports
+import ./library { row_of }
 import ./main { play }
 import ./proposal { SparedCore, TakenCore, aim_for }
 import ./rounds { records_of, too_few_votes }
@@ -36,6 +38,7 @@ data ModelCore {
   votes: [Choice?; 2] = [none, none],
   is_gone: Bool = false,
   is_shortlisted: Bool = false,  // in the round that hasn't ended
+  is_in_last_import: Bool = false,
 }
 
 fn ModelCore.count(self, choice: Choice) -> Int { @votes.count(vote => vote == choice) }
@@ -57,6 +60,7 @@ data Model {
   round: ModelRound? = none,
   past_rounds: List<Text> = [],  // newest first
   is_stale: Bool = true,         // whether anything has changed since the curator looked
+  has_seen_last_import: Bool = false,
 }
 
 fn Model.has_had_round(self) -> Bool { @round is not none or not @past_rounds.is_empty() }
@@ -186,6 +190,8 @@ type Action =
   | list(Drawn)
   | correct(core: Few, drawn: Drawn, naming: Naming)
   | remove(core: Few)
+  | import_two(Drawn, Drawn)
+  | undo  // the import that the curator last looked at
   | vote(core: Few, voter: Voter, choice: Choice?)
   | aim(Few)
   | approve  // the list that the curator last looked at
@@ -207,6 +213,26 @@ fn Model.apply(edit self, action: Action, new_name: Str) -> Bool {
       core.name = naming.applied_to(core.name, new_name)
     }
     :remove(at) => _ = next.cores.remove(at % @cores.size)
+    :import_two(first, second) => {
+      for edit core in next.cores { core.is_in_last_import = false }
+      for i, drawn in [first, second] {
+        next.cores.push(ModelCore { name: "{new_name}-{i}", drawn, is_in_last_import: true })
+      }
+
+      next.has_seen_last_import = false
+    }
+    :undo => {
+      going = @cores.filter(core => core.is_in_last_import)
+      if not @has_seen_last_import or going.is_empty() or going.any(core => core.is_gone) {
+        return false
+      }
+
+      next.cores.retain(core => not core.is_in_last_import)
+      for bed in Bed.all {
+        last = going.last_where(core => core.drawn.beds().has(bed)) else continue
+        if not next.is_named(bed) { next.departures.push("{bed.name} removed with {last.name}") }
+      }
+    }
     :vote(at, voter, choice) => {
       edit core = next.cores[at % @cores.size]
       if @has_had_round() and not (@is_open() and core.is_shortlisted) { return false }
@@ -243,7 +269,13 @@ fn Action.core(self) -> Few? {
   }
 }
 
-data Library { curator: TestClient, voters: List<TestClient>, ids: List<Text> = [], seen: Int = -1 }
+data Library {
+  curator: TestClient,
+  voters: List<TestClient>,
+  ids: List<Text> = [],
+  seen: Int = -1,
+  seen_import: Int = -1,
+}
 
 fn Library.apply(edit self, action: Action, new_name: Str) {
   at = (action.core() else 0) % max(1, @ids.size)
@@ -260,6 +292,16 @@ fn Library.apply(edit self, action: Action, new_name: Str) {
       @curator.send(Server.catalog.remove(Seen.of(@curator.send(Server.cores.one(@ids[at])).row)))
       _ = @ids.remove(at)
     }
+    :import_two(first, second) => {
+      names: List<Text> = ["{new_name}-0", "{new_name}-1"]
+      sheet = "Name,Boxes,Formations\n{first.row(names[0])}\n{second.row(names[1])}"
+      _ = @curator.send(Server.catalog.import_cores(sheet))
+      for name in names { @ids.push(row_of(@curator, name).id) }
+    }
+    :undo => {
+      @curator.send(Server.imports.undo(Seen.of(@seen_import)))
+      @ids = @ids.filter(id => @curator.post_call(Server.cores.one(id)).status() != 404)
+    }
     :vote(_, voter, choice) => {
       row = @curator.send(Server.cores.one(@ids[at])).row
       @voters[Int(voter)].send(voting_on(row, choice))
@@ -267,7 +309,10 @@ fn Library.apply(edit self, action: Action, new_name: Str) {
     :aim(size) => aim_for(@curator, size * 3)
     :approve => _ = @curator.send(Server.disposals.approve(Seen.of(@seen)))
     :look_and_approve => _ = @curator.send(disposals.approval(@curator))
-    :look => @seen = @curator.send(Server.proposal.current()).revision
+    :look => {
+      @seen = @curator.send(Server.proposal.current()).revision
+      @seen_import = @curator.send(Server.imports.latest())?.number else -1
+    }
     :restart => {
       kill()
       start([])
@@ -301,6 +346,10 @@ fn Drawn.details(self, name: Str) -> values.CoreDetails {
   details(name, @boxes(), @beds().map(bed => Text(bed.name)).join(","))
 }
 
+fn Drawn.row(self, name: Str) -> Text {
+  "{name},{@boxes()},{@beds().map(bed => Text(bed.name)).join(";")}"
+}
+
 fn Library.expect_same_as(self, model: Model) {
   var afterward = copy model
   list = @curator.send(Server.proposal.current())
@@ -312,8 +361,14 @@ fn Library.expect_same_as(self, model: Model) {
   expect (@curator.send(Server.rounds.phase()) is :in_round(round) and round.is_open)
     == model.is_open()
 
+  imported = model.cores.count(core => core.is_in_last_import)
+  expect @curator.send(Server.imports.latest())?.cores
+    == if imported > 0 { some(Int(imported)) } else { none }
+
+  expect @ids.size == model.cores.size
   for i, core in model.cores {
     row = @voters[0].send(Server.cores.one(@ids[i])).row
+    expect row.name == core.name
     expect (row.tally.keep, row.tally.release) == (core.count(:keep), core.count(:release))
     expect row.my_vote == core.votes[0]
   }
@@ -377,6 +432,30 @@ test "the server agrees with the model through rounds" (
   compare_on(actions)
 }
 
+type FewActions = List<Action> where it.size <= 6
+
+test "the server agrees with the model through an import and its undoing" (
+  first: [Drawn; 4],
+  released: [Bool; 4],
+  opening: Opening?,
+  is_approved: Bool,
+  later: FewActions,
+) with scenarios {
+  set_time_limit(5m)
+
+  var actions: List<Action> = [:list(first[0]), :list(first[1]), :import_two(first[2], first[3])]
+  for at in 0..4 {
+    if released[at] { actions.push(:vote(at, :ann, :release)) }
+  }
+
+  actions.extend([:aim(1), :look])
+  if opening is some(terms) { actions.push(:round(:open(terms))) }
+  if is_approved { actions.extend([:round(:close), :look_and_approve]) }
+  actions.extend(later)
+  actions.extend([:undo, :look, :undo, :look_and_approve])
+  compare_on(actions)
+}
+
 fn compare_on(actions: [Action]) {
   play(() => {
     var library = Library { curator: signed_in("curator"), voters: [joined("ann"), joined("bo")] }
@@ -386,7 +465,11 @@ fn compare_on(actions: [Action]) {
 
       // Later names sort first, so that a tie that's broken by name would show.
       name = "Core {99 - i}"
-      if action is :look { model.is_stale = false }
+      if action is :look {
+        model.is_stale = false
+        model.has_seen_last_import = true
+      }
+
       if model.apply(action, name) {
         library.apply(action, name)
       } else {

@@ -11,9 +11,11 @@ import ./cores { CoreRow }
 import ./disposals { approval }
 import ./formations
 import ./history
+import ./imports { undoing }
 import ./library { row_of }
 import ./main { play }
 import ./proposal
+import ./remarks
 import ./rounds { close_round, opening, records_of, tomorrow_at, withdrawing }
 import ./voting { voting_on }
 
@@ -217,5 +219,54 @@ test "of an approval and a withdrawal or an abandonment, just one succeeds" (
     expect replies.map(reply => reply.status()) == if is_approved { [200, 400] } else { [400, 200] }
     expect shelved_names(curator).has("Ash") == not is_approved
     expect (records_of(curator) == ["Spring: 2 cores, quorum 1, disposal 1"]) == is_approved
+  })
+}
+
+// ## Undoing an import
+
+test "an undo that arrives with another import never takes that one's cores" (delays: [Delay; 3]) {
+  play(() => {
+    curator = list_one_of_two().curator
+    undo = undoing(curator)
+    importing = Server.catalog.import_cores("name,boxes,formations\nOak,2,Salt")
+    replies =
+      race(delays, i => if i == 0 { curator.post_call(importing) } else { curator.post_call(undo) })
+
+    is_undone = shelved_names(curator) == ["Oak"]
+    expect is_undone or shelved_names(curator) == ["Ash", "Elm", "Oak"]
+    expect replies[0].status() == 200
+    expect replies[1..].map(reply => reply.status()).sorted()
+      == if is_undone { [200, 400] } else { [400, 400] }
+    expect curator.send(Server.imports.latest())?.cores == 1
+  })
+}
+
+test "of an undo and an approval, just one succeeds" (delays: [Delay; 2]) {
+  play(() => {
+    curator = list_one_of_two().curator
+    (approving, undo) = (approval(curator), undoing(curator))
+    replies =
+      race(delays, i => if i == 0 { curator.post_call(approving) } else { curator.post_call(undo) })
+
+    is_approved = replies[0].status() == 200
+    expect replies.map(reply => reply.status()) == if is_approved { [200, 400] } else { [400, 200] }
+    expect shelved_names(curator).join(" ") == if is_approved { "Elm" } else { "" }
+  })
+}
+
+test "a vote or a remark that arrives with an undo doesn't stop it, or outlast it" (
+  delays: [Delay; 3],
+) {
+  play(() => {
+    Pair { curator, ann, elm, .. } = list_one_of_two()
+    undo = undoing(curator)
+    replies = race(delays, i => match i {
+      0 => curator.post_call(undo)
+      1 => ann.post_call(voting_on(elm, :keep))
+      else => ann.post_call(Server.remarks.add(elm.id, "Keep it."))
+    })
+
+    expect replies[0].status() == 200 and replies.all(reply => reply.status() is 200 | 404)
+    expect shelved_names(curator).is_empty() and ann.send(Server.remarks.on_core(elm.id)).is_empty()
   })
 }
