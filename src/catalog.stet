@@ -38,6 +38,12 @@ const max_import_bytes = 500_000  // Everyone else's changes wait while an impor
 
 // Returns how many cores were added.
 export mutation import_cores(edit db: State, edit tx: Tx, text: Text) -> Int {
+  // An undo goes by this record, so it has to have every core that was added.
+  claim if succeeds {
+    db.imports.row((old db).imports.size() + 1) is some(record)
+      and db.has_gained(old db, record.core_ids)
+  }
+
   access.permit(tx.role, :edit_catalog)
   if text.size > max_import_bytes {
     fail calls.invalid("That's over 500 KB. Import it in parts.")
@@ -48,6 +54,7 @@ export mutation import_cores(edit db: State, edit tx: Tx, text: Text) -> Int {
   for row in rows {
     invariant db.is_edit_of(old db) and db.has_every_core_of(old db)
     invariant if (old db).covers_every_formation() { db.covers_every_formation() }
+    invariant db.has_gained(old db, core_ids)
 
     id = add(edit db, edit tx, row.core) catch calls.CallError(refusal) {
       fail not_imported(row.line, refusal.message)
@@ -108,6 +115,9 @@ export mutation remove(user: User, edit db: State, edit tx: Tx, seen: Seen<CoreR
 
 // Removes a core with all that's its own. The caller sees to its formations.
 pub fn unlist(edit db: State, id: Text) {
+  claim db.has_unlisted(old db, [id]) and db.is_edit_of(old db)
+  claim if (old db).counts_every_vote() { db.counts_every_vote() }
+
   db.cores.remove(id)
   if db.is_shortlisted(id) { db.shortlists.remove((db.round_number(), id)) }
   remove_votes(edit db, id)

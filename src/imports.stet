@@ -4,6 +4,7 @@ import server/backend { Tx, User }
 import ./access
 import ./catalog
 import ./formations { keep_record }
+import ./roles { Role }
 import ./state { Import, State }
 
 // `cores` is how many of its cores are still listed.
@@ -11,6 +12,15 @@ pub data LatestImport { number: Int, imported_at: Moment, cores: Int }
 
 // There's none once all of its cores have been removed, whether one by one or by an undo.
 export query latest(user: User, db: State) -> LatestImport? {
+  spec own = db.cores_from(db.imports.size())
+  claim if succeeds {
+    if result is some(offer) {
+      offer.number == db.imports.size() and offer.cores == own.size and own.size > 0
+    } else {
+      own.is_empty()
+    }
+  }
+
   access.permit(user.role, :edit_catalog)
   number = db.imports.size()
   record = try db.imports.get(number)
@@ -41,21 +51,44 @@ export query preview_undo(user: User, db: State, number: Int) -> Losses {
 
 // Only the import's number has to be as it was seen, so votes and remarks that came later go too.
 export mutation undo(edit db: State, edit tx: Tx, seen_number: Seen<Int>) {
+  spec own = (old db).cores_from(seen_number.value)
+  spec is_due = old tx.role >= Role.curator.rank()
+    and seen_number.value == (old db).imports.size()
+    and not own.is_empty()
+    and (every id in own { (old db).is_shelved(id) })
+    and every id: Text { not (old db).are_last_of(own, id) }
+  claim succeeds == is_due
+  claim if fails { identical(db, old db) }
+  claim if succeeds { db.has_unlisted(old db, own) and db.target == old db.target }
+  claim if succeeds {
+    every id: Text {
+      if (old db).any_through(own, id) and not (old db).has_other_core(own, id) {
+        not db.has_formation(id)
+      } else {
+        identical(db.formations.row(id), (old db).formations.row(id))
+      }
+    }
+  }
+
+  claim if succeeds and (old db).counts_every_vote() { db.counts_every_vote() }
+  claim if succeeds and (old db).covers_every_formation() { db.covers_every_formation() }
+  claim db.is_edit_of(old db)
+
   access.permit(tx.role, :edit_catalog)
   seen_number.check_unchanged(db.imports.size(), message: is_not_latest)
   core_ids = cores_to_remove(db, seen_number.value)
   leaving = formations_to_remove(db, core_ids)
-
-  for id in core_ids { catalog.unlist(edit db, id) }
-  for id, last_core in leaving {
-    keep_record(edit db, tx, id, :removed_with(last_core))
-    db.formations.remove(id)
-  }
+  remove_cores(edit db, core_ids)
+  remove_formations(edit db, tx, leaving)
 }
 
 const is_not_latest = "Nothing was removed, since there has been another import."
 
 fn cores_to_remove(db: State, number: Int) -> List<Text> {
+  spec own = db.cores_from(number)
+  claim succeeds == (not own.is_empty() and every id in own { db.is_shelved(id) })
+  claim if succeeds { result == own }
+
   core_ids = db.imports.get(number).map(record => still_listed(db, record)) else []
   if core_ids.is_empty() {
     fail calls.invalid("There's nothing to undo, since none of that import's cores is listed.")
@@ -73,25 +106,113 @@ fn cores_to_remove(db: State, number: Int) -> List<Text> {
 
 // The ids of the formations that only these cores pass through, each with its last core's name.
 fn formations_to_remove(db: State, core_ids: [Text]) -> Map<Text, Text> {
+  claim succeeds == every id: Text { not db.are_last_of(core_ids, id) }
+  claim if succeeds {
+    every id: Text {
+      result.has(id) == (db.any_through(core_ids, id) and not db.has_other_core(core_ids, id))
+    }
+  }
+
   going = Set.of(core_ids)
-  others = db.cores.all().to_list().filter(((id, _)) => not going.has(id)).map(((_, core)) => core)
-  named = Set.of(others.flat_map(core => core.formations))
-  held = Set.of(others.filter(core => core.disposal is none).flat_map(core => core.formations))
-
+  touched = last_core_names(db, core_ids)
   var leaving = Map<Text, Text>()
-  for core_id in core_ids {
-    core = access.core(db, core_id)
-    for id in core.formations {
-      if held.has(id) { continue }
-      if named.has(id) {
-        fail calls.invalid(
-          "This import can't be undone, since it has the last core of {db.formation(id).name}. The others have been disposed of."
-        )
-      }
+  for id, last_core in touched {
+    invariant every done: Text {
+      is_done = touched.has(done) and not _rest.has(done)
+      leaving.has(done) == (is_done and not db.has_other_core(core_ids, done))
+        and not (is_done and db.are_last_of(core_ids, done))
+    }
 
-      leaving[id] = core.name
+    if are_all_cores_of(db, going, id) {
+      leaving[id] = last_core
+    } else if are_all_examples_of(db, going, id) {
+      prove db.are_last_of(core_ids, id)
+      fail calls.invalid(
+        "This import can't be undone, since it has the last core of {db.formation(id).name}. The others have been disposed of."
+      )
     }
   }
 
   leaving
+}
+
+fn are_all_cores_of(db: State, core_ids: Set<Text>, formation_id: Text) -> Bool {
+  claim result == every id: Text { core_ids.has(id) or not db.passes_through(id, formation_id) }
+
+  db.cores.all_with_key(it => it.formation, formation_id).keys().all(id => core_ids.has(id))
+}
+
+fn are_all_examples_of(db: State, core_ids: Set<Text>, formation_id: Text) -> Bool {
+  claim result == every id: Text {
+    core_ids.has(id) or not (db.is_shelved(id) and db.passes_through(id, formation_id))
+  }
+
+  db.cores.all_with_key(it => it.example, formation_id).keys().all(id => core_ids.has(id))
+}
+
+// For each formation that these cores pass through, the name of the last that does.
+fn last_core_names(db: State, core_ids: [Text]) -> Map<Text, Text> {
+  claim every id: Text { result.has(id) == db.any_through(core_ids, id) }
+
+  var names = Map<Text, Text>()
+  for done, core_id in core_ids {
+    invariant every id: Text { names.has(id) == db.any_through(core_ids[..done], id) }
+
+    core = db.cores.get(core_id) else panic("these cores are listed")
+    for id in core.formations { names[id] = core.name }
+  }
+
+  names
+}
+
+fn remove_cores(edit db: State, ids: [Text]) {
+  claim db.has_unlisted(old db, ids) and db.is_edit_of(old db)
+  claim if (old db).counts_every_vote() { db.counts_every_vote() }
+
+  for done, id in ids {
+    invariant db.has_unlisted(old db, ids[..done]) and db.is_edit_of(old db)
+    invariant if (old db).counts_every_vote() { db.counts_every_vote() }
+
+    catalog.unlist(edit db, id)
+  }
+}
+
+fn remove_formations(edit db: State, tx: Tx, leaving: Map<Text, Text>) {
+  claim db.is_edit_of(old db)
+  claim every id: Text {
+    identical(
+      db.formations.row(id),
+      if leaving.has(id) { none } else { (old db).formations.row(id) },
+    )
+  }
+
+  claim every key: (Int, Text) {
+    if key.0 == db.revision and leaving.get(key.1) is some(core) {
+      db.records_loss(old db, key.1, tx.user_id, tx.now, :removed_with(core))
+    } else {
+      identical(db.formation_records.row(key), (old db).formation_records.row(key))
+    }
+  }
+
+  for id, last_core in leaving {
+    invariant db.is_edit_of(old db) and db.revision == (old db).revision
+    invariant every other: Text {
+      is_done = leaving.has(other) and not _rest.has(other)
+      identical(
+        db.formations.row(other),
+        if is_done { none } else { (old db).formations.row(other) },
+      )
+    }
+
+    invariant every key: (Int, Text) {
+      if key.0 == db.revision and not _rest.has(key.1) and leaving.get(key.1) is some(core) {
+        db.records_loss(old db, key.1, tx.user_id, tx.now, :removed_with(core))
+      } else {
+        identical(db.formation_records.row(key), (old db).formation_records.row(key))
+      }
+    }
+
+    keep_record(edit db, tx, id, :removed_with(last_core))
+    db.formations.remove(id)
+  }
 }

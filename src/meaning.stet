@@ -61,6 +61,65 @@ pub spec fn State.is_short_of_quorum(self, id: Text) -> Bool {
   @is_in_round(id) and @has_majority(id) and not @meets_round(id)
 }
 
+// ## Undoing an import
+
+// Whether just these cores have been listed since `earlier`.
+pub spec fn State.has_gained(self, earlier: State, ids: [Text]) -> Bool {
+  every id: Text {
+    ids.has(id) == (@cores.row(id) is not none and earlier.cores.row(id) is none)
+  }
+}
+
+// The cores that an import added, and that are still listed.
+pub spec fn State.cores_from(self, number: Int) -> [Text] {
+  record = @imports.row(number) else return []
+  record.core_ids.filter(id => @cores.row(id) is not none)
+}
+
+pub spec fn State.any_through(self, ids: [Text], formation_id: Text) -> Bool {
+  any id in ids { @passes_through(id, formation_id) }
+}
+
+// This counts the cores that have gone too.
+pub spec fn State.has_other_core(self, ids: [Text], formation_id: Text) -> Bool {
+  any id: Text { not ids.has(id) and @passes_through(id, formation_id) }
+}
+
+pub spec fn State.has_other_example(self, ids: [Text], formation_id: Text) -> Bool {
+  any id: Text {
+    not ids.has(id) and @is_shelved(id) and @passes_through(id, formation_id)
+  }
+}
+
+// Whether these cores are all that's left of a formation whose others have been disposed of.
+pub spec fn State.are_last_of(self, ids: [Text], formation_id: Text) -> Bool {
+  @any_through(ids, formation_id)
+    and @has_other_core(ids, formation_id)
+    and not @has_other_example(ids, formation_id)
+}
+
+// Whether just these cores have been removed since `earlier`, with their votes, their remarks and
+// their places on the current shortlist.
+pub spec fn State.has_unlisted(self, earlier: State, ids: [Text]) -> Bool {
+  (every id: Text {
+    identical(@cores.row(id), if ids.has(id) { none } else { earlier.cores.row(id) })
+  })
+    and (every id: Text {
+      identical(@totals.row(id), if ids.has(id) { none } else { earlier.totals.row(id) })
+    })
+    and (every key: (Text, Text) {
+      identical(@votes.row(key), if ids.has(key.0) { none } else { earlier.votes.row(key) })
+    })
+    and (every key: (Text, Text) {
+      identical(@remarks.row(key), if ids.has(key.0) { none } else { earlier.remarks.row(key) })
+    })
+    and every key: (Int, Text) {
+      is_current = key.0 == earlier.rounds.size() and earlier.running_quorum() is not none
+      @shortlists.row(key)
+        == if is_current and ids.has(key.1) { none } else { earlier.shortlists.row(key) }
+    }
+}
+
 // ## Every formation has a core on the shelves
 
 pub spec fn State.covers_every_formation(self) -> Bool {
@@ -107,6 +166,21 @@ pub spec fn State.records_losses(
         identical(@formation_records.row(key), earlier.formation_records.row(key))
       }
     }
+}
+
+// Whether a formation that `earlier` had has this new record.
+pub spec fn State.records_loss(
+  self,
+  earlier: State,
+  id: Text,
+  curator_id: Text,
+  made_at: Moment,
+  fate: Fate,
+) -> Bool {
+  lost = earlier.formations.row(id) else return false
+  record = FormationRecord { curator_id, made_at, formation: lost.name, fate }
+  earlier.formation_records.row((@revision, id)) is none
+    and identical(@formation_records.row((@revision, id)), some(record))
 }
 
 pub spec fn State.has_example(self, formation_id: Str) -> Bool {
