@@ -1,6 +1,6 @@
 # Which Cores Can Go
 
-A web app for a core library that has run out of shelves. The curator lists the cores, by hand or from a spreadsheet, and sets how many boxes must go. The curator then opens a round, with a shortlist, a quorum and a closing time, and geologists vote to keep or release each core on it. The app proposes a disposal list, explains which cores it spared as the last of a formation, and keeps a record of each list that the curator approves. Until a library's first round, any core can be voted on at any time. NOTES.md has the rules, and any open questions.
+A web app for a core library that has run out of shelves. The curator lists the cores, by hand or from a spreadsheet, and sets how many boxes must go. The latest import can be undone from the import screen. The curator then opens a round, with a shortlist, a quorum and a closing time, and geologists vote to keep or release each core on it. The app proposes a disposal list, explains which cores it spared as the last of a formation, and keeps a record of each list that the curator approves. Until a library's first round, any core can be voted on at any time. NOTES.md has the rules, and any open questions.
 
 **It only catches a core that's listed twice if the two names match on their letters and digits,** as Ash 1 and ash-1 do. Any other double listing is for the curator to catch. That includes Ash 01, Ash No. 1, a look-alike letter from another alphabet, and a pair that was saved before this check. Until one of the two is removed, they count as two examples, so the real core can be proposed for disposal.
 
@@ -44,6 +44,7 @@ They're also about the catalog, and not the rock. That a core is saved with the 
 - A round's name and quorum never change. While it's open, its closing time only moves later, or to the moment that a curator closes or abandons it. No change reopens it, or alters it once it has ended.
 - A shortlist starts with cores on the shelves and never grows. It only loses a core before its round ends, by a withdrawal or a removal, and a removed core doesn't stay on it.
 - A withdrawal has its core's name at the time, and is never changed or lost.
+- An import's record has its time, names only cores that were added with it, and is never changed or lost.
 
 "Open" goes by the server's clock. A job saves each closing within a few seconds, or at the next start, and after that even a clock that's set back can't reopen the round. That job's timing is only tested.
 
@@ -53,6 +54,14 @@ That a new name doesn't match another is checked at each save too, but isn't pro
 
 **Proved of a correction** (src/catalog.stet): it only takes a formation out of the catalog if the call says that the curator was warned of that one. That the form says so just when it shows the warning is only tested, and so is the number of votes that it says will go.
 
+**Proved of undoing an import** (src/imports.stet and src/catalog.stet):
+- An import's record names just the cores that it added. The offer is for the latest import, with the number of those that are still listed, and there's none just when that's zero.
+- An undo is accepted just when a curator sends the latest import's number, some of its cores are still listed, none has been disposed of, and they aren't all that's left of a formation whose others have been.
+- It removes all of those cores and no others, with their votes, their remarks and their places on the current shortlist, and just the formations that no other core passes through. Every other vote and remark stays, and so does the target.
+- An undo that's refused changes nothing.
+
+A record names its cores by id, so this assumes that the store never gives a new core a removed one's id. The date that's shown, the counts in the question, the reasons for a refusal, and that the page sends the number of the import that it asked about are only tested.
+
 **Proved of voting** (src/voting.stet): a vote that's accepted is saved as it was sent, on that core and for that geologist, and changes no other.
 
 **Proved of rounds** (src/rounds.stet): one opens just when a curator asks, there's no other, its time is in the future, and 1 to 5,000 cores are picked, all on the shelves. It's saved with that name, quorum and time, and each picked core is on its shortlist. The page is told that a round is open just when it is. Picking and counting cores, that a postponement or a withdrawal is saved as it was sent, the filter and the progress, and how past rounds are shown are only tested.
@@ -60,16 +69,17 @@ That a new name doesn't match another is checked at each save too, but isn't pro
 **Proved of approval** (src/disposals.stet, src/history.stet and site/src/app.stet):
 - It's accepted just when a curator sends the latest revision number, no round is open and the list isn't empty.
 - Its record reads back with that list's target, cores and spared cores, and all of their reasons. Its date, and the names of its curator and its round, are only tested.
-- No screen approves a list, removes a core, or closes or abandons a round until a dialog has been answered yes. What the dialog says, and that the page sends the number of the list that it showed, are only tested.
+- No screen approves a list, removes a core, undoes an import, or closes or abandons a round until a dialog has been answered yes. What the dialog says, and that the page sends the number of the list that it showed, are only tested.
 
-**Proved of privacy** (src/privacy.stet): none of the fifteen queries that are given the library depends on how anyone else voted, or on whether they did, apart from the totals. A new query needs a proof of its own, and test/privacy_proofs.mjs fails until it has one. That the other calls give nothing away, even in a refusal, is only tested. The compiler also checks that a vote is only opened by `access.own_vote` and by the checks on saved rows.
+**Proved of privacy** (src/privacy.stet): none of the seventeen queries that are given the library depends on how anyone else voted, or on whether they did, apart from the totals. A new query needs a proof of its own, and test/privacy_proofs.mjs fails until it has one. That the other calls give nothing away, even in a refusal, is only tested. The compiler also checks that a vote is only opened by `access.own_vote` and by the checks on saved rows.
 
-**Everything else is only tested.** That includes who may read what, that the right people's other calls succeed, names and imports, the screens, lost replies, crashes, and speed.
-- The scripts in test/ time long searches with 10,000 cores, and approval, an import, the other changes to the catalog and the main queries with 50,000. They also time each step of a round with a shortlist of 5,000. The list of cores ran out of memory at 180,000 cores, which named 700,000 formations between them, counting repeats.
-- src/model.tests compares the whole server with a plain model, on generated histories, with and without rounds.
+**Everything else is only tested.** That includes who may read what, that the right people's other calls succeed, names, reading a spreadsheet, the screens, lost replies, crashes, and speed.
+- The scripts in test/ time long searches with 10,000 cores, and approval, an import, the other changes to the catalog and the main queries with 50,000. They also time each step of a round with a shortlist of 5,000, and undoing imports of up to 51,000 cores or 100,000 formations. The list of cores ran out of memory at 180,000 cores, which named 700,000 formations between them, counting repeats.
+- src/model.tests compares the whole server with a plain model, on generated histories, with and without rounds, imports and undos.
 - src/rounds.tests opens test/library_before_rounds, which the release before rounds saved.
+- src/imports.tests and test/large_undo.mjs open test/library_before_undo, which the release before undo saved.
 - src/names.tests compares the rules for names with a plain reading of them, on generated names. It also opens test/old_library, which was saved before those rules and has names that now match.
-- Each of ten races is run in about 200 orders.
+- Each of thirteen races is run in about 200 orders.
 - A long record is tested to be whole in its print styles. How it breaks into sheets has only been looked at, in a PDF from Chromium, and that the Print button works has only been tried by hand.
 
 ## Finding your way
