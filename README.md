@@ -16,65 +16,79 @@ Open http://127.0.0.1:8081 and sign in with those details, which make you the cu
     stet accept                       # records the saved types, after they change
 
 ## What's proved, and what's only tested
-The proofs are about calls that end without a panic, and within the server's limits on time and memory. They assume that Stet's store works as it says, and that signing in finds the right person and role.
-
-They're also about the catalog, and not the rock. That a core is saved with the formations that the curator typed or imported is only tested, and a curator can still take a formation off its only core, which leaves a record.
+The proofs are about calls that finish, without a crash and within the server's limits on time and memory. They assume that Stet's store works as it says, and that signing in finds the right person and role. Three gaps apply throughout:
+- **They're about the catalog, and not the rock.** That a core is saved with the formations that the curator typed or imported is only tested, and an import can still leave some out (REVIEWS.md). A curator can also take a formation off its only core, which leaves a record.
+- **They're about accounts, and not people.** That only a curator invites people or changes their roles is only tested, and nothing stops a curator from inviting themselves as a geologist under a second address.
+- **They're about the server, and not the screens,** apart from the one rule about asking first. What a screen shows, what it warns of and what it sends are only tested. That includes sending back the number of the list or the import that the curator was shown.
 
 **Proved of the proposed list** (src/planner.stet, `State.plan` and src/proposal.stet):
-- It's worked out from just the cores on the shelves, each with its own saved boxes, formations and totals.
-- It considers exactly the cores with a release majority that are on the current shortlist and have its quorum, or before the first round, all with a majority. The widest margin comes first, then the larger core, and then the lower id. That ids follow the order of listing is only tested.
+- It's worked out from just the cores on the shelves, each with its own saved boxes, formations and vote totals.
+- It considers exactly the cores that have a release majority, are on the current shortlist and have its quorum. Before the first round, a majority is enough.
+- The widest margin comes first, and in a tie the core with more boxes. That a further tie goes to the core that was listed first is only tested.
 - It takes each in turn until enough boxes are freed, unless that core is by then a formation's last. It names exactly the formations that a spared core is the last of.
 - Every formation keeps a core that isn't on the list.
-- The page is sent that list with its revision number and its target, and with the right names, boxes, running totals, votes and reasons. The cores that it sets apart for too few votes are just the shortlisted ones with a majority but no quorum. Their names and figures, the formations that are drawn beside a core, the count in reserve, and what the lists of cores and formations say of the proposal are only tested.
+- The page is sent that list, with its target and the right names, boxes, running totals, votes and reasons. The formations beside each core, the count in reserve, and what the lists of cores and formations say of the proposal are only tested.
+- The cores under "Too few votes" are just the shortlisted ones with a majority but no quorum. Their names and figures are only tested.
 
-**Proved of every mutation,** including any that's added later (src/rules.stet):
-- Every formation has a core on the shelves, and none leaves the catalog while a core names it, even one that has gone.
-- A core's totals are its votes, and nobody has two votes on it.
-- A change that gives a core a different name or different formations leaves it with no votes. Which names count as different is only tested, and so is the date that its page gives for this.
-- No formation leaves the catalog or changes its name without a new record, and no record is changed or lost. A record is only made for such a change, and has its time, its curator, the formation's old name and any new one. The core that it names, and how the records are shown, are only tested.
-- A core only goes with a release majority and an approval, and a disposal takes exactly the proposed list.
-- A disposal records that list's target and its spared cores, and what it doesn't free becomes the new target.
-- Each change to a vote, a core, a formation, the target or a shortlist raises the revision number, and so does a round's opening or ending, so a revision has just one list, unless a backup is restored. A disposal is only saved with the latest one.
-- A saved disposal, the cores that have gone and the votes on them never change.
-- Only a curator changes the catalog, the target or someone else's name, or approves a disposal.
-- A curator never casts a vote, and nobody changes another's vote or remark, except by removing its core. The one other exception is a correction that gives a core a different name or different formations, which takes all of that core's votes and no others.
-- Once a library has opened a round, a core only goes if it's still on the current round's shortlist after closing, with that round's quorum. Its disposal ends the round, and each names the other.
-- From then on, a vote is only cast, changed or taken back on a shortlisted core, while its round is open. Only a correction or a removal clears one at any other time.
-- Only a curator opens, postpones, closes or abandons a round, or withdraws a core. None opens until the last has ended.
-- A round's name and quorum never change. While it's open, its closing time only moves later, or to the moment that a curator closes or abandons it. No change reopens it, or alters it once it has ended.
-- A shortlist starts with cores on the shelves and never grows. It only loses a core before its round ends, by a withdrawal or a removal, and a removed core doesn't stay on it.
-- A withdrawal has its core's name at the time, and is never changed or lost.
-- An import's record has its time, names only cores that were added with it, and is never changed or lost.
+**Proved of every change that the server saves,** including any kind that's added later (src/rules.stet and src/round_rules.stet):
+- The catalog
+  - Only a curator changes the catalog, the target or someone else's name.
+  - Every formation has a core on the shelves, and none leaves the catalog while a core names it, even one that has been disposed of.
+  - No formation leaves the catalog or changes its name without a new record, and no record is changed or lost. A record is only made for such a change, and has its time, its curator, the formation's old name and any new one. The core that it names, and how the records are read back, are only tested.
+  - An import's record has its time, names only cores that were added with it, and is never changed or lost.
+- Votes and remarks
+  - A core's totals are its votes, and nobody has two votes on it. A curator never casts a vote.
+  - A correction that gives a core a different name or different formations clears all of that core's votes, and no others. Which names count as different is only tested, and so is the date that its page gives for this.
+  - Apart from that, nobody changes another's vote or remark, except by removing its core.
+- Disposals
+  - A core is only disposed of with a release majority and a curator's approval, and a disposal takes exactly the proposed list.
+  - Each list has a revision number, and only the latest can be approved. The number rises with every change to a vote, a core, a formation, the target or a shortlist, and when a round opens or ends. So no two lists share a number, unless a backup is restored.
+  - A disposal records its list's target and spared cores, and what it doesn't free becomes the new target.
+  - A saved disposal, its cores and the votes on them never change. But its record shows today's names for its curator and for those cores' formations, and they can be renamed.
+- Rounds
+  - Only a curator opens, postpones, closes or abandons a round, or withdraws a core. No round opens until the last has ended.
+  - Once a library has opened a round, a core is only disposed of if it's still on the current round's shortlist after closing, with that round's quorum. The disposal ends the round, and each names the other.
+  - From then on too, a vote is only cast, changed or taken back on a shortlisted core, while its round is open. Only a correction or a removal clears one at any other time.
+  - A round's name and quorum never change. While it's open, its closing time only moves later, or to the moment that a curator closes or abandons it. No change reopens it, or alters it once it has ended.
+  - A shortlist starts with cores on the shelves and never grows. It only loses a core before its round ends, by a withdrawal or a removal, and a removed core doesn't stay on it.
+  - A withdrawal has its core's name at the time, and is never changed or lost.
 
-"Open" goes by the server's clock. A job saves each closing within a few seconds, or at the next start, and after that even a clock that's set back can't reopen the round. That job's timing is only tested.
+"Open" goes by the server's clock. Each closing is saved within a few seconds, or at the next start, and after that even a clock that's set back can't reopen the round. How soon it's saved is only tested.
 
-These are also checked at each save, which is refused if it breaks one. The first two are proved to stay true once they're true, as they are of a new library. Rows that another release saved are checked for both at a start. That this check misses nothing is proved for the formations, and only tested for the totals.
+These rules are also checked at each save, which is refused if it breaks one. So is the rule that a new name doesn't match another, which isn't proved.
 
-That a new name doesn't match another is checked at each save too, but isn't proved.
+Two of them, that every formation has a core and that totals are votes, are proved of a new library and of every change after that. Data that another release saved is checked for both when the server starts. That this check misses nothing is proved for the formations, and only tested for the totals.
 
-**Proved of a correction** (src/catalog.stet): it only takes a formation out of the catalog if the call says that the curator was warned of that one. That the form says so just when it shows the warning is only tested, and so is the number of votes that it says will go.
+**Proved of a correction** (src/catalog.stet): it only takes a formation out of the catalog if the form tells the server that it warned of that one. Nothing of the kind is proved for votes, and a correction can clear them with no warning (REVIEWS.md).
 
 **Proved of undoing an import** (src/imports.stet and src/catalog.stet):
-- An import's record names just the cores that it added. The offer is for the latest import, with the number of those that are still listed, and there's none just when that's zero.
-- An undo is accepted just when a curator sends the latest import's number, some of its cores are still listed, none has been disposed of, and they aren't all that's left of a formation whose others have been.
+- An import's record names just the cores that it added.
+- Only the latest import is offered, with the count of its cores that are still listed. It's offered for as long as any is.
+- An undo is accepted just when a curator asks for the latest import, some of its cores are still listed, none has been disposed of, and they aren't all that's left of a formation whose other cores have been.
 - It removes all of those cores and no others, with their votes, their remarks and their places on the current shortlist, and just the formations that no other core passes through. Every other vote and remark stays, and so does the target.
 - An undo that's refused changes nothing.
 
-A record names its cores by id, so this assumes that the store never gives a new core a removed one's id. The date that's shown, the counts in the question, the reasons for a refusal, and that the page sends the number of the import that it asked about are only tested.
+This assumes that the store never gives a new core a removed one's id. The import's date, the counts in the question and the reasons for a refusal are only tested.
 
 **Proved of voting** (src/voting.stet): a vote that's accepted is saved as it was sent, on that core and for that geologist, and changes no other.
 
-**Proved of rounds** (src/rounds.stet): one opens just when a curator asks, there's no other, its time is in the future, and 1 to 5,000 cores are picked, all on the shelves. It's saved with that name, quorum and time, and each picked core is on its shortlist. The page is told that a round is open just when it is. Picking and counting cores, that a postponement or a withdrawal is saved as it was sent, the filter and the progress, and how past rounds are shown are only tested.
+**Proved of opening a round** (src/rounds.stet):
+- It opens just when a curator asks, the last round has ended, the closing time is in the future, and 1 to 5,000 cores are picked, all on the shelves.
+- It's saved with that name, quorum and time, and each picked core is on its shortlist.
+- The page is told that a round is open just when it is.
 
-**Proved of approval** (src/disposals.stet, src/history.stet and site/src/app.stet):
+Picking and counting cores, that a postponement or a withdrawal is saved as it was sent, the shortlist filter, a geologist's progress and the list of past rounds are only tested.
+
+**Proved of approval** (src/disposals.stet and src/history.stet):
 - It's accepted just when a curator sends the latest revision number, no round is open and the list isn't empty.
 - Its record reads back with that list's target, cores and spared cores, and all of their reasons. Its date, and the names of its curator and its round, are only tested.
-- No screen approves a list, removes a core, undoes an import, or closes or abandons a round until a dialog has been answered yes. What the dialog says, and that the page sends the number of the list that it showed, are only tested.
 
-**Proved of privacy** (src/privacy.stet): none of the seventeen queries that are given the library depends on how anyone else voted, or on whether they did, apart from the totals. A new query needs a proof of its own, and test/privacy_proofs.mjs fails until it has one. That the other calls give nothing away, even in a refusal, is only tested. The compiler also checks that a vote is only opened by `access.own_vote` and by the checks on saved rows.
+**Proved of asking first** (site/src/app.stet): no screen approves a list, removes a core, undoes an import, or closes or abandons a round until a dialog has been answered yes.
 
-**Everything else is only tested.** That includes who may read what, that the right people's other calls succeed, names, reading a spreadsheet, the screens, lost replies, crashes, and speed.
-- The scripts in test/ time long searches with 10,000 cores, and approval, an import, the other changes to the catalog and the main queries with 50,000. They also time each step of a round with a shortlist of 5,000, and undoing imports of up to 51,000 cores or 100,000 formations. The list of cores ran out of memory at 180,000 cores, which named 700,000 formations between them, counting repeats.
+**Proved of privacy** (src/privacy.stet): none of the seventeen queries that read the library shows how anyone else voted, or whether they did, apart from the totals. Someone who watches the totals may still work it out. That the other calls give nothing away, even in a refusal, is only tested. A new query needs a proof of its own, and test/privacy_proofs.mjs fails until it has one. The compiler also checks that a vote is only opened by `access.own_vote` and by the checks on saved rows.
+
+**Everything else is only tested.** That includes who may read what, that any other call succeeds when it should, the rules for names, reading a spreadsheet, lost replies, crashes, and speed.
+- The scripts in test/ time long searches with 10,000 cores, and approval, an import, the other changes to the catalog and the main queries with 50,000. They also time each step of a round with a shortlist of 5,000, and undoing imports of up to 51,000 cores or 100,000 formations. The list of cores ran out of memory at 180,000 cores, which named 700,000 formations between them, counting repeats. REVIEWS.md has two other sizes at which memory ran out.
 - src/model.tests compares the whole server with a plain model, on generated histories, with and without rounds, imports and undos.
 - src/rounds.tests opens test/library_before_rounds, which the release before rounds saved.
 - src/imports.tests and test/large_undo.mjs open test/library_before_undo, which the release before undo saved.
