@@ -36,7 +36,20 @@ pub fn row_of(reader: TestClient, name: Str) -> CoreRow {
   rows.first_where(row => row.name == name) else panic("that core isn't on the shelves")
 }
 
-// A smaller one, whose list is empty. Ann and Bo would release Ash 1, but it's the last Coal.
+pub fn formations_of(reader: TestClient, name: Str) -> List<Text> {
+  row_of(reader, name).layers.map(layer => layer.name)
+}
+
+// Only the chalk has two cores, and nobody has voted. Returns the curator.
+pub fn stock_three_cores() -> TestClient {
+  curator = signed_in("curator")
+  _ = add_core(curator, "Ash", 10, "Chalk,Coal")
+  _ = add_core(curator, "Birch", 5, "Chalk,Salt")
+  _ = add_core(curator, "Cedar", 5, "Basalt")
+  curator
+}
+
+// A small collection whose list is empty. Ann and Bo would release Ash 1, but it's the last Coal.
 // Returns the curator and Ann.
 pub fn spare_ash_for_coal() -> (TestClient, TestClient) {
   (curator, ann, bo) = (signed_in("curator"), joined("ann"), joined("bo"))
