@@ -68,3 +68,109 @@ test "erasing a formation and pressing Enter takes it off, and puts none in its 
     expect formations_of(curator, "Ash") == ["Coal"]
   })
 }
+
+// ## Whatever the curator does in the field
+
+// The library doesn't have the last two, and "Sal" is only part of a name that it has.
+table Name | text: Str | is_known: Bool {
+  chalk    | "Chalk"   | true
+  coal     | "Coal"    | true
+  salt     | "Salt"    | true
+  sal      | "Sal"     | false
+  peat     | "Peat"    | false
+}
+
+// These are the keys that end a name.
+table Ending | key: Str {
+  enter      | "enter"
+  tab        | "tab"
+  comma      | ","
+  semicolon  | ";"
+}
+
+// None of these gives a name, or leaves the curator on a suggestion that they've moved to.
+table Fidget     | keys: Str {
+  enter          | "enter"
+  space          | "space enter"
+  erased_letter  | "l backspace enter"
+  erased_search  | "l down down backspace enter"
+  lone_comma     | ", enter"
+  closed_list    | "down down escape enter"
+  left_the_field | "down down tab"
+}
+
+fn Name.chip(self) -> Text {
+  role(:button, if @is_known { Text(@text) } else { "{@text} (new)" })
+}
+
+// `at` picks one of the formations that the form has by then.
+type Move =
+  | type_in(Name, Ending)
+  | paste(Name)
+  | pick(Name)
+  | retype(at: u8, ending: Ending)
+  | remove(at: u8)
+  | erase(at: u8, ending: Ending)
+  | open_list
+  | fidget(Fidget)
+
+// Makes the move if it can be made, and keeps `given` as the curator means it to be.
+fn make_move(tab: BrowserTab, move: Move, edit given: List<Name>) {
+  match move {
+    :type_in(name, ending) if not given.has(name) => {
+      tab.type(formations_field(), name.text)
+      tab.press(ending.key)
+      given.push(name)
+    }
+    :paste(name) if not given.has(name) => {
+      tab.paste(formations_field(), "{name.text};")
+      given.push(name)
+    }
+    :pick(name) if name.is_known and not given.has(name) => {
+      pick_by_arrows(tab, name.text)
+      given.push(name)
+    }
+    :retype(at, ending) if not given.is_empty() => {
+      name = given[at % given.size]
+      tab.click(name.chip())
+      tab.type(formations_field(), name.text)
+      tab.press(ending.key)
+    }
+    :remove(at) if not given.is_empty() => tab.click("Remove: {given.remove(at % given.size).text}")
+    :erase(at, ending) if not given.is_empty() => {
+      tab.click(given.remove(at % given.size).chip())
+      tab.type(formations_field(), "")
+      tab.press(ending.key)
+    }
+    :open_list => tab.click(formations_field())
+    :fidget(fidget) => {
+      tab.focus(formations_field())
+      for key in fidget.keys.words() { tab.press(key) }
+    }
+    else => {}
+  }
+}
+
+// A move may be followed by an Enter with nothing typed.
+type Moves = List<(Move, Bool)> where 4 <= it.size <= 10
+
+test "a core is saved with just the formations that were kept, typed or picked" (moves: Moves) {
+  set_time_limit(5m)
+  play(() => {
+    curator = stock_three_cores()
+    tab = curator.open_tab("/cores/new")
+    var given = List<Name>()
+
+    // The core has no name until the end, so that an Enter can't save it early.
+    for (move, presses_enter) in moves {
+      make_move(tab, move, edit given)
+      if presses_enter { make_move(tab, :fidget(:enter), edit given) }
+    }
+
+    make_move(tab, :type_in(:peat, :enter), edit given)
+    tab.type("Name", "Dale")
+    tab.type("Boxes", "1")
+    tab.click("Add core")
+    expect formations_of(curator, "Dale") == given.map(name => Text(name.text))
+  })
+}
