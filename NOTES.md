@@ -19,6 +19,7 @@ Each says what the app does until the owner decides otherwise.
 
 ### The collection
 - Every formation has at least one core on the shelves.
+- A core's form saves just the formations that the curator kept, typed or picked.
 - A correction that would take a formation out of the catalog is refused unless the form was warning of that formation when the curator saved. The form then keeps what was typed and shows the warning, and saving again works.
 - No formation leaves the catalog or changes its name without a record, and no record is ever changed or lost.
 - A core's totals are the votes that were cast on it.
@@ -67,7 +68,7 @@ Each says what the app does until the owner decides otherwise.
 - A new core name needs a letter or a digit, and a new formation name needs something visible.
 - Names that were saved before these rules stay as they are, and their cores can be corrected or removed. Two such cores that match still count as two examples, and can be respelled unless only capitals and spaces would tell them apart. Two such formations stay two, and a core's form keeps the one that it had.
 - A core passes through at least one formation. One that's named twice counts once.
-- In a core's form, Enter takes a formation's name as it was typed. A known name that only contains it has to be picked from the list.
+- In a core's form, Enter takes a formation's name as it was typed. A known name that only contains it has to be picked from the list. With no name typed, Enter adds nothing unless the curator has moved to a suggestion.
 - A formation is added when a core first names it. Its rock is guessed from its name, and a curator can correct that.
 - A formation leaves the catalog when its only core is corrected or removed. But once a core of it has been disposed of, its last example can't be edited away or removed.
 - The formations screen has a record of each formation that has left or been renamed, newest first. It gives the date, the curator, the formation's name as it stood, and either its new name or its core's name from before the correction. Any change to a formation's spelling is a renaming.

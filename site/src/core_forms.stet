@@ -94,6 +94,7 @@ view CoreFields(edit core: Draft<CoreDetails>, known_formations: [Text]) {
   fn choose(chosen: [Option]) {
     @core.formations.clear()
     for option in chosen {
+      if option.value == no_name { continue }
       var name = Draft<FormationName>.blank()
       editing.enter(edit name, option.value)
       @core.formations.push(name)
@@ -126,7 +127,11 @@ view CoreFields(edit core: Draft<CoreDetails>, known_formations: [Text]) {
         <FormationLabel name={option.label} known_keys={@known_keys}/>
       }
       view row(option) {
-        <FormationLabel name={option.label} known_keys={@known_keys}/>
+        if option.value == no_name {
+          <span class="muted">"Type a name, or pick one"</span>
+        } else {
+          <FormationLabel name={option.label} known_keys={@known_keys}/>
+        }
       }
     </MultiSelect>
     <small class="muted">
@@ -142,13 +147,15 @@ view FormationLabel(name: Str, known_keys: Set<Text>) {
 }
 
 const max_suggestions = 100
+const no_name = ""
 
-// Enter picks the first option, so that's the name as typed, ahead of any that only contain it.
+// MultiSelect always has Enter pick the first option. So that's the name as typed, ahead of any
+// that only contain it, or `no_name` if nothing is typed.
 fn suggestions(known: [Text], search: Str) -> List<Text> {
   typed = tidy(search)
   var names = known.filter(name => text_search.contains(name, typed))
-  same = formation_meant(typed, known)
-  if not typed.is_empty() and (same is not none or not names.is_empty()) {
+  same = if typed == no_name { none } else { formation_meant(typed, known) }
+  if same is not none or not names.is_empty() {
     first = same else typed
     names.retain(name => name != first)
     names.insert(0, first)
@@ -161,6 +168,7 @@ fn suggestions(known: [Text], search: Str) -> List<Text> {
 expect suggestions(["Blue Clay", "Chalk", "Clay"], " clay") == ["Clay", "Blue Clay"]
 expect suggestions(["Blue Clay", "Chalk"], "Clay") == ["Clay", "Blue Clay"]
 expect suggestions(["Chalk", "Clay"], "Cl\u{200b}ay") == ["Clay"]
-expect suggestions(["Blue Clay", "Chalk"], "") == ["Blue Clay", "Chalk"]
+expect suggestions(["Blue Clay", "Chalk"], "") == [no_name, "Blue Clay", "Chalk"]
+expect suggestions(["\u{200b}", "Chalk"], " ") == [no_name, "\u{200b}", "Chalk"]
 
 fn as_option(name: Text) -> Option { Option { value: name, label: name } }
