@@ -38,6 +38,60 @@ expect read("name,boxes,formations") fails Mistake { line: 2, .. }
 
 // ## Whatever a sheet looks like, nothing in it is lost without a word
 
+table Word   | text: Str {
+  formations | "Formations"
+  locality   | "LOCALITY"
+  notes      | "Notes"
+  second     | "2nd"
+  short      | "Fm"
+  depth      | "Depth"
+}
+
+type Words = List<Word> where it.size <= 2
+
+// Each of these has its heading's words, and says which of two rows have something under it.
+type MoreColumns = List<(Words, [Bool; 2])> where it.size <= 3
+
+test "a sheet is read with all that it has, or refused for a column that would be left out" (
+  more: MoreColumns,
+  first_column: u8,
+  is_pasted: Bool,
+) {
+  var columns: List<List<Text>> = [
+    ["Name", "Ash", "Elm"],
+    ["Boxes", "11", "12"],
+    ["Formations", "Chalk", "Clay"],
+  ]
+  for i, (words, has_cell) in more {
+    heading = words.map(word => Text(word.text)).join(" ")
+    columns.push(
+      [heading] + has_cell.map(is_filled => Text(if is_filled { "Bed {i}" } else { "" }))
+    )
+  }
+
+  turn = first_column % columns.size
+  columns = columns[turn..] + columns[..turn]
+  separator = if is_pasted { "\t" } else { "," }
+  lines = [0, 1, 2].map(line => columns.map(column => copy column[line]).join(separator))
+  rows = read(lines.join("\n")) catch mistake {
+    at = [0, 1, 2, 3, 4, 5].first_where(i => mistake.reason.starts_with("Column {i + 1}"))
+      else panic("it's refused without naming a column")
+    heading = columns[at][0]
+    expect mistake.reason.contains(heading) and columns[at][mistake.line - 1] != ""
+    expect heading.lower_ascii() is not "name" | "boxes" | "formations" | "locality" | "notes"
+      or columns[..at].any(earlier => earlier[0] == heading)
+    return
+  }
+
+  expect rows.size == 2
+  for i, row in rows {
+    CoreDetails { name, boxes, formations, locality, notes } = row.core
+    kept: List<Text> = [name, "{boxes}", formations.join(";"), locality, notes]
+    expect kept.filter(cell => cell != "").sorted()
+      == columns.map(column => copy column[i + 1]).filter(cell => cell != "").sorted()
+  }
+}
+
 // Beside its name, boxes and formations, a sheet has two other columns.
 table Heading | text: Str      | holds_formations: Bool {
   untitled    | ""             | true
