@@ -20,6 +20,7 @@ Each says what the app does until the owner decides otherwise.
 ### The collection
 - Every formation has at least one core on the shelves.
 - A core's form saves just the formations that the curator kept, typed or picked.
+- An import that succeeds leaves out no column that has anything in it.
 - A correction that would take a formation out of the catalog is refused unless the form was warning of that formation when the curator saved. The form then keeps what was typed and shows the warning, and saving again works.
 - No formation leaves the catalog or changes its name without a record, and no record is ever changed or lost.
 - A core's totals are the votes that were cast on it.
@@ -73,7 +74,8 @@ Each says what the app does until the owner decides otherwise.
 - A formation leaves the catalog when its only core is corrected or removed. But once a core of it has been disposed of, its last example can't be edited away or removed.
 - The formations screen has a record of each formation that has left or been renamed, newest first. It gives the date, the curator, the formation's name as it stood, and either its new name or its core's name from before the correction. Any change to a formation's spelling is a renaming.
 - Removing a core is for one that was listed by mistake. Its votes and remarks go with it, and it frees no boxes.
-- An import adds all of its rows or none, and may be up to 500 KB. It ignores other columns, unless one could hold more formations: anything under a blank heading, or under one such as Formation 2, stops it. So does a ditto mark that joins pasted cells.
+- An import adds all of its rows or none, and may be up to 500 KB. Anything under a heading other than Name, Boxes, Formations, Locality or Notes stops it, and so does anything under a blank or repeated one. The refusal names the column and says what to do. An empty column is ignored.
+- An import is refused for a ditto mark that joins pasted cells.
 - The import screen shows the latest import's date and how many of its cores are still listed, counting any that have been disposed of. It offers any curator the undo, with no time limit, until another import succeeds or all of those cores have been removed. An earlier import is never offered again, and nor is one from before there was an undo.
 - An undo asks first, and says how many cores, votes and remarks will go. Any votes and remarks that arrive before it's confirmed go too. If it would be refused, it says why in place of asking.
 - An undone import's cores leave the current shortlist, and the target stays as it is. A formation that no other core passes through goes too, and its record names the last of its cores in the sheet.

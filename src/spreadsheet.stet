@@ -7,7 +7,16 @@ import ../share/values {
 pub data Row { line: Int, core: CoreDetails }
 pub data Mistake { line: Int, reason: Text }
 
-const required_columns: List<Text> = ["name", "boxes", "formations"]
+// Each of these is read from the first column that has its name for a heading.
+type Part = name | boxes | formations | locality | notes
+
+const required_parts: List<Part> = [:name, :boxes, :formations]
+
+data Column { number: Int, heading: Text, part: Part? }
+
+fn Column.label(self) -> Text {
+  if @heading.is_empty() { "Column {@number}" } else { "Column {@number}, \"{@heading}\"," }
+}
 
 pub fn read(text: Str) -> List<Row> {
   read_rows(text) catch csv.ParseError(error) {
@@ -19,17 +28,20 @@ fn read_rows(text: Str) -> List<Row> {
   // Only the headings are looked at, since the semicolons between formations could mislead.
   separator = csv.guess_separator(text.trim().cut('\n').0)
   repaired = csv.repair(text, separator, csv.Leniency { quotes: :allow_bare })
-  var reader = csv.named_reader(repaired, separator, max_cells: 100)
-  reader.rename_columns(name_key)
-  if not required_columns.all(name => reader.names.has(name)) {
+  var reader = csv.reader(repaired, separator)
+  reader.max_cells = 100
+  columns = if reader.next() { read_headings(reader.row) } else { [] }
+  if not required_parts.all(part => columns.any(column => column.part == part)) {
     fail Mistake { line: 1, reason: "The headings have to include Name, Boxes and Formations." }
   }
 
   var rows = List<Row>()
   while reader.next() {
+    line = reader.line
+    if reader.row.size != columns.size { fail csv.ParseError { line, kind: :wrong_cell_count } }
     if reader.row.all(cell => cell.is_blank()) { continue }
-    check_nothing_is_lost(reader, is_pasted: separator == '\t')
-    rows.push(Row { line: reader.line, core: read_core(reader) })
+    check_nothing_is_lost(reader, columns, is_pasted: separator == '\t')
+    rows.push(Row { line, core: read_core(reader, columns) })
   }
 
   if rows.is_empty() {
@@ -39,8 +51,23 @@ fn read_rows(text: Str) -> List<Row> {
   rows
 }
 
+fn read_headings(headings: [Text]) -> List<Column> {
+  var columns = List<Column>()
+  for i, heading in headings {
+    part = Part.from_name(name_key(heading))
+    is_first = not columns.any(column => column.part == part)
+    columns.push(Column {
+      number: i + 1,
+      heading: tidy(heading),
+      part: if is_first { part } else { none },
+    })
+  }
+
+  columns
+}
+
 // A core that's listed without one of its formations could go as the last example of it.
-fn check_nothing_is_lost(row: csv.Reader, is_pasted: Bool) {
+fn check_nothing_is_lost(row: csv.Reader, columns: [Column], is_pasted: Bool) {
   line = row.line
   for i, cell in row.row {
     // A spreadsheet doesn't escape a quote when it's copied, so the next quote is taken to close
@@ -52,34 +79,34 @@ fn check_nothing_is_lost(row: csv.Reader, is_pasted: Bool) {
       }
     }
 
-    if could_be_more_formations(row.names[i]) and not cell.is_blank() {
+    if columns[i].part is none and not cell.is_blank() {
       fail Mistake {
         line,
-        reason: "Column {i + 1} would be left out. If it has formations, move them under Formations, with semicolons between them. If not, give it another heading.",
+        reason: "{columns[i].label()} would be left out. If it has formations, move them under Formations, with semicolons between them. If not, move what it has under Notes, or delete the column.",
       }
     }
   }
 }
 
-// A spreadsheet leaves blanks after a merged heading, and numbers one that's repeated.
-fn could_be_more_formations(heading: Str) -> Bool {
-  heading.is_empty() or (heading.starts_with("formation") and heading != "formations")
+fn cell_for(part: Part, row: csv.Reader, columns: [Column]) -> Str {
+  at = columns.find_where(column => column.part == part) else return ""
+  row.row[at]
 }
 
-fn read_core(row: csv.Reader) -> CoreDetails {
+fn read_core(row: csv.Reader, columns: [Column]) -> CoreDetails {
   line = row.line
-  name = CoreName.of(tidy(row.get("name") else ""))
+  name = CoreName.of(tidy(cell_for(:name, row, columns)))
     else fail Mistake { line, reason: "Give the core a name of up to 60 characters." }
-  boxes = read_boxes(row.get("boxes") else "")
+  boxes = read_boxes(cell_for(:boxes, row, columns))
     else fail Mistake { line, reason: "The boxes have to be a whole number from 1 to 100,000." }
-  formations = read_formations(row.get("formations") else "") else fail Mistake {
+  formations = read_formations(cell_for(:formations, row, columns)) else fail Mistake {
     line,
     reason: "Name from 1 to 100 formations, each of up to 80 characters.",
   }
 
-  locality = Locality.of(tidy(row.get("locality") else ""))
+  locality = Locality.of(tidy(cell_for(:locality, row, columns)))
     else fail Mistake { line, reason: "Keep the locality to 120 characters." }
-  notes = Notes.of(row.get("notes") else "")
+  notes = Notes.of(cell_for(:notes, row, columns))
     else fail Mistake { line, reason: "Keep the notes to 2,000 characters." }
   CoreDetails { name, locality, boxes, formations, notes }
 }

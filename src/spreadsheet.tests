@@ -1,6 +1,6 @@
 test "columns are found by their headings, in any order and with any separator" {
   text = each(
-    "Boxes,NAME ,Shelf,Formations\r\n12, Ash ,4,Chalk; Gault Clay;\r\n,,,\r\n",
+    "Boxes,NAME ,Shelf,Formations\r\n12, Ash , ,Chalk; Gault Clay;\r\n,,,\r\n",
     "name\tboxes\tformations\nAsh\t12\tChalk;Gault Clay",
     "name;boxes;formations\nAsh;12;\"Chalk;Gault Clay\"",
   )
@@ -93,13 +93,13 @@ test "a sheet is read with all that it has, or refused for a column that would b
 }
 
 // Beside its name, boxes and formations, a sheet has two other columns.
-table Heading | text: Str      | holds_formations: Bool {
+table Heading | text: Str      | is_left_out: Bool {
   untitled    | ""             | true
   numbered    | "Formations2"  | true
   singular    | " FORMATION 3" | true
   notes       | "Notes"        | false
   locality    | "Locality"     | false
-  other       | "Information"  | false
+  other       | "Information"  | true
 }
 
 table Cell | text: Str {
@@ -122,14 +122,14 @@ test "a pasted sheet is either refused, or read with every row and formation" (
     text.add("\n{cells[0].text}\tCore {i}\t1\tChalk\t{cells[1].text}")
     var formations: List<Text> = ["Chalk"]
     for side, cell in cells {
-      if headings[side].holds_formations and not cell.text.is_blank() { formations.push(cell.text) }
+      if headings[side].is_left_out and not cell.text.is_blank() { formations.push(cell.text) }
     }
 
     expected.push(("Core {i}", formations))
   }
 
   rows = read(text) catch _ {
-    expect (headings[0] == headings[1] and headings[0] is not :untitled)
+    expect (headings[0] == headings[1] and sheet.any(cells => not cells[1].text.is_blank()))
       or sheet.any(cells => cells.has(:ditto))
       or expected.any(((_, formations)) => formations.size > 1)
     return

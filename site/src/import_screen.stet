@@ -52,7 +52,7 @@ view ImportForm() {
     <p>
       "Paste cells from a spreadsheet, or choose a CSV file. The first row has the headings "
       <strong>"Name, Boxes and Formations"</strong>
-      ", and may add Locality and Notes. Put semicolons between a core's formations, from the top down."
+      ", and may add Locality and Notes. Any other column has to be empty. Put semicolons between a core's formations, from the top down."
     </p>
     <div>
       <label>
