@@ -3,7 +3,7 @@ import server/scenarios
 import ./account { signed_in }
 import ./catalog { add_core, shelved_names }
 import ./formations { rename_formation }
-import ./library { row_of }
+import ./library { formations_of, row_of }
 import ./main { play }
 import ./cores
 
@@ -71,5 +71,75 @@ test "a formation in the catalog is imported by its name, even if that has a com
     expect curator.send(upper) fails e and e.message.contains("Line 2: The new formation")
     expect curator.send(Server.formations.list()).map(it => "{it.about.name}: {it.held}")
       == ["Lias, Lower: 2"]
+  })
+}
+
+// ## However a sheet is written, the library gets what was meant or nothing
+
+// The library already has the last two.
+table Bed | text: Str     | saved_as: Str {
+  chalk   | "Chalk"       | "Chalk"
+  seam    | "2"           | "2"
+  lias    | "LIAS, lower" | "Lias, Lower"
+  unknown | "?"           | "?"
+}
+
+// What someone may put between two formations, in place of a semicolon.
+table Joint | text: Str {
+  comma     | ","
+  spaced    | ", "
+  lf        | "\n"
+  cr        | "\r"
+  crlf      | ";\r\n"
+  soft      | "\u{b}"
+  unicode   | "\u{2028}"
+}
+
+// How "the same as above" gets into the text. A spreadsheet only escapes a quote when it saves one.
+table Ditto | text: Str {
+  typed     | "\""
+  escaped   | "\"\"\"\""
+  curly     | "”"
+  dashes    | "--"
+}
+
+type Slip = joined_by(Joint) | ditto_for_formations(Ditto) | ditto_for_locality
+
+data Meant { top: Bed, bottom: Bed, slip: Slip? }
+
+fn Meant.cells(self, name: Str) -> List<Text> {
+  joint = if @slip is some(:joined_by(other)) { other.text } else { "; " }
+  formations: Text = match @slip {
+    some(:ditto_for_formations(ditto)) => ditto.text
+    else => "\"{@top.text}{joint}{@bottom.text}\""
+  }
+
+  [name, "1", formations, if @slip is some(:ditto_for_locality) { "\"" } else { "Kent" }]
+}
+
+type Cores = List<Meant> where 1 <= it.size <= 3
+
+test "an import lists each core with the formations that were meant, or lists none" (
+  meant: Cores,
+  is_pasted: Bool,
+) {
+  set_time_limit(2m)
+  var lines: List<List<Text>> = [["Name", "Boxes", "Formations", "Locality"]]
+  for i, core in meant { lines.push(core.cells("Core {i}")) }
+  sheet = lines.map(cells => cells.join(if is_pasted { "\t" } else { "," })).join("\n")
+  play(() => {
+    curator = signed_in("curator")
+    _ = add_core(curator, "Ash", 10, "Lias,?")
+    rename_formation(curator, "Lias", "Lias, Lower")
+    if curator.post_call(Server.catalog.import_cores(sheet)).status() == 400 {
+      expect meant.any(core => core.slip is not none) and shelved_names(curator) == ["Ash"]
+      return
+    }
+
+    expect shelved_names(curator).size == 1 + meant.size
+    for i, core in meant {
+      beds: List<Bed> = if core.top == core.bottom { [core.top] } else { [core.top, core.bottom] }
+      expect formations_of(curator, "Core {i}") == beds.map(bed => Text(bed.saved_as))
+    }
   })
 }
