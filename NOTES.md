@@ -69,13 +69,14 @@ Each says what the app does until the owner decides otherwise.
 - A new core name needs a letter or a digit, and a new formation name needs something visible.
 - Names that were saved before these rules stay as they are, and their cores can be corrected or removed. Two such cores that match still count as two examples, and can be respelled unless only capitals and spaces would tell them apart. Two such formations stay two, and a core's form keeps the one that it had.
 - A core passes through at least one formation. One that's named twice counts once.
+- In a core's form a comma or a semicolon ends a formation's name, and the form says so.
 - In a core's form, Enter takes a formation's name as it was typed. A known name that only contains it has to be picked from the list. With no name typed, Enter adds nothing unless the curator has moved to a suggestion.
 - A formation is added when a core first names it. Its rock is guessed from its name, and a curator can correct that.
 - A formation leaves the catalog when its only core is corrected or removed. But once a core of it has been disposed of, its last example can't be edited away or removed.
 - The formations screen has a record of each formation that has left or been renamed, newest first. It gives the date, the curator, the formation's name as it stood, and either its new name or its core's name from before the correction. Any change to a formation's spelling is a renaming.
 - Removing a core is for one that was listed by mistake. Its votes and remarks go with it, and it frees no boxes.
 - An import adds all of its rows or none, and may be up to 500 KB. Anything under a heading other than Name, Boxes, Formations, Locality or Notes stops it, and so does anything under a blank or repeated one. The refusal names the column and says what to do. An empty column is ignored.
-- An import is refused for a ditto mark that joins pasted cells.
+- An import is refused, with the line, for a line break inside any cell that isn't under Notes, even a heading, and for a ditto mark that joins pasted cells. It's also refused for a new formation whose name has a comma, or has no letter or digit. A formation that's already in the catalog can be imported by such a name. A semicolon always separates formations, even if a saved name has one.
 - The import screen shows the latest import's date and how many of its cores are still listed, counting any that have been disposed of. It offers any curator the undo, with no time limit, until another import succeeds or all of those cores have been removed. An earlier import is never offered again, and nor is one from before there was an undo.
 - An undo asks first, and says how many cores, votes and remarks will go. Any votes and remarks that arrive before it's confirmed go too. If it would be refused, it says why in place of asking.
 - An undone import's cores leave the current shortlist, and the target stays as it is. A formation that no other core passes through goes too, and its record names the last of its cores in the sheet.

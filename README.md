@@ -4,6 +4,11 @@ A web app for a core library that has run out of shelves. The curator lists the 
 
 **It only catches a core that's listed twice if the two names match on their letters and digits,** as Ash 1 and ash-1 do. Any other double listing is for the curator to catch. That includes Ash 01, Ash No. 1, a look-alike letter from another alphabet, and a pair that was saved before this check. Until one of the two is removed, they count as two examples, so the real core can be proposed for disposal.
 
+**An import can't catch every slip in a sheet.** It refuses anything in a column that it doesn't read, a line break outside Notes, and a new formation that has a comma or has no letter or digit. These get through, so check the cores afterward:
+- Two formations with anything else between them, as in "Chalk and Coal" or "Chalk/Coal", become one new formation. So does a word that stands for a ditto mark, such as "do." or "same".
+- Two ditto marks under Notes, in a sheet that's typed with commas, swallow the rows between them, since they read as one note of several lines.
+- A formation that's put under Locality or Notes is only text there.
+
 ## Starting it
 It's written in Stet, and needs Node 22.15 or later to develop and test.
 

@@ -56,6 +56,12 @@ export mutation import_cores(edit db: State, edit tx: Tx, text: Text) -> Int {
     invariant if (old db).covers_every_formation() { db.covers_every_formation() }
     invariant db.has_gained(old db, core_ids)
 
+    for name in row.core.formations {
+      if doubt_about(name) is some(doubt) and find_formation(db, name) is none {
+        fail not_imported(row.line, doubt)
+      }
+    }
+
     id = add(edit db, edit tx, row.core) catch calls.CallError(refusal) {
       fail not_imported(row.line, refusal.message)
     }
@@ -65,6 +71,19 @@ export mutation import_cores(edit db: State, edit tx: Tx, text: Text) -> Int {
 
   db.imports.insert(db.imports.size() + 1, Import { imported_at: tx.now, core_ids })
   rows.size
+}
+
+// Why a name in a sheet may not be one formation's. Nobody is shown it before it's saved.
+fn doubt_about(name: Str) -> Text? {
+  if name.has(',') {
+    return "The new formation \"{name}\" has a comma. Put semicolons between formations. If it's one name, import it without the comma and then rename it."
+  }
+
+  if core_key(name).is_empty() {
+    return "A new formation's name needs a letter or a digit. Write out any ditto marks."
+  }
+
+  none
 }
 
 fn not_imported(line: Int, reason: Str) -> calls.CallError {
@@ -211,15 +230,17 @@ fn check_name(db: State, id: Str, name: Str) {
   }
 }
 
-fn find_or_add_formation(edit db: State, edit tx: Tx, name: FormationName) -> Text {
-  key = name_key(name)
-  matches = db.formations.all_with_key(it => it.name, key).to_list()
+// Returns the id of the formation that a name stands for, if the catalog has it.
+fn find_formation(db: State, name: Str) -> Text? {
+  matches = db.formations.all_with_key(it => it.name, name_key(name)).to_list()
   meant = formation_meant(name, matches.map(((_, known)) => Text(known.name)))
-  if matches.first_where(((_, known)) => meant == Text(known.name)) is some((known_id, _)) {
-    return known_id
-  }
+  (id, _) = try matches.first_where(((_, known)) => meant == Text(known.name))
+  id
+}
 
-  if key.is_empty() { fail calls.invalid(nothing_visible, field: "formations") }
+fn find_or_add_formation(edit db: State, edit tx: Tx, name: FormationName) -> Text {
+  if find_formation(db, name) is some(known_id) { return known_id }
+  if name_key(name).is_empty() { fail calls.invalid(nothing_visible, field: "formations") }
   id = tx.new_id()
   db.formations.insert(id, Formation { name, rock: geology.guess_rock(name) })
   id

@@ -57,6 +57,16 @@ fn pick_by_arrows(tab: BrowserTab, name: Str) {
   panic("the arrows never reached it")
 }
 
+test "a comma ends a name, as the form says" {
+  play(() => {
+    (curator, tab) = begin_cedar()
+    expect tab.has_text(css(".field"), "A comma or a semicolon ends a name.")
+    tab.type(formations_field(), "Lias, Lower")
+    tab.click("Add core")
+    expect formations_of(curator, "Cedar") == ["Lias", "Lower"]
+  })
+}
+
 test "erasing a formation and pressing Enter takes it off, and puts none in its place" {
   play(() => {
     curator = stock_three_cores()

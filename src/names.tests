@@ -207,8 +207,11 @@ test "a core or a formation is new just if its name reads differently" (
         formations.add(["chalk"])
       }
 
-      expect tries_listing(curator, "Core {i}", name, imports) == not formation.is_empty()
-      if not formation.is_empty() { formations.add(formation) }
+      // In an import, a new formation needs a letter or a digit, as a core does.
+      may_be_new = if imports { not core.is_empty() } else { not formation.is_empty() }
+      is_accepted = may_be_new or formations.has(formation)
+      expect tries_listing(curator, "Core {i}", name, imports) == is_accepted
+      if is_accepted { formations.add(formation) }
       expect curator.send(Server.catalog.formation_names()).size == formations.size
     }
   })

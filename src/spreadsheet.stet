@@ -30,7 +30,7 @@ fn read_rows(text: Str) -> List<Row> {
   repaired = csv.repair(text, separator, csv.Leniency { quotes: :allow_bare })
   var reader = csv.reader(repaired, separator)
   reader.max_cells = 100
-  columns = if reader.next() { read_headings(reader.row) } else { [] }
+  columns = if reader.next() { read_headings(reader) } else { [] }
   if not required_parts.all(part => columns.any(column => column.part == part)) {
     fail Mistake { line: 1, reason: "The headings have to include Name, Boxes and Formations." }
   }
@@ -39,8 +39,8 @@ fn read_rows(text: Str) -> List<Row> {
   while reader.next() {
     line = reader.line
     if reader.row.size != columns.size { fail csv.ParseError { line, kind: :wrong_cell_count } }
-    if reader.row.all(cell => cell.is_blank()) { continue }
     check_nothing_is_lost(reader, columns, is_pasted: separator == '\t')
+    if reader.row.all(cell => cell.is_blank()) { continue }
     rows.push(Row { line, core: read_core(reader, columns) })
   }
 
@@ -51,9 +51,10 @@ fn read_rows(text: Str) -> List<Row> {
   rows
 }
 
-fn read_headings(headings: [Text]) -> List<Column> {
+fn read_headings(row: csv.Reader) -> List<Column> {
   var columns = List<Column>()
-  for i, heading in headings {
+  for i, heading in row.row {
+    check_is_one_line(heading, row.line, column_number: i + 1)
     part = Part.from_name(name_key(heading))
     is_first = not columns.any(column => column.part == part)
     columns.push(Column {
@@ -83,6 +84,20 @@ fn check_nothing_is_lost(row: csv.Reader, columns: [Column], is_pasted: Bool) {
       fail Mistake {
         line,
         reason: "{columns[i].label()} would be left out. If it has formations, move them under Formations, with semicolons between them. If not, move what it has under Notes, or delete the column.",
+      }
+    }
+
+    if columns[i].part != :notes { check_is_one_line(cell, line, column_number: i + 1) }
+  }
+}
+
+// The lines could be several formations, or the rows between two ditto marks.
+fn check_is_one_line(cell: Str, line: Int, column_number: Int) {
+  for c in cell.chars {
+    if c is '\n' | '\r' | '\u{b}' | '\u{c}' | '\u{85}' | '\u{2028}' | '\u{2029}' {
+      fail Mistake {
+        line,
+        reason: "Column {column_number} has a line break, which only Notes may have. Put semicolons between formations, and write out any ditto marks.",
       }
     }
   }

@@ -25,6 +25,10 @@ test "ditto marks in pasted cells don't swallow the rows between them" {
   expect read(text) fails Mistake { line: 2, .. }
 }
 
+test "a ditto mark for a heading doesn't swallow the first row" {
+  expect read("Name,Boxes,Formations,\"\nAsh,1,Coal,\"\nElm,1,Chalk,") fails Mistake { line: 1, .. }
+}
+
 test "a quoted note may still have line breaks, commas and quotes" {
   separator = each(",", "\t")
   cells = ["Ash", "1", "Chalk", "\"Damp, split, short,\n4\"\" wide\""]

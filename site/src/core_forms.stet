@@ -135,7 +135,7 @@ view CoreFields(edit core: Draft<CoreDetails>, known_formations: [Text]) {
       }
     </MultiSelect>
     <small class="muted">
-      "List them from the top down. Pick a known one, or type a new name."
+      "List them from the top down. Pick a known one, or type a new name. A comma or a semicolon ends a name."
     </small>
   </div>
   <div><label>"Notes" <textarea value={edit @core.notes}></textarea></label></div>
