@@ -1,0 +1,101 @@
+// No correction is saved until its warnings have been shown, with a chance to back out.
+import test_tabs { BrowserTab, css }
+import server/scenarios { TestClient, wait }
+import ../share/votes { Tally }
+import ./account { joined, signed_in }
+import ./catalog { add_core }
+import ./formation_field { formations_field }
+import ./formations
+import ./library { formations_of, row_of, stock_three_cores }
+import ./main { play }
+import ./rounds { close_round, opening, tomorrow_at }
+import ./voting { vote }
+
+with scenarios, test_tabs
+
+type Press = click | slow_click | double_click | enter_twice | held_enter
+
+fn press_save(tab: BrowserTab, press: Press) {
+  match press {
+    :click => tab.click("Save")
+    :slow_click => {
+      tab.hover("Save")
+      tab.pointer_down()
+      wait(2s)
+      tab.pointer_up()
+    }
+    :double_click => tab.double_click("Save")
+    :enter_twice => for _ in 0..2 { tab.press("enter") }
+    :held_enter => {
+      tab.press("enter")
+      tab.key_down("enter")
+      for _ in 0..5 { tab.key_repeat("enter") }
+      tab.key_up("enter")
+    }
+  }
+
+  wait(2s)
+}
+
+fn edit_form(curator: TestClient, name: Str) -> BrowserTab {
+  curator.open_tab("/cores/{row_of(curator, name).id}/edit")
+}
+
+test "a formation that's typed but not entered clears no votes until the curator goes on" {
+  set_time_limit(2m)
+  press = each(Press.all)
+  play(() => {
+    (curator, ann, bo) = (signed_in("curator"), joined("ann"), joined("bo"))
+    _ = add_core(curator, "Elm", 5, "Chalk")
+    _ = curator.send(opening(curator, "Spring", "Elm", 2, tomorrow_at(17)))
+    for geologist in [ann, bo] { vote(geologist, "Elm", :release) }
+    close_round(curator)
+
+    tab = edit_form(curator, "Elm")
+    tab.type(formations_field(), "Coal")
+    press_save(tab, press)
+    expect row_of(ann, "Elm").tally == Tally { release: 2 }
+    expect tab.has_text(css("dialog"), "Saving will clear 2 votes")
+    tab.click("Keep editing")
+    expect formations_of(ann, "Elm") == ["Chalk"]
+      and row_of(ann, "Elm").tally == Tally { release: 2 }
+
+    tab.click("Save")
+    tab.click("Save anyway")
+    expect formations_of(ann, "Elm") == ["Chalk", "Coal"] and row_of(ann, "Elm").tally == Tally {}
+  })
+}
+
+test "a formation that's changed but not entered doesn't leave until the curator goes on" {
+  set_time_limit(2m)
+  (typed, meant) = each(("Peat", "Chalk Peat"), ("Salt", "Chalk Salt"), ("", "Chalk"))
+  play(() => {
+    curator = stock_three_cores()
+    tab = edit_form(curator, "Ash")
+    tab.click("Coal")
+    tab.type(formations_field(), typed)
+    tab.click("Save")
+    expect formations_of(curator, "Ash") == ["Chalk", "Coal"]
+    expect tab.has_text(css("dialog"), "This is the only core held of Coal.")
+    tab.press("escape")
+    expect curator.send(Server.catalog.formation_names()).has("Coal")
+    expect curator.send(Server.formations.records()).is_empty()
+
+    tab.click("Save")
+    tab.click("Save anyway")
+    expect formations_of(curator, "Ash").join(" ") == meant
+    expect curator.send(Server.formations.records()).map(it => (it.formation, it.fate))
+      == [("Coal", :taken_off("Ash"))]
+  })
+}
+
+test "a correction that needs no warning is saved in one click" {
+  set_time_limit(2m)
+  play(() => {
+    curator = stock_three_cores()
+    tab = edit_form(curator, "Birch")
+    tab.type(formations_field(), "Basalt")
+    tab.click("Save")
+    expect formations_of(curator, "Birch") == ["Chalk", "Salt", "Basalt"]
+  })
+}
