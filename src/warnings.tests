@@ -10,6 +10,7 @@ import ./library { formations_of, row_of, stock_three_cores }
 import ./main { play }
 import ./rounds { close_round, opening, tomorrow_at }
 import ./voting { vote }
+import ./cores
 
 with scenarios, test_tabs
 
@@ -97,5 +98,67 @@ test "a correction that needs no warning is saved in one click" {
     tab.type(formations_field(), "Basalt")
     tab.click("Save")
     expect formations_of(curator, "Birch") == ["Chalk", "Salt", "Basalt"]
+  })
+}
+
+// ## Any correction, however it's sent
+
+// Each is made to Ash, and left just as it was typed. `loses` has the formation that would leave.
+table Correction | formations: Str   | is_another_core: Bool | loses: Str? {
+  boxes          | "Chalk Coal"      | false                 | none
+  respelled      | "Chalk Coal"      | false                 | none
+  renamed        | "Chalk Coal"      | true                  | none
+  retyped        | "Chalk Coal"      | false                 | none
+  added          | "Chalk Coal Salt" | true                  | none
+  chalk_erased   | "Coal"            | true                  | none
+  coal_removed   | "Chalk"           | true                  | "Coal"
+  backspaced     | "Chalk Coa"       | true                  | "Coal"
+}
+
+fn make_correction(tab: BrowserTab, correction: Correction) {
+  match correction {
+    :boxes => tab.type("Boxes", "12")
+    :respelled => tab.type("Name", "ASH")
+    :renamed => tab.type("Name", "Elm")
+    :retyped => {
+      tab.click("Coal")
+      tab.type(formations_field(), "COAL")
+    }
+    :added => tab.type(formations_field(), "Salt")
+    :chalk_erased => {
+      tab.click("Chalk")
+      tab.type(formations_field(), "")
+    }
+    :coal_removed => tab.click("Remove: Coal")
+    :backspaced => for _ in 0..2 { tab.press_in(formations_field(), "backspace") }
+  }
+}
+
+test "one press saves a correction just if it loses nothing, and otherwise the curator is asked" {
+  set_time_limit(5m)
+  (correction, press, has_vote) = (each(Correction.all), each(Press.all), each(true, false))
+  var warnings = List<Text>()
+  if correction.loses is some(name) { warnings.push("the only core held of {name}") }
+  if has_vote and correction.is_another_core { warnings.push("will clear 1 vote") }
+  play(() => {
+    curator = stock_three_cores()
+    if has_vote { vote(joined("ann"), "Ash", :release) }
+    reading = Server.cores.one(row_of(curator, "Ash").id)
+    before = curator.send(reading)
+    tab = edit_form(curator, "Ash")
+    make_correction(tab, correction)
+    press_save(tab, press)
+    if not warnings.is_empty() {
+      expect curator.send(reading) == before
+      if tab.count(css("dialog")) == 0 { tab.click("Save") }  // A second Enter may have declined.
+      for warning in warnings { expect tab.has_text(css("dialog"), warning) }
+      tab.click("Save anyway")
+    }
+
+    after = curator.send(reading)
+    expect tab.address() == "/cores/{after.row.id}"
+    expect after.details.formations.join(" ") == correction.formations
+    expect after.row.tally.release
+      == if has_vote and not correction.is_another_core { 1 } else { 0 }
   })
 }

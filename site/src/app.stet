@@ -30,6 +30,11 @@ claim before Server.imports.undo(_) { dialog.confirm returned true }
 claim before Server.rounds.close(_) { dialog.confirm returned true }
 claim before Server.rounds.abandon(_) { dialog.confirm returned true }
 
+// The server only lets a correction take these formations out of the catalog.
+claim before Server.catalog.update(_, warned_of, _) {
+  warned_of.is_empty() or dialog.confirm returned true
+}
+
 // The page's settings, which an ordinary app leaves as they are.
 const config = site.Config {}
 
