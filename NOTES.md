@@ -21,7 +21,8 @@ Each says what the app does until the owner decides otherwise.
 - Every formation has at least one core on the shelves.
 - A core's form saves just the formations that the curator kept, typed or picked.
 - An import that succeeds leaves out no column that has anything in it.
-- A correction that would take a formation out of the catalog is refused unless the form was warning of that formation when the curator saved. The form then keeps what was typed and shows the warning, and saving again works.
+- No correction is saved until its warnings have been shown, with a chance to back out. It has one if it would clear votes, or take a formation out of the catalog.
+- A correction that would take a formation out of the catalog is refused unless the curator was asked about that formation. The form then keeps what was typed and shows the warning, and saving again asks about it.
 - No formation leaves the catalog or changes its name without a record, and no record is ever changed or lost.
 - A core's totals are the votes that were cast on it.
 - No vote counts for a core that has been given a different name or different formations since it was cast. Votes that were saved before this rule stand until the next such correction.
@@ -60,7 +61,8 @@ Each says what the app does until the owner decides otherwise.
 - During a round the cores can be filtered to the shortlist, and a geologist's progress and "Show the rest" cover just that. Between rounds there's no such filter, and no progress is shown.
 - Past rounds are listed newest first, each with its name, quorum, when it closed, its shortlist's final size, its withdrawn cores and how it ended. A withdrawn core stays there even if its listing is removed.
 - There can be several curators, so that one can hand over to the next.
-- A core's form says how many votes a correction will clear, and any that arrive before it's saved are cleared too. The core's page then says when votes were last cleared, if there were any. Remarks stay.
+- Saving a correction that has a warning asks first, even if the form was already showing it. Holding the button down or double-clicking it isn't an answer, and backing out keeps what was typed. A correction with no warning is saved in one click.
+- A core's form says how many votes a correction will clear. Any that the page hadn't heard of when Save was pressed, or that arrive before it's saved, are cleared too. The core's page then says when votes were last cleared, if there were any. Remarks stay.
 - Votes stand through any other correction: boxes, locality, notes, the order of formations, a respelling of the same name, or renaming a formation.
 - Votes stand through the approval of other cores, and after their geologist leaves or becomes a curator.
 - Remarks aren't limited or moderated. Anyone who is signed in can post any number, under any name that they choose, and a curator can't take one down.

@@ -95,6 +95,8 @@ test "a core can't be edited or removed by a geologist, or from a page that's be
 
 // ## Through the page
 
+pub fn formations_field() -> Text { css("#formations") }
+
 test "the curator lists a core, and is told what's wrong on the way" with test_tabs {
   play(() => {
     curator = stock_shelves()
@@ -107,9 +109,9 @@ test "the curator lists a core, and is told what's wrong on the way" with test_t
     expect tab.is_visible("Name from 1 to 100 formations that the core passes through.")
 
     tab.type("Boxes", "12")
-    tab.type(css("#formations"), "coa")
+    tab.type(formations_field(), "coa")
     tab.click(role(:option, "Coal"))
-    tab.type(css("#formations"), "Millstone Grit")
+    tab.type(formations_field(), "Millstone Grit")
     tab.press("enter")
     tab.click("Add core")
     expect tab.is_visible("Gorse is now listed.") and tab.value("Name") == ""
@@ -126,7 +128,7 @@ test "Enter keeps a formation's name as typed, even if it's part of another's" w
     tab.type("Name", "Gorse")
     tab.type("Boxes", "12")
     for name in ["Greensand", "Clay"] {
-      tab.type(css("#formations"), name)
+      tab.type(formations_field(), name)
       tab.press("enter")
     }
 
@@ -154,7 +156,7 @@ test "a core is saved with the formations that were typed, however each was ende
     _ = add_core(curator, "Hazel", 3, "{known_name},Blue Clay,Blue Lias,Upper Chalk")
     tab = curator.open_tab("/cores/{row_of(curator, "Elm").id}/edit")
     for name in typed + [Text("Chalk")] {  // Elm already has that one.
-      tab.type(css("#formations"), name)
+      tab.type(formations_field(), name)
       tab.press(ending)
     }
 
@@ -207,6 +209,7 @@ test "the curator is warned before a correction drops a formation's only core" w
     tab.click("Remove: Coal")
     expect tab.has_text(css(".alert"), "This is the only core held of Coal.")
     tab.click("Save")
+    tab.click("Save anyway")
     expect tab.texts(css(".log strong")) == ["Chalk"]
   })
 }

@@ -4,7 +4,7 @@ import test_tabs { css }
 import server/scenarios { TestClient, becomes_true, kill, start, wait }
 import ../share/values
 import ../share/votes { Tally }
-import ./catalog { correct, details }
+import ./catalog { correct, details, formations_field }
 import ./formations { rename_formation }
 import ./library { proposed, row_of, spare_ash_for_coal }
 import ./main { play }
@@ -88,6 +88,7 @@ test "the form says how many votes will go, and the core's page when they went" 
     tab.click("Remove: Coal")
     expect tab.texts(css(".alert")) == [Text(coal_warning), votes_warning("2 votes")]
     tab.click("Save")
+    tab.click("Save anyway")
 
     expect becomes_true(15s, () => anns.texts(css(".tally")) == ["No votes"])
     expect anns.has_text(css(".alert"), "Its votes were cleared on Mar 1, 2027, 9:00")
@@ -105,7 +106,7 @@ test "the form warns of votes for a new name or an added formation, if there are
     if each(true, false) {
       tab.type("Name", "Elm 9")
     } else {
-      tab.type(css("#formations"), "Gault")
+      tab.type(formations_field(), "Gault")
       tab.press("enter")
     }
 
@@ -122,7 +123,7 @@ test "the form doesn't warn of votes for a respelling, boxes or a new order" wit
     tab.type("Name", "ASH-1")
     tab.type("Boxes", "12")
     tab.click("Remove: Chalk")
-    tab.type(css("#formations"), "ch\u{200b}alk")
+    tab.type(formations_field(), "ch\u{200b}alk")
     tab.press("enter")
     expect tab.count(css(".alert")) == 0
     tab.click("Save")
@@ -142,10 +143,11 @@ test "the form tells apart two saved formations whose names now match" with test
 
     tab.visit("/cores/{row_of(curator, "Cedar 3").id}/edit")
     tab.click("Remove: {odd_salt}")
-    tab.type(css("#formations"), "Salt")
+    tab.type(formations_field(), "Salt")
     tab.press("enter")
     expect tab.texts(css(".alert")) == [votes_warning("1 vote")]
     tab.click("Save")
+    tab.click("Save anyway")
     expect tab.texts(css(".tally")) == ["No votes"]
   })
 }
@@ -163,6 +165,7 @@ test "a correction is refused if another curator's has left it a formation's onl
     expect not tab.is_visible(coal_warning)
     tab.set_network(:late_request(2s))
     tab.click("Save")
+    tab.click("Save anyway")
     correct(deputy, "Birch 2", details("Birch 2", 5, "Chalk"))
     wait(15s)
 
@@ -175,6 +178,7 @@ test "a correction is refused if another curator's has left it a formation's onl
     expect tab.is_visible(coal_warning) and tab.value("Locality") == "Kent"
 
     tab.click("Save")
+    tab.click("Save anyway")
     expect tab.texts(css(".log strong")) == ["Chalk"] and row_of(ann, "Ash 1").locality == "Kent"
     expect ann.send(Server.formations.records()).map(it => (it.curator, it.formation, it.fate))
       == [("Curator", "Coal", :taken_off("Ash 1"))]
@@ -213,10 +217,10 @@ test "however and whenever its other core goes, a formation only leaves after a 
 
     // A refusal has to bring the warning, so that a second try works.
     for attempt in 0..2 {
-      warning = if mine is :corrected { css(".alert") } else { css("dialog") }
+      if mine is :corrected { tab.click("Save") }
       is_warned =
-        tab.texts(warning).any(text => text.contains("only core") and text.contains("Coal"))
-      tab.click(if mine is :corrected { "Save" } else { "Remove the listing" })
+        tab.texts(css("dialog")).any(text => text.contains("only core") and text.contains("Coal"))
+      tab.click(if mine is :corrected { "Save anyway" } else { "Remove the listing" })
       if attempt == 0 and timing is :in_flight { lose_birchs_coal(deputy, theirs) }
       if timing is :unheard { tab.set_network(:ok) }
       wait(20s)

@@ -2,15 +2,13 @@
 import test_tabs { BrowserTab, css, role }
 import server/scenarios { TestClient }
 import ./account { joined, signed_in }
-import ./catalog { add_core }
+import ./catalog { add_core, formations_field }
 import ./library { formations_of, proposed, row_of, stock_three_cores }
 import ./main { play }
 import ./proposal { aim_for }
 import ./voting { vote }
 
 with scenarios, test_tabs
-
-pub fn formations_field() -> Text { css("#formations") }
 
 // Ash is the only Chalk, and Ann would release it. Returns the curator, and a form for Cedar.
 fn begin_cedar() -> (TestClient, BrowserTab) {

@@ -3,18 +3,18 @@ import test_tabs { BrowserTab, css }
 import server/scenarios { TestClient, wait }
 import ../share/votes { Tally }
 import ./account { joined, signed_in }
-import ./catalog { add_core }
-import ./formation_field { formations_field }
+import ./catalog { add_core, correct, details, formations_field }
 import ./formations
 import ./library { formations_of, row_of, stock_three_cores }
 import ./main { play }
+import ./people { invited }
 import ./rounds { close_round, opening, tomorrow_at }
 import ./voting { vote }
 import ./cores
 
 with scenarios, test_tabs
 
-type Press = click | slow_click | double_click | enter_twice | held_enter
+type Press = click | slow_click | double_click | tap | enter_twice | held_enter
 
 fn press_save(tab: BrowserTab, press: Press) {
   match press {
@@ -26,6 +26,7 @@ fn press_save(tab: BrowserTab, press: Press) {
       tab.pointer_up()
     }
     :double_click => tab.double_click("Save")
+    :tap => tab.tap("Save")
     :enter_twice => for _ in 0..2 { tab.press("enter") }
     :held_enter => {
       tab.press("enter")
@@ -98,6 +99,51 @@ test "a correction that needs no warning is saved in one click" {
     tab.type(formations_field(), "Basalt")
     tab.click("Save")
     expect formations_of(curator, "Birch") == ["Chalk", "Salt", "Basalt"]
+  })
+}
+
+test "a vote that arrives while the curator is being asked is cleared too" {
+  play(() => {
+    (curator, ann) = (stock_three_cores(), joined("ann"))
+    tab = edit_form(curator, "Ash")
+    tab.click("Remove: Coal")
+    tab.click("Save")
+    expect tab.has_text(css("dialog"), "Any votes that arrive before it's saved will be cleared.")
+    vote(ann, "Ash", :keep)
+    wait(15s)
+    tab.press_in("Save anyway", "enter")
+    expect formations_of(ann, "Ash") == ["Chalk"] and row_of(ann, "Ash").tally == Tally {}
+  })
+}
+
+test "a name that's refused after a yes is marked at its field" {
+  play(() => {
+    curator = stock_three_cores()
+    vote(joined("ann"), "Ash", :keep)
+    tab = edit_form(curator, "Ash")
+    tab.type("Name", "birch")
+    tab.click("Save")
+    tab.click("Save anyway")
+    expect tab.texts(css(".field-error")) == ["There's already a core called Birch."]
+  })
+}
+
+test "a yes doesn't cover what another curator does while it's being asked for" {
+  (name, corrected, refusal) = each(
+    ("Birch", details("Birch", 5, "Salt"), "this is now the only core of Chalk"),
+    ("Ash", details("Ash", 10, "Chalk,Coal,Peat"), "changed"),
+  )
+  play(() => {
+    (curator, (deputy, _)) = (stock_three_cores(), invited("di", :curator))
+    tab = edit_form(curator, "Ash")
+    for formation in ["Chalk", "Coal"] { tab.click("Remove: {formation}") }
+    tab.type(formations_field(), "Basalt")
+    tab.click("Save")
+    correct(deputy, name, corrected)
+    wait(15s)
+    tab.click("Save anyway")
+    expect tab.has_text(css("form"), refusal) and tab.is_visible("Remove: Basalt")
+    expect curator.send(Server.formations.records()).is_empty()
   })
 }
 

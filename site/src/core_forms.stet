@@ -1,8 +1,10 @@
 // The curator's screens for listing a core and for correcting one.
+import calls { Edit }
 import editing { Draft }
 import router
 import text_search
 import widgets/combobox { MultiSelect, Option }
+import widgets/dialog
 import widgets/toasts
 import ../../share/values {
   CoreDetails, FormationName, formation_meant, is_same_core, name_key, tidy,
@@ -51,35 +53,55 @@ view EditCoreScreen(id: Text) at "/cores/{id}/edit" in Shell {
     @draft.name.text(),
     @kept,
   )
+  live warnings =
+    warnings_of(@dropped.map(layer => layer.name), if @keeps_votes { 0 } else { @votes })
+
+  // The press that saves may also enter a formation, so a warning in the form can be too new to
+  // have been seen.
+  fn save(change: Edit<CoreDetails>) {
+    warned_of = @dropped.map(layer => layer.id)
+    if not @warnings.is_empty() {
+      is_sure = await dialog.confirm(
+        "Save this correction to {@core.details.name}?",
+        detail: "{@warnings.join(" ")} Any votes that arrive before it's saved will be cleared.",
+        accept: "Save anyway",
+        decline: "Keep editing",
+        is_destructive: true,
+      )
+      if not is_sure { return }
+    }
+
+    await Server.catalog.update(id, warned_of, change)
+    router.push("/cores/{id}")
+  }
 
   <title>"Edit {@core.details.name}"</title>
   <h1>"Edit {@core.details.name}"</h1>
-  <form
-    class="card reading-width"
-    edits={edit @draft}
-    key={id}
-    on.submit={
-      await Server.catalog.update(id, @dropped.map(layer => layer.id), form)
-      router.push("/cores/{id}")
-    }
-  >
+  <form class="card reading-width" edits={edit @draft} key={id} on.submit={await save(form)}>
     <CoreFields core={edit @draft} known_formations={@known}/>
-    if not @dropped.is_empty() {
-      <p class="alert warning" role="status">
-        "This is the only core held of {wording.and_list(@dropped.map(layer => layer.name))}. "
-        "Take a formation off only if it was listed by mistake."
-      </p>
-    }
-    if @votes > 0 and not @keeps_votes {
-      <p class="alert warning" role="status">
-        "Saving will clear {@votes.with_noun("vote", "votes")}, since this gives the core a different name or different formations."
-      </p>
-    }
+    for i, warning in @warnings key i { <p class="alert warning" role="status">{warning}</p> }
     <footer>
       <button type="button" on.click={router.push("/cores/{id}")}>"Cancel"</button>
       <button class="primary">"Save"</button>
     </footer>
   </form>
+}
+
+fn warnings_of(lost_formations: [Text], lost_votes: Int) -> List<Text> {
+  var warnings = List<Text>()
+  if not lost_formations.is_empty() {
+    warnings.push(
+      "This is the only core held of {wording.and_list(lost_formations)}. Take a formation off only if it was listed by mistake."
+    )
+  }
+
+  if lost_votes > 0 {
+    warnings.push(
+      "Saving will clear {lost_votes.with_noun("vote", "votes")}, since this gives the core a different name or different formations."
+    )
+  }
+
+  warnings
 }
 
 view CoreFields(edit core: Draft<CoreDetails>, known_formations: [Text]) {
