@@ -1,10 +1,12 @@
 // Scenes get their users from `joined` and `signed_in`, and from people.tests.
-import test_tabs { BrowserTab, open_tab }
+import test_tabs { BrowserTab, css, open_tab }
 import server/scenarios {
   Checkpoint, Reply, TestClient, anonymous, as_user, becomes_true, checkpoint, last_as_reply,
 }
+import ./catalog { add_core }
 import ./main { play }
 import ./people { invited }
+import ./remarks
 import ./reset
 
 // `Server.FILE.NAME(…)` makes the call that the page would. A client's `send` sends it and returns
@@ -82,6 +84,27 @@ test "the first curator can give their own name" with scenarios, test_tabs {
     tab.type("Your name", "Cleo Marsh")
     tab.click("Change name")
     expect curator.send(Server.account.my_name()) == "Cleo Marsh"
+  })
+}
+
+test "nobody can change their name to match someone else's" with scenarios, test_tabs {
+  play(() => {
+    (curator, ann, _) = (signed_in("curator"), joined("ann"), joined("bo"))
+    ash = add_core(curator, "Ash", 10, "Chalk")
+    ann.send(Server.remarks.add(ash, "This can go."))
+    tab = ann.open_tab("/account")
+    for (name, holder) in [("Curator", "Curator"), (" curator ", "Curator"), ("BO", "bo")] {
+      tab.type("Your name", name)
+      tab.click("Change name")
+      expect curator.send(Server.remarks.on_core(ash)).map(remark => remark.author) == ["ann"]
+      expect tab.has_text(css("form"), "Someone else is already called {holder}.")
+    }
+
+    for name in ["ANN", "Ann Lee"] {
+      tab.type("Your name", name)
+      tab.click("Change name")
+      expect curator.send(Server.remarks.on_core(ash)).map(remark => remark.author) == [Text(name)]
+    }
   })
 }
 
