@@ -15,6 +15,10 @@ export query my_name(user: User, db: State) -> UserName {
 }
 
 export mutation rename(user: User, edit db: State, change: Edit<UserName>) -> UserName {
+  claim if succeeds and db.names.row(user.id) != (old db).names.row(user.id) {
+    db.has_name_alone(user.id)
+  }
+
   name = change.over(my_name(user, db))
   db.names.put(user.id, name)
   name

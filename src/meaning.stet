@@ -34,6 +34,14 @@ pub spec fn State.is_true_to_rows(self, holding: Holding) -> Bool {
     and every id: Text { holding.formations.has(id) == core.formations.has(id) }
 }
 
+// Whether someone has a name that nobody else's matches.
+pub spec fn State.has_name_alone(self, user_id: Text) -> Bool {
+  name = @names.row(user_id) else return false
+  every id: Text {
+    if id != user_id and @names.row(id) is some(other) { name_key(other) != name_key(name) }
+  }
+}
+
 // ## Rounds
 
 // The quorum of the round that has opened and hasn't ended, if there is one.

@@ -38,6 +38,13 @@ pub State is saved_state.Stored {
       tx.keeps_rule("only a curator sets someone else's name", is_curator or only_own_name)
     proved require kept_names
 
+    takes_no_name = names.all_changes(before.names, (id, earlier, later) => {
+      name = later else return true
+      id != tx.user_id or earlier is none or earlier == later or after.count_called(name) == 1
+    })
+
+    tx.guard_rule("nobody changes their name to match someone else's", takes_no_name)
+
     same_catalog = cores.all_changes(before.cores, (_, _, _) => false)
       and formations.all_changes(before.formations, (_, _, _) => false)
     kept_catalog = tx.keeps_rule("only a curator changes the catalog", is_curator or same_catalog)
@@ -287,6 +294,10 @@ fn tells_change(before: State, after: State, formation_id: Str, record: Formatio
     :renamed(name) => now is some(renamed) and renamed.name == name and name != was.name
     :taken_off(_) | :removed_with(_) => now is none
   }
+}
+
+fn State.count_called(self, name: Str) -> Int {
+  @names.all().values().count(other => name_key(other) == name_key(name))
 }
 
 fn has_free_names(before: State, after: State) -> Bool {

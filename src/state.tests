@@ -51,6 +51,16 @@ test "only a curator sets someone else's name" {
   expect not is_allowed("bo", db => db.names.put("ann", "Ann"))
 }
 
+test "nobody changes their name to match someone else's" {
+  rule = "nobody changes their name to match someone else's"
+  var named = sample_state()
+  for (id, name) in [("ann", "Ann"), ("bo", "Ann"), ("cleo", "Cleo")] { named.names.put(id, name) }
+  expect rule_broken_in(named, "ann", db => db.names.put("ann", each(" cleo", "ANN"))) == rule
+  expect rule_broken_in(named, "cleo", db => db.names.put("cleo", "Ann")) == rule
+  expect is_allowed_in(named, "cleo", db => db.names.put("cleo", "CLEO"))
+  expect is_allowed_in(named, "ann", db => db.names.put("ann", "Ann"))
+}
+
 test "only a curator changes the catalog" {
   expect is_allowed("cleo", db => db.cores.remove("a"))
   expect not is_allowed("ann", db => db.cores.remove("a"))
