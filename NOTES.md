@@ -16,6 +16,7 @@ Each says what the app does until the owner decides otherwise.
 - Apart from removing a listing, by itself or by undoing its import, only a correction that gives a core a different name or different formations takes away someone else's vote. It takes all of that core's votes and no others.
 - Nobody is shown how someone else voted, not even a curator. Votes aren't anonymous, though: the server stores who cast them, and people who watch the totals may work it out.
 - A remark carries its author's name, and only its author can take it back.
+- Nobody can change their own name to one that matches someone else's, in the way that formation names match.
 
 ### The collection
 - Every formation has at least one core on the shelves.
@@ -65,7 +66,7 @@ Each says what the app does until the owner decides otherwise.
 - A core's form says how many votes a correction will clear. Any that the page hadn't heard of when Save was pressed, or that arrive before it's saved, are cleared too. The core's page then says when votes were last cleared, if there were any. Remarks stay.
 - Votes stand through any other correction: boxes, locality, notes, the order of formations, a respelling of the same name, or renaming a formation.
 - Votes stand through the approval of other cores, and after their geologist leaves or becomes a curator.
-- Remarks aren't limited or moderated. Anyone who is signed in can post any number, under any name that they choose, and a curator can't take one down.
+- Remarks aren't limited or moderated. Anyone who is signed in can post any number, and a curator can't take one down.
 - A new name is refused if it matches another core's, even one that has gone. Two core names match if they have the same letters and digits, ignoring capitals, except that a space, punctuation or a symbol between two digits keeps them apart. So Ash 1 is ash-1, and Ash 1-1 is Ash 1/1 but not Ash 11. Accents count, and so do numerals such as ½.
 - No new formation name may match another. Two match if they differ only in capitals and extra spaces. Invisible characters count as nothing, in either kind of name.
 - A new core name needs a letter or a digit, and a new formation name needs something visible.
@@ -87,4 +88,5 @@ Each says what the app does until the owner decides otherwise.
 - Voting doesn't wait for a target, and remarks are open at all times. A remark, a vote that's sent again unchanged, and a round's being postponed or closed don't hold up approval.
 - A core that has gone keeps its page, and can still be remarked on.
 - The list of cores to go and a disposal's record name each core's formations. A printed list stops after about 10,000 cores, with a count of the rest. The download has no limit.
-- People can change their own name. A disposal's record shows today's names for its curator and for the formations of the cores that went, and shows the spared cores as they stood. A formation's record shows today's name for its curator too.
+- People can change their own name, and are told if it's taken, even by someone who is only invited or has been disabled. Names that are already shared stay, but can't be respelled while they still match. The name that a curator gives in an invitation isn't checked.
+- A disposal's record shows today's names for its curator and for the formations of the cores that went, and shows the spared cores as they stood. A formation's record shows today's name for its curator too.

@@ -9,6 +9,8 @@ A web app for a core library that has run out of shelves. The curator lists the 
 - Two ditto marks under Notes, in a sheet that's typed with commas, swallow the rows between them, since they read as one note of several lines.
 - A formation that's put under Locality or Notes is only text there.
 
+**A person's name that only looks like another's isn't caught.** Nobody can change their name to someone else's, whatever its capitals, extra spaces or invisible characters. But "Curator." gets through, and so does a look-alike letter from another alphabet. A curator can also invite someone under a name that's taken, and names that were already shared stay.
+
 ## Starting it
 It's written in Stet, and needs Node 22.15 or later to develop and test.
 

@@ -2,6 +2,7 @@
 import calls { Edit }
 import server/backend { Password, Session, User }
 import ../share/joining { anyone_may_join }
+import ../share/values { name_key }
 import ./access
 import ./account_mail
 import ./state { database, State }
@@ -19,9 +20,21 @@ export mutation rename(user: User, edit db: State, change: Edit<UserName>) -> Us
     db.has_name_alone(user.id)
   }
 
-  name = change.over(my_name(user, db))
+  saved = my_name(user, db)
+  name = change.over(saved)
+  if name != saved { check_name(db, user.id, name) }
   db.names.put(user.id, name)
   name
+}
+
+// A remark is signed with nothing but its author's name.
+fn check_name(db: State, user_id: Str, name: Str) {
+  key = name_key(name)
+  for (other_id, other) in db.names.all().to_list() {
+    if other_id != user_id and name_key(other) == key {
+      fail calls.invalid("Someone else is already called {other}.")
+    }
+  }
 }
 
 export query allowed(user: User) -> List<access.Action> { access.allowed(user.role) }

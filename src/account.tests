@@ -108,6 +108,17 @@ test "nobody can change their name to match someone else's" with scenarios, test
   })
 }
 
+test "a name that's already shared stays, but can't be respelled" with scenarios {
+  play(() => {
+    (curator, namesake) = (signed_in("curator"), joined("ann"))
+    curator.send(Server.people.invite("ann", "another@example.com", :geologist))
+    expect namesake.send(Server.account.rename(Edit.of("ann", "ann"))) == "ann"
+    expect namesake.send(Server.account.rename(Edit.of("ann", "A\u{200b}nn"))) fails e
+      and e.message == "Someone else is already called ann."
+    expect namesake.send(Server.account.rename(Edit.of("ann", "Ann Lee"))) == "Ann Lee"
+  })
+}
+
 test "signing out ends the session" with scenarios, test_tabs {
   play(() => {
     ann = joined("ann")

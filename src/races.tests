@@ -89,6 +89,21 @@ test "of an approval and a new target, the record has the target that was shown"
   })
 }
 
+test "of two people who take the same name, just one gets it" (delays: [Delay; 2]) {
+  play(() => {
+    people = [joined("ann"), joined("bo")]
+    renamings = [
+      Server.account.rename(Edit.of("ann", "Lee")),
+      Server.account.rename(Edit.of("bo", "LEE")),
+    ]
+    replies = race(delays, i => people[i].post_call(renamings[i]))
+    names = people.map(person => Text(person.send(Server.account.my_name())))
+    is_anns = replies[0].status() == 200
+    expect replies.map(reply => reply.status()) == if is_anns { [200, 400] } else { [400, 200] }
+    expect names.join(" ") == if is_anns { "Lee bo" } else { "ann LEE" }
+  })
+}
+
 test "a vote that arrives with a correction doesn't count for the corrected core" (
   delays: [Delay; 2],
 ) {
