@@ -1,9 +1,7 @@
 # Notes
 
 ## Open questions
-Each says what the app does until the owner decides otherwise.
-
-- **Should an import still be undone in part, once a disposal stands in the way?** That's when one of its cores has been disposed of, or when its cores are all that's left of a formation whose others have been. The whole undo is refused, with the reason, since it's all or nothing, a disposal is final and every formation keeps a core. The offer stays on the screen. The alternative is to remove the import's other cores.
+There are none.
 
 ## Rules that always hold
 ### Who may see and do what
@@ -37,7 +35,7 @@ Each says what the app does until the owner decides otherwise.
 ### Undoing an import
 - An undo only removes cores that were added by the import that the curator was asked about. It's refused if another import has succeeded since.
 - It removes all of that import's cores that are still listed, even if they've been corrected or renamed. An undo that's refused changes nothing, and says why.
-- It's refused if one of those cores has been disposed of, or if it would leave no example of a formation that has had a core disposed of.
+- The whole undo is refused if one of those cores has been disposed of, or if it would leave no example of a formation that has had a core disposed of. The offer stays on the screen.
 
 ### Rounds
 - A round opens with a name, a shortlist of 1 to 5,000 cores on the shelves, a quorum from 1 to 100 and a closing time in the future. None opens until the last has ended.
