@@ -24,9 +24,9 @@ Open http://127.0.0.1:8081 and sign in with those details, which make you the cu
 
 ## What's proved, and what's only tested
 The proofs are about calls that finish, without a crash and within the server's limits on time and memory. They assume that Stet's store works as it says, and that signing in finds the right person and role. Three gaps apply throughout:
-- **They're about the catalog, and not the rock.** That a core is saved with the formations that the curator typed or imported is only tested, and an import can still leave some out (REVIEWS.md). A curator can also take a formation off its only core, which leaves a record.
+- **They're about the catalog, and not the rock.** That a core is saved with the formations that the curator typed or imported is only tested, and an import misses the slips that are listed above. A curator can also take a formation off its only core, which leaves a record.
 - **They're about accounts, and not people.** That only a curator invites people or changes their roles is only tested, and nothing stops a curator from inviting themselves as a geologist under a second address.
-- **They're about the server, and not the screens,** apart from the one rule about asking first. What a screen shows, what it warns of and what it sends are only tested. That includes sending back the number of the list or the import that the curator was shown.
+- **They're about the server, and not the screens,** apart from the rules about asking first. What a screen shows, what it warns of and what it sends are only tested. That includes sending back the number of the list or the import that the curator was shown.
 
 **Proved of the proposed list** (src/planner.stet, `State.plan` and src/proposal.stet):
 - It's worked out from just the cores on the shelves, each with its own saved boxes, formations and vote totals.
@@ -62,11 +62,13 @@ The proofs are about calls that finish, without a crash and within the server's 
 
 "Open" goes by the server's clock. Each closing is saved within a few seconds, or at the next start, and after that even a clock that's set back can't reopen the round. How soon it's saved is only tested.
 
-These rules are also checked at each save, which is refused if it breaks one. So is the rule that a new name doesn't match another, which isn't proved.
+These rules are also checked at each save, which is refused if it breaks one. So are two more: that a new core's or formation's name doesn't match another, which isn't proved, and that nobody changes their name to match someone else's.
 
 Two of them, that every formation has a core and that totals are votes, are proved of a new library and of every change after that. Data that another release saved is checked for both when the server starts. That this check misses nothing is proved for the formations, and only tested for the totals.
 
-**Proved of a correction** (src/catalog.stet): it only takes a formation out of the catalog if the form tells the server that it warned of that one. Nothing of the kind is proved for votes, and a correction can clear them with no warning (REVIEWS.md).
+**Proved of a correction** (src/catalog.stet and site/src/app.stet): it only takes a formation out of the catalog if the page tells the server that it warned of that one, and no screen says so until a dialog has been answered yes. That the dialog names the formation, and that a double click doesn't answer it, are only tested. So is asking before votes are cleared. That goes by the votes that the page has heard of, so one that arrives as the correction is being saved is cleared without having been counted in a warning.
+
+**Proved of changing one's name** (src/account.stet): once it has changed, nobody else's matches it. Which names match, and that a free name is accepted, are only tested.
 
 **Proved of undoing an import** (src/imports.stet and src/catalog.stet):
 - An import's record names just the cores that it added.
@@ -100,7 +102,9 @@ Picking and counting cores, that a postponement or a withdrawal is saved as it w
 - src/rounds.tests opens test/library_before_rounds, which the release before rounds saved.
 - src/imports.tests and test/large_undo.mjs open test/library_before_undo, which the release before undo saved.
 - src/names.tests compares the rules for names with a plain reading of them, on generated names. It also opens test/old_library, which was saved before those rules and has names that now match.
-- Each of thirteen races is run in about 200 orders.
+- src/formation_field.tests makes generated moves in a core's Formations field, and src/warnings.tests sends eight kinds of correction by six kinds of press.
+- src/spreadsheet.tests and src/odd_sheets.tests import generated sheets, with other columns, wrong separators and ditto marks.
+- Each of fourteen races is run in about 200 orders.
 - A long record is tested to be whole in its print styles. How it breaks into sheets has only been looked at, in a PDF from Chromium, and that the Print button works has only been tried by hand.
 
 ## Finding your way
