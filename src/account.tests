@@ -5,7 +5,7 @@ import server/scenarios {
 }
 import ./catalog { add_core }
 import ./main { play }
-import ./people { invited }
+import ./people { id_of, invited }
 import ./remarks
 import ./reset
 
@@ -105,6 +105,20 @@ test "nobody can change their name to match someone else's" with scenarios, test
       tab.click("Change name")
       expect curator.send(Server.remarks.on_core(ash)).map(remark => remark.author) == [Text(name)]
     }
+  })
+}
+
+test "a name is taken while its owner is only invited, or has been disabled" with scenarios {
+  play(() => {
+    (curator, ann, (_, cy_id)) = (signed_in("curator"), joined("Ann"), invited("Cy"))
+    curator.send(Server.people.invite("Bo", "bo@example.com", :geologist))
+    curator.send(Server.people.set_disabled(cy_id, true))
+    name: UserName = each("Bo", "Cy")
+    expect ann.send(Server.account.rename(Edit.of("Ann", name))) fails e
+      and e.message == "Someone else is already called {name}."
+
+    curator.send(Server.people.withdraw(id_of(curator, "Bo")))
+    expect ann.send(Server.account.rename(Edit.of("Ann", "Bo"))) == "Bo"
   })
 }
 

@@ -35,6 +35,15 @@ test "the list can be searched by formation, sorted by boxes and read in pages" 
   })
 }
 
+test "the list is in order of name, whatever the capitals, and with numbers by their size" {
+  play(() => {
+    curator = signed_in("curator")
+    rows = "Core 10,1,Chalk\nCore 2,1,Chalk\nash,1,Chalk\nBirch,1,Chalk"
+    _ = curator.send(Server.catalog.import_cores("Name,Boxes,Formations\n{rows}"))
+    expect curator.open_tab("/").texts(css("td .titled a")) == ["ash", "Birch", "Core 2", "Core 10"]
+  })
+}
+
 test "a search needs each word, in a name, a locality or a formation, whatever its accents" {
   play(() => {
     curator = signed_in("curator")

@@ -2,7 +2,8 @@ import calls { Edit, ExportCall }
 import test_tabs { css }
 import server/scenarios { TestClient, anonymous, becomes_true, kill, start, wait }
 import ../share/values { BoxCount }
-import ./account { joined }
+import ../share/votes { Tally }
+import ./account { joined, signed_in }
 import ./catalog { add_core, details, shelved_names }
 import ./formations { Description }
 import ./history
@@ -11,6 +12,7 @@ import ./main { play }
 import ./people { invited }
 import ./proposal { aim_for }
 import ./races { Delay, race }
+import ./remarks
 import ./voting { vote, voting_on }
 
 with scenarios
@@ -138,6 +140,25 @@ test "a call that changes nothing about the list doesn't hold up approval" {
   })
 }
 
+test "votes stand, and so does the list, when a voter becomes a curator or is disabled" {
+  play(() => {
+    curator = signed_in("curator")
+    ((ann, ann_id), (bo, bo_id), cy) = (invited("ann"), invited("bo"), joined("cy"))
+    _ = add_core(curator, "Ash", 10, "Chalk")
+    _ = add_core(curator, "Birch", 5, "Chalk")
+    aim_for(curator, 10)
+    for geologist in [ann, bo] { vote(geologist, "Ash", :release) }
+    vote(cy, "Ash", :keep)
+
+    approving = approval(curator)
+    curator.send(Server.people.set_role(ann_id, :curator))
+    curator.send(Server.people.set_disabled(bo_id, true))
+    expect row_of(curator, "Ash").tally == Tally { keep: 1, release: 2 }
+    expect vote(ann, "Ash", none) fails e and e.message == "Only geologists vote."
+    expect curator.send(approving) == 1 and shelved_names(curator) == ["Birch"]
+  })
+}
+
 test "of two approvals and a vote to keep that arrive together, just one succeeds" (
   delays: [Delay; 3],
 ) {
@@ -182,6 +203,26 @@ test "a core that has gone can't be voted on, edited or removed" {
     expect ann.send(voting_on(dale, :keep)) fails e and e.message == refusal
     expect curator.send(Server.catalog.update(dale.id, [], change)) fails e and e.message == refusal
     expect curator.send(Server.catalog.remove(Seen.of(dale))) fails e and e.message == refusal
+  })
+}
+
+test "a core that has gone can still be remarked on, and its name can't be used again" {
+  play(() => {
+    (curator, ann) = (signed_in("curator"), joined("Ann"))
+    ash = add_core(curator, "Ash", 10, "Chalk")
+    _ = add_core(curator, "Birch", 5, "Chalk")
+    aim_for(curator, 10)
+    vote(ann, "Ash", :release)
+    expect curator.send(approval(curator)) == 1
+
+    ann.send(Server.remarks.add(ash, "Sent to the museum."))
+    expect curator.send(Server.remarks.on_core(ash)).map(it => "{it.author}: {it.text}")
+      == ["Ann: Sent to the museum."]
+
+    refusal = "There's already a core called Ash."
+    expect add_core(curator, "ASH", 10, "Chalk") fails e and e.message == refusal
+    expect curator.send(Server.catalog.import_cores("Name,Boxes,Formations\nASH,10,Chalk")) fails e
+      and e.message == "Nothing was imported. Line 2: {refusal}"
   })
 }
 

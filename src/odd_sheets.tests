@@ -74,6 +74,17 @@ test "a formation in the catalog is imported by its name, even if that has a com
   })
 }
 
+test "a semicolon separates formations, even if one in the catalog has it in its name" {
+  play(() => {
+    curator = signed_in("curator")
+    _ = add_core(curator, "Ash", 10, "Lias")
+    rename_formation(curator, "Lias", "Lias; Lower")
+    _ = curator.send(Server.catalog.import_cores("Name,Boxes,Formations\nBirch,5,\"Lias; Lower\""))
+    expect curator.send(Server.formations.list()).map(it => "{it.about.name}: {it.held}")
+      == ["Lias: 1", "Lias; Lower: 1", "Lower: 1"]
+  })
+}
+
 // ## However a sheet is written, the library gets what was meant or nothing
 
 // The library already has the last two.

@@ -1,4 +1,4 @@
-import test_tabs { open_tab }
+import test_tabs { css, open_tab }
 import server/scenarios { TestClient, anonymous, checkpoint }
 import ./account { mailed_code, signed_in }
 import ./main { play }
@@ -9,14 +9,15 @@ import ./roles { Role }
 // Returns someone whom the curator has invited, and their account's id.
 pub fn invited(name: Str, role: Role = :geologist) -> (TestClient, Text) {
   (curator, since) = (signed_in("curator"), checkpoint())
-  curator.send(Server.people.invite(name, "{name}@example.com", role))
+  curator.send(Server.people.invite(name, "{name.lower_ascii()}@example.com", role))
   anonymous().send(Server.reset.set_password(mailed_code(name, since), "a-password"))
-  (signed_in(name), id_of(curator, name))
+  (signed_in(name.lower_ascii()), id_of(curator, name))
 }
 
-fn id_of(curator: TestClient, name: Str) -> Text {
+pub fn id_of(curator: TestClient, name: Str) -> Text {
   everyone = curator.send(Server.people.list())
-  copy (everyone.first_where(it => it.email == "{name}@example.com") else panic("not listed")).id
+  copy (everyone.first_where(it => it.email == "{name.lower_ascii()}@example.com")
+    else panic("not listed")).id
 }
 
 test "a curator invites someone as a curator, demotes them, and disables them"
@@ -38,6 +39,22 @@ test "a curator invites someone as a curator, demotes them, and disables them"
     expect ann.send(Server.people.list()) fails e and e.kind is :signed_out
     office.click("Enable ann@example.com")
     expect signed_in("ann").send(Server.account.my_name()) == "ann"
+  })
+}
+
+test "a deleted invitation's link is refused, and its address can be invited again"
+    with scenarios, test_tabs {
+  play(() => {
+    (curator, since) = (signed_in("curator"), checkpoint())
+    curator.send(Server.people.invite("Bo", "bo@example.com", :geologist))
+    old_code = mailed_code("bo", since)
+    office = curator.open_tab("/people")
+    office.click("Delete bo@example.com")
+    expect office.texts(css(".list small")) == ["curator · curator@example.com"]
+    expect anonymous().send(Server.reset.set_password(old_code, "a-password")) fails e
+      and e.message == "This link has been used or has expired."
+
+    expect invited("Bo").0.send(Server.account.my_name()) == "Bo"
   })
 }
 

@@ -288,3 +288,17 @@ test "everyone can read the past rounds, newest first" {
     expect tab.texts(css(".taken a")) == ["Elm", "Cedar"]
   })
 }
+
+test "two rounds may share a name, and the later one comes first" {
+  play(() => {
+    curator = stock_shelves()
+    for quorum in 1..=2 {
+      _ = curator.send(opening(curator, "Spring", "Ash", quorum, tomorrow_at(17)))
+      abandon_round(curator)
+    }
+
+    tab = curator.open_tab("/rounds")
+    expect tab.texts(css(".past-rounds td:nth-child(1)")) == ["Spring", "Spring"]
+    expect tab.texts(css(".past-rounds td:nth-child(3)")) == ["2", "1"]
+  })
+}
