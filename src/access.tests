@@ -1,11 +1,11 @@
 import server/access_test { Customer }
 import server/scenarios { anonymous }
 import server/two_worlds
-import ./account { joined, signed_in }
+import ./account { signed_in }
 import ./catalog { add_core }
 import ./disposals { approval }
 import ./main { play }
-import ./people { invited }
+import ./people { id_of, invited }
 import ./proposal { aim_for }
 import ./voting { vote }
 
@@ -21,7 +21,7 @@ test "each route refuses those who may not use it" with scenarios {
 test "only a curator can tell what a geologist's email address is" with scenarios {
   set_time_limit(5m)
   two_worlds.run(play, worlds => {
-    (curator, (bo, _)) = (signed_in("curator"), invited("bo"))
+    (curator, bo) = (signed_in("curator"), invited("bo"))
     _ = worlds.secretly_either(
       owner: curator,
       outsiders: [bo, anonymous()],
@@ -46,9 +46,9 @@ const only_for_curators = """
 
 // This is called for each of two users, on one server.
 fn set_up_users(name: Str) -> Customer {
-  (geologist, curator) = (joined(name), signed_in("curator"))
-  (leaver, leaver_id) = invited("left-{name}", :curator)
-  curator.send(Server.people.set_disabled(leaver_id, true))
+  (geologist, curator) = (invited(name), signed_in("curator"))
+  leaver = invited("left-{name}", :curator)
+  curator.send(Server.people.set_disabled(id_of(curator, "left-{name}"), true))
   _ = add_core(curator, "Core of {name}", 3, "Chalk")
   vote(geologist, "Core of {name}", :release)
   _ = curator.send(Server.catalog.import_cores("name,boxes,formations\nSpare of {name},3,Chalk"))

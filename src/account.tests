@@ -1,4 +1,4 @@
-// Scenes get their users from `joined` and `signed_in`, and from people.tests.
+// Scenes get the first curator from `signed_in`, and everyone else from `invited` in people.tests.
 import test_tabs { BrowserTab, css, open_tab }
 import server/scenarios {
   Checkpoint, TestClient, anonymous, as_user, becomes_true, checkpoint, last_as_reply,
@@ -9,10 +9,6 @@ import ./people { id_of, invited }
 import ./remarks
 import ./reset
 
-// `Server.FILE.NAME(…)` makes the call that the page would. A client's `send` sends it and returns
-// the result, or fails as it would on the page. `post_call` returns the whole reply.
-pub fn joined(name: Str) -> TestClient { invited(name).0 }
-
 // Returns the code at the end of the link that the newest mail to them starts with.
 pub fn mailed_code(name: Str, since: Checkpoint) -> Text {
   to_them: Text = "MAIL {name.lower_ascii()}@example.com"
@@ -22,6 +18,9 @@ pub fn mailed_code(name: Str, since: Checkpoint) -> Text {
 }
 
 // The settings in `play` add a curator, who is `signed_in("curator")`.
+//
+// `Server.FILE.NAME(…)` makes the call that the page would. A client's `send` sends it and returns
+// the result, or fails as it would on the page. `post_call` returns the whole reply.
 pub fn signed_in(name: Str) -> TestClient {
   signing_in = Server.account.sign_in("{name}@example.com", "a-password")
   as_user(name).with_login(anonymous().post_call(signing_in))
@@ -44,7 +43,7 @@ pub fn sign_in_by_form(tab: BrowserTab, name: Str, password: Str) {
 
 test "signing in takes the right password, which its owner can change" with scenarios, test_tabs {
   play(() => {
-    (_, tab) = (joined("ann"), open_tab("/"))
+    (_, tab) = (invited("ann"), open_tab("/"))
     sign_in_by_form(tab, "ann", "a-wrong-one")
     expect tab.is_visible("Those details don't match an account.")
     sign_in_by_form(tab, "ann", "a-password")
@@ -80,7 +79,7 @@ test "the first curator can give their own name" with scenarios, test_tabs {
 
 test "nobody can change their name to match someone else's" with scenarios, test_tabs {
   play(() => {
-    (curator, ann, _) = (signed_in("curator"), joined("ann"), joined("bo"))
+    (curator, ann, _) = (signed_in("curator"), invited("ann"), invited("bo"))
     ash = add_core(curator, "Ash", 10, "Chalk")
     ann.send(Server.remarks.add(ash, "This can go."))
     tab = ann.open_tab("/account")
@@ -101,9 +100,9 @@ test "nobody can change their name to match someone else's" with scenarios, test
 
 test "a name is taken while its owner is only invited, or has been disabled" with scenarios {
   play(() => {
-    (curator, ann, (_, cy_id)) = (signed_in("curator"), joined("Ann"), invited("Cy"))
+    (curator, ann, _) = (signed_in("curator"), invited("Ann"), invited("Cy"))
     curator.send(Server.people.invite("Bo", "bo@example.com", :geologist))
-    curator.send(Server.people.set_disabled(cy_id, true))
+    curator.send(Server.people.set_disabled(id_of(curator, "Cy"), true))
     name: UserName = each("Bo", "Cy")
     expect ann.send(Server.account.rename(Edit.of("Ann", name))) fails e
       and e.message == "Someone else is already called {name}."
@@ -115,7 +114,7 @@ test "a name is taken while its owner is only invited, or has been disabled" wit
 
 test "a name that's already shared stays, but can't be respelled" with scenarios {
   play(() => {
-    (curator, namesake) = (signed_in("curator"), joined("ann"))
+    (curator, namesake) = (signed_in("curator"), invited("ann"))
     curator.send(Server.people.invite("ann", "another@example.com", :geologist))
     expect namesake.send(Server.account.rename(Edit.of("ann", "ann"))) == "ann"
     expect namesake.send(Server.account.rename(Edit.of("ann", "A\u{200b}nn"))) fails e
@@ -126,7 +125,7 @@ test "a name that's already shared stays, but can't be respelled" with scenarios
 
 test "signing out ends the session" with scenarios, test_tabs {
   play(() => {
-    ann = joined("ann")
+    ann = invited("ann")
     tab = ann.open_tab("/account")
     tab.click("Account menu")
     tab.click("Sign out")

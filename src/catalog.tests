@@ -1,10 +1,11 @@
 import test_tabs { css, role }
 import extra/data_table { Query }
 import server/scenarios { TestClient, anonymous, becomes_true, kill, start }
-import ./account { joined, signed_in }
+import ./account { signed_in }
 import ./cores
 import ./library { row_of, stock_shelves }
 import ./main { play }
+import ./people { invited }
 import ./voting { vote }
 
 with scenarios
@@ -32,7 +33,7 @@ pub fn shelved_names(reader: TestClient) -> List<Text> {
 
 test "only a curator lists a core" {
   play(() => {
-    expect add_core(joined("ann"), "Ash", 3, "Chalk") fails e
+    expect add_core(invited("ann"), "Ash", 3, "Chalk") fails e
       and e.message == "Only the curator can change the catalog."
     expect add_core(anonymous(), "Ash", 3, "Chalk") fails e and e.kind is :signed_out
   })
@@ -76,7 +77,7 @@ test "a misspelled formation leaves the catalog when its only core is corrected"
 
 test "a core can't be edited or removed by a geologist, or from a page that's behind" {
   play(() => {
-    (curator, ann) = (stock_shelves(), joined("ann"))
+    (curator, ann) = (stock_shelves(), invited("ann"))
     elm = row_of(curator, "Elm")
     as_it_was = details("Elm", 5, "Chalk")
     editing = Server.catalog.update(elm.id, [], Edit.of(as_it_was, details("Elm", 6, "Chalk")))
@@ -187,7 +188,7 @@ test "the curator corrects a core, and is warned before removing it" with test_t
 
 test "a core isn't removed if the curator backs out, or has missed a vote on it" with test_tabs {
   play(() => {
-    (curator, ann) = (stock_shelves(), joined("ann"))
+    (curator, ann) = (stock_shelves(), invited("ann"))
     tab = curator.open_tab("/cores/{row_of(curator, "Elm").id}")
     tab.click("Remove")
     tab.click("Cancel")
@@ -217,7 +218,7 @@ test "the curator is warned before a correction drops a formation's only core" w
 test "a geologist isn't offered the curator's buttons or forms" with test_tabs {
   play(() => {
     _ = stock_shelves()
-    tab = joined("ann").open_tab("/")
+    tab = invited("ann").open_tab("/")
     expect not tab.is_visible("List a core") and not tab.is_visible("People")
     tab.click("Ash")
     expect not tab.is_visible("Edit") and not tab.is_visible("Remove")

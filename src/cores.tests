@@ -1,16 +1,17 @@
 import test_tabs { css, open_tab }
 import server/scenarios
-import ./account { joined, signed_in }
+import ./account { signed_in }
 import ./disposals { approval }
 import ./library { hold_vote, row_of, stock_shelves }
 import ./main { play }
+import ./people { invited }
 import ./proposal { aim_for }
 
 with scenarios, test_tabs
 
 test "a new library has no cores, and a visitor is asked to sign in" {
   play(() => {
-    expect joined("ann").open_tab("/").is_visible("No cores are listed yet.")
+    expect invited("ann").open_tab("/").is_visible("No cores are listed yet.")
     expect open_tab("/", browser: "phone").is_visible("Sign in")
   })
 }
@@ -30,7 +31,7 @@ test "the list can be searched by formation, sorted by boxes and read in pages" 
     tab.visit("/?page=2&page_size=5")
     expect tab.texts(names) == ["Fir"]
 
-    second = joined("ann").send(Server.cores.list(Query { page: 2, page_size: 4 }))
+    second = invited("ann").send(Server.cores.list(Query { page: 2, page_size: 4 }))
     expect second.total == 6 and second.rows.map(row => row.name) == ["Elm", "Fir"]
   })
 }

@@ -157,7 +157,7 @@ test "the form tells apart two saved formations whose names now match" with test
 test "a correction is refused if another curator's has left it a formation's only core"
     with test_tabs {
   play(() => {
-    ((curator, ann), (deputy, _)) = (spare_ash_for_coal(), invited("di", :curator))
+    ((curator, ann), deputy) = (spare_ash_for_coal(), invited("di", :curator))
     correct(curator, "Birch 2", details("Birch 2", 5, "Chalk,Coal"))
     tab = curator.open_tab("/cores/{row_of(ann, "Ash 1").id}/edit")
     tab.click("Remove: Coal")
@@ -195,7 +195,7 @@ test "however and whenever its other core goes, a formation only leaves after a 
   set_time_limit(5m)
   (mine, theirs, timing) = (each(Loss.all), each(Loss.all), each(Timing.all))
   play(() => {
-    ((curator, ann), (deputy, _)) = (spare_ash_for_coal(), invited("di", :curator))
+    ((curator, ann), deputy) = (spare_ash_for_coal(), invited("di", :curator))
     correct(curator, "Birch 2", details("Birch 2", 5, "Chalk,Coal"))
 
     // The curator is warned of Gault in any case, which mustn't do for a warning of Coal.

@@ -3,13 +3,13 @@ import test_tabs { css }
 import server/scenarios { TestClient, anonymous, becomes_true, kill, start, wait }
 import ../share/values { BoxCount }
 import ../share/votes { Tally }
-import ./account { joined, signed_in }
+import ./account { signed_in }
 import ./catalog { add_core, details, shelved_names }
 import ./formations { Description }
 import ./history
 import ./library { hold_vote, row_of }
 import ./main { play }
-import ./people { invited }
+import ./people { id_of, invited }
 import ./proposal { aim_for }
 import ./races { Delay, race }
 import ./remarks
@@ -125,7 +125,7 @@ test "approval fails if anything has changed since the list was shown" {
 
 test "a call that changes nothing about the list doesn't hold up approval" {
   play(() => {
-    ((curator, ann), di) = (hold_vote(), joined("di"))
+    ((curator, ann), di) = (hold_vote(), invited("di"))
     aim_for(curator, 30)
     approving = approval(curator)
     vote(ann, "Fir", :release)
@@ -143,7 +143,7 @@ test "a call that changes nothing about the list doesn't hold up approval" {
 test "votes stand, and so does the list, when a voter becomes a curator or is disabled" {
   play(() => {
     curator = signed_in("curator")
-    ((ann, ann_id), (bo, bo_id), cy) = (invited("ann"), invited("bo"), joined("cy"))
+    (ann, bo, cy) = (invited("ann"), invited("bo"), invited("cy"))
     _ = add_core(curator, "Ash", 10, "Chalk")
     _ = add_core(curator, "Birch", 5, "Chalk")
     aim_for(curator, 10)
@@ -151,8 +151,8 @@ test "votes stand, and so does the list, when a voter becomes a curator or is di
     vote(cy, "Ash", :keep)
 
     approving = approval(curator)
-    curator.send(Server.people.set_role(ann_id, :curator))
-    curator.send(Server.people.set_disabled(bo_id, true))
+    curator.send(Server.people.set_role(id_of(curator, "ann"), :curator))
+    curator.send(Server.people.set_disabled(id_of(curator, "bo"), true))
     expect row_of(curator, "Ash").tally == Tally { keep: 1, release: 2 }
     expect vote(ann, "Ash", none) fails e and e.message == "Only geologists vote."
     expect curator.send(approving) == 1 and shelved_names(curator) == ["Birch"]
@@ -163,7 +163,7 @@ test "of two approvals and a vote to keep that arrive together, just one succeed
   delays: [Delay; 3],
 ) {
   play(() => {
-    ((curator, ann), (deputy, _)) = (hold_vote(), invited("di", :curator))
+    ((curator, ann), deputy) = (hold_vote(), invited("di", :curator))
     aim_for(curator, 30)
     (approving, keeping) = (approval(curator), voting_on(row_of(ann, "Dale"), :keep))
     replies = race(delays, i => match i {
@@ -208,7 +208,7 @@ test "a core that has gone can't be voted on, edited or removed" {
 
 test "a core that has gone can still be remarked on, and its name can't be used again" {
   play(() => {
-    (curator, ann) = (signed_in("curator"), joined("Ann"))
+    (curator, ann) = (signed_in("curator"), invited("Ann"))
     ash = add_core(curator, "Ash", 10, "Chalk")
     _ = add_core(curator, "Birch", 5, "Chalk")
     aim_for(curator, 10)

@@ -1,10 +1,11 @@
 // The Formations field of a core's form saves just what the curator kept, typed or picked.
 import test_tabs { BrowserTab, css, role }
 import server/scenarios { TestClient }
-import ./account { joined, signed_in }
+import ./account { signed_in }
 import ./catalog { add_core, formations_field }
 import ./library { formations_of, proposed, row_of, stock_three_cores }
 import ./main { play }
+import ./people { invited }
 import ./proposal { aim_for }
 import ./voting { vote }
 
@@ -16,7 +17,7 @@ fn begin_cedar() -> (TestClient, BrowserTab) {
   _ = add_core(curator, "Ash", 10, "Chalk,Clay")
   _ = add_core(curator, "Birch", 5, "Clay,Salt")
   aim_for(curator, 10)
-  vote(joined("ann"), "Ash", :release)
+  vote(invited("ann"), "Ash", :release)
   tab = curator.open_tab("/cores/new")
   tab.type("Name", "Cedar")
   tab.type("Boxes", "4")

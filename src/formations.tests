@@ -1,7 +1,6 @@
 import calls { Seen }
 import test_tabs { css }
 import server/scenarios { TestClient, anonymous, kill, move_clock, start }
-import ./account { joined }
 import ./catalog { correct, details }
 import ./library { hold_vote, proposed, row_of, spare_ash_for_coal, stock_shelves }
 import ./main { play }
@@ -37,7 +36,7 @@ test "each formation shows its cores now and after the list, and links to them" 
 
 test "only the curator describes a formation, and not with another's name" {
   play(() => {
-    (curator, ann) = (stock_shelves(), joined("ann"))
+    (curator, ann) = (stock_shelves(), invited("ann"))
     tab = curator.open_tab("/formations")
     tab.click("Edit Clay")
     tab.type("Name", "chalk")
@@ -60,7 +59,7 @@ test "only the curator describes a formation, and not with another's name" {
 
 test "a formation that's taken off its only core is on record for everyone, for good" {
   play(() => {
-    ((_, ann), (deputy, _)) = (spare_ash_for_coal(), invited("di", :curator))
+    ((_, ann), deputy) = (spare_ash_for_coal(), invited("di", :curator))
     tab = ann.open_tab("/formations")
     expect tab.has_text(css(".records"), "None has so far.")
     correct(deputy, "Ash 1", details("Elm 9", 10, "Chalk"))

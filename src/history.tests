@@ -3,7 +3,7 @@ import csv
 import test_tabs { css }
 import extra/data_table { Query }
 import server/scenarios { TestClient, move_clock }
-import ./account { joined, signed_in }
+import ./account { signed_in }
 import ./catalog { correct, details }
 import ./cores
 import ./disposals { approval }
@@ -60,8 +60,8 @@ test "a record shows the spared cores as they stood, and can be downloaded" {
 
 // Returns Ann, after two disposals. No two figures in the second are alike, so a mix-up would show.
 fn dispose_twice() -> TestClient {
-  (curator, deputy) = (signed_in("curator"), invited("di", :curator).0)
-  (ann, bo, cy) = (joined("ann"), joined("bo"), joined("cy"))
+  (curator, deputy) = (signed_in("curator"), invited("di", :curator))
+  (ann, bo, cy) = (invited("ann"), invited("bo"), invited("cy"))
   rows = """
     name,boxes,formations,locality
     Zed,1,Chalk,
@@ -124,7 +124,7 @@ test "a record's download has its own number, and text that a spreadsheet can re
 // On a screen, the list draws only the rows that are in view.
 test "a long record is printed whole, with its formations' names and without its buttons" {
   play(() => {
-    (curator, ann) = (signed_in("curator"), joined("ann"))
+    (curator, ann) = (signed_in("curator"), invited("ann"))
     rows = List.filled_by(61, i => "Core {100 + i},1,Chalk;Gault Clay")
     _ = curator.send(Server.catalog.import_cores("name,boxes,formations\n{rows.join("\n")}"))
     for row in ann.send(Server.cores.list(Query { page_size: 100 })).rows {

@@ -2,7 +2,7 @@ import calls { ExportCall, Seen }
 import test_tabs { css, role }
 import server/scenarios { TestClient, anonymous, becomes_true, kill, start, wait }
 import ../share/votes { Tally }
-import ./account { joined, recovered, signed_in }
+import ./account { recovered, signed_in }
 import ./catalog { add_core, correct, details, shelved_names }
 import ./cores
 import ./disposals { approval }
@@ -89,7 +89,7 @@ test "only the latest import is offered, until all of its cores have been remove
 test "a geologist isn't shown the latest import" {
   play(() => {
     _ = list_and_import()
-    ann = joined("ann")
+    ann = invited("ann")
     expect offered(ann) fails e and e.kind is :forbidden
     expect ann.send(Server.imports.preview_undo(1)) fails e and e.kind is :forbidden
   })
@@ -128,7 +128,7 @@ test "an undo leaves what was listed by hand, and the same sheet can be imported
 
 test "an undo takes its own cores' votes and remarks, and no others" {
   play(() => {
-    (curator, ann, bo) = (list_and_import(), joined("ann"), joined("bo"))
+    (curator, ann, bo) = (list_and_import(), invited("ann"), invited("bo"))
     for geologist in [ann, bo] {
       for name in ["Birch", "Cedar"] { vote(geologist, name, :release) }
     }
@@ -173,7 +173,7 @@ test "an undo goes by the cores and formations as they stand, and not by the she
 
 test "the offer outlasts a refused import and a restart, and is for any curator" {
   play(() => {
-    (curator, (deputy, _)) = (list_and_import(), invited("di", :curator))
+    (curator, deputy) = (list_and_import(), invited("di", :curator))
     import_rows(curator, "Gorse,3,Coal")
     expect import_rows(curator, "Ash,3,Coal") fails e and e.kind is :invalid
     kill()
@@ -188,7 +188,7 @@ test "the offer outlasts a refused import and a restart, and is for any curator"
 
 test "an undo is refused after another import, even one that has been undone" {
   play(() => {
-    (curator, (deputy, _)) = (list_and_import(), invited("di", :curator))
+    (curator, deputy) = (list_and_import(), invited("di", :curator))
     import_rows(deputy, "Gorse,3,Coal")
     expect_refused(curator, 1, is_not_latest)
     expect shelved_names(curator).size == 6
@@ -214,7 +214,7 @@ test "an undo that's sent again removes nothing, even once the same sheet is bac
 test "only a curator undoes an import" {
   play(() => {
     curator = list_and_import()
-    expect joined("ann").send(undoing(curator)) fails e
+    expect invited("ann").send(undoing(curator)) fails e
       and e.message == "Only the curator can change the catalog."
     expect anonymous().send(undoing(curator)) fails e and e.kind is :signed_out
     expect offered(curator) == 3
@@ -248,7 +248,7 @@ test "an undo leaves a withdrawal, and a round that has ended, as they were" {
 }
 
 fn dispose_of(curator: TestClient, name: Str) {
-  vote(joined("ann"), name, :release)
+  vote(invited("ann"), name, :release)
   expect curator.send(approval(curator)) == 1
 }
 
@@ -280,7 +280,7 @@ test "an undo is refused while it has the example that a disposal relied on" {
 test "a list that was shown before an undo can't be approved after it" {
   play(() => {
     curator = list_and_import()
-    vote(joined("ann"), "Birch", :release)
+    vote(invited("ann"), "Birch", :release)
     approving = approval(curator)
     curator.send(undoing(curator))
     expect curator.send(approving) fails e and e.code == "changed_elsewhere"
@@ -334,7 +334,7 @@ test "the curator is asked first, and cancelling changes nothing" with test_tabs
 
 test "the question counts votes and remarks, and those that come later go too" with test_tabs {
   play(() => {
-    (curator, ann, bo) = (list_and_import(), joined("ann"), joined("bo"))
+    (curator, ann, bo) = (list_and_import(), invited("ann"), invited("bo"))
     tab = curator.open_tab("/cores/import")
     vote(ann, "Cedar", :release)
     vote(bo, "Cedar", :keep)
@@ -354,7 +354,7 @@ test "the question counts votes and remarks, and those that come later go too" w
 test "a curator who confirms after another import is told why it's refused" with test_tabs {
   has_caught_up = each(false, true)
   play(() => {
-    (curator, (deputy, _)) = (list_and_import(), invited("di", :curator))
+    (curator, deputy) = (list_and_import(), invited("di", :curator))
     tab = curator.open_tab("/cores/import")
     tab.click("Undo this import")
     import_rows(deputy, "Gorse,3,Coal")
@@ -374,7 +374,7 @@ test "a curator who confirms after another import is told why it's refused" with
 
 test "the question is taken away, with a notice, if someone else undoes the import" with test_tabs {
   play(() => {
-    (curator, (deputy, _)) = (list_and_import(), invited("di", :curator))
+    (curator, deputy) = (list_and_import(), invited("di", :curator))
     tab = curator.open_tab("/cores/import")
     tab.click("Undo this import")
     deputy.send(undoing(deputy))

@@ -2,9 +2,10 @@
 // salt.
 import extra/data_table { Query }
 import server/scenarios { TestClient }
-import ./account { joined, signed_in }
+import ./account { signed_in }
 import ./catalog { add_core }
 import ./cores { CoreRow }
+import ./people { invited }
 import ./proposal { aim_for }
 import ./voting { vote }
 
@@ -23,7 +24,7 @@ pub fn stock_shelves() -> TestClient {
 // Lists the cores and has them voted on. Returns the curator, and Ann, who is one of the voters.
 // The margins are Ash 3, Birch 2, Cedar 1, Dale 1, Elm 1 and Fir 0.
 pub fn hold_vote() -> (TestClient, TestClient) {
-  (curator, ann, bo, cy) = (stock_shelves(), joined("ann"), joined("bo"), joined("cy"))
+  (curator, ann, bo, cy) = (stock_shelves(), invited("ann"), invited("bo"), invited("cy"))
   for name in ["Ash", "Birch", "Cedar", "Dale", "Elm", "Fir"] { vote(ann, name, :release) }
   for name in ["Ash", "Birch", "Cedar"] { vote(bo, name, :release) }
   vote(cy, "Ash", :release)
@@ -52,7 +53,7 @@ pub fn stock_three_cores() -> TestClient {
 // A small collection whose list is empty. Ann and Bo would release Ash 1, but it's the last Coal.
 // Returns the curator and Ann.
 pub fn spare_ash_for_coal() -> (TestClient, TestClient) {
-  (curator, ann, bo) = (signed_in("curator"), joined("ann"), joined("bo"))
+  (curator, ann, bo) = (signed_in("curator"), invited("ann"), invited("bo"))
   _ = add_core(curator, "Ash 1", 10, "Chalk,Coal")
   _ = add_core(curator, "Birch 2", 5, "Chalk")
   aim_for(curator, 10)

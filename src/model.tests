@@ -4,7 +4,7 @@ import calls { Edit, Seen }
 import server/scenarios { TestClient, kill, start, wait }
 import ../share/values
 import ../share/votes { Choice }
-import ./account { joined, signed_in }
+import ./account { signed_in }
 import ./catalog { details }
 import ./cores
 import ./disposals
@@ -13,6 +13,7 @@ import ./history
 import ./imports
 import ./library { row_of }
 import ./main { play }
+import ./people { invited }
 import ./proposal { SparedCore, TakenCore, aim_for }
 import ./rounds { records_of, too_few_votes }
 import ./voting { voting_on }
@@ -458,7 +459,7 @@ test "the server agrees with the model through an import and its undoing" (
 
 fn compare_on(actions: [Action]) {
   play(() => {
-    var library = Library { curator: signed_in("curator"), voters: [joined("ann"), joined("bo")] }
+    var library = Library { curator: signed_in("curator"), voters: [invited("ann"), invited("bo")] }
     var model = Model {}
     for i, action in actions {
       if action.core() is not none and model.cores.is_empty() { continue }

@@ -6,12 +6,12 @@ import ./people
 import ./reset
 import ./roles { Role }
 
-// Returns someone whom the curator has invited, and their account's id.
-pub fn invited(name: Str, role: Role = :geologist) -> (TestClient, Text) {
+// Has the curator invite someone, who chooses a password by the mailed link and signs in.
+pub fn invited(name: Str, role: Role = :geologist) -> TestClient {
   (curator, since) = (signed_in("curator"), checkpoint())
   curator.send(Server.people.invite(name, "{name.lower_ascii()}@example.com", role))
   anonymous().send(Server.reset.set_password(mailed_code(name, since), "a-password"))
-  (signed_in(name.lower_ascii()), id_of(curator, name))
+  signed_in(name.lower_ascii())
 }
 
 pub fn id_of(curator: TestClient, name: Str) -> Text {
@@ -54,13 +54,14 @@ test "a deleted invitation's link is refused, and its address can be invited aga
     expect anonymous().send(Server.reset.set_password(old_code, "a-password")) fails e
       and e.message == "This link has been used or has expired."
 
-    expect invited("Bo").0.send(Server.account.my_name()) == "Bo"
+    expect invited("Bo").send(Server.account.my_name()) == "Bo"
   })
 }
 
 test "a geologist can't invite anyone, give a role or disable anyone" with scenarios {
   play(() => {
-    ((ann, ann_id), (_, bo_id)) = (invited("ann"), invited("bo"))
+    (curator, ann, _) = (signed_in("curator"), invited("ann"), invited("bo"))
+    (ann_id, bo_id) = (id_of(curator, "ann"), id_of(curator, "bo"))
     inviting = Server.people.invite("cy", "cy@example.com", :geologist)
     expect ann.send(inviting) fails e and e.kind is :forbidden
     expect ann.send(Server.people.set_role(ann_id, :curator)) fails e and e.kind is :forbidden
@@ -70,7 +71,8 @@ test "a geologist can't invite anyone, give a role or disable anyone" with scena
 
 test "a curator can disable another, even the first, but not themselves" with scenarios {
   play(() => {
-    ((ann, ann_id), first) = (invited("ann", :curator), signed_in("curator"))
+    (ann, first) = (invited("ann", :curator), signed_in("curator"))
+    ann_id = id_of(first, "ann")
     ann.send(Server.people.set_disabled(id_of(ann, "curator"), true))
     expect first.send(Server.people.list()) fails e and e.kind is :signed_out
     expect ann.send(Server.people.set_disabled(ann_id, true)) fails e and e.kind is :forbidden

@@ -1,9 +1,10 @@
 import test_tabs { css }
 import server/scenarios { TestClient, becomes_true }
-import ./account { joined, signed_in }
+import ./account { signed_in }
 import ./catalog
 import ./library { hold_vote }
 import ./main { play }
+import ./people { invited }
 import ./voting { vote }
 
 with scenarios
@@ -56,7 +57,7 @@ test "a list that falls short says so, and follows the votes as they come" with 
 // The planner breaks a tie by id, so this tests that an import's ids follow its rows.
 test "of cores that tie, the one on the earlier row of an import goes first" {
   play(() => {
-    (curator, ann) = (signed_in("curator"), joined("ann"))
+    (curator, ann) = (signed_in("curator"), invited("ann"))
     names = ["Oak", "Ash", "Yew", "Elm", "Box", "Fir"]
     rows = names.map(name => "{name},1,Chalk").join("\n")
     _ = curator.send(Server.catalog.import_cores("name,boxes,formations\n{rows}"))
@@ -70,7 +71,7 @@ test "of cores that tie, the one on the earlier row of an import goes first" {
 
 test "only the curator sets the target, and it can't be negative" with test_tabs {
   play(() => {
-    ann = joined("ann")
+    ann = invited("ann")
     expect aim_for(ann, 5) fails e
       and e.message == "Only the curator can set how many boxes must go."
     tab = ann.open_tab("/proposal")

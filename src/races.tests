@@ -5,7 +5,7 @@ import tasks
 import extra/data_table { Query }
 import server/scenarios { Reply, TestClient }
 import ../share/votes { Choice, Tally }
-import ./account { joined, signed_in }
+import ./account { signed_in }
 import ./catalog { details, shelved_names }
 import ./cores { CoreRow }
 import ./disposals { approval }
@@ -14,6 +14,7 @@ import ./history
 import ./imports { undoing }
 import ./library { row_of }
 import ./main { play }
+import ./people { invited }
 import ./proposal
 import ./remarks
 import ./rounds { close_round, opening, records_of, tomorrow_at, withdrawing }
@@ -35,7 +36,7 @@ data Pair { curator: TestClient, ann: TestClient, ash: CoreRow, elm: CoreRow }
 
 // Ash and Elm are the only cores of the salt, and Ann's vote has put Ash on the list.
 fn list_one_of_two() -> Pair {
-  (curator, ann) = (signed_in("curator"), joined("ann"))
+  (curator, ann) = (signed_in("curator"), invited("ann"))
   _ = curator.send(Server.catalog.import_cores("name,boxes,formations\nAsh,2,Salt\nElm,1,Salt"))
   rows = curator.send(Server.cores.list(Query {})).rows
   ann.send(voting_on(rows[0], :release))
@@ -91,7 +92,7 @@ test "of an approval and a new target, the record has the target that was shown"
 
 test "of two people who take the same name, just one gets it" (delays: [Delay; 2]) {
   play(() => {
-    people = [joined("ann"), joined("bo")]
+    people = [invited("ann"), invited("bo")]
     renamings = [
       Server.account.rename(Edit.of("ann", "Lee")),
       Server.account.rename(Edit.of("bo", "LEE")),

@@ -1,10 +1,10 @@
 import calls { Seen }
 import test_tabs { css }
 import server/scenarios
-import ./account { joined }
 import ./disposals { approval }
 import ./library { hold_vote, row_of, stock_shelves }
 import ./main { play }
+import ./people { invited }
 import ./proposal { aim_for }
 import ./catalog
 
@@ -12,7 +12,7 @@ with scenarios
 
 test "a core's remarks are signed and in order, and only an author takes one back" with test_tabs {
   play(() => {
-    (curator, ann) = (stock_shelves(), joined("ann"))
+    (curator, ann) = (stock_shelves(), invited("ann"))
     ash = row_of(ann, "Ash").id
     curator.send(Server.remarks.add(ash, "The boxes are damp."))
     curator.send(Server.remarks.add(row_of(ann, "Elm").id, "This is about another core."))

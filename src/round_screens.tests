@@ -2,12 +2,13 @@
 import calls { Seen }
 import test_tabs { BrowserTab, css, open_blank_tab }
 import server/scenarios { becomes_true, wait }
-import ./account { joined, sign_in_by_form, signed_in }
+import ./account { sign_in_by_form, signed_in }
 import ./catalog
 import ./formations
 import ./disposals { approval }
 import ./library { row_of, stock_shelves }
 import ./main { play }
+import ./people { invited }
 import ./rounds {
   abandon_round, close_round, hold_spring, opening, records_of, round_of, tomorrow_at, wait_until,
   withdrawing,
@@ -190,7 +191,7 @@ test "the form says why a round wasn't opened, and keeps the picks" {
 
     tab.visit("/rounds/new")
     expect tab.is_visible("Spring hasn't ended, so no other round can open yet.")
-    expect joined("ann").open_tab("/rounds/new").is_visible("Only the curator can open a round.")
+    expect invited("ann").open_tab("/rounds/new").is_visible("Only the curator can open a round.")
   })
 }
 

@@ -3,7 +3,7 @@ import time
 import server/scenarios { Call, TestClient, anonymous, kill, move_clock, start, wait }
 import ../share/round_terms { CurrentRound, why_no_vote }
 import ../share/votes { Tally }
-import ./account { joined, recovered, signed_in }
+import ./account { recovered, signed_in }
 import ./catalog { add_core, correct, details, shelved_names }
 import ./disposals { approval }
 import ./history
@@ -75,7 +75,7 @@ pub data Spring { curator: TestClient, ann: TestClient, bo: TestClient, cy: Test
 // Opens Spring, with every core but Fir and a quorum of 2, until 17:00 tomorrow. The votes to
 // release and to keep are then Ash 3-0, Birch 2-0, Cedar 2-1, Dale 1-0, Elm 2-0 and Fir 1-0.
 pub fn hold_spring() -> Spring {
-  (curator, ann, bo, cy) = (signed_in("curator"), joined("ann"), joined("bo"), joined("cy"))
+  (curator, ann, bo, cy) = (signed_in("curator"), invited("ann"), invited("bo"), invited("cy"))
   rows = """
     name,boxes,formations
     Ash,10,Chalk;Coal
@@ -367,7 +367,7 @@ test "votes outlast their rounds, and the past rounds are kept, newest first" {
 
 test "a withdrawn core keeps its votes and is an example, and its record never changes" {
   play(() => {
-    (Spring { curator, ann, .. }, (deputy, _)) = (hold_spring(), invited("di", :curator))
+    (Spring { curator, ann, .. }, deputy) = (hold_spring(), invited("di", :curator))
     close_round(curator)
     approving = approval(curator)
     deputy.send(withdrawing(deputy, "Birch", "On loan to the museum"))
@@ -448,7 +448,7 @@ test "until its first round, a library is voted on and approved as before" {
 
 test "approval fails if a round has opened since, though the list is the same" {
   play_before_rounds(curator => {
-    (approving, (deputy, _)) = (approval(curator), invited("di", :curator))
+    (approving, deputy) = (approval(curator), invited("di", :curator))
     _ = deputy.send(opening(deputy, "Spring", "Ash Birch Cedar Dale Elm Fir", 1, tomorrow_at(17)))
     close_round(deputy)
     expect proposed(curator) == old_list

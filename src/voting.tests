@@ -3,12 +3,12 @@ import test_tabs { css }
 import server/scenarios { TestClient, anonymous, becomes_true, wait }
 import server/two_worlds
 import ../share/votes { Tally }
-import ./account { joined }
 import ./catalog { details }
 import ./cores { CoreRow }
 import ./disposals { approval }
 import ./library { hold_vote, row_of, stock_shelves }
 import ./main { play }
+import ./people { invited }
 import ./proposal { aim_for }
 import ./races { Delay, race }
 import ./rounds { opening, tomorrow_at, withdrawing }
@@ -27,7 +27,7 @@ pub fn vote(geologist: TestClient, core_name: Str, choice: Choice?) {
 
 test "a geologist has one vote on a core, which they can change or take back" {
   play(() => {
-    (_, ann, bo) = (stock_shelves(), joined("ann"), joined("bo"))
+    (_, ann, bo) = (stock_shelves(), invited("ann"), invited("bo"))
     vote(bo, "Ash", :release)
     vote(ann, "Ash", :release)
     vote(ann, "Ash", :release)
@@ -54,7 +54,7 @@ test "neither the curator nor a visitor can vote" {
 
 test "a vote is refused if its core has since been corrected or removed" {
   play(() => {
-    (curator, ann) = (stock_shelves(), joined("ann"))
+    (curator, ann) = (stock_shelves(), invited("ann"))
     elm = row_of(ann, "Elm")
     correction = calls.Edit.of(details("Elm", 5, "Chalk"), details("Elm", 5, "Coal"))
     _ = curator.send(Server.catalog.update(elm.id, [], correction))
@@ -69,7 +69,7 @@ test "a vote is refused if its core has since been corrected or removed" {
 test "four geologists vote at once, twice each, and each is counted once" (delays: [Delay; 8]) {
   play(() => {
     ash = row_of(stock_shelves(), "Ash")
-    voters = ["ann", "bo", "cy", "di"].map(name => joined(name))
+    voters = ["ann", "bo", "cy", "di"].map(name => invited(name))
     replies = race(delays, i => {
       voters[i % 4].post_call(voting_on(ash, if i % 4 == 0 { :keep } else { :release }))
     })
@@ -83,7 +83,7 @@ test "four geologists vote at once, twice each, and each is counted once" (delay
 test "nobody else can tell which of two geologists voted to release" {
   set_time_limit(5m)
   two_worlds.run(play, worlds => {
-    (curator, ann, bo, cy) = (stock_shelves(), joined("ann"), joined("bo"), joined("cy"))
+    (curator, ann, bo, cy) = (stock_shelves(), invited("ann"), invited("bo"), invited("cy"))
     ash = row_of(curator, "Ash")
     _ = worlds.secretly_either(
       owner: ann,
@@ -117,7 +117,7 @@ test "nobody else can tell which of two geologists voted to release" {
 
 test "a vote shows on the voter's page, and in the totals on everyone else's" with test_tabs {
   play(() => {
-    (curator, ann, bo) = (stock_shelves(), joined("ann"), joined("bo"))
+    (curator, ann, bo) = (stock_shelves(), invited("ann"), invited("bo"))
     vote(bo, "Ash", :release)
     vote(bo, "Fir", :keep)
     (tab, office) = (ann.open_tab("/"), curator.open_tab("/"))
@@ -137,7 +137,7 @@ test "a vote shows on the voter's page, and in the totals on everyone else's" wi
 
 test "a geologist can list the cores that they haven't voted on" with test_tabs {
   play(() => {
-    (_, ann) = (stock_shelves(), joined("ann"))
+    (_, ann) = (stock_shelves(), invited("ann"))
     vote(ann, "Ash", :keep)
     vote(ann, "Cedar", :release)
     tab = ann.open_tab("/")
@@ -150,7 +150,7 @@ test "a geologist can list the cores that they haven't voted on" with test_tabs 
 
 test "a vote counts once, whatever the network does" with test_tabs {
   play(() => {
-    (_, ann) = (stock_shelves(), joined("ann"))
+    (_, ann) = (stock_shelves(), invited("ann"))
     tab = ann.open_tab("/cores/{row_of(ann, "Ash").id}")
     tab.set_network(each(:lost_request(1), :lost_reply(1), :repeat(5s)))
     tab.click("Keep Ash")
@@ -176,7 +176,7 @@ test "each button casts the vote that it names, in place of an earlier one" with
 
 test "the first vote after a core is corrected on the screen is stopped" with test_tabs {
   play(() => {
-    (curator, ann) = (stock_shelves(), joined("ann"))
+    (curator, ann) = (stock_shelves(), invited("ann"))
     elm = row_of(ann, "Elm").id
     tab = ann.open_tab("/cores/{elm}")
     correction = calls.Edit.of(details("Elm", 5, "Chalk"), details("Elm", 5, "Coal"))

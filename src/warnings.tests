@@ -2,7 +2,7 @@
 import test_tabs { BrowserTab, css }
 import server/scenarios { TestClient, wait }
 import ../share/votes { Tally }
-import ./account { joined, signed_in }
+import ./account { signed_in }
 import ./catalog { add_core, correct, details, formations_field }
 import ./formations
 import ./library { formations_of, row_of, stock_three_cores }
@@ -47,7 +47,7 @@ test "a formation that's typed but not entered clears no votes until the curator
   set_time_limit(2m)
   press = each(Press.all)
   play(() => {
-    (curator, ann, bo) = (signed_in("curator"), joined("ann"), joined("bo"))
+    (curator, ann, bo) = (signed_in("curator"), invited("ann"), invited("bo"))
     _ = add_core(curator, "Elm", 5, "Chalk")
     _ = curator.send(opening(curator, "Spring", "Elm", 2, tomorrow_at(17)))
     for geologist in [ann, bo] { vote(geologist, "Elm", :release) }
@@ -104,7 +104,7 @@ test "a correction that needs no warning is saved in one click" {
 
 test "a vote that arrives while the curator is being asked is cleared too" {
   play(() => {
-    (curator, ann) = (stock_three_cores(), joined("ann"))
+    (curator, ann) = (stock_three_cores(), invited("ann"))
     tab = edit_form(curator, "Ash")
     tab.click("Remove: Coal")
     tab.click("Save")
@@ -119,7 +119,7 @@ test "a vote that arrives while the curator is being asked is cleared too" {
 test "a name that's refused after a yes is marked at its field" {
   play(() => {
     curator = stock_three_cores()
-    vote(joined("ann"), "Ash", :keep)
+    vote(invited("ann"), "Ash", :keep)
     tab = edit_form(curator, "Ash")
     tab.type("Name", "birch")
     tab.click("Save")
@@ -134,7 +134,7 @@ test "a yes doesn't cover what another curator does while it's being asked for" 
     ("Ash", details("Ash", 10, "Chalk,Coal,Peat"), "changed"),
   )
   play(() => {
-    (curator, (deputy, _)) = (stock_three_cores(), invited("di", :curator))
+    (curator, deputy) = (stock_three_cores(), invited("di", :curator))
     tab = edit_form(curator, "Ash")
     for formation in ["Chalk", "Coal"] { tab.click("Remove: {formation}") }
     tab.type(formations_field(), "Basalt")
@@ -188,7 +188,7 @@ test "one press saves a correction just if it loses nothing, and otherwise the c
   if has_vote and correction.is_another_core { warnings.push("will clear 1 vote") }
   play(() => {
     curator = stock_three_cores()
-    if has_vote { vote(joined("ann"), "Ash", :release) }
+    if has_vote { vote(invited("ann"), "Ash", :release) }
     reading = Server.cores.one(row_of(curator, "Ash").id)
     before = curator.send(reading)
     tab = edit_form(curator, "Ash")
