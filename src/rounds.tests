@@ -168,7 +168,10 @@ test "a round isn't opened on terms that are out of range, or with a core that h
     (ash, later) = (row_of(curator, "Ash").id, tomorrow_at(99))
     expect curator.send(Server.rounds.open([], "Summer", 1, later)) fails e
       and e.message == shortlist_limits
-    expect curator.send(Server.rounds.open([ash], "Summer", 1, Clock.now())) fails e
+
+    // A change's time is in whole milliseconds, so any fraction could still be in its future.
+    now = Moment.epoch() + Duration.from_ms(Clock.now().ms())
+    expect curator.send(Server.rounds.open([ash], "Summer", 1, now)) fails e
       and e.message == "Choose a closing time in the future."
 
     with_dale = opening(curator, "Summer", "Ash Dale", 1, later)
