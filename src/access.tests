@@ -4,6 +4,7 @@ import server/two_worlds
 import ./account { signed_in }
 import ./catalog { add_core }
 import ./disposals { approval }
+import ./imports { import_rows }
 import ./main { play }
 import ./people { id_of, invited }
 import ./proposal { aim_for }
@@ -28,9 +29,8 @@ test "only a curator can tell what a geologist's email address is" with scenario
       () => curator.post_call(Server.people.invite("Ann", "ann@example.com", :geologist)),
       () => curator.post_call(Server.people.invite("Ann", "amy@example.com", :geologist)),
     )
-    importing = Server.catalog.import_cores("name,boxes,formations\nAsh,3,Chalk")
-    expect bo.send(importing) fails e and e.kind is :forbidden
-    _ = curator.send(importing)
+    expect import_rows(bo, "Ash,3,Chalk") fails e and e.kind is :forbidden
+    import_rows(curator, "Ash,3,Chalk")
     vote(bo, "Ash", :keep)
     expect bo.send(approval(bo)) fails e and e.kind is :forbidden
   })
@@ -51,10 +51,10 @@ fn set_up_users(name: Str) -> Customer {
   curator.send(Server.people.set_disabled(id_of(curator, "left-{name}"), true))
   _ = add_core(curator, "Core of {name}", 3, "Chalk")
   vote(geologist, "Core of {name}", :release)
-  _ = curator.send(Server.catalog.import_cores("name,boxes,formations\nSpare of {name},3,Chalk"))
+  import_rows(curator, "Spare of {name},3,Chalk")
   aim_for(curator, 3)
   _ = curator.send(approval(curator))
-  _ = curator.send(Server.catalog.import_cores("name,boxes,formations\nSlip of {name},3,Peat"))
+  import_rows(curator, "Slip of {name},3,Peat")
   Customer {
     people: [copy geologist],
     staff: [curator],

@@ -1,4 +1,4 @@
-import test_tabs { css, role }
+import test_tabs { BrowserTab, css, role }
 import extra/data_table { Query }
 import server/scenarios { TestClient, anonymous, becomes_true, kill, start }
 import ./account { signed_in }
@@ -25,6 +25,10 @@ pub fn correct(curator: TestClient, name: Str, corrected: CoreDetails) {
   core = curator.send(Server.cores.one(row_of(curator, name).id))
   warned_of = core.row.layers.filter(layer => layer.examples == 1).map(layer => layer.id)
   _ = curator.send(Server.catalog.update(core.row.id, warned_of, Edit.of(core.details, corrected)))
+}
+
+pub fn remove_core(curator: TestClient, name: Str) {
+  curator.send(Server.catalog.remove(Seen.of(row_of(curator, name))))
 }
 
 pub fn shelved_names(reader: TestClient) -> List<Text> {
@@ -96,6 +100,10 @@ test "a core can't be edited or removed by a geologist, or from a page that's be
 
 // ## Through the page
 
+pub fn edit_form(curator: TestClient, name: Str) -> BrowserTab {
+  curator.open_tab("/cores/{row_of(curator, name).id}/edit")
+}
+
 pub fn formations_field() -> Text { css("#formations") }
 
 test "the curator lists a core, and is told what's wrong on the way" with test_tabs {
@@ -155,7 +163,7 @@ test "a core is saved with the formations that were typed, however each was ende
   play(() => {
     curator = stock_shelves()
     _ = add_core(curator, "Hazel", 3, "{known_name},Blue Clay,Blue Lias,Upper Chalk")
-    tab = curator.open_tab("/cores/{row_of(curator, "Elm").id}/edit")
+    tab = edit_form(curator, "Elm")
     for name in typed + [Text("Chalk")] {  // Elm already has that one.
       tab.type(formations_field(), name)
       tab.press(ending)
@@ -205,7 +213,7 @@ test "a core isn't removed if the curator backs out, or has missed a vote on it"
 test "the curator is warned before a correction drops a formation's only core" with test_tabs {
   play(() => {
     curator = stock_shelves()
-    tab = curator.open_tab("/cores/{row_of(curator, "Ash").id}/edit")
+    tab = edit_form(curator, "Ash")
     expect tab.count(css(".alert")) == 0
     tab.click("Remove: Coal")
     expect tab.has_text(css(".alert"), "This is the only core held of Coal.")

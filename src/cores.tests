@@ -2,6 +2,7 @@ import test_tabs { css, open_tab }
 import server/scenarios
 import ./account { signed_in }
 import ./disposals { approval }
+import ./imports { import_rows }
 import ./library { hold_vote, row_of, stock_shelves }
 import ./main { play }
 import ./people { invited }
@@ -40,7 +41,7 @@ test "the list is in order of name, whatever the capitals, and with numbers by t
   play(() => {
     curator = signed_in("curator")
     rows = "Core 10,1,Chalk\nCore 2,1,Chalk\nash,1,Chalk\nBirch,1,Chalk"
-    _ = curator.send(Server.catalog.import_cores("Name,Boxes,Formations\n{rows}"))
+    import_rows(curator, rows)
     expect curator.open_tab("/").texts(css("td .titled a")) == ["ash", "Birch", "Core 2", "Core 10"]
   })
 }

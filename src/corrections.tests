@@ -1,10 +1,9 @@
 // What a correction does to a core's votes, and to the formations that it was the only core of.
-import calls { Seen }
 import test_tabs { css }
 import server/scenarios { TestClient, becomes_true, kill, start, wait }
 import ../share/values
 import ../share/votes { Tally }
-import ./catalog { correct, details, formations_field }
+import ./catalog { correct, details, edit_form, formations_field, remove_core }
 import ./formations { rename_formation }
 import ./library { proposed, row_of, spare_ash_for_coal }
 import ./main { play }
@@ -102,7 +101,7 @@ test "the form warns of votes for a new name or an added formation, if there are
     with test_tabs {
   play(() => {
     (curator, ann) = spare_ash_for_coal()
-    tab = curator.open_tab("/cores/{row_of(ann, "Birch 2").id}/edit")
+    tab = edit_form(curator, "Birch 2")
     if each(true, false) {
       tab.type("Name", "Elm 9")
     } else {
@@ -119,7 +118,7 @@ test "the form warns of votes for a new name or an added formation, if there are
 test "the form doesn't warn of votes for a respelling, boxes or a new order" with test_tabs {
   play(() => {
     (curator, ann) = spare_ash_for_coal()
-    tab = curator.open_tab("/cores/{row_of(ann, "Ash 1").id}/edit")
+    tab = edit_form(curator, "Ash 1")
     tab.type("Name", "ASH-1")
     tab.type("Boxes", "12")
     tab.click("Remove: Chalk")
@@ -135,7 +134,7 @@ test "the form doesn't warn of votes for a respelling, boxes or a new order" wit
 
 test "the form tells apart two saved formations whose names now match" with test_tabs {
   play_on_old_library(curator => {
-    tab = curator.open_tab("/cores/{row_of(curator, "--").id}/edit")
+    tab = edit_form(curator, "--")
     tab.type("Boxes", "2")
     expect tab.count(css(".alert")) == 0
     tab.click("Save")
@@ -159,7 +158,7 @@ test "a correction is refused if another curator's has left it a formation's onl
   play(() => {
     ((curator, ann), deputy) = (spare_ash_for_coal(), invited("di", :curator))
     correct(curator, "Birch 2", details("Birch 2", 5, "Chalk,Coal"))
-    tab = curator.open_tab("/cores/{row_of(ann, "Ash 1").id}/edit")
+    tab = edit_form(curator, "Ash 1")
     tab.click("Remove: Coal")
     tab.type("Locality", "Kent")
     expect not tab.is_visible(coal_warning)
@@ -239,6 +238,6 @@ test "however and whenever its other core goes, a formation only leaves after a 
 fn lose_birchs_coal(curator: TestClient, loss: Loss) {
   match loss {
     :corrected => correct(curator, "Birch 2", details("Birch 2", 5, "Chalk"))
-    :removed => curator.send(Server.catalog.remove(Seen.of(row_of(curator, "Birch 2"))))
+    :removed => remove_core(curator, "Birch 2")
   }
 }

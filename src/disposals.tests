@@ -4,9 +4,10 @@ import server/scenarios { TestClient, anonymous, becomes_true, kill, start, wait
 import ../share/values { BoxCount }
 import ../share/votes { Tally }
 import ./account { signed_in }
-import ./catalog { add_core, details, shelved_names }
+import ./catalog { add_core, details, remove_core, shelved_names }
 import ./formations { Description }
 import ./history
+import ./imports { import_rows }
 import ./library { hold_vote, row_of }
 import ./main { play }
 import ./people { id_of, invited }
@@ -83,7 +84,7 @@ test "approval fails if anything has changed since the list was shown" {
   play(() => {
     (curator, ann) = hold_vote()
     aim_for(curator, 30)
-    (approving, elm) = (approval(curator), row_of(curator, "Elm"))
+    approving = approval(curator)
     match each(Meanwhile.all) {
       :new_vote => vote(ann, "Fir", :keep)
       :vote_changed_back => {
@@ -93,17 +94,15 @@ test "approval fails if anything has changed since the list was shown" {
       :new_core => _ = add_core(curator, "Gorse", 1, "Chalk")
       :new_core_removed => {
         _ = add_core(curator, "Gorse", 1, "Chalk")
-        curator.send(Server.catalog.remove(Seen.of(row_of(curator, "Gorse"))))
+        remove_core(curator, "Gorse")
       }
-      :imported_core => {
-        _ = curator.send(Server.catalog.import_cores("name,boxes,formations\nGorse,1,Chalk"))
-      }
+      :imported_core => import_rows(curator, "Gorse,1,Chalk")
       :correction => correct_elm(curator, 5, 6)
       :correction_changed_back => {
         correct_elm(curator, 5, 6)
         correct_elm(curator, 6, 5)
       }
-      :removal => curator.send(Server.catalog.remove(Seen.of(elm)))
+      :removal => remove_core(curator, "Elm")
       :formation_renamed => describe_coal(curator, about => { about.name = "Lignite" })
       :formation_dated => describe_coal(curator, about => { about.period = :permian })
       :formation_changed_back => {
@@ -134,8 +133,8 @@ test "a call that changes nothing about the list doesn't hold up approval" {
     describe_coal(curator, _ => {})
     aim_for(curator, 30)
     _ = ann.send(Server.account.rename(Edit.of("ann", "Ann Lee")))
-    half_valid = "name,boxes,formations\nGorse,1,Flint\nAsh,1,Chalk"
-    expect curator.send(Server.catalog.import_cores(half_valid)) fails e and e.kind is :invalid
+    half_valid = "Gorse,1,Flint\nAsh,1,Chalk"
+    expect import_rows(curator, half_valid) fails e and e.kind is :invalid
     expect curator.send(approving) == 1
   })
 }
@@ -221,7 +220,7 @@ test "a core that has gone can still be remarked on, and its name can't be used 
 
     refusal = "There's already a core called Ash."
     expect add_core(curator, "ASH", 10, "Chalk") fails e and e.message == refusal
-    expect curator.send(Server.catalog.import_cores("Name,Boxes,Formations\nASH,10,Chalk")) fails e
+    expect import_rows(curator, "ASH,10,Chalk") fails e
       and e.message == "Nothing was imported. Line 2: {refusal}"
   })
 }
@@ -237,7 +236,7 @@ test "the example that a disposal relied on can't be edited away or removed" {
     change = Edit.of(details("Cedar", 30, "Clay,Salt"), details("Cedar", 30, "Clay"))
     expect curator.send(Server.catalog.update(cedar.id, [], change)) fails e
       and e.message == refusal
-    expect curator.send(Server.catalog.remove(Seen.of(cedar))) fails e and e.message == refusal
+    expect remove_core(curator, "Cedar") fails e and e.message == refusal
   })
 }
 

@@ -2,8 +2,8 @@
 import test_tabs { BrowserTab, css, role }
 import server/scenarios { TestClient }
 import ./account { signed_in }
-import ./catalog { add_core, formations_field }
-import ./library { formations_of, proposed, row_of, stock_three_cores }
+import ./catalog { add_core, edit_form, formations_field }
+import ./library { formations_of, proposed, stock_three_cores }
 import ./main { play }
 import ./people { invited }
 import ./proposal { aim_for }
@@ -69,7 +69,7 @@ test "a comma ends a name, as the form says" {
 test "erasing a formation and pressing Enter takes it off, and puts none in its place" {
   play(() => {
     curator = stock_three_cores()
-    tab = curator.open_tab("/cores/{row_of(curator, "Ash").id}/edit")
+    tab = edit_form(curator, "Ash")
     tab.click("Chalk")
     tab.type(formations_field(), "")
     tab.press("enter")

@@ -1,7 +1,6 @@
-import calls { Seen }
 import test_tabs { css }
 import server/scenarios { TestClient, anonymous, kill, move_clock, start }
-import ./catalog { correct, details }
+import ./catalog { correct, details, remove_core }
 import ./library { hold_vote, proposed, row_of, spare_ash_for_coal, stock_shelves }
 import ./main { play }
 import ./people { invited }
@@ -80,7 +79,7 @@ test "the newest record is first, with the names as they stood, even if the cloc
     rename_formation(curator, "Coal", "Peat")
     expect proposed(ann) == ["Ash 1 is the last Peat"]
     move_clock(-1h)
-    curator.send(Server.catalog.remove(Seen.of(row_of(curator, "Ash 1"))))
+    remove_core(curator, "Ash 1")
     rename_formation(curator, "Chalk", "CHALK")
 
     expect ann.open_tab("/formations").texts(css(".records tbody td:last-child")) == [

@@ -1,4 +1,3 @@
-import calls { Edit }
 import csv
 import test_tabs { css }
 import extra/data_table { Query }
@@ -7,7 +6,8 @@ import ./account { signed_in }
 import ./catalog { correct, details }
 import ./cores
 import ./disposals { approval }
-import ./library { hold_vote, row_of }
+import ./imports { import_rows }
+import ./library { hold_vote }
 import ./main { play }
 import ./people { invited }
 import ./proposal { aim_for }
@@ -126,7 +126,7 @@ test "a long record is printed whole, with its formations' names and without its
   play(() => {
     (curator, ann) = (signed_in("curator"), invited("ann"))
     rows = List.filled_by(61, i => "Core {100 + i},1,Chalk;Gault Clay")
-    _ = curator.send(Server.catalog.import_cores("name,boxes,formations\n{rows.join("\n")}"))
+    import_rows(curator, rows.join("\n"))
     for row in ann.send(Server.cores.list(Query { page_size: 100 })).rows {
       ann.send(voting_on(row, :release))
     }

@@ -3,7 +3,7 @@ import test_tabs { css, role }
 import server/scenarios { TestClient, anonymous, becomes_true, kill, start, wait }
 import ../share/votes { Tally }
 import ./account { recovered, signed_in }
-import ./catalog { add_core, correct, details, shelved_names }
+import ./catalog { add_core, correct, details, remove_core, shelved_names }
 import ./cores
 import ./disposals { approval }
 import ./formations
@@ -21,9 +21,12 @@ with scenarios
 
 const three_cores = "Cedar,30,Clay;Salt\nDale,15,Clay\nElm,5,Chalk"
 
-fn import_rows(curator: TestClient, rows: Str) {
-  _ = curator.send(Server.catalog.import_cores("Name,Boxes,Formations\n{rows}"))
+// The call that imports these rows, under the three headings that every sheet needs.
+pub fn import_of(rows: Str) -> ExportCall<Int> {
+  Server.catalog.import_cores("Name,Boxes,Formations\n{rows}")
 }
+
+pub fn import_rows(curator: TestClient, rows: Str) { _ = curator.send(import_of(rows)) }
 
 // Ash and Birch are listed by hand, and Cedar, Dale and Elm are imported. Returns the curator.
 fn list_and_import() -> TestClient {
@@ -33,10 +36,6 @@ fn list_and_import() -> TestClient {
   _ = add_core(curator, "Birch", 20, "Chalk,Salt")
   import_rows(curator, three_cores)
   curator
-}
-
-fn remove_core(curator: TestClient, name: Str) {
-  curator.send(Server.catalog.remove(Seen.of(row_of(curator, name))))
 }
 
 // How many cores the offer is for, or none if there's no offer.
@@ -289,22 +288,17 @@ test "a list that was shown before an undo can't be approved after it" {
 
 // ## A library that was saved before there was an undo
 
-const state_0: [u8] = embed "../test/library_before_undo/state.0"
-const state_1: [u8] = embed "../test/library_before_undo/state.1"
-const state_end: [u8] = embed "../test/library_before_undo/state.end"
+const library_before_undo = embed "../test/library_before_undo/"
 
-// The release before undo saved those files, after the steps of `list_and_import`.
+// The release before undo saved that library, after the steps of `list_and_import`.
 test "an import from before there was an undo isn't offered, but the next one is" {
-  play_on(
-    [("data/state.0", state_0), ("data/state.1", state_1), ("data/state.end", state_end)],
-    () => {
-      curator = recovered("cleo")
-      expect offered(curator) is none
-      import_rows(curator, "Gorse,3,Coal")
-      curator.send(undoing(curator))
-      expect shelved_names(curator) == ["Ash", "Birch", "Cedar", "Dale", "Elm"]
-    },
-  )
+  play_on(library_before_undo, () => {
+    curator = recovered("cleo")
+    expect offered(curator) is none
+    import_rows(curator, "Gorse,3,Coal")
+    curator.send(undoing(curator))
+    expect shelved_names(curator) == ["Ash", "Birch", "Cedar", "Dale", "Elm"]
+  })
 }
 
 // ## The screen

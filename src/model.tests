@@ -10,7 +10,7 @@ import ./cores
 import ./disposals
 import ./formations
 import ./history
-import ./imports
+import ./imports { import_rows }
 import ./library { row_of }
 import ./main { play }
 import ./people { invited }
@@ -295,8 +295,7 @@ fn Library.apply(edit self, action: Action, new_name: Str) {
     }
     :import_two(first, second) => {
       names: List<Text> = ["{new_name}-0", "{new_name}-1"]
-      sheet = "Name,Boxes,Formations\n{first.row(names[0])}\n{second.row(names[1])}"
-      _ = @curator.send(Server.catalog.import_cores(sheet))
+      import_rows(@curator, "{first.row(names[0])}\n{second.row(names[1])}")
       for name in names { @ids.push(row_of(@curator, name).id) }
     }
     :undo => {

@@ -1,11 +1,12 @@
 // Which names are the same, in a form, in an import and in a library that was saved earlier.
-import calls { Edit, Seen }
+import calls { Edit }
 import server/scenarios { TestClient }
 import ../share/values
 import ../share/votes { Tally }
 import ./account { recovered, signed_in }
-import ./catalog { add_core, correct, details, shelved_names }
+import ./catalog { add_core, correct, details, remove_core, shelved_names }
 import ./formations { rename_formation }
+import ./imports { import_of, import_rows }
 import ./library { proposed, row_of, spare_ash_for_coal }
 import ./main { play, play_on }
 
@@ -68,8 +69,8 @@ test "an invisible character doesn't make a new formation" {
 test "an import can't list one core twice" {
   play(() => {
     (curator, _) = spare_ash_for_coal()
-    text = "Name,Boxes,Formations\nSt Marys 3,1,Coal\nSt. Mary's 3,1,Coal"
-    expect curator.send(Server.catalog.import_cores(text)) fails e
+    rows = "St Marys 3,1,Coal\nSt. Mary's 3,1,Coal"
+    expect import_rows(curator, rows) fails e
       and e.message == "Nothing was imported. Line 3: There's already a core called St Marys 3."
     expect shelved_names(curator) == ["Ash 1", "Birch 2"]
   })
@@ -77,20 +78,15 @@ test "an import can't list one core twice" {
 
 // ## A library that was saved before these rules
 
-const state_0: [u8] = embed "../test/old_library/state.0"
-const state_1: [u8] = embed "../test/old_library/state.1"
-const state_end: [u8] = embed "../test/old_library/state.end"
+const old_library = embed "../test/old_library/"
 
-// The release before these rules saved those files, with all that `spare_ash_for_coal` does and:
+// The release before these rules saved that library, with all that `spare_ash_for_coal` does and:
 // - Ash-1, with 10 boxes through Chalk and Coal.
 // - "--", with 1 box through `odd_salt`, Salt and a formation whose name is just U+200B.
 // - Cedar 3, with 1 box through `odd_salt`. Ann would keep both this and "--".
 // The scene is given the curator.
 pub fn play_on_old_library(scene: fn(TestClient)) {
-  play_on(
-    [("data/state.0", state_0), ("data/state.1", state_1), ("data/state.end", state_end)],
-    () => scene(recovered("curator")),
-  )
+  play_on(old_library, () => scene(recovered("curator")))
 }
 
 pub const odd_salt = "S\u{200b}alt"
@@ -108,7 +104,7 @@ test "cores whose saved names now match still open, and can be corrected or remo
       and e.message == "There's already a core called Ash 1."
     correct(curator, "Ash-1", details("ASH-1", 10, "Chalk,Coal"))
 
-    curator.send(Server.catalog.remove(Seen.of(row_of(curator, "ASH-1"))))
+    remove_core(curator, "ASH-1")
     expect proposed(curator) == ["Ash 1 is the last Coal"]
   })
 }
@@ -176,7 +172,7 @@ fn as_formation_name(pieces: [Piece]) -> List<Text> {
 // Returns whether the core was accepted.
 fn tries_listing(curator: TestClient, name: Str, formation: Str, imports: Bool) -> Bool {
   if imports {
-    importing = Server.catalog.import_cores("name,boxes,formations\n{name},1,{formation}")
+    importing = import_of("{name},1,{formation}")
     return curator.post_call(importing).status() == 200
   }
 

@@ -3,6 +3,7 @@ import server/scenarios
 import ./account { signed_in }
 import ./catalog { add_core, shelved_names }
 import ./formations { rename_formation }
+import ./imports { import_rows }
 import ./library { formations_of, row_of }
 import ./main { play }
 import ./cores
@@ -66,9 +67,9 @@ test "a formation in the catalog is imported by its name, even if that has a com
     curator = signed_in("curator")
     _ = add_core(curator, "Ash", 10, "Lias")
     rename_formation(curator, "Lias", "Lias, Lower")
-    _ = curator.send(Server.catalog.import_cores("Name,Boxes,Formations\nBirch,5,\"Lias, Lower\""))
-    upper = Server.catalog.import_cores("Name,Boxes,Formations\nCedar,5,\"Lias, Upper\"")
-    expect curator.send(upper) fails e and e.message.contains("Line 2: The new formation")
+    import_rows(curator, "Birch,5,\"Lias, Lower\"")
+    expect import_rows(curator, "Cedar,5,\"Lias, Upper\"") fails e
+      and e.message.contains("Line 2: The new formation")
     expect curator.send(Server.formations.list()).map(it => "{it.about.name}: {it.held}")
       == ["Lias, Lower: 2"]
   })
@@ -79,7 +80,7 @@ test "a semicolon separates formations, even if one in the catalog has it in its
     curator = signed_in("curator")
     _ = add_core(curator, "Ash", 10, "Lias")
     rename_formation(curator, "Lias", "Lias; Lower")
-    _ = curator.send(Server.catalog.import_cores("Name,Boxes,Formations\nBirch,5,\"Lias; Lower\""))
+    import_rows(curator, "Birch,5,\"Lias; Lower\"")
     expect curator.send(Server.formations.list()).map(it => "{it.about.name}: {it.held}")
       == ["Lias: 1", "Lias; Lower: 1", "Lower: 1"]
   })

@@ -1,7 +1,7 @@
 import test_tabs { css }
 import server/scenarios { TestClient, becomes_true }
 import ./account { signed_in }
-import ./catalog
+import ./imports { import_rows }
 import ./library { hold_vote }
 import ./main { play }
 import ./people { invited }
@@ -60,7 +60,7 @@ test "of cores that tie, the one on the earlier row of an import goes first" {
     (curator, ann) = (signed_in("curator"), invited("ann"))
     names = ["Oak", "Ash", "Yew", "Elm", "Box", "Fir"]
     rows = names.map(name => "{name},1,Chalk").join("\n")
-    _ = curator.send(Server.catalog.import_cores("name,boxes,formations\n{rows}"))
+    import_rows(curator, rows)
     for name in names.sorted() { vote(ann, name, :release) }
     aim_for(curator, 9)
     list = ann.send(Server.proposal.current())

@@ -11,7 +11,7 @@ import ./cores { CoreRow }
 import ./disposals { approval }
 import ./formations
 import ./history
-import ./imports { undoing }
+import ./imports { import_of, import_rows, undoing }
 import ./library { row_of }
 import ./main { play }
 import ./people { invited }
@@ -37,7 +37,7 @@ data Pair { curator: TestClient, ann: TestClient, ash: CoreRow, elm: CoreRow }
 // Ash and Elm are the only cores of the salt, and Ann's vote has put Ash on the list.
 fn list_one_of_two() -> Pair {
   (curator, ann) = (signed_in("curator"), invited("ann"))
-  _ = curator.send(Server.catalog.import_cores("name,boxes,formations\nAsh,2,Salt\nElm,1,Salt"))
+  import_rows(curator, "Ash,2,Salt\nElm,1,Salt")
   rows = curator.send(Server.cores.list(Query {})).rows
   ann.send(voting_on(rows[0], :release))
   _ = curator.send(Server.proposal.set_target(Edit.of(0, 3)))
@@ -244,7 +244,7 @@ test "an undo that arrives with another import never takes that one's cores" (de
   play(() => {
     curator = list_one_of_two().curator
     undo = undoing(curator)
-    importing = Server.catalog.import_cores("name,boxes,formations\nOak,2,Salt")
+    importing = import_of("Oak,2,Salt")
     replies =
       race(delays, i => if i == 0 { curator.post_call(importing) } else { curator.post_call(undo) })
 

@@ -1,12 +1,11 @@
-import calls { Seen }
 import test_tabs { css }
 import server/scenarios
+import ./catalog { remove_core }
 import ./disposals { approval }
 import ./library { hold_vote, row_of, stock_shelves }
 import ./main { play }
 import ./people { invited }
 import ./proposal { aim_for }
-import ./catalog
 
 with scenarios
 
@@ -27,7 +26,7 @@ test "a core's remarks are signed and in order, and only an author takes one bac
     tab.click("Take back")
     expect tab.texts(css(".remark p")) == ["The boxes are damp."]
 
-    curator.send(Server.catalog.remove(Seen.of(row_of(curator, "Ash"))))
+    remove_core(curator, "Ash")
     expect ann.send(Server.remarks.on_core(ash)).is_empty()
     expect ann.send(Server.remarks.add(ash, "Too late.")) fails e and e.kind is :not_found
   })

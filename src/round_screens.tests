@@ -1,11 +1,11 @@
 // What the screens show of a round, and how a curator runs one from them.
-import calls { Seen }
 import test_tabs { BrowserTab, css, open_blank_tab }
 import server/scenarios { becomes_true, wait }
 import ./account { sign_in_by_form, signed_in }
-import ./catalog
+import ./catalog { remove_core }
 import ./formations
 import ./disposals { approval }
+import ./imports { import_rows }
 import ./library { row_of, stock_shelves }
 import ./main { play }
 import ./people { invited }
@@ -142,7 +142,7 @@ test "picking all that match takes those on every page, and adds to the single p
   play(() => {
     curator = signed_in("curator")
     rows = List.filled_by(100, i => "Core {100 + i},2,{if i % 5 < 3 { "Chalk" } else { "Clay" }}")
-    _ = curator.send(Server.catalog.import_cores("name,boxes,formations\n{rows.join("\n")}"))
+    import_rows(curator, rows.join("\n"))
     chalk = copy curator.send(Server.formations.list())[0].id
     tab = tab_in_tokyo("curator", "/rounds/new?filter=layers:{chalk}")
     tab.click("Pick Core 100")
@@ -180,7 +180,7 @@ test "the form says why a round wasn't opened, and keeps the picks" {
     open_spring(tab, each("0", "101"))
     expect tab.is_visible("Enter a quorum from 1 to 100.")
 
-    curator.send(Server.catalog.remove(Seen.of(row_of(curator, "Dale"))))
+    remove_core(curator, "Dale")
     expect becomes_true(15s, () => tab.texts(picked) == ["Picked: 1 core in 10 boxes"])
     wait(1s)
     open_spring(tab, "2")

@@ -4,9 +4,10 @@ import server/scenarios { Call, TestClient, anonymous, kill, move_clock, start, 
 import ../share/round_terms { CurrentRound, why_no_vote }
 import ../share/votes { Tally }
 import ./account { recovered, signed_in }
-import ./catalog { add_core, correct, details, shelved_names }
+import ./catalog { add_core, correct, details, remove_core, shelved_names }
 import ./disposals { approval }
 import ./history
+import ./imports { import_rows }
 import ./remarks
 import ./library { proposed, row_of }
 import ./main { play, play_on }
@@ -77,7 +78,6 @@ pub data Spring { curator: TestClient, ann: TestClient, bo: TestClient, cy: Test
 pub fn hold_spring() -> Spring {
   (curator, ann, bo, cy) = (signed_in("curator"), invited("ann"), invited("bo"), invited("cy"))
   rows = """
-    name,boxes,formations
     Ash,10,Chalk;Coal
     Birch,20,Chalk;Salt
     Cedar,30,Clay;Salt
@@ -85,7 +85,7 @@ pub fn hold_spring() -> Spring {
     Elm,5,Chalk
     Fir,40,Chalk;Clay
     """
-  _ = curator.send(Server.catalog.import_cores(rows))
+  import_rows(curator, rows)
   aim_for(curator, 30)
   for name in ["Dale", "Fir"] { vote(ann, name, :release) }
   _ = curator.send(opening(curator, "Spring", "Ash Birch Cedar Dale Elm", 2, tomorrow_at(17)))
@@ -175,7 +175,7 @@ test "a round isn't opened on terms that are out of range, or with a core that h
       and e.message == "Choose a closing time in the future."
 
     with_dale = opening(curator, "Summer", "Ash Dale", 1, later)
-    curator.send(Server.catalog.remove(Seen.of(row_of(curator, "Dale"))))
+    remove_core(curator, "Dale")
     expect curator.send(with_dale) fails e
       and e.message == "Nothing was opened, since a picked core is no longer on the shelves."
 
@@ -262,7 +262,7 @@ test "corrections and removals go on after closing" {
     expect vote(ann, "Elm", :release) fails e and e.message == spring_has_closed
     expect proposed(ann) == ["Birch frees 20", "Ash is the last Coal", "Cedar is the last Salt"]
 
-    curator.send(Server.catalog.remove(Seen.of(row_of(curator, "Dale"))))
+    remove_core(curator, "Dale")
     expect too_few_votes(ann).is_empty()
       and records_of(ann) == ["Spring: 4 cores, quorum 2, not ended"]
   })
@@ -382,7 +382,7 @@ test "a withdrawn core keeps its votes and is an example, and its record never c
     record = "Spring: 4 cores, quorum 2, disposal 1, without Birch (On loan to the museum)"
     expect records_of(ann) == [record]
     correct(curator, "Birch", details("Beech", 20, "Chalk,Salt"))
-    curator.send(Server.catalog.remove(Seen.of(row_of(curator, "Dale"))))
+    remove_core(curator, "Dale")
     expect records_of(ann) == [record]
   })
 }
@@ -419,16 +419,11 @@ test "a withdrawal needs a reason, of up to 200 characters" {
 
 // ## A library that was saved before there were rounds
 
-const state_0: [u8] = embed "../test/library_before_rounds/state.0"
-const state_1: [u8] = embed "../test/library_before_rounds/state.1"
-const state_end: [u8] = embed "../test/library_before_rounds/state.end"
+const library_before_rounds = embed "../test/library_before_rounds/"
 
-// The release before rounds saved those files, with the cores, target and votes of `hold_spring`.
+// The release before rounds saved that library, with the cores, target and votes of `hold_spring`.
 fn play_before_rounds(scene: fn(TestClient)) {
-  play_on(
-    [("data/state.0", state_0), ("data/state.1", state_1), ("data/state.end", state_end)],
-    () => scene(recovered("curator")),
-  )
+  play_on(library_before_rounds, () => scene(recovered("curator")))
 }
 
 const old_list: List<Text> = [

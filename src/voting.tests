@@ -3,9 +3,10 @@ import test_tabs { css }
 import server/scenarios { TestClient, anonymous, becomes_true, wait }
 import server/two_worlds
 import ../share/votes { Tally }
-import ./catalog { details }
+import ./catalog { details, remove_core }
 import ./cores { CoreRow }
 import ./disposals { approval }
+import ./imports { import_rows }
 import ./library { hold_vote, row_of, stock_shelves }
 import ./main { play }
 import ./people { invited }
@@ -61,7 +62,7 @@ test "a vote is refused if its core has since been corrected or removed" {
     expect ann.send(voting_on(elm, :release)) fails e and e.code == "changed_elsewhere"
 
     vote(ann, "Elm", :release)
-    curator.send(Server.catalog.remove(Seen.of(row_of(curator, "Elm"))))
+    remove_core(curator, "Elm")
     expect ann.send(voting_on(elm, :keep)) fails e and e.kind is :not_found
   })
 }
@@ -98,7 +99,7 @@ test "nobody else can tell which of two geologists voted to release" {
       },
     )
     expect cy.send(approval(cy)) fails e and e.kind is :forbidden
-    _ = curator.send(Server.catalog.import_cores("name,boxes,formations\nGorse,3,Coal"))
+    import_rows(curator, "Gorse,3,Coal")
     vote(cy, "Elm", :release)
     aim_for(curator, 5)
     expect curator.send(approval(curator)) == 1

@@ -1,9 +1,9 @@
 // No correction is saved until its warnings have been shown, with a chance to back out.
 import test_tabs { BrowserTab, css }
-import server/scenarios { TestClient, wait }
+import server/scenarios { wait }
 import ../share/votes { Tally }
 import ./account { signed_in }
-import ./catalog { add_core, correct, details, formations_field }
+import ./catalog { add_core, correct, details, edit_form, formations_field }
 import ./formations
 import ./library { formations_of, row_of, stock_three_cores }
 import ./main { play }
@@ -37,10 +37,6 @@ fn press_save(tab: BrowserTab, press: Press) {
   }
 
   wait(2s)
-}
-
-fn edit_form(curator: TestClient, name: Str) -> BrowserTab {
-  curator.open_tab("/cores/{row_of(curator, name).id}/edit")
 }
 
 test "a formation that's typed but not entered clears no votes until the curator goes on" {
