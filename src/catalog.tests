@@ -68,17 +68,6 @@ test "capitals and spaces make neither a new core nor a new formation" {
   })
 }
 
-test "a misspelled formation leaves the catalog when its only core is corrected" {
-  play(() => {
-    curator = stock_shelves()
-    id = add_core(curator, "Gorse", 3, "Chlak")
-    correction = Edit.of(details("Gorse", 3, "Chlak"), details("Gorse", 3, "chalk"))
-    warned_of = row_of(curator, "Gorse").layers.map(layer => layer.id)
-    expect curator.send(Server.catalog.update(id, warned_of, correction)).formations == ["Chalk"]
-    expect curator.send(Server.catalog.formation_names()) == ["Chalk", "Clay", "Coal", "Salt"]
-  })
-}
-
 test "a core can't be edited or removed by a geologist, or from a page that's behind" {
   play(() => {
     (curator, ann) = (stock_shelves(), invited("ann"))
@@ -207,19 +196,6 @@ test "a core isn't removed if the curator backs out, or has missed a vote on it"
     tab.click("Remove")
     tab.click("Remove the listing")
     expect shelved_names(curator).has("Elm")
-  })
-}
-
-test "the curator is warned before a correction drops a formation's only core" with test_tabs {
-  play(() => {
-    curator = stock_shelves()
-    tab = edit_form(curator, "Ash")
-    expect tab.count(css(".alert")) == 0
-    tab.click("Remove: Coal")
-    expect tab.has_text(css(".alert"), "This is the only core held of Coal.")
-    tab.click("Save")
-    tab.click("Save anyway")
-    expect tab.texts(css(".log strong")) == ["Chalk"]
   })
 }
 

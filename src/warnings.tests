@@ -1,18 +1,117 @@
 // No correction is saved until its warnings have been shown, with a chance to back out.
 import test_tabs { BrowserTab, css }
-import server/scenarios { wait }
+import server/scenarios { TestClient, becomes_true, wait }
 import ../share/votes { Tally }
 import ./account { signed_in }
-import ./catalog { add_core, correct, details, edit_form, formations_field }
+import ./catalog { add_core, correct, details, edit_form, formations_field, remove_core }
 import ./formations
-import ./library { formations_of, row_of, stock_three_cores }
+import ./library {
+  formations_of, proposed, row_of, spare_ash_for_coal, stock_shelves, stock_three_cores,
+}
 import ./main { play }
+import ./names { odd_salt, play_on_old_library }
 import ./people { invited }
 import ./rounds { close_round, opening, tomorrow_at }
 import ./voting { vote }
 import ./cores
 
 with scenarios, test_tabs
+
+// ## What the form warns of
+
+const coal_warning =
+  "This is the only core held of Coal. Take a formation off only if it was listed by mistake."
+
+fn votes_warning(votes: Str) -> Text {
+  "Saving will clear {votes}, since this gives the core a different name or different formations."
+}
+
+test "the curator is warned before a correction drops a formation's only core" {
+  play(() => {
+    curator = stock_shelves()
+    tab = edit_form(curator, "Ash")
+    expect tab.count(css(".alert")) == 0
+    tab.click("Remove: Coal")
+    expect tab.has_text(css(".alert"), "This is the only core held of Coal.")
+    tab.click("Save")
+    tab.click("Save anyway")
+    expect tab.texts(css(".log strong")) == ["Chalk"]
+  })
+}
+
+test "the form says how many votes will go, and the core's page when they went" {
+  play(() => {
+    (curator, ann) = spare_ash_for_coal()
+    page = "/cores/{row_of(ann, "Ash 1").id}"
+    (tab, anns) = (curator.open_tab("{page}/edit"), ann.open_tab(page))
+    expect tab.count(css(".alert")) == 0 and anns.count(css(".alert")) == 0
+    tab.click("Remove: Coal")
+    expect tab.texts(css(".alert")) == [Text(coal_warning), votes_warning("2 votes")]
+    tab.click("Save")
+    tab.click("Save anyway")
+
+    expect becomes_true(15s, () => anns.texts(css(".tally")) == ["No votes"])
+    expect anns.has_text(css(".alert"), "Its votes were cleared on Mar 1, 2027, 9:00")
+    expect proposed(ann) == []
+    vote(ann, "Ash 1", :release)
+    expect proposed(ann) == ["Ash 1 frees 10"]
+  })
+}
+
+test "the form warns of votes for a new name or an added formation, if there are any" {
+  play(() => {
+    (curator, ann) = spare_ash_for_coal()
+    tab = edit_form(curator, "Birch 2")
+    if each(true, false) {
+      tab.type("Name", "Elm 9")
+    } else {
+      tab.type(formations_field(), "Gault")
+      tab.press("enter")
+    }
+
+    expect tab.count(css(".alert")) == 0
+    vote(ann, "Birch 2", :keep)
+    expect becomes_true(15s, () => tab.texts(css(".alert")) == [votes_warning("1 vote")])
+  })
+}
+
+test "the form doesn't warn of votes for a respelling, boxes or a new order" {
+  play(() => {
+    (curator, ann) = spare_ash_for_coal()
+    tab = edit_form(curator, "Ash 1")
+    tab.type("Name", "ASH-1")
+    tab.type("Boxes", "12")
+    tab.click("Remove: Chalk")
+    tab.type(formations_field(), "ch\u{200b}alk")
+    tab.press("enter")
+    expect tab.count(css(".alert")) == 0
+    tab.click("Save")
+    expect tab.texts(css(".log strong")) == ["Coal", "Chalk"] and tab.count(css(".alert")) == 0
+    expect tab.texts(css(".tally")) == ["0 keep · 2 release"]
+    expect proposed(ann) == ["ASH-1 is the last Coal"]
+  })
+}
+
+test "the form tells apart two saved formations whose names now match" {
+  play_on_old_library(curator => {
+    tab = edit_form(curator, "--")
+    tab.type("Boxes", "2")
+    expect tab.count(css(".alert")) == 0
+    tab.click("Save")
+    expect tab.texts(css(".tally")) == ["1 keep · 0 release"]
+
+    tab.visit("/cores/{row_of(curator, "Cedar 3").id}/edit")
+    tab.click("Remove: {odd_salt}")
+    tab.type(formations_field(), "Salt")
+    tab.press("enter")
+    expect tab.texts(css(".alert")) == [votes_warning("1 vote")]
+    tab.click("Save")
+    tab.click("Save anyway")
+    expect tab.texts(css(".tally")) == ["No votes"]
+  })
+}
+
+// ## Saving asks first
 
 type Press = click | slow_click | double_click | tap | enter_twice | held_enter
 
@@ -203,4 +302,93 @@ test "one press saves a correction just if it loses nothing, and otherwise the c
     expect after.row.tally.release
       == if has_vote and not correction.is_another_core { 1 } else { 0 }
   })
+}
+
+// ## A formation only leaves after a warning
+
+test "a correction is refused if another curator's has left it a formation's only core" {
+  play(() => {
+    ((curator, ann), deputy) = (spare_ash_for_coal(), invited("di", :curator))
+    correct(curator, "Birch 2", details("Birch 2", 5, "Chalk,Coal"))
+    tab = edit_form(curator, "Ash 1")
+    tab.click("Remove: Coal")
+    tab.type("Locality", "Kent")
+    expect not tab.is_visible(coal_warning)
+    tab.set_network(:late_request(2s))
+    tab.click("Save")
+    tab.click("Save anyway")
+    correct(deputy, "Birch 2", details("Birch 2", 5, "Chalk"))
+    wait(15s)
+
+    expect proposed(ann) == ["Ash 1 is the last Coal"]
+    expect row_of(ann, "Ash 1").tally == Tally { release: 2 }
+    expect tab.has_text(
+      css(".form-error"),
+      "Nothing was saved, since this is now the only core of Coal.",
+    )
+    expect tab.is_visible(coal_warning) and tab.value("Locality") == "Kent"
+
+    tab.click("Save")
+    tab.click("Save anyway")
+    expect tab.texts(css(".log strong")) == ["Chalk"] and row_of(ann, "Ash 1").locality == "Kent"
+    expect ann.send(Server.formations.records()).map(it => (it.curator, it.formation, it.fate))
+      == [("Curator", "Coal", :taken_off("Ash 1"))]
+  })
+}
+
+type Loss = corrected | removed
+
+// When Birch 2 loses the coal. `unheard` is before the press, while the page is offline.
+type Timing = heard | unheard | in_flight | never_lost
+
+test "however and whenever its other core goes, a formation only leaves after a warning" {
+  set_time_limit(5m)
+  (mine, theirs, timing) = (each(Loss.all), each(Loss.all), each(Timing.all))
+  play(() => {
+    ((curator, ann), deputy) = (spare_ash_for_coal(), invited("di", :curator))
+    correct(curator, "Birch 2", details("Birch 2", 5, "Chalk,Coal"))
+
+    // The curator is warned of Gault in any case, which mustn't do for a warning of Coal.
+    correct(curator, "Ash 1", details("Ash 1", 10, "Chalk,Coal,Gault"))
+    tab = curator.open_tab("/cores/{row_of(ann, "Ash 1").id}")
+    if mine is :corrected {
+      tab.click("Edit")
+      for name in ["Coal", "Gault"] { tab.click("Remove: {name}") }
+    } else {
+      tab.click("Remove")
+    }
+
+    if timing is :unheard { tab.set_network(:offline) }
+    if timing is :in_flight { tab.set_network(:late_request(2s)) }
+    if timing is :heard | :unheard {
+      lose_birchs_coal(deputy, theirs)
+      wait(5s)
+    }
+
+    // A refusal has to bring the warning, so that a second try works.
+    for attempt in 0..2 {
+      if mine is :corrected { tab.click("Save") }
+      is_warned =
+        tab.texts(css("dialog")).any(text => text.contains("only core") and text.contains("Coal"))
+      tab.click(if mine is :corrected { "Save anyway" } else { "Remove the listing" })
+      if attempt == 0 and timing is :in_flight { lose_birchs_coal(deputy, theirs) }
+      if timing is :unheard { tab.set_network(:ok) }
+      wait(20s)
+
+      left = deputy.send(Server.catalog.formation_names())
+      expect left.has("Coal") == not is_warned
+      expect left.has("Gault") == (not is_warned and timing is not :never_lost)
+      if not left.has("Gault") { return }
+      if mine is :removed { tab.click("Remove") }
+    }
+
+    panic("the second try should have been saved")
+  })
+}
+
+fn lose_birchs_coal(curator: TestClient, loss: Loss) {
+  match loss {
+    :corrected => correct(curator, "Birch 2", details("Birch 2", 5, "Chalk"))
+    :removed => remove_core(curator, "Birch 2")
+  }
 }
