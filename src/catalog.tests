@@ -3,6 +3,7 @@ import extra/data_table { Query }
 import server/scenarios { TestClient, anonymous, becomes_true, kill, start }
 import ./account { signed_in }
 import ./cores
+import ./formation_field { formations_field }
 import ./library { row_of, stock_shelves }
 import ./main { play }
 import ./people { invited }
@@ -93,8 +94,6 @@ pub fn edit_form(curator: TestClient, name: Str) -> BrowserTab {
   curator.open_tab("/cores/{row_of(curator, name).id}/edit")
 }
 
-pub fn formations_field() -> Text { css("#formations") }
-
 test "the curator lists a core, and is told what's wrong on the way" with test_tabs {
   play(() => {
     curator = stock_shelves()
@@ -115,51 +114,6 @@ test "the curator lists a core, and is told what's wrong on the way" with test_t
     expect tab.is_visible("Gorse is now listed.") and tab.value("Name") == ""
     gorse = row_of(curator, "Gorse")
     expect gorse.boxes == 12 and gorse.layers.map(it => it.name) == ["Coal", "Millstone Grit"]
-  })
-}
-
-test "Enter keeps a formation's name as typed, even if it's part of another's" with test_tabs {
-  play(() => {
-    curator = stock_shelves()
-    _ = add_core(curator, "Hazel", 3, "Blue Clay,Upper Greensand")
-    tab = curator.open_tab("/cores/new")
-    tab.type("Name", "Gorse")
-    tab.type("Boxes", "12")
-    for name in ["Greensand", "Clay"] {
-      tab.type(formations_field(), name)
-      tab.press("enter")
-    }
-
-    expect tab.texts(css(".field em")) == ["(new)"]
-    tab.click("Add core")
-    expect row_of(curator, "Gorse").layers.map(it => "{it.name}: {it.examples}")
-      == ["Greensand: 1", "Clay: 4"]
-  })
-}
-
-// Every run of its words is a name that a formation could have, and some of them are known.
-const known_name = "Upper Blue Clay"
-
-test "a core is saved with the formations that were typed, however each was ended" with test_tabs {
-  set_time_limit(2m)
-  words = known_name.split(' ').list()
-  var typed = List<Text>()
-  for first in 0..words.size {
-    for last in first..words.size { typed.push(words[first..=last].join(" ")) }
-  }
-
-  ending = each("enter", "tab", ";")
-  play(() => {
-    curator = stock_shelves()
-    _ = add_core(curator, "Hazel", 3, "{known_name},Blue Clay,Blue Lias,Upper Chalk")
-    tab = edit_form(curator, "Elm")
-    for name in typed + [Text("Chalk")] {  // Elm already has that one.
-      tab.type(formations_field(), name)
-      tab.press(ending)
-    }
-
-    tab.click("Save")
-    expect row_of(curator, "Elm").layers.map(it => it.name) == [Text("Chalk")] + typed
   })
 }
 

@@ -2,14 +2,16 @@
 import test_tabs { BrowserTab, css, role }
 import server/scenarios { TestClient }
 import ./account { signed_in }
-import ./catalog { add_core, edit_form, formations_field }
-import ./library { formations_of, proposed, stock_three_cores }
+import ./catalog { add_core, edit_form }
+import ./library { formations_of, proposed, row_of, stock_shelves, stock_three_cores }
 import ./main { play }
 import ./people { invited }
 import ./proposal { aim_for }
 import ./voting { vote }
 
 with scenarios, test_tabs
+
+pub fn formations_field() -> Text { css("#formations") }
 
 // Ash is the only Chalk, and Ann would release it. Returns the curator, and a form for Cedar.
 fn begin_cedar() -> (TestClient, BrowserTab) {
@@ -22,6 +24,51 @@ fn begin_cedar() -> (TestClient, BrowserTab) {
   tab.type("Name", "Cedar")
   tab.type("Boxes", "4")
   (curator, tab)
+}
+
+test "Enter keeps a formation's name as typed, even if it's part of another's" {
+  play(() => {
+    curator = stock_shelves()
+    _ = add_core(curator, "Hazel", 3, "Blue Clay,Upper Greensand")
+    tab = curator.open_tab("/cores/new")
+    tab.type("Name", "Gorse")
+    tab.type("Boxes", "12")
+    for name in ["Greensand", "Clay"] {
+      tab.type(formations_field(), name)
+      tab.press("enter")
+    }
+
+    expect tab.texts(css(".field em")) == ["(new)"]
+    tab.click("Add core")
+    expect row_of(curator, "Gorse").layers.map(it => "{it.name}: {it.examples}")
+      == ["Greensand: 1", "Clay: 4"]
+  })
+}
+
+// Every run of its words is a name that a formation could have, and some of them are known.
+const known_name = "Upper Blue Clay"
+
+test "a core is saved with the formations that were typed, however each was ended" {
+  set_time_limit(2m)
+  words = known_name.split(' ').list()
+  var typed = List<Text>()
+  for first in 0..words.size {
+    for last in first..words.size { typed.push(words[first..=last].join(" ")) }
+  }
+
+  ending = each("enter", "tab", ";")
+  play(() => {
+    curator = stock_shelves()
+    _ = add_core(curator, "Hazel", 3, "{known_name},Blue Clay,Blue Lias,Upper Chalk")
+    tab = edit_form(curator, "Elm")
+    for name in typed + [Text("Chalk")] {  // Elm already has that one.
+      tab.type(formations_field(), name)
+      tab.press(ending)
+    }
+
+    tab.click("Save")
+    expect row_of(curator, "Elm").layers.map(it => it.name) == [Text("Chalk")] + typed
+  })
 }
 
 test "with no name typed, Enter adds no formation" {

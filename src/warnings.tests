@@ -3,7 +3,8 @@ import test_tabs { BrowserTab, css }
 import server/scenarios { TestClient, becomes_true, wait }
 import ../share/votes { Tally }
 import ./account { signed_in }
-import ./catalog { add_core, correct, details, edit_form, formations_field, remove_core }
+import ./catalog { add_core, correct, details, edit_form, remove_core }
+import ./formation_field { formations_field }
 import ./formations
 import ./library {
   formations_of, proposed, row_of, spare_ash_for_coal, stock_shelves, stock_three_cores,
