@@ -166,22 +166,3 @@ test "a geologist isn't offered the curator's buttons or forms" with test_tabs {
     expect tab.is_visible("Only the curator can import cores.")
   })
 }
-
-test "an import adds all of its rows or none" with test_tabs {
-  play(() => {
-    curator = signed_in("curator")
-    tab = curator.open_tab("/")
-    tab.click("Import")
-    start_of_file = "Name,Boxes,Formations,Locality\nAsh,4,Chalk;Clay,Kent\n"
-    tab.type("Rows", "{start_of_file}ash,2,Clay,")
-    tab.click("Import cores")
-    expect tab.is_visible("Nothing was imported. Line 3: There's already a core called Ash.")
-    expect shelved_names(curator) == []
-
-    tab.add_file("cores.csv", "text/csv", "{start_of_file}Elm,2,clay,")
-    tab.type(css("input[type=file]"), "cores.csv")
-    tab.click("Import cores")
-    expect tab.is_visible("2 cores in 6 boxes, through 2 formations")
-    expect row_of(curator, "Ash").locality == "Kent"
-  })
-}

@@ -67,7 +67,29 @@ fn expect_refused(curator: TestClient, number: Int, reason: Str) {
   expect curator.send(Server.imports.latest()) == offer
 }
 
-// ## The offer
+// ## Importing
+
+// spreadsheet.tests has what a sheet may say.
+test "an import adds all of its rows or none" with test_tabs {
+  play(() => {
+    curator = signed_in("curator")
+    tab = curator.open_tab("/")
+    tab.click("Import")
+    start_of_file = "Name,Boxes,Formations,Locality\nAsh,4,Chalk;Clay,Kent\n"
+    tab.type("Rows", "{start_of_file}ash,2,Clay,")
+    tab.click("Import cores")
+    expect tab.is_visible("Nothing was imported. Line 3: There's already a core called Ash.")
+    expect shelved_names(curator) == []
+
+    tab.add_file("cores.csv", "text/csv", "{start_of_file}Elm,2,clay,")
+    tab.type(css("input[type=file]"), "cores.csv")
+    tab.click("Import cores")
+    expect tab.is_visible("2 cores in 6 boxes, through 2 formations")
+    expect row_of(curator, "Ash").locality == "Kent"
+  })
+}
+
+// ## The offer of an undo
 
 test "only the latest import is offered, until all of its cores have been removed" {
   play(() => {
@@ -301,7 +323,7 @@ test "an import from before there was an undo isn't offered, but the next one is
   })
 }
 
-// ## The screen
+// ## The screen's undo
 
 test "the curator is asked first, and cancelling changes nothing" with test_tabs {
   play(() => {
