@@ -1,7 +1,7 @@
 #!/usr/bin/env node
 // Takes the largest import that's allowed through the built server, from listing to disposal.
 import assert from "node:assert/strict";
-import { invite, millisecondsFor, play } from "./support/server.mjs";
+import { invite, millisecondsFor, play, release } from "./support/server.mjs";
 
 const coreCount = 10_000;
 
@@ -15,10 +15,7 @@ function largestImport() {
 async function releaseFirstThousand(geologist) {
   for (let page = 1; page <= 20; page++) {
     const { rows } = await geologist("cores/list", { query: { page, page_size: 50 } });
-    for (const { id, name, boxes, layers } of rows) {
-      const seen = { core_id: id, name, boxes, formation_ids: layers.map(layer => layer.id) };
-      await geologist("voting/cast", { seen, choice: "release" });
-    }
+    for (const row of rows) await release(geologist, row);
   }
 }
 

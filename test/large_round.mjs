@@ -1,7 +1,7 @@
 #!/usr/bin/env node
 // Takes the longest shortlist through the built server, in a library of 50,000 cores.
 import assert from "node:assert/strict";
-import { invite, millisecondsFor, play, within } from "./support/server.mjs";
+import { inParallel, invite, millisecondsFor, play, release, within } from "./support/server.mjs";
 
 const inHours = hours => new Date(Date.now() + hours * 3_600_000).toISOString();
 
@@ -14,20 +14,10 @@ async function listCores(curator) {
   }
 }
 
-async function forEach(items, call) {
-  const left = [...items];
-  await Promise.all(Array.from({ length: 32 }, async () => {
-    while (left.length > 0) await call(left.pop());
-  }));
-}
-
 async function releaseShortlist(geologist) {
   for (let page = 1; page <= 5; page++) {
     const { rows } = await geologist("cores/list", { query: { filter: "shortlist:on", page, page_size: 1_000 } });
-    await forEach(rows, ({ id, name, boxes, layers }) => geologist("voting/cast", {
-      seen: { core_id: id, name, boxes, formation_ids: layers.map(layer => layer.id) },
-      choice: "release",
-    }));
+    await inParallel(rows, row => release(geologist, row));
   }
 }
 
@@ -51,7 +41,7 @@ await play(async untimed => {
   assert.equal((await curator("proposal/current")).too_few_votes.length, 5_000);
 
   const reason = "é".repeat(200);
-  await forEach(core_ids, core_id => curator("rounds/withdraw", { seen_number: 1, core_id, reason }));
+  await inParallel(core_ids, core_id => curator("rounds/withdraw", { seen_number: 1, core_id, reason }));
   await curator("rounds/abandon", { seen_number: 1 });
 
   await curator("rounds/open", { ...spring, name: "Summer", quorum: 1 });

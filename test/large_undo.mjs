@@ -2,7 +2,7 @@
 // Undoes the largest imports on the built server. It starts on a library that the release before
 // undo saved, in which Ash and Birch were listed by hand, and Cedar, Dale and Elm were imported.
 import assert from "node:assert/strict";
-import { invite, play, within } from "./support/server.mjs";
+import { inParallel, invite, play, release, within } from "./support/server.mjs";
 
 const sheet = (count, row) => ["Name,Boxes,Formations", ...Array.from({ length: count }, (_, i) => row(i))].join("\n");
 const hundred = name => Array.from({ length: 100 }, (_, i) => name(i)).join(";");
@@ -23,15 +23,11 @@ async function undoAmongMany(curator) {
   const core_ids = [];
   for (let page = 1; page <= 5; page++) {
     const { rows } = await geologist("cores/list", { query: { search: "new", page, page_size: 1_000 } });
-    await Promise.all(Array.from({ length: 32 }, async () => {
-      while (rows.length > 0) {
-        const { id: core_id, name, boxes, layers } = rows.pop();
-        const seen = { core_id, name, boxes, formation_ids: layers.map(layer => layer.id) };
-        await geologist("voting/cast", { seen, choice: "release" });
-        await geologist("remarks/add", { core_id, text: "Too many boxes." });
-        core_ids.push(core_id);
-      }
-    }));
+    await inParallel(rows, async row => {
+      await release(geologist, row);
+      await geologist("remarks/add", { core_id: row.id, text: "Too many boxes." });
+      core_ids.push(row.id);
+    });
   }
   await curator("rounds/open", { core_ids, name: "Spring", quorum: 1, closes_at: "9999-12-31T23:59:00Z" });
 

@@ -2,7 +2,7 @@
 // Makes each kind of call about the library on the built server, with nearly 50,000 cores on the
 // list. At that size, work that grows faster than the library stands out.
 import assert from "node:assert/strict";
-import { invite, millisecondsFor, play, within } from "./support/server.mjs";
+import { inParallel, invite, millisecondsFor, play, release, within } from "./support/server.mjs";
 
 const coreCount = 50_000;
 const importSize = 10_000;
@@ -19,13 +19,7 @@ async function listCores(curator) {
 async function releaseAll(geologist) {
   for (let page = 1; page <= coreCount / 1_000; page++) {
     const { rows } = await geologist("cores/list", { query: { page, page_size: 1_000 } });
-    await Promise.all(Array.from({ length: 32 }, async () => {
-      while (rows.length > 0) {
-        const { id, name, boxes, layers } = rows.pop();
-        const seen = { core_id: id, name, boxes, formation_ids: layers.map(layer => layer.id) };
-        await geologist("voting/cast", { seen, choice: "release" });
-      }
-    }));
+    await inParallel(rows, row => release(geologist, row));
   }
 }
 

@@ -42,6 +42,20 @@ export async function invite(curator, email) {
   return signIn(email);
 }
 
+// Votes to release a core, given its row in the list.
+export function release(geologist, { id, name, boxes, layers }) {
+  const seen = { core_id: id, name, boxes, formation_ids: layers.map(layer => layer.id) };
+  return geologist("voting/cast", { seen, choice: "release" });
+}
+
+// Calls `call` with each item, from 32 callers at once.
+export async function inParallel(items, call) {
+  const left = [...items];
+  await Promise.all(Array.from({ length: 32 }, async () => {
+    while (left.length > 0) await call(left.pop());
+  }));
+}
+
 export async function millisecondsFor(call) {
   const start = performance.now();
   await call();
