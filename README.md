@@ -37,7 +37,7 @@ The proofs are about calls that finish, without a crash and within the server's 
 - The page is sent that list, with its target and the right names, boxes, running totals, votes and reasons. The formations beside each core, the count in reserve, and what the lists of cores and formations say of the proposal are only tested.
 - The cores under "Too few votes" are just the shortlisted ones with a majority but no quorum. Their names and figures are only tested.
 
-**Proved of every change that the server saves,** including any kind that's added later (src/rules.stet and src/round_rules.stet):
+**Proved of every change that the server saves,** including any kind that's added later (src/rules.stet):
 - The catalog
   - Only a curator changes the catalog, the target or someone else's name.
   - Every formation has a core on the shelves, and none leaves the catalog while a core names it, even one that has been disposed of.
@@ -108,7 +108,7 @@ Picking and counting cores, that a postponement or a withdrawal is saved as it w
 - A long record is tested to be whole in its print styles. How it breaks into sheets has only been looked at, in a PDF from Chromium, and that the Print button works has only been tried by hand.
 
 ## Finding your way
-Start with src/planner.stet. src/state.stet has the saved data, src/rules.stet and src/round_rules.stet its rules, src/meaning.stet the terms that its claims are made in, and src/access.stet who may do what. Most other files in src/ export what the screens in site/src/ call, and share/ has what both sides use.
+Start with src/planner.stet. src/state.stet has the saved data, src/rules.stet its rules, src/meaning.stet the terms that its claims are made in, and src/access.stet who may do what. Most other files in src/ export what the screens in site/src/ call, and share/ has what both sides use.
 
 The page uses Stet's look, data table, dialogs, toasts, menus, tooltips, MultiSelect, file button, avatars and icons. It leaves out these parts:
 - Tabs, since each screen has an address of its own.

@@ -1,8 +1,8 @@
 // What the server saves. Rows are held in memory, and each change is synced to a log on disk before
-// the reply is sent. rules.stet and round_rules.stet have the rules that every change has to
-// follow, and meaning.stet the terms that the claims are made in.
+// the reply is sent. rules.stet lists the rules that every change has to follow, and meaning.stet
+// has the terms that the claims are made in.
 part rules
-part round_rules
+part rules/people, rules/catalog, rules/disposals, rules/votes, rules/rounds
 part meaning
 
 import server/members

@@ -570,7 +570,7 @@ fn force_approval(edit db: State, round: Int?, stage: Stage) {
   _ = db.rounds.update(1, it => { it.stage = stage })
 }
 
-// An earlier rule would refuse most of these first, so this asks the rule's own helper.
+// An earlier rule would refuse most of these first, so this also runs the rule by itself.
 test "a core only goes from a closed round's shortlist, with its quorum" {
   (before, may_go) = each(
     (sample_in(spring(0)), true),
@@ -579,9 +579,10 @@ test "a core only goes from a closed round's shortlist, with its quorum" {
     (sample_in(Round { ..spring(0), quorum: 2 }), false),
     (sample_in(spring(0, stage: :abandoned)), false),
   )
-  var after = copy before
+  var after = copy before, tx = saved_state.fake_tx("cleo", Moment.epoch(), Role.curator.rank())
   force_approval(edit after, 1, :approved(1))
-  expect go_by_round(before, after, Moment.epoch()) == may_go
+  cores_go_by_round(before, after, edit tx)
+  expect (tx.broken_rule is none) == may_go
   expect is_allowed_in(before, "cleo", db => force_approval(edit db, 1, :approved(1))) == may_go
 }
 
