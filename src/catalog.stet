@@ -2,17 +2,14 @@
 import calls { Edit, Seen }
 import extra/text_order
 import server/backend { Tx, User }
-import ../share/geology
-import ../share/values {
-  CoreDetails, FormationName, core_key, formation_meant, is_same_core, name_key,
-}
+import ../share/values { CoreDetails, FormationName, core_key, is_same_core, name_key }
 import ../share/votes { Choice, Tally }
 import ./access
 import ./cores
 import ./cores { CoreRow }
-import ./formations { keep_record, nothing_visible }
+import ./formations { find_formation, find_or_add_formation, remove_formations, unused_formations }
 import ./spreadsheet
-import ./state { Core, Fate, Formation, Import, State }
+import ./state { Core, Import, State }
 
 // The names that a core's form suggests.
 export query formation_names(user: User, db: State) -> List<Text> {
@@ -113,7 +110,8 @@ export mutation update(
   }
 
   db.cores.put(id, core)
-  forget_unused(edit db, tx, saved.formations, warned_of, :taken_off(saved.name))
+  leaving = unused_formations(db, saved.formations, warned_of, :taken_off(saved.name))
+  remove_formations(edit db, tx, leaving)
   details_of(db, access.core(db, id))
 }
 
@@ -129,7 +127,8 @@ export mutation remove(user: User, edit db: State, edit tx: Tx, seen: Seen<CoreR
   seen.check_unchanged(cores.one(user, db, id).row)
   unlist(edit db, id)
   warned_of = seen.value.layers.filter(layer => layer.examples == 1).map(layer => layer.id)
-  forget_unused(edit db, tx, saved.formations, warned_of, :removed_with(saved.name))
+  leaving = unused_formations(db, saved.formations, warned_of, :removed_with(saved.name))
+  remove_formations(edit db, tx, leaving)
 }
 
 // Removes a core with all that's its own. The caller sees to its formations.
@@ -227,59 +226,5 @@ fn check_name(db: State, id: Str, name: Str) {
     if other_id != id and (not is_respelling or name_key(other.name) == name_key(name)) {
       fail calls.invalid("There's already a core called {other.name}.", field: "name")
     }
-  }
-}
-
-// Returns the id of the formation that a name stands for, if the catalog has it.
-fn find_formation(db: State, name: Str) -> Text? {
-  matches = db.formations.all_with_key(it => it.name, name_key(name)).to_list()
-  meant = formation_meant(name, matches.map(((_, known)) => Text(known.name)))
-  (id, _) = try matches.first_where(((_, known)) => meant == Text(known.name))
-  id
-}
-
-fn find_or_add_formation(edit db: State, edit tx: Tx, name: FormationName) -> Text {
-  if find_formation(db, name) is some(known_id) { return known_id }
-  if name_key(name).is_empty() { fail calls.invalid(nothing_visible, field: "formations") }
-  id = tx.new_id()
-  db.formations.insert(id, Formation { name, rock: geology.guess_rock(name) })
-  id
-}
-
-// A formation that no core names any longer was listed by mistake. But if one of its cores has
-// been disposed of, that was on the promise that another would stay.
-fn forget_unused(edit db: State, tx: Tx, formation_ids: [Text], warned_of: [Text], fate: Fate) {
-  claim if succeeds { db.has_lost_only(old db, warned_of) }
-  claim if succeeds { db.records_losses(old db, tx.user_id, tx.now, fate) }
-  claim db.is_edit_of(old db)
-  claim if succeeds {
-    every id: Text {
-      if formation_ids.has(id) and not (old db).has_example(id) {
-        not db.has_formation(id) and not (old db).has_any_core(id)
-      } else {
-        db.has_formation(id) == (old db).has_formation(id)
-      }
-    }
-  }
-
-  for id in formation_ids {
-    invariant db.records_losses(old db, tx.user_id, tx.now, fate)
-
-    if db.examples_of(id) > 0 { continue }
-    name = db.formation(id).name
-    if db.is_named(id) {
-      fail calls.invalid(
-        "This has to stay as the last core of {name}, since the others have been disposed of."
-      )
-    }
-
-    if not warned_of.has(id) {
-      fail calls.invalid(
-        "Nothing was saved, since this is now the only core of {name}. Read the warning, and save again if you're sure."
-      )
-    }
-
-    keep_record(edit db, tx, id, fate)
-    db.formations.remove(id)
   }
 }

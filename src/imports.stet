@@ -3,9 +3,9 @@ import calls { Seen }
 import server/backend { Tx, User }
 import ./access
 import ./catalog
-import ./formations { keep_record }
+import ./formations { remove_formations }
 import ./roles { Role }
-import ./state { Import, State }
+import ./state { Fate, Import, State }
 
 // `cores` is how many of its cores are still listed.
 pub data LatestImport { number: Int, imported_at: Moment, cores: Int }
@@ -104,8 +104,8 @@ fn cores_to_remove(db: State, number: Int) -> List<Text> {
   core_ids
 }
 
-// The ids of the formations that only these cores pass through, each with its last core's name.
-fn formations_to_remove(db: State, core_ids: [Text]) -> Map<Text, Text> {
+// The ids of the formations that only these cores pass through, each as going with its last core.
+fn formations_to_remove(db: State, core_ids: [Text]) -> Map<Text, Fate> {
   claim succeeds == every id: Text { not db.are_last_of(core_ids, id) }
   claim if succeeds {
     every id: Text {
@@ -115,7 +115,7 @@ fn formations_to_remove(db: State, core_ids: [Text]) -> Map<Text, Text> {
 
   going = Set.of(core_ids)
   touched = last_core_names(db, core_ids)
-  var leaving = Map<Text, Text>()
+  var leaving = Map<Text, Fate>()
   for id, last_core in touched {
     invariant every done: Text {
       is_done = touched.has(done) and not _rest.has(done)
@@ -124,7 +124,7 @@ fn formations_to_remove(db: State, core_ids: [Text]) -> Map<Text, Text> {
     }
 
     if are_all_cores_of(db, going, id) {
-      leaving[id] = last_core
+      leaving[id] = :removed_with(last_core)
     } else if are_all_examples_of(db, going, id) {
       prove db.are_last_of(core_ids, id)
       fail calls.invalid(
@@ -174,45 +174,5 @@ fn remove_cores(edit db: State, ids: [Text]) {
     invariant if (old db).counts_every_vote() { db.counts_every_vote() }
 
     catalog.unlist(edit db, id)
-  }
-}
-
-fn remove_formations(edit db: State, tx: Tx, leaving: Map<Text, Text>) {
-  claim db.is_edit_of(old db)
-  claim every id: Text {
-    identical(
-      db.formations.row(id),
-      if leaving.has(id) { none } else { (old db).formations.row(id) },
-    )
-  }
-
-  claim every key: (Int, Text) {
-    if key.0 == db.revision and leaving.get(key.1) is some(core) {
-      db.records_loss(old db, key.1, tx.user_id, tx.now, :removed_with(core))
-    } else {
-      identical(db.formation_records.row(key), (old db).formation_records.row(key))
-    }
-  }
-
-  for id, last_core in leaving {
-    invariant db.is_edit_of(old db) and db.revision == (old db).revision
-    invariant every other: Text {
-      is_done = leaving.has(other) and not _rest.has(other)
-      identical(
-        db.formations.row(other),
-        if is_done { none } else { (old db).formations.row(other) },
-      )
-    }
-
-    invariant every key: (Int, Text) {
-      if key.0 == db.revision and not _rest.has(key.1) and leaving.get(key.1) is some(core) {
-        db.records_loss(old db, key.1, tx.user_id, tx.now, :removed_with(core))
-      } else {
-        identical(db.formation_records.row(key), (old db).formation_records.row(key))
-      }
-    }
-
-    keep_record(edit db, tx, id, :removed_with(last_core))
-    db.formations.remove(id)
   }
 }

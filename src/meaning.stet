@@ -150,32 +150,6 @@ pub spec fn State.has_lost_only(self, earlier: State, ids: [Text]) -> Bool {
   }
 }
 
-// Whether each formation that has left since `earlier` has this new record, and no other record or
-// formation differs.
-pub spec fn State.records_losses(
-  self,
-  earlier: State,
-  curator_id: Text,
-  made_at: Moment,
-  fate: Fate,
-) -> Bool {
-  @revision == earlier.revision
-    and earlier.has_every_formation_of(self)
-    and every key: (Int, Text) {
-      if key.0 == @revision
-          and not @has_formation(key.1)
-          and earlier.formations.row(key.1) is some(lost) {
-        earlier.formation_records.row(key) is none
-          and identical(
-            @formation_records.row(key),
-            some(FormationRecord { curator_id, made_at, formation: lost.name, fate }),
-          )
-      } else {
-        identical(@formation_records.row(key), earlier.formation_records.row(key))
-      }
-    }
-}
-
 // Whether a formation that `earlier` had has this new record.
 pub spec fn State.records_loss(
   self,
