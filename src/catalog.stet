@@ -1,4 +1,5 @@
-// The curator's changes to the catalog of cores.
+// Listing, correcting and removing cores. formations.stet and imports.stet have the rest of the
+// curator's changes to the catalog.
 import calls { Edit, Seen }
 import extra/text_order
 import server/backend { Tx, User }
@@ -7,9 +8,9 @@ import ../share/votes { Choice, Tally }
 import ./access
 import ./cores
 import ./cores { CoreRow }
-import ./formations { find_formation, find_or_add_formation, remove_formations, unused_formations }
-import ./spreadsheet
-import ./state { Core, Import, State }
+import ./formations { find_or_add_formation, remove_formations, unused_formations }
+import ./imports
+import ./state { Core, State }
 
 // The names that a core's form suggests.
 export query formation_names(user: User, db: State) -> List<Text> {
@@ -31,9 +32,7 @@ export mutation add(edit db: State, edit tx: Tx, details: CoreDetails) -> Text {
   id
 }
 
-const max_import_bytes = 500_000  // Everyone else's changes wait while an import is saved.
-
-// Returns how many cores were added.
+// Returns how many cores were added. It's exported here since a call's address comes from its file.
 export mutation import_cores(edit db: State, edit tx: Tx, text: Text) -> Int {
   // An undo goes by this record, so it has to have every core that was added.
   claim if succeeds {
@@ -42,49 +41,7 @@ export mutation import_cores(edit db: State, edit tx: Tx, text: Text) -> Int {
   }
 
   access.permit(tx.role, :edit_catalog)
-  if text.size > max_import_bytes {
-    fail calls.invalid("That's over 500 KB. Import it in parts.")
-  }
-
-  rows = spreadsheet.read(text) catch mistake { fail not_imported(mistake.line, mistake.reason) }
-  var core_ids = List<Text>()
-  for row in rows {
-    invariant db.is_edit_of(old db) and db.has_every_core_of(old db)
-    invariant if (old db).covers_every_formation() { db.covers_every_formation() }
-    invariant db.has_gained(old db, core_ids)
-
-    for name in row.core.formations {
-      if doubt_about(name) is some(doubt) and find_formation(db, name) is none {
-        fail not_imported(row.line, doubt)
-      }
-    }
-
-    id = add(edit db, edit tx, row.core) catch calls.CallError(refusal) {
-      fail not_imported(row.line, refusal.message)
-    }
-
-    core_ids.push(id)
-  }
-
-  db.imports.insert(db.imports.size() + 1, Import { imported_at: tx.now, core_ids })
-  rows.size
-}
-
-// Why a name in a sheet may not be one formation's. Nobody is shown it before it's saved.
-fn doubt_about(name: Str) -> Text? {
-  if name.has(',') {
-    return "The new formation \"{name}\" has a comma. Put semicolons between formations. If it's one name, import it without the comma and then rename it."
-  }
-
-  if core_key(name).is_empty() {
-    return "A new formation's name needs a letter or a digit. Write out any ditto marks."
-  }
-
-  none
-}
-
-fn not_imported(line: Int, reason: Str) -> calls.CallError {
-  calls.invalid("Nothing was imported. Line {line}: {reason}")
+  imports.add_sheet(edit db, edit tx, text)
 }
 
 // `warned_of` has the ids of the formations that the form said would lose their only core.

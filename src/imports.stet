@@ -1,11 +1,48 @@
-// The latest import, and undoing it.
+// Importing a sheet of cores, and undoing the latest import.
 import calls { Seen }
 import server/backend { Tx, User }
 import ./access
 import ./catalog
-import ./formations { remove_formations }
+import ./formations { find_formation, remove_formations }
 import ./roles { Role }
+import ./spreadsheet { Mistake }
 import ./state { Fate, Import, State }
+
+const max_import_bytes = 500_000  // Everyone else's changes wait while an import is saved.
+
+// Returns how many cores were added. The caller sees to who may do this.
+pub fn add_sheet(edit db: State, edit tx: Tx, text: Str) -> Int {
+  if text.size > max_import_bytes {
+    fail calls.invalid("That's over 500 KB. Import it in parts.")
+  }
+
+  rows = spreadsheet.read(text) catch mistake { fail not_imported(mistake) }
+  var core_ids = List<Text>()
+  for row in rows {
+    invariant db.is_edit_of(old db) and db.has_every_core_of(old db)
+    invariant if (old db).covers_every_formation() { db.covers_every_formation() }
+    invariant db.has_gained(old db, core_ids)
+
+    spreadsheet.check_new_formations(row, name => find_formation(db, name) is none) catch mistake {
+      fail not_imported(mistake)
+    }
+
+    id = catalog.add(edit db, edit tx, row.core) catch calls.CallError(refusal) {
+      fail not_imported(Mistake { line: row.line, reason: refusal.message })
+    }
+
+    core_ids.push(id)
+  }
+
+  db.imports.insert(db.imports.size() + 1, Import { imported_at: tx.now, core_ids })
+  rows.size
+}
+
+fn not_imported(mistake: Mistake) -> calls.CallError {
+  calls.invalid("Nothing was imported. Line {mistake.line}: {mistake.reason}")
+}
+
+// ## Undoing
 
 // `cores` is how many of its cores are still listed.
 pub data LatestImport { number: Int, imported_at: Moment, cores: Int }

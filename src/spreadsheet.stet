@@ -1,7 +1,9 @@
-// Reads cores from CSV, or from cells that were copied out of a spreadsheet.
+// Reads cores from CSV, or from cells that were copied out of a spreadsheet, and refuses a sheet
+// that may not say what was meant.
 import csv
 import ../share/values {
-  BoxCount, CoreDetails, CoreName, FormationName, FormationNames, Locality, Notes, name_key, tidy,
+  BoxCount, CoreDetails, CoreName, FormationName, FormationNames, Locality, Notes, core_key,
+  name_key, tidy,
 }
 
 pub data Row { line: Int, core: CoreDetails }
@@ -135,4 +137,26 @@ fn read_formations(cell: Str) -> FormationNames? {
   }
 
   FormationNames.of(names)
+}
+
+// `read` can't do this, since a name that's already in the catalog is never in doubt.
+pub fn check_new_formations(row: Row, is_new: fn(Str) -> Bool) {
+  for name in row.core.formations {
+    if doubt_about(name) is some(reason) and is_new(name) {
+      fail Mistake { line: row.line, reason }
+    }
+  }
+}
+
+// Why a name in a sheet may not be one formation's. Nobody is shown it before it's saved.
+fn doubt_about(name: Str) -> Text? {
+  if name.has(',') {
+    return "The new formation \"{name}\" has a comma. Put semicolons between formations. If it's one name, import it without the comma and then rename it."
+  }
+
+  if core_key(name).is_empty() {
+    return "A new formation's name needs a letter or a digit. Write out any ditto marks."
+  }
+
+  none
 }
