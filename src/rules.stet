@@ -42,7 +42,6 @@ pub State is saved_state.Stored {
     import_records_are_true(before, after, edit tx)
     formation_changes_are_recorded(before, after, edit tx)
     formation_records_are_true(before, after, edit tx)
-    changes_keep_examples(before, after, tx)
 
     // rules/disposals.stet
     only_curators_set_target(before, after, edit tx)
@@ -59,7 +58,6 @@ pub State is saved_state.Stored {
     geologists_vote_for_themselves(before, after, edit tx)
     changed_cores_lose_votes(before, after, edit tx)
     only_authors_change_remarks(before, after, edit tx)
-    changes_keep_totals(before, after, tx)
 
     // rules/rounds.stet
     only_curators_run_rounds(before, after, edit tx)
@@ -70,12 +68,27 @@ pub State is saved_state.Stored {
     votes_need_open_round(before, after, edit tx)
     cores_go_by_round(before, after, edit tx)
     disposals_end_rounds(before, after, edit tx)
+
+    // `invariants` would refuse a change that broke one of these, and no mutation ever tries to.
+    // Keep them here: the proofs above only reach the mutations if this function has one too.
+    if not tx.skips_proof {
+      proved require if before.covers_every_formation() { after.covers_every_formation() }
+      proved require if before.counts_every_vote() { after.counts_every_vote() }
+    }
   }
 
   // These hold of all the rows, so a new release also tests them on the rows that it starts with.
   fn invariants(before: State, after: State, edit checks: saved_state.Checks) {
-    totals_are_votes(before, after, edit checks)          // rules/votes.stet
-    formations_have_examples(before, after, edit checks)  // rules/catalog.stet
+    // rules/votes.stet
+    totals_are_votes(before, after, edit checks)
+
+    // rules/catalog.stet
+    has_examples = formations_have_examples(before, after, edit checks)
+
+    // That check is enough at a start, so the proof in `rules` has a covered library to begin from.
+    proved require if before.covers_every_formation() and has_examples and checks.have_passed() {
+      after.covers_every_formation()
+    }
   }
 }
 

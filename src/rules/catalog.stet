@@ -89,7 +89,8 @@ fn tells_change(before: State, after: State, formation_id: Str, record: Formatio
 
 // ## Every formation has a core on the shelves
 
-fn formations_have_examples(before: State, after: State, edit checks: saved_state.Checks) {
+// Returns whether the check passed, which a proof needs.
+fn formations_have_examples(before: State, after: State, edit checks: saved_state.Checks) -> Bool {
   // `keeps_examples` would count a formation's cores again for each one that comes or goes.
   is_bulk = after.disposals.size() != before.disposals.size()
     or (Int(after.cores.size()) - before.cores.size()).abs() > 1
@@ -100,18 +101,7 @@ fn formations_have_examples(before: State, after: State, edit checks: saved_stat
   }
 
   checks.guard_rule("every formation has a core on the shelves", has_examples)
-
-  // That check is enough at a start, so the proof below has a covered library to begin from.
-  proved require if before.covers_every_formation() and has_examples and checks.have_passed() {
-    after.covers_every_formation()
-  }
-}
-
-// The check above would refuse a change that broke this, and no mutation ever tries to.
-fn changes_keep_examples(before: State, after: State, tx: saved_state.Tx) {
-  if not tx.skips_proof {
-    proved require if before.covers_every_formation() { after.covers_every_formation() }
-  }
+  has_examples
 }
 
 // Looks at each formation that has changed, and at those of each core that has.

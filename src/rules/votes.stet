@@ -58,13 +58,6 @@ fn totals_are_votes(before: State, after: State, edit checks: saved_state.Checks
   checks.guard_rule("a vote is filed under its own core and geologist", files_votes(before, after))
 }
 
-// The checks above would refuse a change that broke this, and no mutation ever tries to.
-fn changes_keep_totals(before: State, after: State, tx: saved_state.Tx) {
-  if not tx.skips_proof {
-    proved require if before.counts_every_vote() { after.counts_every_vote() }
-  }
-}
-
 fn adds_up(before: State, after: State, choice: Choice) -> Bool {
   after.votes.totals_match(
     before.votes,
