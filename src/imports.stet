@@ -150,6 +150,10 @@ fn formations_to_remove(db: State, core_ids: [Text]) -> Map<Text, Fate> {
     }
   }
 
+  claim if succeeds {
+    every _, fate in result { fate is :removed_with(_) }
+  }
+
   going = Set.of(core_ids)
   touched = last_core_names(db, core_ids)
   var leaving = Map<Text, Fate>()
@@ -159,6 +163,8 @@ fn formations_to_remove(db: State, core_ids: [Text]) -> Map<Text, Fate> {
       leaving.has(done) == (is_done and not db.has_other_core(core_ids, done))
         and not (is_done and db.are_last_of(core_ids, done))
     }
+
+    invariant every _, fate in leaving { fate is :removed_with(_) }
 
     if are_all_cores_of(db, going, id) {
       leaving[id] = :removed_with(last_core)
