@@ -1,4 +1,5 @@
-// What a formation is made of, and when it formed.
+// What a formation is made of, when it formed, and how it appears in a core.
+import fields
 import text_search
 
 // A rock's `clues` are words that give it away in a formation's name.
@@ -42,3 +43,11 @@ pub table Period | label: Str      | color: Literal {
   precambrian    | "Precambrian"   | "#f74370"
   undated        | "Undated"       | "transparent"
 }
+
+// `examples` is how many cores on the shelves pass through the formation.
+pub data Layer { key id: Text, name: Text, rock: Rock, period: Period, examples: Int }
+
+pub Layer is fields.Fields
+
+// Of a core that's on the shelves, this says that it's the formation's only one.
+pub fn Layer.has_one_example(self) -> Bool { @examples == 1 }

@@ -83,7 +83,7 @@ export mutation remove(user: User, edit db: State, edit tx: Tx, seen: Seen<CoreR
   saved = access.shelved_core(db, id)
   seen.check_unchanged(cores.one(user, db, id).row)
   unlist(edit db, id)
-  warned_of = seen.value.layers.filter(layer => layer.examples == 1).map(layer => layer.id)
+  warned_of = seen.value.layers.filter(layer => layer.has_one_example()).map(layer => layer.id)
   leaving = unused_formations(db, saved.formations, warned_of, :removed_with(saved.name))
   remove_formations(edit db, tx, leaving)
 }

@@ -5,13 +5,14 @@ import text_search
 import extra/data_table { FilterOption, Query, ServerPage }
 import extra/text_order
 import server/backend { User }
+import ../share/geology { Layer }
 import ../share/round_terms { Place }
 import ../share/values { CoreDetails }
 import ../share/votes { Choice, Tally }
 import ./access
 import ./catalog
 import ./layers
-import ./layers { Layer }
+import ./layers
 import ./planner { Step, Verdict }
 import ./proposal
 import ./proposal { Reason }

@@ -2,12 +2,12 @@
 import calls { Edit }
 import fields
 import server/backend { Tx, User }
-import ../share/geology { Rock }
+import ../share/geology { Layer, Rock }
 import ../share/values { Target }
 import ../share/votes { Tally }
 import ./access
 import ./layers
-import ./layers { Layer }
+import ./layers
 import ./planner { Step }
 import ./state { State }
 

@@ -45,7 +45,8 @@ view EditCoreScreen(id: Text) at "/cores/{id}/edit" in Shell {
   live core = await Server.cores.one(id)
   var draft = Draft.of(@core.details)
   live kept = @draft.formations.map(name => formation_meant(name.text(), @known) else name.text())
-  live dropped = @core.row.layers.filter(layer => layer.examples == 1 and not @kept.has(layer.name))
+  live dropped =
+    @core.row.layers.filter(layer => layer.has_one_example() and not @kept.has(layer.name))
   live votes = @core.row.tally.keep + @core.row.tally.release
   live keeps_votes = is_same_core(
     @core.row.name,

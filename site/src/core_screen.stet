@@ -124,7 +124,7 @@ view WithdrawButton(core: CoreRow, round: CurrentRound) {
 
 fn removal_warning(core: CoreRow) -> Text {
   warning = "Do this only if it was listed by mistake. Its votes and remarks go with it."
-  only_here = core.layers.filter(layer => layer.examples == 1).map(layer => layer.name)
+  only_here = core.layers.filter(layer => layer.has_one_example()).map(layer => layer.name)
   if only_here.is_empty() { return warning }
   "{warning} It's the only core held of {wording.and_list(only_here)}."
 }

@@ -1,7 +1,6 @@
 // Draws cores and formations, with a color and a pattern for each kind of rock, as a borehole log
 // does. No depths are recorded, so a core's formations are all drawn equally thick.
-import ../../share/geology { Period, Rock }
-import ../../src/layers { Layer }
+import ../../share/geology { Layer, Period, Rock }
 import ./wording
 
 pub view Swatch(rock: Rock) { <span class="swatch rock rock-{rock.name}"></span> }
@@ -40,7 +39,7 @@ pub view CoreLog(layers: [Layer]) {
             }
           </small>
         </div>
-        <span class="badge" class.warning={layer.examples == 1}>
+        <span class="badge" class.warning={layer.has_one_example()}>
           "{wording.cores(layer.examples)} held"
         </span>
       </li>
