@@ -1,5 +1,5 @@
 import test_tabs { css, open_tab }
-import server/scenarios
+import server/scenarios { wait }
 import ./account { signed_in }
 import ./disposals { approval }
 import ./imports { import_rows }
@@ -34,6 +34,18 @@ test "the list can be searched by formation, sorted by boxes and read in pages" 
 
     second = invited("ann").send(Server.cores.list(Query { page: 2, page_size: 4 }))
     expect second.total == 6 and second.rows.map(row => row.name) == ["Elm", "Fir"]
+  })
+}
+
+test "a table of cores keeps its search and its order in the address" {
+  screen = each("/", "/rounds/new")
+  play(() => {
+    tab = stock_shelves().open_tab(screen)
+    tab.type(css("input[type=search]"), "salt")
+    wait(2s)
+    for _ in 0..2 { tab.click(css("th button", text: "Boxes")) }
+    expect tab.address() == "{screen}?search=salt&sort=-boxes"
+    expect tab.texts(css("td .titled a")) == ["Cedar", "Birch"]
   })
 }
 

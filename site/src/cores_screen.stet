@@ -1,14 +1,11 @@
 // The first screen lists the cores on the shelves.
 import icons { Icon }
-import extra/data_table { Column, DataTable, FilterOption, Query, column }
-import ../../share/round_terms { Phase, why_no_vote }
+import extra/data_table { DataTable }
 import ../../src/account
-import ../../src/cores { CoreRow, Outlook, Summary }
+import ../../src/cores { Summary }
 import ../../src/rounds
-import ./ballot { StandingVote, TallyBar, VoteButtons }
+import ./core_table { CoreCell, core_columns, core_table, query_of }
 import ./layout { Shell }
-import ./outlook { OutlookBadge }
-import ./rocks { NamedStrip }
 import ./round_banner { RoundBanner }
 import ./wording
 
@@ -19,35 +16,18 @@ view CoresScreen(
   edit page: Int = 1,
   edit page_size: Int = 25,
 ) at "/" in Shell {
-  live found = await Server.cores.list(Query {
-    search: @search,
-    filter: @filter,
-    sort: @sort,
-    page: @page,
-    page_size: @page_size,
-  })
-
+  live found = await Server.cores.list(query_of(@search, @filter, @sort, @page, @page_size))
   live summary = await Server.cores.summary()
   live allowed = await Server.account.allowed()
   live phase = await Server.rounds.phase()
   live has_shortlist = @phase is :in_round(_)
-  live query = Query {
-    search: @search,
-    filter: @filter,
-    sort: @sort,
-    page: @page,
-    page_size: @page_size,
-  }
-
-  live columns = core_columns(@summary.formations, @has_shortlist, @allowed.has(:vote))
-  live table = data_table.table(
-    @found.rows,
-    core => core.id,
+  live query = query_of(@search, @filter, @sort, @page, @page_size)
+  live columns =
+    core_columns(@summary.formations, has_shortlist: @has_shortlist, may_vote: @allowed.has(:vote))
+  live listing = core_table(
+    @found,
     @columns,
     @query,
-    default_sort: "name",
-    server_total: @found.total,
-    is_loading: @found.query != @query,
     on.query: (@search, @filter, @sort, @page, @page_size) = value.parts(),
   )
 
@@ -71,7 +51,7 @@ view CoresScreen(
     }
   </header>
   <RoundBanner phase={@phase}/>
-  <DataTable table={@table} label="Cores" empty="No cores are listed yet.">
+  <DataTable table={@listing.table} label="Cores" empty="No cores are listed yet.">
     view cell(core, field) { <CoreCell core={core} field={field} phase={@phase}/> }
   </DataTable>
 }
@@ -91,61 +71,4 @@ view Turnout(summary: Summary, has_shortlist: Bool) {
       <a href="/?filter={filter}">"Show the rest"</a>
     }
   </div>
-}
-
-const vote_filters: List<FilterOption> = [
-  FilterOption { value: "none", label: "Not voted" },
-  FilterOption { value: "keep", label: "Keep" },
-  FilterOption { value: "release", label: "Release" },
-]
-
-const shortlist_filters: List<FilterOption> = [
-  FilterOption { value: "on", label: "Shortlisted" },
-  FilterOption { value: "withdrawn", label: "Withdrawn" },
-  FilterOption { value: "off", label: "Not shortlisted" },
-]
-
-pub fn core_columns(
-  formations: [FilterOption],
-  has_shortlist: Bool,
-  may_vote: Bool,
-) -> List<Column> {
-  outlook_filters = Outlook.all
-    .filter(it => it is not :gone and (has_shortlist or it is not :too_few_votes))
-    .map(it => FilterOption { value: it.name, label: outlook.label(it) })
-  var columns: List<Column> = [
-    column("name", "Core"),
-    column("layers", "Formations", sortable: false, options: formations, cell_class: "wrap"),
-    column("boxes", "Boxes"),
-    column("margin", "Votes"),
-    column("outlook", "Outlook", sortable: false, options: outlook_filters, cell_class: "card-top"),
-  ]
-  if has_shortlist {
-    columns.push(column("shortlist", "Shortlist", sortable: false, options: shortlist_filters))
-  }
-
-  if may_vote {
-    columns.push(column("vote", "Your vote", sortable: false, options: vote_filters))
-  }
-
-  columns
-}
-
-pub view CoreCell(core: CoreRow, field: Text, phase: Phase) {
-  match field {
-    "name" => <div class="titled">
-      <a href="/cores/{core.id}">{core.name}</a><small>{core.locality}</small>
-    </div>
-    "layers" => <NamedStrip layers={core.layers}/>
-    "margin" => <TallyBar tally={core.tally}/>
-    "outlook" => <OutlookBadge core={core} phase={phase}/>
-    "shortlist" => match core.place {
-      :shortlisted => "Yes"
-      :withdrawn(reason) => <span class="badge warning" data-tip={reason}>"Withdrawn"</span>
-      :left_off => <span class="muted">"No"</span>
-    }
-    "vote" if why_no_vote(phase, core.place) is none => <VoteButtons core={core}/>
-    "vote" => <StandingVote core={core}/>
-    else => "{core.boxes.with_commas()}"
-  }
 }

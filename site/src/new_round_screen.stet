@@ -1,12 +1,12 @@
 // Opening a round: picking its shortlist, and setting its terms.
 import calls
 import router
-import extra/data_table { DataTable, Query, column }
+import extra/data_table { DataTable, column }
 import ../../share/round_terms { max_shortlist, shortlist_is_full }
 import ../../src/account
 import ../../src/cores
 import ../../src/rounds
-import ./cores_screen { CoreCell, core_columns }
+import ./core_table { CoreCell, core_columns, core_table, query_of }
 import ./layout { Field, Shell }
 import ./wording
 
@@ -21,35 +21,16 @@ view NewRoundScreen(
   edit page: Int = 1,
   edit page_size: Int = 25,
 ) at "/rounds/new" in Shell {
-  live found = await Server.cores.list(Query {
-    search: @search,
-    filter: @filter,
-    sort: @sort,
-    page: @page,
-    page_size: @page_size,
-  })
-
+  live found = await Server.cores.list(query_of(@search, @filter, @sort, @page, @page_size))
   live summary = await Server.cores.summary()
   live allowed = await Server.account.allowed()
   live phase = await Server.rounds.phase()
-  live query = Query {
-    search: @search,
-    filter: @filter,
-    sort: @sort,
-    page: @page,
-    page_size: @page_size,
-  }
-
-  live columns =
-    [column("pick", "Pick", sortable: false)] + core_columns(@summary.formations, false, false)
-  live table = data_table.table(
-    @found.rows,
-    core => core.id,
+  live query = query_of(@search, @filter, @sort, @page, @page_size)
+  live columns = [column("pick", "Pick", sortable: false)] + core_columns(@summary.formations)
+  live listing = core_table(
+    @found,
     @columns,
     @query,
-    default_sort: "name",
-    server_total: @found.total,
-    is_loading: @found.query != @query,
     on.query: (@search, @filter, @sort, @page, @page_size) = value.parts(),
   )
 
@@ -81,12 +62,15 @@ view NewRoundScreen(
           <button class="ghost" disabled={@picked.is_empty()} on.click={@picked.clear()}>
             "Unpick all"
           </button>
-          <button disabled={@table.is_busy or @found.total == 0} on.click={await pick_all()}>
+          <button
+            disabled={@listing.table.is_busy or @found.total == 0}
+            on.click={await pick_all()}
+          >
             "Pick all {@found.total.with_commas()} that match"
           </button>
         </div>
       </header>
-      <DataTable table={@table} label="Cores" empty="No cores are listed yet.">
+      <DataTable table={@listing.table} label="Cores" empty="No cores are listed yet.">
         view cell(core, field) {
           if field == "pick" {
             <input
