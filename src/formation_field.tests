@@ -82,6 +82,20 @@ test "with no name typed, Enter adds no formation" {
   })
 }
 
+test "the list begins with a prompt only while nothing is typed, and picking it adds nothing" {
+  play(() => {
+    (curator, tab) = begin_cedar()
+    (options, prompt) = (css("[role=option]"), "Type a name, or pick one")
+    tab.type(formations_field(), "al")
+    expect tab.texts(options) == ["al (new)", "Chalk", "Salt"]
+    tab.type(formations_field(), "Salt;")
+    expect tab.texts(options) == [Text(prompt), "Chalk", "Clay"]
+    tab.click(role(:option, prompt))
+    tab.click("Add core")
+    expect formations_of(curator, "Cedar") == ["Salt"]
+  })
+}
+
 test "a suggestion is added by a click, or by the arrows and Enter" {
   set_time_limit(2m)
   clicks = each(true, false)

@@ -2,15 +2,12 @@
 import calls { Edit }
 import editing { Draft }
 import router
-import text_search
-import widgets/combobox { MultiSelect, Option }
 import widgets/dialog
 import widgets/toasts
-import ../../share/values {
-  CoreDetails, FormationName, formation_meant, is_same_core, name_key, tidy,
-}
+import ../../share/values { CoreDetails, formation_meant, is_same_core }
 import ../../src/catalog
 import ../../src/cores
+import ./formation_field { FormationsField }
 import ./layout { Field, Shell }
 import ./wording
 
@@ -106,92 +103,11 @@ fn warnings_of(lost_formations: [Text], lost_votes: Int) -> List<Text> {
 }
 
 view CoreFields(edit core: Draft<CoreDetails>, known_formations: [Text]) {
-  var search = ""
-  live known_keys = Set.of(known_formations.map(name => name_key(name)))
-  live listed = @core.formations.map(name => Text(name.text()))
-
-  // The field hides an option that's already chosen, which would leave another for Enter to pick.
-  live is_listed = @listed.any(name => name_key(name) == name_key(@search))
-  live offered = if @is_listed { [] } else { suggestions(known_formations, @search) }
-
-  fn choose(chosen: [Option]) {
-    @core.formations.clear()
-    for option in chosen {
-      if option.value == no_name { continue }
-      var name = Draft<FormationName>.blank()
-      editing.enter(edit name, option.value)
-      @core.formations.push(name)
-    }
-  }
-
   <div class="columns">
     <Field label="Name" id="core-name" value={edit @core.name} required autofocus/>
     <Field label="Boxes" inputmode="numeric" value={edit @core.boxes} required/>
   </div>
   <Field label="Locality" value={edit @core.locality}/>
-  <div class="field" tabindex="-1" form-part={edit @core.formations}>
-    <label for="formations">"Formations"</label>
-    <MultiSelect
-      id="formations"
-      allows_custom={true}
-      chosen={@listed.map(as_option)}
-      options={@offered.map(as_option)}
-      no_options={
-        if @is_listed {
-          "It's already listed."
-        } else {
-          "Press Enter to add it as a new formation."
-        }
-      }
-      on.search={@search = value}
-      on.change={choose(value)}
-    >
-      view chip(option) {
-        <FormationLabel name={option.label} known_keys={@known_keys}/>
-      }
-      view row(option) {
-        if option.value == no_name {
-          <span class="muted">"Type a name, or pick one"</span>
-        } else {
-          <FormationLabel name={option.label} known_keys={@known_keys}/>
-        }
-      }
-    </MultiSelect>
-    <small class="muted">
-      "List them from the top down. Pick a known one, or type a new name. A comma or a semicolon ends a name."
-    </small>
-  </div>
+  <FormationsField formations={edit @core.formations} known={known_formations}/>
   <div><label>"Notes" <textarea value={edit @core.notes}></textarea></label></div>
 }
-
-view FormationLabel(name: Str, known_keys: Set<Text>) {
-  {name}
-  if not known_keys.has(name_key(name)) { <em>" (new)"</em> }
-}
-
-const max_suggestions = 100
-const no_name = ""
-
-// MultiSelect always has Enter pick the first option. So that's the name as typed, ahead of any
-// that only contain it, or `no_name` if nothing is typed.
-fn suggestions(known: [Text], search: Str) -> List<Text> {
-  typed = tidy(search)
-  var names = known.filter(name => text_search.contains(name, typed))
-  same = if typed == no_name { none } else { formation_meant(typed, known) }
-  if same is not none or not names.is_empty() {
-    first = same else typed
-    names.retain(name => name != first)
-    names.insert(0, first)
-  }
-
-  names.truncate(max_suggestions)
-  names
-}
-
-expect suggestions(["Blue Clay", "Chalk", "Clay"], " clay") == ["Clay", "Blue Clay"]
-expect suggestions(["Blue Clay", "Chalk"], "Clay") == ["Clay", "Blue Clay"]
-expect suggestions(["Chalk", "Clay"], "Cl\u{200b}ay") == ["Clay"]
-expect suggestions(["Blue Clay", "Chalk"], "") == [no_name, "Blue Clay", "Chalk"]
-expect suggestions(["\u{200b}", "Chalk"], " ") == [no_name, "\u{200b}", "Chalk"]
-
-fn as_option(name: Text) -> Option { Option { value: name, label: name } }
