@@ -1,10 +1,19 @@
-// What the claims about the library mean. These read the saved rows for themselves. They use no
-// index and none of the code's helpers, so a slip in the code can't change them too.
+// What the claims about the library mean. These read the saved rows for themselves, and use no
+// index, so a slip in the code can't change them too. The one helper that they share with the code
+// is `name_key`, in `has_name_alone`.
 part of state
+
+// ## Cores and formations, as they're saved
 
 pub spec fn State.is_shelved(self, id: Text) -> Bool {
   @cores.row(id) is some(core) and core.disposal is none
 }
+
+pub spec fn State.passes_through(self, id: Text, formation_id: Str) -> Bool {
+  @cores.row(id) is some(core) and core.formations.has(formation_id)
+}
+
+pub spec fn State.has_formation(self, id: Str) -> Bool { @formations.row(id) is not none }
 
 pub spec fn State.has_majority(self, id: Text) -> Bool {
   @totals.row(id) is some(totals) and totals.release > totals.keep
@@ -34,7 +43,9 @@ pub spec fn State.is_true_to_rows(self, holding: Holding) -> Bool {
     and every id: Text { holding.formations.has(id) == core.formations.has(id) }
 }
 
-// Whether someone has a name that nobody else's matches.
+// ## People's names
+
+// Whether someone has a name that nobody else's matches. Which names match is only tested.
 pub spec fn State.has_name_alone(self, user_id: Text) -> Bool {
   name = @names.row(user_id) else return false
   every id: Text {
@@ -69,7 +80,12 @@ pub spec fn State.is_short_of_quorum(self, id: Text) -> Bool {
   @is_in_round(id) and @has_majority(id) and not @meets_round(id)
 }
 
-// ## Undoing an import
+// ## How the catalog has changed
+
+// Whether the catalog was reached by editing the other's. Only then can a rule see what changed.
+pub spec fn State.is_edit_of(self, other: State) -> Bool {
+  @cores.has_same_origin(other.cores) and @formations.has_same_origin(other.formations)
+}
 
 // Whether just these cores have been listed since `earlier`.
 pub spec fn State.has_gained(self, earlier: State, ids: [Text]) -> Bool {
@@ -77,6 +93,67 @@ pub spec fn State.has_gained(self, earlier: State, ids: [Text]) -> Bool {
     ids.has(id) == (@cores.row(id) is not none and earlier.cores.row(id) is none)
   }
 }
+
+// Whether the other's cores are all still here, unchanged.
+pub spec fn State.has_every_core_of(self, other: State) -> Bool {
+  every id: Text {
+    other.cores.row(id) is none or identical(@cores.row(id), other.cores.row(id))
+  }
+}
+
+// Whether just these cores have been removed since `earlier`, with their votes, their remarks and
+// their places on the current shortlist.
+pub spec fn State.has_unlisted(self, earlier: State, ids: [Text]) -> Bool {
+  (every id: Text {
+    identical(@cores.row(id), if ids.has(id) { none } else { earlier.cores.row(id) })
+  })
+    and (every id: Text {
+      identical(@totals.row(id), if ids.has(id) { none } else { earlier.totals.row(id) })
+    })
+    and (every key: (Text, Text) {
+      identical(@votes.row(key), if ids.has(key.0) { none } else { earlier.votes.row(key) })
+    })
+    and (every key: (Text, Text) {
+      identical(@remarks.row(key), if ids.has(key.0) { none } else { earlier.remarks.row(key) })
+    })
+    and every key: (Int, Text) {
+      is_current = key.0 == earlier.rounds.size() and earlier.running_quorum() is not none
+      @shortlists.row(key)
+        == if is_current and ids.has(key.1) { none } else { earlier.shortlists.row(key) }
+    }
+}
+
+pub spec fn State.has_every_formation_of(self, other: State) -> Bool {
+  every id: Text {
+    not other.has_formation(id) or identical(@formations.row(id), other.formations.row(id))
+  }
+}
+
+// ## Formations that leave, and their records
+
+// Whether every formation that has left the catalog since `earlier` is one of these.
+pub spec fn State.has_lost_only(self, earlier: State, ids: [Text]) -> Bool {
+  every id: Text {
+    @has_formation(id) or not earlier.has_formation(id) or ids.has(id)
+  }
+}
+
+// Whether a formation that `earlier` had has this new record.
+pub spec fn State.records_loss(
+  self,
+  earlier: State,
+  id: Text,
+  curator_id: Text,
+  made_at: Moment,
+  fate: Fate,
+) -> Bool {
+  lost = earlier.formations.row(id) else return false
+  record = FormationRecord { curator_id, made_at, formation: lost.name, fate }
+  earlier.formation_records.row((@revision, id)) is none
+    and identical(@formation_records.row((@revision, id)), some(record))
+}
+
+// ## Undoing an import
 
 // The cores that an import added, and that are still listed.
 pub spec fn State.cores_from(self, number: Int) -> [Text] {
@@ -106,28 +183,6 @@ pub spec fn State.are_last_of(self, ids: [Text], formation_id: Text) -> Bool {
     and not @has_other_example(ids, formation_id)
 }
 
-// Whether just these cores have been removed since `earlier`, with their votes, their remarks and
-// their places on the current shortlist.
-pub spec fn State.has_unlisted(self, earlier: State, ids: [Text]) -> Bool {
-  (every id: Text {
-    identical(@cores.row(id), if ids.has(id) { none } else { earlier.cores.row(id) })
-  })
-    and (every id: Text {
-      identical(@totals.row(id), if ids.has(id) { none } else { earlier.totals.row(id) })
-    })
-    and (every key: (Text, Text) {
-      identical(@votes.row(key), if ids.has(key.0) { none } else { earlier.votes.row(key) })
-    })
-    and (every key: (Text, Text) {
-      identical(@remarks.row(key), if ids.has(key.0) { none } else { earlier.remarks.row(key) })
-    })
-    and every key: (Int, Text) {
-      is_current = key.0 == earlier.rounds.size() and earlier.running_quorum() is not none
-      @shortlists.row(key)
-        == if is_current and ids.has(key.1) { none } else { earlier.shortlists.row(key) }
-    }
-}
-
 // ## Every formation has a core on the shelves
 
 pub spec fn State.covers_every_formation(self) -> Bool {
@@ -141,30 +196,6 @@ spec fn State.is_covered(self, id: Str) -> Bool {
   if @has_formation(id) { @has_example(id) } else { not @has_any_core(id) }
 }
 
-pub spec fn State.has_formation(self, id: Str) -> Bool { @formations.row(id) is not none }
-
-// Whether every formation that has left the catalog since `earlier` is one of these.
-pub spec fn State.has_lost_only(self, earlier: State, ids: [Text]) -> Bool {
-  every id: Text {
-    @has_formation(id) or not earlier.has_formation(id) or ids.has(id)
-  }
-}
-
-// Whether a formation that `earlier` had has this new record.
-pub spec fn State.records_loss(
-  self,
-  earlier: State,
-  id: Text,
-  curator_id: Text,
-  made_at: Moment,
-  fate: Fate,
-) -> Bool {
-  lost = earlier.formations.row(id) else return false
-  record = FormationRecord { curator_id, made_at, formation: lost.name, fate }
-  earlier.formation_records.row((@revision, id)) is none
-    and identical(@formation_records.row((@revision, id)), some(record))
-}
-
 pub spec fn State.has_example(self, formation_id: Str) -> Bool {
   any id: Text { @is_shelved(id) and @passes_through(id, formation_id) }
 }
@@ -172,10 +203,6 @@ pub spec fn State.has_example(self, formation_id: Str) -> Bool {
 // This counts the cores that have gone too.
 pub spec fn State.has_any_core(self, formation_id: Str) -> Bool {
   any id: Text { @passes_through(id, formation_id) }
-}
-
-pub spec fn State.passes_through(self, id: Text, formation_id: Str) -> Bool {
-  @cores.row(id) is some(core) and core.formations.has(formation_id)
 }
 
 pub spec fn State.keeps_example(self, steps: [Step], formation_id: Str) -> Bool {
@@ -253,24 +280,6 @@ spec fn State.has_same_votes_and_holdings(self, other: State) -> Bool {
       (@totals.row(id) else Totals {}) == (other.totals.row(id) else Totals {})
     })
     and every key: (Text, Text) { @votes.row(key) == other.votes.row(key) }
-}
-
-// Whether the catalog was reached by editing the other's. Only then can a rule see what changed.
-pub spec fn State.is_edit_of(self, other: State) -> Bool {
-  @cores.has_same_origin(other.cores) and @formations.has_same_origin(other.formations)
-}
-
-// Whether the other's cores are all still here, unchanged.
-pub spec fn State.has_every_core_of(self, other: State) -> Bool {
-  every id: Text {
-    other.cores.row(id) is none or identical(@cores.row(id), other.cores.row(id))
-  }
-}
-
-pub spec fn State.has_every_formation_of(self, other: State) -> Bool {
-  every id: Text {
-    not other.has_formation(id) or identical(@formations.row(id), other.formations.row(id))
-  }
 }
 
 // This stops being proved if the list comes to depend on something that isn't named above.
