@@ -38,15 +38,18 @@ pub view FormationsField(edit formations: Draft<FormationNames>, known: [Text]) 
       }
       on.change={choose(value)}
     >
-      view label(name) {
-        {name}
-        if not @known_keys.has(name_key(name)) { <em>" (new)"</em> }
-      }
+      view chip(name) { <FormationLabel name={name} known_keys={@known_keys}/> }
+      view row(name) { <FormationLabel name={name} known_keys={@known_keys}/> }
     </NameSelect>
     <small class="muted">
       "List them from the top down. Pick a known one, or type a new name. A comma or a semicolon ends a name."
     </small>
   </div>
+}
+
+view FormationLabel(name: Str, known_keys: Set<Text>) {
+  {name}
+  if not known_keys.has(name_key(name)) { <em>" (new)"</em> }
 }
 
 // Enter picks the first, so that's the name as typed, ahead of any that only contain it.

@@ -14,7 +14,8 @@ pub view NameSelect(
   offered: [Text],
   edit search: Text,
   no_options: Str,
-  label: view(Text),
+  chip: view(Text),
+  row: view(Text),
   on.change: List<Text>,
 ) {
   <MultiSelect
@@ -26,12 +27,12 @@ pub view NameSelect(
     on.search={@search = value}
     on.change={on.change(value.filter(option => option != prompt).map(option => option.value))}
   >
-    view chip(option) { label(option.label) }
+    view chip(option) { chip(option.label) }
     view row(option) {
       if option == prompt {
         <span class="muted">"Type a name, or pick one"</span>
       } else {
-        label(option.label)
+        row(option.label)
       }
     }
   </MultiSelect>
